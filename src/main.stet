@@ -1,11 +1,55 @@
 import cli
+import io
+import system
+import ./fleet
+import ./input { BadInput }
 
 // Finds slow leaks in tire pressure sensor logs.
-data Options {}
+data Options {
+  logs: LogFiles,       // CSV files of readings, or - for standard input
+  skip_bad_rows: Bool,  // leave out readings that can't be used, and don't stop at the first
+}
 
-Options is cli.Cli
+type LogFiles = List<cli.FileOrDash> where it.size > 0
+
+Options is cli.Cli { logs as "LOG" }
+
+fn run(options: Options) -> Text {
+  logs = input.read_logs(options.logs, options.skip_bad_rows)
+  if logs.skipped_rows > 0 {
+    io.print_error("slow-leaks: skipped {logs.skipped_rows.with_noun("bad row", "bad rows")}")
+  }
+
+  var output = ""
+  for sensor in logs.fleet.sensors() {
+    history = logs.fleet.history(sensor)
+    if fleet.rival_vehicles(history) is some((one, other)) {
+      fail BadInput { message: "{one} and {other} both keep reporting sensor {sensor}" }
+    }
+
+    wheels = fleet.stays(history).map(stay => "{stay.place.vehicle} {stay.place.wheel}")
+    output.add("{sensor}: {wheels.join(", then ")}\n")
+  }
+
+  output
+}
+
+fn report_error(exit_code: u8, message: Str) -> u8 {
+  io.report(exit_code, "slow-leaks: {system.unquoted_line(message)}")
+}
 
 fn main() -> u8 {
-  _ = cli.read<Options>("slow-leaks") catch e { return cli.report(e) }
+  options = cli.read<Options>("slow-leaks") catch e { return cli.report(e) }
+  output = run(options) catch e {
+    return match e {
+      BadInput(bad) => report_error(1, bad.message)
+      io.Error(failure) => report_error(2, "{failure}")
+    }
+  }
+
+  io.with_stdout(add => add(output)) catch e {
+    return report_error(3, "the output is incomplete: {e}")
+  }
+
   0
 }

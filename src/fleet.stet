@@ -1,0 +1,63 @@
+// Files each reading under its sensor, so that a tire's history follows it from wheel to wheel.
+import ./reading { Place, Reading, day }
+
+pub type Fleet { pub readonly by_sensor: Map<Text, List<Reading>> }
+
+pub fn Fleet.new() -> Fleet { Fleet { by_sensor: Map() } }
+
+pub spec fn Fleet.filed_under(self, sensor: Str) -> [Reading] {
+  if @by_sensor.get(sensor) is some(readings) { readings } else { [] }
+}
+
+pub fn Fleet.add(edit self, sensor: Str, take reading: Reading) {
+  // Whichever wheel it came from, a reading joins its own sensor's, and no other's.
+  claim @filed_under(sensor) == (old self).filed_under(sensor) + [old reading]
+  claim every other: Text {
+    other == sensor or @by_sensor.get(other) == (old @by_sensor).get(other)
+  }
+
+  @by_sensor.get_or_insert(sensor, []).push(reading)
+}
+
+pub fn Fleet.sensors(self) -> List<Text> { @by_sensor.keys().sorted() }
+
+// Returns a sensor's readings in order of time, without repeats.
+pub fn Fleet.history(self, sensor: Str) -> List<Reading> {
+  claim every reading in @filed_under(sensor) { result.has(reading) }
+  claim every reading in result { @filed_under(sensor).has(reading) }
+
+  filed = @by_sensor.get(sensor) else return []
+
+  // The key has every field, so that the order of the rows can't matter.
+  var readings = filed.sorted_by(it => {
+    (it.time, it.place.vehicle[..], it.place.wheel[..], it.pressure, it.temperature)
+  })
+
+  readings.dedup()
+  readings
+}
+
+// The time that a sensor spent on one wheel, from its first reading there to its last.
+pub data Stay { place: Frozen<Place>, from: Moment, to: Moment }
+
+pub fn stays(history: [Reading]) -> List<Stay> {
+  history.chunks_by(reading => reading.place).map(run => {
+    Stay { place: run[0].place, from: run[0].time, to: run[run.size - 1].time }
+  })
+}
+
+// Returns two vehicles that seem to use the same id for different sensors. A tire may be lent for a
+// day, but it isn't lent and returned again and again.
+pub fn rival_vehicles(history: [Reading]) -> (Text, Text)? {
+  runs = history.chunks_by(reading => reading.place.vehicle[..])
+  var quick_returns = 0
+  for at in 2..runs.size {
+    left = runs[at - 2][runs[at - 2].size - 1]
+    back = runs[at][0]
+    if back.time - left.time > day { continue }
+    quick_returns += 1
+    if quick_returns == 4 { return (runs[at - 1][0].place.vehicle, back.place.vehicle) }
+  }
+
+  none
+}
