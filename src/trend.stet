@@ -1,0 +1,81 @@
+// Fits a straight fall to a tire's air, by least squares.
+import ./reading { Reading, day }
+
+pub data Point { time: Moment, air: F64, kelvins: F64 }
+
+pub fn points_of(readings: [Reading]) -> List<Point> {
+  readings.map(it => Point {
+    time: it.time,
+    air: F64(it.air()),
+    kelvins: F64(it.temperature) / 1000.0,
+  })
+}
+
+pub data Trend {
+  rate: F64,    // pascals lost in a day
+  error: F64,   // the standard error of the rate
+  misfit: F64,  // the sum of squares that the fit leaves
+}
+
+pub fn in_days(span: Duration) -> F64 { span.float_seconds() / day.float_seconds() }
+
+// A sensor's lag leaves some of the temperature in the adjusted air, so the fit has a term for
+// that. This ridge, in square kelvins, keeps the term small unless the points show otherwise.
+const temperature_ridge = 35.0
+
+// No sensor is trusted to better than this share of the air, however well a few points line up.
+const least_noise = 0.003
+
+// Fits air that's level until `start` and falls evenly from then on. Returns none if the points
+// can't give a rate, as when there's only one.
+pub fn fit(points: [Point], start: Moment) -> Trend? {
+  first = try points.first()
+  count = F64(points.size)
+  mean_x = points.sum(point => in_days(max(point.time - start, 0s))) / count
+  mean_t = points.sum(point => point.kelvins) / count
+  mean_y = points.sum(point => point.air) / count
+  if points.all(point => max(point.time, start) == max(first.time, start)) { return none }
+
+  var xx = 0.0, xt = 0.0, xy = 0.0, tt = temperature_ridge, ty = 0.0, yy = 0.0
+  for point in points {
+    x = in_days(max(point.time - start, 0s)) - mean_x
+    t = point.kelvins - mean_t
+    y = point.air - mean_y
+    xx += x * x
+    xt += x * t
+    xy += x * y
+    tt += t * t
+    ty += t * y
+    yy += y * y
+  }
+
+  determinant = xx * tt - xt * xt
+  slope = (xy * tt - ty * xt) / determinant
+  per_kelvin = (ty * xx - xy * xt) / determinant
+  misfit = max(yy - slope * xy - per_kelvin * ty, 0.0)  // Rounding can take a perfect fit below 0.
+  variance = max(misfit / max(count - 2.0, 1.0), (mean_y * least_noise).powi(2))
+  Trend { rate: -slope, error: (variance * tt / determinant).sqrt(), misfit }
+}
+
+// Fits one straight line to all of the readings.
+pub fn fit_line(readings: [Reading]) -> Trend? {
+  first = try readings.first()
+  fit(points_of(readings), first.time)
+}
+
+// Returns the start that fits best, out of 200 that are evenly spread up to the last point but one.
+pub fn find_start(points: [Point]) -> Moment {
+  require points.size >= 2
+
+  span = points[points.size - 2].time - points[0].time
+  var best = points[0].time, least_misfit = F64.infinity()
+  for step in 0..200 {
+    start = points[0].time + span * step / 199
+    if fit(points, start) is some(trend) and trend.rate > 0.0 and trend.misfit < least_misfit {
+      best = start
+      least_misfit = trend.misfit
+    }
+  }
+
+  best
+}
