@@ -12,6 +12,9 @@ pub type Pressure = Int where -20_000 <= it <= 2_000_000
 // Millikelvins, from -60 °C to 150 °C.
 pub type Temperature = Int where 213_150 <= it <= 423_150
 
+// Millikelvins above the coolest reading within half a day, which is mostly the work of driving.
+pub type Warmth = Int where 0 <= it <= 210_000
+
 // The amount of air in a tire, given as the absolute pressure in pascals that it has at 20 °C.
 pub type Air = Int where 50_000 <= it <= 3_000_000
 
@@ -22,6 +25,7 @@ pub data Reading {
   place: Frozen<Place>,
   pressure: Pressure,
   temperature: Temperature,
+  warmth: Warmth = 0,  // This is known only once the reading is among its neighbors, as a sample.
 }
 
 pub fn Reading.air(self) -> Air {
@@ -35,17 +39,22 @@ pub fn Reading.air(self) -> Air {
 pub fn Reading.adjusted_pressure(self) -> Int { @air() - atmosphere }
 
 // A sensor sits on the rim, which warms and cools more slowly than the air does. So the gas law's
-// correction between two readings is trusted only to within 40% of itself.
+// correction between two readings is trusted only to within 40% of itself. A driven tire on a
+// frosty day may show the temperature of a parked one on a mild day, so warmth counts too.
 fn doubt(before: Reading, after: Reading) -> Int {
-  warming = (after.temperature - before.temperature).abs()
+  warming = max((after.temperature - before.temperature).abs(), max(before.warmth, after.warmth))
   before.air() * warming * 2 / (room_temperature * 5)
+}
+
+spec fn equally_cold(before: Reading, after: Reading) -> Bool {
+  before.temperature == after.temperature and before.warmth == 0 and after.warmth == 0
 }
 
 // The air that left between two readings, beyond all that temperature could explain. It's negative
 // if none did.
 pub fn sure_loss(before: Reading, after: Reading) -> Int {
   claim result <= before.air() - after.air()
-  claim if before.temperature == after.temperature { result == before.air() - after.air() }
+  claim if equally_cold(before, after) { result == before.air() - after.air() }
 
   before.air() - after.air() - doubt(before, after)
 }
@@ -101,8 +110,9 @@ proof fn cross_multiplied(air1: Int, air2: Int, p1: Int, p2: Int, t1: Int, t2: I
 pub fn has_lost_air(before: Reading, after: Reading, noise_margin: Int) -> Bool {
   claim if temperature_explains(before, after) { not result }
 
-  // A tire that loses a tenth of its air in a week, at one temperature, doesn't go unnoticed.
-  claim if before.temperature == after.temperature
+  // A tire that loses a tenth of its air in a week, between like cold readings, doesn't go
+  // unnoticed.
+  claim if equally_cold(before, after)
       and 0s <= after.time - before.time <= 168h
       and 10 * after.air() <= 9 * before.air()
       and 100 * noise_margin <= 8 * before.air() {

@@ -39,3 +39,10 @@ test "a loss has to be more than seepage and noise" {
 test "no two readings make the arithmetic fail" (before: Reading, after: Reading) {
   expect not (has_lost_air(before, after, 0) and has_gained_air(before, after, 0))
 }
+
+test "a driven tire in a frost isn't compared as an equal with a parked one" {
+  // The air is at 30 °C, and the sensor, which began at 0 °C, has reached 20 °C.
+  driven = Reading { ..at(24, 252, 20), warmth: 20_000 }
+  expect not has_gained_air(at(0, 240, 20), driven, 0)
+  expect not has_lost_air(driven, at(30, 240, 20), 0)
+}

@@ -8,7 +8,8 @@ pub data Samples {
 }
 
 pub fn take_samples(history: [Reading]) -> Samples {
-  hours = history.chunks_by(reading => reading.time.round_down(1h)).map(hour => typical(hour))
+  var hours = history.chunks_by(reading => reading.time.round_down(1h)).map(hour => typical(hour))
+  mark_warmth(edit hours)
   noise_margin = measure_noise(hours)
   Samples { readings: without_glitches(hours, noise_margin), noise_margin }
 }
@@ -26,6 +27,18 @@ fn typical(hour: [Reading]) -> Reading {
   var cool = hour.filter(reading => reading.temperature <= coolest.temperature + 3000)
   cool.sort_by(reading => reading.air())
   cool[cool.size / 2]
+}
+
+fn mark_warmth(edit hours: [Reading]) {
+  for at in 0..hours.size {
+    time = hours[at].time
+    var coolest = hours[at].temperature
+    for near in hours[max(at - 12, 0)..min(at + 13, hours.size)] {
+      if (near.time - time).abs() <= 12h { coolest = min(coolest, near.temperature) }
+    }
+
+    hours[at].warmth = hours[at].temperature - coolest
+  }
 }
 
 // A log with two or three readings a day repeats a pattern of cold and warm, or of low and topped

@@ -43,3 +43,9 @@ test "frost and driving cost a sound tire none of its hours" {
   hours = Set.of(history.map(reading => reading.time.round_down(1h)))
   expect take_samples(history).readings.size == hours.size
 }
+
+test "warmth is measured from the coolest reading within half a day" {
+  var readings = at_room_temperature(8h, [240, 240, 240])
+  readings[0].temperature -= 2000
+  expect take_samples(readings).readings.map(it => Int(it.warmth)) == [0, 2000, 0]
+}

@@ -1,0 +1,121 @@
+// Cuts a history wherever somebody put air in or let it out.
+import ./reading { Reading, day, has_gained_air, has_lost_air, sure_gain, sure_loss }
+import ./samples { Samples }
+import ./trend
+
+pub type Cause =
+  | top_up
+  | drop  // The pressure fell in one step and then stayed there, as when air is let out.
+
+// It happened after `since`, and readings from `time` on show its effect.
+pub data Cut { since: Moment, time: Moment, cause: Cause }
+
+// The readings between two cuts. Only a history's first stretch is opened by none.
+pub data Stretch { opened_by: Cut?, readings: List<Reading> }
+
+// Long enough to compare a Monday's cold reading with the Friday's.
+const look_back = 72h
+
+// Finds the step that ends a change at the last of the readings. A change can be too small to see
+// from one reading to the next, if one is warm, and yet be plain between two cold ones.
+fn find_step(
+  readings: [Reading],
+  has_changed: fn(Reading, Reading) -> Bool,
+  change: fn(Reading, Reading) -> Int,
+) -> Int? {
+  last = readings.size - 1
+  for from in reverse 0..last {
+    if from < last - 1 and readings[last].time - readings[from].time > look_back { break }
+    if not has_changed(readings[from], readings[last]) { continue }
+    var step = last
+    for at in from + 1..last {
+      if change(readings[at - 1], readings[at]) > change(readings[step - 1], readings[step]) {
+        step = at
+      }
+    }
+
+    return step
+  }
+
+  none
+}
+
+// Returns the position of the first reading after each top-up.
+fn find_top_ups(readings: [Reading], noise_margin: Int) -> List<Int> {
+  var found = List<Int>(), start = 0
+  for at in 1..readings.size {
+    rose =
+      find_step(readings[start..at + 1], (a, b) => has_gained_air(a, b, noise_margin), sure_gain)
+    start += rose else continue
+    found.push(start)
+  }
+
+  found
+}
+
+// Tells a single step down from a leak. A leak goes on falling, or else has emptied the tire.
+fn settles_after(readings: [Reading], step: Int) -> Bool {
+  before = readings[step - 1]
+  after = readings[step]
+  if 2 * after.adjusted_pressure() < before.adjusted_pressure() { return false }
+
+  watch = max(3 * day, after.time - before.time)
+  end = readings[step..].find_where(it => it.time - after.time >= watch) else return false
+  line = trend.fit_line(readings[step..step + end + 1]) else return false
+  3.0 * line.rate * trend.in_days(watch) < F64(before.air() - after.air())
+}
+
+// The readings have no top-up among them.
+fn find_drops(readings: [Reading], noise_margin: Int) -> List<Int> {
+  var found = List<Int>(), start = 0
+  for at in 1..readings.size {
+    fell = find_step(readings[start..at + 1], (a, b) => has_lost_air(a, b, noise_margin), sure_loss)
+    step = start + (fell else continue)
+    if settles_after(readings, step) {
+      found.push(step)
+      start = step
+    }
+  }
+
+  found
+}
+
+pub fn find_cuts(samples: Samples) -> List<Cut> {
+  readings = samples.readings
+  var cuts = List<Cut>(), start = 0
+  for end in find_top_ups(readings, samples.noise_margin) + [readings.size] {
+    for step in find_drops(readings[start..end], samples.noise_margin) {
+      cut = cut_before(readings, start + step, :drop)
+
+      // Overfilling a tire and bleeding it back is one top-up.
+      if edit cuts.last() is some(last) and last.cause is :top_up and cut.time - last.time <= 3h {
+        last.time = cut.time
+      } else {
+        cuts.push(cut)
+      }
+    }
+
+    if end < readings.size { cuts.push(cut_before(readings, end, :top_up)) }
+    start = end
+  }
+
+  cuts
+}
+
+fn cut_before(readings: [Reading], at: Int, cause: Cause) -> Cut {
+  Cut { since: readings[at - 1].time, time: readings[at].time, cause }
+}
+
+// The readings and the cuts are both in order of time.
+pub fn cut_up(readings: [Reading], cuts: [Cut]) -> List<Stretch> {
+  var stretches = List<Stretch>(), opened_by: Cut? = none, start = 0
+  for cut in cuts {
+    end = start + readings[start..].partition_point(reading => reading.time < cut.time)
+    stretches.push(Stretch { opened_by, readings: readings[start..end] })
+    opened_by = cut
+    start = end
+  }
+
+  stretches.push(Stretch { opened_by, readings: readings[start..] })
+  stretches
+}
