@@ -43,8 +43,15 @@ pub fn Reading.adjusted_pressure(self) -> Int { @air() - atmosphere }
 // frosty day may show the temperature of a parked one on a mild day, so warmth counts too.
 fn doubt(before: Reading, after: Reading) -> Int {
   warming = max((after.temperature - before.temperature).abs(), max(before.warmth, after.warmth))
-  before.air() * warming * 2 / (room_temperature * 5)
+  doubt_over(before.air(), warming)
 }
+
+fn doubt_over(air: Air, millikelvins: Int) -> Int {
+  air * millikelvins * 2 / (room_temperature * 5)
+}
+
+// How far a reading's own warmth could have put its air out.
+pub fn Reading.warm_doubt(self) -> Int { doubt_over(@air(), @warmth) }
 
 spec fn equally_cold(before: Reading, after: Reading) -> Bool {
   before.temperature == after.temperature and before.warmth == 0 and after.warmth == 0
@@ -104,6 +111,14 @@ proof fn cross_multiplied(air1: Int, air2: Int, p1: Int, p2: Int, t1: Int, t2: I
   prove air1 * t1 * t2 <= p1 * 293_150 * t2
   prove air2 * t2 * t1 >= p2 * 293_150 * t1
   prove (100 * air2 - 98 * air1) * (t1 * t2) >= 0
+}
+
+// The air that left between two readings, less all that temperature, seepage and noise account for.
+pub fn excess_loss(before: Reading, after: Reading, noise_margin: Int) -> Int {
+  air = before.air()
+  sure_loss(before, after)
+    - least_change(air, noise_margin)
+    - seepage(air, after.time - before.time)
 }
 
 // Says whether more air left between two readings than temperature, seepage and noise account for.

@@ -1,27 +1,24 @@
 // Fits a straight fall to a tire's air, by least squares.
 import ./reading { Reading, day }
 
-pub data Point { time: Moment, air: F64, kelvins: F64 }
+pub data Point { time: Moment, air: F64, warmth: F64 }  // in pascals and kelvins
 
 pub fn points_of(readings: [Reading]) -> List<Point> {
-  readings.map(it => Point {
-    time: it.time,
-    air: F64(it.air()),
-    kelvins: F64(it.temperature) / 1000.0,
-  })
+  readings.map(it => Point { time: it.time, air: F64(it.air()), warmth: F64(it.warmth) / 1000.0 })
 }
 
 pub data Trend {
-  rate: F64,    // pascals lost in a day
-  error: F64,   // the standard error of the rate
-  misfit: F64,  // the sum of squares that the fit leaves
+  rate: F64,      // pascals lost in a day
+  error: F64,     // the standard error of the rate
+  misfit: F64,    // the sum of squares that the fit leaves
+  variance: F64,  // of one point about the fit
 }
 
 pub fn in_days(span: Duration) -> F64 { span.float_seconds() / day.float_seconds() }
 
-// A sensor's lag leaves some of the temperature in the adjusted air, so the fit has a term for
-// that. This ridge, in square kelvins, keeps the term small unless the points show otherwise.
-const temperature_ridge = 35.0
+// A sensor's lag leaves some of the warmth of driving in the adjusted air, so the fit has a term
+// for that. This ridge, in square kelvins, keeps the term small unless the points show otherwise.
+const warmth_ridge = 35.0
 
 // No sensor is trusted to better than this share of the air, however well a few points line up.
 const least_noise = 0.003
@@ -32,14 +29,14 @@ pub fn fit(points: [Point], start: Moment) -> Trend? {
   first = try points.first()
   count = F64(points.size)
   mean_x = points.sum(point => in_days(max(point.time - start, 0s))) / count
-  mean_t = points.sum(point => point.kelvins) / count
+  mean_t = points.sum(point => point.warmth) / count
   mean_y = points.sum(point => point.air) / count
   if points.all(point => max(point.time, start) == max(first.time, start)) { return none }
 
-  var xx = 0.0, xt = 0.0, xy = 0.0, tt = temperature_ridge, ty = 0.0, yy = 0.0
+  var xx = 0.0, xt = 0.0, xy = 0.0, tt = warmth_ridge, ty = 0.0, yy = 0.0
   for point in points {
     x = in_days(max(point.time - start, 0s)) - mean_x
-    t = point.kelvins - mean_t
+    t = point.warmth - mean_t
     y = point.air - mean_y
     xx += x * x
     xt += x * t
@@ -54,7 +51,7 @@ pub fn fit(points: [Point], start: Moment) -> Trend? {
   per_kelvin = (ty * xx - xy * xt) / determinant
   misfit = max(yy - slope * xy - per_kelvin * ty, 0.0)  // Rounding can take a perfect fit below 0.
   variance = max(misfit / max(count - 2.0, 1.0), (mean_y * least_noise).powi(2))
-  Trend { rate: -slope, error: (variance * tt / determinant).sqrt(), misfit }
+  Trend { rate: -slope, error: (variance * tt / determinant).sqrt(), misfit, variance }
 }
 
 // Fits one straight line to all of the readings.
@@ -63,19 +60,21 @@ pub fn fit_line(readings: [Reading]) -> Trend? {
   fit(points_of(readings), first.time)
 }
 
-// Returns the start that fits best, out of 200 that are evenly spread up to the last point but one.
-pub fn find_start(points: [Point]) -> Moment {
-  require points.size >= 2
+// Returns the start that fits best, out of 200 that are evenly spread up to `latest`. That's the
+// first point's time, unless a later start fits clearly better.
+pub fn find_start(points: [Point], latest: Moment) -> Moment {
+  require not points.is_empty()
 
-  span = points[points.size - 2].time - points[0].time
-  var best = points[0].time, least_misfit = F64.infinity()
-  for step in 0..200 {
-    start = points[0].time + span * step / 199
-    if fit(points, start) is some(trend) and trend.rate > 0.0 and trend.misfit < least_misfit {
+  first = points[0].time
+  straight = fit(points, first) else return first
+  var best = first, best_fit = straight
+  for step in 1..=200 {
+    start = first + (latest - first) * step / 200
+    if fit(points, start) is some(trend) and trend.rate > 0.0 and trend.misfit < best_fit.misfit {
       best = start
-      least_misfit = trend.misfit
+      best_fit = trend
     }
   }
 
-  best
+  if straight.misfit - best_fit.misfit > 6.0 * best_fit.variance { best } else { first }
 }

@@ -1,4 +1,5 @@
 import ./garage { Van, at_room_temperature, on_day }
+import ./samples
 
 fn line(kpas: [Int]) -> Trend {
   fit_line(at_room_temperature(day, kpas)) else panic("no fit")
@@ -21,12 +22,12 @@ test "a rate is less sure from few or scattered readings" {
 
 test "the start of a fall is found, even between readings" {
   points = points_of(at_room_temperature(day, [240, 240, 240, 240, 238, 234, 230, 226]))
-  expect (find_start(points) - on_day(3.5)).abs() < 1h
-  expect find_start(points[4..]) == on_day(4.0)
+  expect (find_start(points, on_day(6.0)) - on_day(3.5)).abs() < 1h
+  expect find_start(points[4..], on_day(6.0)) == on_day(4.0)
 }
 
 test "a lagging sensor doesn't tilt the fit" {
-  history = Van { seed: each(0..10), days: 30 }.histories()[0]
+  history = samples.take_samples(Van { seed: each(0..10), days: 30 }.histories()[0]).readings
 
   // Cold mornings and then warm afternoons would look like a gain, if nothing allowed for it.
   mixed = history[..6] + history[6..].filter(it => {

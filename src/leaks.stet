@@ -1,0 +1,97 @@
+// Finds whether, when and how fast a tire leaked within one stretch.
+import ./reading { Air, Reading, day, excess_loss, has_lost_air, seepage, temperature_explains }
+import ./trend
+
+pub type Leak {
+  pub readonly high: Reading,  // These two readings first showed it.
+  pub readonly low: Reading,
+  pub readonly course: Course,
+}
+  // A drop explained by temperature alone is never called a leak.
+  claim not temperature_explains(@high, @low)
+
+pub data Course {
+  began: Moment,
+  is_start_seen: Bool,  // false if it was under way from the stretch's first reading
+  lowest: Reading,      // where the fall ends
+  rate: F64,            // pascals a day beyond the background, over the first tenth of the air
+}
+
+// A sound tire seeps about a third of the most that one may.
+fn usual_seepage(air: Air, span: Duration) -> F64 { F64(seepage(air, span)) / 3.0 }
+
+// The background of a tire that there's nothing to compare with.
+pub fn usual_background(readings: [Reading]) -> List<F64> {
+  readings.map(it => usual_seepage(readings[0].air(), it.time - readings[0].time))
+}
+
+// For each reading, `background` has the pascals that the tire would have lost by then if it were
+// sound. Without it, a leak would seem to begin early.
+pub fn find_leak(readings: [Reading], background: [F64], noise_margin: Int) -> Leak? {
+  require background.size == readings.size
+  claim if result is some(leak) { readings.has(leak.high) and readings.has(leak.low) }
+
+  (high, low) = try first_loss(readings, noise_margin)
+  Leak {
+    high: readings[high],
+    low: readings[low],
+    course: trace_course(readings, background, high, low),
+  }
+}
+
+// Readings within this many millikelvins of each other compare about equally well with any other.
+const temperature_band = 4000
+
+// Returns the positions of the first two readings between which air was lost. It tries each reading
+// against the fullest earlier one in each band of temperature, and not against them all.
+fn first_loss(readings: [Reading], noise_margin: Int) -> (Int, Int)? {
+  claim if result is some((high, low)) {
+    0 <= high < readings.size
+      and 0 <= low < readings.size
+      and not temperature_explains(readings[high], readings[low])
+  }
+
+  var fullest = Map<Int, Int>()
+  for at, reading in readings {
+    if fullest.values().max_by(high => excess_loss(readings[high], reading, noise_margin))
+          is some(high)
+        and has_lost_air(readings[high], reading, noise_margin) {
+      return (high, at)
+    }
+
+    edit held = fullest.get_or_insert(reading.temperature / temperature_band, at)
+    rival = readings[held]
+    aged = least_air(rival) - seepage(rival.air(), reading.time - rival.time)
+    if least_air(reading) >= aged { held = at }
+  }
+
+  none
+}
+
+fn least_air(reading: Reading) -> Int { reading.air() - reading.warm_doubt() }
+
+// `high` and `low` are the positions of the readings that first showed the leak.
+fn trace_course(readings: [Reading], background: [F64], high: Int, low: Int) -> Course {
+  full = readings[high]
+  end = low
+    + (readings[low..].find_min_by(it => {
+      it.air() + it.warm_doubt() + seepage(full.air(), it.time - full.time)
+    }) else panic("the low reading is there"))
+
+  // A leak slows as the tire empties, so only the first part of the fall is straight.
+  lead = max(2 * (readings[low].time - full.time), 3 * day)
+  from = readings.partition_point(it => it.time < full.time - lead)
+  straight = readings[low + 1..end + 1].find_where(it => 10 * it.air() < 9 * full.air())
+  to = if straight is some(count) { low + 1 + count } else { end + 1 }
+  var points = trend.points_of(readings[from..to])
+  for at, edit point in points { point.air += background[from + at] }
+  began = trend.find_start(points, readings[low - 1].time)
+
+  // If the readings are too erratic to show the fall as a line, the first two have to do.
+  rate = match trend.fit(points, began) {
+    some(line) if 2.0 * line.rate > F64(seepage(full.air(), day)) => line.rate
+    else => F64(full.air() - readings[low].air()) / trend.in_days(readings[low].time - full.time)
+  }
+
+  Course { began, is_start_seen: began > readings[0].time, lowest: readings[end], rate }
+}
