@@ -1,6 +1,7 @@
 // Makes up the logs of vans whose true story is known. Its physics shares no code with the program.
 import math { tau }
 import random
+import ./fleet { Fleet }
 import ./reading { Place, Reading }
 
 pub const wheels: [Str; 4] = ["FL", "FR", "RL", "RR"]
@@ -131,4 +132,13 @@ pub fn at_room_temperature(apart: Duration, kpas: [Int]) -> List<Reading> {
       temperature: 293_150,
     }
   })
+}
+
+pub fn Van.fleet(self) -> Fleet {
+  var fleet = Fleet.new()
+  for at, history in @histories() {
+    for reading in history { fleet.add(sensors[at], reading) }
+  }
+
+  fleet
 }

@@ -18,7 +18,7 @@ pub data Course {
 }
 
 // A sound tire seeps about a third of the most that one may.
-fn usual_seepage(air: Air, span: Duration) -> F64 { F64(seepage(air, span)) / 3.0 }
+pub fn usual_seepage(air: Air, span: Duration) -> F64 { F64(seepage(air, span)) / 3.0 }
 
 // The background of a tire that there's nothing to compare with.
 pub fn usual_background(readings: [Reading]) -> List<F64> {
@@ -26,12 +26,12 @@ pub fn usual_background(readings: [Reading]) -> List<F64> {
 }
 
 // For each reading, `background` has the pascals that the tire would have lost by then if it were
-// sound. Without it, a leak would seem to begin early.
+// sound. That much is no leak, and would make a real one seem to begin early.
 pub fn find_leak(readings: [Reading], background: [F64], noise_margin: Int) -> Leak? {
   require background.size == readings.size
   claim if result is some(leak) { readings.has(leak.high) and readings.has(leak.low) }
 
-  (high, low) = try first_loss(readings, noise_margin)
+  (high, low) = try first_loss(readings, background, noise_margin)
   Leak {
     high: readings[high],
     low: readings[low],
@@ -42,9 +42,10 @@ pub fn find_leak(readings: [Reading], background: [F64], noise_margin: Int) -> L
 // Readings within this many millikelvins of each other compare about equally well with any other.
 const temperature_band = 4000
 
-// Returns the positions of the first two readings between which air was lost. It tries each reading
-// against the fullest earlier one in each band of temperature, and not against them all.
-fn first_loss(readings: [Reading], noise_margin: Int) -> (Int, Int)? {
+// Returns the positions of the first two readings between which more air was lost than the
+// background explains. It tries each reading against the fullest earlier one in each band of
+// temperature, and not against them all.
+fn first_loss(readings: [Reading], background: [F64], noise_margin: Int) -> (Int, Int)? {
   claim if result is some((high, low)) {
     0 <= high < readings.size
       and 0 <= low < readings.size
@@ -53,10 +54,14 @@ fn first_loss(readings: [Reading], noise_margin: Int) -> (Int, Int)? {
 
   var fullest = Map<Int, Int>()
   for at, reading in readings {
-    if fullest.values().max_by(high => excess_loss(readings[high], reading, noise_margin))
-          is some(high)
-        and has_lost_air(readings[high], reading, noise_margin) {
-      return (high, at)
+    for _, high in fullest {
+      full = readings[high]
+      if not has_lost_air(full, reading, noise_margin) { continue }
+
+      // `excess_loss` has already allowed for the part of the background that's seepage.
+      shared =
+        background[at] - background[high] - usual_seepage(full.air(), reading.time - full.time)
+      if F64(excess_loss(full, reading, noise_margin)) > shared { return (high, at) }
     }
 
     edit held = fullest.get_or_insert(reading.temperature / temperature_band, at)

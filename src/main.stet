@@ -1,8 +1,8 @@
 import cli
 import io
 import system
-import ./fleet
 import ./input { BadInput }
+import ./survey { SharedSensorId }
 
 // Finds slow leaks in tire pressure sensor logs.
 data Options {
@@ -21,14 +21,9 @@ fn run(options: Options) -> Text {
   }
 
   var output = ""
-  for sensor in logs.fleet.sensors() {
-    history = logs.fleet.history(sensor)
-    if fleet.rival_vehicles(history) is some((one, other)) {
-      fail BadInput { message: "{one} and {other} both keep reporting sensor {sensor}" }
-    }
-
-    wheels = fleet.stays(history).map(stay => "{stay.place.vehicle} {stay.place.wheel}")
-    output.add("{sensor}: {wheels.join(", then ")}\n")
+  for tire in survey.survey(logs.fleet) {
+    wheels = tire.stays.map(stay => "{stay.place.vehicle} {stay.place.wheel}")
+    output.add("{tire.sensor}: {wheels.join(", then ")}\n")
   }
 
   output
@@ -43,6 +38,10 @@ fn main() -> u8 {
   output = run(options) catch e {
     return match e {
       BadInput(bad) => report_error(1, bad.message)
+      SharedSensorId(shared) => {
+        (one, other) = shared.vehicles
+        report_error(1, "{one} and {other} both keep reporting sensor {shared.sensor}")
+      }
       io.Error(failure) => report_error(2, "{failure}")
     }
   }

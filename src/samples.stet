@@ -14,7 +14,7 @@ pub fn take_samples(history: [Reading]) -> Samples {
   Samples { readings: without_glitches(hours, noise_margin), noise_margin }
 }
 
-pub fn median(take values: List<Int>) -> Int {
+fn median(take values: List<Int>) -> Int {
   require not values.is_empty()
 
   values.sort()
@@ -22,9 +22,9 @@ pub fn median(take values: List<Int>) -> Int {
 }
 
 // Picks the middle one of the coolest readings, since a sensor is most accurate on a cold tire.
-fn typical(hour: [Reading]) -> Reading {
-  coolest = hour.min_by(reading => reading.temperature) else panic("an hour has a reading")
-  var cool = hour.filter(reading => reading.temperature <= coolest.temperature + 3000)
+pub fn typical(readings: [Reading]) -> Reading {
+  coolest = readings.min_by(reading => reading.temperature) else panic("there are readings")
+  var cool = readings.filter(reading => reading.temperature <= coolest.temperature + 3000)
   cool.sort_by(reading => reading.air())
   cool[cool.size / 2]
 }

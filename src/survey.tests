@@ -1,0 +1,68 @@
+import ./garage { Build, Event, Schedule, Van, on_day }
+import ./leaks { Course }
+
+fn courses(tire: Tire) -> List<Course> { tire.findings.filter_map(it => it.leak?.course) }
+
+fn leaking(van: Van) -> List<Text> {
+  survey(van.fleet()).filter(tire => not courses(tire).is_empty()).map(tire => tire.sensor)
+}
+
+// All four tires lose 4% of their air in the ten days from day 20, as on a long way down a
+// mountain.
+fn shared_sag() -> List<(F64, Int, Event)> {
+  [0, 1, 2, 3].flat_map(tire => [(20.0, tire, Event.leak(0.4)), (30.0, tire, Event.leak(0.0))])
+}
+
+test "a small fall that all the tires share is no leak" {
+  van = Van { seed: each(0..5), schedule: each(Schedule.all), days: 40, story: shared_sag() }
+  expect leaking(van) == []
+}
+
+test "the same fall is a leak in a tire that has it alone, or with one other, or with no companion" {
+  van = Van { seed: each(0..5), schedule: :hourly, days: 40 }
+  expect leaking(Van { ..van, story: shared_sag()[..2] }) == ["A"]
+  expect leaking(Van { ..van, story: shared_sag()[..4] }) == ["A", "B"]
+  expect leaking(Van { ..van, tires: 1, story: shared_sag()[..2] }) == ["A"]
+}
+
+test "the companions show that a leak began after the fall that they shared" {
+  van = Van {
+    seed: each(0..5),
+    schedule: each(Schedule.all),
+    story: shared_sag() + [(33.0, 0, :leak(0.6))],
+  }
+
+  expect leaking(van) == ["A"]
+  [course] = courses(survey(van.fleet())[0]) else panic("expected one leak")
+  expect (course.began - on_day(33.0)).abs() < 60h
+}
+
+test "leaking tires don't excuse each other" {
+  count = each(1..=4)
+  story = List.filled_by(count, tire => (20.0, tire, Event.leak(0.8)))
+  van = Van { schedule: each(Schedule.all), build: each(Build.all), story }
+  expect leaking(van).join("") == "ABCD"[..count]
+}
+
+test "a companion's top-up isn't held against a tire" {
+  van = Van {
+    seed: each(0..5),
+    days: 120,
+    story: [(100.4, 1, :fill), (100.4, 2, :fill), (100.4, 3, :fill)],
+  }
+
+  expect leaking(van) == []
+}
+
+test "a leak goes with its sensor, and a rotation changes nothing about it" {
+  story: List<(F64, Int, Event)> = [(20.0, 0, :leak(0.5))]
+  van = Van { seed: each(0..3), schedule: each(Schedule.all), story }
+  rotated = Van { ..van, story: story + [(25.5, 0, :swap_wheels(3)), (25.5, 1, :swap_wheels(2))] }
+  expect leaking(rotated) == ["A"]
+
+  moved = survey(rotated.fleet())[0]
+  stayed = courses(survey(van.fleet())[0])
+  expect moved.stays.map(stay => stay.place.wheel) == ["FL", "RR"]
+  expect courses(moved).map(it => (it.began, it.rate.round()))
+    == stayed.map(it => (it.began, it.rate.round()))
+}
