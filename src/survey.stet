@@ -1,12 +1,12 @@
 // Takes every tire of a fleet from its readings to its leaks.
 import ./companions { Companions }
-import ./cuts { Stretch }
+import ./cuts
+import ./findings { Finding }
 import ./fleet { Fleet, Stay }
-import ./leaks { Leak }
+import ./leaks
 import ./reading { Reading }
 import ./samples
 
-pub data Finding { stretch: Stretch, leak: Leak? }
 pub data Tire { sensor: Text, stays: List<Stay>, noise_margin: Int, findings: List<Finding> }
 pub data SharedSensorId { sensor: Text, vehicles: (Text, Text) }
 
@@ -26,7 +26,8 @@ pub fn survey(all: Fleet) -> List<Tire> {
     for edit finding in tire.findings {
       if finding.leak is none { continue }
       background = others.background(tire.sensor, finding.stretch.readings)
-      finding.leak = leaks.find_leak(finding.stretch.readings, background, tire.noise_margin)
+      leak = leaks.find_leak(finding.stretch.readings, background, tire.noise_margin)
+      finding = Finding.new(finding.stretch, leak)
     }
   }
 
@@ -39,7 +40,7 @@ fn examine_alone(sensor: Str, history: [Reading]) -> Tire {
   taken = samples.take_samples(history)
   findings = cuts.cut_up(taken.readings, cuts.find_cuts(taken)).map(stretch => {
     background = leaks.usual_background(stretch.readings)
-    Finding { leak: leaks.find_leak(stretch.readings, background, taken.noise_margin), stretch }
+    Finding.new(stretch, leaks.find_leak(stretch.readings, background, taken.noise_margin))
   })
 
   Tire { sensor, stays: fleet.stays(history), noise_margin: taken.noise_margin, findings }
