@@ -13,6 +13,8 @@ pub data Cut { since: Moment, time: Moment, cause: Cause }
 // The readings between two cuts. Only a history's first stretch is opened by none.
 pub data Stretch { opened_by: Cut?, readings: List<Reading> }
 
+pub fn Stretch.is_refilled(self) -> Bool { @opened_by is some(cut) and cut.cause is not :drop }
+
 // Long enough to compare a Monday's cold reading with the Friday's.
 const look_back = 72h
 

@@ -61,7 +61,7 @@ fn is_surely_level(readings: [Reading]) -> Bool {
 pub fn Finding.shows_recovery(self) -> Bool {
   claim result == (@steady_count > 0 and @stretch.opened_by is some(cut) and cut.cause is not :drop)
 
-  @steady_count > 0 and @stretch.opened_by?.cause is some(:top_up)
+  @steady_count > 0 and @stretch.is_refilled()
 }
 
 pub fn Finding.steady_for(self) -> Duration {

@@ -142,3 +142,16 @@ pub fn Van.fleet(self) -> Fleet {
 
   fleet
 }
+
+// Returns the rows of the van's log, in kPa and °C.
+pub fn Van.rows(self) -> List<Text> {
+  var rows = List<Text>()
+  for at, history in @histories() {
+    for it in history {
+      values = "{F64(it.pressure) / 1000.0},{(it.temperature - 273_150) / 1000}"
+      rows.push("{it.time},van,{it.place.wheel},{sensors[at]},{values}\n")
+    }
+  }
+
+  rows
+}

@@ -2,6 +2,7 @@ import cli
 import io
 import system
 import ./input { BadInput }
+import ./report
 import ./survey { SharedSensorId }
 
 // Finds slow leaks in tire pressure sensor logs.
@@ -20,13 +21,7 @@ fn run(options: Options) -> Text {
     io.print_error("slow-leaks: skipped {logs.skipped_rows.with_noun("bad row", "bad rows")}")
   }
 
-  var output = ""
-  for tire in survey.survey(logs.fleet) {
-    wheels = tire.stays.map(stay => "{stay.place.vehicle} {stay.place.wheel}")
-    output.add("{tire.sensor}: {wheels.join(", then ")}\n")
-  }
-
-  output
+  report.fleet_report(survey.survey(logs.fleet), logs.units)
 }
 
 fn report_error(exit_code: u8, message: Str) -> u8 {

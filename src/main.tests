@@ -1,5 +1,7 @@
 // These tests run the real main on a simulated machine.
+import random
 import server/scenarios { CommandResult, run_command, write_file }
+import ./garage { Van }
 
 const header = "time,vehicle,wheel,sensor,pressure_kpa,temperature_c\n"
 const good_row = "2026-03-01 08:00,van,FL,A,240,20\n"
@@ -10,12 +12,71 @@ fn refused(exit_code: u8, message: Str) -> CommandResult {
   CommandResult { exit_code, stderr: "slow-leaks: {message}\n" }
 }
 
-test "a sensor is followed from one log to the next" with scenarios {
+// Tire A leaks, is topped up, moves to the back and is mended. B is let down, and C still leaks.
+fn busy_van() -> Van {
+  Van {
+    days: 80,
+    story: [
+      (10.0, 0, :leak(1.0)),
+      (20.4, 0, :fill),
+      (25.4, 0, :swap_wheels(3)),
+      (30.4, 0, :leak(0.0)),
+      (30.4, 0, :fill),
+      (35.4, 1, :let_out(8.0)),
+      (60.0, 2, :leak(0.5)),
+    ],
+  }
+}
+
+test "the report lists each episode, with the open ones first" with scenarios {
+  // In truth C lost 1.7 kPa a day from October 31, and A lost 3.4 from September 11.
+  expected = """
+    4 tires on 1 vehicle, 2026-09-01 to 2026-11-19
+
+    Leak episodes
+    VEHICLE  WHEEL        SENSOR  BEGAN             RATE         LOWEST   REFILLS  STATE
+    van      RL           C       about 2026-10-30  1.6 kPa/day  196 kPa  0        OPEN, fell until 2026-11-19
+    van      RR (was FL)  A       about 2026-09-10  3.1 kPa/day  205 kPa  2        closed, steady from 2026-10-01
+
+    Sudden drops that went no further (was air let out?)
+    VEHICLE  WHEEL  SENSOR  DATE        PRESSURE
+    van      FR     B       2026-10-06  235 kPa to 213 kPa
+
+    """
   with_tool(() => {
-    write_file("march", header + good_row)
-    april = "{header}2026-04-01 08:00,van,RR,a,240,20\n"
-    expect run_command("- march", input: april)
-      == CommandResult { stdout: "A: van FL, then van RR\n" }
+    expect run_command("-", input: header + busy_van().rows().join(""))
+      == CommandResult { stdout: expected }
+  })
+}
+
+test "a sound van has nothing to report" with scenarios {
+  with_tool(() => {
+    expect run_command("-", input: header + Van {}.rows().join("")).stdout
+      == "4 tires on 1 vehicle, 2026-09-01 to 2026-10-30\n\nNo leaks were found.\n"
+  })
+}
+
+test "the order of the rows, and rows that are given twice, make no difference" with scenarios {
+  var rows = busy_van().rows(), rng = random.new(each(0..3))
+
+  // These clash with rows that have the same time and sensor.
+  rows.append(rows[..40].map(row => row.replace(",FL,", ",SPARE,")))
+  in_order = header + rows.join("")
+  rng.shuffle(edit rows)
+  with_tool(() => {
+    write_file("one", header + rows[..400].join(""))
+    write_file("two", header + rows[300..].join(""))
+    expect run_command("two one") == run_command("-", input: in_order)
+  })
+}
+
+test "a sensor is followed to another vehicle and log, and the first log sets the units"
+    with scenarios {
+  in_psi = header.replace("kpa", "psi") + "2026-03-03 08:00,bus,RR,a,29,20\n"
+  with_tool(() => {
+    write_file("earlier", header + good_row)
+    expect run_command("- earlier", input: in_psi).stdout.lines()[4]
+      == "bus      RR (was van FL)  A       by 2026-03-01  2.88 psi/day  29.0 psi  0        OPEN, fell until 2026-03-03"
   })
 }
 

@@ -36,3 +36,14 @@ test "what no tire could have is refused" {
   expect PressureUnit.kpa.read(text) is none
   expect TemperatureUnit.c.read(text) is none
 }
+
+pub fn PressureUnit.show(self, pascals: Int) -> Text {
+  "{(F64(pascals) / @pascals).to_fixed(@places)} {@symbol}"
+}
+
+pub fn PressureUnit.show_rate(self, pascals_a_day: F64) -> Text {
+  "{(pascals_a_day / @pascals).to_fixed(@places + 1)} {@symbol}/day"
+}
+
+expect PressureUnit.psi.show(240_000) == "34.8 psi"
+expect PressureUnit.kpa.show_rate(1_740.0) == "1.7 kPa/day"

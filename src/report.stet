@@ -1,0 +1,120 @@
+// Words the mechanic's report.
+import time
+import unicode
+import ./episodes { Episode }
+import ./leaks { Course }
+import ./survey { Tire }
+import ./trend
+import ./units { Units }
+
+pub fn fleet_report(tires: [Tire], units: Units) -> Text {
+  [summary(tires), episode_section(tires, units), drop_section(tires, units)]
+    .filter(part => not part.is_empty())
+    .join("\n")
+}
+
+fn summary(tires: [Tire]) -> Text {
+  stays = tires.flat_map(tire => tire.stays)
+  vehicles = Set.of(stays.map(stay => stay.place.vehicle)).size
+  from = stays.map(stay => stay.from).min() else panic("there are readings")
+  to = stays.map(stay => stay.to).max() else panic("there are readings")
+  counts = "{tires.size.with_noun("tire", "tires")} on {vehicles.with_noun("vehicle", "vehicles")}"
+  "{counts}, {time.date(from)} to {time.date(to)}\n"
+}
+
+// Returns nothing if there are no rows. `headings` are separated by commas.
+fn section(title: Str, headings: Str, rows: [List<Text>]) -> Text {
+  if rows.is_empty() { return "" }
+  var lines = [headings.split(',').map(heading => Text(heading))]
+  "{title}\n{unicode.format_table(lines + rows, [])}"
+}
+
+// The cells that tell the mechanic where a tire is now, and where it was at the time.
+fn whereabouts(tire: Tire, when: Moment) -> List<Text> {
+  now = tire.stays[tire.stays.size - 1].place
+  then = (tire.stays.last_where(stay => stay.from <= when) else tire.stays[0]).place
+  wheel = if then == now {
+    now.wheel
+  } else if then.vehicle == now.vehicle {
+    "{now.wheel} (was {then.wheel})"
+  } else {
+    "{now.wheel} (was {then.vehicle} {then.wheel})"
+  }
+
+  [now.vehicle, wheel, tire.sensor]
+}
+
+pub fn beginning(course: Course) -> Text {
+  "{if course.is_start_seen { "about" } else { "by" }} {time.date(course.began)}"
+}
+
+data EpisodeRow { is_closed: Bool, rate: F64, cells: List<Text> }
+
+// Open episodes come first, and the fastest of them first of all.
+fn episode_section(tires: [Tire], units: Units) -> Text {
+  var rows = tires.flat_map(tire => {
+    episodes.find_episodes(tire.findings).map(episode => episode_row(tire, episode, units))
+  })
+
+  if rows.is_empty() { return "No leaks were found.\n" }
+  rows.sort_by(row => (row.is_closed, -row.rate))
+  headings = "VEHICLE,WHEEL,SENSOR,BEGAN,RATE,LOWEST,REFILLS,STATE"
+  section("Leak episodes", headings, rows.map(row => row.cells))
+}
+
+fn episode_row(tire: Tire, episode: Episode, units: Units) -> EpisodeRow {
+  courses = tire.findings[episode.first..episode.last + 1].filter_map(it => it.leak?.course)
+  rate = courses.sum(it => it.rate * days_falling(it)) / courses.sum(days_falling)
+  lowest = courses.map(it => it.lowest.adjusted_pressure()).min() else panic("an episode leaks")
+  end = episode.closed_by else (tire.findings.size - 1)
+  refills = tire.findings[episode.first + 1..end + 1].count(it => it.stretch.is_refilled())
+  cells: List<Text> = [
+    beginning(courses[0]),
+    units.pressure.show_rate(rate),
+    units.pressure.show(lowest),
+    "{refills}",
+    state(tire, episode, courses[courses.size - 1]),
+  ]
+
+  is_closed = episode.closed_by is not none
+  EpisodeRow { is_closed, rate, cells: whereabouts(tire, courses[0].began) + cells }
+}
+
+fn days_falling(course: Course) -> F64 { trend.in_days(course.lowest.time - course.began) }
+
+fn state(tire: Tire, episode: Episode, latest: Course) -> Text {
+  if episode.closed_by is some(at) {
+    return "closed, steady from {time.date(tire.findings[at].stretch.readings[0].time)}"
+  }
+
+  refilled = tire.findings[episode.last + 1..].last_where(it => it.stretch.is_refilled())
+  match refilled?.stretch.opened_by {
+    some(cut) => "OPEN, refilled {time.date(cut.time)} but not shown steady"
+    none => "OPEN, fell until {time.date(latest.lowest.time)}"
+  }
+}
+
+fn drop_section(tires: [Tire], units: Units) -> Text {
+  var rows = List<List<Text>>()
+  for tire in tires {
+    for at, finding in tire.findings {
+      if finding.stretch.opened_by is some(cut) and cut.cause is :drop {
+        rows.push(whereabouts(tire, cut.time) + ["{time.date(cut.time)}", change(tire, at, units)])
+      }
+    }
+  }
+
+  title = "Sudden drops that went no further (was air let out?)"
+  section(title, "VEHICLE,WHEEL,SENSOR,DATE,PRESSURE", rows)
+}
+
+// Gives the pressures on each side of the cut that opens a finding.
+pub fn change(tire: Tire, at: Int, units: Units) -> Text {
+  before = tire.findings[..at].last_where(it => not it.stretch.readings.is_empty())
+  sides = [before?.stretch.readings.last(), tire.findings[at].stretch.readings.first()]
+  sides
+    .map(side => {
+      if side is some(it) { units.pressure.show(it.adjusted_pressure()) } else { "unknown" }
+    })
+    .join(" to ")
+}
