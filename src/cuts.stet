@@ -1,10 +1,12 @@
 // Cuts a history wherever somebody put air in or let it out.
 import ./reading { Reading, day, has_gained_air, has_lost_air, sure_gain, sure_loss }
 import ./samples { Samples }
+import ./service { Job }
 import ./trend
 
 pub type Cause =
   | top_up
+  | repair(date: Moment)  // To a sensor it's a top-up, so only the service record can tell.
   | drop  // The pressure fell in one step and then stayed there, as when air is let out.
 
 // It happened after `since`, and readings from `time` on show its effect.
@@ -91,7 +93,7 @@ pub fn find_cuts(samples: Samples) -> List<Cut> {
 
       // Overfilling a tire and bleeding it back is one top-up.
       if edit cuts.last() is some(last) and last.cause is :top_up and cut.time - last.time <= 3h {
-        last.time = cut.time
+        last = Cut { ..cut, cause: :top_up }
       } else {
         cuts.push(cut)
       }
@@ -106,6 +108,39 @@ pub fn find_cuts(samples: Samples) -> List<Cut> {
 
 fn cut_before(readings: [Reading], at: Int, cause: Cause) -> Cut {
   Cut { since: readings[at - 1].time, time: readings[at].time, cause }
+}
+
+// Records are written from memory, and in local time.
+const record_slack = 12h
+
+// Adds a job from the service record. If the readings show a step at about that time, that was the
+// job. Of two such steps it was the later, as when a tire is pumped up for the drive to the shop.
+pub fn add_job(edit cuts: List<Cut>, job: Job) {
+  cause: Cause = match job.work {
+    :top_up => :top_up
+    :repair => :repair(job.when.from)
+  }
+
+  var near = List<(Duration, Bool, Int)>()
+  for at, cut in cuts {
+    distance = job.when.distance(cut.since, cut.time)
+    is_another_repair = job.work is :repair and cut.cause is :repair(_) and cut.cause != cause
+    if distance <= record_slack and not is_another_repair {
+      near.push((distance, cut.cause is :drop, -at))
+    }
+  }
+
+  if near.min() is some((_, _, latest)) {
+    edit cut = cuts[-latest]
+    if cut.cause is :repair(_) { return }
+    cut.cause = cause
+
+    // The record places it more closely than a gap in the log does.
+    if cut.since < job.when.to < cut.time { cut.time = job.when.to }
+  } else {
+    at = cuts.partition_point(cut => cut.time <= job.when.to)
+    cuts.insert(at, Cut { since: job.when.from, time: job.when.to, cause })
+  }
 }
 
 // The readings and the cuts are both in order of time.

@@ -61,3 +61,10 @@ pub fn rival_vehicles(history: [Reading]) -> (Text, Text)? {
 
   none
 }
+
+// Says when a tire came to a wheel, if it was there at `when`. That's where it was last heard, or
+// if it hadn't been heard yet, where it was first.
+pub fn arrival(route: [Stay], place: Place, when: Moment) -> Moment? {
+  stay = try (route.last_where(stay => stay.from <= when) else route.first())
+  if stay.place.value == place { stay.from } else { none }
+}

@@ -1,14 +1,16 @@
 import cli
 import io
 import system
+import time
 import ./input { BadInput }
 import ./report
-import ./survey { SharedSensorId }
+import ./survey { SharedSensorId, UnknownTire }
 
 // Finds slow leaks in tire pressure sensor logs.
 data Options {
-  logs: LogFiles,       // CSV files of readings, or - for standard input
-  skip_bad_rows: Bool,  // leave out readings that can't be used, and don't stop at the first
+  logs: LogFiles,            // CSV files of readings, or - for standard input
+  service: cli.FileOrDash?,  // a CSV file of repairs and top-ups
+  skip_bad_rows: Bool,       // leave out readings that can't be used, and don't stop at the first
 }
 
 type LogFiles = List<cli.FileOrDash> where it.size > 0
@@ -16,12 +18,13 @@ type LogFiles = List<cli.FileOrDash> where it.size > 0
 Options is cli.Cli { logs as "LOG" }
 
 fn run(options: Options) -> Text {
+  jobs = if options.service is some(file) { input.read_service_record(file) } else { [] }
   logs = input.read_logs(options.logs, options.skip_bad_rows)
   if logs.skipped_rows > 0 {
     io.print_error("slow-leaks: skipped {logs.skipped_rows.with_noun("bad row", "bad rows")}")
   }
 
-  report.fleet_report(survey.survey(logs.fleet), logs.units)
+  report.fleet_report(survey.survey(logs.fleet, jobs), logs.units)
 }
 
 fn report_error(exit_code: u8, message: Str) -> u8 {
@@ -36,6 +39,15 @@ fn main() -> u8 {
       SharedSensorId(shared) => {
         (one, other) = shared.vehicles
         report_error(1, "{one} and {other} both keep reporting sensor {shared.sensor}")
+      }
+      UnknownTire(unknown) => {
+        tire = match unknown.job.target {
+          :sensor(sensor) => "sensor {sensor}"
+          :wheel(place) => "a tire on {place.vehicle} {place.wheel}"
+        }
+
+        date = time.date(unknown.job.when.from)
+        report_error(1, "the job on {date} is for {tire}, which the logs don't have")
       }
       io.Error(failure) => report_error(2, "{failure}")
     }

@@ -111,3 +111,13 @@ test "an id that two vehicles use is refused" with scenarios {
     expect run_command("-", input: log) == refused(1, "bus and van both keep reporting sensor 1")
   })
 }
+
+test "a service record that can't be used is refused" with scenarios {
+  with_tool(() => {
+    write_file("log", header + good_row)
+    expect run_command("log --service -", input: "time,event,sensor\n2026-03-01,repair,Z\n")
+      == refused(1, "the job on 2026-03-01 is for sensor Z, which the logs don't have")
+    expect run_command("log --service -", input: "time,sensor\n")
+      == refused(1, "-:1: there's no column called event")
+  })
+}

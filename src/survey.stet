@@ -1,18 +1,30 @@
 // Takes every tire of a fleet from its readings to its leaks.
 import ./companions { Companions }
-import ./cuts
+import ./cuts { Cut }
 import ./findings { Finding }
 import ./fleet { Fleet, Stay }
 import ./leaks
 import ./reading { Reading }
-import ./samples
+import ./samples { Samples }
+import ./service { Job }
 
 pub data Tire { sensor: Text, stays: List<Stay>, noise_margin: Int, findings: List<Finding> }
 pub data SharedSensorId { sensor: Text, vehicles: (Text, Text) }
 
+pub data UnknownTire { job: Job }
+
+data Track { sensor: Text, stays: List<Stay>, samples: Samples, cuts: List<Cut> }
+
 // Returns the tires in order of their sensors.
-pub fn survey(all: Fleet) -> List<Tire> {
-  var tires = all.sensors().map(sensor => examine_alone(sensor, all.history(sensor)))
+pub fn survey(all: Fleet, jobs: [Job] = []) -> List<Tire> {
+  var tracks = all.sensors().map(sensor => follow(sensor, all.history(sensor)))
+  for job in jobs.sorted_by(it => (it.when.from, it.when.to, it.work is :repair)) {
+    at = find_target(tracks, job) else fail UnknownTire { job }
+    cuts.add_job(edit tracks[at].cuts, job)
+  }
+
+  var tires = List<Tire>()
+  for track in take tracks { tires.push(examine_alone(track)) }
 
   // What each tire's own readings suggest says which of them are fit to be compared with.
   var others = Companions.new()
@@ -34,14 +46,36 @@ pub fn survey(all: Fleet) -> List<Tire> {
   tires
 }
 
-fn examine_alone(sensor: Str, history: [Reading]) -> Tire {
+fn follow(sensor: Str, history: [Reading]) -> Track {
   if fleet.rival_vehicles(history) is some(vehicles) { fail SharedSensorId { sensor, vehicles } }
 
   taken = samples.take_samples(history)
-  findings = cuts.cut_up(taken.readings, cuts.find_cuts(taken)).map(stretch => {
+  Track { sensor, stays: fleet.stays(history), cuts: cuts.find_cuts(taken), samples: taken }
+}
+
+// A wheel names the tire that came into the shop on it, which is the last to have arrived there.
+// If the job is older than that wheel's readings, it's the first to arrive afterward.
+fn find_target(tracks: [Track], job: Job) -> Int? {
+  match job.target {
+    :sensor(sensor) => tracks.find_where(track => track.sensor == sensor)
+    :wheel(place) => {
+      var ranked = List<(Bool, Duration, Int)>()
+      for at, track in tracks {
+        arrived = fleet.arrival(track.stays, place, job.when.from) else continue
+        ranked.push((arrived > job.when.from, (arrived - job.when.from).abs(), at))
+      }
+
+      (try ranked.min()).2
+    }
+  }
+}
+
+fn examine_alone(track: Track) -> Tire {
+  noise_margin = track.samples.noise_margin
+  findings = cuts.cut_up(track.samples.readings, track.cuts).map(stretch => {
     background = leaks.usual_background(stretch.readings)
-    Finding.new(stretch, leaks.find_leak(stretch.readings, background, taken.noise_margin))
+    Finding.new(stretch, leaks.find_leak(stretch.readings, background, noise_margin))
   })
 
-  Tire { sensor, stays: fleet.stays(history), noise_margin: taken.noise_margin, findings }
+  Tire { sensor: track.sensor, stays: track.stays, noise_margin, findings }
 }

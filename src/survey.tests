@@ -66,3 +66,16 @@ test "a leak goes with its sensor, and a rotation changes nothing about it" {
   expect courses(moved).map(it => (it.began, it.rate.round()))
     == stayed.map(it => (it.began, it.rate.round()))
 }
+
+fn repaired_sensors(van: Van, wheel: Str, days: F64) -> List<Text> {
+  when = service.When { from: on_day(days), to: on_day(days + 0.99) }
+  job = Job { when, work: :repair, target: :wheel(reading.Place { vehicle: "van", wheel }) }
+  survey(van.fleet(), [job]).filter(tire => tire.findings.size == 2).map(tire => tire.sensor)
+}
+
+test "a job on a wheel goes to the tire that came in on it" {
+  van = Van { days: 20, story: [(10.5, 0, :swap_wheels(3))] }
+  expect repaired_sensors(van, "FL", each(-5.0, 0.0, 10.0)) == ["A"]
+  expect repaired_sensors(van, "FL", each(11.0, 50.0)) == ["D"]
+  expect repaired_sensors(van, "SPARE", 5.0) fails UnknownTire { .. }
+}
