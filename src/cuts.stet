@@ -17,6 +17,8 @@ pub data Stretch { opened_by: Cut?, readings: List<Reading> }
 
 pub fn Stretch.is_refilled(self) -> Bool { @opened_by is some(cut) and cut.cause is not :drop }
 
+pub fn Stretch.is_repaired(self) -> Bool { @opened_by?.cause is some(:repair(_)) }
+
 // Long enough to compare a Monday's cold reading with the Friday's.
 const look_back = 72h
 

@@ -121,3 +121,26 @@ test "a service record that can't be used is refused" with scenarios {
       == refused(1, "-:1: there's no column called event")
   })
 }
+
+test "the report says whether each repair held" with scenarios {
+  record = """
+    time,event,vehicle,wheel,sensor
+    2026-10-01,repair,van,RR,
+    2026-09-21 10:00,repair,,,A
+    2026-09-05,repair,,,C
+    2026-11-15,repair,,,D
+    """
+  expected = """
+    Repairs
+    VEHICLE  WHEEL        SENSOR  DATE        RESULT
+    van      RL           C       2026-09-05  held, steady for 54 days, then a new leak about 2026-10-30
+    van      RR (was FL)  A       2026-09-21  DID NOT HOLD, losing 3.2 kPa/day by 2026-09-21
+    van      RR           A       2026-10-01  held, steady for 49 days
+    van      FL           D       2026-11-15  can't tell yet, needs 14 steady days without more air
+    """
+  with_tool(() => {
+    write_file("log", header + busy_van().rows().join(""))
+    expect run_command("log --service -", input: record).stdout.split_text("\n\n").get(2)
+      == expected
+  })
+}

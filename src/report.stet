@@ -2,13 +2,21 @@
 import time
 import unicode
 import ./episodes { Episode }
+import ./findings { steady_days }
 import ./leaks { Course }
+import ./reading { day }
+import ./repairs
 import ./survey { Tire }
 import ./trend
 import ./units { Units }
 
 pub fn fleet_report(tires: [Tire], units: Units) -> Text {
-  [summary(tires), episode_section(tires, units), drop_section(tires, units)]
+  [
+    summary(tires),
+    episode_section(tires, units),
+    repair_section(tires, units),
+    drop_section(tires, units),
+  ]
     .filter(part => not part.is_empty())
     .join("\n")
 }
@@ -91,6 +99,45 @@ fn state(tire: Tire, episode: Episode, latest: Course) -> Text {
   match refilled?.stretch.opened_by {
     some(cut) => "OPEN, refilled {time.date(cut.time)} but not shown steady"
     none => "OPEN, fell until {time.date(latest.lowest.time)}"
+  }
+}
+
+fn repair_section(tires: [Tire], units: Units) -> Text {
+  var rows = List<List<Text>>()
+  for tire in tires {
+    for at, finding in tire.findings {
+      some(:repair(date)) = finding.stretch.opened_by?.cause else continue
+      rows.push(whereabouts(tire, date) + ["{time.date(date)}", repair_result(tire, at, units)])
+    }
+  }
+
+  section(
+    "Repairs",
+    "VEHICLE,WHEEL,SENSOR,DATE,RESULT",
+    rows.sorted_by(row => (row[0][..], row[3][..])),
+  )
+}
+
+fn repair_result(tire: Tire, repair: Size, units: Units) -> Text {
+  match repairs.judge(tire.findings, repair) {
+    :held(at) => {
+      held = "held, steady for {tire.findings[at].steady_for() / day} days"
+      next_repair = tire.findings[at + 1..].find_where(it => it.stretch.is_repaired())
+      until = if next_repair is some(after) { at + 1 + after } else { tire.findings.size }
+      relapse = tire.findings[at..until].first_where(it => it.leak is not none)
+      if relapse?.leak is some(leak) {
+        "{held}, then a new leak {beginning(leak.course)}"
+      } else {
+        held
+      }
+    }
+    :failed(at) => {
+      course = tire.findings[at].leak?.course else panic("a repair fails by a leak")
+      "DID NOT HOLD, losing {units.pressure.show_rate(course.rate)} {beginning(course)}"
+    }
+    :dropped(_) => "can't tell, since a sudden drop followed"
+    :redone(_) => "can't tell, since another repair followed"
+    :unsettled => "can't tell yet, needs {steady_days} steady days without more air"
   }
 }
 

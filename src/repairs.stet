@@ -1,0 +1,49 @@
+// Judges whether a repair held.
+import ./findings { Finding }
+
+// Each position is that of the finding that settled it.
+pub type Verdict =
+  | held(Size)
+  | failed(Size)
+  | dropped(Size)  // A sudden drop came first, and it may or may not have been the leak.
+  | redone(Size)   // Another repair came first.
+  | unsettled      // The readings end first.
+
+// Says whether these findings show neither a leak nor a recovery.
+spec fn says_nothing(findings: [Finding], from: Int, to: Int) -> Bool {
+  every at in from..to {
+    findings[at].leak is none and not findings[at].shows_recovery()
+  }
+}
+
+// `repair` is the position of the finding that the repair opens.
+pub fn judge(findings: [Finding], repair: Size) -> Verdict {
+  require repair < findings.size
+
+  // A repair held only if the tire stayed steady before any leak, and failed only if it leaked
+  // first.
+  claim match result {
+    :held(at) => repair <= at < findings.size and findings[at].shows_recovery()
+    :failed(at) => repair <= at < findings.size
+      and findings[at].leak is not none
+      and not findings[at].shows_recovery()
+    :dropped(at) =>
+      repair < at < findings.size and findings[at].stretch.opened_by?.cause is some(:drop)
+    :redone(at) => repair < at < findings.size and findings[at].stretch.is_repaired()
+    :unsettled => says_nothing(findings, repair, findings.size)
+  }
+
+  claim if result is :held(at) | :failed(at) | :dropped(at) | :redone(at) {
+    says_nothing(findings, repair, at)
+  }
+
+  for at in repair..findings.size {
+    finding = findings[at]
+    if at > repair and finding.stretch.is_repaired() { return :redone(at) }
+    if at > repair and finding.stretch.opened_by?.cause is some(:drop) { return :dropped(at) }
+    if finding.shows_recovery() { return :held(at) }
+    if finding.leak is not none { return :failed(at) }
+  }
+
+  :unsettled
+}
