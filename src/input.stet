@@ -3,7 +3,7 @@ import cli
 import io
 import ./fleet { Fleet }
 import ./sensor_log { SensorLog }
-import ./service { Job, ServiceRecord }
+import ./service { Entry, ServiceRecord }
 import ./sheet { BadLine }
 import ./units { Units }
 
@@ -55,15 +55,15 @@ pub fn read_logs(files: [cli.FileOrDash], skip_bad_rows: Bool) -> Logs {
   fail BadInput { message: "there are no readings" }
 }
 
-pub fn read_service_record(file: cli.FileOrDash) -> List<Job> {
-  var jobs = List<Job>(), record: ServiceRecord? = none
+pub fn read_service_record(file: cli.FileOrDash) -> List<Entry> {
+  var entries = List<Entry>(), record: ServiceRecord? = none
   each_line(file, line => {
     if edit record is some(rows) {
-      jobs.push(rows.read_row(line))
+      entries.push(rows.read_row(line))
     } else {
       record = ServiceRecord.new(line)
     }
   })
 
-  jobs
+  entries
 }

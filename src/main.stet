@@ -9,7 +9,7 @@ import ./survey { SharedSensorId, UnknownTire }
 // Finds slow leaks in tire pressure sensor logs.
 data Options {
   logs: LogFiles,            // CSV files of readings, or - for standard input
-  service: cli.FileOrDash?,  // a CSV file of repairs and top-ups
+  service: cli.FileOrDash?,  // a CSV file of repairs, top-ups and warning lights
   skip_bad_rows: Bool,       // leave out readings that can't be used, and don't stop at the first
 }
 
@@ -18,13 +18,15 @@ type LogFiles = List<cli.FileOrDash> where it.size > 0
 Options is cli.Cli { logs as "LOG" }
 
 fn run(options: Options) -> Text {
-  jobs = if options.service is some(file) { input.read_service_record(file) } else { [] }
+  entries = if options.service is some(file) { input.read_service_record(file) } else { [] }
   logs = input.read_logs(options.logs, options.skip_bad_rows)
   if logs.skipped_rows > 0 {
     io.print_error("slow-leaks: skipped {logs.skipped_rows.with_noun("bad row", "bad rows")}")
   }
 
-  report.fleet_report(survey.survey(logs.fleet, jobs), logs.units)
+  jobs = entries.filter_map(entry => if entry is :job(job) { job } else { none })
+  complaints = entries.filter_map(entry => if entry is :complaint(it) { it } else { none })
+  report.fleet_report(survey.survey(logs.fleet, jobs), complaints, logs.units)
 }
 
 fn report_error(exit_code: u8, message: Str) -> u8 {

@@ -144,3 +144,27 @@ test "the report says whether each repair held" with scenarios {
       == expected
   })
 }
+
+test "the report explains each warning light" with scenarios {
+  record = """
+    time,event,vehicle
+    2026-09-05,warning-light,van
+    2026-09-20 07:10,warning-light,van
+    2026-10-31,warning-light,van
+    2026-09-20,warning-light,bus
+    """
+  expected = """
+    Warning lights
+    VEHICLE  DATE        LOWEST TIRE  READING            CAUSE
+    bus      2026-09-20  -            -                  can't tell, since there are no readings then
+    van      2026-09-05  FL A         230 kPa at 12 °C   no tire was unusually low
+    van      2026-09-20  FL A         178 kPa at -9 °C   LEAK: 208 kPa when adjusted, usually 243 kPa
+    van      2026-10-31  RL C         188 kPa at -16 °C  cold: 228 kPa when adjusted, usually 241 kPa
+
+    """
+  with_tool(() => {
+    write_file("log", header + Van { days: 80, story: busy_van().story[..5] }.rows().join(""))
+    expect run_command("log --service -", input: record).stdout.split_text("\n\n").last()
+      == expected
+  })
+}

@@ -4,18 +4,21 @@ import unicode
 import ./episodes { Episode }
 import ./findings { steady_days }
 import ./leaks { Course }
+import ./lights { Lowest }
 import ./reading { day }
 import ./repairs
+import ./service { Complaint }
 import ./survey { Tire }
 import ./trend
 import ./units { Units }
 
-pub fn fleet_report(tires: [Tire], units: Units) -> Text {
+pub fn fleet_report(tires: [Tire], complaints: [Complaint], units: Units) -> Text {
   [
     summary(tires),
     episode_section(tires, units),
     repair_section(tires, units),
     drop_section(tires, units),
+    light_section(tires, complaints, units),
   ]
     .filter(part => not part.is_empty())
     .join("\n")
@@ -153,6 +156,39 @@ fn drop_section(tires: [Tire], units: Units) -> Text {
 
   title = "Sudden drops that went no further (was air let out?)"
   section(title, "VEHICLE,WHEEL,SENSOR,DATE,PRESSURE", rows)
+}
+
+fn light_section(tires: [Tire], complaints: [Complaint], units: Units) -> Text {
+  var rows = List<List<Text>>()
+  for complaint in complaints.sorted_by(it => (it.vehicle[..], it.when.from, it.when.to)) {
+    var row: List<Text> = [complaint.vehicle, "{time.date(complaint.when.from)}"]
+    if lights.find_lowest(tires, complaint) is some(lowest) {
+      reading = lowest.reading
+      row.push("{reading.place.wheel} {lowest.sensor}")
+      row.push(
+        "{units.pressure.show(reading.pressure)} at {units.temperature.show(reading.temperature)}"
+      )
+      row.push(light_cause(lowest, units))
+    } else {
+      row.append(["-", "-", "can't tell, since there are no readings then"])
+    }
+
+    rows.push(row)
+  }
+
+  rows.dedup()
+  section("Warning lights", "VEHICLE,DATE,LOWEST TIRE,READING,CAUSE", rows)
+}
+
+fn light_cause(lowest: Lowest, units: Units) -> Text {
+  adjusted = units.pressure.show(lowest.reading.adjusted_pressure())
+  comparison = "{adjusted} when adjusted, usually {units.pressure.show(lowest.usual)}"
+  match lowest.cause() {
+    :leak => "LEAK: {comparison}"
+    :cold => "cold: {comparison}"
+    :short_of_air => "short of air, with no leak: {comparison}"
+    :nothing_low => "no tire was unusually low"
+  }
 }
 
 // Gives the pressures on each side of the cut that opens a finding.

@@ -1,4 +1,4 @@
-// Reads the shop's record of the work that was done on each tire.
+// Reads the shop's record of the work that was done on each tire, and of the drivers' complaints.
 import time
 import ./reading { Place, day }
 import ./sheet { BadLine, Sheet }
@@ -9,6 +9,8 @@ pub data When { from: Moment, to: Moment }
 pub type Work = top_up | repair
 pub type Target = sensor(Text) | wheel(Place)
 pub data Job { when: When, work: Work, target: Target }
+pub data Complaint { when: When, vehicle: Text }
+pub type Entry = job(Job) | complaint(Complaint)
 
 pub type ServiceRecord {
   sheet: Sheet,
@@ -52,14 +54,18 @@ fn ServiceRecord.target(self) -> Target {
   :wheel(Place { vehicle, wheel: wheel.upper_ascii() })
 }
 
-pub fn ServiceRecord.read_row(edit self, line: [u8]) -> Job {
+pub fn ServiceRecord.read_row(edit self, line: [u8]) -> Entry {
   @sheet.read_row(line)
   when = parse_when(@sheet.cell(@time))
     else fail @sheet.bad_cell(@time, "a date or a time such as 2026-03-01 08:30")
   match @sheet.cell(@event).lower_ascii() {
-    "repair" => Job { when, work: :repair, target: @target() }
-    "top-up" => Job { when, work: :top_up, target: @target() }
-    else => fail @sheet.bad_cell(@event, "repair or top-up")
+    "repair" => :job(Job { when, work: :repair, target: @target() })
+    "top-up" => :job(Job { when, work: :top_up, target: @target() })
+    "warning-light" => {
+      vehicle = @optional_cell(@vehicle) else fail BadLine { reason: "expected a vehicle" }
+      :complaint(Complaint { when, vehicle })
+    }
+    else => fail @sheet.bad_cell(@event, "repair, top-up or warning-light")
   }
 }
 

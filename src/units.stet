@@ -45,5 +45,12 @@ pub fn PressureUnit.show_rate(self, pascals_a_day: F64) -> Text {
   "{(pascals_a_day / @pascals).to_fixed(@places + 1)} {@symbol}/day"
 }
 
+pub fn TemperatureUnit.show(self, temperature: Temperature) -> Text {
+  degrees = (F64(temperature - freezing) / @millikelvins + @at_freezing).round()
+  "{degrees.to_int() else panic("a temperature is small")} {@symbol}"
+}
+
+expect TemperatureUnit.f.show(263_150) == "14 °F"
+expect TemperatureUnit.c.show(273_000) == "0 °C"
 expect PressureUnit.psi.show(240_000) == "34.8 psi"
 expect PressureUnit.kpa.show_rate(1_740.0) == "1.7 kPa/day"

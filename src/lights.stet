@@ -1,0 +1,60 @@
+// Explains a complaint about a warning light.
+import ./reading { Reading, atmosphere }
+import ./service { Complaint }
+import ./survey { Tire }
+
+pub type Cause =
+  | leak
+  | cold
+  | short_of_air  // It had seeped or been let down, with no leak.
+  | nothing_low
+
+// The vehicle's lowest tire at the time, and how far it was below its usual pressure, in pascals.
+pub data Lowest { sensor: Text, reading: Reading, usual: Int, is_leaking: Bool }
+
+pub fn Lowest.shortfall(self) -> Int { @usual - @reading.pressure }
+pub fn Lowest.owed_to_cold(self) -> Int { @reading.adjusted_pressure() - @reading.pressure }
+
+pub fn Lowest.cause(self) -> Cause {
+  if 10 * @shortfall() < @usual { return :nothing_low }
+  if @is_leaking {
+    :leak
+  } else if 2 * @owed_to_cold() >= @shortfall() {
+    :cold
+  } else {
+    :short_of_air
+  }
+}
+
+// Returns none if the vehicle has no readings within half a day.
+pub fn find_lowest(tires: [Tire], complaint: Complaint) -> Lowest? {
+  for slack in [1h, 12h] {
+    candidates = tires.filter_map(tire => lowest_reading(tire, complaint, slack))
+    if candidates.max_by(it => F64(it.shortfall()) / F64(it.usual + atmosphere)) is some(lowest) {
+      return lowest
+    }
+  }
+
+  none
+}
+
+fn lowest_reading(tire: Tire, complaint: Complaint, slack: Duration) -> Lowest? {
+  if not tire.stays.any(stay => stay.place.vehicle == complaint.vehicle) { return none }
+
+  var pressures = List<Int>(), near = List<(Reading, Bool)>()
+  for finding in tire.findings {
+    for reading in finding.stretch.readings {
+      if reading.place.vehicle != complaint.vehicle { continue }
+      pressures.push(reading.adjusted_pressure())
+      if complaint.when.distance(reading.time, reading.time) <= slack {
+        near.push((reading, finding.leak is some(leak) and leak.course.began <= reading.time))
+      }
+    }
+  }
+
+  (reading, is_leaking) = try near.min_by(it => it.0.pressure)
+
+  // The logs don't say what a tire should be filled to, so the upper quartile stands for that.
+  pressures.sort()
+  Lowest { sensor: tire.sensor, reading, usual: pressures[pressures.size * 3 / 4], is_leaking }
+}

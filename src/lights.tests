@@ -1,0 +1,22 @@
+import ./garage { Event, Schedule, Van, on_day }
+import ./service { When }
+
+// Day 39 has a hard frost, and day 5 is mild.
+fn lowest_on(date: F64, story: [(F64, Int, Event)], vehicle: Str = "van") -> Lowest? {
+  van = Van { seed: each(0..3), schedule: each(Schedule.all), story }
+  when = When { from: on_day(date), to: on_day(date + 0.99) }
+  find_lowest(survey.survey(van.fleet()), Complaint { when, vehicle })
+}
+
+fn blame(date: F64, story: [(F64, Int, Event)]) -> (Text, Cause) {
+  lowest = lowest_on(date, story) else panic("no readings")
+  (lowest.sensor, lowest.cause())
+}
+
+expect blame(39.0, []).1 == :cold
+expect blame(5.0, []).1 == :nothing_low
+expect blame(39.0, [(30.0, 2, :leak(0.6))]) == ("C", :leak)
+expect blame(39.0, [(45.0, 2, :leak(0.6))]).1 == :cold
+expect blame(51.0, [(45.4, 1, :let_out(15.0))]) == ("B", :short_of_air)
+expect lowest_on(70.0, []) is none
+expect lowest_on(39.0, [], vehicle: "bus") is none
