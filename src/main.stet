@@ -5,11 +5,14 @@ import time
 import ./input { BadInput }
 import ./report
 import ./survey { SharedSensorId, UnknownTire }
+import ./timeline
 
 // Finds slow leaks in tire pressure sensor logs.
 data Options {
   logs: LogFiles,            // CSV files of readings, or - for standard input
   service: cli.FileOrDash?,  // a CSV file of repairs, top-ups and warning lights
+  history: Bool,             // print each tire's history in place of the report
+  sensor: Text?,             // print only this tire's history
   skip_bad_rows: Bool,       // leave out readings that can't be used, and don't stop at the first
 }
 
@@ -25,8 +28,19 @@ fn run(options: Options) -> Text {
   }
 
   jobs = entries.filter_map(entry => if entry is :job(job) { job } else { none })
+  tires = survey.survey(logs.fleet, jobs)
+  if options.sensor is some(sensor) {
+    tire = tires.first_where(it => it.sensor == sensor.upper_ascii())
+      else fail BadInput { message: "the logs don't have sensor {sensor}" }
+    return timeline.timeline(tire, logs.units)
+  }
+
+  if options.history {
+    return tires.map(tire => timeline.timeline(tire, logs.units)).join("\n")
+  }
+
   complaints = entries.filter_map(entry => if entry is :complaint(it) { it } else { none })
-  report.fleet_report(survey.survey(logs.fleet, jobs), complaints, logs.units)
+  report.fleet_report(tires, complaints, logs.units)
 }
 
 fn report_error(exit_code: u8, message: Str) -> u8 {

@@ -168,3 +168,26 @@ test "the report explains each warning light" with scenarios {
       == expected
   })
 }
+
+test "a tire's history has its moves, top-ups, repairs and leaks" with scenarios {
+  expected = """
+    Sensor A
+    2026-09-01  first heard on van FL
+    2026-09-10  began to leak, 3.0 kPa/day, down to 205 kPa on 2026-09-21
+    2026-09-21  top-up, 205 kPa to 247 kPa
+    2026-09-21  already leaking, 3.2 kPa/day, down to 209 kPa on 2026-09-30
+    2026-09-26  moved to van RR
+    2026-10-01  repair, 209 kPa to 248 kPa
+    2026-10-01  steady for 49 days
+    2026-11-19  last heard
+
+    """
+  with_tool(() => {
+    write_file("log", header + busy_van().rows().join(""))
+    write_file("record", "time,event,sensor\n2026-10-01,repair,A\n")
+    expect run_command("log --service record --sensor a").stdout == expected
+    expect run_command("log --service record --history").stdout
+      .starts_with("{expected}\nSensor B\n")
+    expect run_command("log --sensor Z") == refused(1, "the logs don't have sensor Z")
+  })
+}
