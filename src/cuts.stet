@@ -59,7 +59,8 @@ fn find_top_ups(readings: [Reading], noise_margin: Int) -> List<Int> {
   found
 }
 
-// Tells a single step down from a leak. A leak goes on falling, or else has emptied the tire.
+// Tells a single step down from a leak. A leak was falling already, goes on falling, or else has
+// emptied the tire.
 fn settles_after(readings: [Reading], step: Int) -> Bool {
   before = readings[step - 1]
   after = readings[step]
@@ -68,7 +69,12 @@ fn settles_after(readings: [Reading], step: Int) -> Bool {
   watch = max(3 * day, after.time - before.time)
   end = readings[step..].find_where(it => it.time - after.time >= watch) else return false
   line = trend.fit_line(readings[step..step + end + 1]) else return false
-  3.0 * line.rate * trend.in_days(watch) < F64(before.air() - after.air())
+  from = readings.partition_point(it => it.time < before.time - watch)
+  earlier_rate = trend.fit_line(readings[from..step]).map(it => it.rate - 2.0 * it.error) else 0.0
+
+  // Part of the step may be the sensor's lag, so this splits the difference.
+  size = F64(before.air() - after.air() + sure_loss(before, after)) / 2.0
+  3.0 * max(line.rate, earlier_rate) * trend.in_days(watch) < size
 }
 
 // The readings have no top-up among them.

@@ -16,6 +16,7 @@ test "a history is cut at each top-up" {
 test "a step down is a cut only if the pressure then stays there" {
   expect pieces(day, [260, 260, 240, 240, 239, 240]) == [(none, 2), (:drop, 4)]
   expect pieces(day, [260, 260, 240, 230, 220, 210]) == [(none, 6)]
+  expect pieces(day, [260, 254, 248, 242, 225, 225, 225, 225]) == [(none, 8)]
   expect pieces(day, [260, 260, 240, 240]) == [(none, 4)]
 }
 

@@ -31,12 +31,17 @@ pub fn find_leak(readings: [Reading], background: [F64], noise_margin: Int) -> L
   require background.size == readings.size
   claim if result is some(leak) { readings.has(leak.high) and readings.has(leak.low) }
 
-  (high, low) = try first_loss(readings, background, noise_margin)
+  (high, low) =
+    try (first_loss(readings, background, noise_margin) else late_loss(readings, background))
   Leak {
     high: readings[high],
     low: readings[low],
     course: trace_course(readings, background, high, low),
   }
+}
+
+spec fn shows_loss(readings: [Reading], high: Int, low: Int) -> Bool {
+  0 <= high < low < readings.size and not temperature_explains(readings[high], readings[low])
 }
 
 // Readings within this many millikelvins of each other compare about equally well with any other.
@@ -46,14 +51,12 @@ const temperature_band = 4000
 // background explains. It tries each reading against the fullest earlier one in each band of
 // temperature, and not against them all.
 fn first_loss(readings: [Reading], background: [F64], noise_margin: Int) -> (Int, Int)? {
-  claim if result is some((high, low)) {
-    0 <= high < readings.size
-      and 0 <= low < readings.size
-      and not temperature_explains(readings[high], readings[low])
-  }
+  claim if result is some((high, low)) { shows_loss(readings, high, low) }
 
   var fullest = Map<Int, Int>()
   for at, reading in readings {
+    invariant every _, earlier in fullest { 0 <= earlier < at }
+
     for _, high in fullest {
       full = readings[high]
       if not has_lost_air(full, reading, noise_margin) { continue }
@@ -73,6 +76,33 @@ fn first_loss(readings: [Reading], background: [F64], noise_margin: Int) -> (Int
   none
 }
 
+// A noisy sensor's stretch may end before any two readings are far enough apart. If a line through
+// many of its last readings is surely falling, the noise needn't be allowed for.
+fn late_loss(readings: [Reading], background: [F64]) -> (Int, Int)? {
+  claim if result is some((high, low)) { shows_loss(readings, high, low) }
+
+  last = try readings.last()
+  from = readings.partition_point(it => it.time < last.time - 28 * day)
+
+  // This is much quicker than the fit, and rules out nearly every sound tire.
+  if first_loss(readings[from..], background[from..], 0) is none { return none }
+
+  points = corrected_points(readings[from..], background[from..])
+  start = trend.find_start(points, last.time - 3 * day)
+  line = try trend.fit(points, start)
+  if line.rate - 6.0 * line.error < F64(seepage(last.air(), day)) { return none }
+
+  fall = readings.partition_point(it => it.time < start)
+  (high, low) = try first_loss(readings[fall..], background[fall..], 0)
+  (fall + high, fall + low)
+}
+
+fn corrected_points(readings: [Reading], background: [F64]) -> List<trend.Point> {
+  var points = trend.points_of(readings)
+  for at, edit point in points { point.air += background[at] }
+  points
+}
+
 fn least_air(reading: Reading) -> Int { reading.air() - reading.warm_doubt() }
 
 // `high` and `low` are the positions of the readings that first showed the leak.
@@ -86,16 +116,22 @@ fn trace_course(readings: [Reading], background: [F64], high: Int, low: Int) -> 
   // A leak slows as the tire empties, so only the first part of the fall is straight.
   lead = max(2 * (readings[low].time - full.time), 3 * day)
   from = readings.partition_point(it => it.time < full.time - lead)
-  straight = readings[low + 1..end + 1].find_where(it => 10 * it.air() < 9 * full.air())
-  to = if straight is some(count) { low + 1 + count } else { end + 1 }
-  var points = trend.points_of(readings[from..to])
-  for at, edit point in points { point.air += background[from + at] }
-  began = trend.find_start(points, readings[low - 1].time)
+  var to = low + 1
+  while to <= end and 10 * readings[to - 1].air() >= 9 * full.air() {
+    if 4 * readings[to].air() < 3 * full.air() { break }  // This is a blowout, and not the leak.
+    to += 1
+  }
+
+  points = corrected_points(readings[from..to], background[from..to])
+  start = trend.find_start(points, readings[low - 1].time)
 
   // If the readings are too erratic to show the fall as a line, the first two have to do.
-  rate = match trend.fit(points, began) {
-    some(line) if 2.0 * line.rate > F64(seepage(full.air(), day)) => line.rate
-    else => F64(full.air() - readings[low].air()) / trend.in_days(readings[low].time - full.time)
+  (began, rate) = match trend.fit(points, start) {
+    some(line) if 2.0 * line.rate > F64(seepage(full.air(), day)) => (start, line.rate)
+    else => {
+      days = trend.in_days(readings[low].time - full.time)
+      (full.time, F64(full.air() - readings[low].air()) / days)
+    }
   }
 
   Course { began, is_start_seen: began > readings[0].time, lowest: readings[end], rate }

@@ -65,3 +65,24 @@ test "any readings can be searched" (drawn: List<Reading>) {
     expect leak.course.rate > 0.0 and leak.course.began < leak.low.time <= leak.course.lowest.time
   }
 }
+
+test "a leak that has barely begun before a silence is measured across it" {
+  var readings = at_room_temperature(12h, [240].repeat(30) + [230, 190])
+  readings[31].time += 36h
+  found = (leak_in(readings) else panic("no leak")).course
+  expect (found.began - on_day(14.5)).abs() < 3h and 19_000.0 < found.rate < 21_000.0
+}
+
+test "a blowout doesn't hide how slowly the leak before it began" {
+  found = course(day, [240].repeat(11) + [236, 232, 228, 224, 0])
+  expect (found.began - on_day(10.0)).abs() < 1h and (found.rate - 4000.0).abs() < 50.0
+}
+
+test "a plain fall is found before it outgrows a noisy sensor's margin, but scatter isn't" {
+  jitter = [0, 3, -2, 1, -3, 2, -1]
+  falling =
+    at_room_temperature(12h, List.filled_by(42, at => 240 + jitter[at % 7] - max(at - 26, 0)))
+  level = at_room_temperature(12h, List.filled_by(42, at => 240 + 2 * jitter[at % 7]))
+  expect find_leak(falling, usual_background(falling), 20_000) is not none
+  expect find_leak(level, usual_background(level), 20_000) is none
+}

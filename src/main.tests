@@ -134,7 +134,7 @@ test "the report says whether each repair held" with scenarios {
     Repairs
     VEHICLE  WHEEL        SENSOR  DATE        RESULT
     van      RL           C       2026-09-05  held, steady for 54 days, then a new leak about 2026-10-30
-    van      RR (was FL)  A       2026-09-21  DID NOT HOLD, losing 3.2 kPa/day by 2026-09-21
+    van      RR (was FL)  A       2026-09-21  DID NOT HOLD, losing 3.1 kPa/day by 2026-09-21
     van      RR           A       2026-10-01  held, steady for 49 days
     van      FL           D       2026-11-15  can't tell yet, needs 14 steady days without more air
     """
@@ -175,7 +175,7 @@ test "a tire's history has its moves, top-ups, repairs and leaks" with scenarios
     2026-09-01  first heard on van FL
     2026-09-10  began to leak, 3.0 kPa/day, down to 205 kPa on 2026-09-21
     2026-09-21  top-up, 205 kPa to 247 kPa
-    2026-09-21  already leaking, 3.2 kPa/day, down to 209 kPa on 2026-09-30
+    2026-09-21  already leaking, 3.1 kPa/day, down to 209 kPa on 2026-09-30
     2026-09-26  moved to van RR
     2026-10-01  repair, 209 kPa to 248 kPa
     2026-10-01  steady for 49 days

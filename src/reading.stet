@@ -12,7 +12,7 @@ pub type Pressure = Int where -20_000 <= it <= 2_000_000
 // Millikelvins, from -60 °C to 150 °C.
 pub type Temperature = Int where 213_150 <= it <= 423_150
 
-// Millikelvins above the coolest reading within half a day, which is mostly the work of driving.
+// Millikelvins above the coolest reading within about a day, which is mostly the work of driving.
 pub type Warmth = Int where 0 <= it <= 210_000
 
 // The amount of air in a tire, given as the absolute pressure in pascals that it has at 20 °C.
@@ -38,20 +38,15 @@ pub fn Reading.air(self) -> Air {
 // What a gauge would show if the tire were at 20 °C.
 pub fn Reading.adjusted_pressure(self) -> Int { @air() - atmosphere }
 
-// A sensor sits on the rim, which warms and cools more slowly than the air does. So the gas law's
-// correction between two readings is trusted only to within 40% of itself. A driven tire on a
-// frosty day may show the temperature of a parked one on a mild day, so warmth counts too.
+// How far a reading's own warmth could have put its air out. A sensor sits on the rim, which warms
+// and cools more slowly than the air does, so it may miss half as much warmth again as it shows.
+pub fn Reading.warm_doubt(self) -> Int { @air() * @warmth / (2 * room_temperature) }
+
+// Even between two cold readings, the gas law's correction is trusted only to within a third.
 fn doubt(before: Reading, after: Reading) -> Int {
-  warming = max((after.temperature - before.temperature).abs(), max(before.warmth, after.warmth))
-  doubt_over(before.air(), warming)
+  correction = before.air() * (after.temperature - before.temperature).abs() / room_temperature
+  max(correction / 3, max(before.warm_doubt(), after.warm_doubt()))
 }
-
-fn doubt_over(air: Air, millikelvins: Int) -> Int {
-  air * millikelvins * 2 / (room_temperature * 5)
-}
-
-// How far a reading's own warmth could have put its air out.
-pub fn Reading.warm_doubt(self) -> Int { doubt_over(@air(), @warmth) }
 
 spec fn equally_cold(before: Reading, after: Reading) -> Bool {
   before.temperature == after.temperature and before.warmth == 0 and after.warmth == 0

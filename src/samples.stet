@@ -1,6 +1,7 @@
 // Thins a history to one trustworthy reading an hour. Sensors chatter on the road and fall silent
 // at rest, so without this a long drive would outweigh a week of cold mornings.
-import ./reading { Reading, has_gained_air, has_lost_air }
+import ./reading { Reading, day, has_gained_air, has_lost_air }
+import ./trend
 
 pub data Samples {
   readings: List<Reading>,
@@ -29,34 +30,52 @@ pub fn typical(readings: [Reading]) -> Reading {
   cool[cool.size / 2]
 }
 
+// The window is a little over a day, so that it has a cold morning even if one was missed.
 fn mark_warmth(edit hours: [Reading]) {
   for at in 0..hours.size {
     time = hours[at].time
     var coolest = hours[at].temperature
-    for near in hours[max(at - 12, 0)..min(at + 13, hours.size)] {
-      if (near.time - time).abs() <= 12h { coolest = min(coolest, near.temperature) }
+    for near in hours[max(at - 26, 0)..min(at + 27, hours.size)] {
+      if (near.time - time).abs() <= 26h { coolest = min(coolest, near.temperature) }
     }
 
     hours[at].warmth = hours[at].temperature - coolest
   }
 }
 
-// A log with two or three readings a day repeats a pattern of cold and warm, or of low and topped
-// up. That isn't noise, so this also compares readings two and three apart, and believes the
-// quietest. The margin stops at 6%, so that a wild history can't excuse itself.
+// Compares readings that are about equally warm, since warmth is allowed for elsewhere. A sparse
+// log may repeat a pattern of low and topped up, which isn't noise, so this tries readings one, two
+// and three apart and believes the quietest. The margin stops at 6%, so that a wild history can't
+// excuse itself.
 fn measure_noise(hours: [Reading]) -> Int {
-  if hours.size < 10 { return 0 }
-  airs: List<Int> = hours.map(reading => reading.air())
-  var margin = median(airs) * 6 / 100
+  var margins = List<Int>()
   for apart in 1..=3 {
-    changes = List.filled_by(airs.size - apart, at => airs[at + apart] - airs[at])
+    var changes = List<Int>()
+    for at in apart..hours.size {
+      (earlier, later) = (hours[at - apart], hours[at])
+      if (later.warmth - earlier.warmth).abs() <= 8000 { changes.push(later.air() - earlier.air()) }
+    }
+
+    if changes.size < 10 { continue }
     usual = median(changes)
 
     // For normal noise, this median is about one standard deviation of a reading.
-    margin = min(margin, 7 * median(changes.map(change => (change - usual).abs())))
+    margins.push(7 * median(changes.map(change => (change - usual).abs())))
   }
 
-  margin
+  quietest = margins.min() else return 0
+  min(max(quietest, 2 * resolution(hours)), median(hours.map(reading => reading.air())) * 6 / 100)
+}
+
+// The step in which the sensor reports. A coarse one repeats itself, and so seems quieter than it
+// is. It takes several different pressures to show a step, and with fewer this returns 0.
+fn resolution(hours: [Reading]) -> Int {
+  var pressures: List<Int> = hours.map(reading => reading.pressure)
+  pressures.sort()
+  pressures.dedup()
+  if pressures.size < 5 { return 0 }
+  List.filled_by(pressures.size - 1, at => pressures[at + 1] - pressures[at]).min()
+    else panic("there are steps")
 }
 
 // Returns how far a reading juts above (or, if negative, below) two neighbors that agree, or none
@@ -68,11 +87,26 @@ fn spike(hours: [Reading], at: Int, noise_margin: Int) -> Int? {
   is_dip = has_lost_air(before, here, noise_margin) and has_gained_air(here, after, noise_margin)
   is_peak = has_gained_air(before, here, noise_margin) and has_lost_air(here, after, noise_margin)
   height = here.air() - (before.air() + after.air()) / 2
-  if (is_dip or is_peak) and 2 * (before.air() - after.air()).abs() < height.abs() {
-    height
-  } else {
-    none
+  if not (is_dip or is_peak) or 2 * (before.air() - after.air()).abs() >= height.abs() {
+    return none
   }
+
+  // A leaking tire that's filled just before a weekend, or just after, makes a real one.
+  falling = if is_dip { here.time - before.time } else { after.time - here.time }
+  if 3.0 * fall_around(hours, at) * trend.in_days(falling) >= F64(height.abs()) { return none }
+  height
+}
+
+// Returns the pascals a day that the tire was surely losing in the days before or after a reading.
+fn fall_around(hours: [Reading], at: Int) -> F64 {
+  from = hours.partition_point(it => it.time < hours[at - 1].time - 2 * day)
+  to = hours.partition_point(it => it.time <= hours[at + 1].time + 2 * day)
+  var fall = 0.0
+  for side in [hours[from..at], hours[at + 1..to]] {
+    if trend.fit_line(side) is some(line) { fall = max(fall, line.rate - 2.0 * line.error) }
+  }
+
+  fall
 }
 
 // A spike is a glitch unless it's a habit. In a sparse log, a tire that's found low and refilled

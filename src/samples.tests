@@ -44,8 +44,21 @@ test "frost and driving cost a sound tire none of its hours" {
   expect take_samples(history).readings.size == hours.size
 }
 
-test "warmth is measured from the coolest reading within half a day" {
-  var readings = at_room_temperature(8h, [240, 240, 240])
+test "warmth is measured from the coolest reading within about a day" {
+  var readings = at_room_temperature(24h, [240, 240, 240])
   readings[0].temperature -= 2000
   expect take_samples(readings).readings.map(it => Int(it.warmth)) == [0, 2000, 0]
+}
+
+test "a leaking tire's top-up before a weekend isn't taken for a glitch, but a wild reading still is" {
+  var readings = at_room_temperature(12h, [220, 210, 200, 240, 200, 190, 180])
+  for edit reading in readings[4..] { reading.time += 36h }
+  expect take_samples(readings).readings.size == 7
+  readings[3].pressure = 1_275_000
+  expect take_samples(readings).readings.size == 6
+}
+
+test "a coarse sensor isn't trusted to within two of its steps" {
+  coarse = [240, 233, 226, 233, 240, 247, 254, 247].flat_map(kpa => [kpa].repeat(6))
+  expect take_samples(at_room_temperature(1h, coarse)).noise_margin == 14_000
 }

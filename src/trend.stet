@@ -66,6 +66,7 @@ pub fn find_start(points: [Point], latest: Moment) -> Moment {
   require not points.is_empty()
 
   first = points[0].time
+  if latest <= first { return first }
   straight = fit(points, first) else return first
   var best = first, best_fit = straight
   for step in 1..=200 {
