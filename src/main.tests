@@ -191,3 +191,39 @@ test "a tire's history has its moves, top-ups, repairs and leaks" with scenarios
     expect run_command("log --sensor Z") == refused(1, "the logs don't have sensor Z")
   })
 }
+
+table Level | kpa: Int {
+  empty     | 0
+  low       | 200
+  soft      | 225
+  full      | 240
+}
+
+type Step = heard(is_a: Bool, level: Level, is_warm: Bool) | repair | top_up | light
+
+test "any story can be told" (steps: List<(u8, Step)>) with scenarios {
+  var log = "{header}{good_row}", record = "time,event,vehicle,sensor\n", now = garage.on_day(0.0)
+  for (hours, step) in steps {
+    now += Int(hours) * 1h
+    match step {
+      :heard(is_a, level, is_warm) => {
+        log.add(
+          "{now},van,FL,{if is_a { "A" } else { "B" }},{level.kpa},{if is_warm { 50 } else { 20 }}\n"
+        )
+      }
+      :repair => record.add("{time.date(now)},repair,,A\n")
+      :top_up => record.add("{now},top-up,,A\n")
+      :light => record.add("{now},warning-light,van,\n")
+    }
+  }
+
+  with_tool(() => {
+    write_file("log", log)
+    for command in ["log --service -", "log --service - --history"] {
+      told = run_command(command, input: record)
+      expect told.exit_code == 0
+        and not told.stdout.contains("NaN")
+        and not told.stdout.contains("inf")
+    }
+  })
+}

@@ -79,3 +79,26 @@ test "a job on a wheel goes to the tire that came in on it" {
   expect repaired_sensors(van, "FL", each(11.0, 50.0)) == ["D"]
   expect repaired_sensors(van, "SPARE", 5.0) fails UnknownTire { .. }
 }
+
+// The hours since the last reading, and the temperature.
+type Weather = List<(u8, reading.Temperature)>
+
+test "tires that keep their air never leak, whatever their temperatures" (
+  kpa: u8,
+  weathers: (Weather, Weather, Weather),
+) {
+  place = Frozen.of(reading.Place { vehicle: "van", wheel: "FL" })
+  var all = Fleet.new()
+  for tire, weather in [weathers.0, weathers.1, weathers.2] {
+    var time = on_day(0.0)
+    for (hours, temperature) in weather {
+      time += Int(hours) * 1h
+      pressure = (Int(kpa) * 4000 + 150_000) * temperature / 293_150 - 101_325
+      all.add("{tire}", Reading { time, place, pressure, temperature })
+    }
+  }
+
+  for tire in survey(all) {
+    expect tire.findings.size == 1 and tire.findings[0].leak is none
+  }
+}
