@@ -227,3 +227,14 @@ test "any story can be told" (steps: List<(u8, Step)>) with scenarios {
     }
   })
 }
+
+const example_log: [u8] = embed "../examples/readings.csv"
+const example_record: [u8] = embed "../examples/service.csv"
+const example_report: [u8] = embed "../examples/report.txt"
+
+test "the README's example" with scenarios {
+  with_tool(() => {
+    write_file("record", example_record)
+    expect run_command("- --service record", input: example_log).stdout.bytes == example_report
+  })
+}
