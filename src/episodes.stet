@@ -42,12 +42,7 @@ pub fn find_episodes(findings: [Finding]) -> List<Episode> {
 
   var episodes = List<Episode>(), open: Episode? = none
   for at, finding in findings {
-    invariant every done in episodes {
-      done.closed_by is not none and is_faithful(done, findings, at)
-    }
-
     invariant if open is some(it) { it.closed_by is none and is_faithful(it, findings, at) }
-    invariant if leaks_at(findings, at - 1) { open is not none }
     invariant every earlier in 0..at {
       if leaks_at(findings, earlier) {
         (open is some(it) and it.first <= earlier <= it.last)

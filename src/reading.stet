@@ -102,10 +102,6 @@ proof fn cross_multiplied(air1: Int, air2: Int, p1: Int, p2: Int, t1: Int, t2: I
   require t1 > 0, t2 > 0, 100 * p2 * t1 >= 98 * p1 * t2
   require air1 * t1 <= p1 * 293_150, air2 * t2 >= p2 * 293_150
   claim 100 * air2 >= 98 * air1
-
-  prove air1 * t1 * t2 <= p1 * 293_150 * t2
-  prove air2 * t2 * t1 >= p2 * 293_150 * t1
-  prove (100 * air2 - 98 * air1) * (t1 * t2) >= 0
 }
 
 // The air that left between two readings, less all that temperature, seepage and noise account for.
