@@ -31,8 +31,8 @@ test "top-ups don't close an episode while the tire goes on leaking" {
 
 test "a top-up closes it once the tire has stayed steady" {
   story = [(10.0, Event.leak(1.0)), (20.4, :fill), (30.4, :leak(0.0)), (30.4, :fill)]
-  expect outline_of(43, story) == "0-1 open"
-  expect outline_of(52, story) == "0-1 closed by 2"
+  (days, expected) = each((43, "0-1 open"), (52, "0-1 closed by 2"))
+  expect outline_of(days, story) == expected
 }
 
 test "a leak that stops by itself stays open, since the tire is still low" {
@@ -41,8 +41,8 @@ test "a leak that stops by itself stays open, since the tire is still low" {
 
 test "a leak that comes back early is the same episode, and a late one is another" {
   story = [(10.0, Event.leak(1.0)), (20.4, :leak(0.0)), (20.4, :fill)]
-  expect outline_of(60, story + [(28.0, :leak(1.0))]) == "0-1 open"
-  expect outline_of(60, story + [(45.0, :leak(1.0))]) == "0-0 closed by 1, 1-1 open"
+  (relapse, expected) = each((28.0, "0-1 open"), (45.0, "0-0 closed by 1, 1-1 open"))
+  expect outline_of(60, story + [(relapse, :leak(1.0))]) == expected
 }
 
 test "a leak that's only slowed isn't closed" {
