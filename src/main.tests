@@ -238,3 +238,109 @@ test "the README's example" with scenarios {
     expect run_command("- --service record", input: example_log).stdout.bytes == example_report
   })
 }
+
+// Tires A and B are read each morning. These are A's pressures at 20 °C, and B's stays at 240 kPa.
+fn morning_log(kpas: [F64], celsius: [Int] = [20]) -> Text {
+  var log: Text = header
+  for date, kpa in kpas {
+    degrees = celsius[date % celsius.size]
+    for (tire, adjusted) in [("FL,A", kpa), ("FR,B", 240.0)] {
+      shown = (adjusted + 101.325) * (F64(degrees) + 273.15) / 293.15 - 101.325
+      log.add(
+        "{time.date(garage.on_day(F64(date)))} 07:00,van,{tire},{shown.to_fixed(1)},{degrees}\n"
+      )
+    }
+  }
+
+  log
+}
+
+fn falling(kpa_a_day: F64, days: Int) -> List<F64> {
+  List.filled_by(days, date => 240.0 - kpa_a_day * F64(date))
+}
+
+fn report_on(log: Str, repaired: Str = "") -> Text {
+  write_file("log.csv", log)
+  if repaired.is_empty() { return run_command("log.csv").stdout }
+  write_file("service.csv", "time,event,sensor\n{repaired},repair,A\n")
+  run_command("log.csv --service service.csv").stdout
+}
+
+test "weekly top-ups don't close a leak, or make its repair hold" with scenarios {
+  log = morning_log(falling(1.2, 21) + falling(1.2, 7).repeat(6))
+  episodes = """
+    2 tires on 1 vehicle, 2026-09-01 to 2026-11-02
+
+    Leak episodes
+    VEHICLE  WHEEL  SENSOR  BEGAN          RATE         LOWEST   REFILLS  STATE
+    van      FL     A       by 2026-09-01  1.2 kPa/day  216 kPa  6        OPEN, fell until 2026-11-02
+
+    """
+  repairs = """
+
+    Repairs
+    VEHICLE  WHEEL  SENSOR  DATE        RESULT
+    van      FL     A       2026-09-22  DID NOT HOLD, losing 1.2 kPa/day by 2026-09-22
+
+    """
+  with_tool(() => {
+    expect report_on(log) == episodes
+    expect report_on(log, repaired: "2026-09-22") == episodes + repairs
+  })
+}
+
+test "a top-up every third day doesn't hide a leak" with scenarios {
+  expected = """
+    2 tires on 1 vehicle, 2026-09-01 to 2026-10-06
+
+    Leak episodes
+    VEHICLE  WHEEL  SENSOR  BEGAN          RATE         LOWEST   REFILLS  STATE
+    van      FL     A       by 2026-09-01  4.0 kPa/day  232 kPa  11       OPEN, fell until 2026-10-06
+
+    """
+  with_tool(() => {
+    expect report_on(morning_log(falling(4.0, 3).repeat(12))) == expected
+  })
+}
+
+test "a repair ends weeks of top-ups" with scenarios {
+  log = morning_log(falling(1.2, 21) + falling(1.2, 7).repeat(6) + falling(0.0, 21))
+  expected = """
+    2 tires on 1 vehicle, 2026-09-01 to 2026-11-23
+
+    Leak episodes
+    VEHICLE  WHEEL  SENSOR  BEGAN          RATE         LOWEST   REFILLS  STATE
+    van      FL     A       by 2026-09-01  1.2 kPa/day  216 kPa  7        closed, steady from 2026-11-03
+
+    Repairs
+    VEHICLE  WHEEL  SENSOR  DATE        RESULT
+    van      FL     A       2026-11-03  held, steady for 20 days
+
+    """
+  with_tool(() => { expect report_on(log, repaired: "2026-11-03") == expected })
+}
+
+test "a good repair holds through weekly air checks" with scenarios {
+  log = morning_log(falling(1.2, 21) + falling(0.1, 7).repeat(6))
+  expected = """
+    2 tires on 1 vehicle, 2026-09-01 to 2026-11-02
+
+    Leak episodes
+    VEHICLE  WHEEL  SENSOR  BEGAN          RATE         LOWEST   REFILLS  STATE
+    van      FL     A       by 2026-09-01  1.2 kPa/day  216 kPa  1        closed, steady from 2026-09-22
+
+    Repairs
+    VEHICLE  WHEEL  SENSOR  DATE        RESULT
+    van      FL     A       2026-09-22  held, steady for 41 days
+
+    """
+  with_tool(() => { expect report_on(log, repaired: "2026-09-22") == expected })
+}
+
+test "weather that cools all week and then warms is no leak" with scenarios {
+  log = morning_log(falling(0.0, 63), celsius: [20, 18, 16, 14, 12, 10, 8])
+  with_tool(() => {
+    expect report_on(log)
+      == "2 tires on 1 vehicle, 2026-09-01 to 2026-11-02\n\nNo leaks were found.\n"
+  })
+}
