@@ -1,0 +1,151 @@
+// Tires that get air as a matter of routine, however little and often.
+import ./episodes
+import ./fleet { Fleet }
+import ./garage { Build, Event, Schedule, Van, on_day }
+import ./reading { Place, Reading }
+import ./repairs
+import ./service { Job, When, Work }
+import ./survey { Tire }
+
+fn job(date: Int, work: Work) -> Job {
+  when = When { from: on_day(F64(date)), to: on_day(F64(date) + 0.99) }
+  Job { when, work, target: :sensor("A") }
+}
+
+// What the mechanic is told of a tire: its episodes, and then its repair if it had one.
+fn told(tire: Tire) -> Text {
+  var words = episodes.find_episodes(tire.findings).map(it => {
+    Text(if it.closed_by is none { "open" } else { "closed" })
+  })
+
+  if tire.findings.find_where(it => it.stretch.is_repaired()) is some(repair) {
+    words.push(match repairs.judge(tire.findings, repair) {
+      :held(_) => "held"
+      :failed(_) => "failed"
+      else => "can't tell"
+    })
+  }
+
+  words.join(", ")
+}
+
+fn refills(tire: Tire) -> Int { tire.findings.count(it => it.stretch.is_refilled()) }
+
+// A rate is in hundredths of a percent of the air a day, so 1% a week is a little over 14.
+type LeakRate = Int where 16 <= it <= 250
+type SeepageRate = Int where 0 <= it <= 12
+type Days = Int where 3 <= it <= 14
+type Record = nothing | the_repair | everything
+
+table Spacing | hours: Int {
+  daily       | 24
+  twice_a_day | 12
+  often       | 3
+}
+
+// Tire A leaks for three weeks and is mended, well or badly. From then on it's filled at these
+// intervals, over and over. The sensors are exact, to a tenth of a kilopascal.
+data Routine { build: Build, spacing: Spacing, intervals: (Days, Days, Days), record: Record }
+
+// The first is the repair's, and the log ends just before the last.
+fn Routine.fills(self) -> List<Int> {
+  var dates: List<Int> = [21]
+  for days in [@intervals.0, @intervals.1, @intervals.2].repeat(3) {
+    dates.push(dates[dates.size - 1] + days)
+  }
+
+  dates
+}
+
+fn Routine.survey(self, rate: Int, companion_rate: Int = 0) -> List<Tire> {
+  fills = @fills()
+  place = Frozen.of(Place { vehicle: "van", wheel: "FL" })
+  var all = Fleet.new()
+  for hour in 0..24 * fills[fills.size - 1] by @spacing.hours {
+    filled = fills.last_where(date => 24 * date <= hour)
+    for (sensor, pace) in [("A", if filled is none { 50 } else { rate }), ("B", companion_rate)] {
+      lost = F64(pace * (hour - 24 * (filled else 0))) / 240_000.0
+      kpa = (@build.kpa + 101.325) * (1.0 - lost) - 101.325
+      pressure = 100 * ((10.0 * kpa).round().to_int() else panic("a small pressure"))
+      all.add(sensor, Reading {
+        time: on_day(0.3) + hour * 1h,
+        place,
+        pressure,
+        temperature: 293_150,
+      })
+    }
+  }
+
+  var jobs = List<Job>()
+  if @record is not :nothing { jobs.push(job(21, :repair)) }
+  if @record is :everything {
+    jobs.append(fills[1..fills.size - 1].map(date => job(date, :top_up)))
+  }
+
+  survey.survey(all, jobs)
+}
+
+test "no routine closes an episode or makes a repair hold while the tire leaks" (
+  routine: Routine,
+  rate: LeakRate,
+) {
+  tires = routine.survey(rate)
+  expect told(tires[0]) is "open" | "open, failed" | "open, can't tell"
+  expect told(tires[1]) == ""
+}
+
+test "falls of over 2% are a leak, and each rise is a refill" (routine: Routine, more: u8) {
+  (a, b, c) = routine.intervals
+  hours_seen = 24 * min(a, min(b, c)) - routine.spacing.hours
+  tire = routine.survey(max((24 * 205).ceil_div(hours_seen), 16) + Int(more) / 2)[0]
+  expect told(tire) == (if routine.record is :nothing { "open" } else { "open, failed" })
+  expect refills(tire) == 9
+  expect tire.findings.all(it => it.leak is not none)
+}
+
+test "a tire that only seeps is cleared, unless the record lists its top-ups" (
+  routine: Routine,
+  rate: SeepageRate,
+  companion_rate: SeepageRate,
+) {
+  tires = routine.survey(rate, companion_rate)
+  (a, b, c) = routine.intervals
+  match routine.record {
+    :nothing => expect told(tires[0]) == "closed"
+    :the_repair => expect told(tires[0]) == "closed, held"
+
+    // A record's date leaves a day's doubt, so 14 days may or may not be enough.
+    :everything => if max(a, max(b, c)) < 14 { expect told(tires[0]) == "open, can't tell" }
+  }
+
+  expect tires[0].findings[1..].all(it => it.leak is none)
+  expect told(tires[1]) == ""
+}
+
+// The whole van is checked every week from day 21, by day or at night.
+fn checked_van(leaks: [(F64, Int, Event)]) -> Van {
+  hour = each(0.1, 0.5)
+  checks = List.filled_by(24, at => (21.0 + hour + F64(at / 4 * 7), at % 4, Event.fill))
+  Van {
+    seed: each(0..4),
+    schedule: each(Schedule.all),
+    build: each(Build.all),
+    days: 63,
+    story: leaks + checks,
+  }
+}
+
+fn told_of(van: Van, jobs: [Job] = []) -> List<Text> { survey.survey(van.fleet(), jobs).map(told) }
+
+// This is 1.2 kPa a day in a car tire, and 3 in a truck's.
+const slow_leak = Event.leak(0.35)
+
+test "weekly checks don't hide a leak through noise, frost and driving" {
+  (began, jobs, expected) = each((0.0, [job(21, :repair)][..], "open, failed"), (21.5, [], "open"))
+  expect told_of(checked_van([(began, 0, slow_leak)]), jobs) == [expected, "", "", ""]
+}
+
+test "nor do they spoil a good repair" {
+  van = checked_van([(0.0, 0, slow_leak), (21.1, 0, :leak(0.0))])
+  expect told_of(van, [job(21, :repair)]) == ["closed, held", "", "", ""]
+}
