@@ -13,7 +13,7 @@ type Health =
   | leaking
 
 // Weather and altitude can move a gauge by up to this many pascals.
-const widest_outside_effect = 25_000.0
+pub const widest_outside_effect = 25_000.0
 
 data Level { sensor: Text, stretch: Int, air: Int, health: Health }
 

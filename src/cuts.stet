@@ -114,7 +114,7 @@ pub fn find_cuts(samples: Samples) -> List<Cut> {
   cuts
 }
 
-fn cut_before(readings: [Reading], at: Int, cause: Cause) -> Cut {
+pub fn cut_before(readings: [Reading], at: Int, cause: Cause) -> Cut {
   Cut { since: readings[at - 1].time, time: readings[at].time, cause }
 }
 

@@ -29,13 +29,15 @@ spec fn stayed_steady(readings: [Reading]) -> Bool {
     }
 }
 
-pub fn Finding.new(take stretch: Stretch, take leak: Leak?) -> Finding {
-  before_leak = match leak {
-    some(found) => stretch.readings.partition_point(it => it.time < found.course.began)
+// `falling_from` is when the tire began to keep falling and rising again, if it did in this
+// stretch.
+pub fn Finding.new(take stretch: Stretch, take leak: Leak?, falling_from: Moment?) -> Finding {
+  before_fall = match [leak?.course.began, falling_from].filter_map(it => it).min() {
+    some(began) => stretch.readings.partition_point(it => it.time < began)
     none => stretch.readings.size
   }
 
-  steady_count = if is_steady(stretch.readings[..before_leak]) { before_leak } else { 0 }
+  steady_count = if is_steady(stretch.readings[..before_fall]) { before_fall } else { 0 }
   Finding { stretch, leak, steady_count }
 }
 

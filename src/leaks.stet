@@ -1,5 +1,7 @@
 // Finds whether, when and how fast a tire leaked within one stretch.
-import ./reading { Air, Reading, day, excess_loss, has_lost_air, seepage, temperature_explains }
+import ./reading {
+  Air, Reading, day, excess_loss, has_lost_air, is_over_two_percent, seepage, temperature_explains,
+}
 import ./trend
 
 pub type Leak {
@@ -38,6 +40,39 @@ pub fn find_leak(readings: [Reading], background: [F64], noise_margin: Int) -> L
     low: readings[low],
     course: trace_course(readings, background, high, low),
   }
+}
+
+// Traces a fall that's known to be a leak, because the tire keeps repeating it. It began at about
+// `from`.
+pub fn trace_leak(readings: [Reading], background: [F64], from: Moment) -> Leak? {
+  require background.size == readings.size
+  claim if result is some(leak) { readings.has(leak.high) and readings.has(leak.low) }
+
+  start = readings.partition_point(it => it.time < from)
+  (high, low) = try deepest_loss(readings[start..])
+  Leak {
+    high: readings[start + high],
+    low: readings[start + low],
+    course: trace_course(readings, background, start + high, start + low),
+  }
+}
+
+// Returns the positions of the two readings between which the most air was lost, if that's over 2%.
+pub fn deepest_loss(readings: [Reading]) -> (Int, Int)? {
+  claim if result is some((high, low)) { shows_loss(readings, high, low) }
+
+  var deepest: (Int, Int)? = none, depth = 0, fullest = 0
+  for at, reading in readings {
+    loss = readings[fullest].air() - reading.air()
+    if loss > depth and is_over_two_percent(readings[fullest], reading) {
+      deepest = (fullest, at)
+      depth = loss
+    }
+
+    if loss < 0 { fullest = at }
+  }
+
+  deepest
 }
 
 spec fn shows_loss(readings: [Reading], high: Int, low: Int) -> Bool {

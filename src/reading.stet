@@ -135,6 +135,14 @@ pub fn has_lost_air(before: Reading, after: Reading, noise_margin: Int) -> Bool 
   sure_loss(before, after) > allowed
 }
 
+// Says whether over 2% of the air left between two readings, going by the gas law alone.
+pub fn is_over_two_percent(before: Reading, after: Reading) -> Bool {
+  claim if temperature_explains(before, after) { not result }
+
+  proof explained_drop_keeps_the_air(before, after)
+  100 * (after.air() + 1) < 98 * before.air()
+}
+
 pub fn has_gained_air(before: Reading, after: Reading, noise_margin: Int) -> Bool {
   sure_gain(before, after) > least_change(before.air(), noise_margin)
 }

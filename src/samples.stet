@@ -15,7 +15,7 @@ pub fn take_samples(history: [Reading]) -> Samples {
   Samples { readings: without_glitches(hours, noise_margin), noise_margin }
 }
 
-fn median(take values: List<Int>) -> Int {
+pub fn median(take values: List<Int>) -> Int {
   require not values.is_empty()
 
   values.sort()
@@ -47,7 +47,7 @@ fn mark_warmth(edit hours: [Reading]) {
 // log may repeat a pattern of low and topped up, which isn't noise, so this tries readings one, two
 // and three apart and believes the quietest. The margin stops at 6%, so that a wild history can't
 // excuse itself.
-fn measure_noise(hours: [Reading]) -> Int {
+pub fn measure_noise(hours: [Reading]) -> Int {
   var margins = List<Int>()
   for apart in 1..=3 {
     var changes = List<Int>()
@@ -68,12 +68,12 @@ fn measure_noise(hours: [Reading]) -> Int {
 }
 
 // The step in which the sensor reports. A coarse one repeats itself, and so seems quieter than it
-// is. It takes several different pressures to show a step, and with fewer this returns 0.
-fn resolution(hours: [Reading]) -> Int {
+// is. It takes several different pressures to show a step, and with too few this returns 0.
+pub fn resolution(hours: [Reading], least_seen: Int = 5) -> Int {
   var pressures: List<Int> = hours.map(reading => reading.pressure)
   pressures.sort()
   pressures.dedup()
-  if pressures.size < 5 { return 0 }
+  if pressures.size < least_seen { return 0 }
   List.filled_by(pressures.size - 1, at => pressures[at + 1] - pressures[at]).min()
     else panic("there are steps")
 }

@@ -1,30 +1,46 @@
 // Takes every tire of a fleet from its readings to its leaks.
+import parallel
 import ./companions { Companions }
-import ./cuts { Cut }
+import ./cuts { Cut, Stretch }
 import ./findings { Finding }
 import ./fleet { Fleet, Stay }
 import ./leaks
 import ./reading { Reading }
 import ./samples { Samples }
+import ./sawtooth { Sawtooth }
 import ./service { Job }
 
-pub data Tire { sensor: Text, stays: List<Stay>, noise_margin: Int, findings: List<Finding> }
+pub data Tire {
+  sensor: Text,
+  stays: List<Stay>,
+  noise_margin: Int,
+  sawteeth: List<Sawtooth>,
+  findings: List<Finding>,
+}
+
 pub data SharedSensorId { sensor: Text, vehicles: (Text, Text) }
 
 pub data UnknownTire { job: Job }
 
-data Track { sensor: Text, stays: List<Stay>, samples: Samples, cuts: List<Cut> }
+data Track {
+  sensor: Text,
+  stays: List<Stay>,
+  samples: Samples,
+  cuts: List<Cut>,
+  jobs: List<Job> = [],
+}
 
 // Returns the tires in order of their sensors.
 pub fn survey(all: Fleet, jobs: [Job] = []) -> List<Tire> {
-  var tracks = all.sensors().map(sensor => follow(sensor, all.history(sensor)))
+  var tracks = parallel.map(all.sensors(), sensor => follow(sensor, all.history(sensor)))
   for job in jobs.sorted_by(it => (it.when.from, it.when.to, it.work is :repair)) {
     at = find_target(tracks, job) else fail UnknownTire { job }
-    cuts.add_job(edit tracks[at].cuts, job)
+    tracks[at].jobs.push(job)
   }
 
+  sawteeth = parallel.map(tracks, track => find_sawteeth(track, tracks))
   var tires = List<Tire>()
-  for track in take tracks { tires.push(examine_alone(track)) }
+  for at, track in take tracks { tires.push(examine_alone(track, sawteeth[at])) }
 
   // What each tire's own readings suggest says which of them are fit to be compared with.
   var others = Companions.new()
@@ -38,8 +54,7 @@ pub fn survey(all: Fleet, jobs: [Job] = []) -> List<Tire> {
     for edit finding in tire.findings {
       if finding.leak is none { continue }
       background = others.background(tire.sensor, finding.stretch.readings)
-      leak = leaks.find_leak(finding.stretch.readings, background, tire.noise_margin)
-      finding = Finding.new(finding.stretch, leak)
+      finding = examine(finding.stretch, background, tire.noise_margin, tire.sawteeth)
     }
   }
 
@@ -70,12 +85,46 @@ fn find_target(tracks: [Track], job: Job) -> Int? {
   }
 }
 
-fn examine_alone(track: Track) -> Tire {
+fn find_sawteeth(track: Track, tracks: [Track]) -> List<Sawtooth> {
+  repairs = track.jobs.filter(job => job.work is :repair).map(job => job.when.from)
+  var sawteeth = sawtooth.find_sawteeth(track.samples, repairs)
+  for edit found in sawteeth {
+    var others = List<[Reading]>()
+    for other in tracks {
+      is_aboard = other.stays.any(stay => stay.place.vehicle == found.vehicle())
+      if is_aboard and other.sensor != track.sensor { others.push(other.samples.readings) }
+    }
+
+    found.mark_leaks(track.samples.readings, others)
+  }
+
+  sawteeth
+}
+
+fn examine_alone(take track: Track, sawteeth: [Sawtooth]) -> Tire {
+  // The jobs come last, so that each can be placed at a step in the readings.
+  for found in sawteeth { found.add_top_ups(edit track.cuts) }
+  for job in track.jobs { cuts.add_job(edit track.cuts, job) }
+
   noise_margin = track.samples.noise_margin
   findings = cuts.cut_up(track.samples.readings, track.cuts).map(stretch => {
-    background = leaks.usual_background(stretch.readings)
-    Finding.new(stretch, leaks.find_leak(stretch.readings, background, noise_margin))
+    examine(stretch, leaks.usual_background(stretch.readings), noise_margin, sawteeth)
   })
 
-  Tire { sensor: track.sensor, stays: track.stays, noise_margin, findings }
+  Tire { sensor: track.sensor, stays: track.stays, noise_margin, sawteeth, findings }
+}
+
+fn examine(
+  take stretch: Stretch,
+  background: [F64],
+  noise_margin: Int,
+  sawteeth: [Sawtooth],
+) -> Finding {
+  onset = sawtooth.onset_in(sawteeth, stretch)
+  var leak = leaks.find_leak(stretch.readings, background, noise_margin)
+  if leak is none and onset.leaking is some(from) {
+    leak = leaks.trace_leak(stretch.readings, background, from)
+  }
+
+  Finding.new(stretch, leak, onset.falling)
 }

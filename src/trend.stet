@@ -1,5 +1,5 @@
 // Fits a straight fall to a tire's air, by least squares.
-import ./reading { Reading, day }
+import ./reading { Reading, day, room_temperature }
 
 pub data Point { time: Moment, air: F64, warmth: F64 }  // in pascals and kelvins
 
@@ -78,4 +78,47 @@ pub fn find_start(points: [Point], latest: Moment) -> Moment {
   }
 
   if straight.misfit - best_fit.misfit > 6.0 * best_fit.variance { best } else { first }
+}
+
+// In pascals a day.
+pub data Rate {
+  value: F64,
+  error: F64,        // the standard error
+  noise_error: F64,  // what that would be if the gas law could be trusted fully
+}
+
+// Fits one rate to groups of readings that each have their own level. The gas law is trusted to a
+// third, which is taken as three standard errors, so a fall that goes with the temperature is less
+// sure.
+pub fn fit_together(groups: [List<Reading>], known_noise: F64) -> Rate? {
+  var xx = 0.0, xt = 0.0, xy = 0.0, tt = 0.0, ty = 0.0, yy = 0.0, freedom = -1.0
+  for readings in groups {
+    first = readings.first() else continue
+    count = F64(readings.size)
+    mean_x = readings.sum(it => in_days(it.time - first.time)) / count
+    mean_t = readings.sum(it => F64(it.temperature)) / count
+    mean_y = readings.sum(it => F64(it.air())) / count
+    freedom += count - 1.0
+    for it in readings {
+      x = in_days(it.time - first.time) - mean_x
+      t = (F64(it.temperature) - mean_t) * mean_y / F64(room_temperature)
+      y = F64(it.air()) - mean_y
+      xx += x * x
+      xt += x * t
+      xy += x * y
+      tt += t * t
+      ty += t * y
+      yy += y * y
+    }
+  }
+
+  if xx == 0.0 { return none }
+  variance = max((yy - xy * xy / xx) / max(freedom, 1.0), known_noise.powi(2))
+  tt += variance * 81.0  // This is the ridge for a standard error of a ninth.
+  determinant = xx * tt - xt * xt
+  Rate {
+    value: (ty * xt - xy * tt) / determinant,
+    error: (variance * tt / determinant).sqrt(),
+    noise_error: (variance / xx).sqrt(),
+  }
 }
