@@ -1,6 +1,5 @@
 // Fits a row of straight pieces to a tire's air, which shows steps that are too small to be sure of
 // from any two readings.
-import arrays
 import ./reading { Reading, day, seepage }
 import ./samples
 import ./trend
@@ -91,7 +90,8 @@ fn cheapest_pieces(readings: [Reading], noise: F64) -> List<Piece> {
   for at, reading in readings {
     best = last_pieces(points[..at + 1], costs, F64(seepage(reading.air(), day)), noise)
     changed = best[cheapest(best)].cost + pace_cost
-    costs.push(arrays.map(best, it => min(it.cost, changed)))
+    costs.push([changed; paces])
+    for pace, choice in best { costs[at + 1][pace] = min(choice.cost, changed) }
     choices.push(best)
   }
 
