@@ -1,7 +1,7 @@
 // Measures what a tire's companions on its vehicle went through, such as seepage, weather and
 // altitude, so that it isn't counted against the tire.
 import ./cuts { Stretch }
-import ./leaks { Leak }
+import ./leaks { Leak, widest_outside_effect }
 import ./reading { Reading, day }
 import ./samples
 import ./trend
@@ -11,9 +11,6 @@ type Health =
   | sound
   | sagging  // It was falling, but by no more than the world outside could cause.
   | leaking
-
-// Weather and altitude can move a gauge by up to this many pascals.
-pub const widest_outside_effect = 25_000.0
 
 data Level { sensor: Text, stretch: Int, air: Int, health: Health }
 
@@ -30,7 +27,7 @@ fn health_on(date: Moment, leak: Leak?) -> Health {
 
   // This goes by the fit, since the highest reading is often a warm one that reads too high.
   fall = course.rate * trend.in_days(course.lowest.time - course.began)
-  if fall <= widest_outside_effect { :sagging } else { :leaking }
+  if fall <= F64(widest_outside_effect) { :sagging } else { :leaking }
 }
 
 // Adds a sensor's stretch with this number, and the leak that its own readings suggest. The day of

@@ -19,6 +19,9 @@ pub data Course {
   rate: F64,            // pascals a day beyond the background, over the first tenth of the air
 }
 
+// Weather and altitude can move a gauge by up to this many pascals.
+pub const widest_outside_effect = 25_000
+
 // A sound tire seeps about a third of the most that one may.
 pub fn usual_seepage(air: Air, span: Duration) -> F64 { F64(seepage(air, span)) / 3.0 }
 
@@ -96,10 +99,14 @@ fn first_loss(readings: [Reading], background: [F64], noise_margin: Int) -> (Int
       full = readings[high]
       if not has_lost_air(full, reading, noise_margin) { continue }
 
+      // The background adds up across the companions' top-ups, so it can outgrow any weather.
+      excess = excess_loss(full, reading, noise_margin)
+      if excess > widest_outside_effect { return (high, at) }
+
       // `excess_loss` has already allowed for the part of the background that's seepage.
       shared =
         background[at] - background[high] - usual_seepage(full.air(), reading.time - full.time)
-      if F64(excess_loss(full, reading, noise_margin)) > shared { return (high, at) }
+      if F64(excess) > shared { return (high, at) }
     }
 
     edit held = fullest.get_or_insert(reading.temperature / temperature_band, at)

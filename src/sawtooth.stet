@@ -1,9 +1,8 @@
 // Finds where a tire keeps falling and rising again, as a leaking one does if it's topped up often.
 // Each step may be too small to count by itself, so the falls are judged together.
-import ./companions { widest_outside_effect }
 import ./cuts { Cut, Stretch }
 import ./falls { Fall, Scale, cool_readings, find_falls }
-import ./leaks
+import ./leaks { widest_outside_effect }
 import ./pieces
 import ./reading { Reading, day, seepage }
 import ./samples { Samples }
@@ -112,7 +111,7 @@ fn Sawtooth.rate_of(self, companion: [Reading]) -> F64? {
 
   rate = (try trend.fit_together(groups, pieces.finest_noise)).value
   airs = cool.map(it => it.air())
-  range = F64((try airs.max()) - (try airs.min()))
+  range = (try airs.max()) - (try airs.min())
   if rate > @limit() and range > widest_outside_effect { none } else { max(rate, 0.0) }
 }
 

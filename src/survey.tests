@@ -1,5 +1,6 @@
-import ./garage { Build, Event, Schedule, Van, on_day }
+import ./garage { Build, Event, Schedule, Van, at_room_temperature, on_day }
 import ./leaks { Course }
+import ./reading { day }
 
 fn courses(tire: Tire) -> List<Course> { tire.findings.filter_map(it => it.leak?.course) }
 
@@ -52,6 +53,23 @@ test "a companion's top-up isn't held against a tire" {
   }
 
   expect leaking(van) == []
+}
+
+test "companions that keep being topped up don't excuse a tire that's going flat" {
+  // A loses 146 kPa in 30 weeks. The others lose almost as fast, but are filled every fortnight.
+  var all = Fleet.new(), jobs = List<Job>()
+  for date, reading in at_room_temperature(day, [240].repeat(210)) {
+    all.add("A", Reading { ..reading, pressure: 240_000 - 700 * date })
+    for sensor in ["B", "C", "D"] {
+      all.add(sensor, Reading { ..reading, pressure: 240_000 - 600 * (date % 14) })
+      if date % 14 == 13 {
+        when = service.When { from: reading.time + 12h, to: reading.time + 12h }
+        jobs.push(Job { when, work: :top_up, target: :sensor(sensor) })
+      }
+    }
+  }
+
+  expect survey(all, jobs).map(tire => courses(tire).size) == [1, 0, 0, 0]
 }
 
 test "a leak goes with its sensor, and a rotation changes nothing about it" {
