@@ -59,12 +59,16 @@ fn find_top_ups(readings: [Reading], noise_margin: Int) -> List<Int> {
   found
 }
 
+fn took_half(before: Reading, after: Reading) -> Bool {
+  after.air() < before.air() and 2 * after.adjusted_pressure() < before.adjusted_pressure()
+}
+
 // Tells a single step down from a leak. A leak was falling already, goes on falling, or else has
 // emptied the tire.
 fn settles_after(readings: [Reading], step: Int) -> Bool {
   before = readings[step - 1]
   after = readings[step]
-  if 2 * after.adjusted_pressure() < before.adjusted_pressure() { return false }
+  if took_half(before, after) { return false }
 
   watch = max(3 * day, after.time - before.time)
   end = readings[step..].find_where(it => it.time - after.time >= watch) else return false
@@ -151,11 +155,19 @@ pub fn add_job(edit cuts: List<Cut>, job: Job) {
   }
 }
 
+// Counts the readings that come before a cut. A listed job may fall just where the tire went flat,
+// and a cut there would hide that, so the whole of such a fall goes after it.
+fn count_before(readings: [Reading], cut: Cut) -> Size {
+  var count = readings.partition_point(reading => reading.time < cut.time)
+  while 0 < count < readings.size and took_half(readings[count - 1], readings[count]) { count -= 1 }
+  count
+}
+
 // The readings and the cuts are both in order of time.
 pub fn cut_up(readings: [Reading], cuts: [Cut]) -> List<Stretch> {
   var stretches = List<Stretch>(), opened_by: Cut? = none, start = 0
   for cut in cuts {
-    end = start + readings[start..].partition_point(reading => reading.time < cut.time)
+    end = start + count_before(readings[start..], cut)
     stretches.push(Stretch { opened_by, readings: readings[start..end] })
     opened_by = cut
     start = end

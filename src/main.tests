@@ -337,6 +337,22 @@ test "a good repair holds through weekly air checks" with scenarios {
   with_tool(() => { expect report_on(log, repaired: "2026-09-22") == expected })
 }
 
+test "a job in the record doesn't hide a tire's going flat just after it" with scenarios {
+  log = morning_log(falling(0.0, 10) + [each(0.0, 5.0, 100.0)] + [0.0].repeat(9))
+  jobs = each(
+    "2026-09-10,repair,A\n",
+    "2026-09-10,top-up,A\n",
+    "2026-09-10,repair,A\n2026-09-11,top-up,A\n",
+  )
+
+  with_tool(() => {
+    write_file("log", log)
+    told = run_command("log --service -", input: "time,event,sensor\n{jobs}").stdout
+    expect told.count("OPEN") == 1 and told.contains(" 0 kPa ")
+    expect told.count("DID NOT HOLD") == jobs.count("repair")
+  })
+}
+
 test "weather that cools all week and then warms is no leak" with scenarios {
   log = morning_log(falling(0.0, 63), celsius: [20, 18, 16, 14, 12, 10, 8])
   with_tool(() => {
