@@ -49,6 +49,25 @@ fn is_steady(readings: [Reading]) -> Bool {
     and readings.all(it => it.pressure >= flat and not has_lost_air(first, it, first.air() / 20))
     and readings.chunks_by(it => it.time.round_down(day)).size >= least_days_heard
     and is_surely_level(readings)
+    and ends_agree(readings)
+}
+
+// A line goes where most of the readings are, so a few at one end can't bend it. This compares the
+// two ends directly. Any pair will do, since noise has already been judged by the line.
+fn ends_agree(readings: [Reading]) -> Bool {
+  require not readings.is_empty()
+
+  last_days = coolest_near(readings, readings[readings.size - 1].time)
+  coolest_near(readings, readings[0].time).any(early => {
+    last_days.any(late => early.air() - late.air() <= seepage(early.air(), late.time - early.time))
+  })
+}
+
+// Of the readings within three days of a time, returns those that driving had warmed least.
+fn coolest_near(readings: [Reading], time: Moment) -> List<Reading> {
+  near = readings.filter(it => (it.time - time).abs() <= 3 * day)
+  coolest = near.min_by(it => it.warmth) else return []
+  near.filter(it => it.warmth <= coolest.warmth + 5000)
 }
 
 // Even at the worst that the scatter allows, the tire is losing no more than a sound one may. A

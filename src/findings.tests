@@ -23,3 +23,14 @@ test "a flat tire isn't steady, nor is one that dips, nor one too scattered to t
   expect not steady(day, [240].repeat(15) + [210, 210] + [240].repeat(15))
   expect not steady(day, [235, 245].repeat(8))
 }
+
+test "five busy days don't outvote a last reading that's plainly lower" {
+  (kpa, expected) = each((228, false), (233, false), (234, true))
+  var readings = at_room_temperature(1h, [240].repeat(120) + [kpa])
+  readings[120].time = readings[0].time + 14 * day
+  expect is_steady(readings) == expected
+
+  // A warm reading can be too high, so it can't vouch for a cold one.
+  readings.push(Reading { ..readings[120], pressure: 240_000, warmth: 20_000 })
+  expect is_steady(readings) == expected
+}
