@@ -2,7 +2,7 @@
 // Finding no leak isn't enough to call a tire steady, since a slow one takes weeks to show.
 import ./cuts { Stretch }
 import ./leaks { Leak }
-import ./reading { Reading, day, has_lost_air, seepage }
+import ./reading { Air, Reading, day, has_lost_air, seepage }
 import ./trend
 
 pub const steady_days = 14
@@ -20,13 +20,44 @@ pub type Finding {
   claim @steady_count == 0 or stayed_steady(@stretch.readings[..@steady_count])
 
 // For 14 days or more, the tire was never flat, and never 5% below its first reading, once
-// temperature and seepage are allowed for.
+// temperature and seepage are allowed for. It lost no more than 1% a week, both from end to end and
+// by a fitted line.
 spec fn stayed_steady(readings: [Reading]) -> Bool {
   readings.size > 0
     and readings[readings.size - 1].time - readings[0].time >= 336h
+    and readings.chunks_by(it => it.time.round_down(24h)).size >= 5
     and every reading in readings {
       reading.pressure >= 30_000 and not has_lost_air(readings[0], reading, readings[0].air() / 20)
     }
+    and kept_its_air(readings)
+    and trend.fit_line(readings) is some(line)
+    and is_under_limit(line, readings[0].air())
+}
+
+// A cool reading of the last three days is within 1% a week of one from the first three.
+spec fn kept_its_air(readings: [Reading]) -> Bool {
+  readings.size > 0 and any early in readings {
+    is_cool_near(readings, readings[0].time, early) and any late in readings {
+      is_cool_near(readings, readings[readings.size - 1].time, late) and only_seeped(early, late)
+    }
+  }
+}
+
+// The reading is within three days of the time, and within 5 °C of the least warmth in those days.
+spec fn is_cool_near(readings: [Reading], time: Moment, reading: Reading) -> Bool {
+  (reading.time - time).abs() <= 72h and every other in readings {
+    if (other.time - time).abs() <= 72h { reading.warmth <= other.warmth + 5000 }
+  }
+}
+
+spec fn only_seeped(early: Reading, late: Reading) -> Bool {
+  100 * 604_800 * (early.air() - late.air())
+    <= early.air() * (late.time - early.time).abs().seconds()
+}
+
+// With two standard errors added, the line loses under a 700th of the air a day.
+spec fn is_under_limit(line: trend.Trend, air: Air) -> Bool {
+  max(line.rate, 0.0) + 2.0 * line.error < F64(air / 700)
 }
 
 // `falling_from` is when the tire began to keep falling and rising again, if it did in this
@@ -42,7 +73,7 @@ pub fn Finding.new(take stretch: Stretch, take leak: Leak?, falling_from: Moment
 }
 
 fn is_steady(readings: [Reading]) -> Bool {
-  claim if result { stayed_steady(readings) }
+  claim result == stayed_steady(readings)
 
   [first, .., last] = readings else return false
   last.time - first.time >= steady_days * day
@@ -56,6 +87,7 @@ fn is_steady(readings: [Reading]) -> Bool {
 // two ends directly. Any pair will do, since noise has already been judged by the line.
 fn ends_agree(readings: [Reading]) -> Bool {
   require not readings.is_empty()
+  claim result == kept_its_air(readings)
 
   last_days = coolest_near(readings, readings[readings.size - 1].time)
   coolest_near(readings, readings[0].time).any(early => {
@@ -65,6 +97,11 @@ fn ends_agree(readings: [Reading]) -> Bool {
 
 // Of the readings within three days of a time, returns those that driving had warmed least.
 fn coolest_near(readings: [Reading], time: Moment) -> List<Reading> {
+  claim every it in result { readings.has(it) and is_cool_near(readings, time, it) }
+  claim every it in readings {
+    if is_cool_near(readings, time, it) { result.has(it) }
+  }
+
   near = readings.filter(it => (it.time - time).abs() <= 3 * day)
   coolest = near.min_by(it => it.warmth) else return []
   near.filter(it => it.warmth <= coolest.warmth + 5000)
@@ -73,6 +110,9 @@ fn coolest_near(readings: [Reading], time: Moment) -> List<Reading> {
 // Even at the worst that the scatter allows, the tire is losing no more than a sound one may. A
 // line that slopes up earns no credit, since a tire doesn't gain air by itself.
 fn is_surely_level(readings: [Reading]) -> Bool {
+  claim result
+    == (trend.fit_line(readings) is some(line) and is_under_limit(line, readings[0].air()))
+
   line = trend.fit_line(readings) else return false
   max(line.rate, 0.0) + 2.0 * line.error < F64(seepage(readings[0].air(), day))
 }
@@ -88,4 +128,43 @@ pub fn Finding.shows_recovery(self) -> Bool {
 pub fn Finding.steady_for(self) -> Duration {
   if @steady_count == 0 { return 0s }
   @stretch.readings[@steady_count - 1].time - @stretch.readings[0].time
+}
+
+// A slow leak is never steady: not if the tire loses 2% of its first air each week, though noise
+// puts every reading out by up to 0.5% either way.
+pub proof fn slow_leak_is_not_steady(finding: Finding, full: Air) {
+  require every it in finding.stretch.readings {
+    is_on_slow_leak(full, finding.stretch.readings[0].time, it)
+  }
+
+  claim finding.steady_count == 0
+
+  steady = finding.stretch.readings[..finding.steady_count]
+  prove every early in steady {
+    every late in steady {
+      if late.time - early.time >= 192h { not only_seeped(early, late) }
+    }
+  } by {
+    slow_leak_outruns_seepage(full, steady[0].time, early, late)
+  }
+}
+
+proof fn slow_leak_outruns_seepage(full: Air, start: Moment, early: Reading, late: Reading) {
+  require is_on_slow_leak(full, start, early), is_on_slow_leak(full, start, late)
+  claim if late.time - early.time >= 192h { not only_seeped(early, late) }
+
+  apart = (late.time - early.time).seconds()
+  if apart >= 691_200 {
+    prove (late.time - start).seconds() - (early.time - start).seconds() >= apart
+    prove 100 * 604_800 * (early.air() - late.air()) >= 2 * full * apart - 604_800 * full
+    prove 200 * early.air() <= 201 * full
+    prove 200 * early.air() * apart <= 201 * full * apart
+    prove full * apart >= full * 691_200
+  }
+}
+
+spec fn is_on_slow_leak(full: Int, start: Moment, reading: Reading) -> Bool {
+  seconds = (reading.time - start).seconds()
+  seconds >= 0
+    and (100 * 604_800 * (full - reading.air()) - 2 * full * seconds).abs() <= 302_400 * full
 }

@@ -34,3 +34,16 @@ test "five busy days don't outvote a last reading that's plainly lower" {
   readings.push(Reading { ..readings[120], pressure: 240_000, warmth: 20_000 })
   expect is_steady(readings) == expected
 }
+
+test "the limit is 1% a week, however long the tire is watched" {
+  (pascals_a_day, expected) = each((440, true), (490, false))  // 1% a week is 487.
+  var readings = at_room_temperature(1h, [240].repeat(24 * each(15, 30, 90)))
+  for at, edit reading in readings { reading.pressure -= pascals_a_day * at / 24 }
+  expect is_steady(readings) == expected
+}
+
+test "a slow leak isn't steady because its last reading is high" {
+  var readings = at_room_temperature(day, List.filled_by(20, at => 240 - at * 3 / 4))
+  readings[19].pressure = 236_000
+  expect not is_steady(readings)
+}

@@ -68,7 +68,7 @@ pub fn sure_gain(before: Reading, after: Reading) -> Int {
 
 // The most that a sound tire loses through its rubber, which is 1% of its air in a week.
 pub fn seepage(air: Air, span: Duration) -> Int {
-  claim 0 <= 100 * 604_800 * result <= air * span.abs().seconds()
+  claim 0 <= 100 * 604_800 * result <= air * span.abs().seconds() < 100 * 604_800 * (result + 1)
 
   air * span.abs().seconds() / (100 * week.seconds())
 }
