@@ -1,5 +1,5 @@
 // Cuts a history wherever somebody put air in or let it out.
-import ./reading { Reading, day, has_gained_air, has_lost_air, sure_gain, sure_loss }
+import ./reading { Reading, day, has_gained_air, has_lost_air, in_order, sure_gain, sure_loss }
 import ./samples { Samples }
 import ./service { Job }
 import ./trend
@@ -158,6 +158,13 @@ pub fn add_job(edit cuts: List<Cut>, job: Job) {
 // Counts the readings that come before a cut. A listed job may fall just where the tire went flat,
 // and a cut there would hide that, so the whole of such a fall goes after it.
 fn count_before(readings: [Reading], cut: Cut) -> Size {
+  claim result <= readings.size
+  claim if in_order(readings) {
+    every it in readings[..result] { it.time < cut.time }
+  }
+
+  claim if 0 < result < readings.size { not took_half(readings[result - 1], readings[result]) }
+
   var count = readings.partition_point(reading => reading.time < cut.time)
   while 0 < count < readings.size and took_half(readings[count - 1], readings[count]) { count -= 1 }
   count
@@ -165,6 +172,21 @@ fn count_before(readings: [Reading], cut: Cut) -> Size {
 
 // The readings and the cuts are both in order of time.
 pub fn cut_up(readings: [Reading], cuts: [Cut]) -> List<Stretch> {
+  // No reading is lost, repeated or moved.
+  claim identical(result.flat_map(it => it.readings), readings)
+  claim if in_order(readings) {
+    every stretch in result { in_order(stretch.readings) }
+  }
+
+  // Each cut opens a stretch, and ends the one before it.
+  claim result.size == cuts.size + 1 and result[0].opened_by is none
+  claim every at, cut in cuts { result[at + 1].opened_by == cut }
+  claim if in_order(readings) {
+    every at, cut in cuts {
+      every it in result[at].readings { it.time < cut.time }
+    }
+  }
+
   var stretches = List<Stretch>(), opened_by: Cut? = none, start = 0
   for cut in cuts {
     end = start + count_before(readings[start..], cut)

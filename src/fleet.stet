@@ -1,5 +1,5 @@
 // Files each reading under its sensor, so that a tire's history follows it from wheel to wheel.
-import ./reading { Place, Reading, day }
+import ./reading { Place, Reading, day, in_order }
 
 pub type Fleet { pub readonly by_sensor: Map<Text, List<Reading>> }
 
@@ -25,6 +25,7 @@ pub fn Fleet.sensors(self) -> List<Text> { @by_sensor.keys().sorted() }
 pub fn Fleet.history(self, sensor: Str) -> List<Reading> {
   claim every reading in @filed_under(sensor) { result.has(reading) }
   claim every reading in result { @filed_under(sensor).has(reading) }
+  claim in_order(result)
 
   filed = @by_sensor.get(sensor) else return []
 

@@ -28,6 +28,13 @@ pub data Reading {
   warmth: Warmth = 0,  // This is known only once the reading is among its neighbors, as a sample.
 }
 
+// No reading is earlier than one that comes before it.
+pub spec fn in_order(readings: [Reading]) -> Bool {
+  every later in 0..readings.size {
+    every earlier in 0..later { readings[earlier].time <= readings[later].time }
+  }
+}
+
 pub fn Reading.air(self) -> Air {
   // Absolute pressure is proportional to absolute temperature, to the nearest pascal below.
   claim 0 <= (@pressure + 101_325) * 293_150 - result * @temperature < @temperature

@@ -1,6 +1,6 @@
 // Thins a history to one trustworthy reading an hour. Sensors chatter on the road and fall silent
 // at rest, so without this a long drive would outweigh a week of cold mornings.
-import ./reading { Reading, day, has_gained_air, has_lost_air }
+import ./reading { Reading, day, has_gained_air, has_lost_air, in_order }
 import ./trend
 
 pub data Samples {
@@ -8,11 +8,75 @@ pub data Samples {
   noise_margin: Int,  // the most, in pascals, that this sensor's noise could set two readings apart
 }
 
+// The two are the same reading, though only one may have had its warmth marked.
+pub spec fn is_same_reading(one: Reading, other: Reading) -> Bool {
+  one.time == other.time
+    and one.place == other.place
+    and one.pressure == other.pressure
+    and one.temperature == other.temperature
+}
+
+pub spec fn is_from(history: [Reading], sample: Reading) -> Bool {
+  any heard in history { is_same_reading(heard, sample) }
+}
+
+fn hour_of(reading: Reading) -> Moment { reading.time.round_down(1h) }
+
+spec fn has_hour_of(samples: [Reading], heard: Reading) -> Bool {
+  any sample in samples { sample.time.round_down(1h) == heard.time.round_down(1h) }
+}
+
 pub fn take_samples(history: [Reading]) -> Samples {
-  var hours = history.chunks_by(reading => reading.time.round_down(1h)).map(hour => typical(hour))
-  mark_warmth(edit hours)
+  claim every sample in result.readings { is_from(history, sample) }
+  claim if in_order(history) { in_order(result.readings) }
+  claim every at, hour in one_an_hour(history) {
+    result.readings.has(hour) or juts_out(one_an_hour(history), at)
+  }
+
+  hours = one_an_hour(history)
   noise_margin = measure_noise(hours)
   Samples { readings: without_glitches(hours, noise_margin), noise_margin }
+}
+
+fn one_an_hour(history: [Reading]) -> List<Reading> {
+  claim every sample in result { is_from(history, sample) }
+  claim every heard in history { has_hour_of(result, heard) }
+  claim if in_order(history) { in_order(result) }
+
+  runs = history.chunks_by(hour_of)
+  proof hours_divide(history)
+  var hours = runs.map(hour => typical(hour))
+  spec picked = hours
+  prove every at in 0..runs.size { runs[at].has(picked[at]) }
+  prove if in_order(history) { in_order(picked) }
+  prove every heard in history { has_hour_of(picked, heard) }
+  mark_warmth(edit hours)
+  hours
+}
+
+proof fn hours_divide(history: [Reading]) {
+  claim every heard in history {
+    any run in history.chunks_by(hour_of) { run.has(heard) }
+  }
+
+  claim every run in history.chunks_by(hour_of) {
+    every heard in run { history.has(heard) and hour_of(heard) == hour_of(run[0]) }
+  }
+
+  claim if in_order(history) { runs_in_order(history.chunks_by(hour_of)) }
+  decreases history.size
+
+  if history.size > 0 { hours_divide(history[history.chunks_by(hour_of)[0].size..]) }
+}
+
+spec fn runs_in_order(runs: [List<Reading>]) -> Bool {
+  every later in 0..runs.size {
+    every earlier in 0..later {
+      every a in runs[earlier] {
+        every b in runs[later] { a.time <= b.time }
+      }
+    }
+  }
 }
 
 pub fn median(take values: List<Int>) -> Int {
@@ -24,6 +88,8 @@ pub fn median(take values: List<Int>) -> Int {
 
 // Picks the middle one of the coolest readings, since a sensor is most accurate on a cold tire.
 pub fn typical(readings: [Reading]) -> Reading {
+  claim readings.has(result)
+
   coolest = readings.min_by(reading => reading.temperature) else panic("there are readings")
   var cool = readings.filter(reading => reading.temperature <= coolest.temperature + 3000)
   cool.sort_by(reading => reading.air())
@@ -32,6 +98,8 @@ pub fn typical(readings: [Reading]) -> Reading {
 
 // The window is a little over a day, so that it has a cold morning even if one was missed.
 fn mark_warmth(edit hours: [Reading]) {
+  claim every at in 0..hours.size { is_same_reading((old hours)[at], hours[at]) }
+
   for at in 0..hours.size {
     time = hours[at].time
     var coolest = hours[at].temperature
@@ -78,9 +146,18 @@ pub fn resolution(hours: [Reading], least_seen: Int = 5) -> Int {
     else panic("there are steps")
 }
 
+// The reading has more air than both of its neighbors, or less.
+spec fn juts_out(hours: [Reading], at: Int) -> Bool {
+  0 < at < hours.size - 1
+    and (hours[at].air() > max(hours[at - 1].air(), hours[at + 1].air())
+      or hours[at].air() < min(hours[at - 1].air(), hours[at + 1].air()))
+}
+
 // Returns how far a reading juts above (or, if negative, below) two neighbors that agree, or none
 // if it doesn't.
 fn spike(hours: [Reading], at: Int, noise_margin: Int) -> Int? {
+  claim if result is not none { juts_out(hours, at) }
+
   before = try hours.get(at - 1)
   after = try hours.get(at + 1)
   here = hours[at]
@@ -112,6 +189,12 @@ fn fall_around(hours: [Reading], at: Int) -> F64 {
 // A spike is a glitch unless it's a habit. In a sparse log, a tire that's found low and refilled
 // every morning looks like a row of spikes, all about as deep.
 fn without_glitches(hours: [Reading], noise_margin: Int) -> List<Reading> {
+  claim every reading in result { hours.has(reading) }
+  claim if in_order(hours) { in_order(result) }
+
+  // No part of a fall is dropped, and nor is the last reading.
+  claim every at, reading in hours { result.has(reading) or juts_out(hours, at) }
+
   spikes = List.filled_by(hours.size, at => spike(hours, at, noise_margin))
   var kept = List<Reading>()
   for at, reading in hours {
