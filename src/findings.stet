@@ -2,7 +2,7 @@
 // Finding no leak isn't enough to call a tire steady, since a slow one takes weeks to show.
 import ./cuts { Stretch }
 import ./leaks { Leak }
-import ./reading { Air, Reading, day, has_lost_air, seepage }
+import ./reading { Air, Reading, day, has_lost_air, in_order, seepage }
 import ./trend
 
 pub const steady_days = 14
@@ -16,6 +16,10 @@ pub type Finding {
   pub readonly leak: Leak?,
   pub readonly steady_count: Size,  // how many of the first readings stayed steady, or else 0
 }
+  claim in_order(@stretch.readings)
+  claim if @leak is some(leak) {
+    @stretch.readings.has(leak.high) and @stretch.readings.has(leak.low)
+  }
   claim @steady_count <= @stretch.readings.size
   claim @steady_count == 0 or stayed_steady(@stretch.readings[..@steady_count])
 
@@ -63,6 +67,13 @@ spec fn is_under_limit(line: trend.Trend, air: Air) -> Bool {
 // `falling_from` is when the tire began to keep falling and rising again, if it did in this
 // stretch.
 pub fn Finding.new(take stretch: Stretch, take leak: Leak?, falling_from: Moment?) -> Finding {
+  proved require in_order(stretch.readings)
+  proved require if leak is some(it) {
+    stretch.readings.has(it.high) and stretch.readings.has(it.low)
+  }
+
+  claim identical(result.stretch, old stretch) and identical(result.leak, old leak)
+
   before_fall = match [leak?.course.began, falling_from].filter_map(it => it).min() {
     some(began) => stretch.readings.partition_point(it => it.time < began)
     none => stretch.readings.size

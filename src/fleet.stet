@@ -19,7 +19,12 @@ pub fn Fleet.add(edit self, sensor: Str, take reading: Reading) {
   @by_sensor.get_or_insert(sensor, []).push(reading)
 }
 
-pub fn Fleet.sensors(self) -> List<Text> { @by_sensor.keys().sorted() }
+pub fn Fleet.sensors(self) -> List<Text> {
+  claim every sensor: Text { result.has(sensor) == @by_sensor.has(sensor) }
+  claim every at in 1..result.size { result[at - 1] < result[at] }
+
+  @by_sensor.keys().sorted()
+}
 
 // Returns a sensor's readings in order of time, without repeats.
 pub fn Fleet.history(self, sensor: Str) -> List<Reading> {

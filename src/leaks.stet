@@ -1,6 +1,7 @@
 // Finds whether, when and how fast a tire leaked within one stretch.
 import ./reading {
-  Air, Reading, day, excess_loss, has_lost_air, is_over_two_percent, seepage, temperature_explains,
+  Air, Reading, day, excess_loss, has_lost_air, in_order, is_over_two_percent, seepage,
+  temperature_explains,
 }
 import ./trend
 
@@ -10,7 +11,7 @@ pub type Leak {
   pub readonly course: Course,
 }
   // A drop explained by temperature alone is never called a leak.
-  claim not temperature_explains(@high, @low)
+  claim @high.time <= @low.time and not temperature_explains(@high, @low)
 
 pub data Course {
   began: Moment,
@@ -34,6 +35,7 @@ pub fn usual_background(readings: [Reading]) -> List<F64> {
 // sound. That much is no leak, and would make a real one seem to begin early.
 pub fn find_leak(readings: [Reading], background: [F64], noise_margin: Int) -> Leak? {
   require background.size == readings.size
+  proved require in_order(readings)
   claim if result is some(leak) { readings.has(leak.high) and readings.has(leak.low) }
 
   (high, low) =
@@ -49,6 +51,7 @@ pub fn find_leak(readings: [Reading], background: [F64], noise_margin: Int) -> L
 // `from`.
 pub fn trace_leak(readings: [Reading], background: [F64], from: Moment) -> Leak? {
   require background.size == readings.size
+  proved require in_order(readings)
   claim if result is some(leak) { readings.has(leak.high) and readings.has(leak.low) }
 
   start = readings.partition_point(it => it.time < from)

@@ -5,7 +5,7 @@ import ./cuts { Cut, Stretch }
 import ./findings { Finding }
 import ./fleet { Fleet, Stay }
 import ./leaks
-import ./reading { Reading }
+import ./reading { Reading, in_order, temperature_explains }
 import ./samples { Samples }
 import ./sawtooth { Sawtooth }
 import ./service { Job }
@@ -16,6 +16,17 @@ pub data Tire {
   noise_margin: Int,
   sawteeth: List<Sawtooth>,
   findings: List<Finding>,
+}
+
+pub spec fn Tire.samples(self) -> [Reading] { @findings.flat_map(it => it.stretch.readings) }
+
+// The tire's route and its findings are made of this history's readings, and of no others.
+spec fn Tire.follows(self, history: [Reading]) -> Bool {
+  identical(@stays, fleet.stays(history))
+    and identical(
+      Samples { readings: @samples(), noise_margin: @noise_margin },
+      samples.take_samples(history),
+    )
 }
 
 pub data SharedSensorId { sensor: Text, vehicles: (Text, Text) }
@@ -30,8 +41,42 @@ data Track {
   jobs: List<Job> = [],
 }
 
+spec fn Track.follows(self, history: [Reading]) -> Bool {
+  identical(@stays, fleet.stays(history)) and identical(@samples, samples.take_samples(history))
+}
+
+spec fn temperature_explains_all(readings: [Reading]) -> Bool {
+  every before in readings {
+    every after in readings {
+      if before.time <= after.time { temperature_explains(before, after) }
+    }
+  }
+}
+
+proof fn leaks_show_in_history(tire: Tire, history: [Reading]) {
+  require every sample in tire.samples() { samples.is_from(history, sample) }
+  claim if temperature_explains_all(history) {
+    every it in tire.findings { it.leak is none }
+  }
+}
+
 // Returns the tires in order of their sensors.
 pub fn survey(all: Fleet, jobs: [Job] = []) -> List<Tire> {
+  // Each sensor is one tire, which has that sensor's history.
+  claim if succeeds { result.map(tire => tire.sensor) == all.sensors() }
+  claim if succeeds {
+    every tire in result { tire.follows(all.history(tire.sensor)) }
+  }
+
+  // If temperature explains every drop in a sensor's readings, its tire has no leak.
+  claim if succeeds {
+    every tire in result {
+      if temperature_explains_all(all.filed_under(tire.sensor)) {
+        every finding in tire.findings { finding.leak is none }
+      }
+    }
+  }
+
   var tracks = parallel.map(all.sensors(), sensor => follow(sensor, all.history(sensor)))
   for job in jobs.sorted_by(it => (it.when.from, it.when.to, it.work is :repair)) {
     at = find_target(tracks, job) else fail UnknownTire { job }
@@ -50,18 +95,32 @@ pub fn survey(all: Fleet, jobs: [Job] = []) -> List<Tire> {
     }
   }
 
-  for edit tire in tires {
-    for edit finding in tire.findings {
-      if finding.leak is none { continue }
-      background = others.background(tire.sensor, finding.stretch.readings)
-      finding = examine(finding.stretch, background, tire.noise_margin, tire.sawteeth)
+  for edit tire in tires { tire.compare_with(others) }
+  prove every tire in tires {
+    if temperature_explains_all(all.filed_under(tire.sensor)) {
+      every finding in tire.findings { finding.leak is none }
     }
+  } by {
+    leaks_show_in_history(tire, all.history(tire.sensor))
   }
 
   tires
 }
 
+fn Tire.compare_with(edit self, others: Companions) {
+  claim identical(self, Tire { ..old self, findings: @findings })
+  claim identical(@samples(), (old self).samples())
+
+  for edit finding in @findings {
+    if finding.leak is none { continue }
+    background = others.background(@sensor, finding.stretch.readings)
+    finding = examine(finding.stretch, background, @noise_margin, @sawteeth)
+  }
+}
+
 fn follow(sensor: Str, history: [Reading]) -> Track {
+  claim if succeeds { result.sensor == sensor and result.follows(history) }
+
   if fleet.rival_vehicles(history) is some(vehicles) { fail SharedSensorId { sensor, vehicles } }
 
   taken = samples.take_samples(history)
@@ -102,14 +161,22 @@ fn find_sawteeth(track: Track, tracks: [Track]) -> List<Sawtooth> {
 }
 
 fn examine_alone(take track: Track, sawteeth: [Sawtooth]) -> Tire {
+  proved require in_order(track.samples.readings)
+  claim result.sensor == old track.sensor and identical(result.stays, old track.stays)
+  claim result.noise_margin == old track.samples.noise_margin
+  claim identical(result.samples(), old track.samples.readings)
+
   // The jobs come last, so that each can be placed at a step in the readings.
   for found in sawteeth { found.add_top_ups(edit track.cuts) }
   for job in track.jobs { cuts.add_job(edit track.cuts, job) }
 
   noise_margin = track.samples.noise_margin
-  findings = cuts.cut_up(track.samples.readings, track.cuts).map(stretch => {
+  stretches = cuts.cut_up(track.samples.readings, track.cuts)
+  findings = stretches.map(stretch => {
     examine(stretch, leaks.usual_background(stretch.readings), noise_margin, sawteeth)
   })
+
+  proof flat_map_same(findings, it => it.stretch.readings, stretches, it => it.readings)
 
   Tire { sensor: track.sensor, stays: track.stays, noise_margin, sawteeth, findings }
 }
@@ -120,6 +187,9 @@ fn examine(
   noise_margin: Int,
   sawteeth: [Sawtooth],
 ) -> Finding {
+  proved require in_order(stretch.readings)
+  claim identical(result.stretch, old stretch)
+
   onset = sawtooth.onset_in(sawteeth, stretch)
   var leak = leaks.find_leak(stretch.readings, background, noise_margin)
   if leak is none and onset.leaking is some(from) {
