@@ -22,6 +22,13 @@ pub type Finding {
   }
   claim @steady_count <= @stretch.readings.size
   claim @steady_count == 0 or stayed_steady(@stretch.readings[..@steady_count])
+  claim if @leak is some(leak) {
+    every it in @steady_readings() { it.time < leak.course.began }
+  }
+
+pub spec fn Finding.steady_readings(self) -> [Reading] {
+  @stretch.readings.first_items(@steady_count)
+}
 
 // For 14 days or more, the tire was never flat, and never 5% below its first reading, once
 // temperature and seepage are allowed for. It lost no more than 1% a week, both from end to end and
@@ -64,6 +71,15 @@ spec fn is_under_limit(line: trend.Trend, air: Air) -> Bool {
   max(line.rate, 0.0) + 2.0 * line.error < F64(air / 700)
 }
 
+// Exactly the first `count` readings are earlier than both the leak and the falls.
+spec fn comes_first(readings: [Reading], count: Int, leak: Leak?, falling_from: Moment?) -> Bool {
+  every at, it in readings {
+    (at >= count)
+      == ((leak is some(found) and found.course.began <= it.time)
+        or (falling_from is some(began) and began <= it.time))
+  }
+}
+
 // `falling_from` is when the tire began to keep falling and rising again, if it did in this
 // stretch.
 pub fn Finding.new(take stretch: Stretch, take leak: Leak?, falling_from: Moment?) -> Finding {
@@ -73,6 +89,19 @@ pub fn Finding.new(take stretch: Stretch, take leak: Leak?, falling_from: Moment
   }
 
   claim identical(result.stretch, old stretch) and identical(result.leak, old leak)
+
+  // Steady readings end where repeated falls begin.
+  claim if falling_from is some(began) {
+    every it in result.steady_readings() { it.time < began }
+  }
+
+  // If all that came before any leak or falls stayed steady, the tire gets the credit.
+  claim every count in 0..=result.stretch.readings.size {
+    if comes_first(result.stretch.readings, count, result.leak, falling_from)
+        and stayed_steady(result.stretch.readings[..count]) {
+      result.steady_count == count
+    }
+  }
 
   before_fall = match [leak?.course.began, falling_from].filter_map(it => it).min() {
     some(began) => stretch.readings.partition_point(it => it.time < began)

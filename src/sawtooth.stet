@@ -14,7 +14,9 @@ pub type Sawtooth {
   teeth: List<Fall>,
   rate: Rate,
   leaking: Set<Int> = Set(),  // the positions of the teeth that are leaks
-}
+} where is_in_order(teeth)
+
+fn is_in_order(teeth: [Fall]) -> Bool { teeth.map(it => it.middle()).is_sorted() }
 
 fn Sawtooth.from(self) -> Moment { @teeth[0].from() }
 fn Sawtooth.to(self) -> Moment { @teeth[@teeth.size - 1].to() }
@@ -161,13 +163,51 @@ pub fn Sawtooth.add_top_ups(self, edit known: List<Cut>) {
 // When a stretch's first tooth began, and when the first did that's a leak.
 pub data Onset { falling: Moment? = none, leaking: Moment? = none }
 
+// Returns the range of the teeth whose middles are between two times.
+fn Sawtooth.teeth_between(self, first: Moment, last: Moment) -> (Size, Size) {
+  claim result.1 <= @teeth.size
+  claim every at, tooth in @teeth {
+    (result.0 <= at < result.1) == (first <= tooth.middle() <= last)
+  }
+
+  (
+    @teeth.partition_point(it => it.middle() < first),
+    @teeth.partition_point(it => it.middle() <= last),
+  )
+}
+
+// One of the stretch's teeth had begun by this time.
+pub spec fn is_falling_by(sawteeth: [Sawtooth], stretch: Stretch, time: Moment) -> Bool {
+  stretch.readings is [first, .., last] and any found in sawteeth {
+    any tooth in found.teeth {
+      first.time <= tooth.middle() <= last.time and tooth.began <= time
+    }
+  }
+}
+
 // A tooth belongs to the stretch that has its middle.
 pub fn onset_in(sawteeth: [Sawtooth], stretch: Stretch) -> Onset {
+  claim every time: Moment {
+    is_falling_by(sawteeth, stretch, time) == (result.falling is some(began) and began <= time)
+  }
+
   [first, .., last] = stretch.readings else return Onset {}
   var falling = List<Moment>(), leaking = List<Moment>()
-  for found in sawteeth {
-    from = found.teeth.partition_point(it => it.middle() < first.time)
-    for at in from..found.teeth.partition_point(it => it.middle() <= last.time) {
+  for number, found in sawteeth {
+    invariant every began in falling { is_falling_by(sawteeth, stretch, began) }
+    invariant every done in sawteeth[..number] {
+      every tooth in done.teeth {
+        if first.time <= tooth.middle() <= last.time { falling.has(tooth.began) }
+      }
+    }
+
+    (from, to) = found.teeth_between(first.time, last.time)
+    spec had = falling
+    for at in from..to {
+      invariant every began in falling { is_falling_by(sawteeth, stretch, began) }
+      invariant every began in had { falling.has(began) }
+      invariant every earlier in from..at { falling.has(found.teeth[earlier].began) }
+
       falling.push(found.teeth[at].began)
       if found.leaking.has(at) { leaking.push(found.teeth[at].began) }
     }

@@ -10,13 +10,15 @@ import ./samples { Samples }
 import ./sawtooth { Sawtooth }
 import ./service { Job }
 
-pub data Tire {
-  sensor: Text,
-  stays: List<Stay>,
-  noise_margin: Int,
-  sawteeth: List<Sawtooth>,
-  findings: List<Finding>,
+pub type Tire {
+  pub readonly sensor: Text,
+  pub readonly stays: List<Stay>,
+  pub readonly noise_margin: Int,
+  pub readonly sawteeth: List<Sawtooth>,
+  pub readonly findings: List<Finding>,
 }
+  // Steady readings end where repeated falls begin.
+  claim every finding in @findings { is_steady_only_before_falls(finding, @sawteeth) }
 
 pub spec fn Tire.samples(self) -> [Reading] { @findings.flat_map(it => it.stretch.readings) }
 
@@ -27,6 +29,12 @@ spec fn Tire.follows(self, history: [Reading]) -> Bool {
       Samples { readings: @samples(), noise_margin: @noise_margin },
       samples.take_samples(history),
     )
+}
+
+spec fn is_steady_only_before_falls(finding: Finding, sawteeth: [Sawtooth]) -> Bool {
+  every it in finding.steady_readings() {
+    not sawtooth.is_falling_by(sawteeth, finding.stretch, it.time)
+  }
 }
 
 pub data SharedSensorId { sensor: Text, vehicles: (Text, Text) }
@@ -189,6 +197,7 @@ fn examine(
 ) -> Finding {
   proved require in_order(stretch.readings)
   claim identical(result.stretch, old stretch)
+  claim is_steady_only_before_falls(result, sawteeth)
 
   onset = sawtooth.onset_in(sawteeth, stretch)
   var leak = leaks.find_leak(stretch.readings, background, noise_margin)
