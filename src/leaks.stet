@@ -5,6 +5,8 @@ import ./reading {
 }
 import ./trend
 
+part proofs/plain_loss
+
 pub type Leak {
   pub readonly high: Reading,  // These two readings first showed it.
   pub readonly low: Reading,
@@ -31,12 +33,46 @@ pub fn usual_background(readings: [Reading]) -> List<F64> {
   readings.map(it => usual_seepage(readings[0].air(), it.time - readings[0].time))
 }
 
+// The later reading has lost more than all of these together, where each share is of `full`:
+// - 25 kPa
+// - 3%, or if it's more, 0.5% and the sensor's noise margin
+// - 1% for each week between the two
+// - 1% for each 5 °C between them, and for each 5 °C of warmth in either.
+pub spec fn is_plain_loss(before: Reading, after: Reading, full: Int, noise_margin: Int) -> Bool {
+  millikelvins = (after.temperature - before.temperature).abs() + before.warmth + after.warmth
+  before.time <= after.time
+    and before.air() - after.air()
+      > 25_000
+        + full / 200
+        + max(full / 40, noise_margin)
+        + full * (after.time - before.time).micros() / (100 * 168h.micros())
+        + full * millikelvins / 500_000
+}
+
+pub spec fn most_air(readings: [Reading]) -> Int {
+  claim every it in readings { it.air() <= result }
+  claim readings.size == 0 or any it in readings { it.air() == result }
+
+  readings.map(it => Int(it.air())).max() else 0
+}
+
+pub spec fn has_plain_loss(readings: [Reading], noise_margin: Int) -> Bool {
+  any later in 0..readings.size {
+    any earlier in 0..later {
+      is_plain_loss(readings[earlier], readings[later], most_air(readings), noise_margin)
+    }
+  }
+}
+
 // For each reading, `background` has the pascals that the tire would have lost by then if it were
 // sound. That much is no leak, and would make a real one seem to begin early.
 pub fn find_leak(readings: [Reading], background: [F64], noise_margin: Int) -> Leak? {
   require background.size == readings.size
   proved require in_order(readings)
   claim if result is some(leak) { readings.has(leak.high) and readings.has(leak.low) }
+
+  // A plain loss is a leak, whatever the background.
+  claim if has_plain_loss(readings, noise_margin) { result is not none }
 
   (high, low) =
     try (first_loss(readings, background, noise_margin) else late_loss(readings, background))
@@ -66,9 +102,17 @@ pub fn trace_leak(readings: [Reading], background: [F64], from: Moment) -> Leak?
 // Returns the positions of the two readings between which the most air was lost, if that's over 2%.
 pub fn deepest_loss(readings: [Reading]) -> (Int, Int)? {
   claim if result is some((high, low)) { shows_loss(readings, high, low) }
+  claim if result is none {
+    every low in 0..readings.size {
+      every high in 0..low { 100 * (readings[low].air() + 1) >= 98 * readings[high].air() }
+    }
+  }
 
   var deepest: (Int, Int)? = none, depth = 0, fullest = 0
   for at, reading in readings {
+    invariant every it in readings[..at] { it.air() <= readings[fullest].air() }
+    invariant if deepest is none { depth == 0 }
+
     loss = readings[fullest].air() - reading.air()
     if loss > depth and is_over_two_percent(readings[fullest], reading) {
       deepest = (fullest, at)
@@ -92,11 +136,40 @@ const temperature_band = 4000
 // background explains. It tries each reading against the fullest earlier one in each band of
 // temperature, and not against them all.
 fn first_loss(readings: [Reading], background: [F64], noise_margin: Int) -> (Int, Int)? {
+  proved require in_order(readings)
   claim if result is some((high, low)) { shows_loss(readings, high, low) }
+  claim if has_plain_loss(readings, noise_margin) { result is not none }
 
+  spec most = most_air(readings)
   var fullest = Map<Int, Int>()
   for at, reading in readings {
-    invariant every _, earlier in fullest { 0 <= earlier < at }
+    invariant every band, earlier in fullest {
+      0 <= earlier < at and readings[earlier].temperature / temperature_band == band
+    }
+
+    invariant every earlier in 0..at {
+      is_covered(fullest, readings, readings[earlier], most, readings[at - 1].time)
+    }
+
+    invariant every later in 0..at {
+      every earlier in 0..later {
+        not is_plain_loss(readings[earlier], readings[later], most, noise_margin)
+      }
+    }
+
+    prove every earlier in 0..at {
+      is_covered(fullest, readings, readings[earlier], most, reading.time)
+    } by {
+      if fullest.get(readings[earlier].temperature / temperature_band) is some(held) {
+        still_stands_in(
+          readings[held],
+          readings[earlier],
+          most,
+          readings[at - 1].time,
+          reading.time,
+        )
+      }
+    }
 
     for _, high in fullest {
       full = readings[high]
@@ -112,8 +185,22 @@ fn first_loss(readings: [Reading], background: [F64], noise_margin: Int) -> (Int
       if F64(excess) > shared { return (high, at) }
     }
 
+    prove every _, high in fullest {
+      excess_loss(readings[high], reading, noise_margin) <= widest_outside_effect
+    }
+
+    prove every earlier in 0..at {
+      not is_plain_loss(readings[earlier], reading, most, noise_margin)
+    } by {
+      if fullest.get(readings[earlier].temperature / temperature_band) is some(held)
+          and is_plain_loss(readings[earlier], reading, most, noise_margin) {
+        stand_in_shows_the_loss(readings[held], readings[earlier], reading, most, noise_margin)
+      }
+    }
+
     edit held = fullest.get_or_insert(reading.temperature / temperature_band, at)
     rival = readings[held]
+    proof seepage_in_micros(rival.air(), reading.time - rival.time)
     aged = least_air(rival) - seepage(rival.air(), reading.time - rival.time)
     if least_air(reading) >= aged { held = at }
   }
@@ -124,6 +211,7 @@ fn first_loss(readings: [Reading], background: [F64], noise_margin: Int) -> (Int
 // A noisy sensor's stretch may end before any two readings are far enough apart. If a line through
 // many of its last readings is surely falling, the noise needn't be allowed for.
 fn late_loss(readings: [Reading], background: [F64]) -> (Int, Int)? {
+  proved require in_order(readings)
   claim if result is some((high, low)) { shows_loss(readings, high, low) }
 
   last = try readings.last()

@@ -29,6 +29,7 @@ spec fn has_hour_of(samples: [Reading], heard: Reading) -> Bool {
 pub fn take_samples(history: [Reading]) -> Samples {
   claim every sample in result.readings { is_from(history, sample) }
   claim if in_order(history) { in_order(result.readings) }
+  claim is_modest(result.noise_margin, one_an_hour(history))
   claim every at, hour in one_an_hour(history) {
     result.readings.has(hour) or juts_out(one_an_hour(history), at)
   }
@@ -81,6 +82,7 @@ spec fn runs_in_order(runs: [List<Reading>]) -> Bool {
 
 pub fn median(take values: List<Int>) -> Int {
   require not values.is_empty()
+  claim 2 * (old values).count(it => it >= result) >= (old values).size
 
   values.sort()
   values[values.size / 2]
@@ -111,11 +113,18 @@ fn mark_warmth(edit hours: [Reading]) {
   }
 }
 
+// The margin is at most 6% of the air, in at least half of the hours.
+spec fn is_modest(noise_margin: Int, hours: [Reading]) -> Bool {
+  2 * hours.count(it => 100 * noise_margin <= 6 * it.air()) >= hours.size
+}
+
 // Compares readings that are about equally warm, since warmth is allowed for elsewhere. A sparse
 // log may repeat a pattern of low and topped up, which isn't noise, so this tries readings one, two
 // and three apart and believes the quietest. The margin stops at 6%, so that a wild history can't
 // excuse itself.
 pub fn measure_noise(hours: [Reading]) -> Int {
+  claim is_modest(result, hours)
+
   var margins = List<Int>()
   for apart in 1..=3 {
     var changes = List<Int>()
@@ -132,7 +141,19 @@ pub fn measure_noise(hours: [Reading]) -> Int {
   }
 
   quietest = margins.min() else return 0
-  min(max(quietest, 2 * resolution(hours)), median(hours.map(reading => reading.air())) * 6 / 100)
+  min(max(quietest, 2 * resolution(hours)), widest_margin(hours))
+}
+
+fn widest_margin(hours: [Reading]) -> Int {
+  require not hours.is_empty()
+  claim every margin: Int {
+    if margin <= result { is_modest(margin, hours) }
+  }
+
+  airs: List<Int> = hours.map(reading => reading.air())
+  usual = median(airs)
+  prove 2 * hours.count(it => it.air() >= usual) >= hours.size
+  usual * 6 / 100
 }
 
 // The step in which the sensor reports. A coarse one repeats itself, and so seems quieter than it

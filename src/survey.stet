@@ -20,6 +20,9 @@ pub type Tire {
   // Steady readings end where repeated falls begin.
   claim every finding in @findings { is_steady_only_before_falls(finding, @sawteeth) }
 
+  // A plain loss between two cuts is a leak, whatever the companions did.
+  claim every finding in @findings { misses_no_plain_loss(finding, @noise_margin) }
+
 pub spec fn Tire.samples(self) -> [Reading] { @findings.flat_map(it => it.stretch.readings) }
 
 // The tire's route and its findings are made of this history's readings, and of no others.
@@ -35,6 +38,10 @@ spec fn is_steady_only_before_falls(finding: Finding, sawteeth: [Sawtooth]) -> B
   every it in finding.steady_readings() {
     not sawtooth.is_falling_by(sawteeth, finding.stretch, it.time)
   }
+}
+
+spec fn misses_no_plain_loss(finding: Finding, noise_margin: Int) -> Bool {
+  if leaks.has_plain_loss(finding.stretch.readings, noise_margin) { finding.leak is not none }
 }
 
 pub data SharedSensorId { sensor: Text, vehicles: (Text, Text) }
@@ -198,6 +205,7 @@ fn examine(
   proved require in_order(stretch.readings)
   claim identical(result.stretch, old stretch)
   claim is_steady_only_before_falls(result, sawteeth)
+  claim misses_no_plain_loss(result, noise_margin)
 
   onset = sawtooth.onset_in(sawteeth, stretch)
   var leak = leaks.find_leak(stretch.readings, background, noise_margin)

@@ -1,0 +1,72 @@
+part of leaks
+
+// Why `first_loss` misses no plain loss, though it tries only one earlier reading in each band of
+// temperature: that one is always as good a witness as any other in its band.
+
+// A sound tire may lose all of its air in this many microseconds, which is 100 weeks.
+const seepage_time = 60_480_000_000_000
+
+// At `now`, `held` vouches for as much air as `other` does, to within rounding, even if `other` had
+// the seepage of the fullest reading taken off.
+spec fn stands_in_for(held: Reading, other: Reading, full: Int, now: Moment) -> Bool {
+  seepage_time * least_air(held) - held.air() * (now - held.time).micros()
+    >= seepage_time * (least_air(other) - 2) - full * (now - other.time).micros()
+}
+
+spec fn is_covered(
+  fullest: Map<Int, Int>,
+  readings: [Reading],
+  other: Reading,
+  full: Int,
+  now: Moment,
+) -> Bool {
+  fullest.get(other.temperature / temperature_band) is some(held)
+    and 0 <= held < readings.size
+    and stands_in_for(readings[held], other, full, now)
+}
+
+proof fn seepage_in_micros(air: Air, span: Duration) {
+  require span >= 0s
+  claim seepage_time * seepage(air, span)
+    <= air * span.micros()
+    < seepage_time * (seepage(air, span) + 2)
+
+  prove air * (1_000_000 * span.seconds()) <= air * span.micros()
+  prove air * span.micros() <= air * (1_000_000 * span.seconds() + 1_000_000)
+}
+
+proof fn still_stands_in(held: Reading, other: Reading, full: Int, then: Moment, now: Moment) {
+  claim if held.air() <= full and then <= now and stands_in_for(held, other, full, then) {
+    stands_in_for(held, other, full, now)
+  }
+
+  if held.air() <= full and then <= now {
+    prove held.air() * (now - then).micros() <= full * (now - then).micros()
+    prove (now - held.time).micros() == (now - then).micros() + (then - held.time).micros()
+    prove (now - other.time).micros() == (now - then).micros() + (then - other.time).micros()
+  }
+}
+
+proof fn stand_in_shows_the_loss(
+  held: Reading,
+  before: Reading,
+  after: Reading,
+  full: Int,
+  noise_margin: Int,
+) {
+  require held.time <= after.time, held.air() <= full, before.air() <= full, after.air() <= full
+  require (held.temperature - before.temperature).abs() < temperature_band
+  require stands_in_for(held, before, full, after.time),
+    is_plain_loss(before, after, full, noise_margin)
+  claim excess_loss(held, after, noise_margin) > widest_outside_effect
+
+  seepage_in_micros(held.air(), after.time - held.time)
+  apart = (after.temperature - before.temperature).abs()
+  prove held.air() * (after.temperature - held.temperature).abs() <= full * (apart + 4000)
+  prove before.air() * before.warmth <= full * before.warmth
+  prove after.air() * after.warmth <= full * after.warmth
+  prove 500_000 * before.warm_doubt() <= full * before.warmth
+  prove 500_000 * after.warm_doubt() <= full * after.warmth
+  prove 500_000 * (least_air(held) - after.air() - reading.sure_loss(held, after))
+    <= full * (apart + after.warmth + 2400)
+}
