@@ -35,7 +35,7 @@ Leaks and top-ups
 
 Readings that keep falling and rising again
 - Two or more falls that together are plainly faster than 1% a week aren't steady, whether or not the top-ups are listed, and even if the companions share them. Falls before a repair aren't counted with those after it.
-- If two of them take over 2% of the air, beyond temperature and the companion that lost least, they're a leak and each rise is a refill. A noisy sensor's fall may count from 1.5%, if two of its readings are over 2% apart.
+- If two of them take over 2% of the air, beyond temperature and the companion that lost least, they're a leak and each rise is a refill. A noisy sensor's fall may count from 1.5%, if two of its readings are over 2% apart. In at least one of the falls, neither of those may be more than 15 °C warm from driving.
 - Smaller falls open no episode, and leave an open one "not shown steady" and a repair "can't tell yet". Only the rise that ends them is a refill, and the 14 days start there.
 
 The service record

@@ -132,17 +132,29 @@ pub fn Sawtooth.mark_leaks(edit self, readings: [Reading], others: [[Reading]]) 
     if is_deep(fall, readings, shared) { leaking.add(at) }
   }
 
-  if leaking.size >= 2 { @leaking = leaking }
+  if leaking.size >= 2 and leaking.any(at => is_deep_when_cool(@teeth[at], readings)) {
+    @leaking = leaking
+  }
 }
 
 // A leak needs two readings that are over 2% apart. One fall's line is rough, so that need only
 // lose 1.5% more than the companions did.
 fn is_deep(fall: Fall, readings: [Reading], shared: F64) -> Bool {
   if fall.span() == 0s { return false }
-  ended = fall.rise?.cut.since else readings[readings.size - 1].time
+  ended = end_of(fall, readings)
   loss = (fall.size / trend.in_days(fall.span()) - shared) * trend.in_days(ended - fall.began)
   loss > 0.015 * F64(fall.readings[0].air())
     and leaks.deepest_loss(between(readings, fall.began, ended)) is not none
+}
+
+// A sensor that lags reads high on the road, by enough to make any wobble look deep.
+fn is_deep_when_cool(fall: Fall, readings: [Reading]) -> Bool {
+  cool = cool_readings(between(readings, fall.began, end_of(fall, readings)), :hourly)
+  leaks.deepest_loss(cool) is not none
+}
+
+fn end_of(fall: Fall, readings: [Reading]) -> Moment {
+  fall.rise?.cut.since else readings[readings.size - 1].time
 }
 
 // Makes each of a leak's rises a top-up. If the teeth are too small for a leak, cutting them apart

@@ -45,6 +45,28 @@ test "leaking tires don't excuse each other" {
   expect leaking(van).join("") == "ABCD"[..count]
 }
 
+// In hundredths of a percent of the air a day, so that 1% a week is a little over 14.
+type LeakRate = Int where 30 <= it <= 2000
+
+// The claims leave out smaller losses than 25 kPa, and where the cuts fall.
+test "a leak of over 2% a week is found by the time that it takes 8% of the air" (
+  seed: u8,
+  schedule: Schedule,
+  build: Build,
+  rate: LeakRate,
+  has_companions: Bool,
+) {
+  story = [(10.5, 0, Event.leak(F64(rate) / 100.0))]
+  days = 12 + 800 / rate
+  tires = if has_companions { 4 } else { 1 }
+  expect leaking(Van { seed: Int(seed), schedule, build, days, tires, story }) == ["A"]
+}
+
+test "a lagging sensor's warm readings don't make a leak out of noise that looks like teeth" {
+  (seed, schedule) = each((185, Schedule.twice_a_day), (798, :twice_a_day), (1280, :while_driving))
+  expect leaking(Van { seed, schedule, build: :truck, days: 13 }) == []
+}
+
 test "a companion's top-up isn't held against a tire" {
   van = Van {
     seed: each(0..5),
