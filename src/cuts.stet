@@ -59,7 +59,10 @@ fn find_top_ups(readings: [Reading], noise_margin: Int) -> List<Int> {
   found
 }
 
-fn took_half(before: Reading, after: Reading) -> Bool {
+pub fn took_half(before: Reading, after: Reading) -> Bool {
+  claim result
+    == (after.air() < before.air() and 2 * (after.air() - 101_325) < before.air() - 101_325)
+
   after.air() < before.air() and 2 * after.adjusted_pressure() < before.adjusted_pressure()
 }
 
@@ -170,6 +173,10 @@ fn count_before(readings: [Reading], cut: Cut) -> Size {
   count
 }
 
+pub spec fn has_pair(readings: [Reading], before: Reading, after: Reading) -> Bool {
+  any at in 1..readings.size { readings[at - 1] == before and readings[at] == after }
+}
+
 // The readings and the cuts are both in order of time.
 pub fn cut_up(readings: [Reading], cuts: [Cut]) -> List<Stretch> {
   // No reading is lost, repeated or moved.
@@ -187,14 +194,41 @@ pub fn cut_up(readings: [Reading], cuts: [Cut]) -> List<Stretch> {
     }
   }
 
+  // Wherever the cuts are, none comes between two readings as the tire goes flat.
+  claim every at in 1..readings.size {
+    if took_half(readings[at - 1], readings[at]) {
+      any stretch in result { has_pair(stretch.readings, readings[at - 1], readings[at]) }
+    }
+  }
+
   var stretches = List<Stretch>(), opened_by: Cut? = none, start = 0
   for cut in cuts {
+    invariant if 0 < start < readings.size { not took_half(readings[start - 1], readings[start]) }
+    invariant every at in 1..start {
+      any stretch in stretches { has_pair(stretch.readings, readings[at - 1], readings[at]) }
+        or not took_half(readings[at - 1], readings[at])
+    }
+
     end = start + count_before(readings[start..], cut)
+    proof pairs_stay_together(readings, start, end)
     stretches.push(Stretch { opened_by, readings: readings[start..end] })
     opened_by = cut
     start = end
   }
 
+  proof pairs_stay_together(readings, start, readings.size)
   stretches.push(Stretch { opened_by, readings: readings[start..] })
   stretches
+}
+
+proof fn pairs_stay_together(readings: [Reading], from: Int, to: Int) {
+  require 0 <= from <= to <= readings.size
+  claim every at in from + 1..to { has_pair(readings[from..to], readings[at - 1], readings[at]) }
+
+  prove every at in from + 1..to {
+    has_pair(readings[from..to], readings[at - 1], readings[at])
+  } by {
+    prove readings[from..to][at - from - 1] == readings[at - 1]
+      and readings[from..to][at - from] == readings[at]
+  }
 }

@@ -5,7 +5,7 @@ import ./cuts { Cut, Stretch }
 import ./findings { Finding }
 import ./fleet { Fleet, Stay }
 import ./leaks
-import ./reading { Reading, in_order, temperature_explains }
+import ./reading { Air, Reading, in_order, temperature_explains }
 import ./samples { Samples }
 import ./sawtooth { Sawtooth }
 import ./service { Job }
@@ -22,6 +22,9 @@ pub type Tire {
 
   // A plain loss between two cuts is a leak, whatever the companions did.
   claim every finding in @findings { misses_no_plain_loss(finding, @noise_margin) }
+
+  // No top-up or repair, seen or listed, can hide a tire's going flat.
+  claim keeps_flats_whole(@findings.flat_map(it => it.stretch.readings), @findings)
 
 pub spec fn Tire.samples(self) -> [Reading] { @findings.flat_map(it => it.stretch.readings) }
 
@@ -42,6 +45,42 @@ spec fn is_steady_only_before_falls(finding: Finding, sawteeth: [Sawtooth]) -> B
 
 spec fn misses_no_plain_loss(finding: Finding, noise_margin: Int) -> Bool {
   if leaks.has_plain_loss(finding.stretch.readings, noise_margin) { finding.leak is not none }
+}
+
+spec fn keeps_flats_whole(readings: [Reading], findings: [Finding]) -> Bool {
+  every at in 1..readings.size {
+    if cuts.took_half(readings[at - 1], readings[at]) {
+      any it in findings {
+        cuts.has_pair(it.stretch.readings, readings[at - 1], readings[at])
+      }
+    }
+  }
+}
+
+// A tire has a leak if it plainly lost half its pressure from one sample to the next.
+pub proof fn going_flat_is_a_leak(tire: Tire, at: Size, full: Air) {
+  require 0 < at < tire.samples().size, every it in tire.samples() { it.air() <= full }
+
+  spec (before, after) = (tire.samples()[at - 1], tire.samples()[at])
+
+  require cuts.took_half(before, after)
+  require leaks.is_plain_loss(before, after, full, tire.noise_margin)
+
+  claim any finding in tire.findings { finding.leak is not none }
+
+  prove every finding in tire.findings {
+    if cuts.has_pair(finding.stretch.readings, before, after) {
+      leaks.has_plain_loss(finding.stretch.readings, tire.noise_margin)
+    }
+  } by {
+    leaks.plain_beside_less_air(
+      before,
+      after,
+      full,
+      leaks.most_air(finding.stretch.readings),
+      tire.noise_margin,
+    )
+  }
 }
 
 pub data SharedSensorId { sensor: Text, vehicles: (Text, Text) }

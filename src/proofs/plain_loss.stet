@@ -70,3 +70,21 @@ proof fn stand_in_shows_the_loss(
   prove 500_000 * (least_air(held) - after.air() - reading.sure_loss(held, after))
     <= full * (apart + after.warmth + 2400)
 }
+
+pub proof fn plain_beside_less_air(
+  before: Reading,
+  after: Reading,
+  full: Int,
+  less: Int,
+  noise_margin: Int,
+) {
+  claim if 0 <= less <= full and is_plain_loss(before, after, full, noise_margin) {
+    is_plain_loss(before, after, less, noise_margin)
+  }
+
+  if 0 <= less <= full and before.time <= after.time {
+    millikelvins = (after.temperature - before.temperature).abs() + before.warmth + after.warmth
+    prove less * (after.time - before.time).micros() <= full * (after.time - before.time).micros()
+    prove less * millikelvins <= full * millikelvins
+  }
+}
