@@ -21,6 +21,19 @@ type LogFiles = List<cli.FileOrDash> where it.size > 0
 Options is cli.Cli { logs as "LOG" }
 
 fn run(options: Options) -> Text {
+  // The report is of every tire in the survey, which is of all that was read from the logs.
+  claim before survey.survey(surveyed, _) {
+    last input.read_logs(_, _) returned logs and identical(surveyed, logs.fleet)
+  }
+
+  claim before report.fleet_report(reported, _, _) {
+    last survey.survey(_, _) returned tires and identical(reported, tires)
+  }
+
+  claim if succeeds and options.sensor is none and not options.history {
+    last report.fleet_report(_, _, _) returned text and result == text
+  }
+
   entries = if options.service is some(file) { input.read_service_record(file) } else { [] }
   logs = input.read_logs(options.logs, options.skip_bad_rows)
   if logs.skipped_rows > 0 {
@@ -48,6 +61,10 @@ fn report_error(exit_code: u8, message: Str) -> u8 {
 }
 
 fn main() -> u8 {
+  claim every run(_) returned output {
+    if result == 0 { io.printed() == output.bytes }
+  }
+
   options = cli.read<Options>("slow-leaks") catch e { return cli.report(e) }
   output = run(options) catch e {
     return match e {

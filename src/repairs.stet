@@ -16,6 +16,13 @@ spec fn says_nothing(findings: [Finding], from: Int, to: Int) -> Bool {
   }
 }
 
+// Says whether none of these findings is opened by a repair or a sudden drop.
+spec fn is_undisturbed(findings: [Finding], from: Int, to: Int) -> Bool {
+  every at in from..to {
+    findings[at].stretch.opened_by?.cause is none | some(:top_up)
+  }
+}
+
 // `repair` is the position of the finding that the repair opens.
 pub fn judge(findings: [Finding], repair: Size) -> Verdict {
   require repair < findings.size
@@ -29,12 +36,20 @@ pub fn judge(findings: [Finding], repair: Size) -> Verdict {
       and not findings[at].shows_recovery()
     :dropped(at) =>
       repair < at < findings.size and findings[at].stretch.opened_by?.cause is some(:drop)
-    :redone(at) => repair < at < findings.size and findings[at].stretch.is_repaired()
+    :redone(at) =>
+      repair < at < findings.size and findings[at].stretch.opened_by?.cause is some(:repair(_))
     :unsettled => says_nothing(findings, repair, findings.size)
   }
 
   claim if result is :held(at) | :failed(at) | :dropped(at) | :redone(at) {
     says_nothing(findings, repair, at)
+  }
+
+  // No repair gets the credit or the blame for what followed a later one, or a sudden drop.
+  claim match result {
+    :held(at) | :failed(at) => is_undisturbed(findings, repair + 1, at + 1)
+    :dropped(at) | :redone(at) => is_undisturbed(findings, repair + 1, at)
+    :unsettled => is_undisturbed(findings, repair + 1, findings.size)
   }
 
   for at in repair..findings.size {

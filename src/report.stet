@@ -13,15 +13,15 @@ import ./trend
 import ./units { Units }
 
 pub fn fleet_report(tires: [Tire], complaints: [Complaint], units: Units) -> Text {
-  [
-    summary(tires),
-    episode_section(tires, units),
-    repair_section(tires, units),
-    drop_section(tires, units),
-    light_section(tires, complaints, units),
-  ]
-    .filter(part => not part.is_empty())
-    .join("\n")
+  claim result.starts_with(
+    summary(tires) + episode_section(tires, units) + repair_section(tires, units)
+  )
+
+  summary(tires)
+    + episode_section(tires, units)
+    + repair_section(tires, units)
+    + drop_section(tires, units)
+    + light_section(tires, complaints, units)
 }
 
 fn summary(tires: [Tire]) -> Text {
@@ -33,11 +33,12 @@ fn summary(tires: [Tire]) -> Text {
   "{counts}, {time.date(from)} to {time.date(to)}\n"
 }
 
-// Returns nothing if there are no rows. `headings` are separated by commas.
+// It starts with a blank line, or is empty if there are no rows. `headings` are separated by
+// commas.
 fn section(title: Str, headings: Str, rows: [List<Text>]) -> Text {
   if rows.is_empty() { return "" }
   var lines = [headings.split(',').map(heading => Text(heading))]
-  "{title}\n{unicode.format_table(lines + rows, [])}"
+  "\n{title}\n{unicode.format_table(lines + rows, [])}"
 }
 
 // The cells that tell the mechanic where a tire is now, and where it was at the time.
@@ -61,19 +62,61 @@ pub fn beginning(course: Course) -> Text {
 
 data EpisodeRow { is_closed: Bool, rate: F64, cells: List<Text> }
 
-// Open episodes come first, and the fastest of them first of all.
+const all_clear = "\nNo leaks were found.\n"
+const episode_headings = "VEHICLE,WHEEL,SENSOR,BEGAN,RATE,LOWEST,REFILLS,STATE"
+
+spec fn has_leaks(tires: [Tire]) -> Bool {
+  any tire in tires {
+    any finding in tire.findings { finding.leak is not none }
+  }
+}
+
 fn episode_section(tires: [Tire], units: Units) -> Text {
+  claim if has_leaks(tires) {
+    result == section("Leak episodes", episode_headings, episode_rows(tires, units))
+      and result != all_clear
+  } else {
+    result == all_clear
+  }
+
+  rows = episode_rows(tires, units)
+  if rows.is_empty() { all_clear } else { section("Leak episodes", episode_headings, rows) }
+}
+
+// The row names the tire's sensor, and its state is "closed" only if the episode is.
+spec fn tells_of_episode(row: [Text], tire: Tire, episode: Episode) -> Bool {
+  row.size == 8
+    and row[2] == tire.sensor
+    and row[7].starts_with(if episode.closed_by is none { "OPEN" } else { "closed" })
+}
+
+// Open episodes come first, and the fastest of them first of all.
+fn episode_rows(tires: [Tire], units: Units) -> List<List<Text>> {
+  claim every tire in tires {
+    every episode in episodes.find_episodes(tire.findings) {
+      any row in result { tells_of_episode(row, tire, episode) }
+    }
+  }
+
+  claim every row in result {
+    any tire in tires {
+      any episode in episodes.find_episodes(tire.findings) { tells_of_episode(row, tire, episode) }
+    }
+  }
+
+  claim result.is_empty() == not has_leaks(tires)
+
   var rows = tires.flat_map(tire => {
     episodes.find_episodes(tire.findings).map(episode => episode_row(tire, episode, units))
   })
 
-  if rows.is_empty() { return "No leaks were found.\n" }
   rows.sort_by(row => (row.is_closed, -row.rate))
-  headings = "VEHICLE,WHEEL,SENSOR,BEGAN,RATE,LOWEST,REFILLS,STATE"
-  section("Leak episodes", headings, rows.map(row => row.cells))
+  rows.map(row => row.cells)
 }
 
 fn episode_row(tire: Tire, episode: Episode, units: Units) -> EpisodeRow {
+  claim tells_of_episode(result.cells, tire, episode)
+
   courses = tire.findings[episode.first..episode.last + 1].filter_map(it => it.leak?.course)
   rate = courses.sum(it => it.rate * days_falling(it)) / courses.sum(days_falling)
   lowest = courses.map(it => it.lowest.adjusted_pressure()).min() else panic("an episode leaks")
@@ -105,7 +148,46 @@ fn state(tire: Tire, episode: Episode, latest: Course) -> Text {
   }
 }
 
+const repair_headings = "VEHICLE,WHEEL,SENSOR,DATE,RESULT"
+
 fn repair_section(tires: [Tire], units: Units) -> Text {
+  claim result == section("Repairs", repair_headings, repair_rows(tires, units))
+
+  section("Repairs", repair_headings, repair_rows(tires, units))
+}
+
+// A repair opens the tire's finding at this position, and the row gives its sensor and its verdict.
+spec fn tells_of_repair(row: [Text], tire: Tire, at: Int) -> Bool {
+  0 <= at < tire.findings.size
+    and tire.findings[at].stretch.opened_by?.cause is some(:repair(_))
+    and row.size == 5
+    and row[2] == tire.sensor
+    and tells_verdict(row[4], repairs.judge(tire.findings, at))
+}
+
+spec fn tells_verdict(words: [u8], verdict: repairs.Verdict) -> Bool {
+  match verdict {
+    :held(_) => words.starts_with("held")
+    :failed(_) => words.starts_with("DID NOT HOLD")
+    :dropped(_) | :redone(_) | :unsettled => words.starts_with("can't tell")
+  }
+}
+
+fn repair_rows(tires: [Tire], units: Units) -> List<List<Text>> {
+  claim every tire in tires {
+    every at, finding in tire.findings {
+      if finding.stretch.opened_by?.cause is some(:repair(_)) {
+        any row in result { tells_of_repair(row, tire, at) }
+      }
+    }
+  }
+
+  claim every row in result {
+    any tire in tires {
+      any at in 0..tire.findings.size { tells_of_repair(row, tire, at) }
+    }
+  }
+
   var rows = List<List<Text>>()
   for tire in tires {
     for at, finding in tire.findings {
@@ -114,14 +196,12 @@ fn repair_section(tires: [Tire], units: Units) -> Text {
     }
   }
 
-  section(
-    "Repairs",
-    "VEHICLE,WHEEL,SENSOR,DATE,RESULT",
-    rows.sorted_by(row => (row[0][..], row[3][..])),
-  )
+  rows.sorted_by(row => (row[0][..], row[3][..]))
 }
 
 fn repair_result(tire: Tire, repair: Size, units: Units) -> Text {
+  claim tells_verdict(result, repairs.judge(tire.findings, repair))
+
   match repairs.judge(tire.findings, repair) {
     :held(at) => {
       held = "held, steady for {tire.findings[at].steady_for() / day} days"
