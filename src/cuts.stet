@@ -128,9 +128,19 @@ pub fn cut_before(readings: [Reading], at: Int, cause: Cause) -> Cut {
 // Records are written from memory, and in local time.
 const record_slack = 12h
 
+pub spec fn has_repair(cuts: [Cut], date: Moment) -> Bool {
+  any cut in cuts { cut.cause is :repair(repaired) and repaired == date }
+}
+
 // Adds a job from the service record. If the readings show a step at about that time, that was the
 // job. Of two such steps it was the later, as when a tire is pumped up for the drive to the shop.
 pub fn add_job(edit cuts: List<Cut>, job: Job) {
+  // A listed repair is never lost to another job, and no other is made up.
+  claim every date: Moment {
+    has_repair(cuts, date)
+      == (has_repair(old cuts, date) or (job.work is :repair and date == job.when.from))
+  }
+
   cause: Cause = match job.work {
     :top_up => :top_up
     :repair => :repair(job.when.from)
@@ -138,6 +148,13 @@ pub fn add_job(edit cuts: List<Cut>, job: Job) {
 
   var near = List<(Duration, Bool, Int)>()
   for at, cut in cuts {
+    invariant every it in near {
+      0 <= -it.2 < at
+        and (job.work is :top_up
+          or cuts[-it.2].cause is not :repair(_)
+          or cuts[-it.2].cause == cause)
+    }
+
     distance = job.when.distance(cut.since, cut.time)
     is_another_repair = job.work is :repair and cut.cause is :repair(_) and cut.cause != cause
     if distance <= record_slack and not is_another_repair {

@@ -31,16 +31,31 @@ pub fn Fleet.history(self, sensor: Str) -> List<Reading> {
   claim every reading in @filed_under(sensor) { result.has(reading) }
   claim every reading in result { @filed_under(sensor).has(reading) }
   claim in_order(result)
+  claim every at in 1..result.size { sort_key(result[at - 1]) < sort_key(result[at]) }
 
   filed = @by_sensor.get(sensor) else return []
 
-  // The key has every field, so that the order of the rows can't matter.
-  var readings = filed.sorted_by(it => {
-    (it.time, it.place.vehicle[..], it.place.wheel[..], it.pressure, it.temperature)
-  })
-
+  var readings = filed.sorted_by(sort_key)
   readings.dedup()
   readings
+}
+
+// It has every field, so that the order of the rows can't matter.
+fn sort_key(it: Reading) -> (Moment, Str, Str, Int, Int, Int) {
+  (it.time, it.place.vehicle[..], it.place.wheel[..], it.pressure, it.temperature, it.warmth)
+}
+
+// A history is the same in whatever order its readings were filed, and however often each was.
+pub proof fn filing_order_is_ignored(one: Fleet, other: Fleet, sensor: Str) {
+  require every it in one.filed_under(sensor) { other.filed_under(sensor).has(it) }
+  require every it in other.filed_under(sensor) { one.filed_under(sensor).has(it) }
+  claim one.history(sensor) == other.history(sensor)
+
+  same_members_sorted(
+    one.history(sensor),
+    other.history(sensor),
+    (a, b) => sort_key(a) < sort_key(b),
+  )
 }
 
 // The time that a sensor spent on one wheel, from its first reading there to its last.

@@ -201,30 +201,69 @@ table Level | kpa: Int {
 
 type Step = heard(is_a: Bool, level: Level, is_warm: Bool) | repair | top_up | light
 
-test "any story can be told" (steps: List<(u8, Step)>) with scenarios {
-  var log = "{header}{good_row}", record = "time,event,vehicle,sensor\n", now = garage.on_day(0.0)
+const record_header = "time,event,vehicle,sensor\n"
+
+// Returns the rows of a log and of a service record. Each step comes some hours after the last.
+fn story_rows(steps: [(u8, Step)]) -> (List<Text>, List<Text>) {
+  var log: List<Text> = [good_row], record = List<Text>(), now = garage.on_day(0.0)
   for (hours, step) in steps {
     now += Int(hours) * 1h
     match step {
       :heard(is_a, level, is_warm) => {
-        log.add(
+        log.push(
           "{now},van,FL,{if is_a { "A" } else { "B" }},{level.kpa},{if is_warm { 50 } else { 20 }}\n"
         )
       }
-      :repair => record.add("{time.date(now)},repair,,A\n")
-      :top_up => record.add("{now},top-up,,A\n")
-      :light => record.add("{now},warning-light,van,\n")
+      :repair => record.push("{time.date(now)},repair,,A\n")
+      :top_up => record.push("{now},top-up,,A\n")
+      :light => record.push("{now},warning-light,van,\n")
     }
   }
 
+  (log, record)
+}
+
+test "any story can be told" (steps: List<(u8, Step)>) with scenarios {
+  (log, record) = story_rows(steps)
   with_tool(() => {
-    write_file("log", log)
+    write_file("log", header + log.join(""))
     for command in ["log --service -", "log --service - --history"] {
-      told = run_command(command, input: record)
+      told = run_command(command, input: record_header + record.join(""))
       expect told.exit_code == 0
         and not told.stdout.contains("NaN")
         and not told.stdout.contains("inf")
     }
+  })
+}
+
+// Gives about half of the rows twice, and shuffles them all.
+fn jumbled(rows: [Text], edit rng: random.Rng) -> Text {
+  var all = rows + rows.filter(_ => rng.below(2) == 0)
+  rng.shuffle(edit all)
+  all.join("")
+}
+
+test "any story is told the same if its log and its record are jumbled" (
+  steps: List<(u8, Step)>,
+  seed: u8,
+) with scenarios {
+  // With the shorter waits, jobs and readings often share a day or a moment.
+  divisor = each(1, 32)
+  (log, record) = story_rows(steps.map(((hours, step)) => (hours / u8(divisor), step)))
+  var rng = random.new(Int(seed))
+  with_tool(() => {
+    write_file("log", header + log.join(""))
+    write_file("record", record_header + record.join(""))
+    write_file("log2", header + jumbled(log, edit rng))
+    write_file("record2", record_header + jumbled(record, edit rng))
+    for option in ["", " --history"] {
+      expect run_command("log2 --service record2{option}")
+        == run_command("log --service record{option}")
+    }
+
+    // Each day that has a listed repair gets one verdict.
+    repaired = Set.of(record.filter(row => row.contains("repair")))
+    expect run_command("log --service record --history").stdout.count("repair") == repaired.size
   })
 }
 
