@@ -71,6 +71,7 @@ test "a repair is the day's last top-up, or else one within half a day" {
   expect with_jobs([top_up(5.2, 5.3), top_up(5.6, 5.7), top_up(6.2, 6.3)], [repair])
     == [(on_day(5.3), :top_up), (on_day(5.7), cause), (on_day(6.3), :top_up)]
   expect with_jobs([top_up(6.2, 6.3)], [repair]) == [(on_day(6.3), cause)]
+  expect with_jobs([top_up(6.45, 6.7)], [repair]) == [(on_day(6.7), cause)]
   expect with_jobs([top_up(6.6, 6.7)], [repair]) == [(on_day(5.99), cause), (on_day(6.7), :top_up)]
 }
 

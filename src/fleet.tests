@@ -35,3 +35,8 @@ test "an id that two vehicles use is noticed" {
   history = List.filled_by(10, at => heard(at * 12, if at % 2 == 0 { "van" } else { "bus" }, "FL"))
   expect rival_vehicles(history) is some(("van", "bus"))
 }
+
+test "but not a spare that they pass to and fro every few days" {
+  history = List.filled_by(10, at => heard(at * 48, if at % 2 == 0 { "van" } else { "bus" }, "FL"))
+  expect rival_vehicles(history) is none
+}

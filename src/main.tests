@@ -117,6 +117,10 @@ test "a service record that can't be used is refused" with scenarios {
     write_file("log", header + good_row)
     expect run_command("log --service -", input: "time,event,sensor\n2026-03-01,repair,Z\n")
       == refused(1, "the job on 2026-03-01 is for sensor Z, which the logs don't have")
+    expect run_command(
+      "log --service -",
+      input: "time,event,vehicle,wheel\n2026-03-01,repair,van,RR\n",
+    ) == refused(1, "the job on 2026-03-01 is for a tire on van RR, which the logs don't have")
     expect run_command("log --service -", input: "time,sensor\n")
       == refused(1, "-:1: there's no column called event")
   })
@@ -389,6 +393,60 @@ test "a job in the record doesn't hide a tire's going flat just after it" with s
     told = run_command("log --service -", input: "time,event,sensor\n{jobs}").stdout
     expect told.count("OPEN") == 1 and told.contains(" 0 kPa ")
     expect told.count("DID NOT HOLD") == jobs.count("repair")
+  })
+}
+
+test "the fastest open leak is listed first" with scenarios {
+  var log: Text = header
+  for (sensor, kpa) in [("A", 220), ("B", 180), ("C", 200)] {
+    log.add("2026-03-01 08:00,van,FL,{sensor},240,20\n2026-03-02 08:00,van,FL,{sensor},{kpa},20\n")
+  }
+
+  with_tool(() => {
+    expect report_on(log).lines()[4..].map(row => row.words().list()[2]) == ["B", "C", "A"]
+  })
+}
+
+test "an episode stays open until a refill has had 14 steady days" with scenarios {
+  (days, state) = each(
+    (14, "OPEN, refilled 2026-09-11 but not shown steady"),
+    (15, "closed, steady from 2026-09-11"),
+  )
+
+  with_tool(() => {
+    expect report_on(morning_log(falling(3.0, 10) + falling(0.0, days))).ends_with("  {state}\n")
+  })
+}
+
+test "a repair that held is told with a new leak that came before the next repair" with scenarios {
+  log = morning_log(falling(3.0, 10) + falling(0.0, 20) + falling(3.0, 10) + falling(0.0, 20))
+  record = """
+    time,event,sensor
+    2026-09-11,repair,A
+    2026-09-30,top-up,A
+    2026-10-11,repair,A
+    """
+  expected = """
+    Repairs
+    VEHICLE  WHEEL  SENSOR  DATE        RESULT
+    van      FL     A       2026-09-11  held, steady for 19 days, then a new leak by 2026-10-01
+    van      FL     A       2026-10-11  held, steady for 19 days
+
+    """
+  with_tool(() => {
+    write_file("log", log)
+    expect run_command("log --service -", input: record).stdout.split_text("\n\n").last()
+      == expected
+  })
+}
+
+test "a warning light isn't put down to a tire that had moved to another vehicle" with scenarios {
+  moved = "2026-08-01 07:00,van,RR,C,240,20\n2026-09-02 07:00,bus,RR,C,100,20\n"
+  with_tool(() => {
+    write_file("log", morning_log(falling(0.0, 3)) + moved)
+    record = "time,event,vehicle\n2026-09-02,warning-light,van\n"
+    expect run_command("log --service -", input: record).stdout
+      .ends_with("no tire was unusually low\n")
   })
 }
 

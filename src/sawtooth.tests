@@ -47,6 +47,19 @@ test "a companion that's going flat is no excuse" {
   expect stretches([teeth(), List.filled_by(20, at => 240 - 3 * at)]) == "leak leak leak leak"
 }
 
+test "nor is one that was seldom heard, or had moved to another vehicle" {
+  expect stretches([teeth(), teeth()[..5]]) == "leak leak leak leak"
+
+  bus = Frozen.of(reading.Place { vehicle: "bus", wheel: "FL" })
+  var all = Fleet.new()
+  for at, heard in at_room_temperature(day, teeth()) {
+    all.add("A", heard)
+    all.add("B", if at == 0 { heard } else { Reading { ..heard, place: bus } })
+  }
+
+  expect survey.survey(all)[0].findings.map(it => it.leak is not none) == [true].repeat(4)
+}
+
 test "a top-up every second day shows if the falls take over 1% of the air" {
   expect stretches([[240, 232].repeat(8)]) == List.filled(8, "leak").join(" ")
   expect stretches([[240, 236].repeat(20)]) == "-"

@@ -26,6 +26,18 @@ test "the same fall is a leak in a tire that has it alone, or with one other, or
   expect leaking(Van { ..van, tires: 1, story: shared_sag()[..2] }) == ["A"]
 }
 
+test "a shared fall is excused up to 25 kPa, and only among three tires or more" {
+  // The fall takes ten days, so about 2 kPa of it is put down to seepage.
+  (tires, kpa, expected) = each((3, 25, 0), (3, 28, 3), (2, 25, 2))
+  var all = Fleet.new()
+  for date, reading in at_room_temperature(day, [240].repeat(30)) {
+    pressure = 240_000 - 100 * kpa * (date - 10).clamp(0, 10)
+    for tire in 0..tires { all.add("{tire}", Reading { ..reading, pressure }) }
+  }
+
+  expect survey(all).count(tire => not courses(tire).is_empty()) == expected
+}
+
 test "the companions show that a leak began after the fall that they shared" {
   van = Van {
     seed: each(0..5),
