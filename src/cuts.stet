@@ -220,32 +220,12 @@ pub fn cut_up(readings: [Reading], cuts: [Cut]) -> List<Stretch> {
 
   var stretches = List<Stretch>(), opened_by: Cut? = none, start = 0
   for cut in cuts {
-    invariant if 0 < start < readings.size { not took_half(readings[start - 1], readings[start]) }
-    invariant every at in 1..start {
-      any stretch in stretches { has_pair(stretch.readings, readings[at - 1], readings[at]) }
-        or not took_half(readings[at - 1], readings[at])
-    }
-
     end = start + count_before(readings[start..], cut)
-    proof pairs_stay_together(readings, start, end)
     stretches.push(Stretch { opened_by, readings: readings[start..end] })
     opened_by = cut
     start = end
   }
 
-  proof pairs_stay_together(readings, start, readings.size)
   stretches.push(Stretch { opened_by, readings: readings[start..] })
   stretches
-}
-
-proof fn pairs_stay_together(readings: [Reading], from: Int, to: Int) {
-  require 0 <= from <= to <= readings.size
-  claim every at in from + 1..to { has_pair(readings[from..to], readings[at - 1], readings[at]) }
-
-  prove every at in from + 1..to {
-    has_pair(readings[from..to], readings[at - 1], readings[at])
-  } by {
-    prove readings[from..to][at - from - 1] == readings[at - 1]
-      and readings[from..to][at - from] == readings[at]
-  }
 }

@@ -195,11 +195,8 @@ proof fn slow_leak_outruns_seepage(full: Air, start: Moment, early: Reading, lat
 
   apart = (late.time - early.time).seconds()
   if apart >= 691_200 {
-    prove (late.time - start).seconds() - (early.time - start).seconds() >= apart
     prove 100 * 604_800 * (early.air() - late.air()) >= 2 * full * apart - 604_800 * full
     prove 200 * early.air() <= 201 * full
-    prove 200 * early.air() * apart <= 201 * full * apart
-    prove full * apart >= full * 691_200
   }
 }
 

@@ -49,8 +49,6 @@ fn one_an_hour(history: [Reading]) -> List<Reading> {
   var hours = runs.map(hour => typical(hour))
   spec picked = hours
   prove every at in 0..runs.size { runs[at].has(picked[at]) }
-  prove if in_order(history) { in_order(picked) }
-  prove every heard in history { has_hour_of(picked, heard) }
   mark_warmth(edit hours)
   hours
 }

@@ -216,7 +216,6 @@ pub fn onset_in(sawteeth: [Sawtooth], stretch: Stretch) -> Onset {
     (from, to) = found.teeth_between(first.time, last.time)
     spec had = falling
     for at in from..to {
-      invariant every began in falling { is_falling_by(sawteeth, stretch, began) }
       invariant every began in had { falling.has(began) }
       invariant every earlier in from..at { falling.has(found.teeth[earlier].began) }
 

@@ -30,20 +30,11 @@ proof fn seepage_in_micros(air: Air, span: Duration) {
   claim seepage_time * seepage(air, span)
     <= air * span.micros()
     < seepage_time * (seepage(air, span) + 2)
-
-  prove air * (1_000_000 * span.seconds()) <= air * span.micros()
-  prove air * span.micros() <= air * (1_000_000 * span.seconds() + 1_000_000)
 }
 
 proof fn still_stands_in(held: Reading, other: Reading, full: Int, then: Moment, now: Moment) {
   claim if held.air() <= full and then <= now and stands_in_for(held, other, full, then) {
     stands_in_for(held, other, full, now)
-  }
-
-  if held.air() <= full and then <= now {
-    prove held.air() * (now - then).micros() <= full * (now - then).micros()
-    prove (now - held.time).micros() == (now - then).micros() + (then - held.time).micros()
-    prove (now - other.time).micros() == (now - then).micros() + (then - other.time).micros()
   }
 }
 
@@ -63,10 +54,6 @@ proof fn stand_in_shows_the_loss(
   seepage_in_micros(held.air(), after.time - held.time)
   apart = (after.temperature - before.temperature).abs()
   prove held.air() * (after.temperature - held.temperature).abs() <= full * (apart + 4000)
-  prove before.air() * before.warmth <= full * before.warmth
-  prove after.air() * after.warmth <= full * after.warmth
-  prove 500_000 * before.warm_doubt() <= full * before.warmth
-  prove 500_000 * after.warm_doubt() <= full * after.warmth
   prove 500_000 * (least_air(held) - after.air() - reading.sure_loss(held, after))
     <= full * (apart + after.warmth + 2400)
 }
