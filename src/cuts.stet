@@ -175,6 +175,20 @@ pub fn add_job(edit cuts: List<Cut>, job: Job) {
   }
 }
 
+// The readings start no earlier than the cut, unless they start with the tire's going flat.
+spec fn comes_after(readings: [Reading], cut: Cut) -> Bool {
+  readings.size == 0
+    or cut.time <= readings[0].time
+    or (readings.size > 1 and took_half(readings[0], readings[1]))
+}
+
+// A cut comes between the two stretches, in time as well as in their order.
+pub spec fn is_cut_between(before: Stretch, after: Stretch) -> Bool {
+  after.opened_by is some(cut)
+    and comes_after(after.readings, cut)
+    and every it in before.readings { it.time < cut.time }
+}
+
 // Counts the readings that come before a cut. A listed job may fall just where the tire went flat,
 // and a cut there would hide that, so the whole of such a fall goes after it.
 fn count_before(readings: [Reading], cut: Cut) -> Size {
@@ -184,6 +198,7 @@ fn count_before(readings: [Reading], cut: Cut) -> Size {
   }
 
   claim if 0 < result < readings.size { not took_half(readings[result - 1], readings[result]) }
+  claim comes_after(readings[result..], cut)
 
   var count = readings.partition_point(reading => reading.time < cut.time)
   while 0 < count < readings.size and took_half(readings[count - 1], readings[count]) { count -= 1 }
@@ -206,9 +221,7 @@ pub fn cut_up(readings: [Reading], cuts: [Cut]) -> List<Stretch> {
   claim result.size == cuts.size + 1 and result[0].opened_by is none
   claim every at, cut in cuts { result[at + 1].opened_by == cut }
   claim if in_order(readings) {
-    every at, cut in cuts {
-      every it in result[at].readings { it.time < cut.time }
-    }
+    every at in 1..result.size { is_cut_between(result[at - 1], result[at]) }
   }
 
   // Wherever the cuts are, none comes between two readings as the tire goes flat.

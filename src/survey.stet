@@ -17,6 +17,11 @@ pub type Tire {
   pub readonly sawteeth: List<Sawtooth>,
   pub readonly findings: List<Finding>,
 }
+  // What a finding shows came after the top-up or repair that opens it, and before the next.
+  claim every at in 1..@findings.size {
+    cuts.is_cut_between(@findings[at - 1].stretch, @findings[at].stretch)
+  }
+
   // Steady readings end where repeated falls begin.
   claim every finding in @findings { is_steady_only_before_falls(finding, @sawteeth) }
 
