@@ -10,6 +10,8 @@ import ./samples { Samples }
 import ./sawtooth { Sawtooth }
 import ./service { Job }
 
+part proofs/tires
+
 pub type Tire {
   pub readonly sensor: Text,
   pub readonly stays: List<Stay>,
@@ -62,32 +64,6 @@ spec fn keeps_flats_whole(readings: [Reading], findings: [Finding]) -> Bool {
   }
 }
 
-// A tire has a leak if it plainly lost half its pressure from one sample to the next.
-pub proof fn going_flat_is_a_leak(tire: Tire, at: Size, full: Air) {
-  require 0 < at < tire.samples().size, every it in tire.samples() { it.air() <= full }
-
-  spec (before, after) = (tire.samples()[at - 1], tire.samples()[at])
-
-  require cuts.took_half(before, after)
-  require leaks.is_plain_loss(before, after, full, tire.noise_margin)
-
-  claim any finding in tire.findings { finding.leak is not none }
-
-  prove every finding in tire.findings {
-    if cuts.has_pair(finding.stretch.readings, before, after) {
-      leaks.has_plain_loss(finding.stretch.readings, tire.noise_margin)
-    }
-  } by {
-    leaks.plain_beside_less_air(
-      before,
-      after,
-      full,
-      leaks.most_air(finding.stretch.readings),
-      tire.noise_margin,
-    )
-  }
-}
-
 pub data SharedSensorId { sensor: Text, vehicles: (Text, Text) }
 
 pub data UnknownTire { job: Job }
@@ -109,13 +85,6 @@ spec fn temperature_explains_all(readings: [Reading]) -> Bool {
     every after in readings {
       if before.time <= after.time { temperature_explains(before, after) }
     }
-  }
-}
-
-proof fn leaks_show_in_history(tire: Tire, history: [Reading]) {
-  require every sample in tire.samples() { samples.is_from(history, sample) }
-  claim if temperature_explains_all(history) {
-    every it in tire.findings { it.leak is none }
   }
 }
 
@@ -160,7 +129,7 @@ pub fn survey(all: Fleet, jobs: [Job] = []) -> List<Tire> {
       every finding in tire.findings { finding.leak is none }
     }
   } by {
-    leaks_show_in_history(tire, all.history(tire.sensor))
+    leaks_show_in_history(tire, all.history(tire.sensor), all.filed_under(tire.sensor))
   }
 
   tires
