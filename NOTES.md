@@ -2,13 +2,15 @@
 
 ## Open questions about the spec
 - **Is a log that goes high, low, high, low a leak or noise?** A top-up at every second reading looks just like a sensor that alternates. It's taken as top-ups if the falls are over 1% of the air and beyond the sensor's noise, and as noise otherwise.
+- **Should a glitch that isn't a lone spike count against a tire?** A wildly high first reading, or two zeros in a row, could be real. They're believed, so that a real flat isn't missed, and they can get a sound tire called leaking.
+- **Is a step down at a listed job a loss, or the shop setting the pressure?** If it goes no further and took less than half the pressure, it's taken as the job, and isn't listed as a sudden drop.
 
 ## Rules that must always hold
 1. A drop that temperature alone explains is never called a leak. Nor does sensor noise or ordinary seepage get a sound tire called leaking.
 2. A tire's history follows its sensor when it moves to another wheel or vehicle.
 3. Adding air never closes a leak episode unless the later readings stay steady. However little and often it's added, it closes no episode and makes no repair hold while the readings show the tire still leaking.
 4. A repair is said to have held only if the readings after it stayed steady. A good repair still holds when the tire gets unlisted weekly air checks.
-5. A leak that was found is never left off the mechanic's list.
+5. A plain loss is always found, as README.md sets out, and a leak that was found is never left off the mechanic's list.
 6. The report doesn't depend on the order of the rows, or on rows that are given twice.
 
 ## Other rules
