@@ -88,6 +88,14 @@ spec fn temperature_explains_all(readings: [Reading]) -> Bool {
   }
 }
 
+spec fn Tire.is_fairly_accused(self, readings: [Reading]) -> Bool {
+  opaque
+
+  if temperature_explains_all(readings) {
+    every finding in @findings { finding.leak is none }
+  }
+}
+
 // Returns the tires in order of their sensors.
 pub fn survey(all: Fleet, jobs: [Job] = []) -> List<Tire> {
   // Each sensor is one tire, which has that sensor's history.
@@ -98,11 +106,7 @@ pub fn survey(all: Fleet, jobs: [Job] = []) -> List<Tire> {
 
   // If temperature explains every drop in a sensor's readings, its tire has no leak.
   claim if succeeds {
-    every tire in result {
-      if temperature_explains_all(all.filed_under(tire.sensor)) {
-        every finding in tire.findings { finding.leak is none }
-      }
-    }
+    every tire in result { tire.is_fairly_accused(all.filed_under(tire.sensor)) }
   }
 
   var tracks = parallel.map(all.sensors(), sensor => follow(sensor, all.history(sensor)))
@@ -124,11 +128,10 @@ pub fn survey(all: Fleet, jobs: [Job] = []) -> List<Tire> {
   }
 
   for edit tire in tires { tire.compare_with(others) }
-  prove every tire in tires {
-    if temperature_explains_all(all.filed_under(tire.sensor)) {
-      every finding in tire.findings { finding.leak is none }
-    }
-  } by {
+
+  // The first step keeps the search short.
+  prove every tire in tires { tire.follows(all.history(tire.sensor)) }
+  prove every tire in tires { tire.is_fairly_accused(all.filed_under(tire.sensor)) } by {
     leaks_show_in_history(tire, all.history(tire.sensor), all.filed_under(tire.sensor))
   }
 

@@ -29,9 +29,7 @@ pub proof fn going_flat_is_a_leak(tire: Tire, at: Size, full: Air) {
 proof fn leaks_show_in_history(tire: Tire, history: [Reading], filed: [Reading]) {
   require every sample in tire.samples() { samples.is_from(history, sample) }
   require every heard in history { filed.has(heard) }
-  claim if temperature_explains_all(filed) {
-    every it in tire.findings { it.leak is none }
-  }
+  claim tire.is_fairly_accused(filed)
 
   // These steps keep the search short.
   prove every sample in tire.samples() { samples.is_from(filed, sample) }
