@@ -33,7 +33,7 @@ pub spec fn Finding.steady_readings(self) -> [Reading] {
 // For 14 days or more, the tire was never flat, and never 5% below its first reading, once
 // temperature and seepage are allowed for. It lost no more than 1% a week, both from end to end and
 // by a fitted line.
-spec fn stayed_steady(readings: [Reading]) -> Bool {
+pub spec fn stayed_steady(readings: [Reading]) -> Bool {
   readings.size > 0
     and readings[readings.size - 1].time - readings[0].time >= 336h
     and readings.chunks_by(it => it.time.round_down(24h)).size >= 5

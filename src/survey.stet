@@ -2,7 +2,7 @@
 import parallel
 import ./companions { Companions }
 import ./cuts { Cut, Stretch }
-import ./findings { Finding }
+import ./findings { Finding, stayed_steady }
 import ./fleet { Fleet, Stay }
 import ./leaks
 import ./reading { Air, Reading, in_order, temperature_explains }
@@ -27,6 +27,9 @@ pub type Tire {
   // Steady readings end where repeated falls begin.
   claim every finding in @findings { is_steady_only_before_falls(finding, @sawteeth) }
 
+  // Whatever stayed steady before a leak or repeated falls gets the credit.
+  claim every finding in @findings { credits_steadiness(finding, @sawteeth) }
+
   // A plain loss between two cuts is a leak, whatever the companions did.
   claim every finding in @findings { misses_no_plain_loss(finding, @noise_margin) }
 
@@ -47,6 +50,24 @@ spec fn Tire.follows(self, history: [Reading]) -> Bool {
 spec fn is_steady_only_before_falls(finding: Finding, sawteeth: [Sawtooth]) -> Bool {
   every it in finding.steady_readings() {
     not sawtooth.is_falling_by(sawteeth, finding.stretch, it.time)
+  }
+}
+
+spec fn credits_steadiness(finding: Finding, sawteeth: [Sawtooth]) -> Bool {
+  every count in 0..=finding.stretch.readings.size {
+    if is_untroubled_for(finding, sawteeth, count)
+        and stayed_steady(finding.stretch.readings[..count]) {
+      finding.steady_count == count
+    }
+  }
+}
+
+// Exactly the first `count` readings are earlier than both the leak and the falls.
+spec fn is_untroubled_for(finding: Finding, sawteeth: [Sawtooth], count: Int) -> Bool {
+  every at, it in finding.stretch.readings {
+    (at >= count)
+      == ((finding.leak is some(leak) and leak.course.began <= it.time)
+        or sawtooth.is_falling_by(sawteeth, finding.stretch, it.time))
   }
 }
 
@@ -221,6 +242,7 @@ fn examine(
   proved require in_order(stretch.readings)
   claim identical(result.stretch, old stretch)
   claim is_steady_only_before_falls(result, sawteeth)
+  claim credits_steadiness(result, sawteeth)
   claim misses_no_plain_loss(result, noise_margin)
 
   onset = sawtooth.onset_in(sawteeth, stretch)
