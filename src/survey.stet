@@ -130,7 +130,7 @@ pub fn survey(all: Fleet, jobs: [Job] = []) -> List<Tire> {
     every tire in result { tire.is_fairly_accused(all.filed_under(tire.sensor)) }
   }
 
-  var tracks = parallel.map(all.sensors(), sensor => follow(sensor, all.history(sensor)))
+  var tracks = parallel.map(all.sensors(), sensor => follow(all, sensor))
   for job in jobs.sorted_by(it => (it.when.from, it.when.to, it.work is :repair)) {
     at = find_target(tracks, job) else fail UnknownTire { job }
     tracks[at].jobs.push(job)
@@ -150,10 +150,8 @@ pub fn survey(all: Fleet, jobs: [Job] = []) -> List<Tire> {
 
   for edit tire in tires { tire.compare_with(others) }
 
-  // The first step keeps the search short.
-  prove every tire in tires { tire.follows(all.history(tire.sensor)) }
   prove every tire in tires { tire.is_fairly_accused(all.filed_under(tire.sensor)) } by {
-    leaks_show_in_history(tire, all.history(tire.sensor), all.filed_under(tire.sensor))
+    leaks_show_in_history(tire, all.filed_under(tire.sensor))
   }
 
   tires
@@ -170,9 +168,14 @@ fn Tire.compare_with(edit self, others: Companions) {
   }
 }
 
-fn follow(sensor: Str, history: [Reading]) -> Track {
-  claim if succeeds { result.sensor == sensor and result.follows(history) }
+fn follow(all: Fleet, sensor: Str) -> Track {
+  claim if succeeds {
+    result.sensor == sensor and result.follows(all.history(sensor))
+  }
 
+  claim if succeeds { are_from(all.filed_under(sensor), result.samples.readings) }
+
+  history = all.history(sensor)
   if fleet.rival_vehicles(history) is some(vehicles) { fail SharedSensorId { sensor, vehicles } }
 
   taken = samples.take_samples(history)

@@ -26,13 +26,17 @@ pub proof fn going_flat_is_a_leak(tire: Tire, at: Size, full: Air) {
   }
 }
 
-proof fn leaks_show_in_history(tire: Tire, history: [Reading], filed: [Reading]) {
-  require every sample in tire.samples() { samples.is_from(history, sample) }
-  require every heard in history { filed.has(heard) }
+spec fn are_from(filed: [Reading], taken: [Reading]) -> Bool {
+  opaque
+
+  every sample in taken { samples.is_from(filed, sample) }
+}
+
+proof fn leaks_show_in_history(tire: Tire, filed: [Reading]) {
+  require are_from(filed, tire.samples())
   claim tire.is_fairly_accused(filed)
 
-  // These steps keep the search short.
-  prove every sample in tire.samples() { samples.is_from(filed, sample) }
+  // This step keeps the search short.
   prove every finding in tire.findings {
     every sample in finding.stretch.readings { samples.is_from(filed, sample) }
   }
