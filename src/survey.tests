@@ -132,6 +132,22 @@ test "a job on a wheel goes to the tire that came in on it" {
   expect repaired_sensors(van, "SPARE", 5.0) fails UnknownTire { .. }
 }
 
+// Each day, the tire that's named is heard on the wheel FL. Returns the tires that a repair on that
+// wheel went to, if it was listed for the evening of one of those days.
+fn repaired_among(mounted: [Str], date: Int, take all: Fleet = Fleet.new()) -> List<Text> {
+  readings = at_room_temperature(day, [240].repeat(mounted.size))
+  for at, sensor in mounted { all.add(sensor, readings[at]) }
+  evening = readings[date].time + 18h
+  when = service.When { from: evening, to: evening }
+  job = Job { when, work: :repair, target: :wheel(readings[date].place.value) }
+  survey(all, [job]).filter(tire => tire.findings.size == 2).map(tire => tire.sensor)
+}
+
+test "a job on a wheel goes to the summer tire that's back on it, and not to the winter one" {
+  expect repaired_among(["SUMMER", "WINTER", "SUMMER"].flat_map(it => [it].repeat(30)), 70)
+    == ["SUMMER"]
+}
+
 // The hours since the last reading, and the temperature.
 type Weather = List<(u8, reading.Temperature)>
 
