@@ -148,6 +148,26 @@ test "a job on a wheel goes to the summer tire that's back on it, and not to the
     == ["SUMMER"]
 }
 
+type Owned = a | b | c
+
+// Each day has the tire on FL, and perhaps another on RR. The rest are in storage, and silent.
+test "a job on a wheel goes to the tire that's on it, however the tires came and went" (
+  days: List<(Owned, Owned?)>,
+) {
+  rear = Frozen.of(reading.Place { vehicle: "van", wheel: "RR" })
+  var others = Fleet.new()
+  for date, heard in at_room_temperature(day, [240].repeat(days.size)) {
+    if days[date].1 is some(tire) and tire != days[date].0 {
+      others.add(tire.name, Reading { ..heard, place: rear })
+    }
+  }
+
+  mounted = days.map(it => it.0.name)
+  for date, sensor in mounted {
+    expect repaired_among(mounted, date, others) == [Text(sensor)]
+  }
+}
+
 // The hours since the last reading, and the temperature.
 type Weather = List<(u8, reading.Temperature)>
 
