@@ -182,21 +182,30 @@ fn follow(all: Fleet, sensor: Str) -> Track {
   Track { sensor, stays: fleet.stays(history), cuts: cuts.find_cuts(taken), samples: taken }
 }
 
-// A wheel names the tire that came into the shop on it, which is the last to have arrived there.
+// A wheel names the tire that came into the shop on it, which is the last to have been heard there.
 // If the job is older than that wheel's readings, it's the first to arrive afterward.
 fn find_target(tracks: [Track], job: Job) -> Int? {
   match job.target {
     :sensor(sensor) => tracks.find_where(track => track.sensor == sensor)
     :wheel(place) => {
-      var ranked = List<(Bool, Duration, Int)>()
+      when = job.when.from
+      var ranked = List<(Bool, Duration, Duration, Int)>()
       for at, track in tracks {
-        arrived = fleet.arrival(track.stays, place, job.when.from) else continue
-        ranked.push((arrived > job.when.from, (arrived - job.when.from).abs(), at))
+        arrived = fleet.arrival(track.stays, place, when) else continue
+
+        // A stay runs on while a tire is in storage, so its start doesn't say which came last.
+        heard = max(track.last_heard_by(when) else arrived, arrived)
+        ranked.push((arrived > when, (heard - when).abs(), (arrived - when).abs(), at))
       }
 
-      (try ranked.min()).2
+      (try ranked.min()).3
     }
   }
+}
+
+fn Track.last_heard_by(self, when: Moment) -> Moment? {
+  readings = @samples.readings
+  readings[..readings.partition_point(it => it.time <= when)].last()?.time
 }
 
 fn find_sawteeth(track: Track, tracks: [Track]) -> List<Sawtooth> {
