@@ -40,3 +40,14 @@ test "but not a spare that they pass to and fro every few days" {
   history = List.filled_by(10, at => heard(at * 48, if at % 2 == 0 { "van" } else { "bus" }, "FL"))
   expect rival_vehicles(history) is none
 }
+
+test "nor a tire that passes through the shop each time that it changes vehicles" {
+  var history = List<Reading>()
+  for move in 0..5 {
+    history.push(heard(2400 * move, "van {move}", "FL"))
+    history.push(heard(2400 * move + 2, "shop", "FL"))
+    history.push(heard(2400 * move + 4, "van {move + 1}", "FL"))
+  }
+
+  expect rival_vehicles(history) is none
+}
