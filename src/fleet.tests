@@ -51,3 +51,14 @@ test "nor a tire that passes through the shop each time that it changes vehicles
 
   expect rival_vehicles(history) is none
 }
+
+type Vehicles = Int where 2 <= it <= 12
+type Hours = Int where 1 <= it <= 30
+
+test "vehicles that take turns with an id are rivals only if each has it back within a day" (
+  vehicles: Vehicles,
+  apart: Hours,
+) {
+  history = List.filled_by(5 * vehicles, at => heard(at * apart, "van {at % vehicles}", "FL"))
+  expect (rival_vehicles(history) is not none) == (vehicles * apart <= 24)
+}
