@@ -71,13 +71,12 @@ pub fn stays(history: [Reading]) -> List<Stay> {
 // day, but it isn't lent and returned again and again.
 pub fn rival_vehicles(history: [Reading]) -> (Text, Text)? {
   runs = history.chunks_by(reading => reading.place.vehicle[..])
-  var quick_returns = 0
-  for at in 2..runs.size {
-    left = runs[at - 2][runs[at - 2].size - 1]
-    back = runs[at][0]
-    if back.time - left.time > day { continue }
-    quick_returns += 1
-    if quick_returns == 4 { return (runs[at - 1][0].place.vehicle, back.place.vehicle) }
+  var last_heard = Map<Text, Moment>(), quick_returns = 0
+  for at, run in runs {
+    vehicle = run[0].place.vehicle
+    if last_heard.get(vehicle) is some(left) and run[0].time - left <= day { quick_returns += 1 }
+    if quick_returns == 4 { return (runs[at - 1][0].place.vehicle, vehicle) }
+    last_heard[vehicle] = run[run.size - 1].time
   }
 
   none
