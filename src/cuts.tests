@@ -38,6 +38,20 @@ test "but a drop to far below where the top-up began isn't a bleed" {
     == [(none, 2), (:top_up, 2), (:drop, 80)]
 }
 
+type Kpa = Int where 160 <= it <= 280
+type Hours = Int where 1 <= it <= 6
+
+test "a tire that ends up plainly lower has a sudden drop, whatever air it got on the way" (
+  before: Kpa,
+  after: Kpa,
+  hours_full: Hours,
+) {
+  found = pieces(1h, [before, before] + [300].repeat(hours_full) + [after].repeat(80))
+  causes = found.filter_map(it => it.0)
+  if after <= before - 10 { expect causes == [:top_up, :drop] }
+  if after >= before and hours_full <= 3 { expect causes == [:top_up] }
+}
+
 test "frost and driving make no cuts" {
   van = Van { seed: each(0..10), schedule: each(Schedule.all), build: each(Build.all) }
   expect cuts_of_first_tire(van) == []
