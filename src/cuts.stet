@@ -106,8 +106,11 @@ pub fn find_cuts(samples: Samples) -> List<Cut> {
     for step in find_drops(readings[start..end], samples.noise_margin) {
       cut = cut_before(readings, start + step, :drop)
 
-      // Overfilling a tire and bleeding it back is one top-up.
-      if edit cuts.last() is some(last) and last.cause is :top_up and cut.time - last.time <= 3h {
+      // Overfilling a tire and bleeding it back is one top-up, unless it ends up with less air.
+      if edit cuts.last() is some(last)
+          and last.cause is :top_up
+          and cut.time - last.time <= 3h
+          and not has_lost_air(readings[start - 1], readings[start + step], samples.noise_margin) {
         last = Cut { ..cut, cause: :top_up }
       } else {
         cuts.push(cut)
