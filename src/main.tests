@@ -457,3 +457,15 @@ test "weather that cools all week and then warms is no leak" with scenarios {
       == "2 tires on 1 vehicle, 2026-09-01 to 2026-11-02\n\nNo leaks were found.\n"
   })
 }
+
+test "a flat tire isn't refilled by the cool of each night" with scenarios {
+  var log: Text = header
+  for hour in 0..20 * 24 {
+    (kpa, celsius) = if hour < 240 { (240, 20) } else { (0, 2 * (hour % 24 - 12).abs()) }
+    log.add("{garage.on_day(0.0) + hour * 1h},van,FL,A,{kpa},{celsius}\n")
+  }
+
+  with_tool(() => {
+    expect report_on(log).contains("  0        OPEN, fell until 2026-09-1")
+  })
+}
