@@ -190,3 +190,20 @@ test "tires that keep their air never leak, whatever their temperatures" (
     expect tire.findings.size == 1 and tire.findings[0].leak is none
   }
 }
+
+type FlatKpa = Int where 0 <= it <= 20
+
+test "a tire that stays flat has one leak and no cuts, whatever its temperatures" (
+  kpa: FlatKpa,
+  weather: Weather,
+) {
+  var all = Fleet.new(), heard = at_room_temperature(day, [240])[0]
+  all.add("A", heard)
+  for (hours, temperature) in [(u8(23), reading.Temperature(293_150))][..] + weather {
+    time = heard.time + (1 + Int(hours) % 48) * 1h
+    heard = Reading { ..heard, time, pressure: kpa * 1000, temperature }
+    all.add("A", heard)
+  }
+
+  expect survey(all)[0].findings.map(it => it.leak is not none) == [true]
+}
