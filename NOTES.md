@@ -31,6 +31,7 @@ Leaks and top-ups
 - Temperature may explain a third more than the gas law says, and the warmth of driving half more.
 - A step down that goes no further for three days is listed as a sudden drop, and not as a leak, unless it took half the pressure. Nearer the log's end it's a leak.
 - A step down within three hours of a top-up is part of it, as an overfill that was bled off, unless the tire ends up plainly lower than it began.
+- A step that leaves the tire under 30 kPa is neither a top-up nor a sudden drop, since the gas law doesn't hold for a flat tire.
 - A rate leaves out what the companions lost, or usual seepage if there are none, and is measured over the first tenth of the air. An episode's is the average over its stretches.
 - Steady readings have to fall on five days or more, stay at 30 kPa or above, and surely lose under 1% a week. That goes for a line through them all, and for some cool reading of their last three days against one of their first three.
 - A leak that stops by itself stays open until the tire is refilled. Steady readings after a sudden drop close nothing.

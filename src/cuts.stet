@@ -1,5 +1,7 @@
 // Cuts a history wherever somebody put air in or let it out.
-import ./reading { Reading, day, has_gained_air, has_lost_air, in_order, sure_gain, sure_loss }
+import ./reading {
+  Reading, day, flat, has_gained_air, has_lost_air, in_order, sure_gain, sure_loss,
+}
 import ./samples { Samples }
 import ./service { Job }
 import ./trend
@@ -126,6 +128,12 @@ pub fn find_cuts(samples: Samples) -> List<Cut> {
 
 pub fn cut_before(readings: [Reading], at: Int, cause: Cause) -> Cut {
   Cut { since: readings[at - 1].time, time: readings[at].time, cause }
+}
+
+// A flat tire is open to the sky, so its pressure stays put, and the gas law makes steps out of the
+// weather. Each cut is at one of the readings.
+pub fn remove_while_flat(edit cuts: List<Cut>, readings: [Reading]) {
+  cuts.retain(cut => readings[readings.partition_point(it => it.time < cut.time)].pressure >= flat)
 }
 
 // Records are written from memory, and in local time.

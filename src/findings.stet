@@ -2,14 +2,11 @@
 // Finding no leak isn't enough to call a tire steady, since a slow one takes weeks to show.
 import ./cuts { Stretch }
 import ./leaks { Leak }
-import ./reading { Air, Reading, day, has_lost_air, in_order, seepage }
+import ./reading { Air, Reading, day, flat, has_lost_air, in_order, seepage }
 import ./trend
 
 pub const steady_days = 14
 const least_days_heard = 5
-
-// A tire this empty has no more air to lose, so its level readings show nothing.
-const flat = 30_000
 
 pub type Finding {
   pub readonly stretch: Stretch,

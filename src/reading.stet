@@ -6,6 +6,9 @@ pub const atmosphere = 101_325        // in pascals
 pub const freezing = 273_150          // 0 °C, in millikelvins
 pub const room_temperature = 293_150  // 20 °C
 
+// Below this many pascals a tire has no more air to lose, so its readings show nothing.
+pub const flat = 30_000
+
 // Pascals above the atmosphere, as a gauge shows them. A flat tire can read a little below zero.
 pub type Pressure = Int where -20_000 <= it <= 2_000_000
 

@@ -230,8 +230,10 @@ fn examine_alone(take track: Track, sawteeth: [Sawtooth]) -> Tire {
   claim result.noise_margin == old track.samples.noise_margin
   claim identical(result.samples(), old track.samples.readings)
 
-  // The jobs come last, so that each can be placed at a step in the readings.
   for found in sawteeth { found.add_top_ups(edit track.cuts) }
+  cuts.remove_while_flat(edit track.cuts, track.samples.readings)
+
+  // The jobs come last, so that each can be placed at a step in the readings.
   for job in track.jobs { cuts.add_job(edit track.cuts, job) }
 
   noise_margin = track.samples.noise_margin
