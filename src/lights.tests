@@ -20,3 +20,8 @@ expect blame(39.0, [(45.0, 2, :leak(0.6))]).1 == :cold
 expect blame(51.0, [(45.4, 1, :let_out(15.0))]) == ("B", :short_of_air)
 expect lowest_on(70.0, []) is none
 expect lowest_on(39.0, [], vehicle: "bus") is none
+
+test "a leaking tire is blamed, though it spends most of the log lower still" {
+  // By day 15 it has lost a third of its pressure.
+  expect blame(15.0, [(1.0, 2, :leak(2.0))]) == ("C", :leak)
+}
