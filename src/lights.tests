@@ -25,3 +25,22 @@ test "a leaking tire is blamed, though it spends most of the log lower still" {
   // By day 15 it has lost a third of its pressure.
   expect blame(15.0, [(1.0, 2, :leak(2.0))]) == ("C", :leak)
 }
+
+type Day = Int where 0 <= it <= 30
+type Percent = Int where 1 <= it <= 5
+
+test "a tire that has leaked a fifth of its pressure is blamed, whatever came before or after" (
+  seed: u8,
+  schedule: Schedule,
+  began: Day,
+  percent: Percent,
+  days_after: u8,
+) {
+  // A percent of the air is 1.4% of a car tire's pressure.
+  date = began + 18.ceil_div(percent)
+  story = [(F64(began) + 0.5, 2, Event.leak(F64(percent)))]
+  van = Van { seed: Int(seed), schedule, days: date + 2 + Int(days_after) / 2, story }
+  when = When { from: on_day(F64(date)), to: on_day(F64(date) + 0.99) }
+  lowest = find_lowest(survey.survey(van.fleet()), Complaint { when, vehicle: "van" })
+  expect lowest.map(it => (it.sensor, it.cause())) == (Text("C"), Cause.leak)
+}
