@@ -48,4 +48,4 @@ The service record
 - If a job has no step to be placed at, and the tire lost half its pressure between the readings on each side of it, that's a leak after the job.
 - A job that names a wheel is for the tire that was last heard there before it, or before its day. A sensor, if it's given too, wins.
 - A job for a tire that the logs don't have is refused, as is any bad row of the record, even with `--skip-bad-rows`.
-- A warning light is put down to the vehicle's lowest tire, if that was 10% below its usual pressure, which is the upper quartile of its readings. The cause is a leak if it was leaking, and else the cold if that explains half.
+- A warning light is put down to the vehicle's lowest tire, if that was 10% below its usual pressure, which is the upper quartile of its readings. That's never taken as less than its median while it wasn't leaking, or than its highest reading if it always was. The cause is a leak if it was leaking, and else the cold if that explains half.

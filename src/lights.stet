@@ -1,5 +1,6 @@
 // Explains a complaint about a warning light.
 import ./reading { Reading, atmosphere }
+import ./samples
 import ./service { Complaint }
 import ./survey { Tire }
 
@@ -41,20 +42,27 @@ pub fn find_lowest(tires: [Tire], complaint: Complaint) -> Lowest? {
 fn lowest_reading(tire: Tire, complaint: Complaint, slack: Duration) -> Lowest? {
   if not tire.stays.any(stay => stay.place.vehicle == complaint.vehicle) { return none }
 
-  var pressures = List<Int>(), near = List<(Reading, Bool)>()
+  var pressures = List<Int>(), sound = List<Int>(), near = List<(Reading, Bool)>()
   for finding in tire.findings {
     for reading in finding.stretch.readings {
       if reading.place.vehicle != complaint.vehicle { continue }
+      is_leaking = finding.leak is some(leak) and leak.course.began <= reading.time
       pressures.push(reading.adjusted_pressure())
+      if not is_leaking { sound.push(reading.adjusted_pressure()) }
       if complaint.when.distance(reading.time, reading.time) <= slack {
-        near.push((reading, finding.leak is some(leak) and leak.course.began <= reading.time))
+        near.push((reading, is_leaking))
       }
     }
   }
 
   (reading, is_leaking) = try near.min_by(it => it.0.pressure)
+  Lowest { sensor: tire.sensor, reading, usual: usual_pressure(pressures, sound), is_leaking }
+}
 
-  // The logs don't say what a tire should be filled to, so the upper quartile stands for that.
-  pressures.sort()
-  Lowest { sensor: tire.sensor, reading, usual: pressures[pressures.size * 3 / 4], is_leaking }
+// The logs don't say what a tire should be filled to, so the upper quartile stands for that. A long
+// leak drags it down, so the readings from when the tire was sound set a floor.
+fn usual_pressure(take all: List<Int>, take sound: List<Int>) -> Int {
+  all.sort()
+  if sound.is_empty() { return all[all.size - 1] }
+  max(all[all.size * 3 / 4], samples.median(sound))
 }
