@@ -469,3 +469,14 @@ test "a flat tire isn't refilled by the cool of each night" with scenarios {
     expect report_on(log).contains("  0        OPEN, fell until 2026-09-1")
   })
 }
+
+test "a blowout in a log's last hour is a leak" with scenarios {
+  var log = morning_log(falling(0.0, 10))
+  for minute in 5..60 by 5 {
+    log.add("2026-09-10 07:{minute.zero_pad(2)},van,FL,A,{if minute < 35 { 250 } else { 0 }},30\n")
+  }
+
+  with_tool(() => {
+    expect report_on(log).ends_with("OPEN, fell until 2026-09-10\n")
+  })
+}
