@@ -34,6 +34,12 @@ pub fn take_samples(history: [Reading]) -> Samples {
     result.readings.has(hour) or juts_out(one_an_hour(history), at)
   }
 
+  // The samples don't end on a reading that the sensor's very last one shows a loss from.
+  claim if history.last() is some(heard) {
+    result.readings.last() is some(sample)
+      and (sample.time >= heard.time or not has_lost_air(sample, heard, result.noise_margin))
+  }
+
   hours = one_an_hour(history)
   noise_margin = measure_noise(hours)
   Samples { readings: without_glitches(hours, noise_margin), noise_margin }

@@ -207,3 +207,21 @@ test "a tire that stays flat has one leak and no cuts, whatever its temperatures
 
   expect survey(all)[0].findings.map(it => it.leak is not none) == [true]
 }
+
+type Minutes = Int where 1 <= it <= 90
+
+test "a tire that's flat when it's last heard has a leak, however soon its sensor fell silent" (
+  seed: u8,
+  schedule: Schedule,
+  build: Build,
+  waits: (Minutes, List<Minutes>),
+) {
+  van = Van { seed: Int(seed), schedule, build, days: 5 }
+  var all = van.fleet(), heard = all.history("A").last() else panic("it was heard")
+  for minutes in [waits.0][..] + waits.1 {
+    heard = Reading { ..heard, time: heard.time + minutes * 1m, pressure: 0 }
+    all.add("A", heard)
+  }
+
+  expect not courses(survey(all)[0]).is_empty()
+}
