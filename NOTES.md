@@ -20,8 +20,8 @@ Readings
 - Sensor ids and wheels ignore case, and vehicles don't. Dates are in UTC.
 - A new sensor is a new tire, so a replaced sensor's episode stays open.
 - A sensor that keeps switching vehicles and back within a day is refused, as two sensors with one id.
-- One cool, middling reading stands for each hour, so a flat that's mended within the hour isn't seen.
-- A lone spike is dropped as a glitch, unless it recurs or fits a leak around it. A sensor's last reading is always believed, since it may be a blowout.
+- One cool, middling reading stands for each hour, so a flat that's heard in only one hour and then mended isn't seen.
+- A lone spike is dropped as a glitch, unless it recurs or fits a leak around it. A loss in a sensor's last reading is always believed, since it may be a blowout.
 
 Leaks and top-ups
 - A leak is a loss of more than 1% of the air a week, about 2 psi a month in a car tire.

@@ -31,7 +31,8 @@ pub fn take_samples(history: [Reading]) -> Samples {
   claim if in_order(history) { in_order(result.readings) }
   claim is_modest(result.noise_margin, one_an_hour(history))
   claim every at, hour in one_an_hour(history) {
-    result.readings.has(hour) or juts_out(one_an_hour(history), at)
+    result.readings.has(hour)
+      or juts_out(with_last_loss(one_an_hour(history), history, result.noise_margin), at)
   }
 
   // The samples don't end on a reading that the sensor's very last one shows a loss from.
@@ -42,7 +43,24 @@ pub fn take_samples(history: [Reading]) -> Samples {
 
   hours = one_an_hour(history)
   noise_margin = measure_noise(hours)
-  Samples { readings: without_glitches(hours, noise_margin), noise_margin }
+  readings = without_glitches(with_last_loss(hours, history, noise_margin), noise_margin)
+  Samples { readings, noise_margin }
+}
+
+// A blowout may end a log, with no later hour to show it. So the sensor's last reading is a sample
+// too, if it has lost air against the one that stands for its hour.
+fn with_last_loss(
+  take hours: List<Reading>,
+  history: [Reading],
+  noise_margin: Int,
+) -> List<Reading> {
+  (some(sample), some(heard)) = (hours.last(), history.last()) else return hours
+  if sample.time < heard.time and has_lost_air(sample, heard, noise_margin) {
+    warmth = max(sample.warmth + heard.temperature - sample.temperature, 0)
+    hours.push(Reading { ..heard, warmth })
+  }
+
+  hours
 }
 
 fn one_an_hour(history: [Reading]) -> List<Reading> {
@@ -219,6 +237,7 @@ fn without_glitches(hours: [Reading], noise_margin: Int) -> List<Reading> {
 
   // No part of a fall is dropped, and nor is the last reading.
   claim every at, reading in hours { result.has(reading) or juts_out(hours, at) }
+  claim result.last() == hours.last()
 
   spikes = List.filled_by(hours.size, at => spike(hours, at, noise_margin))
   var kept = List<Reading>()
