@@ -480,3 +480,14 @@ test "a blowout in a log's last hour is a leak" with scenarios {
     expect report_on(log).ends_with("OPEN, fell until 2026-09-10\n")
   })
 }
+
+test "a sensor with steps of 0.1 bar doesn't make leaks out of mild weather" with scenarios {
+  // The tire keeps 235 kPa at 20 °C, so it reads 2.3 bar below that, 2.4 above, and either at it.
+  var log = header.replace("kpa", "bar")
+  for date, celsius in [22, 21, 19, 18, 19, 21, 20, 20] {
+    bar = if celsius > 20 or date == 6 { "2.4" } else { "2.3" }
+    log.add("{garage.on_day(F64(date))},van,FL,A,{bar},{celsius}\n")
+  }
+
+  with_tool(() => { expect report_on(log).ends_with("No leaks were found.\n") })
+}
