@@ -1,3 +1,5 @@
+import math { tau }
+import random
 import ./garage { Build, Event, Schedule, Van, at_room_temperature, on_day }
 import ./leaks { Course }
 import ./reading { day }
@@ -224,4 +226,39 @@ test "a tire that's flat when it's last heard has a leak, however soon its senso
   }
 
   expect not courses(survey(all)[0]).is_empty()
+}
+
+// A parked van's sound tires, in weather that wanders by a few degrees. The sensors round to steps
+// of this many pascals.
+fn parked_van(seed: Int, hours: [Int], days: Int, step: Int) -> Fleet {
+  place = Frozen.of(reading.Place { vehicle: "van", wheel: "FL" })
+  var rng = random.new(seed), all = Fleet.new(), front = 0.0
+  airs = List.filled_by(4, _ => 336_000.0 + 10_000.0 * rng.float())
+  for date in 0..days {
+    front = 0.7 * front + 2.0 * rng.normal()
+    for hour in hours {
+      celsius = 15.0 + front - 4.0 * (tau * (F64(hour) / 24.0 - 0.2)).cos()
+      for tire, air in airs {
+        pascals = (air - 100.0 * F64(date)) * (celsius + 273.15) / 293.15 - 101_325.0
+        steps = ((pascals + 700.0 * rng.normal()) / F64(step)).round()
+        all.add(garage.sensors[tire], Reading {
+          time: on_day(F64(date)) + hour * 1h,
+          place,
+          pressure: step * (steps.to_int() else panic("a small pressure")),
+          temperature: 273_150 + 1000 * (celsius.round().to_int() else panic("a mild day")),
+        })
+      }
+    }
+  }
+
+  all
+}
+
+test "a sensor's rounding makes no leak or sudden drop, however coarse it is" {
+  hours = each([7][..], [7, 16], List.filled_by(24, hour => hour))
+  van = parked_van(each(0..8), hours, each(5, 10, 30), each(2500, 5000, 6895, 10_000))
+  for tire in survey(van) {
+    expect courses(tire).is_empty()
+    expect tire.findings.all(it => it.stretch.opened_by?.cause is not some(:drop))
+  }
 }
