@@ -28,6 +28,7 @@ Leaks and top-ups
 - A fall of up to 25 kPa that all the tires share is no leak, since weather and altitude could cause it. Unless it keeps repeating, it takes three tires to show that. So equal leaks in them all that are always topped up before that are missed. However much the companions lose between their own top-ups, they excuse no more than that.
 - Staying steady takes 14 days without more air, and a leak that starts after that is a new episode. A listed top-up restarts the 14 days, so if the record lists one every week, no episode closes.
 - A change counts by itself only if it's over 2.5% of the air, or up to 6% for a noisy sensor, beyond what temperature could explain. A smaller top-up is seen only if the record lists it, or as one of the rises below.
+- A coarse sensor isn't trusted to within two of its steps. It's known by showing five different pressures, or by repeating them while its temperature changes.
 - Temperature may explain a third more than the gas law says, and the warmth of driving half more.
 - A step down that goes no further for three days is listed as a sudden drop, and not as a leak, unless it took half the pressure. Nearer the log's end it's a leak.
 - A step down within three hours of a top-up is part of it, as an overfill that was bled off, unless the tire ends up plainly lower than it began.

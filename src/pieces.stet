@@ -59,7 +59,12 @@ pub const finest_noise = 29.0
 // A coarse sensor repeats itself, and so seems quieter than its rounding makes it.
 fn least_noise(readings: [Reading]) -> F64 {
   repeats = readings.size - readings.chunks_by(it => it.pressure).size
-  step = if 4 * repeats >= readings.size { samples.resolution(readings, least_seen: 2) } else { 0 }
+  step = if 4 * repeats >= readings.size {
+    samples.resolution(readings, least_seen: 2)
+  } else {
+    samples.coarse_step(readings)
+  }
+
   max(F64(step) / (12.0).sqrt(), finest_noise)
 }
 

@@ -162,8 +162,33 @@ pub fn measure_noise(hours: [Reading]) -> Int {
     margins.push(7 * median(changes.map(change => (change - usual).abs())))
   }
 
-  quietest = margins.min() else return 0
-  min(max(quietest, 2 * resolution(hours)), widest_margin(hours))
+  if hours.is_empty() { return 0 }
+  measured = margins.min().map(quietest => max(quietest, 2 * resolution(hours))) else 0
+  min(max(measured, 2 * coarse_step(hours)), widest_margin(hours))
+}
+
+// No sensor's steps are wider than 2 psi, so a wider gap between pressures is the tire's doing.
+const coarsest_step = 14_000
+
+// In mild weather a coarse sensor shows only two or three pressures. It gives itself away by
+// repeating them while its temperature changes. Returns its step, or 0 if it doesn't do that.
+pub fn coarse_step(hours: [Reading]) -> Int {
+  if not [1, 2, 3].any(apart => repeats_itself(hours, apart)) { return 0 }
+  step = resolution(hours, least_seen: 2)
+  if step <= coarsest_step { step } else { 0 }
+}
+
+// Of the readings this far apart whose temperatures differ, a quarter have the same pressure.
+fn repeats_itself(hours: [Reading], apart: Size) -> Bool {
+  var changes = 0, repeats = 0
+  for at in apart..hours.size {
+    (earlier, later) = (hours[at - apart], hours[at])
+    if later.temperature == earlier.temperature { continue }
+    changes += 1
+    if later.pressure == earlier.pressure { repeats += 1 }
+  }
+
+  repeats > 0 and 4 * repeats >= changes
 }
 
 fn widest_margin(hours: [Reading]) -> Int {
