@@ -491,3 +491,16 @@ test "a sensor with steps of 0.1 bar doesn't make leaks out of mild weather" wit
 
   with_tool(() => { expect report_on(log).ends_with("No leaks were found.\n") })
 }
+
+test "listed top-ups that put no air in don't hide a leak" with scenarios {
+  var record: Text = "time,event,sensor\n"
+  for date in 6..140 by 7 {
+    record.add("{time.date(garage.on_day(F64(date)))},top-up,A\n")
+  }
+
+  with_tool(() => {
+    write_file("log", morning_log(falling(1.0, 140)))
+    expect run_command("log --service -", input: record).stdout.lines().last()
+      == "van      FL     A       by 2026-09-01  1.0 kPa/day  101 kPa  0        OPEN, fell until 2027-01-18"
+  })
+}
