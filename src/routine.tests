@@ -149,3 +149,45 @@ test "nor do they spoil a good repair" {
   van = checked_van([(0.0, 0, slow_leak), (21.1, 0, :leak(0.0))])
   expect told_of(van, [job(21, :repair)]) == ["closed, held", "", "", ""]
 }
+
+type Pascals = Int where 0 <= it <= 2000
+
+// The sensor is exact. Each top-up puts in the same air, which is no more than the tire loses in a
+// day.
+test "no record of top-ups hides a tire's losing a quarter of its pressure" (
+  rate: LeakRate,
+  added: Pascals,
+  waits: (Days, Days, Days),
+  spacing: Spacing,
+) {
+  pascals_a_day = 68 * rate  // This is twice the rate, so what it loses on balance is a leak too.
+  place = Frozen.of(Place { vehicle: "van", wheel: "FL" })
+  var all = Fleet.new(), jobs = List<Job>(), pressure = 240_000, hour = 0, due = Int(waits.0)
+  while pressure > 180_000 {
+    all.add("A", Reading { time: on_day(0.3) + hour * 1h, place, pressure, temperature: 293_150 })
+    hour += spacing.hours
+    pressure -= pascals_a_day * spacing.hours / 24
+    if hour > 24 * due {
+      jobs.push(job(due, :top_up))
+      pressure += min(added, pascals_a_day)
+      due += [waits.0, waits.1, waits.2][jobs.size % 3]
+    }
+  }
+
+  tire = survey.survey(all, jobs)[0]
+  expect told(tire) == "open"
+  courses = tire.findings.filter_map(it => it.leak?.course)
+  expect courses[0].began < on_day(15.0) and courses[courses.size - 1].lowest.pressure < 200_000
+}
+
+test "a listed top-up that's too small to see still closes a leak that stopped there" {
+  // The leak stops on day 10, and may be followed by another on day 40.
+  (later, expected) = each((0, "closed"), (3, "closed, open"))
+  kpas = List.filled_by(60, date => {
+    if date <= 10 { 240 - 2 * date } else { 222 - later * max(date - 40, 0) }
+  })
+
+  var all = Fleet.new()
+  for reading in garage.at_room_temperature(24h, kpas) { all.add("A", reading) }
+  expect told(survey.survey(all, [job(10, :top_up)])[0]) == expected
+}
