@@ -47,6 +47,7 @@ The service record
 - A repair is known only from the record, since to a sensor it looks like a top-up.
 - A job is placed at the nearest step in the readings within 12 hours, and of two on its day, at the later.
 - If a job has no step to be placed at, and the tire lost half its pressure between the readings on each side of it, that's a leak after the job.
+- A listed top-up that has no step in the readings is ignored if the tire leaked right through it. It's then no refill, and doesn't cut the history.
 - A job that names a wheel is for the tire that was last heard there before it, or before its day. A sensor, if it's given too, wins.
 - A job for a tire that the logs don't have is refused, as is any bad row of the record, even with `--skip-bad-rows`.
 - A warning light is put down to the vehicle's lowest tire, if that was 10% below its usual pressure, which is the upper quartile of its readings. That's never taken as less than its median while it wasn't leaking, or than its highest reading if it always was. The cause is a leak if it was leaking, and else the cold if that explains half.

@@ -494,7 +494,7 @@ test "a sensor with steps of 0.1 bar doesn't make leaks out of mild weather" wit
 
 test "listed top-ups that put no air in don't hide a leak" with scenarios {
   var record: Text = "time,event,sensor\n"
-  for date in 6..140 by 7 {
+  for date in 6..139 by 7 {
     record.add("{time.date(garage.on_day(F64(date)))},top-up,A\n")
   }
 

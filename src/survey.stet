@@ -4,6 +4,7 @@ import ./companions { Companions }
 import ./cuts { Cut, Stretch }
 import ./findings { Finding, stayed_steady }
 import ./fleet { Fleet, Stay }
+import ./jobs { believable }
 import ./leaks
 import ./reading { Air, Reading, in_order, temperature_explains }
 import ./samples { Samples }
@@ -234,7 +235,9 @@ fn examine_alone(take track: Track, sawteeth: [Sawtooth]) -> Tire {
   cuts.remove_while_flat(edit track.cuts, track.samples.readings)
 
   // The jobs come last, so that each can be placed at a step in the readings.
-  for job in track.jobs { cuts.add_job(edit track.cuts, job) }
+  for job in believable(track.jobs, track.samples, track.cuts) {
+    cuts.add_job(edit track.cuts, job)
+  }
 
   noise_margin = track.samples.noise_margin
   stretches = cuts.cut_up(track.samples.readings, track.cuts)
