@@ -504,3 +504,14 @@ test "listed top-ups that put no air in don't hide a leak" with scenarios {
       == "van      FL     A       by 2026-09-01  1.0 kPa/day  101 kPa  0        OPEN, fell until 2027-01-18"
   })
 }
+
+test "air that's added in a long silence doesn't make a repair hold" with scenarios {
+  // After its repair, the tire is heard for three days, and for three more when it's next used.
+  rows = morning_log(falling(4.0, 6) + falling(4.0, 22) + falling(4.0, 3)).lines()
+  log = (rows[..1 + 2 * 9] + rows[1 + 2 * 28..]).join("\n")
+  with_tool(() => {
+    told = report_on(log, repaired: "2026-09-07")
+    expect told.contains("OPEN, refilled 2026-09-07 but not shown steady")
+    expect told.contains("can't tell yet")
+  })
+}
