@@ -191,3 +191,37 @@ test "a listed top-up that's too small to see still closes a leak that stopped t
   for reading in garage.at_room_temperature(24h, kpas) { all.add("A", reading) }
   expect told(survey.survey(all, [job(10, :top_up)])[0]) == expected
 }
+
+type QuickRate = Int where 60 <= it <= 250
+type Silence = Int where 5 <= it <= 40
+
+// Tire A leaks for a week and is mended, well or badly. From then on it's heard in spells, and is
+// filled before each. The sensor is exact.
+fn told_of_spells(spells: [(Int, Int)], spacing: Spacing, rate: Int) -> Text {
+  place = Frozen.of(Place { vehicle: "van", wheel: "FL" })
+  var all = Fleet.new(), start = 0
+  for (days, silence, pace) in [(7, 0, 250)][..] + spells.map(it => (it.0, it.1, rate)) {
+    for hour in 0..24 * days by spacing.hours {
+      time = on_day(F64(start) + 0.3) + hour * 1h
+      pressure = 240_000 - 34 * pace * hour / 24
+      all.add("A", Reading { time, place, pressure, temperature: 293_150 })
+    }
+
+    start += days + silence
+  }
+
+  told(survey.survey(all, [job(7, :repair)])[0])
+}
+
+test "a tire that's heard in spells is cleared only if it keeps its air during them" (
+  silence: Silence,
+  rate: QuickRate,
+  seepage: SeepageRate,
+) {
+  (days, count, spacing) = (each(3, 4, 7), each(2, 3), each(Spacing.all))
+  spells = List.filled(count, (days, Int(silence)))
+  expect told_of_spells(spells, spacing, rate) is "open, failed" | "open, can't tell"
+  if count * (days + silence) - silence > 15 {
+    expect told_of_spells(spells, spacing, seepage) == "closed, held"
+  }
+}
