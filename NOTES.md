@@ -35,6 +35,7 @@ Leaks and top-ups
 - A step that leaves the tire under 30 kPa is neither a top-up nor a sudden drop, since the gas law doesn't hold for a flat tire.
 - A rate leaves out what the companions lost, or usual seepage if there are none, and is measured over the first tenth of the air. An episode's is the average over its stretches.
 - Steady readings have to fall on five days or more, stay at 30 kPa or above, and surely lose under 1% a week. That goes for a line through them all, and for some cool reading of their last three days against one of their first three.
+- Air may be added in a silence of over four and a half days. So readings aren't steady if they surely fall faster than 1% a week between such silences, though they come back full.
 - A leak that stops by itself stays open until the tire is refilled. Steady readings after a sudden drop close nothing.
 - Open episodes are listed first, and then the fastest first.
 

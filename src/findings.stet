@@ -1,6 +1,7 @@
 // What one stretch shows: that the tire stayed steady, that it leaked, both in turn, or neither.
 // Finding no leak isn't enough to call a tire steady, since a slow one takes weeks to show.
 import ./cuts { Stretch }
+import ./falls
 import ./leaks { Leak }
 import ./reading { Air, Reading, day, flat, has_lost_air, in_order, seepage }
 import ./trend
@@ -38,6 +39,7 @@ pub spec fn stayed_steady(readings: [Reading]) -> Bool {
       reading.pressure >= 30_000 and not has_lost_air(readings[0], reading, readings[0].air() / 20)
     }
     and kept_its_air(readings)
+    and not falls_while_heard(readings)
     and trend.fit_line(readings) is some(line)
     and is_under_limit(line, readings[0].air())
 }
@@ -118,6 +120,29 @@ fn is_steady(readings: [Reading]) -> Bool {
     and readings.chunks_by(it => it.time.round_down(day)).size >= least_days_heard
     and is_surely_level(readings)
     and ends_agree(readings)
+    and not falls_while_heard(readings)
+}
+
+// Longer than a long weekend.
+const long_silence = 108h
+
+// Air may have been added in a long silence, which would level the line and bring the ends
+// together. So this asks whether the readings surely fall between the silences.
+fn falls_while_heard(readings: [Reading]) -> Bool {
+  var spells = List<List<Reading>>()
+  for reading in falls.cool_readings(readings, :daily) {
+    if edit spells.last() is some(spell)
+        and reading.time - spell[spell.size - 1].time <= long_silence {
+      spell.push(reading)
+    } else {
+      spells.push([reading])
+    }
+  }
+
+  if spells.size < 2 { return false }
+  air = spells[0][0].air()
+  rate = trend.fit_together(spells, trend.least_noise * F64(air)) else return false
+  rate.value - 2.0 * rate.error > F64(seepage(air, day))
 }
 
 // A line goes where most of the readings are, so a few at one end can't bend it. This compares the

@@ -21,7 +21,7 @@ pub fn in_days(span: Duration) -> F64 { span.float_seconds() / day.float_seconds
 const warmth_ridge = 35.0
 
 // No sensor is trusted to better than this share of the air, however well a few points line up.
-const least_noise = 0.003
+pub const least_noise = 0.003
 
 // Fits air that's level until `start` and falls evenly from then on. Returns none if the points
 // can't give a rate, as when there's only one.
