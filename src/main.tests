@@ -515,3 +515,10 @@ test "air that's added in a long silence doesn't make a repair hold" with scenar
     expect told.contains("can't tell yet")
   })
 }
+
+test "a short log's leak isn't taken for its sensor's noise" with scenarios {
+  with_tool(() => {
+    expect report_on(morning_log(falling(3.4, 7) + falling(0.0, 6)))
+      .ends_with("3.4 kPa/day  220 kPa  1        OPEN, refilled 2026-09-08 but not shown steady\n")
+  })
+}
