@@ -262,3 +262,14 @@ test "a sensor's rounding makes no leak or sudden drop, however coarse it is" {
     expect tire.findings.all(it => it.stretch.opened_by?.cause is not some(:drop))
   }
 }
+
+test "an exact sensor's loss of 20 kPa is a leak, whatever share of the log it takes" {
+  (before, days, after) = (each(0..12), each(4..12), each(0..12))
+  var all = Fleet.new()
+  for date, heard in at_room_temperature(day, [240].repeat(before + days + 1 + after)) {
+    lost = if before <= date <= before + days { 20_000 * (date - before) / days } else { 0 }
+    all.add("A", Reading { ..heard, pressure: 240_000 - lost })
+  }
+
+  expect courses(survey(all)[0]).size == 1
+}
