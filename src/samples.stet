@@ -156,6 +156,14 @@ pub fn measure_noise(hours: [Reading]) -> Int {
     }
 
     if changes.size < 10 { continue }
+
+    // Noise raises a reading over the last as well as lowering it. With hardly any such rises, the
+    // spread of the changes is only a leak's starting and stopping.
+    if apart == 1 and 8 * changes.count(change => change > 0) < changes.size {
+      margins.push(0)
+      continue
+    }
+
     usual = median(changes)
 
     // For normal noise, this median is about one standard deviation of a reading.
