@@ -522,3 +522,15 @@ test "a short log's leak isn't taken for its sensor's noise" with scenarios {
       .ends_with("3.4 kPa/day  220 kPa  1        OPEN, refilled 2026-09-08 but not shown steady\n")
   })
 }
+
+test "a van that comes down a mountain on its log's last day has no leaks" with scenarios {
+  var log: Text = header
+  for hour in 0..21 * 24 {
+    kpa = if hour < 20 * 24 + 14 { 255 } else { 240 }
+    for at, wheel in garage.wheels {
+      log.add("{garage.on_day(0.0) + hour * 1h},van,{wheel},{garage.sensors[at]},{kpa},20\n")
+    }
+  }
+
+  with_tool(() => { expect report_on(log).ends_with("No leaks were found.\n") })
+}
