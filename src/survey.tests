@@ -273,3 +273,35 @@ test "an exact sensor's loss of 20 kPa is a leak, whatever share of the log it t
 
   expect courses(survey(all)[0]).size == 1
 }
+
+type Hour = Int where 1 <= it < 200
+type OutsideKpa = Int where 12 <= it <= 25
+
+// Three tires are heard every hour. The first `fallen` of them read lower for a while, perhaps to
+// the end.
+fn with_a_dip(fallen: Int, kpa: Int, from: Int, hours: Int) -> List<Tire> {
+  var all = Fleet.new()
+  for hour, heard in at_room_temperature(1h, [240].repeat(200)) {
+    for tire in 0..3 {
+      lost = if tire < fallen and from <= hour < from + hours { 1000 * kpa } else { 0 }
+      all.add("{tire}", Reading { ..heard, pressure: 240_000 - lost })
+    }
+  }
+
+  survey(all)
+}
+
+test "a fall that all the tires share is no leak, whenever it comes and however long it lasts" (
+  kpa: OutsideKpa,
+  from: Hour,
+  hours: Hour,
+) {
+  expect with_a_dip(3, kpa, from, hours).all(tire => courses(tire).is_empty())
+
+  // It's still reported if one tire is spared. A single low hour would be a glitch.
+  for tire in with_a_dip(2, kpa, from, hours + 1)[..2] {
+    expect tire.findings.any(
+      it => it.leak is not none or it.stretch.opened_by?.cause is some(:drop)
+    )
+  }
+}
