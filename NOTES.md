@@ -25,7 +25,7 @@ Readings
 
 Leaks and top-ups
 - A leak is a loss of more than 1% of the air a week, about 2 psi a month in a car tire.
-- A fall of up to 25 kPa that all the tires share is no leak, since weather and altitude could cause it. Unless it keeps repeating, it takes three tires to show that. So equal leaks in them all that are always topped up before that are missed. However much the companions lose between their own top-ups, they excuse no more than that.
+- A fall of up to 25 kPa that all the tires share is no leak, since weather and altitude could cause it, even within an hour. Unless it keeps repeating, it takes three tires to show that. So equal leaks in them all that are always topped up before that are missed. However much the companions lose between their own top-ups, they excuse no more than that.
 - Staying steady takes 14 days without more air, and a leak that starts after that is a new episode. A listed top-up restarts the 14 days, so if the record lists one every week, no episode closes.
 - A change counts by itself only if it's over 2.5% of the air, or up to 6% for a noisy sensor, beyond what temperature could explain. A smaller top-up is seen only if the record lists it, or as one of the rises below.
 - A coarse sensor isn't trusted to within two of its steps. It's known by showing five different pressures, or by repeating them while its temperature changes.

@@ -2,7 +2,7 @@
 // altitude, so that it isn't counted against the tire.
 import ./cuts { Stretch }
 import ./leaks { Leak, widest_outside_effect }
-import ./reading { Reading, day }
+import ./reading { Reading, between, day, seepage, sure_loss }
 import ./samples
 import ./trend
 
@@ -14,33 +14,66 @@ type Health =
 
 data Level { sensor: Text, stretch: Int, air: Int, health: Health }
 
-// Each tire's level on each day, by vehicle and day.
-pub type Companions { levels: Map<(Text, Moment), List<Level>> }
+pub type Companions {
+  levels: Map<(Text, Moment), List<Level>>,    // each tire's level, by vehicle and day
+  heard: Map<Text, Map<Text, List<Reading>>>,  // by vehicle and sensor, unless it was leaking
+}
 
-pub fn Companions.new() -> Companions { Companions { levels: Map() } }
+pub fn Companions.new() -> Companions { Companions { levels: Map(), heard: Map() } }
 
 fn day_of(reading: Reading) -> Moment { reading.time.round_down(day) }
 
 fn health_on(date: Moment, leak: Leak?) -> Health {
-  course = leak?.course else return :sound
+  found = leak else return :sound
+  course = found.course
   if date + day <= course.began { return :sound }
 
-  // This goes by the fit, since the highest reading is often a warm one that reads too high.
-  fall = course.rate * trend.in_days(course.lowest.time - course.began)
+  // A line overshoots a step, so the fall is no more than the readings are sure of.
+  fitted = course.rate * trend.in_days(course.lowest.time - course.began)
+  fall = min(fitted, F64(sure_loss(found.high, course.lowest)))
   if fall <= F64(widest_outside_effect) { :sagging } else { :leaking }
 }
 
 // Adds a sensor's stretch with this number, and the leak that its own readings suggest. The day of
-// the cut is left out, since what remains of it may be only warm readings.
+// the cut has no level, since what remains of it may be only warm readings.
 pub fn Companions.add(edit self, sensor: Str, number: Int, stretch: Stretch, leak: Leak?) {
   cut_day = stretch.opened_by.map(cut => cut.time.round_down(day))
   for readings in stretch.readings.chunks_by(it => (it.place.vehicle[..], day_of(it))) {
     date = day_of(readings[0])
+    vehicle = readings[0].place.vehicle
+    health = health_on(date, leak)
+    if health is not :leaking {
+      @heard.get_or_insert(vehicle, Map()).get_or_insert(sensor, []).extend(readings)
+    }
+
     if cut_day == date { continue }
-    air = samples.typical(readings).air()
-    level = Level { sensor, stretch: number, air, health: health_on(date, leak) }
-    @levels.get_or_insert((readings[0].place.vehicle, date), []).push(level)
+    level = Level { sensor, stretch: number, air: samples.typical(readings).air(), health }
+    @levels.get_or_insert((vehicle, date), []).push(level)
   }
+}
+
+// Returns the pascals, beyond seepage, by which every one of a sensor's companions fell between two
+// of its readings, or 0 if it had fewer than two. It goes by the readings, since daily levels can't
+// show the hour that a vehicle came down a mountain.
+pub fn Companions.shared_fall(self, sensor: Str, before: Reading, after: Reading) -> Int {
+  aboard = @heard.get(after.place.vehicle) else return 0
+  var falls = List<Int>()
+  for other, readings in aboard {
+    if other == sensor { continue }
+    high = near(readings, before.time).max_by(it => it.air() - it.warm_doubt()) else continue
+    low = near(readings, after.time).min_by(it => it.air() + it.warm_doubt()) else continue
+    falls.push(
+      high.air() - low.air() + low.warm_doubt() - seepage(high.air(), low.time - high.time)
+    )
+  }
+
+  if falls.size < 2 { 0 } else { falls.min() else panic("there are two") }
+}
+
+// Returns the readings within an hour of a time, or failing that, within a day.
+fn near(readings: [Reading], time: Moment) -> [Reading] {
+  close = between(readings, time - 1h, time + 1h)
+  if close.is_empty() { between(readings, time - day, time + day) } else { close }
 }
 
 // Returns the share of their air that a sensor's companions lost between the days of two readings,

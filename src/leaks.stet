@@ -33,6 +33,8 @@ pub fn usual_background(readings: [Reading]) -> List<F64> {
   readings.map(it => usual_seepage(readings[0].air(), it.time - readings[0].time))
 }
 
+pub fn nothing_shared(_before: Reading, _after: Reading) -> Int { 0 }
+
 // The later reading has lost more than all of these together, where each share is of `full`:
 // - 25 kPa
 // - 3%, or if it's more, 0.5% and the sensor's noise margin
@@ -65,8 +67,14 @@ pub spec fn has_plain_loss(readings: [Reading], noise_margin: Int) -> Bool {
 }
 
 // For each reading, `background` has the pascals that the tire would have lost by then if it were
-// sound. That much is no leak, and would make a real one seem to begin early.
-pub fn find_leak(readings: [Reading], background: [F64], noise_margin: Int) -> Leak? {
+// sound. That much is no leak, and would make a real one seem to begin early. Nor is `shared_fall`,
+// which gives the pascals that all the vehicle's tires lost between two readings.
+pub fn find_leak(
+  readings: [Reading],
+  background: [F64],
+  noise_margin: Int,
+  shared_fall: fn(Reading, Reading) -> Int = nothing_shared,
+) -> Leak? {
   require background.size == readings.size
   proved require in_order(readings)
   claim if result is some(leak) { readings.has(leak.high) and readings.has(leak.low) }
@@ -74,8 +82,8 @@ pub fn find_leak(readings: [Reading], background: [F64], noise_margin: Int) -> L
   // A plain loss is a leak, whatever the background.
   claim if has_plain_loss(readings, noise_margin) { result is not none }
 
-  (high, low) =
-    try (first_loss(readings, background, noise_margin) else late_loss(readings, background))
+  (high, low) = try (first_loss(readings, background, noise_margin, shared_fall)
+    else late_loss(readings, background, shared_fall))
   Leak {
     high: readings[high],
     low: readings[low],
@@ -135,7 +143,12 @@ const temperature_band = 4000
 // Returns the positions of the first two readings between which more air was lost than the
 // background explains. It tries each reading against the fullest earlier one in each band of
 // temperature, and not against them all.
-fn first_loss(readings: [Reading], background: [F64], noise_margin: Int) -> (Int, Int)? {
+fn first_loss(
+  readings: [Reading],
+  background: [F64],
+  noise_margin: Int,
+  shared_fall: fn(Reading, Reading) -> Int,
+) -> (Int, Int)? {
   proved require in_order(readings)
   claim if result is some((high, low)) { shows_loss(readings, high, low) }
   claim if has_plain_loss(readings, noise_margin) { result is not none }
@@ -182,7 +195,7 @@ fn first_loss(readings: [Reading], background: [F64], noise_margin: Int) -> (Int
       // `excess_loss` has already allowed for the part of the background that's seepage.
       shared =
         background[at] - background[high] - usual_seepage(full.air(), reading.time - full.time)
-      if F64(excess) > shared { return (high, at) }
+      if F64(excess) > shared and excess > shared_fall(full, reading) { return (high, at) }
     }
 
     prove every _, high in fullest {
@@ -210,7 +223,11 @@ fn first_loss(readings: [Reading], background: [F64], noise_margin: Int) -> (Int
 
 // A noisy sensor's stretch may end before any two readings are far enough apart. If a line through
 // many of its last readings is surely falling, the noise needn't be allowed for.
-fn late_loss(readings: [Reading], background: [F64]) -> (Int, Int)? {
+fn late_loss(
+  readings: [Reading],
+  background: [F64],
+  shared_fall: fn(Reading, Reading) -> Int,
+) -> (Int, Int)? {
   proved require in_order(readings)
   claim if result is some((high, low)) { shows_loss(readings, high, low) }
 
@@ -218,7 +235,7 @@ fn late_loss(readings: [Reading], background: [F64]) -> (Int, Int)? {
   from = readings.partition_point(it => it.time < last.time - 28 * day)
 
   // This is much quicker than the fit, and rules out nearly every sound tire.
-  if first_loss(readings[from..], background[from..], 0) is none { return none }
+  if first_loss(readings[from..], background[from..], 0, shared_fall) is none { return none }
 
   points = corrected_points(readings[from..], background[from..])
   start = trend.find_start(points, last.time - 3 * day)
@@ -226,7 +243,7 @@ fn late_loss(readings: [Reading], background: [F64]) -> (Int, Int)? {
   if line.rate - 6.0 * line.error < F64(seepage(last.air(), day)) { return none }
 
   fall = readings.partition_point(it => it.time < start)
-  (high, low) = try first_loss(readings[fall..], background[fall..], 0)
+  (high, low) = try first_loss(readings[fall..], background[fall..], 0, shared_fall)
   (fall + high, fall + low)
 }
 

@@ -38,6 +38,12 @@ pub spec fn in_order(readings: [Reading]) -> Bool {
   }
 }
 
+// The readings are in order. Those at either time are included.
+pub fn between(readings: [Reading], from: Moment, to: Moment) -> [Reading] {
+  start = readings.partition_point(it => it.time < from)
+  readings[start..readings.partition_point(it => it.time <= to)]
+}
+
 pub fn Reading.air(self) -> Air {
   // Absolute pressure is proportional to absolute temperature, to the nearest pascal below.
   claim 0 <= (@pressure + 101_325) * 293_150 - result * @temperature < @temperature

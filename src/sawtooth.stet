@@ -4,7 +4,7 @@ import ./cuts { Cut, Stretch }
 import ./falls { Fall, Scale, cool_readings, find_falls }
 import ./leaks { widest_outside_effect }
 import ./pieces
-import ./reading { Reading, day, seepage }
+import ./reading { Reading, between, day, seepage }
 import ./samples { Samples }
 import ./trend { Rate }
 
@@ -94,11 +94,6 @@ fn is_pattern(teeth: [Fall], scale: Scale, noise_margin: Int) -> Bool {
     and 2 * clear >= teeth.size
     and teeth.sum(it => it.readings.size - 1) >= 6
     and spare_rise > 0.0
-}
-
-fn between(readings: [Reading], from: Moment, to: Moment) -> [Reading] {
-  start = readings.partition_point(it => it.time < from)
-  readings[start..readings.partition_point(it => it.time <= to)]
 }
 
 // Returns the pascals a day that a companion lost during the teeth, or none if it was seldom heard

@@ -165,7 +165,9 @@ fn Tire.compare_with(edit self, others: Companions) {
   for edit finding in @findings {
     if finding.leak is none { continue }
     background = others.background(@sensor, finding.stretch.readings)
-    finding = examine(finding.stretch, background, @noise_margin, @sawteeth)
+    finding = examine(finding.stretch, background, @noise_margin, @sawteeth, (before, after) => {
+      others.shared_fall(@sensor, before, after)
+    })
   }
 }
 
@@ -242,7 +244,13 @@ fn examine_alone(take track: Track, sawteeth: [Sawtooth]) -> Tire {
   noise_margin = track.samples.noise_margin
   stretches = cuts.cut_up(track.samples.readings, track.cuts)
   findings = stretches.map(stretch => {
-    examine(stretch, leaks.usual_background(stretch.readings), noise_margin, sawteeth)
+    examine(
+      stretch,
+      leaks.usual_background(stretch.readings),
+      noise_margin,
+      sawteeth,
+      leaks.nothing_shared,
+    )
   })
 
   proof flat_map_same(findings, it => it.stretch.readings, stretches, it => it.readings)
@@ -255,6 +263,7 @@ fn examine(
   background: [F64],
   noise_margin: Int,
   sawteeth: [Sawtooth],
+  shared_fall: fn(Reading, Reading) -> Int,
 ) -> Finding {
   proved require in_order(stretch.readings)
   claim identical(result.stretch, old stretch)
@@ -263,7 +272,7 @@ fn examine(
   claim misses_no_plain_loss(result, noise_margin)
 
   onset = sawtooth.onset_in(sawteeth, stretch)
-  var leak = leaks.find_leak(stretch.readings, background, noise_margin)
+  var leak = leaks.find_leak(stretch.readings, background, noise_margin, shared_fall)
   if leak is none and onset.leaking is some(from) {
     leak = leaks.trace_leak(stretch.readings, background, from)
   }
