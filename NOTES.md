@@ -3,7 +3,13 @@
 ## Open questions about the spec
 - **Is a log that goes high, low, high, low a leak or noise?** A top-up at every second reading looks just like a sensor that alternates. It's taken as top-ups if the falls are over 1% of the air and beyond the sensor's noise, and as noise otherwise.
 - **Should a glitch that isn't a lone spike count against a tire?** A wildly high first reading, or two zeros in a row, could be real. They're believed, so that a real flat isn't missed, and they can get a sound tire called leaking.
-- **Is a step down at a listed job a loss, or the shop setting the pressure?** If it goes no further and took less than half the pressure, it's taken as the job, and isn't listed as a sudden drop.
+- **Is a step down at a listed job a loss, or the shop setting the pressure?** If it goes no further and took less than half the pressure, it's taken as the job, and isn't listed as a sudden drop. So a repair that leaves a tire at 130 of its 240 kPa is said to have held.
+- **Are sudden drops that keep coming a leak?** Each is judged alone. A tire that steps down from 240 to 80 kPa, by 40 kPa a week, gets "No leaks were found" above its four drops. A second drop with no refill between could open an episode instead.
+- **Should a listed job vouch for a flat that's heard only once?** One low hour between two full ones is dropped as a glitch, even on the day of a repair or a warning light. Believing it then would list the puncture, and now and then a glitch.
+- **Can two tires show that a fall was the world's?** It takes three, so a motorcycle that loses 20 kPa in both tires has two leaks. Excusing it would miss two real leaks of one size.
+- **Should a step down that all the tires share be listed?** If it lasts three days, it's a sudden drop in each, though altitude may be the cause. It could be left out, and then so would air that was let out of them all.
+- **Should a repair from long before the logs be judged?** It's judged by the first readings after it, however late they come. So a leak six years on makes it "DID NOT HOLD". It could be "can't tell" past some gap.
+- **Is one id on two wheels of a vehicle two sensors?** It's taken as one tire that keeps moving, so any difference in their pressures looks like a leak that's topped up. It could be refused, as it is across vehicles, but that would refuse a receiver that mixes up its wheels.
 
 ## Rules that must always hold
 1. A drop that temperature alone explains is never called a leak. Nor does sensor noise or ordinary seepage get a sound tire called leaking.
