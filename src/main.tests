@@ -534,3 +534,84 @@ test "a van that comes down a mountain on its log's last day has no leaks" with 
 
   with_tool(() => { expect report_on(log).ends_with("No leaks were found.\n") })
 }
+
+// Each pressure is kept for its number of days.
+fn levels(kpas: [(Int, Int)]) -> List<F64> {
+  kpas.flat_map(((kpa, days)) => [F64(kpa)].repeat(days))
+}
+
+// The rows of one more tire for a morning log. `tire` gives its vehicle, wheel and sensor.
+fn morning_rows(tire: Str, kpas: [F64]) -> Text {
+  var rows = ""
+  for date, kpa in kpas {
+    rows.add("{time.date(garage.on_day(F64(date)))} 07:00,{tire},{kpa},20\n")
+  }
+
+  rows
+}
+
+test "a tire that keeps stepping down has a leak" with scenarios {
+  log = morning_log(levels([(240, 7), (200, 7), (160, 7), (120, 7), (80, 7)]))
+  expected = """
+    2 tires on 1 vehicle, 2026-09-01 to 2026-10-05
+
+    Leak episodes
+    VEHICLE  WHEEL  SENSOR  BEGAN             RATE         LOWEST  REFILLS  STATE
+    van      FL     A       about 2026-09-07  7.3 kPa/day  80 kPa  0        OPEN, fell until 2026-09-29
+
+    """
+  history = """
+    Sensor A
+    2026-09-01  first heard on van FL
+    2026-09-07  began to leak, 7.3 kPa/day, down to 80 kPa on 2026-09-29
+    2026-10-05  last heard
+
+    """
+  with_tool(() => {
+    expect report_on(log) == expected
+    expect run_command("log.csv --sensor A").stdout == history
+  })
+}
+
+test "a repair closes a leak that came in steps" with scenarios {
+  log = morning_log(levels([(240, 7), (210, 7), (180, 7), (240, 24)]))
+  expected = """
+    2 tires on 1 vehicle, 2026-09-01 to 2026-10-15
+
+    Leak episodes
+    VEHICLE  WHEEL  SENSOR  BEGAN             RATE         LOWEST   REFILLS  STATE
+    van      FL     A       about 2026-09-07  7.5 kPa/day  180 kPa  1        closed, steady from 2026-09-22
+
+    Repairs
+    VEHICLE  WHEEL  SENSOR  DATE        RESULT
+    van      FL     A       2026-09-22  held, steady for 23 days
+
+    """
+  with_tool(() => { expect report_on(log, repaired: "2026-09-22") == expected })
+}
+
+test "drops are no leak if a top-up parts them, or if three tires share them" with scenarios {
+  var log = morning_log(levels([(240, 7), (200, 7), (240, 7), (200, 7)]))
+  for tire in ["ute,FL,C", "ute,FR,D", "ute,RL,E"] {
+    log.add(morning_rows(tire, levels([(240, 7), (220, 14), (200, 7)])))
+  }
+
+  expected = """
+    5 tires on 2 vehicles, 2026-09-01 to 2026-09-28
+
+    No leaks were found.
+
+    Sudden drops that went no further (was air let out?)
+    VEHICLE  WHEEL  SENSOR  DATE        PRESSURE
+    van      FL     A       2026-09-08  240 kPa to 200 kPa
+    van      FL     A       2026-09-22  240 kPa to 200 kPa
+    ute      FL     C       2026-09-08  240 kPa to 220 kPa
+    ute      FL     C       2026-09-22  220 kPa to 200 kPa
+    ute      FR     D       2026-09-08  240 kPa to 220 kPa
+    ute      FR     D       2026-09-22  220 kPa to 200 kPa
+    ute      RL     E       2026-09-08  240 kPa to 220 kPa
+    ute      RL     E       2026-09-22  220 kPa to 200 kPa
+
+    """
+  with_tool(() => { expect report_on(log) == expected })
+}
