@@ -1,0 +1,107 @@
+// Tires that lose air in steps, and are level in between. The sensors are exact.
+import time
+import ./episodes
+import ./fleet { Fleet }
+import ./garage { Build, Event, Schedule, Van, at_room_temperature, on_day }
+import ./reading { day }
+import ./service { Job, When, Work }
+import ./survey { Tire }
+import ./timeline
+import ./units { Units }
+
+// Each tire's pressures are evenly spaced from day 0. The first tire's sensor is A.
+fn surveyed(apart: Duration, tires: [List<Int>], jobs: [Job] = []) -> List<Tire> {
+  var all = Fleet.new()
+  for at, kpas in tires {
+    for reading in at_room_temperature(apart, kpas) { all.add(garage.sensors[at], reading) }
+  }
+
+  survey.survey(all, jobs)
+}
+
+fn job_on(date: Int, work: Work) -> Job {
+  when = When { from: on_day(F64(date)), to: on_day(F64(date) + 0.99) }
+  Job { when, work, target: :sensor("A") }
+}
+
+const metric = Units { pressure: :kpa, temperature: :c }
+
+// The lines of a tire's history that have these words.
+fn told(tire: Tire, words: Str) -> List<Text> {
+  timeline.timeline(tire, metric).lines().filter(it => it.contains(words)).map(it => Text(it))
+}
+
+fn date_of(date: Int) -> Text { "{time.date(on_day(F64(date)))}" }
+
+type Kpa = Int where 60 <= it <= 80
+type Days = Int where 5 <= it <= 20
+
+// What happens to tire A. It may share a drop with one companion, or with both.
+type Turn = drop(Kpa) | drop_of_two(Kpa) | drop_of_three(Kpa) | top_up | repair
+
+test "a tire's own drops are one leak if no air is added between them, and the rest are listed" (
+  turns: (Turn, Turn, Turn, Turn, Turn, Turn),
+  waits: (Days, Days, Days),
+) {
+  var tires = List.filled(3, [760].repeat(5)), jobs = List<Job>()
+  var own: List<List<Int>> = [[]], listed = List<Int>()  // These are the days of A's drops.
+  for at, turn in [turns.0, turns.1, turns.2, turns.3, turns.4, turns.5] {
+    date = tires[0].size
+    var kpas = tires.map(it => it[date - 1])
+    match turn {
+      :drop(kpa) => kpas[0] -= kpa
+      :drop_of_two(kpa) => for edit it in kpas[..2] { it -= kpa }
+      :drop_of_three(kpa) => for edit it in kpas { it -= kpa }
+      :top_up | :repair => kpas[0] = 760
+    }
+
+    match turn {
+      :drop(_) | :drop_of_two(_) => own[own.size - 1].push(date)
+      :drop_of_three(_) => listed.push(date)
+      :top_up | :repair => own.push([])
+    }
+
+    if turn is :repair { jobs.push(job_on(date, :repair)) }
+    for tire, kpa in kpas {
+      tires[tire].grow_by([waits.0, waits.1, waits.2][at % 3], kpa)
+    }
+  }
+
+  var leaks = List<Text>()
+  for dates in own {
+    if dates.size < 2 {
+      listed.extend(dates)
+      continue
+    }
+
+    (from, to) = (dates[0] - 1, dates[dates.size - 1])
+    rate = metric.pressure.show_rate(1000.0 * F64(tires[0][from] - tires[0][to]) / F64(to - from))
+    fall = "down to {tires[0][to]} kPa on {date_of(to)}"
+    leaks.push("{date_of(from)}  began to leak, {rate}, {fall}")
+  }
+
+  tire = surveyed(day, tires, jobs)[0]
+  expect told(tire, "leak") == leaks
+  expect told(tire, "sudden drop").map(it => Text(it[..10])) == listed.sorted().map(date_of)
+  expect episodes.find_episodes(tire.findings).is_empty() == leaks.is_empty()
+}
+
+type Percent = Int where 6 <= it <= 25
+type Hour = Int where 0 <= it < 24
+
+test "a tire that's let down twice has an episode, through noise, frost and driving" (
+  seed: u8,
+  schedule: Schedule,
+  build: Build,
+  first: (Days, Hour, Percent),
+  second: (Days, Hour, Percent),
+) {
+  var story = List<(F64, Int, Event)>(), now = 0.0
+  for (days, hours, percent) in [first, second] {
+    now += F64(days) + F64(hours) / 24.0
+    story.push((now, 0, :let_out(F64(percent))))
+  }
+
+  tires = survey.survey(Van { seed: Int(seed), schedule, build, days: 50, story }.fleet())
+  expect tires.map(it => episodes.find_episodes(it.findings).size) == [1, 0, 0, 0]
+}
