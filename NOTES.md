@@ -4,7 +4,7 @@
 - **Is a log that goes high, low, high, low a leak or noise?** A top-up at every second reading looks just like a sensor that alternates. It's taken as top-ups if the falls are over 1% of the air and beyond the sensor's noise, and as noise otherwise.
 - **Should a glitch that isn't a lone spike count against a tire?** A wildly high first reading, or two zeros in a row, could be real. They're believed, so that a real flat isn't missed, and they can get a sound tire called leaking.
 - **Is a step down at a listed job a loss, or the shop setting the pressure?** If it goes no further and took less than half the pressure, it's taken as the job, and isn't listed as a sudden drop. So a repair that leaves a tire at 130 of its 240 kPa is said to have held.
-- **Are sudden drops that keep coming a leak?** Each is judged alone. A tire that steps down from 240 to 80 kPa, by 40 kPa a week, gets "No leaks were found" above its four drops. A second drop with no refill between could open an episode instead.
+- **Does a listed top-up part two drops, if the readings show no air going in?** It does, since the record says that air was added. So a tire that steps down every week, with a top-up listed between each two steps, gets sudden drops and no episode. The top-up could be ignored, as it is in the middle of a slow leak.
 - **Should a listed job vouch for a flat that's heard only once?** One low hour between two full ones is dropped as a glitch, even on the day of a repair or a warning light. Believing it then would list the puncture, and now and then a glitch.
 - **Can two tires show that a fall was the world's?** It takes three, so a motorcycle that loses 20 kPa in both tires has two leaks. Excusing it would miss two real leaks of one size.
 - **Should a step down that all the tires share be listed?** If it lasts three days, it's a sudden drop in each, though altitude may be the cause. It could be left out, and then so would air that was let out of them all.
@@ -18,6 +18,7 @@
 4. A repair is said to have held only if the readings after it stayed steady. A good repair still holds when the tire gets unlisted weekly air checks.
 5. A plain loss is always found, as README.md sets out, and a leak that was found is never left off the mechanic's list.
 6. The report doesn't depend on the order of the rows, or on rows that are given twice.
+7. A tire that drops twice by itself, with no air added between, always has a leak episode, apart from the exceptions under "Air that's lost in steps".
 
 ## Other rules
 Readings
@@ -44,6 +45,12 @@ Leaks and top-ups
 - Air may be added in a silence of over four and a half days. So readings aren't steady if they surely fall faster than 1% a week between such silences, though they come back full.
 - A leak that stops by itself stays open until the tire is refilled. Steady readings after a sudden drop close nothing.
 - Open episodes are listed first, and then the fastest first.
+
+Air that's lost in steps
+- Two or more sudden drops with no top-up or repair between them are one leak, and aren't listed as drops. It began about the last sample before the first. Its rate is all that was lost from there to the sample just after the last, over the days between.
+- A slow leak before the first drop or after the last keeps its own date and rate, in the same episode.
+- A drop that three or more of a vehicle's tires had together doesn't count, and is listed. A companion had it too if it dropped at the same time, or fell by half as much then while it wasn't leaking.
+- The drops stay drops if the tire ends up within 2% of the air that it began with, since some must have come back.
 
 Readings that keep falling and rising again
 - Two or more falls that together are plainly faster than 1% a week aren't steady, whether or not the top-ups are listed, and even if the companions share them. Falls before a repair aren't counted with those after it.

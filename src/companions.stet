@@ -1,8 +1,8 @@
 // Measures what a tire's companions on its vehicle went through, such as seepage, weather and
 // altitude, so that it isn't counted against the tire.
-import ./cuts { Stretch }
+import ./cuts { Cut, Stretch }
 import ./leaks { Leak, widest_outside_effect }
-import ./reading { Reading, between, day, seepage, sure_loss }
+import ./reading { Reading, between, day, has_lost_air, seepage, sure_loss }
 import ./samples
 import ./trend
 
@@ -17,9 +17,10 @@ data Level { sensor: Text, stretch: Int, air: Int, health: Health }
 pub type Companions {
   levels: Map<(Text, Moment), List<Level>>,    // each tire's level, by vehicle and day
   heard: Map<Text, Map<Text, List<Reading>>>,  // by vehicle and sensor, unless it was leaking
+  drops: Map<Text, List<(Text, Cut)>>,         // by vehicle, each with its sensor
 }
 
-pub fn Companions.new() -> Companions { Companions { levels: Map(), heard: Map() } }
+pub fn Companions.new() -> Companions { Companions { levels: Map(), heard: Map(), drops: Map() } }
 
 fn day_of(reading: Reading) -> Moment { reading.time.round_down(day) }
 
@@ -37,6 +38,10 @@ fn health_on(date: Moment, leak: Leak?) -> Health {
 // Adds a sensor's stretch with this number, and the leak that its own readings suggest. The day of
 // the cut has no level, since what remains of it may be only warm readings.
 pub fn Companions.add(edit self, sensor: Str, number: Int, stretch: Stretch, leak: Leak?) {
+  if stretch.opened_by is some(cut) and cut.cause is :drop and stretch.readings is [first, ..] {
+    @drops.get_or_insert(first.place.vehicle, []).push((sensor, cut))
+  }
+
   cut_day = stretch.opened_by.map(cut => cut.time.round_down(day))
   for readings in stretch.readings.chunks_by(it => (it.place.vehicle[..], day_of(it))) {
     date = day_of(readings[0])
@@ -74,6 +79,39 @@ pub fn Companions.shared_fall(self, sensor: Str, before: Reading, after: Reading
 fn near(readings: [Reading], time: Moment) -> [Reading] {
   close = between(readings, time - 1h, time + 1h)
   if close.is_empty() { between(readings, time - day, time + day) } else { close }
+}
+
+// Says whether two or more of a sensor's companions had the sudden drop between two of its samples.
+// Theirs needn't be listed, since a job may have explained it, or it may be just too small to
+// count.
+pub fn Companions.share_drop(self, sensor: Str, before: Reading, after: Reading) -> Bool {
+  var dropped = Set<Text>()
+  if @drops.get(after.place.vehicle) is some(drops) {
+    for (other, cut) in drops {
+      if cut.since < after.time and before.time < cut.time { dropped.add(other) }
+    }
+  }
+
+  if @heard.get(after.place.vehicle) is some(aboard) {
+    for other, readings in aboard {
+      (high, low) = levels_around(readings, before.time, after.time) else continue
+      fall = high.air() - low.air() - seepage(high.air(), low.time - high.time)
+      if 2 * fall >= before.air() - after.air() or has_lost_air(high, low, 0) { dropped.add(other) }
+    }
+  }
+
+  dropped.count(other => other != sensor) >= 2
+}
+
+// Returns a cool reading from the last day's worth up to one time, and one from the first day's
+// worth from another.
+fn levels_around(readings: [Reading], from: Moment, to: Moment) -> (Reading, Reading)? {
+  last = try readings[..readings.partition_point(it => it.time <= from)].last()
+  first = try readings[readings.partition_point(it => it.time < to)..].first()
+  (
+    samples.typical(between(readings, last.time - 23h, last.time)),
+    samples.typical(between(readings, first.time, first.time + 23h)),
+  )
 }
 
 // Returns the share of their air that a sensor's companions lost between the days of two readings,

@@ -11,13 +11,10 @@ const least_days_heard = 5
 
 pub type Finding {
   pub readonly stretch: Stretch,
-  pub readonly leak: Leak?,
+  pub readonly leak: Leak?,         // One that came in steps runs through several stretches.
   pub readonly steady_count: Size,  // how many of the first readings stayed steady, or else 0
 }
   claim in_order(@stretch.readings)
-  claim if @leak is some(leak) {
-    @stretch.readings.has(leak.high) and @stretch.readings.has(leak.low)
-  }
   claim @steady_count <= @stretch.readings.size
   claim @steady_count == 0 or stayed_steady(@stretch.readings[..@steady_count])
   claim if @leak is some(leak) {
@@ -26,6 +23,10 @@ pub type Finding {
 
 pub spec fn Finding.steady_readings(self) -> [Reading] {
   @stretch.readings.first_items(@steady_count)
+}
+
+pub spec fn has_sample(findings: [Finding], sample: Reading) -> Bool {
+  any finding in findings { finding.stretch.readings.has(sample) }
 }
 
 // For 14 days or more, the tire was never flat, and never 5% below its first reading, once
@@ -83,10 +84,6 @@ spec fn comes_first(readings: [Reading], count: Int, leak: Leak?, falling_from: 
 // stretch.
 pub fn Finding.new(take stretch: Stretch, take leak: Leak?, falling_from: Moment?) -> Finding {
   proved require in_order(stretch.readings)
-  proved require if leak is some(it) {
-    stretch.readings.has(it.high) and stretch.readings.has(it.low)
-  }
-
   claim identical(result.stretch, old stretch) and identical(result.leak, old leak)
 
   // Steady readings end where repeated falls begin.

@@ -107,6 +107,16 @@ pub fn trace_leak(readings: [Reading], background: [F64], from: Moment) -> Leak?
   }
 }
 
+// The leak of a tire that stepped down from one reading to the other. Returns none if it ended up
+// within 2% of where it began.
+pub fn stepped_leak(high: Reading, low: Reading) -> Leak? {
+  claim if result is some(leak) { leak.high == high and leak.low == low }
+
+  if low.time <= high.time or not is_over_two_percent(high, low) { return none }
+  rate = F64(high.air() - low.air()) / trend.in_days(low.time - high.time)
+  Leak { high, low, course: Course { began: high.time, is_start_seen: true, lowest: low, rate } }
+}
+
 // Returns the positions of the two readings between which the most air was lost, if that's over 2%.
 pub fn deepest_loss(readings: [Reading]) -> (Int, Int)? {
   claim if result is some((high, low)) { shows_loss(readings, high, low) }

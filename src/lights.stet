@@ -43,10 +43,11 @@ fn lowest_reading(tire: Tire, complaint: Complaint, slack: Duration) -> Lowest? 
   if not tire.stays.any(stay => stay.place.vehicle == complaint.vehicle) { return none }
 
   var pressures = List<Int>(), sound = List<Int>(), near = List<(Reading, Bool)>()
-  for finding in tire.findings {
+  for at, finding in tire.findings {
     for reading in finding.stretch.readings {
       if reading.place.vehicle != complaint.vehicle { continue }
-      is_leaking = finding.leak is some(leak) and leak.course.began <= reading.time
+      is_leaking =
+        tire.steps.has(at) or (finding.leak is some(leak) and leak.course.began <= reading.time)
       pressures.push(reading.adjusted_pressure())
       if not is_leaking { sound.push(reading.adjusted_pressure()) }
       if complaint.when.distance(reading.time, reading.time) <= slack {

@@ -615,3 +615,36 @@ test "drops are no leak if a top-up parts them, or if three tires share them" wi
     """
   with_tool(() => { expect report_on(log) == expected })
 }
+
+test "drops fail a repair, unless it had 14 steady days first" with scenarios {
+  (days, result) = each(
+    (7, "DID NOT HOLD, losing 7.5 kPa/day about 2026-09-17"),
+    (20, "held, steady for 18 days, then a new leak about 2026-09-30"),
+  )
+
+  log = morning_log(falling(3.0, 10) + levels([(240, days), (210, 7), (180, 30)]))
+  with_tool(() => {
+    told = report_on(log, repaired: "2026-09-11")
+    expect told.ends_with("  {result}\n")
+    expect told.count("OPEN") == 1 and told.count("closed") == result.count("held")
+  })
+}
+
+test "a slow leak on either side of the drops is in their episode" with scenarios {
+  // The three lose 20, 70 and 20 kPa, in ten days each.
+  after = falling(2.0, 11).map(kpa => kpa - 90.0)
+  log = morning_log(falling(2.0, 11) + levels([(220, 5), (185, 9), (150, 5)]) + after)
+  with_tool(() => {
+    expect report_on(log)
+      .ends_with("by 2026-09-01  3.7 kPa/day  130 kPa  0        OPEN, fell until 2026-10-11\n")
+  })
+}
+
+test "a warning light after the drops is put down to their leak" with scenarios {
+  log = morning_log(levels([(240, 20), (210, 7), (180, 7)]) + [177.0, 174.0, 171.0][..each(0, 3)])
+  record = "time,event,vehicle\n{each("2026-09-23", "2026-09-30")},warning-light,van\n"
+  with_tool(() => {
+    write_file("log", log)
+    expect run_command("log --service -", input: record).stdout.contains("  LEAK: ")
+  })
+}

@@ -117,7 +117,8 @@ fn episode_rows(tires: [Tire], units: Units) -> List<List<Text>> {
 fn episode_row(tire: Tire, episode: Episode, units: Units) -> EpisodeRow {
   claim tells_of_episode(result.cells, tire, episode)
 
-  courses = tire.findings[episode.first..episode.last + 1].filter_map(it => it.leak?.course)
+  var courses = tire.findings[episode.first..episode.last + 1].filter_map(it => it.leak?.course)
+  courses.dedup()
   rate = courses.sum(it => it.rate * days_falling(it)) / courses.sum(days_falling)
   lowest = courses.map(it => it.lowest.adjusted_pressure()).min() else panic("an episode leaks")
   end = episode.closed_by else (tire.findings.size - 1)
@@ -228,7 +229,7 @@ fn drop_section(tires: [Tire], units: Units) -> Text {
   var rows = List<List<Text>>()
   for tire in tires {
     for at, finding in tire.findings {
-      if finding.stretch.opened_by is some(cut) and cut.cause is :drop {
+      if finding.stretch.opened_by is some(cut) and tire.has_sudden_drop(at) {
         rows.push(whereabouts(tire, cut.time) + ["{time.date(cut.time)}", change(tire, at, units)])
       }
     }

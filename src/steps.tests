@@ -105,3 +105,31 @@ test "a tire that's let down twice has an episode, through noise, frost and driv
   tires = survey.survey(Van { seed: Int(seed), schedule, build, days: 50, story }.fleet())
   expect tires.map(it => episodes.find_episodes(it.findings).size) == [1, 0, 0, 0]
 }
+
+// The tire is heard daily, and loses this much on each of two days.
+fn dropping_on(first: Int, second: Int, kpa: Int) -> List<Int> {
+  List.filled_by(30, date => 240 - kpa * [first, second].count(it => it <= date))
+}
+
+fn has_episode(tire: Tire) -> Bool { not episodes.find_episodes(tire.findings).is_empty() }
+
+test "drops on different days aren't shared" {
+  tires = [dropping_on(7, 17, 30), dropping_on(8, 18, 30), dropping_on(9, 19, 30)]
+  expect surveyed(day, tires).all(has_episode)
+}
+
+test "a drop is shared with a companion whose own was just too small to count" {
+  tires = [dropping_on(7, 17, 11), dropping_on(7, 17, 11), dropping_on(7, 17, 7)]
+  expect not surveyed(day, tires).any(has_episode)
+}
+
+test "a drop is shared with a companion whose own was put down to a job" {
+  tires =
+    surveyed(day, List.filled(3, dropping_on(7, 17, 30)), [job_on(7, :top_up), job_on(17, :top_up)])
+  expect not tires.any(has_episode)
+}
+
+test "companions that leak fast don't excuse a tire's drops" {
+  leaking = List.filled_by(30, date => 400 - 12 * date)
+  expect has_episode(surveyed(day, [dropping_on(7, 17, 20), leaking, leaking])[0])
+}

@@ -2,14 +2,15 @@
 import parallel
 import ./companions { Companions }
 import ./cuts { Cut, Stretch }
-import ./findings { Finding, stayed_steady }
+import ./findings { Finding, has_sample, stayed_steady }
 import ./fleet { Fleet, Stay }
 import ./jobs { believable }
-import ./leaks
+import ./leaks { Leak }
 import ./reading { Air, Reading, in_order, temperature_explains }
 import ./samples { Samples }
 import ./sawtooth { Sawtooth }
 import ./service { Job }
+import ./steps
 
 part proofs/tires
 
@@ -19,7 +20,11 @@ pub type Tire {
   pub readonly noise_margin: Int,
   pub readonly sawteeth: List<Sawtooth>,
   pub readonly findings: List<Finding>,
+  pub readonly steps: Set<Int> = Set(),  // the findings that are opened by one of a leak's drops
 }
+  // Every leak comes with two of the tire's own samples.
+  claim every finding in @findings { shows_leak(@findings, finding.leak) }
+
   // What a finding shows came after the top-up or repair that opens it, and before the next.
   claim every at in 1..@findings.size {
     cuts.is_cut_between(@findings[at - 1].stretch, @findings[at].stretch)
@@ -39,6 +44,11 @@ pub type Tire {
 
 pub spec fn Tire.samples(self) -> [Reading] { @findings.flat_map(it => it.stretch.readings) }
 
+// Says whether the finding at this position is opened by a drop that's no part of a leak.
+pub fn Tire.has_sudden_drop(self, at: Size) -> Bool {
+  @findings[at].stretch.opened_by?.cause is some(:drop) and not @steps.has(at)
+}
+
 // The tire's route and its findings are made of this history's readings, and of no others.
 spec fn Tire.follows(self, history: [Reading]) -> Bool {
   identical(@stays, fleet.stays(history))
@@ -46,6 +56,12 @@ spec fn Tire.follows(self, history: [Reading]) -> Bool {
       Samples { readings: @samples(), noise_margin: @noise_margin },
       samples.take_samples(history),
     )
+}
+
+spec fn shows_leak(findings: [Finding], leak: Leak?) -> Bool {
+  if leak is some(it) {
+    has_sample(findings, it.high) and has_sample(findings, it.low)
+  }
 }
 
 spec fn is_steady_only_before_falls(finding: Finding, sawteeth: [Sawtooth]) -> Bool {
@@ -149,7 +165,10 @@ pub fn survey(all: Fleet, jobs: [Job] = []) -> List<Tire> {
     }
   }
 
-  for edit tire in tires { tire.compare_with(others) }
+  for edit tire in tires {
+    tire.compare_with(others)
+    tire.join_drops(others)
+  }
 
   prove every tire in tires { tire.is_fairly_accused(all.filed_under(tire.sensor)) } by {
     leaks_show_in_history(tire, all.filed_under(tire.sensor))
@@ -168,6 +187,28 @@ fn Tire.compare_with(edit self, others: Companions) {
     finding = examine(finding.stretch, background, @noise_margin, @sawteeth, (before, after) => {
       others.shared_fall(@sensor, before, after)
     })
+  }
+}
+
+fn Tire.join_drops(edit self, others: Companions) {
+  claim identical(self, Tire { ..old self, findings: @findings, steps: @steps })
+  claim identical(@samples(), (old self).samples())
+
+  all = steps.find_steps(@findings, (high, low) => others.share_drop(@sensor, high, low))
+  for found in all {
+    for at in found.drops { @steps.add(at) }
+  }
+
+  spec before = @findings
+  for at, edit finding in @findings {
+    invariant @findings.size == before.size
+    invariant every number, it in @findings {
+      identical(it.stretch, before[number].stretch) and shows_leak(before, it.leak)
+    }
+
+    found = all.first_where(it => it.is_leak_of(at, finding)) else continue
+    falling = sawtooth.onset_in(@sawteeth, finding.stretch).falling
+    finding = Finding.new(finding.stretch, found.leak, falling)
   }
 }
 
@@ -270,6 +311,9 @@ fn examine(
   claim is_steady_only_before_falls(result, sawteeth)
   claim credits_steadiness(result, sawteeth)
   claim misses_no_plain_loss(result, noise_margin)
+  claim if result.leak is some(it) {
+    result.stretch.readings.has(it.high) and result.stretch.readings.has(it.low)
+  }
 
   onset = sawtooth.onset_in(sawteeth, stretch)
   var leak = leaks.find_leak(stretch.readings, background, noise_margin, shared_fall)

@@ -1,0 +1,55 @@
+// Finds where a tire lost its air in steps. Two or more sudden drops of its own, with no top-up or
+// repair between them, are one leak.
+import ./findings { Finding, has_sample }
+import ./leaks { Leak }
+import ./reading { Reading }
+
+// The samples on each side of a sudden drop, and the position of the finding that it opens.
+data Drop { before: Reading, after: Reading, at: Size }
+
+// `drops` has the positions of the findings that the leak's drops open.
+pub data Steps { leak: Leak, drops: List<Size> }
+
+// `is_shared` says whether the tire's companions had the drop between two samples too.
+pub fn find_steps(findings: [Finding], is_shared: fn(Reading, Reading) -> Bool) -> List<Steps> {
+  claim every it in result {
+    has_sample(findings, it.leak.high) and has_sample(findings, it.leak.low)
+  }
+
+  var runs: List<List<Drop>> = [[]]
+  for at, finding in findings {
+    invariant every run in runs {
+      every it in run {
+        has_sample(findings, it.before) and has_sample(findings, it.after)
+      }
+    }
+
+    if finding.stretch.is_refilled() { runs.push([]) }
+    if drop_at(findings, at) is some(drop) and not is_shared(drop.before, drop.after) {
+      runs[runs.size - 1].push(drop)
+    }
+  }
+
+  runs.filter_map(run => {
+    [first, .., last] = run else return none
+    Steps { leak: try leaks.stepped_leak(first.before, last.after), drops: run.map(it => it.at) }
+  })
+}
+
+fn drop_at(findings: [Finding], at: Size) -> Drop? {
+  claim if result is some(it) {
+    has_sample(findings, it.before) and has_sample(findings, it.after)
+  }
+
+  if findings[at].stretch.opened_by?.cause is not some(:drop) { return none }
+  earlier = try findings[..at].last_where(it => not it.stretch.readings.is_empty())
+  later = try findings[at..].first_where(it => not it.stretch.readings.is_empty())
+  Drop { before: try earlier.stretch.readings.last(), after: later.stretch.readings[0], at }
+}
+
+// Says whether this is the leak of the finding at a position. It takes in whatever was lost between
+// its drops, but another leak before the first or after the last is kept.
+pub fn Steps.is_leak_of(self, at: Int, finding: Finding) -> Bool {
+  (first, last) = (@drops[0], @drops[@drops.size - 1])
+  first <= at < last or (finding.leak is none and (at == first - 1 or at == last))
+}
