@@ -648,3 +648,57 @@ test "a warning light after the drops is put down to their leak" with scenarios 
     expect run_command("log --service -", input: record).stdout.contains("  LEAK: ")
   })
 }
+
+test "a listed top-up doesn't hide a big drop" with scenarios {
+  record = "time,event,vehicle,wheel,sensor\n2026-09-11,top-up,van,FL,\n"
+  expected = """
+    2 tires on 1 vehicle, 2026-09-01 to 2026-09-30
+
+    No leaks were found.
+
+    Sudden drops that went no further (was air let out?)
+    VEHICLE  WHEEL  SENSOR  DATE        PRESSURE
+    van      FL     A       2026-09-11  240 kPa to 140 kPa
+
+    """
+  with_tool(() => {
+    write_file("log", morning_log(levels([(240, 10), (140, 20)])))
+    expect run_command("log --service -", input: record).stdout == expected
+  })
+}
+
+test "a repair that leaves a tire far lower doesn't hold, or close its episode" with scenarios {
+  log = morning_log(falling(4.0, 10) + levels([(130, 20)]))
+  expected = """
+    2 tires on 1 vehicle, 2026-09-01 to 2026-09-30
+
+    Leak episodes
+    VEHICLE  WHEEL  SENSOR  BEGAN          RATE         LOWEST   REFILLS  STATE
+    van      FL     A       by 2026-09-01  4.0 kPa/day  204 kPa  1        OPEN, refilled 2026-09-11 but not shown steady
+
+    Repairs
+    VEHICLE  WHEEL  SENSOR  DATE        RESULT
+    van      FL     A       2026-09-11  can't tell, since a sudden drop followed
+
+    Sudden drops that went no further (was air let out?)
+    VEHICLE  WHEEL  SENSOR  DATE        PRESSURE
+    van      FL     A       2026-09-11  204 kPa to 130 kPa
+
+    """
+  with_tool(() => { expect report_on(log, repaired: "2026-09-11") == expected })
+}
+
+test "a job explains a step down of exactly a quarter" with scenarios {
+  log = morning_log(levels([(240, 10), (180, 20)]))
+  expected = """
+    2 tires on 1 vehicle, 2026-09-01 to 2026-09-30
+
+    No leaks were found.
+
+    Repairs
+    VEHICLE  WHEEL  SENSOR  DATE        RESULT
+    van      FL     A       2026-09-11  held, steady for 19 days
+
+    """
+  with_tool(() => { expect report_on(log, repaired: "2026-09-11") == expected })
+}
