@@ -4,6 +4,7 @@ import ./episodes
 import ./fleet { Fleet }
 import ./garage { Build, Event, Schedule, Van, at_room_temperature, on_day }
 import ./reading { day }
+import ./repairs
 import ./service { Job, When, Work }
 import ./survey { Tire }
 import ./timeline
@@ -132,4 +133,57 @@ test "a drop is shared with a companion whose own was put down to a job" {
 test "companions that leak fast don't excuse a tire's drops" {
   leaking = List.filled_by(30, date => 400 - 12 * date)
   expect has_episode(surveyed(day, [dropping_on(7, 17, 20), leaking, leaking])[0])
+}
+
+type Left = Int where 40 <= it <= 149
+type Lead = Int where -12 <= it <= 12
+type Apart = Int where 1 <= it <= 24
+type Sequel = stays | goes_on_falling | log_ends
+type Entry = timed | dated
+
+// The tire leaks from 240 to 200 kPa. Then it steps down by over a quarter, on about day 10.
+test "a job comes before a big step down, which is reported and neither closes nor holds" (
+  left: Left,
+  sequel: Sequel,
+  hours: Apart,
+  record: (Work, Entry, Lead),
+  second: (Work, Entry, Lead)?,
+) {
+  (count, a_day) = (240 / hours, 24.ceil_div(hours))
+  kpas = List.filled_by(count + 1, at => 240 - 40 * at / count) + match sequel {
+    :stays => [left].repeat(20 * a_day)
+    :goes_on_falling => List.filled_by(20 * a_day, at => max(left - at * hours / 2, 0))
+    :log_ends => [left].repeat(a_day + 1)
+  }
+
+  // Each job is listed within 12 hours of the step, on either side of it.
+  (before, after) = (on_day(0.0) + count * hours * 1h, on_day(0.0) + (count + 1) * hours * 1h)
+  jobs = [record, second].filter_map(it => it).map(((work, entry, lead)) => {
+    time = (if lead < 0 { before } else { after }) + lead * 1h
+    date = time.round_down(day)
+    when = match entry {
+      :timed => When { from: time, to: time }
+      :dated => When { from: date, to: date + day - 1us }
+    }
+
+    Job { when, work, target: :sensor("A") }
+  })
+
+  tire = surveyed(hours * 1h, [kpas], jobs)[0]
+  expect episodes.find_episodes(tire.findings).map(it => it.closed_by is none) == [true]
+
+  // The jobs are refills, and what's found after the last of them takes in the step.
+  refilled = tire.findings.find_last_where(it => it.stretch.is_refilled()) else panic("no refill")
+  if sequel is :stays and left >= 100 {
+    expect tire.has_sudden_drop(refilled + 1)
+    expect told(tire, "sudden drop").map(it => Text(it[12..]))
+      == ["sudden drop, 200 kPa to {left} kPa"]
+  } else {
+    expect tire.findings[refilled].stretch.readings.any(it => it.time == before)
+    expect tire.findings[refilled].leak is not none
+  }
+
+  for at, finding in tire.findings {
+    if finding.stretch.is_repaired() { expect repairs.judge(tire.findings, at) is not :held(_) }
+  }
 }
