@@ -3,7 +3,8 @@
 ## Open questions about the spec
 - **Is a log that goes high, low, high, low a leak or noise?** A top-up at every second reading looks just like a sensor that alternates. It's taken as top-ups if the falls are over 1% of the air and beyond the sensor's noise, and as noise otherwise.
 - **Should a glitch that isn't a lone spike count against a tire?** A wildly high first reading, or two zeros in a row, could be real. They're believed, so that a real flat isn't missed, and they can get a sound tire called leaking.
-- **Is a step down at a listed job a loss, or the shop setting the pressure?** If it goes no further and took less than half the pressure, it's taken as the job, and isn't listed as a sudden drop. So a repair that leaves a tire at 130 of its 240 kPa is said to have held.
+- **Should a repair be blamed for a puncture on the log's last day?** If the record gives only that date, and no refill is heard, the repair comes before the big step and "DID NOT HOLD". It could be "can't tell yet", as it is if the record gives a time after the last reading.
+- **Is an overfill that's bled off by over a quarter a big step at its job?** It's taken as part of the top-up, as an unlisted one is, so the repair can hold. It could be a sudden drop after the job.
 - **Does a listed top-up part two drops, if the readings show no air going in?** It does, since the record says that air was added. So a tire that steps down every week, with a top-up listed between each two steps, gets sudden drops and no episode. The top-up could be ignored, as it is in the middle of a slow leak.
 - **Should a listed job vouch for a flat that's heard only once?** One low hour between two full ones is dropped as a glitch, even on the day of a repair or a warning light. Believing it then would list the puncture, and now and then a glitch.
 - **Can two tires show that a fall was the world's?** It takes three, so a motorcycle that loses 20 kPa in both tires has two leaks. Excusing it would miss two real leaks of one size.
@@ -19,6 +20,7 @@
 5. A plain loss is always found, as README.md sets out, and a leak that was found is never left off the mechanic's list.
 6. The report doesn't depend on the order of the rows, or on rows that are given twice.
 7. A tire that drops twice by itself, with no air added between, always has a leak episode, apart from the exceptions under "Air that's lost in steps".
+8. A listed job never hides a step down of over a quarter of the pressure, and such a step never closes an episode or makes a repair hold.
 
 ## Other rules
 Readings
@@ -60,7 +62,8 @@ Readings that keep falling and rising again
 The service record
 - A repair is known only from the record, since to a sensor it looks like a top-up.
 - A job is placed at the nearest step in the readings within 12 hours, and of two on its day, at the later.
-- If a job has no step to be placed at, and the tire lost half its pressure between the readings on each side of it, that's a leak after the job.
+- A job explains a step down of at most a quarter of the adjusted pressure before it. With a larger one, the job comes first and is still a refill. The step is then judged as an unlisted one would be: a sudden drop if it goes no further, and else a leak. A fall that temperature or seepage explains is no step.
+- If a rise is within those 12 hours too, the job is placed there, as when a puncture is mended on its day. Nor does a job come before a step if the tire was last heard before the job.
 - A listed top-up that has no step in the readings is ignored if the tire leaked right through it. It's then no refill, and doesn't cut the history.
 - A job that names a wheel is for the tire that was last heard there before it, or before its day. A sensor, if it's given too, wins.
 - A job for a tire that the logs don't have is refused, as is any bad row of the record, even with `--skip-bad-rows`.

@@ -12,7 +12,16 @@ pub type Cause =
   | drop  // The pressure fell in one step and then stayed there, as when air is let out.
 
 // It happened after `since`, and readings from `time` on show its effect.
-pub data Cut { since: Moment, time: Moment, cause: Cause }
+pub data Cut {
+  since: Moment,
+  time: Moment,
+  cause: Cause,
+  is_bled: Bool = false,  // It's the step down that ended an overfill.
+}
+
+pub fn Cut.steps_down_from(self, before: Reading) -> Bool {
+  @since == before.time and (@cause is :drop or @is_bled)
+}
 
 // The readings between two cuts. Only a history's first stretch is opened by none.
 pub data Stretch { opened_by: Cut?, readings: List<Reading> }
@@ -68,6 +77,18 @@ pub fn took_half(before: Reading, after: Reading) -> Bool {
   after.air() < before.air() and 2 * after.adjusted_pressure() < before.adjusted_pressure()
 }
 
+// A step down of over a quarter of the pressure is more than any job explains.
+pub fn is_big_step(before: Reading, after: Reading) -> Bool {
+  claim result
+    == (4 * (after.air() - 101_325) < 3 * (before.air() - 101_325)
+      and before.pressure >= 30_000
+      and has_lost_air(before, after, 0))
+
+  4 * after.adjusted_pressure() < 3 * before.adjusted_pressure()
+    and before.pressure >= flat
+    and has_lost_air(before, after, 0)
+}
+
 // Tells a single step down from a leak. A leak was falling already, goes on falling, or else has
 // emptied the tire.
 fn settles_after(readings: [Reading], step: Int) -> Bool {
@@ -113,7 +134,7 @@ pub fn find_cuts(samples: Samples) -> List<Cut> {
           and last.cause is :top_up
           and cut.time - last.time <= 3h
           and not has_lost_air(readings[start - 1], readings[start + step], samples.noise_margin) {
-        last = Cut { ..cut, cause: :top_up }
+        last = Cut { ..cut, cause: :top_up, is_bled: true }
       } else {
         cuts.push(cut)
       }
@@ -143,9 +164,23 @@ pub spec fn has_repair(cuts: [Cut], date: Moment) -> Bool {
   any cut in cuts { cut.cause is :repair(repaired) and repaired == date }
 }
 
+// Returns the first big step at about the time of a job, unless the tire wasn't heard again.
+pub fn big_step_at(job: Job, readings: [Reading]) -> Cut? {
+  if (try readings.last()).time < job.when.from { return none }
+
+  first = readings.partition_point(it => it.time < job.when.from - record_slack)
+  for at in max(first, 1)..readings.size {
+    if readings[at - 1].time > job.when.to + record_slack { break }
+    if is_big_step(readings[at - 1], readings[at]) { return cut_before(readings, at, :drop) }
+  }
+
+  none
+}
+
 // Adds a job from the service record. If the readings show a step at about that time, that was the
 // job. Of two such steps it was the later, as when a tire is pumped up for the drive to the shop.
-pub fn add_job(edit cuts: List<Cut>, job: Job) {
+// A big step down wasn't the job, and comes after it.
+pub fn add_job(edit cuts: List<Cut>, job: Job, readings: [Reading]) {
   // A listed repair is never lost to another job, and no other is made up.
   claim every date: Moment {
     has_repair(cuts, date)
@@ -157,6 +192,7 @@ pub fn add_job(edit cuts: List<Cut>, job: Job) {
     :repair => :repair(job.when.from)
   }
 
+  big_step = big_step_at(job, readings)
   var near = List<(Duration, Bool, Int)>()
   for at, cut in cuts {
     invariant every it in near {
@@ -166,6 +202,7 @@ pub fn add_job(edit cuts: List<Cut>, job: Job) {
           or cuts[-it.2].cause == cause)
     }
 
+    if cut.cause is :drop and big_step is some(step) and step.time <= cut.time { continue }
     distance = job.when.distance(cut.since, cut.time)
     is_another_repair = job.work is :repair and cut.cause is :repair(_) and cut.cause != cause
     if distance <= record_slack and not is_another_repair {
@@ -176,21 +213,28 @@ pub fn add_job(edit cuts: List<Cut>, job: Job) {
   if near.min() is some((_, _, latest)) {
     edit cut = cuts[-latest]
     if cut.cause is :repair(_) { return }
-    cut.cause = cause
-
-    // The record places it more closely than a gap in the log does.
-    if cut.since < job.when.to < cut.time { cut.time = job.when.to }
+    cut = placed_at(cut, job, cause)
+  } else if big_step is some(step) and (step.since < job.when.to or cuts.has(step)) {
+    cut = placed_at(step, job, cause)
+    cuts.insert(cuts.partition_point(it => it.time <= cut.time and it != step), cut)
   } else {
     at = cuts.partition_point(cut => cut.time <= job.when.to)
     cuts.insert(at, Cut { since: job.when.from, time: job.when.to, cause })
   }
 }
 
-// The readings start no earlier than the cut, unless they start with the tire's going flat.
+// The record places a job more closely than a gap in the log does.
+fn placed_at(step: Cut, job: Job, cause: Cause) -> Cut {
+  time = if step.since < job.when.to < step.time { job.when.to } else { step.time }
+  Cut { ..step, time, cause }
+}
+
+// The readings start no earlier than the cut, unless they start with a big step or a flat.
 spec fn comes_after(readings: [Reading], cut: Cut) -> Bool {
   readings.size == 0
     or cut.time <= readings[0].time
-    or (readings.size > 1 and took_half(readings[0], readings[1]))
+    or (readings.size > 1
+      and (took_half(readings[0], readings[1]) or is_big_step(readings[0], readings[1])))
 }
 
 // A cut comes between the two stretches, in time as well as in their order.
@@ -200,19 +244,39 @@ pub spec fn is_cut_between(before: Stretch, after: Stretch) -> Bool {
     and every it in before.readings { it.time < cut.time }
 }
 
-// Counts the readings that come before a cut. A listed job may fall just where the tire went flat,
-// and a cut there would hide that, so the whole of such a fall goes after it.
-fn count_before(readings: [Reading], cut: Cut) -> Size {
+// Says whether a cut between two readings would hide a loss. A big step isn't hidden if it's a
+// sudden drop, or an overfill's bleeding off.
+fn would_hide(before: Reading, after: Reading, cuts: [Cut]) -> Bool {
+  took_half(before, after)
+    or (is_big_step(before, after) and not cuts.any(it => it.steps_down_from(before)))
+}
+
+// The readings start no earlier than the cut, or else with a loss that it would have hidden.
+spec fn opens(cut: Cut, readings: [Reading], cuts: [Cut]) -> Bool {
+  readings.size == 0
+    or cut.time <= readings[0].time
+    or (readings.size > 1 and would_hide(readings[0], readings[1], cuts))
+}
+
+// Counts the readings that come before one of the cuts. A listed job may fall just where the tire
+// lost much of its air, so the whole of such a fall goes after it.
+fn count_before(readings: [Reading], cut: Cut, cuts: [Cut]) -> Size {
   claim result <= readings.size
   claim if in_order(readings) {
     every it in readings[..result] { it.time < cut.time }
   }
 
-  claim if 0 < result < readings.size { not took_half(readings[result - 1], readings[result]) }
-  claim comes_after(readings[result..], cut)
+  claim if 0 < result < readings.size {
+    not would_hide(readings[result - 1], readings[result], cuts)
+  }
+
+  claim opens(cut, readings[result..], cuts)
 
   var count = readings.partition_point(reading => reading.time < cut.time)
-  while 0 < count < readings.size and took_half(readings[count - 1], readings[count]) { count -= 1 }
+  while 0 < count < readings.size and would_hide(readings[count - 1], readings[count], cuts) {
+    count -= 1
+  }
+
   count
 }
 
@@ -242,9 +306,23 @@ pub fn cut_up(readings: [Reading], cuts: [Cut]) -> List<Stretch> {
     }
   }
 
+  // Nor does one come at a big step, unless that's a sudden drop or ends an overfill.
+  claim every at in 1..readings.size {
+    if is_big_step(readings[at - 1], readings[at]) {
+      any cut in cuts { cut.steps_down_from(readings[at - 1]) }
+        or any stretch in result { has_pair(stretch.readings, readings[at - 1], readings[at]) }
+    }
+  }
+
   var stretches = List<Stretch>(), opened_by: Cut? = none, start = 0
   for cut in cuts {
-    end = start + count_before(readings[start..], cut)
+    invariant if opened_by is some(last) { opens(last, readings[start..], cuts) }
+    invariant if in_order(readings) {
+      every at in 1..stretches.size { is_cut_between(stretches[at - 1], stretches[at]) }
+    }
+
+    end = start + count_before(readings[start..], cut, cuts)
+    prove if opened_by is some(last) { comes_after(readings[start..end], last) }
     stretches.push(Stretch { opened_by, readings: readings[start..end] })
     opened_by = cut
     start = end

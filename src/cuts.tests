@@ -80,7 +80,7 @@ fn top_up(since: F64, until: F64) -> Cut {
 }
 
 fn with_jobs(take found: List<Cut>, jobs: [Job]) -> List<(Moment, Cause)> {
-  for job in jobs { add_job(edit found, job) }
+  for job in jobs { add_job(edit found, job, []) }
   found.map(cut => (cut.time, cut.cause))
 }
 

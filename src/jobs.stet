@@ -8,8 +8,8 @@ import ./samples { Samples }
 import ./service { Job }
 import ./trend
 
-// Leaves out each top-up that the tire leaked right through. `seen` has the cuts that the readings
-// show by themselves.
+// Leaves out each top-up that the tire leaked right through, unless it came at a big step down.
+// `seen` has the cuts that the readings show by themselves.
 pub fn believable(listed: [Job], taken: Samples, seen: [Cut]) -> List<Job> {
   proved require reading.in_order(taken.readings)
   claim every job in listed { job.work is :top_up or result.has(job) }
@@ -19,14 +19,18 @@ pub fn believable(listed: [Job], taken: Samples, seen: [Cut]) -> List<Job> {
 
   var certain = copy seen
   for job in listed {
-    if job.work is :repair { cuts.add_job(edit certain, job) }
+    if job.work is :repair { cuts.add_job(edit certain, job, taken.readings) }
   }
 
   for stretch in cuts.cut_up(taken.readings, certain) {
     readings = stretch.readings
     leak =
       leaks.find_leak(readings, leaks.usual_background(readings), taken.noise_margin) else continue
-    kept.retain(job => job.work is :repair or not runs_through(leak, readings, job.when.to))
+    kept.retain(job => {
+      job.work is :repair
+        or not runs_through(leak, readings, job.when.to)
+        or cuts.big_step_at(job, taken.readings) is not none
+    })
   }
 
   kept

@@ -187,3 +187,22 @@ test "a job comes before a big step down, which is reported and neither closes n
     if finding.stretch.is_repaired() { expect repairs.judge(tire.findings, at) is not :held(_) }
   }
 }
+
+fn verdict_on(kpas: List<Int>, when: When) -> repairs.Verdict {
+  findings = surveyed(1h, [kpas], [Job { when, work: :repair, target: :sensor("A") }])[0].findings
+  repairs.judge(
+    findings,
+    findings.find_where(it => it.stretch.is_repaired()) else panic("no repair"),
+  )
+}
+
+test "a repair isn't blamed for the puncture that it mended, or for an overfill" {
+  kpas = [240].repeat(248) + each([120, 120, 120], [330, 330, 330]) + [240].repeat(400)
+  when = each(job_on(10, :repair).when, When { from: on_day(10.35), to: on_day(10.35) })
+  expect verdict_on(kpas, when) is :held(_)
+}
+
+test "nor for a puncture that's the last to be heard before it" {
+  when = When { from: on_day(10.6), to: on_day(10.6) }
+  expect verdict_on([240].repeat(248) + [120, 120], when) is :unsettled
+}

@@ -42,6 +42,9 @@ pub type Tire {
   // No top-up or repair, seen or listed, can hide a tire's going flat.
   claim keeps_flats_whole(@findings.flat_map(it => it.stretch.readings), @findings)
 
+  // Nor can one hide a step down of over a quarter.
+  claim hides_no_big_step(@findings.flat_map(it => it.stretch.readings), @findings)
+
 pub spec fn Tire.samples(self) -> [Reading] { @findings.flat_map(it => it.stretch.readings) }
 
 // Says whether the finding at this position is opened by a drop that's no part of a leak.
@@ -97,6 +100,17 @@ spec fn keeps_flats_whole(readings: [Reading], findings: [Finding]) -> Bool {
     if cuts.took_half(readings[at - 1], readings[at]) {
       any it in findings {
         cuts.has_pair(it.stretch.readings, readings[at - 1], readings[at])
+      }
+    }
+  }
+}
+
+spec fn hides_no_big_step(readings: [Reading], findings: [Finding]) -> Bool {
+  every at in 1..readings.size {
+    if cuts.is_big_step(readings[at - 1], readings[at]) {
+      any it in findings {
+        cuts.has_pair(it.stretch.readings, readings[at - 1], readings[at])
+          or (it.stretch.opened_by is some(cut) and cut.steps_down_from(readings[at - 1]))
       }
     }
   }
@@ -279,7 +293,7 @@ fn examine_alone(take track: Track, sawteeth: [Sawtooth]) -> Tire {
 
   // The jobs come last, so that each can be placed at a step in the readings.
   for job in believable(track.jobs, track.samples, track.cuts) {
-    cuts.add_job(edit track.cuts, job)
+    cuts.add_job(edit track.cuts, job, track.samples.readings)
   }
 
   noise_margin = track.samples.noise_margin
