@@ -702,3 +702,22 @@ test "a job explains a step down of exactly a quarter" with scenarios {
     """
   with_tool(() => { expect report_on(log, repaired: "2026-09-11") == expected })
 }
+
+test "a wild first reading is a sudden drop, unless it leaves the tire under 100 kPa"
+    with scenarios {
+  log = morning_log(levels([(637, 1), (240, 39)]))
+    + morning_rows("van,RL,C", levels([(240, 1), (90, 39)]))
+  expected = """
+    3 tires on 1 vehicle, 2026-09-01 to 2026-10-10
+
+    Leak episodes
+    VEHICLE  WHEEL  SENSOR  BEGAN          RATE           LOWEST  REFILLS  STATE
+    van      RL     C       by 2026-09-01  150.0 kPa/day  90 kPa  0        OPEN, fell until 2026-09-02
+
+    Sudden drops that went no further (was air let out?)
+    VEHICLE  WHEEL  SENSOR  DATE        PRESSURE
+    van      FL     A       2026-09-02  637 kPa to 240 kPa
+
+    """
+  with_tool(() => { expect report_on(log) == expected })
+}
