@@ -3,7 +3,7 @@ import time
 import ./episodes
 import ./fleet { Fleet }
 import ./garage { Build, Event, Schedule, Van, at_room_temperature, on_day }
-import ./reading { day }
+import ./reading { Reading, day }
 import ./repairs
 import ./service { Job, When, Work }
 import ./survey { Tire }
@@ -205,4 +205,64 @@ test "a repair isn't blamed for the puncture that it mended, or for an overfill"
 test "nor for a puncture that's the last to be heard before it" {
   when = When { from: on_day(10.6), to: on_day(10.6) }
   expect verdict_on([240].repeat(248) + [120, 120], when) is :unsettled
+}
+
+type Settled = Int where 100 <= it <= 800
+type Excess = Int where 70 <= it <= 1200
+type Silence = Int where 1 <= it <= 240
+
+test "a step down from a first sample to 100 kPa or more is a sudden drop, and counts toward no leak" (
+  kpa: Settled,
+  excess: Excess,
+  silence: Silence,
+  hours: Apart,
+  job: Work?,
+) {
+  // The tire is level for three days, and then the log ends, or it drops once or twice more.
+  later = each(0, 1, 2)
+  kpas = [Int(kpa)].repeat(72.ceil_div(hours) + 1)
+    + [kpa * 4 / 5, kpa * 3 / 5][..later].flat_map(it => [it].repeat(120 / hours))
+  readings = at_room_temperature(hours * 1h, kpas)
+  var all = Fleet.new()
+  first = readings[0]
+  all.add("A", Reading {
+    ..first,
+    time: first.time - silence * 1h,
+    pressure: 1000 * (kpa + excess),
+  })
+
+  for reading in readings { all.add("A", reading) }
+
+  // A job would explain a step of up to a quarter.
+  jobs: List<Job> = if job is some(work) and 3 * excess > kpa { [job_on(-1, work)] } else { [] }
+  tire = survey.survey(all, jobs)[0]
+  drops = told(tire, "sudden drop")
+  expect drops.first() == "{date_of(0)}  sudden drop, {kpa + excess} kPa to {kpa} kPa"
+  expect (drops.size, has_episode(tire)) == [(1, false), (2, false), (1, true)][later]
+}
+
+test "a loss of half is a leak if it's from a later sample, goes further or ends under 100 kPa" {
+  kpas = each<List<Int>>(
+    [637, 637] + [240].repeat(9),
+    [637, 240, 240, 240],
+    [637, 240, 190, 140, 90, 40],
+    [637] + [99].repeat(9),
+  )
+
+  tire = surveyed(day, [kpas])[0]
+  expect has_episode(tire) and told(tire, "sudden drop").is_empty()
+}
+
+type Wild = Int where 900 <= it <= 2000
+
+test "no sound tire is accused for a wild first reading, through noise, frost and driving" (
+  seed: u8,
+  schedule: Schedule,
+  build: Build,
+  kpa: Wild,
+) {
+  var all = Van { seed: Int(seed), schedule, build, days: 30 }.fleet()
+  first = all.history("A")[0]
+  all.add("A", Reading { ..first, time: first.time - 1h, pressure: 1000 * kpa })
+  expect not survey.survey(all).any(has_episode)
 }
