@@ -2,7 +2,7 @@
 
 ## Open questions about the spec
 - **Is a log that goes high, low, high, low a leak or noise?** A top-up at every second reading looks just like a sensor that alternates. It's taken as top-ups if the falls are over 1% of the air and beyond the sensor's noise, and as noise otherwise.
-- **Should a glitch that isn't a lone spike count against a tire?** A wildly high first reading, or two zeros in a row, could be real. They're believed, so that a real flat isn't missed, and they can get a sound tire called leaking.
+- **Should a glitch that isn't a lone spike count against a tire?** Two zeros in a row could be real. They're believed, so that a real flat isn't missed, and they can get a sound tire called leaking.
 - **Should a repair be blamed for a puncture on the log's last day?** If the record gives only that date, and no refill is heard, the repair comes before the big step and "DID NOT HOLD". It could be "can't tell yet", as it is if the record gives a time after the last reading.
 - **Is an overfill that's bled off by over a quarter a big step at its job?** It's taken as part of the top-up, as an unlisted one is, so the repair can hold. It could be a sudden drop after the job.
 - **Does a listed top-up part two drops, if the readings show no air going in?** It does, since the record says that air was added. So a tire that steps down every week, with a top-up listed between each two steps, gets sudden drops and no episode. The top-up could be ignored, as it is in the middle of a slow leak.
@@ -39,7 +39,7 @@ Leaks and top-ups
 - A change counts by itself only if it's over 2.5% of the air, or up to 6% for a noisy sensor, beyond what temperature could explain. A smaller top-up is seen only if the record lists it, or as one of the rises below.
 - A coarse sensor isn't trusted to within two of its steps. It's known by showing five different pressures, or by repeating them while its temperature changes.
 - Temperature may explain a third more than the gas law says, and the warmth of driving half more.
-- A step down that goes no further for three days is listed as a sudden drop, and not as a leak, unless it took half the pressure. Nearer the log's end it's a leak.
+- A step down that goes no further for three days is listed as a sudden drop, and not as a leak, unless it took half the pressure. README.md gives the exception for a sensor's first sample. Nearer the log's end or a top-up it's a leak.
 - A step down within three hours of a top-up is part of it, as an overfill that was bled off, unless the tire ends up plainly lower than it began.
 - A step that leaves the tire under 30 kPa is neither a top-up nor a sudden drop, since the gas law doesn't hold for a flat tire.
 - A rate leaves out what the companions lost, or usual seepage if there are none, and is measured over the first tenth of the air. An episode's is the average over its stretches.
@@ -52,6 +52,7 @@ Air that's lost in steps
 - Two or more sudden drops with no top-up or repair between them are one leak, and aren't listed as drops. It began about the last sample before the first. Its rate is all that was lost from there to the sample just after the last, over the days between.
 - A slow leak before the first drop or after the last keeps its own date and rate, in the same episode.
 - A drop that three or more of a vehicle's tires had together doesn't count, and is listed. A companion had it too if it dropped at the same time, or fell by half as much then while it wasn't leaking.
+- Nor does a drop from a sensor's very first sample count.
 - The drops stay drops if the tire ends up within 2% of the air that it began with, since some must have come back.
 
 Readings that keep falling and rising again

@@ -89,15 +89,41 @@ pub fn is_big_step(before: Reading, after: Reading) -> Bool {
     and has_lost_air(before, after, 0)
 }
 
+// A sensor's first sample has none before it to show whether it's a glitch. So it's doubted if the
+// next leaves the tire with 100 kPa or more. `at` is the position of the sample after a step.
+pub fn may_be_wild_start(at: Int, after: Reading) -> Bool {
+  claim result == is_second_with_air(at, after)
+
+  at == 1 and after.adjusted_pressure() >= 100_000
+}
+
+pub spec fn is_second_with_air(at: Int, sample: Reading) -> Bool {
+  at == 1 and sample.air() - 101_325 >= 100_000
+}
+
 // Tells a single step down from a leak. A leak was falling already, goes on falling, or else has
-// emptied the tire.
-fn settles_after(readings: [Reading], step: Int) -> Bool {
+// emptied the tire. `is_first` says whether the readings begin the history.
+fn settles_after(readings: [Reading], step: Int, is_first: Bool) -> Bool {
+  if is_first and may_be_wild_start(step, readings[step]) and stays_put(readings, step, 3 * day) {
+    return true
+  }
+
+  not took_half(readings[step - 1], readings[step])
+    and stays_put(readings, step, watch_for(readings, step))
+}
+
+// A step across a gap in the log may have taken all of that time.
+fn watch_for(readings: [Reading], step: Int) -> Duration {
+  max(3 * day, readings[step].time - readings[step - 1].time)
+}
+
+// Says whether a step is far more than the pace of the readings around it could add up to. Those
+// after it have to last for `span`.
+fn stays_put(readings: [Reading], step: Int, span: Duration) -> Bool {
   before = readings[step - 1]
   after = readings[step]
-  if took_half(before, after) { return false }
-
-  watch = max(3 * day, after.time - before.time)
-  end = readings[step..].find_where(it => it.time - after.time >= watch) else return false
+  watch = watch_for(readings, step)
+  end = readings[step..].find_where(it => it.time - after.time >= span) else return false
   line = trend.fit_line(readings[step..step + end + 1]) else return false
   from = readings.partition_point(it => it.time < before.time - watch)
   earlier_rate = trend.fit_line(readings[from..step]).map(it => it.rate - 2.0 * it.error) else 0.0
@@ -108,12 +134,12 @@ fn settles_after(readings: [Reading], step: Int) -> Bool {
 }
 
 // The readings have no top-up among them.
-fn find_drops(readings: [Reading], noise_margin: Int) -> List<Int> {
+fn find_drops(readings: [Reading], noise_margin: Int, is_first: Bool) -> List<Int> {
   var found = List<Int>(), start = 0
   for at in 1..readings.size {
     fell = find_step(readings[start..at + 1], (a, b) => has_lost_air(a, b, noise_margin), sure_loss)
     step = start + (fell else continue)
-    if settles_after(readings, step) {
+    if settles_after(readings, step, is_first) {
       found.push(step)
       start = step
     }
@@ -126,7 +152,7 @@ pub fn find_cuts(samples: Samples) -> List<Cut> {
   readings = samples.readings
   var cuts = List<Cut>(), start = 0
   for end in find_top_ups(readings, samples.noise_margin) + [readings.size] {
-    for step in find_drops(readings[start..end], samples.noise_margin) {
+    for step in find_drops(readings[start..end], samples.noise_margin, is_first: start == 0) {
       cut = cut_before(readings, start + step, :drop)
 
       // Overfilling a tire and bleeding it back is one top-up, unless it ends up with less air.
@@ -244,40 +270,40 @@ pub spec fn is_cut_between(before: Stretch, after: Stretch) -> Bool {
     and every it in before.readings { it.time < cut.time }
 }
 
-// Says whether a cut between two readings would hide a loss. A big step isn't hidden if it's a
-// sudden drop, or an overfill's bleeding off.
-fn would_hide(before: Reading, after: Reading, cuts: [Cut]) -> Bool {
-  took_half(before, after)
-    or (is_big_step(before, after) and not cuts.any(it => it.steps_down_from(before)))
+// Says whether a cut before the sample at this position would hide a loss. A big step isn't hidden
+// if it's a sudden drop, or an overfill's bleeding off.
+fn would_hide(samples: [Reading], at: Int, cuts: [Cut]) -> Bool {
+  if at <= 0 or at >= samples.size { return false }
+
+  (before, after) = (samples[at - 1], samples[at])
+  if took_half(before, after) and not may_be_wild_start(at, after) { return true }
+  (took_half(before, after) or is_big_step(before, after))
+    and not cuts.any(it => it.steps_down_from(before))
 }
 
-// The readings start no earlier than the cut, or else with a loss that it would have hidden.
-spec fn opens(cut: Cut, readings: [Reading], cuts: [Cut]) -> Bool {
-  readings.size == 0
-    or cut.time <= readings[0].time
-    or (readings.size > 1 and would_hide(readings[0], readings[1], cuts))
+// From `start` on, the readings are no earlier than the cut, or else begin with a loss that it
+// would have hidden.
+spec fn opens(cut: Cut, readings: [Reading], start: Int, cuts: [Cut]) -> Bool {
+  start == readings.size
+    or (0 <= start < readings.size
+      and (cut.time <= readings[start].time or would_hide(readings, start + 1, cuts)))
 }
 
-// Counts the readings that come before one of the cuts. A listed job may fall just where the tire
-// lost much of its air, so the whole of such a fall goes after it.
-fn count_before(readings: [Reading], cut: Cut, cuts: [Cut]) -> Size {
-  claim result <= readings.size
+// Returns where the stretch that begins at `start` is ended by one of the cuts. A listed job may
+// fall just where the tire lost much of its air, so the whole of such a fall goes after it.
+fn find_end(readings: [Reading], start: Size, cut: Cut, cuts: [Cut]) -> Size {
+  require start <= readings.size
+  claim start <= result <= readings.size
   claim if in_order(readings) {
-    every it in readings[..result] { it.time < cut.time }
+    every it in readings[start..result] { it.time < cut.time }
   }
 
-  claim if 0 < result < readings.size {
-    not would_hide(readings[result - 1], readings[result], cuts)
-  }
+  claim result == start or not would_hide(readings, result, cuts)
+  claim opens(cut, readings, result, cuts)
 
-  claim opens(cut, readings[result..], cuts)
-
-  var count = readings.partition_point(reading => reading.time < cut.time)
-  while 0 < count < readings.size and would_hide(readings[count - 1], readings[count], cuts) {
-    count -= 1
-  }
-
-  count
+  var end = start + readings[start..].partition_point(reading => reading.time < cut.time)
+  while end > start and would_hide(readings, end, cuts) { end -= 1 }
+  end
 }
 
 pub spec fn has_pair(readings: [Reading], before: Reading, after: Reading) -> Bool {
@@ -299,10 +325,13 @@ pub fn cut_up(readings: [Reading], cuts: [Cut]) -> List<Stretch> {
     every at in 1..result.size { is_cut_between(result[at - 1], result[at]) }
   }
 
-  // Wherever the cuts are, none comes between two readings as the tire goes flat.
+  // Wherever the cuts are, none comes between two readings as the tire goes flat, apart from a
+  // sudden drop from a wild start.
   claim every at in 1..readings.size {
     if took_half(readings[at - 1], readings[at]) {
-      any stretch in result { has_pair(stretch.readings, readings[at - 1], readings[at]) }
+      (is_second_with_air(at, readings[at])
+          and any cut in cuts { cut.steps_down_from(readings[0]) })
+        or any stretch in result { has_pair(stretch.readings, readings[at - 1], readings[at]) }
     }
   }
 
@@ -316,12 +345,12 @@ pub fn cut_up(readings: [Reading], cuts: [Cut]) -> List<Stretch> {
 
   var stretches = List<Stretch>(), opened_by: Cut? = none, start = 0
   for cut in cuts {
-    invariant if opened_by is some(last) { opens(last, readings[start..], cuts) }
+    invariant if opened_by is some(last) { opens(last, readings, start, cuts) }
     invariant if in_order(readings) {
       every at in 1..stretches.size { is_cut_between(stretches[at - 1], stretches[at]) }
     }
 
-    end = start + count_before(readings[start..], cut, cuts)
+    end = find_end(readings, start, cut, cuts)
     prove if opened_by is some(last) { comes_after(readings[start..end], last) }
     stretches.push(Stretch { opened_by, readings: readings[start..end] })
     opened_by = cut

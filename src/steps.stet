@@ -16,6 +16,7 @@ pub fn find_steps(findings: [Finding], is_shared: fn(Reading, Reading) -> Bool) 
     has_sample(findings, it.leak.high) and has_sample(findings, it.leak.low)
   }
 
+  start = findings.filter_map(it => it.stretch.readings.first()?.time).first()
   var runs: List<List<Drop>> = [[]]
   for at, finding in findings {
     invariant every run in runs {
@@ -25,9 +26,11 @@ pub fn find_steps(findings: [Finding], is_shared: fn(Reading, Reading) -> Bool) 
     }
 
     if finding.stretch.is_refilled() { runs.push([]) }
-    if drop_at(findings, at) is some(drop) and not is_shared(drop.before, drop.after) {
-      runs[runs.size - 1].push(drop)
-    }
+    drop = drop_at(findings, at) else continue
+
+    // The first sample may be a glitch.
+    if drop.before.time == start or is_shared(drop.before, drop.after) { continue }
+    runs[runs.size - 1].push(drop)
   }
 
   runs.filter_map(run => {

@@ -95,11 +95,16 @@ spec fn misses_no_plain_loss(finding: Finding, noise_margin: Int) -> Bool {
   if leaks.has_plain_loss(finding.stretch.readings, noise_margin) { finding.leak is not none }
 }
 
+spec fn is_step_from(finding: Finding, before: Reading) -> Bool {
+  finding.stretch.opened_by is some(cut) and cut.steps_down_from(before)
+}
+
 spec fn keeps_flats_whole(readings: [Reading], findings: [Finding]) -> Bool {
   every at in 1..readings.size {
     if cuts.took_half(readings[at - 1], readings[at]) {
       any it in findings {
         cuts.has_pair(it.stretch.readings, readings[at - 1], readings[at])
+          or (cuts.is_second_with_air(at, readings[at]) and is_step_from(it, readings[0]))
       }
     }
   }
@@ -110,7 +115,7 @@ spec fn hides_no_big_step(readings: [Reading], findings: [Finding]) -> Bool {
     if cuts.is_big_step(readings[at - 1], readings[at]) {
       any it in findings {
         cuts.has_pair(it.stretch.readings, readings[at - 1], readings[at])
-          or (it.stretch.opened_by is some(cut) and cut.steps_down_from(readings[at - 1]))
+          or is_step_from(it, readings[at - 1])
       }
     }
   }

@@ -1,6 +1,7 @@
 part of survey
 
-// A tire has a leak if it plainly lost half its pressure from one sample to the next.
+// A tire has a leak if it plainly lost half its pressure from one sample to the next, unless
+// that's a sudden drop from a wild start.
 pub proof fn going_flat_is_a_leak(tire: Tire, at: Size, full: Air) {
   require 0 < at < tire.samples().size, every it in tire.samples() { it.air() <= full }
 
@@ -9,7 +10,10 @@ pub proof fn going_flat_is_a_leak(tire: Tire, at: Size, full: Air) {
   require cuts.took_half(before, after)
   require leaks.is_plain_loss(before, after, full, tire.noise_margin)
 
-  claim any finding in tire.findings { finding.leak is not none }
+  claim any finding in tire.findings {
+    finding.leak is not none
+      or (cuts.is_second_with_air(at, after) and is_step_from(finding, before))
+  }
 
   prove every finding in tire.findings {
     if cuts.has_pair(finding.stretch.readings, before, after) {
