@@ -721,3 +721,30 @@ test "a wild first reading is a sudden drop, unless it leaves the tire under 100
     """
   with_tool(() => { expect report_on(log) == expected })
 }
+
+test "a repair from long before the readings isn't judged by them" with scenarios {
+  record = """
+    time,event,vehicle,wheel,sensor
+    2020-03-01,repair,van,FL,
+    2026-08-01,repair,van,FR,
+    2026-08-02,repair,van,RL,
+    """
+  expected = """
+    3 tires on 1 vehicle, 2026-09-01 to 2026-09-30
+
+    Leak episodes
+    VEHICLE  WHEEL  SENSOR  BEGAN          RATE         LOWEST   REFILLS  STATE
+    van      FL     A       by 2026-09-01  2.0 kPa/day  182 kPa  0        OPEN, fell until 2026-09-30
+
+    Repairs
+    VEHICLE  WHEEL  SENSOR  DATE        RESULT
+    van      FL     A       2020-03-01  can't tell, since it was long before the readings
+    van      FR     B       2026-08-01  can't tell, since it was long before the readings
+    van      RL     C       2026-08-02  held, steady for 29 days
+
+    """
+  with_tool(() => {
+    write_file("log", morning_log(falling(2.0, 30)) + morning_rows("van,RL,C", falling(0.0, 30)))
+    expect run_command("log --service -", input: record).stdout == expected
+  })
+}
