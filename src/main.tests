@@ -748,3 +748,39 @@ test "a repair from long before the readings isn't judged by them" with scenario
     expect run_command("log --service -", input: record).stdout == expected
   })
 }
+
+type Hour = Int where 0 <= it < 24
+type Sequel = steady | leak | drop | another_repair | nothing
+
+test "a repair is judged only if it was at most 30 days before its own sensor's first date" (
+  sequel: Sequel,
+  repair_hour: Hour?,
+  first_hour: Hour,
+) with scenarios {
+  (kpas, verdict) = match sequel {
+    :steady => (falling(0.0, 20), "held, ")
+    :leak => (falling(2.0, 20), "DID NOT HOLD, ")
+    :drop => (levels([(240, 5), (200, 5)]), "can't tell, since a sudden drop followed")
+    :another_repair => (falling(0.0, 20), "can't tell, since another repair followed")
+    :nothing => (falling(0.0, 2), "can't tell yet")
+  }
+
+  // B is heard long before A is.
+  days = each(1, 30, 31, 2400)
+  date = time.date(garage.on_day(F64(-days)))
+  log = morning_log(kpas).replace(" 07:", " {first_hour.zero_pad(2)}:")
+    + "2019-01-01 07:00,van,FR,B,240,20\n"
+  hour = repair_hour.map(it => " {it.zero_pad(2)}:00") else ""
+  more = if sequel is :another_repair { "2026-09-03,repair,A\n" } else { "" }
+  expected = if days > 30 { "can't tell, since it was long before the readings" } else { verdict }
+  with_tool(() => {
+    without = report_on(log)
+    told = run_command(
+      "log.csv --service -",
+      input: "time,event,sensor\n{date}{hour},repair,A\n{more}",
+    ).stdout
+    expect told.contains("  {date}  {expected}")
+    expect told.split_text("\n\n").get(1)
+      == without.split_text("\n\n").get(1).map(it => it.trim_end())
+  })
+}
