@@ -9,7 +9,6 @@
 - **Should a listed job vouch for a flat that's heard only once?** One low hour between two full ones is dropped as a glitch, even on the day of a repair or a warning light. Believing it then would list the puncture, and now and then a glitch.
 - **Can two tires show that a fall was the world's?** It takes three, so a motorcycle that loses 20 kPa in both tires has two leaks. Excusing it would miss two real leaks of one size.
 - **Should a step down that all the tires share be listed?** If it lasts three days, it's a sudden drop in each, though altitude may be the cause. It could be left out, and then so would air that was let out of them all.
-- **Should a repair from long before the logs be judged?** It's judged by the first readings after it, however late they come. So a leak six years on makes it "DID NOT HOLD". It could be "can't tell" past some gap.
 - **Is one id on two wheels of a vehicle two sensors?** It's taken as one tire that keeps moving, so any difference in their pressures looks like a leak that's topped up. It could be refused, as it is across vehicles, but that would refuse a receiver that mixes up its wheels.
 
 ## Rules that must always hold
@@ -62,6 +61,7 @@ Readings that keep falling and rising again
 
 The service record
 - A repair is known only from the record, since to a sensor it looks like a top-up.
+- If a repair's date is more than 30 days before that of its sensor's first reading, its result is "can't tell, since it was long before the readings", whatever followed. That changes no episode.
 - A job is placed at the nearest step in the readings within 12 hours, and of two on its day, at the later.
 - A job explains a step down of at most a quarter of the adjusted pressure before it. With a larger one, the job comes first and is still a refill. The step is then judged as an unlisted one would be: a sudden drop if it goes no further, and else a leak. A fall that temperature or seepage explains is no step.
 - If a rise is within those 12 hours too, the job is placed there, as when a puncture is mended on its day. Nor does a job come before a step if the tire was last heard before the job.

@@ -29,6 +29,11 @@ pub spec fn has_sample(findings: [Finding], sample: Reading) -> Bool {
   any finding in findings { finding.stretch.readings.has(sample) }
 }
 
+// The time of a tire's first sample, which is in the hour of its first reading.
+pub fn first_heard(findings: [Finding]) -> Moment? {
+  (try findings.first_where(it => not it.stretch.readings.is_empty())).stretch.readings[0].time
+}
+
 // For 14 days or more, the tire was never flat, and never 5% below its first reading, once
 // temperature and seepage are allowed for. It lost no more than 1% a week, both from end to end and
 // by a fitted line.

@@ -170,7 +170,7 @@ spec fn tells_verdict(words: [u8], verdict: repairs.Verdict) -> Bool {
   match verdict {
     :held(_) => words.starts_with("held")
     :failed(_) => words.starts_with("DID NOT HOLD")
-    :dropped(_) | :redone(_) | :unsettled => words.starts_with("can't tell")
+    :dropped(_) | :redone(_) | :unsettled | :too_early => words.starts_with("can't tell")
   }
 }
 
@@ -222,6 +222,7 @@ fn repair_result(tire: Tire, repair: Size, units: Units) -> Text {
     :dropped(_) => "can't tell, since a sudden drop followed"
     :redone(_) => "can't tell, since another repair followed"
     :unsettled => "can't tell yet, needs {steady_days} steady days without more air"
+    :too_early => "can't tell, since it was long before the readings"
   }
 }
 

@@ -1,6 +1,6 @@
 // Finds where a tire lost its air in steps. Two or more sudden drops of its own, with no top-up or
 // repair between them, are one leak.
-import ./findings { Finding, has_sample }
+import ./findings { Finding, first_heard, has_sample }
 import ./leaks { Leak }
 import ./reading { Reading }
 
@@ -16,7 +16,7 @@ pub fn find_steps(findings: [Finding], is_shared: fn(Reading, Reading) -> Bool) 
     has_sample(findings, it.leak.high) and has_sample(findings, it.leak.low)
   }
 
-  start = findings.filter_map(it => it.stretch.readings.first()?.time).first()
+  start = first_heard(findings)
   var runs: List<List<Drop>> = [[]]
   for at, finding in findings {
     invariant every run in runs {
