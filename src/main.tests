@@ -784,3 +784,11 @@ test "a repair is judged only if it was at most 30 days before its own sensor's 
       == without.split_text("\n\n").get(1).map(it => it.trim_end())
   })
 }
+
+test "a drop is listed with both pressures, though a job and a big step come next" with scenarios {
+  rows = morning_log(levels([(240, 4), (140, 7), (100, 2)])).lines()
+  log = (rows[..1 + 2 * 5] + rows[1 + 2 * 11..]).join("\n")
+  with_tool(() => {
+    expect report_on(log, repaired: "2026-09-09").contains("2026-09-05  240 kPa to 140 kPa\n")
+  })
+}

@@ -8,6 +8,7 @@ import ./lights { Lowest }
 import ./reading { day }
 import ./repairs
 import ./service { Complaint }
+import ./steps
 import ./survey { Tire }
 import ./trend
 import ./units { Units }
@@ -276,7 +277,8 @@ fn light_cause(lowest: Lowest, units: Units) -> Text {
 // Gives the pressures on each side of the cut that opens a finding.
 pub fn change(tire: Tire, at: Int, units: Units) -> Text {
   before = tire.findings[..at].last_where(it => not it.stretch.readings.is_empty())
-  sides = [before?.stretch.readings.last(), tire.findings[at].stretch.readings.first()]
+  after = steps.drop_at(tire.findings, at)?.after else tire.findings[at].stretch.readings.first()
+  sides = [before?.stretch.readings.last(), after]
   sides
     .map(side => {
       if side is some(it) { units.pressure.show(it.adjusted_pressure()) } else { "unknown" }

@@ -5,7 +5,7 @@ import ./leaks { Leak }
 import ./reading { Reading }
 
 // The samples on each side of a sudden drop, and the position of the finding that it opens.
-data Drop { before: Reading, after: Reading, at: Size }
+pub data Drop { before: Reading, after: Reading, at: Size }
 
 // `drops` has the positions of the findings that the leak's drops open.
 pub data Steps { leak: Leak, drops: List<Size> }
@@ -39,7 +39,8 @@ pub fn find_steps(findings: [Finding], is_shared: fn(Reading, Reading) -> Bool) 
   })
 }
 
-fn drop_at(findings: [Finding], at: Size) -> Drop? {
+// The stretches on each side of a drop may be empty, if a job is listed beside it.
+pub fn drop_at(findings: [Finding], at: Size) -> Drop? {
   claim if result is some(it) {
     has_sample(findings, it.before) and has_sample(findings, it.after)
   }
