@@ -88,19 +88,22 @@ pub fn Companions.share_drop(self, sensor: Str, before: Reading, after: Reading)
   var dropped = Set<Text>()
   if @drops.get(after.place.vehicle) is some(drops) {
     for (other, cut) in drops {
-      if cut.since < after.time and before.time < cut.time { dropped.add(other) }
+      if other == sensor or cut.time <= before.time or after.time <= cut.since { continue }
+      dropped.add(other)
+      if dropped.size == 2 { return true }
     }
   }
 
   if @heard.get(after.place.vehicle) is some(aboard) {
     for other, readings in aboard {
+      if other == sensor { continue }
       (high, low) = levels_around(readings, before.time, after.time) else continue
       fall = high.air() - low.air() - seepage(high.air(), low.time - high.time)
       if 2 * fall >= before.air() - after.air() or has_lost_air(high, low, 0) { dropped.add(other) }
     }
   }
 
-  dropped.count(other => other != sensor) >= 2
+  dropped.size >= 2
 }
 
 // Returns a cool reading from the last day's worth up to one time, and one from the first day's
