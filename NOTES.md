@@ -1,15 +1,9 @@
 # Notes
 
 ## Open questions about the spec
-- **Is a log that goes high, low, high, low a leak or noise?** A top-up at every second reading looks just like a sensor that alternates. It's taken as top-ups if the falls are over 1% of the air and beyond the sensor's noise, and as noise otherwise.
-- **Should a glitch that isn't a lone spike count against a tire?** Two zeros in a row could be real. They're believed, so that a real flat isn't missed, and they can get a sound tire called leaking.
 - **Should a repair be blamed for a puncture on the log's last day?** If the record gives only that date, and no refill is heard, the repair comes before the big step and "DID NOT HOLD". It could be "can't tell yet", as it is if the record gives a time after the last reading.
 - **Is an overfill that's bled off by over a quarter a big step at its job?** It's taken as part of the top-up, as an unlisted one is, so the repair can hold. It could be a sudden drop after the job.
 - **Does a listed top-up part two drops, if the readings show no air going in?** It does, since the record says that air was added. So a tire that steps down every week, with a top-up listed between each two steps, gets sudden drops and no episode. The top-up could be ignored, as it is in the middle of a slow leak.
-- **Should a listed job vouch for a flat that's heard only once?** One low hour between two full ones is dropped as a glitch, even on the day of a repair or a warning light. Believing it then would list the puncture, and now and then a glitch.
-- **Can two tires show that a fall was the world's?** It takes three, so a motorcycle that loses 20 kPa in both tires has two leaks. Excusing it would miss two real leaks of one size.
-- **Should a step down that all the tires share be listed?** If it lasts three days, it's a sudden drop in each, though altitude may be the cause. It could be left out, and then so would air that was let out of them all.
-- **Is one id on two wheels of a vehicle two sensors?** It's taken as one tire that keeps moving, so any difference in their pressures looks like a leak that's topped up. It could be refused, as it is across vehicles, but that would refuse a receiver that mixes up its wheels.
 
 ## Rules that must always hold
 1. A drop that temperature alone explains is never called a leak. Nor does sensor noise or ordinary seepage get a sound tire called leaking.
@@ -27,13 +21,14 @@ Readings
 - Pressures run from -20 to 2,000 kPa and temperatures from -60 to 150 °C. Anything else is a bad row.
 - Sensor ids and wheels ignore case, and vehicles don't. Dates are in UTC.
 - A new sensor is a new tire, so a replaced sensor's episode stays open.
-- A sensor that keeps switching vehicles and back within a day is refused, as two sensors with one id.
-- One cool, middling reading stands for each hour, so a flat that's heard in only one hour and then mended isn't seen.
-- A lone spike is dropped as a glitch, unless it recurs or fits a leak around it. A loss in a sensor's last reading is always believed, since it may be a blowout.
+- A sensor that keeps switching vehicles and back within a day is refused, as two sensors with one id. One id on two wheels of a vehicle is one tire.
+- One cool, middling reading stands for each hour, so a flat that's heard in only one hour and then mended isn't seen, even on the day of a job.
+- A lone spike is dropped as a glitch, unless it recurs or fits a leak around it. Two zeros in a row are believed. A loss in a sensor's last reading is always believed, since it may be a blowout.
 
 Leaks and top-ups
 - A leak is a loss of more than 1% of the air a week, about 2 psi a month in a car tire.
 - A fall of up to 25 kPa that all the tires share is no leak, since weather and altitude could cause it, even within an hour. Unless it keeps repeating, it takes three tires to show that. So equal leaks in them all that are always topped up before that are missed. However much the companions lose between their own top-ups, they excuse no more than that.
+- It takes three tires to excuse a fall, so a motorcycle that loses 20 kPa in both has two leaks. A step down that all the tires share is listed as a sudden drop in each, if it lasts three days.
 - Staying steady takes 14 days without more air, and a leak that starts after that is a new episode. A listed top-up restarts the 14 days, so if the record lists one every week, no episode closes.
 - A change counts by itself only if it's over 2.5% of the air, or up to 6% for a noisy sensor, beyond what temperature could explain. A smaller top-up is seen only if the record lists it, or as one of the rises below.
 - A coarse sensor isn't trusted to within two of its steps. It's known by showing five different pressures, or by repeating them while its temperature changes.
@@ -55,6 +50,7 @@ Air that's lost in steps
 - The drops stay drops if the tire ends up within 2% of the air that it began with, since some must have come back.
 
 Readings that keep falling and rising again
+- A log that goes high, low, high, low is top-ups if the falls are over 1% of the air and beyond the sensor's noise, and is noise otherwise.
 - Two or more falls that together are plainly faster than 1% a week aren't steady, whether or not the top-ups are listed, and even if the companions share them. Falls before a repair aren't counted with those after it.
 - If two of them take over 2% of the air, beyond temperature and the companion that lost least, they're a leak and each rise is a refill. A noisy sensor's fall may count from 1.5%, if two of its readings are over 2% apart. In at least one of the falls, neither of those may be more than 15 °C warm from driving.
 - Smaller falls open no episode, and leave an open one "not shown steady" and a repair "can't tell yet". Only the rise that ends them is a refill, and the 14 days start there.
@@ -66,6 +62,7 @@ The service record
 - A job explains a step down of at most a quarter of the adjusted pressure before it. With a larger one, the job comes first and is still a refill. The step is then judged as an unlisted one would be: a sudden drop if it goes no further, and else a leak. A fall that temperature or seepage explains is no step.
 - If a rise is within those 12 hours too, the job is placed there, as when a puncture is mended on its day. Nor does a job come before a step if the tire was last heard before the job.
 - A listed top-up that has no step in the readings is ignored if the tire leaked right through it. It's then no refill, and doesn't cut the history.
+- In a tire's history, a job that a sudden drop follows has "unknown" for the pressure that it left.
 - A job that names a wheel is for the tire that was last heard there before it, or before its day. A sensor, if it's given too, wins.
 - A job for a tire that the logs don't have is refused, as is any bad row of the record, even with `--skip-bad-rows`.
 - A warning light is put down to the vehicle's lowest tire, if that was 10% below its usual pressure, which is the upper quartile of its readings. That's never taken as less than its median while it wasn't leaking, or than its highest reading if it always was. The cause is a leak if it was leaking, and else the cold if that explains half.
