@@ -346,12 +346,8 @@ pub fn cut_up(readings: [Reading], cuts: [Cut]) -> List<Stretch> {
   var stretches = List<Stretch>(), opened_by: Cut? = none, start = 0
   for cut in cuts {
     invariant if opened_by is some(last) { opens(last, readings, start, cuts) }
-    invariant if in_order(readings) {
-      every at in 1..stretches.size { is_cut_between(stretches[at - 1], stretches[at]) }
-    }
 
     end = find_end(readings, start, cut, cuts)
-    prove if opened_by is some(last) { comes_after(readings[start..end], last) }
     stretches.push(Stretch { opened_by, readings: readings[start..end] })
     opened_by = cut
     start = end

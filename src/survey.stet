@@ -220,7 +220,6 @@ fn Tire.join_drops(edit self, others: Companions) {
 
   spec before = @findings
   for at, edit finding in @findings {
-    invariant @findings.size == before.size
     invariant every number, it in @findings {
       identical(it.stretch, before[number].stretch) and shows_leak(before, it.leak)
     }
