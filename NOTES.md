@@ -1,9 +1,7 @@
 # Notes
 
 ## Open questions about the spec
-- **Should a repair be blamed for a puncture on the log's last day?** If the record gives only that date, and no refill is heard, the repair comes before the big step and "DID NOT HOLD". It could be "can't tell yet", as it is if the record gives a time after the last reading.
-- **Is an overfill that's bled off by over a quarter a big step at its job?** It's taken as part of the top-up, as an unlisted one is, so the repair can hold. It could be a sudden drop after the job.
-- **Does a listed top-up part two drops, if the readings show no air going in?** It does, since the record says that air was added. So a tire that steps down every week, with a top-up listed between each two steps, gets sudden drops and no episode. The top-up could be ignored, as it is in the middle of a slow leak.
+- **Is a repair on its sensor's last day blamed if the day's only refill came before the puncture?** It isn't, if the record gives only the date: it comes after the last reading, and is "can't tell yet". The refill could have been the repair, which then "DID NOT HOLD".
 
 ## Rules that must always hold
 1. A drop that temperature alone explains is never called a leak. Nor does sensor noise or ordinary seepage get a sound tire called leaking.
@@ -11,9 +9,10 @@
 3. Adding air never closes a leak episode unless the later readings stay steady. However little and often it's added, it closes no episode and makes no repair hold while the readings show the tire still leaking.
 4. A repair is said to have held only if the readings after it stayed steady. A good repair still holds when the tire gets unlisted weekly air checks.
 5. A plain loss is always found, as README.md sets out, and a leak that was found is never left off the mechanic's list.
-6. The report doesn't depend on the order of the rows, or on rows that are given twice.
+6. The report and the work list don't depend on the order of the rows, in the logs or the placards, or on rows that are given twice.
 7. A tire that drops twice by itself, with no air added between, always has a leak episode, apart from the exceptions under "Air that's lost in steps".
 8. A listed job never hides a step down of over a quarter of the pressure, and such a step never closes an episode or makes a repair hold.
+9. Every tire with an open episode is on the work list, and so is every low or silent tire that wasn't replaced, whatever jobs are listed. No other tire is.
 
 ## Other rules
 Readings
@@ -34,7 +33,7 @@ Leaks and top-ups
 - A coarse sensor isn't trusted to within two of its steps. It's known by showing five different pressures, or by repeating them while its temperature changes.
 - Temperature may explain a third more than the gas law says, and the warmth of driving half more.
 - A step down that goes no further for three days is listed as a sudden drop, and not as a leak, unless it took half the pressure. README.md gives the exception for a sensor's first sample. Nearer the log's end or a top-up it's a leak.
-- A step down within three hours of a top-up is part of it, as an overfill that was bled off, unless the tire ends up plainly lower than it began.
+- A step down within three hours of a top-up is part of it, as an overfill that was bled off, unless the tire ends up plainly lower than it began. That holds for a step of over a quarter too, and at a listed job, so the repair can hold.
 - A step that leaves the tire under 30 kPa is neither a top-up nor a sudden drop, since the gas law doesn't hold for a flat tire.
 - A rate leaves out what the companions lost, or usual seepage if there are none, and is measured over the first tenth of the air. An episode's is the average over its stretches.
 - Steady readings have to fall on five days or more, stay at 30 kPa or above, and surely lose under 1% a week. That goes for a line through them all, and for some cool reading of their last three days against one of their first three.
@@ -44,6 +43,7 @@ Leaks and top-ups
 
 Air that's lost in steps
 - Two or more sudden drops with no top-up or repair between them are one leak, and aren't listed as drops. It began about the last sample before the first. Its rate is all that was lost from there to the sample just after the last, over the days between.
+- A listed top-up parts two drops even if the readings show no air going in. So a tire with one listed between each two steps gets sudden drops and no episode.
 - A slow leak before the first drop or after the last keeps its own date and rate, in the same episode.
 - A drop that three or more of a vehicle's tires had together doesn't count, and is listed. A companion had it too if it dropped at the same time, or fell by half as much then while it wasn't leaking.
 - Nor does a drop from a sensor's very first sample count.
@@ -61,8 +61,22 @@ The service record
 - A job is placed at the nearest step in the readings within 12 hours, and of two on its day, at the later.
 - A job explains a step down of at most a quarter of the adjusted pressure before it. With a larger one, the job comes first and is still a refill. The step is then judged as an unlisted one would be: a sudden drop if it goes no further, and else a leak. A fall that temperature or seepage explains is no step.
 - If a rise is within those 12 hours too, the job is placed there, as when a puncture is mended on its day. Nor does a job come before a step if the tire was last heard before the job.
+- A repair that's listed only by date, on its sensor's last day, isn't blamed for that day's puncture. It's placed at a refill only if that was heard, and no step down of over a quarter followed. Otherwise it comes after the last reading, and is "can't tell yet".
 - A listed top-up that has no step in the readings is ignored if the tire leaked right through it. It's then no refill, and doesn't cut the history.
 - In a tire's history, a job that a sudden drop follows has "unknown" for the pressure that it left.
 - A job that names a wheel is for the tire that was last heard there before it, or before its day. A sensor, if it's given too, wins.
 - A job for a tire that the logs don't have is refused, as is any bad row of the record, even with `--skip-bad-rows`.
 - A warning light is put down to the vehicle's lowest tire, if that was 10% below its usual pressure, which is the upper quartile of its readings. That's never taken as less than its median while it wasn't leaking, or than its highest reading if it always was. The cause is a leak if it was leaking, and else the cold if that explains half.
+
+The work list
+- `--due FILE` prints it in place of the report, and can't be used with `--history` or `--sensor`.
+- A tire takes the placard of the wheel where it was last heard: the row that names both, else its vehicle alone, else its wheel alone, else neither.
+- A bad row of the placards is refused, even with `--skip-bad-rows`. So are a pressure of 0 or less, and two different pressures for one vehicle and wheel.
+- Every tire needs a placard, even one that was replaced or isn't due.
+- A tire is `LOW` if its last sample, adjusted, is under 80% of its placard. That mark is rounded down to a pascal, so that 24 psi isn't under 80% of 30.
+- A tire with an open episode is `repair unproven` if a repair followed the episode's last leak, and else `leaking`, whatever top-ups it had.
+- A tire is `silent` if the date it was last heard is more than 7 days before the logs' last date.
+- A tire is replaced if, after its last reading, a sensor new to its vehicle first appeared on its wheel. It's listed only if its episode is open, as `replaced, episode still open`.
+- A sensor from another vehicle is new to this one, and a sensor that comes back isn't. So a tire whose wheel was taken in a rotation, or by the spare, stays `silent`.
+- LOW BY is `now` for a LOW tire. For another that's leaking, it's the date on which a straight line from its last sample reaches 80%, at the episode's rate or its latest leak's, whichever is faster.
+- LOW tires come first, by share of placard, then those with a date, by date, then the rest, and replaced tires last. Ties go by vehicle, wheel and sensor. Then each vehicle's rows move up to follow its first.
