@@ -17,6 +17,7 @@ pub data Cut {
   time: Moment,
   cause: Cause,
   is_bled: Bool = false,  // It's the step down that ended an overfill.
+  is_heard: Bool = true,  // false for a job that has no step in the readings
 }
 
 pub fn Cut.steps_down_from(self, before: Reading) -> Bool {
@@ -203,9 +204,26 @@ pub fn big_step_at(job: Job, readings: [Reading]) -> Cut? {
   none
 }
 
+// Says whether a job is a repair that's listed only by date, on the day of the last reading.
+fn is_last_day_repair(job: Job, readings: [Reading]) -> Bool {
+  last = readings.last() else return false
+  job.work is :repair and job.when.from < job.when.to and job.when.from <= last.time <= job.when.to
+}
+
+// Such a repair isn't blamed for its day's puncture. So it can only be a refill that was heard with
+// no big step to follow, or else come after the last reading.
+fn suits_last_day_repair(cut: Cut, readings: [Reading]) -> Bool {
+  next = readings.partition_point(it => it.time < cut.time)
+  for at in max(next, 1)..readings.size {
+    if is_big_step(readings[at - 1], readings[at]) { return false }
+  }
+
+  cut.is_heard or next == readings.size
+}
+
 // Adds a job from the service record. If the readings show a step at about that time, that was the
 // job. Of two such steps it was the later, as when a tire is pumped up for the drive to the shop.
-// A big step down wasn't the job, and comes after it.
+// A big step down wasn't the job, and comes after it, unless the job is a last day's repair.
 pub fn add_job(edit cuts: List<Cut>, job: Job, readings: [Reading]) {
   // A listed repair is never lost to another job, and no other is made up.
   claim every date: Moment {
@@ -218,7 +236,8 @@ pub fn add_job(edit cuts: List<Cut>, job: Job, readings: [Reading]) {
     :repair => :repair(job.when.from)
   }
 
-  big_step = big_step_at(job, readings)
+  is_last = is_last_day_repair(job, readings)
+  big_step = if is_last { none } else { big_step_at(job, readings) }
   var near = List<(Duration, Bool, Int)>()
   for at, cut in cuts {
     invariant every it in near {
@@ -231,9 +250,9 @@ pub fn add_job(edit cuts: List<Cut>, job: Job, readings: [Reading]) {
     if cut.cause is :drop and big_step is some(step) and step.time <= cut.time { continue }
     distance = job.when.distance(cut.since, cut.time)
     is_another_repair = job.work is :repair and cut.cause is :repair(_) and cut.cause != cause
-    if distance <= record_slack and not is_another_repair {
-      near.push((distance, cut.cause is :drop, -at))
-    }
+    if distance > record_slack or is_another_repair { continue }
+    if is_last and not suits_last_day_repair(cut, readings) { continue }
+    near.push((distance, cut.cause is :drop, -at))
   }
 
   if near.min() is some((_, _, latest)) {
@@ -245,7 +264,7 @@ pub fn add_job(edit cuts: List<Cut>, job: Job, readings: [Reading]) {
     cuts.insert(cuts.partition_point(it => it.time <= cut.time and it != step), cut)
   } else {
     at = cuts.partition_point(cut => cut.time <= job.when.to)
-    cuts.insert(at, Cut { since: job.when.from, time: job.when.to, cause })
+    cuts.insert(at, Cut { since: job.when.from, time: job.when.to, cause, is_heard: false })
   }
 }
 

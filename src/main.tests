@@ -688,6 +688,23 @@ test "a repair that leaves a tire far lower doesn't hold, or close its episode" 
   with_tool(() => { expect report_on(log, repaired: "2026-09-11") == expected })
 }
 
+test "a repair that's dated on the last day comes after that day's puncture" with scenarios {
+  expected = """
+    2 tires on 1 vehicle, 2026-09-01 to 2026-09-30
+
+    Leak episodes
+    VEHICLE  WHEEL  SENSOR  BEGAN             RATE           LOWEST   REFILLS  STATE
+    van      FL     A       about 2026-09-29  120.0 kPa/day  120 kPa  1        OPEN, refilled 2026-09-30 but not shown steady
+
+    Repairs
+    VEHICLE  WHEEL  SENSOR  DATE        RESULT
+    van      FL     A       2026-09-30  can't tell yet, needs 14 steady days without more air
+
+    """
+  log = morning_log(levels([(240, 29), (120, 1)]))
+  with_tool(() => { expect report_on(log, repaired: "2026-09-30") == expected })
+}
+
 test "a job explains a step down of exactly a quarter" with scenarios {
   log = morning_log(levels([(240, 10), (180, 20)]))
   expected = """

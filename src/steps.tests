@@ -174,7 +174,13 @@ test "a job comes before a big step down, which is reported and neither closes n
 
   // The jobs are refills, and what's found after the last of them takes in the step.
   refilled = tire.findings.find_last_where(it => it.stretch.is_refilled()) else panic("no refill")
-  if sequel is :stays and left >= 100 {
+  last_day = tire.stays[0].to.round_down(day)
+  if jobs.any(it => it.work is :repair and it.when.from == last_day and it.when.to > last_day) {
+    // A repair that's listed only by date, on the last day, comes after all the readings.
+    expect tire.findings[refilled].stretch.is_repaired()
+    expect tire.findings[refilled].stretch.readings.is_empty()
+    expect tire.findings[refilled - 1].leak is not none
+  } else if sequel is :stays and left >= 100 {
     expect tire.has_sudden_drop(refilled + 1)
     expect told(tire, "sudden drop").map(it => Text(it[12..]))
       == ["sudden drop, 200 kPa to {left} kPa"]
@@ -188,8 +194,9 @@ test "a job comes before a big step down, which is reported and neither closes n
   }
 }
 
-fn verdict_on(kpas: List<Int>, when: When) -> repairs.Verdict {
-  findings = surveyed(1h, [kpas], [Job { when, work: :repair, target: :sensor("A") }])[0].findings
+fn verdict_on(kpas: List<Int>, when: When, others: [Job] = []) -> repairs.Verdict {
+  repair = Job { when, work: :repair, target: :sensor("A") }
+  findings = surveyed(1h, [kpas], [repair] + others)[0].findings
   repairs.judge(
     findings,
     findings.find_where(it => it.stretch.is_repaired()) else panic("no repair"),
@@ -205,6 +212,35 @@ test "a repair isn't blamed for the puncture that it mended, or for an overfill"
 test "nor for a puncture that's the last to be heard before it" {
   when = When { from: on_day(10.6), to: on_day(10.6) }
   expect verdict_on([240].repeat(248) + [120, 120], when) is :unsettled
+}
+
+type Punctured = Int where 0 <= it <= 220
+
+test "nor for a puncture on the last day, if the record gives only that date" (
+  left: Punctured,
+  one: Hour,
+  other: Hour,
+) {
+  (punctured, last_heard) = (min(one, other), max(one, other))
+  kpas = [240].repeat(240 + punctured) + [Int(left)].repeat(last_heard - punctured + 1)
+  top_ups = each<List<Job>>([], [job_on(9, :top_up)], [job_on(10, :top_up)])
+  expect verdict_on(kpas, job_on(10, :repair).when, top_ups) is :unsettled
+}
+
+test "nor if that puncture came after a refill, or the evening before" {
+  kpas = each([200].repeat(244) + [240].repeat(6) + [120], [240].repeat(236) + [120].repeat(9))
+  expect verdict_on(kpas, job_on(10, :repair).when) is :unsettled
+}
+
+test "a repair is blamed if it's timed before the puncture, or the tire is heard on a later day" {
+  kpas = [240].repeat(250) + [120].repeat(14)
+  expect verdict_on(kpas, When { from: on_day(10.0), to: on_day(10.0) }) is :failed(_)
+  expect verdict_on(kpas + [120], job_on(10, :repair).when) is :failed(_)
+}
+
+test "a last day's repair is the refill that's heard after the puncture" {
+  kpas = [240].repeat(244) + [120, 120, 120] + [240, 240, 232, 224, 216]
+  expect verdict_on(kpas, job_on(10, :repair).when) is :failed(_)
 }
 
 type Settled = Int where 100 <= it <= 800
