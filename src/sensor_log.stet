@@ -14,21 +14,10 @@ pub type SensorLog {
 
 pub data Row { sensor: Text, reading: Reading }
 
-// Finds the one column among `names`, each of which stands for a unit, and says which it was.
-fn unit_column(sheet: Sheet, names: [Text]) -> (Int, Int) {
-  var found = List<(Int, Int)>()
-  for unit, name in names {
-    if sheet.find_column(name) is some(column) { found.push((column, unit)) }
-  }
-
-  [only] = found else fail BadLine { reason: "expected one column out of {names.join(", ")}" }
-  only
-}
-
 pub fn SensorLog.new(header: [u8]) -> SensorLog {
   sheet = Sheet.new(header)
-  (pressure, pressure_unit) = unit_column(sheet, PressureUnit.all.map(it => "pressure_{it.name}"))
-  (temperature, scale) = unit_column(sheet, TemperatureUnit.all.map(it => "temperature_{it.name}"))
+  (pressure, pressure_unit) = sheet.unit_column(PressureUnit.all.map(it => "pressure_{it.name}"))
+  (temperature, scale) = sheet.unit_column(TemperatureUnit.all.map(it => "temperature_{it.name}"))
   units = Units {
     pressure: PressureUnit.all[pressure_unit],
     temperature: TemperatureUnit.all[scale],

@@ -41,6 +41,17 @@ pub fn Sheet.column(self, name: Str) -> Int {
   @find_column(name) else fail BadLine { reason: "there's no column called {name}" }
 }
 
+// Finds the one column among `names`, each of which stands for a unit, and says which it was.
+pub fn Sheet.unit_column(self, names: [Text]) -> (Int, Int) {
+  var found = List<(Int, Int)>()
+  for unit, name in names {
+    if @find_column(name) is some(column) { found.push((column, unit)) }
+  }
+
+  [only] = found else fail BadLine { reason: "expected one column out of {names.join(", ")}" }
+  only
+}
+
 pub fn Sheet.read_row(edit self, line: [u8]) {
   @split(line)
   if @reader.row.size != @names.size {
