@@ -2,6 +2,7 @@
 import cli
 import io
 import ./fleet { Fleet }
+import ./placards { PlacardSheet, Placards }
 import ./sensor_log { SensorLog }
 import ./service { Entry, ServiceRecord }
 import ./sheet { BadLine }
@@ -66,4 +67,18 @@ pub fn read_service_record(file: cli.FileOrDash) -> List<Entry> {
   })
 
   entries
+}
+
+pub fn read_placards(file: cli.FileOrDash) -> Placards {
+  var placards = Placards {}, sheet: PlacardSheet? = none
+  each_line(file, line => {
+    if edit sheet is some(rows) {
+      (place, placard) = rows.read_row(line)
+      placards.add(place, placard)
+    } else {
+      sheet = PlacardSheet.new(line)
+    }
+  })
+
+  placards
 }

@@ -2,6 +2,7 @@ import cli
 import io
 import system
 import time
+import ./due
 import ./input { BadInput }
 import ./report
 import ./survey { SharedSensorId, UnknownTire }
@@ -11,10 +12,11 @@ import ./timeline
 data Options {
   logs: LogFiles,            // CSV files of readings, or - for standard input
   service: cli.FileOrDash?,  // a CSV file of repairs, top-ups and warning lights
+  due: cli.FileOrDash?,      // a CSV file of placards: print a work list in place of the report
   history: Bool,             // print each tire's history in place of the report
   sensor: Text?,             // print only this tire's history
   skip_bad_rows: Bool,       // leave out readings that can't be used, and don't stop at the first
-}
+} where due is none or (not history and sensor is none), "--due can't go with --history or --sensor"
 
 type LogFiles = List<cli.FileOrDash> where it.size > 0
 
@@ -30,11 +32,12 @@ fn run(options: Options) -> Text {
     last survey.survey(_, _) returned tires and identical(reported, tires)
   }
 
-  claim if succeeds and options.sensor is none and not options.history {
+  claim if succeeds and options.due is none and options.sensor is none and not options.history {
     last report.fleet_report(_, _, _) returned text and result == text
   }
 
   entries = if options.service is some(file) { input.read_service_record(file) } else { [] }
+  placards = options.due.map(file => (file, input.read_placards(file)))
   logs = input.read_logs(options.logs, options.skip_bad_rows)
   if logs.skipped_rows > 0 {
     io.print_error("slow-leaks: skipped {logs.skipped_rows.with_noun("bad row", "bad rows")}")
@@ -42,6 +45,16 @@ fn run(options: Options) -> Text {
 
   jobs = entries.filter_map(entry => if entry is :job(job) { job } else { none })
   tires = survey.survey(logs.fleet, jobs)
+  if placards is some((file, rows)) {
+    items = due.find_due(tires, rows) catch e {
+      fail BadInput {
+        message: "{file.text()} has no placard for {e.place.vehicle} {e.place.wheel}",
+      }
+    }
+
+    return report.work_list(tires, items, logs.units)
+  }
+
   if options.sensor is some(sensor) {
     tire = tires.first_where(it => it.sensor == sensor.upper_ascii())
       else fail BadInput { message: "the logs don't have sensor {sensor}" }

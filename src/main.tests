@@ -809,3 +809,105 @@ test "a drop is listed with both pressures, though a job and a big step come nex
     expect report_on(log, repaired: "2026-09-09").contains("2026-09-05  240 kPa to 140 kPa\n")
   })
 }
+
+const any_wheel = "vehicle,wheel,pressure_kpa\n,,240\n"
+
+// A sensor's readings at noon on each day from `first`, which is 0 for September 1.
+fn noon_rows(tire: Str, kpas: [F64], first: Int = 0) -> Text {
+  var rows = ""
+  for at, kpa in kpas {
+    rows.add("{garage.on_day(F64(first + at) + 0.5)},{tire},{kpa},20\n")
+  }
+
+  rows
+}
+
+fn sound(days: Int) -> List<F64> { levels([(240, days)]) }
+
+fn work_list_of(rows: [Text], placards: Str = any_wheel, jobs: Str = "") -> CommandResult {
+  write_file("log.csv", header + rows.join(""))
+  write_file("placards.csv", placards)
+  if jobs.is_empty() { return run_command("log.csv --due placards.csv") }
+  write_file("service.csv", "time,event,vehicle,wheel,sensor\n{jobs}")
+  run_command("log.csv --service service.csv --due placards.csv")
+}
+
+// The cells of each row of a work list, from the column `from` on.
+fn work_cells(listed: CommandResult, from: Int = 0) -> List<Text> {
+  listed.stdout.lines()[4..].map(line => {
+    line.split_text("  ").filter(it => not it.is_blank()).map(it => it.trim())[from..].join("|")
+  })
+}
+
+test "nothing is due for a cold morning, just 80% or just 7 quiet days" with scenarios {
+  rows: List<Text> = [
+    noon_rows("van,FL,A", sound(19)),
+    "2026-09-20 12:00,van,FL,A,188,-25\n",
+    noon_rows("van,FR,B", levels([(192, 19)])),
+    noon_rows("van,RL,C", sound(13)),
+  ]
+
+  with_tool(() => {
+    expect work_list_of(rows) == CommandResult {
+      stdout: "3 tires on 1 vehicle, 2026-09-01 to 2026-09-20\n\nNothing is due.\n",
+    }
+  })
+}
+
+test "a tire is low just under 80% in psi, and silent by dates and not by hours" with scenarios {
+  log = header.replace("kpa", "psi") + """
+    2026-09-09 00:00,van,FL,A,23.9,20
+    2026-09-09 00:00,van,FR,B,24,20
+    2026-09-01 23:59,van,RL,C,30,20
+    2026-09-02 00:00,van,RR,D,30,20
+    """
+  with_tool(() => {
+    write_file("log", log)
+    expect work_cells(run_command("log --due -", input: "vehicle,wheel,pressure_psi\n,,30\n")) == [
+      "van|FL|A|2026-09-09|23.9 psi|30.0 psi|now|LOW",
+      "van|RL|C|2026-09-01|30.0 psi|30.0 psi|-|silent",
+    ]
+  })
+}
+
+test "an open episode is leaking unless a repair followed its last leak" with scenarios {
+  (jobs, later, why) = each<(Str, List<F64>, Str)>(
+    ("", [], "leaking"),
+    ("2026-09-11,top-up,,,A", sound(5), "leaking"),
+    ("2026-09-11,repair,,,A", falling(3.0, 8), "leaking"),
+    ("2026-09-11,repair,,,A", sound(5), "repair unproven"),
+    ("2026-09-11,repair,,,A\n2026-09-14,top-up,,,A", sound(5), "repair unproven"),
+    ("2026-09-20,repair,,,A", [], "repair unproven"),
+    ("2026-09-10,repair,,,A", levels([(140, 5)]), "LOW, repair unproven"),
+  )
+
+  with_tool(() => {
+    listed = work_list_of([noon_rows("van,FL,A", falling(3.0, 10) + later)], jobs: jobs)
+    expect work_cells(listed, from: 7) == [why]
+  })
+}
+
+test "placards that can't be used are refused" with scenarios {
+  rows = [noon_rows("van,FL,A", sound(3)), noon_rows("van,RR,B", sound(3))]
+  with_tool(() => {
+    expect work_list_of(rows, "vehicle,wheel,pressure_kpa\nvan,FL,240\n")
+      == refused(1, "placards.csv has no placard for van RR")
+    expect work_list_of(rows, "") == refused(1, "placards.csv has no placard for van FL")
+    expect work_list_of(rows, "vehicle,wheel,pressure_kpa\nvan,,240\nvan,,250\n") == refused(
+      1,
+      "placards.csv:3: an earlier row gives another pressure for this vehicle and wheel",
+    )
+    expect run_command("log.csv --due - --skip-bad-rows", input: "{any_wheel}\nbus,,0\n")
+      == refused(1, `-:4: pressure_kpa is "0", which isn't above 0`)
+    expect run_command("log.csv --due missing") == refused(2, `"missing": no such file or folder`)
+  })
+}
+
+test "a work list can't be asked for with a history" with scenarios {
+  with_tool(() => {
+    write_file("log", header + good_row)
+    told = run_command("log --due - {each("--history", "--sensor A")}", input: any_wheel)
+    expect told.exit_code == 2 and told.stdout.is_empty()
+    expect told.stderr.contains("--due can't go with --history or --sensor")
+  })
+}

@@ -1,6 +1,7 @@
-// Words the mechanic's report.
+// Words the mechanic's report, and the work list.
 import time
 import unicode
+import ./due { Item }
 import ./episodes { Episode }
 import ./findings { steady_days }
 import ./leaks { Course }
@@ -284,4 +285,29 @@ pub fn change(tire: Tire, at: Int, units: Units) -> Text {
       if side is some(it) { units.pressure.show(it.adjusted_pressure()) } else { "unknown" }
     })
     .join(" to ")
+}
+
+const nothing_due = "\nNothing is due.\n"
+const work_headings = "VEHICLE,WHEEL,SENSOR,HEARD,PRESSURE,PLACARD,LOW BY,WHY"
+
+pub fn work_list(tires: [Tire], items: [Item], units: Units) -> Text {
+  summary(tires) + work_section(items, units)
+}
+
+fn work_section(items: [Item], units: Units) -> Text {
+  if items.is_empty() { return nothing_due }
+  section("Work list", work_headings, items.map(item => work_row(item, units)))
+}
+
+fn work_row(item: Item, units: Units) -> List<Text> {
+  [
+    item.place.vehicle,
+    item.place.wheel,
+    item.sensor,
+    "{item.heard}",
+    units.pressure.show(item.pressure),
+    units.pressure.show(item.placard),
+    if item.reasons.has(:low) { "now" } else { "-" },
+    item.reasons.map(reason => reason.words).join(", "),
+  ]
 }

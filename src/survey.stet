@@ -47,6 +47,15 @@ pub type Tire {
 
 pub spec fn Tire.samples(self) -> [Reading] { @findings.flat_map(it => it.stretch.readings) }
 
+pub fn Tire.last_stay(self) -> Stay { @stays.last() else panic("a tire was heard") }
+
+// The last stretches are empty if jobs came after the readings.
+pub fn Tire.last_sample(self) -> Reading {
+  finding =
+    @findings.last_where(it => not it.stretch.readings.is_empty()) else panic("a tire has a sample")
+  finding.stretch.readings[finding.stretch.readings.size - 1]
+}
+
 // Says whether the finding at this position is opened by a drop that's no part of a leak.
 pub fn Tire.has_sudden_drop(self, at: Size) -> Bool {
   @findings[at].stretch.opened_by?.cause is some(:drop) and not @steps.has(at)
