@@ -1,6 +1,7 @@
 // Decides which tires are due at the shop, and why.
 import time { Date }
 import ./episodes
+import ./fleet
 import ./placards { Placard, Placards }
 import ./reading { Place }
 import ./survey { Tire }
@@ -10,6 +11,7 @@ pub table Reason | words: Str {
   leaking        | "leaking"
   unproven       | "repair unproven"
   silent         | "silent"
+  replaced       | "replaced, episode still open"
 }
 
 // A tire, as it was when it was last heard.
@@ -28,22 +30,36 @@ const most_quiet_days = 7
 
 pub fn find_due(tires: [Tire], placards: Placards) -> List<Item> {
   end = tires.map(tire => tire.last_stay().to).max() else panic("there are readings")
+  newcomers = latest_newcomers(tires)
   var items = List<Item>()
   for tire in tires {
-    place = tire.last_stay().place.value
+    stay = tire.last_stay()
+    place = stay.place.value
     placard = placards.find(place) else fail NoPlacard { place }
-    item = assess(tire, placard, time.date(end))
+    is_replaced = newcomers.get(place) is some(came) and came > stay.to
+    item = assess(tire, placard, time.date(end), is_replaced)
     if not item.reasons.is_empty() { items.push(item) }
   }
 
   items
 }
 
+// For each wheel, the last time that a sensor new to its vehicle first appeared on it.
+fn latest_newcomers(tires: [Tire]) -> Map<Place, Moment> {
+  var latest = Map<Place, Moment>()
+  for stay in tires.flat_map(tire => fleet.first_stays(tire.stays)) {
+    edit came = latest.get_or_insert(stay.place.value, stay.from)
+    came = max(came, stay.from)
+  }
+
+  latest
+}
+
 // The lowest pressure that isn't low. It's rounded down, since pressures in psi are rounded too,
 // and one of just 80% could otherwise fall short.
 fn low_mark(placard: Placard) -> Int { 4 * placard / 5 }
 
-fn assess(tire: Tire, placard: Placard, last_date: Date) -> Item {
+fn assess(tire: Tire, placard: Placard, last_date: Date, is_replaced: Bool) -> Item {
   stay = tire.last_stay()
   heard = time.date(stay.to)
   pressure = tire.last_sample().adjusted_pressure()
@@ -56,5 +72,9 @@ fn assess(tire: Tire, placard: Placard, last_date: Date) -> Item {
   }
 
   if time.days_between(heard, last_date) > most_quiet_days { reasons.push(:silent) }
+  if is_replaced {
+    reasons = if open is none { [] } else { [:replaced] }
+  }
+
   Item { sensor: tire.sensor, place: stay.place.value, heard, pressure, placard, reasons }
 }

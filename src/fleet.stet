@@ -67,6 +67,16 @@ pub fn stays(history: [Reading]) -> List<Stay> {
   })
 }
 
+// Returns the stays with which a sensor first came to each of its vehicles.
+pub fn first_stays(route: [Stay]) -> List<Stay> {
+  var firsts = List<Stay>()
+  for stay in route {
+    if not firsts.any(it => it.place.vehicle == stay.place.vehicle) { firsts.push(stay) }
+  }
+
+  firsts
+}
+
 // Returns two vehicles that seem to use the same id for different sensors. A tire may be lent for a
 // day, but it isn't lent and returned again and again.
 pub fn rival_vehicles(history: [Reading]) -> (Text, Text)? {

@@ -911,3 +911,42 @@ test "a work list can't be asked for with a history" with scenarios {
     expect told.stderr.contains("--due can't go with --history or --sensor")
   })
 }
+
+test "a replaced tire is listed only if its episode is open, and a rotation replaces nothing"
+    with scenarios {
+  rows = [
+    noon_rows("bus,FL,A", falling(4.0, 15)),
+    noon_rows("bus,FR,B", sound(15)),
+    noon_rows("bus,RL,C", sound(30)),
+    noon_rows("van,FL,D", sound(10)),
+    noon_rows("van,RL,E", sound(15)),
+    noon_rows("van,FL,E", sound(15), first: 15),
+    noon_rows("bus,FL,N", sound(15), first: 15),
+    noon_rows("bus,FR,M", sound(15), first: 15),
+  ]
+
+  with_tool(() => {
+    expect work_cells(work_list_of(rows)).sorted() == [
+      "bus|FL|A|2026-09-15|184 kPa|240 kPa|-|replaced, episode still open",
+      "van|FL|D|2026-09-10|240 kPa|240 kPa|-|silent",
+    ]
+  })
+}
+
+test "only a sensor that's new to the vehicle, and comes after the last reading, replaces a tire"
+    with scenarios {
+  // Tire A is low, and is last heard on day 4. These are B's wheels on days 0, 2, 4, 6 and 8.
+  (route, is_replaced) = each<([Str; 5], Bool)>(
+    (["bus,FL", "bus,FL", "bus,FL", "van,FL", "van,FL"], true),
+    (["bus,FL", "bus,FL", "bus,FL", "van,FL", "van,RR"], true),
+    (["bus,FL", "bus,FL", "van,FL", "van,FL", "van,FL"], false),
+    (["bus,FL", "bus,FL", "bus,FL", "van,RR", "van,FL"], false),
+    (["van,FL", "bus,FL", "bus,FL", "van,FL", "van,FL"], false),
+  )
+
+  var rows: List<Text> = [noon_rows("van,FL,A", levels([(150, 5)]))]
+  for at, place in route { rows.push(noon_rows("{place},B", sound(1), first: 2 * at)) }
+  with_tool(() => {
+    expect work_list_of(rows).stdout.contains("Nothing is due.") == is_replaced
+  })
+}
