@@ -1,9 +1,9 @@
 // Decides which tires are due at the shop, and why.
 import time { Date }
-import ./episodes
+import ./episodes { Episode }
 import ./fleet
 import ./placards { Placard, Placards }
-import ./reading { Place }
+import ./reading { Place, day }
 import ./survey { Tire }
 
 pub table Reason | words: Str {
@@ -14,6 +14,8 @@ pub table Reason | words: Str {
   replaced       | "replaced, episode still open"
 }
 
+pub type Urgency = low | low_by(Date) | undated | replaced
+
 // A tire, as it was when it was last heard.
 pub data Item {
   sensor: Text,
@@ -22,6 +24,7 @@ pub data Item {
   pressure: Int,  // pascals at 20 °C
   placard: Placard,
   reasons: List<Reason>,
+  urgency: Urgency,
 }
 
 pub data NoPlacard { place: Place }
@@ -76,5 +79,26 @@ fn assess(tire: Tire, placard: Placard, last_date: Date, is_replaced: Bool) -> I
     reasons = if open is none { [] } else { [:replaced] }
   }
 
-  Item { sensor: tire.sensor, place: stay.place.value, heard, pressure, placard, reasons }
+  urgency: Urgency = if is_replaced {
+    :replaced
+  } else if reasons.has(:low) {
+    :low
+  } else if open is some(episode) and reasons.has(:leaking) {
+    :low_by(date_reaching(low_mark(placard), tire, episode))
+  } else {
+    :undated
+  }
+
+  Item { sensor: tire.sensor, place: stay.place.value, heard, pressure, placard, reasons, urgency }
+}
+
+// Follows a straight line down from the last sample. The time is rounded to a second, so that the
+// last digits of a rate can't move a midnight into the day before.
+fn date_reaching(pressure: Int, tire: Tire, episode: Episode) -> Date {
+  courses = episode.courses(tire.findings)
+  rate = max(episodes.average_rate(courses), courses[courses.size - 1].rate)
+  sample = tire.last_sample()
+  days = F64(sample.adjusted_pressure() - pressure) / rate
+  seconds = (days * F64(day.seconds())).round().to_int() else panic("a leak loses air")
+  time.date(sample.time + Duration.from_seconds(seconds))
 }

@@ -1,5 +1,7 @@
 // Joins a tire's leaking stretches into episodes, which last until the tire is shown to hold air.
 import ./findings { Finding }
+import ./leaks { Course }
+import ./trend
 
 // These are positions among a tire's findings: the first and the last that leaked, and the one
 // that showed the tire's recovery.
@@ -64,3 +66,17 @@ pub fn find_episodes(findings: [Finding]) -> List<Episode> {
   if open is some(episode) { episodes.push(episode) }
   episodes
 }
+
+// A leak that came in steps has one course, though it runs through several findings.
+pub fn Episode.courses(self, findings: [Finding]) -> List<Course> {
+  var courses = findings[@first..@last + 1].filter_map(it => it.leak?.course)
+  courses.dedup()
+  courses
+}
+
+// An episode's rate, in pascals a day.
+pub fn average_rate(courses: [Course]) -> F64 {
+  courses.sum(it => it.rate * days_falling(it)) / courses.sum(days_falling)
+}
+
+fn days_falling(course: Course) -> F64 { trend.in_days(course.lowest.time - course.began) }

@@ -950,3 +950,31 @@ test "only a sensor that's new to the vehicle, and comes after the last reading,
     expect work_list_of(rows).stdout.contains("Nothing is due.") == is_replaced
   })
 }
+
+test "LOW BY goes by the unrounded rate of the episode or its latest leak, whichever is faster"
+    with scenarios {
+  (kpas, low_by) = each<(List<F64>, Str)>(
+    (falling(2.0, 20) + falling(4.0, 8), "2026-10-03"),  // 20 kPa to go, at 4 a day
+    (falling(4.0, 11) + falling(2.0, 11), "2026-10-01"),  // 28 kPa to go, at 3 a day
+    (falling(0.84, 41), "2026-10-28"),  // 14.4 kPa to go, which would take a day more at 0.8
+    (levels([(240, 6), (225, 4), (210, 10)]), "2026-09-23"),  // 18 kPa to go, at 6 a day
+    (falling(2.0, 25), "2026-09-25"),  // It's at just 80%.
+  )
+
+  with_tool(() => {
+    listed = work_list_of([noon_rows("van,FL,A", kpas), noon_rows("van,FR,B", sound(kpas.size))])
+    expect work_cells(listed, from: 6) == ["{low_by}|leaking"]
+  })
+}
+
+test "LOW BY may be past, and may fall on the stroke of midnight" with scenarios {
+  kpa_a_day = each(1, 2, 3, 4)
+  rows = [
+    noon_rows("van,FL,A", falling(F64(kpa_a_day), 36 / kpa_a_day)),
+    noon_rows("van,FR,B", sound(60)),
+  ]
+  with_tool(() => {
+    expect work_cells(work_list_of(rows.map(it => it.replace("T12:", "T00:"))), from: 6)
+      == ["{time.date(garage.on_day(F64(48 / kpa_a_day)))}|leaking, silent"]
+  })
+}

@@ -11,7 +11,6 @@ import ./repairs
 import ./service { Complaint }
 import ./steps
 import ./survey { Tire }
-import ./trend
 import ./units { Units }
 
 pub fn fleet_report(tires: [Tire], complaints: [Complaint], units: Units) -> Text {
@@ -119,9 +118,8 @@ fn episode_rows(tires: [Tire], units: Units) -> List<List<Text>> {
 fn episode_row(tire: Tire, episode: Episode, units: Units) -> EpisodeRow {
   claim tells_of_episode(result.cells, tire, episode)
 
-  var courses = tire.findings[episode.first..episode.last + 1].filter_map(it => it.leak?.course)
-  courses.dedup()
-  rate = courses.sum(it => it.rate * days_falling(it)) / courses.sum(days_falling)
+  courses = episode.courses(tire.findings)
+  rate = episodes.average_rate(courses)
   lowest = courses.map(it => it.lowest.adjusted_pressure()).min() else panic("an episode leaks")
   end = episode.closed_by else (tire.findings.size - 1)
   refills = tire.findings[episode.first + 1..end + 1].count(it => it.stretch.is_refilled())
@@ -136,8 +134,6 @@ fn episode_row(tire: Tire, episode: Episode, units: Units) -> EpisodeRow {
   is_closed = episode.closed_by is not none
   EpisodeRow { is_closed, rate, cells: whereabouts(tire, courses[0].began) + cells }
 }
-
-fn days_falling(course: Course) -> F64 { trend.in_days(course.lowest.time - course.began) }
 
 fn state(tire: Tire, episode: Episode, latest: Course) -> Text {
   if episode.closed_by is some(at) {
@@ -307,7 +303,15 @@ fn work_row(item: Item, units: Units) -> List<Text> {
     "{item.heard}",
     units.pressure.show(item.pressure),
     units.pressure.show(item.placard),
-    if item.reasons.has(:low) { "now" } else { "-" },
+    low_by(item),
     item.reasons.map(reason => reason.words).join(", "),
   ]
+}
+
+fn low_by(item: Item) -> Text {
+  match item.urgency {
+    :low => "now"
+    :low_by(date) => "{date}"
+    :undated | :replaced => "-"
+  }
 }
