@@ -44,7 +44,22 @@ pub fn find_due(tires: [Tire], placards: Placards) -> List<Item> {
     if not item.reasons.is_empty() { items.push(item) }
   }
 
-  items
+  in_booking_order(items)
+}
+
+// The most urgent come first, and each brings the rest of its vehicle's, so one visit covers them.
+fn in_booking_order(take items: List<Item>) -> List<Item> {
+  items.sort_by(it => (it.rank(), it.place.vehicle[..], it.place.wheel[..], it.sensor[..]))
+  items.group_by(it => it.place.vehicle).values().flat_map(visit => visit)
+}
+
+fn Item.rank(self) -> (Int, F64) {
+  match @urgency {
+    :low => (0, F64(@pressure) / F64(@placard))
+    :low_by(date) => (1, F64(date.day_number()))
+    :undated => (2, 0.0)
+    :replaced => (3, 0.0)
+  }
 }
 
 // For each wheel, the last time that a sensor new to its vehicle first appeared on it.

@@ -926,9 +926,9 @@ test "a replaced tire is listed only if its episode is open, and a rotation repl
   ]
 
   with_tool(() => {
-    expect work_cells(work_list_of(rows)).sorted() == [
-      "bus|FL|A|2026-09-15|184 kPa|240 kPa|-|replaced, episode still open",
+    expect work_cells(work_list_of(rows)) == [
       "van|FL|D|2026-09-10|240 kPa|240 kPa|-|silent",
+      "bus|FL|A|2026-09-15|184 kPa|240 kPa|-|replaced, episode still open",
     ]
   })
 }
@@ -976,5 +976,97 @@ test "LOW BY may be past, and may fall on the stroke of midnight" with scenarios
   with_tool(() => {
     expect work_cells(work_list_of(rows.map(it => it.replace("T12:", "T00:"))), from: 6)
       == ["{time.date(garage.on_day(F64(48 / kpa_a_day)))}|leaking, silent"]
+  })
+}
+
+test "the work list has the most urgent vehicle first, with all of its tires" with scenarios {
+  rows = [
+    noon_rows("bus,FL,A", falling(2.0, 20)),
+    noon_rows("bus,FR,B", sound(20)),
+    noon_rows("bus,RL,C", sound(12)),
+    noon_rows("car,FL,D", falling(3.0, 20)),
+    noon_rows("car,FR,E", sound(20)),
+    noon_rows("cab,FL,F", falling(2.0, 12)),
+    noon_rows("cab,FR,G", sound(20)),
+    noon_rows("van,FL,H", sound(20)),
+    noon_rows("van,FR,I", falling(1.0, 20)),
+    noon_rows("van,RL,J", levels([(155, 20)])),
+  ]
+
+  expected = """
+    10 tires on 4 vehicles, 2026-09-01 to 2026-09-20
+
+    Work list
+    VEHICLE  WHEEL  SENSOR  HEARD       PRESSURE  PLACARD  LOW BY      WHY
+    van      RL     J       2026-09-20  155 kPa   240 kPa  now         LOW
+    van      FR     I       2026-09-20  221 kPa   240 kPa  2026-10-19  leaking
+    car      FL     D       2026-09-20  183 kPa   240 kPa  now         LOW, leaking
+    bus      FL     A       2026-09-20  202 kPa   240 kPa  2026-09-25  leaking
+    bus      RL     C       2026-09-12  240 kPa   240 kPa  -           silent
+    cab      FL     F       2026-09-12  218 kPa   240 kPa  2026-09-25  leaking, silent
+
+    """
+  with_tool(() => {
+    expect work_list_of(rows) == CommandResult { stdout: expected }
+  })
+}
+
+test "low tires go by their share of the placard where they were last heard" with scenarios {
+  rows = [
+    noon_rows("van,FL,A", levels([(230, 10)])),
+    noon_rows("van,RL,A", levels([(230, 10)]), first: 10),
+    noon_rows("van,RL,B", levels([(230, 10)])),
+    noon_rows("van,FL,B", levels([(230, 10)]), first: 10),
+  ] + ["cab,FL,C", "cab,RL,D", "car,FL,E", "car,RL,F"].map(it => noon_rows(it, levels([(190, 20)])))
+
+  placards = "wheel,pressure_bar,vehicle\n,2.4,\nRL,2.8,\nrl,3.0,van\n,2.2,cab\n,7.6,lorry\n"
+  with_tool(() => {
+    expect work_cells(work_list_of(rows, placards)) == [
+      "car|RL|F|2026-09-20|190 kPa|280 kPa|now|LOW",
+      "car|FL|E|2026-09-20|190 kPa|240 kPa|now|LOW",
+      "van|RL|A|2026-09-20|230 kPa|300 kPa|now|LOW",
+    ]
+  })
+}
+
+test "a top-up puts off the date, a repair takes it away, and one that held clears the tire"
+    with scenarios {
+  rows = [
+    noon_rows("a,FL,A", falling(2.0, 20) + falling(4.0, 8)),
+    noon_rows("b,FL,C", falling(2.0, 24) + sound(4)),
+    noon_rows("c,FL,E", falling(2.0, 24) + sound(4)),
+    noon_rows("d,FL,G", falling(3.0, 10) + sound(18)),
+    noon_rows("e,FL,I", falling(3.0, 28)),
+  ] + ["a,FR,B", "b,FR,D", "c,FR,F", "d,FR,H", "e,FR,J"].map(it => noon_rows(it, sound(28)))
+
+  jobs = """
+    2026-09-25,top-up,b,FL,
+    2026-09-25,repair,c,FL,
+    2026-09-11,repair,d,FL,
+    2026-09-28 16:00,repair,e,FL,
+    """
+  with_tool(() => {
+    expect work_cells(work_list_of(rows, jobs: jobs)) == [
+      "e|FL|I|2026-09-28|159 kPa|240 kPa|now|LOW, repair unproven",
+      "a|FL|A|2026-09-28|212 kPa|240 kPa|2026-10-03|leaking",
+      "b|FL|C|2026-09-28|240 kPa|240 kPa|2026-10-22|leaking",
+      "c|FL|E|2026-09-28|240 kPa|240 kPa|-|repair unproven",
+    ]
+  })
+}
+
+test "ties go by vehicle, wheel and sensor, whatever the hour at which tires get low"
+    with scenarios {
+  kpas = each(levels([(150, 12)]), falling(2.0, 12))
+  rows = [
+    noon_rows("van,FL,A", kpas).replace("T12:", "T08:"),
+    noon_rows("bus,FR,B", kpas),
+    noon_rows("bus,FL,D", kpas),
+    noon_rows("bus,FL,C", kpas),
+    noon_rows("bus,RL,E", sound(12)),
+  ]
+
+  with_tool(() => {
+    expect work_cells(work_list_of(rows), from: 2).map(it => Text(it[..1])) == ["C", "D", "B", "A"]
   })
 }
