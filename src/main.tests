@@ -1070,3 +1070,97 @@ test "ties go by vehicle, wheel and sensor, whatever the hour at which tires get
     expect work_cells(work_list_of(rows), from: 2).map(it => Text(it[..1])) == ["C", "D", "B", "A"]
   })
 }
+
+type Sensor = a | b | c | d
+type Vehicle = bus | van
+type Wheel = fl | rr
+type Wait = Int where 0 <= it <= 4
+
+data Sighting { sensor: Sensor, vehicle: Vehicle, wheel: Wheel, level: Level }
+
+type Deed = heard(Sighting) | repair(Sensor) | top_up(Sensor)
+
+// Returns the sightings with their days, and the rows of the service record. Each deed comes an
+// even number of days after the last, so that no id seems to be used by two vehicles.
+fn fleet_story(deeds: [(Wait, Deed)]) -> (List<(Int, Sighting)>, List<Text>) {
+  var seen = Sensor.all.map(sensor => {
+    (Int(sensor), Sighting { sensor, vehicle: :van, wheel: :fl, level: :full })
+  })
+
+  var record = List<Text>(), today = 6
+  for (wait, deed) in deeds {
+    today += 2 * wait
+    date = time.date(garage.on_day(F64(today)))
+    match deed {
+      :heard(it) => {
+        seen.retain(((day, other)) => day != today or other.sensor != it.sensor)
+        seen.push((today, it))
+      }
+      :repair(sensor) => record.push("{date},repair,,,{sensor}\n")
+      :top_up(sensor) => record.push("{date},top-up,,,{sensor}\n")
+    }
+  }
+
+  (seen, record)
+}
+
+// Works out WHY from the ticket's words, with "open" for either reason that an open episode gives.
+fn model_why(seen: [(Int, Sighting)], sensor: Sensor, is_open: Bool) -> Text {
+  (heard, last) = seen.last_where(it => it.1.sensor == sensor) else panic("each is heard")
+  is_replaced = seen.any(((day, other)) => {
+    day > heard
+      and (other.vehicle, other.wheel) == (last.vehicle, last.wheel)
+      and not seen.any(((before, it)) => {
+        before < day and it.sensor == other.sensor and it.vehicle == other.vehicle
+      })
+  })
+
+  if is_replaced {
+    return if is_open { "replaced, episode still open" } else { "" }
+  }
+
+  var why = List<Text>()
+  if last.level.kpa < if last.vehicle is :bus { 225 } else { 200 } { why.push("LOW") }
+  if is_open { why.push("open") }
+  if seen.any(it => it.0 > heard + 7) { why.push("silent") }
+  why.join(", ")
+}
+
+test "the work list has just the tires that are due, however the rows are jumbled" (
+  deeds: List<(Wait, Deed)>,
+  seed: u8,
+) with scenarios {
+  (seen, record) = fleet_story(deeds)
+  rows = seen.map(((day, it)) => {
+    noon_rows("{it.vehicle},{it.wheel},{it.sensor}", [F64(it.level.kpa)], first: day)
+  })
+
+  placards: List<Text> = [",,250\n", ",FL,240\n", "van,,250\n", "bus,,281.25\n"]
+  heading = "vehicle,wheel,pressure_kpa\n"
+  var rng = random.new(Int(seed))
+  with_tool(() => {
+    // The line break has a service record written even if there are no jobs.
+    listed = work_list_of(rows, heading + placards.join(""), record.join("") + "\n")
+    report = run_command("log.csv --service service.csv").stdout
+    var expected = List<Text>()
+    for sensor in Sensor.all {
+      id = sensor.name.upper_ascii()
+      is_open = report.lines().any(it => it.contains("  {id}  ") and it.contains("OPEN"))
+      why = model_why(seen, sensor, is_open)
+      if not why.is_empty() { expected.push("{id} {why}") }
+    }
+
+    cells = if listed.stdout.ends_with("Nothing is due.\n") { [] } else { work_cells(listed) }
+    found = cells.map(row => {
+      [_, _, id, _, _, _, _, why] = row.split('|').list() else panic("a row has eight cells")
+      "{id} {why.replace("leaking", "open").replace("repair unproven", "open")}"
+    })
+
+    expect found.sorted() == expected
+    expect listed == work_list_of(
+      [jumbled(rows, edit rng)],
+      heading + jumbled(placards, edit rng),
+      jumbled(record, edit rng) + "\n",
+    )
+  })
+}

@@ -112,6 +112,24 @@ def mistake(tire, episodes, repairs):
         return "the repair was misjudged"
 
 
+def work_list_mistakes(command, tires):
+    """The tires that still leak are due, and no others are, since drivers top up what's low."""
+    with open("placards.csv", "w") as placards:
+        placards.write("vehicle,wheel,pressure_kpa\n")
+        placards.writelines(f"{tire.sensor.split('-')[0].lower()},,{tire.full}\n" for tire in tires)
+
+    started = time.time()
+    command = command + ["--due", "placards.csv"]
+    due = rows_of(subprocess.run(command, check=True, stdout=subprocess.PIPE, text=True).stdout, "Work list")
+    print(f"{len(due)} tires are due, {time.time() - started:.1f} s")
+    return [
+        f"{tire.sensor}: the work list is wrong: {due.get(tire.sensor)}"
+        for tire in tires
+        if [row[-1].removeprefix("LOW, ") for row in due.get(tire.sensor, [])]
+        != (["leaking"] if tire.began and not (tire.repaired and tire.holds) else [])
+    ]
+
+
 def main():
     vehicles = int(sys.argv[1]) if len(sys.argv) > 1 else 100
     with open("log.csv", "w") as log, open("service.csv", "w") as record:
@@ -135,6 +153,7 @@ def main():
     print(f"{len(leaking)} leaks, {close} of them with a start that's close")
     if close < 0.85 * len(leaking):
         mistakes.append("too few starts are close")
+    mistakes += work_list_mistakes(command, tires)
     sys.exit("\n".join(mistakes) or None)
 
 
