@@ -67,8 +67,21 @@ pub fn stays(history: [Reading]) -> List<Stay> {
   })
 }
 
+pub spec fn is_new_to_vehicle(route: [Stay], at: Int) -> Bool {
+  0 <= at < route.size
+    and every earlier in 0..at { route[earlier].place.vehicle != route[at].place.vehicle }
+}
+
 // Returns the stays with which a sensor first came to each of its vehicles.
 pub fn first_stays(route: [Stay]) -> List<Stay> {
+  claim every at, stay in route {
+    if is_new_to_vehicle(route, at) { result.has(stay) }
+  }
+
+  claim every first in result {
+    any at, stay in route { stay == first and is_new_to_vehicle(route, at) }
+  }
+
   var firsts = List<Stay>()
   for stay in route {
     if not firsts.any(it => it.place.vehicle == stay.place.vehicle) { firsts.push(stay) }

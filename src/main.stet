@@ -36,6 +36,22 @@ fn run(options: Options) -> Text {
     last report.fleet_report(_, _, _) returned text and result == text
   }
 
+  // So is the work list, by the placards that were read.
+  claim before due.find_due(assessed, rows) {
+    last survey.survey(_, _) returned tires
+      and identical(assessed, tires)
+      and last input.read_placards(_) returned placards
+      and identical(rows, placards)
+  }
+
+  claim before report.work_list(_, listed, _) {
+    last due.find_due(_, _) returned items and identical(listed, items)
+  }
+
+  claim if succeeds and options.due is not none {
+    last report.work_list(_, _, _) returned text and result == text
+  }
+
   entries = if options.service is some(file) { input.read_service_record(file) } else { [] }
   placards = options.due.map(file => (file, input.read_placards(file)))
   logs = input.read_logs(options.logs, options.skip_bad_rows)

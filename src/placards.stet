@@ -24,7 +24,26 @@ pub fn Placards.add(edit self, place: Place, placard: Placard) {
   @by_place[place] = placard
 }
 
+spec fn fits(row: Place, place: Place) -> Bool {
+  (row.vehicle == "" or row.vehicle == place.vehicle)
+    and (row.wheel == "" or row.wheel == place.wheel)
+}
+
+spec fn closeness(row: Place) -> Int {
+  (if row.vehicle == "" { 0 } else { 2 }) + (if row.wheel == "" { 0 } else { 1 })
+}
+
 pub fn Placards.find(self, place: Place) -> Placard? {
+  // A wheel has a placard if any row fits it, and takes that of the row that fits most closely.
+  claim (result is none) == every row, _ in @by_place { not fits(row, place) }
+  claim every row, placard in @by_place {
+    if fits(row, place) and every other, _ in @by_place {
+      if fits(other, place) { closeness(other) <= closeness(row) }
+    } {
+      result == placard
+    }
+  }
+
   @by_place.get(place)
     else @by_place.get(Place { ..place, wheel: "" })
     else @by_place.get(Place { ..place, vehicle: "" })

@@ -287,12 +287,24 @@ const nothing_due = "\nNothing is due.\n"
 const work_headings = "VEHICLE,WHEEL,SENSOR,HEARD,PRESSURE,PLACARD,LOW BY,WHY"
 
 pub fn work_list(tires: [Tire], items: [Item], units: Units) -> Text {
+  claim result.ends_with(work_section(items, units))
+
   summary(tires) + work_section(items, units)
 }
 
 fn work_section(items: [Item], units: Units) -> Text {
+  claim (result == nothing_due) == items.is_empty()
+  claim items.is_empty() or result == section("Work list", work_headings, work_rows(items, units))
+
   if items.is_empty() { return nothing_due }
-  section("Work list", work_headings, items.map(item => work_row(item, units)))
+  section("Work list", work_headings, work_rows(items, units))
+}
+
+fn work_rows(items: [Item], units: Units) -> List<List<Text>> {
+  claim result.size == items.size
+  claim every at, item in items { result[at].get(2) == item.sensor }
+
+  items.map(item => work_row(item, units))
 }
 
 fn work_row(item: Item, units: Units) -> List<Text> {

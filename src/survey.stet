@@ -51,6 +51,8 @@ pub fn Tire.last_stay(self) -> Stay { @stays.last() else panic("a tire was heard
 
 // The last stretches are empty if jobs came after the readings.
 pub fn Tire.last_sample(self) -> Reading {
+  claim @samples().last() == result
+
   finding =
     @findings.last_where(it => not it.stretch.readings.is_empty()) else panic("a tire has a sample")
   finding.stretch.readings[finding.stretch.readings.size - 1]
