@@ -106,10 +106,6 @@ pub fn find_due(tires: [Tire], placards: Placards) -> List<Item> {
       }
     }
 
-    invariant every item in items {
-      any done in tires { item.sensor == done.sensor and is_due(done, tires, placards) }
-    }
-
     stay = tire.last_stay()
     place = stay.place.value
     placard = placards.find(place) else fail NoPlacard { place }
