@@ -82,9 +82,15 @@ pub fn first_stays(route: [Stay]) -> List<Stay> {
     any at, stay in route { stay == first and is_new_to_vehicle(route, at) }
   }
 
-  var firsts = List<Stay>()
-  for stay in route {
-    if not firsts.any(it => it.place.vehicle == stay.place.vehicle) { firsts.push(stay) }
+  var firsts = List<Stay>(), vehicles = Set<Text>()
+  for at, stay in route {
+    invariant every vehicle in vehicles {
+      any it in route[..at] { it.place.vehicle == vehicle }
+    }
+
+    if vehicles.has(stay.place.vehicle) { continue }
+    vehicles.add(stay.place.vehicle)
+    firsts.push(stay)
   }
 
   firsts
