@@ -69,14 +69,9 @@ The service record
 - A warning light is put down to the vehicle's lowest tire, if that was 10% below its usual pressure, which is the upper quartile of its readings. That's never taken as less than its median while it wasn't leaking, or than its highest reading if it always was. The cause is a leak if it was leaking, and else the cold if that explains half.
 
 The work list
-- `--due FILE` prints it in place of the report, and can't be used with `--history` or `--sensor`.
-- A tire takes the placard of the wheel where it was last heard: the row that names both, else its vehicle alone, else its wheel alone, else neither.
 - A bad row of the placards is refused, even with `--skip-bad-rows`. So are a pressure of 0 or less, and two different pressures for one vehicle and wheel.
 - Every tire needs a placard, even one that was replaced or isn't due.
-- A tire is `LOW` if its last sample, adjusted, is under 80% of its placard. That mark is rounded down to a pascal, so that 24 psi isn't under 80% of 30.
-- A tire with an open episode is `repair unproven` if a repair followed the episode's last leak, and else `leaking`, whatever top-ups it had.
-- A tire is `silent` if the date it was last heard is more than 7 days before the logs' last date.
-- A tire is replaced if, after its last reading, a sensor new to its vehicle first appeared on its wheel. It's listed only if its episode is open, as `replaced, episode still open`.
-- A sensor from another vehicle is new to this one, and a sensor that comes back isn't. So a tire whose wheel was taken in a rotation, or by the spare, stays `silent`.
-- LOW BY is `now` for a LOW tire. For another that's leaking, it's the date on which a straight line from its last sample reaches 80%, at the episode's rate or its latest leak's, whichever is faster.
-- LOW tires come first, by share of placard, then those with a date, by date, then the rest, and replaced tires last. Ties go by vehicle, wheel and sensor. Then each vehicle's rows move up to follow its first.
+- The mark of 80% is rounded down to a pascal, so that 24 psi isn't under 80% of 30. A tire is judged before its pressure is rounded for printing, so one that shows 192 kPa of 240 may be `LOW`.
+- A sensor from another vehicle is new to this one, and a sensor that comes back isn't. So a tire whose wheel was taken in a rotation, or by the spare, isn't replaced, and stays `silent`.
+- A repair that's listed for after the last reading counts as following the leak, however far off its date is.
+- Ties in the order go by vehicle, wheel and sensor. Tires that will be low on the same date are tied, whatever the hour.

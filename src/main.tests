@@ -274,11 +274,17 @@ test "any story is told the same if its log and its record are jumbled" (
 const example_log: [u8] = embed "../examples/readings.csv"
 const example_record: [u8] = embed "../examples/service.csv"
 const example_report: [u8] = embed "../examples/report.txt"
+const example_placards: [u8] = embed "../examples/placards.csv"
+const example_work_list: [u8] = embed "../examples/work-list.txt"
 
 test "the README's example" with scenarios {
   with_tool(() => {
     write_file("record", example_record)
     expect run_command("- --service record", input: example_log).stdout.bytes == example_report
+
+    write_file("placards", example_placards)
+    expect run_command("- --service record --due placards", input: example_log).stdout.bytes
+      == example_work_list
   })
 }
 
