@@ -1,18 +1,20 @@
 # Notes
 
 ## Open questions about the spec
-- **Is a repair on its sensor's last day blamed if the day's only refill came before the puncture?** It isn't, if the record gives only the date: it comes after the last reading, and is "can't tell yet". The refill could have been the repair, which then "DID NOT HOLD".
+- **Can a tire's first listed job be an air check?** It can, if it's a top-up with no step, since no job came in the 5 days before it. Otherwise the first check after an unlisted refill would restart the 14 days.
+- **Can the 14 days start at an air check?** They can, if it isn't within steady days, since it's then a refill. So weekly checks close a leak that stopped by itself, as one listed top-up does, though it stays open if none is listed.
 
 ## Rules that must always hold
 1. A drop that temperature alone explains is never called a leak. Nor does sensor noise or ordinary seepage get a sound tire called leaking.
 2. A tire's history follows its sensor when it moves to another wheel or vehicle.
 3. Adding air never closes a leak episode unless the later readings stay steady. However little and often it's added, it closes no episode and makes no repair hold while the readings show the tire still leaking.
-4. A repair is said to have held only if the readings after it stayed steady. A good repair still holds when the tire gets unlisted weekly air checks.
+4. A repair is said to have held only if the readings after it stayed steady. A good repair holds whether or not its weekly air checks are listed.
 5. A plain loss is always found, as README.md sets out, and a leak that was found is never left off the mechanic's list.
 6. The report and the work list don't depend on the order of the rows, in the logs or the placards, or on rows that are given twice.
 7. A tire that drops twice by itself, with no air added between, always has a leak episode, apart from the exceptions under "Air that's lost in steps".
 8. A listed job never hides a step down of over a quarter of the pressure, and such a step never closes an episode or makes a repair hold.
 9. Every tire with an open episode is on the work list, and so is every low or silent tire that wasn't replaced, whatever jobs are listed. No other tire is.
+10. The rules for air checks change nothing for a tire that has none, or that has no episode and no repair.
 
 ## Other rules
 Readings
@@ -28,7 +30,7 @@ Leaks and top-ups
 - A leak is a loss of more than 1% of the air a week, about 2 psi a month in a car tire.
 - A fall of up to 25 kPa that all the tires share is no leak, since weather and altitude could cause it, even within an hour. Unless it keeps repeating, it takes three tires to show that. So equal leaks in them all that are always topped up before that are missed. However much the companions lose between their own top-ups, they excuse no more than that.
 - It takes three tires to excuse a fall, so a motorcycle that loses 20 kPa in both has two leaks. A step down that all the tires share is listed as a sudden drop in each, if it lasts three days.
-- Staying steady takes 14 days without more air, and a leak that starts after that is a new episode. A listed top-up restarts the 14 days, so if the record lists one every week, no episode closes.
+- Staying steady takes 14 days without more air, and a leak that starts after that is a new episode. A listed top-up restarts the 14 days, unless it's an air check.
 - A change counts by itself only if it's over 2.5% of the air, or up to 6% for a noisy sensor, beyond what temperature could explain. A smaller top-up is seen only if the record lists it, or as one of the rises below.
 - A coarse sensor isn't trusted to within two of its steps. It's known by showing five different pressures, or by repeating them while its temperature changes.
 - Temperature may explain a third more than the gas law says, and the warmth of driving half more.
@@ -61,12 +63,20 @@ The service record
 - A job is placed at the nearest step in the readings within 12 hours, and of two on its day, at the later.
 - A job explains a step down of at most a quarter of the adjusted pressure before it. With a larger one, the job comes first and is still a refill. The step is then judged as an unlisted one would be: a sudden drop if it goes no further, and else a leak. A fall that temperature or seepage explains is no step.
 - If a rise is within those 12 hours too, the job is placed there, as when a puncture is mended on its day. Nor does a job come before a step if the tire was last heard before the job.
-- A repair that's listed only by date, on its sensor's last day, isn't blamed for that day's puncture. It's placed at a refill only if that was heard, and no step down of over a quarter followed. Otherwise it comes after the last reading, and is "can't tell yet".
+- A repair that's listed only by date, on its sensor's last day, isn't blamed for that day's puncture. It's placed at a refill only if that was heard, and no step down of over a quarter followed. Otherwise it comes after the last reading, and is "can't tell yet", even if the day's only refill came before the puncture.
 - A listed top-up that has no step in the readings is ignored if the tire leaked right through it. It's then no refill, and doesn't cut the history.
 - In a tire's history, a job that a sudden drop follows has "unknown" for the pressure that it left.
 - A job that names a wheel is for the tire that was last heard there before it, or before its day. A sensor, if it's given too, wins.
 - A job for a tire that the logs don't have is refused, as is any bad row of the record, even with `--skip-bad-rows`.
 - A warning light is put down to the vehicle's lowest tire, if that was 10% below its usual pressure, which is the upper quartile of its readings. That's never taken as less than its median while it wasn't leaking, or than its highest reading if it always was. The cause is a leak if it was leaking, and else the cold if that explains half.
+
+Air checks
+- An air check is a listed top-up that has no step in the readings, and is dated 5 days or more after the tire's previous listed repair or top-up. That goes by dates and not by hours. The previous one may be an air check or a top-up that was ignored, but a row that's given twice is one job.
+- While a tire has an open episode or a repair with no verdict, the 14 days from a repair or a refill run on through the air checks that follow. If the tire is steady with those left out, the checks within its steady days aren't refills, and have no line in its history. Every other check counts as any listed top-up does.
+- A repair that was long before the readings, or that a sudden drop followed, has its verdict.
+- The steady days end where a new leak or repeated falls begin, or else with the date of their last sample. So a check that's dated after the last reading keeps its line.
+- A check after the steady days is left out too, if cutting the history there would take away the 14 days or hide the new leak.
+- Steady days never run through a leak that shows when the checks are listed, even if a noisy sensor would hide it without them. Rules 3 and 5 come first.
 
 The work list
 - A bad row of the placards is refused, even with `--skip-bad-rows`. So are a pressure of 0 or less, and two different pressures for one vehicle and wheel.
