@@ -426,16 +426,19 @@ test "an episode stays open until a refill has had 14 steady days" with scenario
 
 test "a repair that held is told with a new leak that came before the next repair" with scenarios {
   log = morning_log(falling(3.0, 10) + falling(0.0, 20) + falling(3.0, 10) + falling(0.0, 20))
+
+  // The top-up on the 30th is an air check, unless another comes just before it.
+  (earlier, began) = each(("", "about"), ("2026-09-27,top-up,A\n", "by"))
   record = """
     time,event,sensor
     2026-09-11,repair,A
-    2026-09-30,top-up,A
+    {earlier}2026-09-30,top-up,A
     2026-10-11,repair,A
     """
   expected = """
     Repairs
     VEHICLE  WHEEL  SENSOR  DATE        RESULT
-    van      FL     A       2026-09-11  held, steady for 19 days, then a new leak by 2026-10-01
+    van      FL     A       2026-09-11  held, steady for 19 days, then a new leak {began} 2026-10-01
     van      FL     A       2026-10-11  held, steady for 19 days
 
     """
@@ -1168,5 +1171,172 @@ test "the work list has just the tires that are due, however the rows are jumble
       heading + jumbled(placards, edit rng),
       jumbled(record, edit rng) + "\n",
     )
+  })
+}
+
+// Tire A leaks from September 11, and is refilled on the 21st, which is day 20.
+fn leak_then(kpas: [F64]) -> List<F64> { sound(10) + falling(4.0, 10) + kpas }
+
+fn job_rows(event: Str, dates: [Int], sensor: Str = "A") -> Text {
+  dates.map(date => "{time.date(garage.on_day(F64(date)))},{event},{sensor}\n").join("")
+}
+
+const weekly: [Int; 4] = [27, 34, 41, 48]
+
+fn repair_and_top_ups(dates: [Int]) -> Text { job_rows("repair", [20]) + job_rows("top-up", dates) }
+
+fn told_with(log: Str, jobs: Str, options: Str = "") -> Text {
+  write_file("log.csv", log)
+  run_command("log.csv --service -{options}", input: "time,event,sensor\n{jobs}").stdout
+}
+
+test "a good repair holds through listed air checks, and leaves the work list" with scenarios {
+  log = morning_log(leak_then(sound(31)))
+  jobs = repair_and_top_ups(weekly) + job_rows("top-up", weekly, "B")
+  expected = """
+    2 tires on 1 vehicle, 2026-09-01 to 2026-10-21
+
+    Leak episodes
+    VEHICLE  WHEEL  SENSOR  BEGAN             RATE         LOWEST   REFILLS  STATE
+    van      FL     A       about 2026-09-11  4.0 kPa/day  204 kPa  1        closed, steady from 2026-09-21
+
+    Repairs
+    VEHICLE  WHEEL  SENSOR  DATE        RESULT
+    van      FL     A       2026-09-21  held, steady for 30 days
+
+    """
+  history = """
+    Sensor A
+    2026-09-01  first heard on van FL
+    2026-09-11  began to leak, 4.0 kPa/day, down to 204 kPa on 2026-09-20
+    2026-09-21  repair, 204 kPa to 240 kPa
+    2026-09-21  steady for 30 days
+    2026-10-21  last heard
+
+    Sensor B
+    2026-09-01  first heard on van FR
+    2026-09-01  steady for 27 days
+    2026-09-28  top-up, 240 kPa to 240 kPa
+    2026-10-05  top-up, 240 kPa to 240 kPa
+    2026-10-12  top-up, 240 kPa to 240 kPa
+    2026-10-19  top-up, 240 kPa to 240 kPa
+    2026-10-21  last heard
+
+    """
+  with_tool(() => {
+    write_file("placards.csv", any_wheel)
+    expect told_with(log, jobs.repeat(each(1, 2))) == expected
+    expect told_with(log, jobs, " --history") == history
+    expect told_with(log, jobs, " --due placards.csv").ends_with("\nNothing is due.\n")
+  })
+}
+
+test "a refill closes an episode through air checks, whether or not it's listed" with scenarios {
+  jobs = each("", "2026-09-21,top-up,A\n") + job_rows("top-up", weekly)
+  with_tool(() => {
+    expect told_with(morning_log(leak_then(sound(31))), jobs)
+      .ends_with("204 kPa  1        closed, steady from 2026-09-21\n")
+  })
+}
+
+test "a new nail after weeks of air checks isn't blamed on the old repair" with scenarios {
+  expected = """
+    2 tires on 1 vehicle, 2026-09-01 to 2026-10-19
+
+    Leak episodes
+    VEHICLE  WHEEL  SENSOR  BEGAN             RATE         LOWEST   REFILLS  STATE
+    van      FL     A       about 2026-10-13  4.0 kPa/day  216 kPa  0        OPEN, fell until 2026-10-19
+    van      FL     A       about 2026-09-11  4.0 kPa/day  204 kPa  1        closed, steady from 2026-09-21
+
+    Repairs
+    VEHICLE  WHEEL  SENSOR  DATE        RESULT
+    van      FL     A       2026-09-21  held, steady for 21 days, then a new leak about 2026-10-13
+
+    """
+  log = morning_log(leak_then(sound(22) + falling(4.0, 7)))
+  with_tool(() => {
+    expect told_with(log, repair_and_top_ups(weekly[..3])) == expected
+  })
+}
+
+test "top-ups 5 days apart are air checks, and those 4 days apart aren't" with scenarios {
+  log = morning_log(leak_then(sound(31))) + morning_rows("van,RR,D", leak_then(sound(31)))
+  jobs = repair_and_top_ups([25, 30, 35, 40, 45])
+    + job_rows("repair", [20], "D")
+    + job_rows("top-up", [24, 28, 32, 36, 40, 44, 48], "D")
+  expected = """
+    3 tires on 1 vehicle, 2026-09-01 to 2026-10-21
+
+    Leak episodes
+    VEHICLE  WHEEL  SENSOR  BEGAN             RATE         LOWEST   REFILLS  STATE
+    van      RR     D       about 2026-09-11  4.0 kPa/day  204 kPa  8        OPEN, refilled 2026-10-19 but not shown steady
+    van      FL     A       about 2026-09-11  4.0 kPa/day  204 kPa  1        closed, steady from 2026-09-21
+
+    Repairs
+    VEHICLE  WHEEL  SENSOR  DATE        RESULT
+    van      FL     A       2026-09-21  held, steady for 30 days
+    van      RR     D       2026-09-21  can't tell yet, needs 14 steady days without more air
+
+    """
+  with_tool(() => { expect told_with(log, jobs) == expected })
+}
+
+test "the 5 days go by dates and not by hours" with scenarios {
+  (first, second, days) =
+    each(("09-28 23:00", "10-03 01:00", 30), ("09-28 00:00", "10-02 23:59", 18))
+
+  jobs = job_rows("repair", [20]) + "2026-{first},top-up,A\n2026-{second},top-up,A\n"
+  with_tool(() => {
+    expect told_with(morning_log(leak_then(sound(31))), jobs)
+      .ends_with("held, steady for {days} days\n")
+  })
+}
+
+test "an air check is a refill if the tire doesn't get its 14 steady days" with scenarios {
+  with_tool(() => {
+    told = told_with(morning_log(leak_then(sound(each(11, 14)))), repair_and_top_ups([27]))
+    expect told.contains("204 kPa  2        OPEN, refilled 2026-09-28 but not shown steady\n")
+    expect told.ends_with("can't tell yet, needs 14 steady days without more air\n")
+    expect told_with(morning_log(leak_then(sound(15))), repair_and_top_ups([27]))
+      .ends_with("held, steady for 14 days\n")
+  })
+}
+
+test "a weekly top-up that has a step restarts the 14 days" with scenarios {
+  log = morning_log(leak_then(levels([(each(220, 260), 7), (240, 24)])))
+  with_tool(() => {
+    told = told_with(log, repair_and_top_ups(weekly))
+    expect told.contains("204 kPa  2        closed, steady from 2026-09-28\n")
+    expect told.ends_with("held, steady for 23 days\n")
+  })
+}
+
+test "air checks part two drops, and steady days run through them after a leak in steps"
+    with scenarios {
+  log = morning_log(levels([(240, 5), (210, 9), (180, 6), (240, 31)]))
+  with_tool(() => {
+    expect told_with(log, job_rows("top-up", [2, 9][..] + weekly)).contains("No leaks were found")
+    expect told_with(log, job_rows("top-up", weekly))
+      .ends_with("180 kPa  1        closed, steady from 2026-09-21\n")
+  })
+}
+
+test "a repair with no episode holds through air checks, unless it has its verdict" with scenarios {
+  (repaired, kpas, top_ups) =
+    each((20, sound(51), 0), (-31, sound(51), 4), (15, levels([(240, 20), (220, 31)]), 4))
+
+  jobs = job_rows("repair", [repaired]) + job_rows("top-up", weekly)
+  with_tool(() => {
+    expect told_with(morning_log(kpas), jobs, " --sensor A").count("top-up") == top_ups
+    expect told_with(morning_log(kpas), jobs).contains("held") == (top_ups == 0)
+  })
+}
+
+test "a tire whose fall the companions excuse keeps every top-up" with scenarios {
+  kpas = sound(10) + falling(2.0, 10) + sound(31)
+  log = header + ["van,FL,A", "van,FR,B", "van,RL,C"].map(it => morning_rows(it, kpas)).join("")
+  with_tool(() => {
+    history = told_with(log, job_rows("top-up", weekly), " --sensor A")
+    expect not history.contains("leak") and history.count("top-up, 240 kPa to 240 kPa") == 4
   })
 }

@@ -57,6 +57,18 @@ fn Routine.fills(self) -> List<Int> {
   dates
 }
 
+// The most days that pass with only air checks, which come 5 days or more after the last fill.
+fn Routine.longest_wait(self) -> Int {
+  fills = @fills()
+  var longest = 0, start = fills[0]
+  for at in 1..fills.size {
+    longest = max(longest, fills[at] - start)
+    if fills[at] - fills[at - 1] < 5 { start = fills[at] }
+  }
+
+  longest
+}
+
 fn Routine.survey(self, rate: Int, companion_rate: Int = 0) -> List<Tire> {
   fills = @fills()
   place = Frozen.of(Place { vehicle: "van", wheel: "FL" })
@@ -103,19 +115,21 @@ test "falls of over 2% are a leak, and each rise is a refill" (routine: Routine,
   expect tire.findings.all(it => it.leak is not none)
 }
 
-test "a tire that only seeps is cleared, unless the record lists its top-ups" (
+test "a tire that only seeps is cleared, unless the record lists top-ups that aren't air checks" (
   routine: Routine,
   rate: SeepageRate,
   companion_rate: SeepageRate,
 ) {
   tires = routine.survey(rate, companion_rate)
-  (a, b, c) = routine.intervals
   match routine.record {
     :nothing => expect told(tires[0]) == "closed"
     :the_repair => expect told(tires[0]) == "closed, held"
 
-    // A record's date leaves a day's doubt, so 14 days may or may not be enough.
-    :everything => if max(a, max(b, c)) < 14 { expect told(tires[0]) == "open, can't tell" }
+    // A record's dates leave a day's doubt at each end, so 14 or 15 days may or may not be enough.
+    :everything => {
+      if routine.longest_wait() < 14 { expect told(tires[0]) == "open, can't tell" }
+      if routine.longest_wait() > 15 { expect told(tires[0]) == "closed, held" }
+    }
   }
 
   expect tires[0].findings[1..].all(it => it.leak is none)

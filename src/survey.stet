@@ -1,5 +1,6 @@
 // Takes every tire of a fleet from its readings to its leaks.
 import parallel
+import ./air_checks
 import ./companions { Companions }
 import ./cuts { Cut, Stretch }
 import ./findings { Finding, has_sample, stayed_steady }
@@ -148,6 +149,9 @@ spec fn Track.follows(self, history: [Reading]) -> Bool {
   identical(@stays, fleet.stays(history)) and identical(@samples, samples.take_samples(history))
 }
 
+// What a tire's history is cut by: the steps in its readings, and its listed jobs.
+data Record { seen: List<Cut>, jobs: List<Job> }
+
 spec fn temperature_explains_all(readings: [Reading]) -> Bool {
   every before in readings {
     every after in readings {
@@ -184,6 +188,7 @@ pub fn survey(all: Fleet, jobs: [Job] = []) -> List<Tire> {
   }
 
   sawteeth = parallel.map(tracks, track => find_sawteeth(track, tracks))
+  records = tracks.map(track => Record { seen: track.cuts, jobs: track.jobs })
   var tires = List<Tire>()
   for at, track in take tracks { tires.push(examine_alone(track, sawteeth[at])) }
 
@@ -195,9 +200,10 @@ pub fn survey(all: Fleet, jobs: [Job] = []) -> List<Tire> {
     }
   }
 
-  for edit tire in tires {
+  for at, edit tire in tires {
     tire.compare_with(others)
     tire.join_drops(others)
+    tire.run_through_air_checks(records[at], others)
   }
 
   prove every tire in tires { tire.is_fairly_accused(all.filed_under(tire.sensor)) } by {
@@ -239,6 +245,33 @@ fn Tire.join_drops(edit self, others: Companions) {
     falling = sawtooth.onset_in(@sawteeth, finding.stretch).falling
     finding = Finding.new(finding.stretch, found.leak, falling)
   }
+}
+
+// This comes last, since it takes the companions to say whether the tire has an episode.
+fn Tire.run_through_air_checks(edit self, record: Record, others: Companions) {
+  spaced = air_checks.candidates(record.jobs)
+  var jobs = copy record.jobs, start = 0
+  while start + 1 < @findings.size {
+    start += 1
+    checks = air_checks.following(@findings, start, spaced)
+    if checks.is_empty() or not air_checks.awaits_recovery(@findings, start) { continue }
+
+    trial = @judged_with(record.seen, air_checks.without(jobs, checks), others)
+    if not trial.findings[start].shows_recovery() { continue }
+    jobs = air_checks.without(jobs, checks)
+    self = trial
+  }
+}
+
+// Returns the tire as it would be if just these jobs were listed for it.
+fn Tire.judged_with(self, seen: [Cut], jobs: [Job], others: Companions) -> Tire {
+  readings = @findings.flat_map(it => it.stretch.readings)
+  taken = Samples { readings, noise_margin: @noise_margin }
+  track = Track { sensor: @sensor, stays: @stays, samples: taken, cuts: seen, jobs }
+  var tire = examine_alone(track, @sawteeth)
+  tire.compare_with(others)
+  tire.join_drops(others)
+  tire
 }
 
 fn follow(all: Fleet, sensor: Str) -> Track {

@@ -1,0 +1,53 @@
+// Decides which of a tire's air checks its steady days run through. An air check is a listed top-up
+// that has no step in the readings, and no listed job in the days before it.
+import ./episodes
+import ./findings { Finding }
+import ./reading { day }
+import ./repairs
+import ./service { Job, When }
+
+const least_days_apart = 5
+
+// Returns the top-ups that are air checks if they have no step, by the times at which they begin.
+// The jobs are in order of time.
+pub fn candidates(listed: [Job]) -> Map<Moment, When> {
+  var spaced = Map<Moment, When>()
+  for at, job in listed {
+    is_apart = at == 0 or date_of(job) - date_of(listed[at - 1]) >= least_days_apart * day
+    if job.work is :top_up and is_apart { spaced[job.when.from] = job.when }
+  }
+
+  spaced
+}
+
+fn date_of(job: Job) -> Moment { job.when.from.round_down(day) }
+
+// Returns the air checks that follow the finding at `start`, up to any other cut.
+pub fn following(findings: [Finding], start: Size, spaced: Map<Moment, When>) -> List<When> {
+  var checks = List<When>()
+  for finding in findings[start + 1..] {
+    cut = finding.stretch.opened_by else panic("a cut opens every stretch but the first")
+    if cut.is_heard { break }
+    checks.push(spaced.get(cut.since) else break)
+  }
+
+  checks
+}
+
+pub fn without(jobs: [Job], checks: [When]) -> List<Job> {
+  jobs.filter(job => job.work is :repair or not checks.has(job.when))
+}
+
+// Says whether steady days from the finding at `start` would close an episode or make a repair
+// hold.
+pub fn awaits_recovery(findings: [Finding], start: Size) -> Bool {
+  if not findings[start].stretch.is_refilled() { return false }
+  if episodes.find_episodes(findings[..start]).any(it => it.closed_by is none) { return true }
+
+  repair = findings[..start + 1].find_last_where(it => it.stretch.is_repaired()) else return false
+  match repairs.judge(findings, repair) {
+    :held(at) | :failed(at) | :dropped(at) | :redone(at) => start <= at
+    :unsettled => true
+    :too_early => false
+  }
+}
