@@ -75,8 +75,7 @@ Air checks
 - While a tire has an open episode or a repair with no verdict, the 14 days from a repair or a refill run on through the air checks that follow. If the tire is steady with those left out, the checks within its steady days aren't refills, and have no line in its history. Every other check counts as any listed top-up does.
 - A repair that was long before the readings, or that a sudden drop followed, has its verdict.
 - The steady days end where a new leak or repeated falls begin, or else with the date of their last sample. So a check that's dated after the last reading keeps its line.
-- A check after the steady days is left out too, if cutting the history there would take away the 14 days or hide the new leak.
-- Steady days never run through a leak that shows when the checks are listed, even if a noisy sensor would hide it without them. Rules 3 and 5 come first.
+- A check after the steady days is left out too, if cutting the history there would take away the 14 days or hide the new leak's start.
 
 The work list
 - A bad row of the placards is refused, even with `--skip-bad-rows`. So are a pressure of 0 or less, and two different pressures for one vehicle and wheel.

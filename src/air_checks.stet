@@ -51,3 +51,27 @@ pub fn awaits_recovery(findings: [Finding], start: Size) -> Bool {
     :too_early => false
   }
 }
+
+// Returns how many of the checks after a refill its steady days run through. `judge_without` gives
+// the refill's finding as it would be if that many of them weren't listed.
+pub fn count_passed(checks: [When], judge_without: fn(Int) -> Finding) -> Int {
+  joined = judge_without(checks.size)
+  if not joined.shows_recovery() { return 0 }
+
+  // A cut at a later check leaves fewer readings to find a new leak by, and to date it. That
+  // mustn't hide the leak, or cost the tire its 14 days.
+  end = end_of_steady_days(joined)
+  for count in checks.count(check => check.to <= end)..checks.size {
+    shorter = judge_without(count)
+    was_leaking = joined.leak is some(leak) and leak.course.began < checks[count].to
+    if shorter.shows_recovery() and (shorter.leak is not none or not was_leaking) { return count }
+  }
+
+  checks.size
+}
+
+fn end_of_steady_days(finding: Finding) -> Moment {
+  readings = finding.stretch.readings
+  last = readings[finding.steady_count - 1]
+  readings.get(finding.steady_count)?.time else (last.time.round_down(day) + day - 1us)
+}

@@ -1340,3 +1340,61 @@ test "a tire whose fall the companions excuse keeps every top-up" with scenarios
     expect not history.contains("leak") and history.count("top-up, 240 kPa to 240 kPa") == 4
   })
 }
+
+fn history_since_repair(kpas: [F64], top_ups: [Int]) -> Text {
+  told = told_with(morning_log(leak_then(kpas)), repair_and_top_ups(top_ups), " --sensor A")
+  told.lines()[4..].join("\n")
+}
+
+test "an air check after the steady days is a refill, and can start 14 more" with scenarios {
+  expected = """
+    2026-09-21  steady for 21 days
+    2026-10-13  began to leak, 4.0 kPa/day, down to 224 kPa on 2026-10-17
+    2026-10-19  top-up, 224 kPa to 224 kPa
+    2026-10-20  steady for 17 days
+    2026-11-06  last heard
+    """
+  kpas = sound(22) + falling(4.0, 5) + levels([(224, 20)])
+  with_tool(() => {
+    expect history_since_repair(kpas, weekly[..] + [55, 62]) == expected
+  })
+}
+
+test "an air check keeps its line if it's dated after the last reading" with scenarios {
+  expected = """
+    2026-09-21  steady for 28 days
+    2026-10-19  last heard
+    2026-10-26  top-up, 240 kPa to unknown
+    """
+  with_tool(() => {
+    expect history_since_repair(sound(29), weekly[..] + [55]) == expected
+  })
+}
+
+test "a top-up on the day after an air check ends the steady days on its own date" with scenarios {
+  expected = """
+    2026-09-21  steady for 14 days
+    2026-10-05  top-up, 240 kPa to 240 kPa
+    2026-10-12  top-up, 240 kPa to 240 kPa
+    2026-10-13  steady for 18 days
+    2026-10-31  last heard
+    """
+  with_tool(() => {
+    expect history_since_repair(sound(41), [27, 33, 34, 41]) == expected
+  })
+}
+
+test "a later air check neither hides a new leak's start nor takes away the 14 days"
+    with scenarios {
+  kpas = each(
+    sound(19) + falling(1.0, 10) + levels([(227, 1), (223, 1)]),
+    levels([(240, 17), (236, 1), (232, 8)]) + falling(4.0, 8)[2..],
+    sound(10) + falling(1.0, 8) + [229.0, 225.0, 221.0, 217.0, 213.0, 214.0, 215.0, 216.0],
+  )
+
+  with_tool(() => {
+    history = history_since_repair(kpas, weekly[..3])
+    expect history.starts_with("2026-09-21  steady") and history.contains("began to leak")
+    expect history == history_since_repair(kpas, [])
+  })
+}

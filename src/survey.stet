@@ -256,10 +256,13 @@ fn Tire.run_through_air_checks(edit self, record: Record, others: Companions) {
     checks = air_checks.following(@findings, start, spaced)
     if checks.is_empty() or not air_checks.awaits_recovery(@findings, start) { continue }
 
-    trial = @judged_with(record.seen, air_checks.without(jobs, checks), others)
-    if not trial.findings[start].shows_recovery() { continue }
-    jobs = air_checks.without(jobs, checks)
-    self = trial
+    passed = air_checks.count_passed(checks, count => {
+      @judged_with(record.seen, air_checks.without(jobs, checks[..count]), others).findings[start]
+    })
+
+    if passed == 0 { continue }
+    jobs = air_checks.without(jobs, checks[..passed])
+    self = @judged_with(record.seen, jobs, others)
   }
 }
 
@@ -267,7 +270,7 @@ fn Tire.run_through_air_checks(edit self, record: Record, others: Companions) {
 fn Tire.judged_with(self, seen: [Cut], jobs: [Job], others: Companions) -> Tire {
   readings = @findings.flat_map(it => it.stretch.readings)
   taken = Samples { readings, noise_margin: @noise_margin }
-  track = Track { sensor: @sensor, stays: @stays, samples: taken, cuts: seen, jobs }
+  track = Track { sensor: @sensor, stays: copy @stays, samples: taken, cuts: seen, jobs }
   var tire = examine_alone(track, @sawteeth)
   tire.compare_with(others)
   tire.join_drops(others)
