@@ -149,6 +149,13 @@ fn checked_van(leaks: [(F64, Int, Event)]) -> Van {
   }
 }
 
+fn listed_checks() -> List<Job> {
+  List.filled_by(24, at => Job {
+    ..job(21 + at / 4 * 7, :top_up),
+    target: :sensor(garage.sensors[at % 4]),
+  })
+}
+
 fn told_of(van: Van, jobs: [Job] = []) -> List<Text> { survey.survey(van.fleet(), jobs).map(told) }
 
 // This is 1.2 kPa a day in a car tire, and 3 in a truck's.
@@ -156,12 +163,47 @@ const slow_leak = Event.leak(0.35)
 
 test "weekly checks don't hide a leak through noise, frost and driving" {
   (began, jobs, expected) = each((0.0, [job(21, :repair)][..], "open, failed"), (21.5, [], "open"))
-  expect told_of(checked_van([(began, 0, slow_leak)]), jobs) == [expected, "", "", ""]
+  van = checked_van([(began, 0, slow_leak)])
+  expect told_of(van, jobs) == [expected, "", "", ""]
+  expect told_of(van, jobs + listed_checks()) == [expected, "", "", ""]
 }
 
 test "nor do they spoil a good repair" {
   van = checked_van([(0.0, 0, slow_leak), (21.1, 0, :leak(0.0))])
   expect told_of(van, [job(21, :repair)]) == ["closed, held", "", "", ""]
+  expect told_of(van, listed_checks() + [job(21, :repair)]) == ["closed, held", "", "", ""]
+}
+
+type FirstCheck = Int where 26 <= it <= 32
+type MishapDay = Int where 22 <= it <= 80
+type Mishap = nail(LeakRate) | let_down | nothing
+
+test "a repair that holds with no air checks listed holds with them, whatever comes later" (
+  seed: u8,
+  schedule: Schedule,
+  build: Build,
+  first: FirstCheck,
+  later: (MishapDay, Mishap),
+) {
+  event: Event = match later.1 {
+    :nail(rate) => :leak(F64(rate) / 100.0)
+    :let_down => :let_out(10.0)
+    :nothing => :leak(0.0)
+  }
+
+  story = [
+    (9.0, 0, Event.leak(1.0)),
+    (21.4, 0, :leak(0.0)),
+    (21.4, 0, :fill),
+    (F64(later.0), 0, event),
+  ]
+  all = Van { seed: Int(seed), schedule, build, days: 80, story }.fleet()
+  repair = job(21, :repair)
+  if not told(survey.survey(all, [repair])[0]).ends_with("held") { return }
+
+  checks = List.filled_by(8, week => job(first + 7 * week, :top_up))
+  listed = told(survey.survey(all, checks + [repair])[0])
+  expect listed.starts_with("closed") and listed.ends_with("held")
 }
 
 type Pascals = Int where 0 <= it <= 2000

@@ -130,6 +130,27 @@ def work_list_mistakes(command, tires):
     ]
 
 
+def air_check_mistakes(command, tires):
+    """Lists a check of every tire each week. Just the good repairs still hold."""
+    with open("service.csv") as record, open("checked.csv", "w") as checked:
+        checked.write(record.read())
+        for day in range(2, DAYS, 7):
+            checked.writelines(f"{stamp(day)[:10]},top-up,{tire.sensor}\n" for tire in tires)
+
+    started = time.time()
+    report = subprocess.run(command[:-1] + ["checked.csv"], check=True, stdout=subprocess.PIPE, text=True).stdout
+    print(f"with weekly air checks, {time.time() - started:.1f} s")
+    episodes, repairs = rows_of(report, "Leak episodes"), rows_of(report, "Repairs")
+    mistakes = []
+    for tire in tires:
+        is_mended = bool(tire.repaired and tire.holds)
+        is_open = any(row[-1].startswith("OPEN") for row in episodes.get(tire.sensor, []))
+        is_held = any(row[-1].startswith("held") for row in repairs.get(tire.sensor, []))
+        if is_held != is_mended or is_open != bool(tire.began and not is_mended):
+            mistakes.append(f"{tire.sensor}: with air checks: {episodes.get(tire.sensor)} {repairs.get(tire.sensor)}")
+    return mistakes
+
+
 def main():
     vehicles = int(sys.argv[1]) if len(sys.argv) > 1 else 100
     with open("log.csv", "w") as log, open("service.csv", "w") as record:
@@ -153,7 +174,7 @@ def main():
     print(f"{len(leaking)} leaks, {close} of them with a start that's close")
     if close < 0.85 * len(leaking):
         mistakes.append("too few starts are close")
-    mistakes += work_list_mistakes(command, tires)
+    mistakes += work_list_mistakes(command, tires) + air_check_mistakes(command, tires)
     sys.exit("\n".join(mistakes) or None)
 
 
