@@ -10,7 +10,7 @@ import ./leaks { Leak }
 import ./reading { Air, Reading, in_order, temperature_explains }
 import ./samples { Samples }
 import ./sawtooth { Sawtooth }
-import ./service { Job }
+import ./service { Job, When }
 import ./steps
 
 part proofs/tires
@@ -149,8 +149,12 @@ spec fn Track.follows(self, history: [Reading]) -> Bool {
   identical(@stays, fleet.stays(history)) and identical(@samples, samples.take_samples(history))
 }
 
-// What a tire's history is cut by: the steps in its readings, and its listed jobs.
-data Record { seen: List<Cut>, jobs: List<Job> }
+// What a tire's history is cut by.
+data Record {
+  seen: List<Cut>,  // the steps in its readings
+  believed: List<Job>,
+  spaced: Map<Moment, When>,  // the top-ups that may be air checks
+}
 
 spec fn temperature_explains_all(readings: [Reading]) -> Bool {
   every before in readings {
@@ -188,9 +192,9 @@ pub fn survey(all: Fleet, jobs: [Job] = []) -> List<Tire> {
   }
 
   sawteeth = parallel.map(tracks, track => find_sawteeth(track, tracks))
-  records = tracks.map(track => Record { seen: track.cuts, jobs: track.jobs })
+  records = List.filled_by(tracks.size, at => tracks[at].record(sawteeth[at]))
   var tires = List<Tire>()
-  for at, track in take tracks { tires.push(examine_alone(track, sawteeth[at])) }
+  for at, track in take tracks { tires.push(examine_alone(track, records[at], sawteeth[at])) }
 
   // What each tire's own readings suggest says which of them are fit to be compared with.
   var others = Companions.new()
@@ -249,11 +253,10 @@ fn Tire.join_drops(edit self, others: Companions) {
 
 // This comes last, since it takes the companions to say whether the tire has an episode.
 fn Tire.run_through_air_checks(edit self, record: Record, others: Companions) {
-  spaced = air_checks.candidates(record.jobs)
-  var jobs = copy record.jobs, start = 0
+  var jobs = copy record.believed, start = 0
   while start + 1 < @findings.size {
     start += 1
-    checks = air_checks.following(@findings, start, spaced)
+    checks = air_checks.following(@findings, start, record.spaced)
     if checks.is_empty() or not air_checks.awaits_recovery(@findings, start) { continue }
 
     passed = air_checks.count_passed(checks, count => {
@@ -266,15 +269,42 @@ fn Tire.run_through_air_checks(edit self, record: Record, others: Companions) {
   }
 }
 
-// Returns the tire as it would be if just these jobs were listed for it.
+// Returns the tire as it would be if just these jobs were believed.
 fn Tire.judged_with(self, seen: [Cut], jobs: [Job], others: Companions) -> Tire {
   readings = @findings.flat_map(it => it.stretch.readings)
-  taken = Samples { readings, noise_margin: @noise_margin }
-  track = Track { sensor: @sensor, stays: copy @stays, samples: taken, cuts: seen, jobs }
-  var tire = examine_alone(track, @sawteeth)
-  tire.compare_with(others)
+  stretches = cuts.cut_up(readings, with_jobs(seen, jobs, readings))
+  findings = stretches.map(stretch => @finding_for(stretch, others))
+  var tire = Tire {
+    sensor: copy @sensor,
+    stays: copy @stays,
+    noise_margin: @noise_margin,
+    sawteeth: copy @sawteeth,
+    findings,
+  }
+
   tire.join_drops(others)
   tire
+}
+
+// Tracing a leak is slow, so a stretch that the tire already has keeps its finding, unless that has
+// a leak that came in steps.
+fn Tire.finding_for(self, stretch: Stretch, others: Companions) -> Finding {
+  readings = stretch.readings
+  if @findings.first_where(it => it.stretch == stretch) is some(known) {
+    is_stepped = known.leak is some(it) and not (readings.has(it.high) and readings.has(it.low))
+    if not is_stepped { return known }
+  }
+
+  usual = leaks.usual_background(readings)
+  alone = examine(stretch, usual, @noise_margin, @sawteeth, leaks.nothing_shared)
+  if alone.leak is none { return alone }
+  examine(
+    stretch,
+    others.background(@sensor, readings),
+    @noise_margin,
+    @sawteeth,
+    (before, after) => { others.shared_fall(@sensor, before, after) },
+  )
 }
 
 fn follow(all: Fleet, sensor: Str) -> Track {
@@ -333,22 +363,31 @@ fn find_sawteeth(track: Track, tracks: [Track]) -> List<Sawtooth> {
   sawteeth
 }
 
-fn examine_alone(take track: Track, sawteeth: [Sawtooth]) -> Tire {
+fn Track.record(self, sawteeth: [Sawtooth]) -> Record {
+  proved require in_order(@samples.readings)
+
+  var seen = @cuts
+  for found in sawteeth { found.add_top_ups(edit seen) }
+  cuts.remove_while_flat(edit seen, @samples.readings)
+  Record { believed: believable(@jobs, @samples, seen), seen, spaced: air_checks.candidates(@jobs) }
+}
+
+// The jobs come last, so that each can be placed at a step in the readings.
+fn with_jobs(seen: [Cut], jobs: [Job], readings: [Reading]) -> List<Cut> {
+  var all = copy seen
+  for job in jobs { cuts.add_job(edit all, job, readings) }
+  all
+}
+
+fn examine_alone(take track: Track, record: Record, sawteeth: [Sawtooth]) -> Tire {
   proved require in_order(track.samples.readings)
   claim result.sensor == old track.sensor and identical(result.stays, old track.stays)
   claim result.noise_margin == old track.samples.noise_margin
   claim identical(result.samples(), old track.samples.readings)
 
-  for found in sawteeth { found.add_top_ups(edit track.cuts) }
-  cuts.remove_while_flat(edit track.cuts, track.samples.readings)
-
-  // The jobs come last, so that each can be placed at a step in the readings.
-  for job in believable(track.jobs, track.samples, track.cuts) {
-    cuts.add_job(edit track.cuts, job, track.samples.readings)
-  }
-
   noise_margin = track.samples.noise_margin
-  stretches = cuts.cut_up(track.samples.readings, track.cuts)
+  readings = track.samples.readings
+  stretches = cuts.cut_up(readings, with_jobs(record.seen, record.believed, readings))
   findings = stretches.map(stretch => {
     examine(
       stretch,
