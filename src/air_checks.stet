@@ -22,8 +22,16 @@ pub fn candidates(listed: [Job]) -> Map<Moment, When> {
 
 fn date_of(job: Job) -> Moment { job.when.from.round_down(day) }
 
+pub spec fn has_check(findings: [Finding], spaced: Map<Moment, When>) -> Bool {
+  any it in findings {
+    it.stretch.opened_by is some(cut) and not cut.is_heard and spaced.has(cut.since)
+  }
+}
+
 // Returns the air checks that follow the finding at `start`, up to any other cut.
 pub fn following(findings: [Finding], start: Size, spaced: Map<Moment, When>) -> List<When> {
+  claim result.is_empty() or has_check(findings, spaced)
+
   var checks = List<When>()
   for finding in findings[start + 1..] {
     cut = finding.stretch.opened_by else panic("a cut opens every stretch but the first")
@@ -35,12 +43,29 @@ pub fn following(findings: [Finding], start: Size, spaced: Map<Moment, When>) ->
 }
 
 pub fn without(jobs: [Job], checks: [When]) -> List<Job> {
+  // No repair is lost, even if it's listed for the same time as a check.
+  claim every job in jobs { job.work is :top_up or result.has(job) }
+
   jobs.filter(job => job.work is :repair or not checks.has(job.when))
+}
+
+pub spec fn is_trouble_free(findings: [Finding]) -> Bool {
+  every it in findings {
+    it.leak is none and it.stretch.opened_by?.cause is not some(:repair(_))
+  }
 }
 
 // Says whether steady days from the finding at `start` would close an episode or make a repair
 // hold.
 pub fn awaits_recovery(findings: [Finding], start: Size) -> Bool {
+  require start < findings.size
+  claim if is_trouble_free(findings) { not result }
+
+  // Checks are left out only after a refill, which still parts the drops on either side of them.
+  claim if result {
+    findings[start].stretch.opened_by?.cause is some(:top_up | :repair(_))
+  }
+
   if not findings[start].stretch.is_refilled() { return false }
   if episodes.find_episodes(findings[..start]).any(it => it.closed_by is none) { return true }
 

@@ -205,6 +205,10 @@ pub fn survey(all: Fleet, jobs: [Job] = []) -> List<Tire> {
   }
 
   for at, edit tire in tires {
+    invariant every it in tires {
+      in_order(it.samples()) and are_from(all.filed_under(it.sensor), it.samples())
+    }
+
     tire.compare_with(others)
     tire.join_drops(others)
     tire.run_through_air_checks(records[at], others)
@@ -251,10 +255,30 @@ fn Tire.join_drops(edit self, others: Companions) {
   }
 }
 
+spec fn Tire.has_history_of(self, other: Tire) -> Bool {
+  @sensor == other.sensor
+    and identical(@stays, other.stays)
+    and @noise_margin == other.noise_margin
+    and identical(@samples(), other.samples())
+}
+
+spec fn Tire.is_left_alone(self, record: Record) -> Bool {
+  air_checks.is_trouble_free(@findings) or not air_checks.has_check(@findings, record.spaced)
+}
+
 // This comes last, since it takes the companions to say whether the tire has an episode.
 fn Tire.run_through_air_checks(edit self, record: Record, others: Companions) {
+  proved require in_order(@samples())
+  claim @has_history_of(old self)
+
+  // Nothing changes for a tire that has no leak and no repair, or no air check.
+  claim if (old self).is_left_alone(record) { identical(self, old self) }
+
   var jobs = copy record.believed, start = 0
   while start + 1 < @findings.size {
+    invariant @has_history_of(old self)
+    invariant if (old self).is_left_alone(record) { identical(self, old self) }
+
     start += 1
     checks = air_checks.following(@findings, start, record.spaced)
     if checks.is_empty() or not air_checks.awaits_recovery(@findings, start) { continue }
@@ -271,9 +295,14 @@ fn Tire.run_through_air_checks(edit self, record: Record, others: Companions) {
 
 // Returns the tire as it would be if just these jobs were believed.
 fn Tire.judged_with(self, seen: [Cut], jobs: [Job], others: Companions) -> Tire {
+  proved require in_order(@samples())
+  claim result.has_history_of(self)
+
   readings = @findings.flat_map(it => it.stretch.readings)
   stretches = cuts.cut_up(readings, with_jobs(seen, jobs, readings))
   findings = stretches.map(stretch => @finding_for(stretch, others))
+  proof flat_map_same(findings, it => it.stretch.readings, stretches, it => it.readings)
+
   var tire = Tire {
     sensor: copy @sensor,
     stays: copy @stays,
@@ -289,6 +318,15 @@ fn Tire.judged_with(self, seen: [Cut], jobs: [Job], others: Companions) -> Tire 
 // Tracing a leak is slow, so a stretch that the tire already has keeps its finding, unless that has
 // a leak that came in steps.
 fn Tire.finding_for(self, stretch: Stretch, others: Companions) -> Finding {
+  proved require in_order(stretch.readings)
+  claim identical(result.stretch, stretch)
+  claim is_steady_only_before_falls(result, @sawteeth)
+  claim credits_steadiness(result, @sawteeth)
+  claim misses_no_plain_loss(result, @noise_margin)
+  claim if result.leak is some(it) {
+    result.stretch.readings.has(it.high) and result.stretch.readings.has(it.low)
+  }
+
   readings = stretch.readings
   if @findings.first_where(it => it.stretch == stretch) is some(known) {
     is_stepped = known.leak is some(it) and not (readings.has(it.high) and readings.has(it.low))
