@@ -71,9 +71,8 @@ The service record
 - A warning light is put down to the vehicle's lowest tire, if that was 10% below its usual pressure, which is the upper quartile of its readings. That's never taken as less than its median while it wasn't leaking, or than its highest reading if it always was. The cause is a leak if it was leaking, and else the cold if that explains half.
 
 Air checks
-- An air check is a listed top-up that has no step in the readings, and is dated 5 days or more after the tire's previous listed repair or top-up. That goes by dates and not by hours. The previous one may be an air check or a top-up that was ignored, but a row that's given twice is one job.
-- While a tire has an open episode or a repair with no verdict, the 14 days from a repair or a refill run on through the air checks that follow. If the tire is steady with those left out, the checks within its steady days aren't refills, and have no line in its history. Every other check counts as any listed top-up does.
-- A repair that was long before the readings, or that a sudden drop followed, has its verdict.
+- The 5 days before an air check go by dates and not by hours. The previous job may be a top-up that was ignored, but a row that's given twice is one job.
+- A repair that was long before the readings, or that a sudden drop followed, has its verdict, so no check is left out for its sake.
 - The steady days end where a new leak or repeated falls begin, or else with the date of their last sample. So a check that's dated after the last reading keeps its line.
 - A check after the steady days is left out too, if cutting the history there would take away the 14 days or hide the new leak's start.
 
