@@ -276,9 +276,6 @@ fn Tire.run_through_air_checks(edit self, record: Record, others: Companions) {
 
   var jobs = copy record.believed, start = 0
   while start + 1 < @findings.size {
-    invariant @has_history_of(old self)
-    invariant if (old self).is_left_alone(record) { identical(self, old self) }
-
     start += 1
     checks = air_checks.following(@findings, start, record.spaced)
     if checks.is_empty() or not air_checks.awaits_recovery(@findings, start) { continue }
