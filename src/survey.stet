@@ -209,6 +209,9 @@ pub fn survey(all: Fleet, jobs: [Job] = []) -> List<Tire> {
       in_order(it.samples()) and are_from(all.filed_under(it.sensor), it.samples())
     }
 
+    // This one keeps the search short.
+    invariant every it in tires { it.follows(all.history(it.sensor)) }
+
     tire.compare_with(others)
     tire.join_drops(others)
     tire.run_through_air_checks(records[at], others)
