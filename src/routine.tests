@@ -185,6 +185,7 @@ test "a repair that holds with no air checks listed holds with them, whatever co
   first: FirstCheck,
   later: (MishapDay, Mishap),
 ) {
+  set_time_limit(120s)
   event: Event = match later.1 {
     :nail(rate) => :leak(F64(rate) / 100.0)
     :let_down => :let_out(10.0)

@@ -209,7 +209,8 @@ pub fn survey(all: Fleet, jobs: [Job] = []) -> List<Tire> {
       in_order(it.samples()) and are_from(all.filed_under(it.sensor), it.samples())
     }
 
-    // This one keeps the search short.
+    // These two keep the search short.
+    invariant tires.map(it => it.sensor) == all.sensors()
     invariant every it in tires { it.follows(all.history(it.sensor)) }
 
     tire.compare_with(others)
