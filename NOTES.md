@@ -1,8 +1,7 @@
 # Notes
 
 ## Open questions about the spec
-- **Can a tire's first listed job be an air check?** It can, if it's a top-up with no step, since no job came in the 5 days before it. Otherwise the first check after an unlisted refill would restart the 14 days.
-- **Can the 14 days start at an air check?** They can, if it isn't within steady days, since it's then a refill. So weekly checks close a leak that stopped by itself, as one listed top-up does, though it stays open if none is listed.
+None.
 
 ## Rules that must always hold
 1. A drop that temperature alone explains is never called a leak. Nor does sensor noise or ordinary seepage get a sound tire called leaking.
@@ -71,6 +70,8 @@ The service record
 - A warning light is put down to the vehicle's lowest tire, if that was 10% below its usual pressure, which is the upper quartile of its readings. That's never taken as less than its median while it wasn't leaking, or than its highest reading if it always was. The cause is a leak if it was leaking, and else the cold if that explains half.
 
 Air checks
+- A tire's first listed job is an air check if it's a top-up with no step.
+- The 14 days can start at an air check that isn't within steady days, since it's then a refill. So weekly checks close a leak that stopped by itself, though it stays open if none is listed.
 - The 5 days before an air check go by dates and not by hours. The previous job may be a top-up that was ignored, but a row that's given twice is one job.
 - A repair that was long before the readings, or that a sudden drop followed, has its verdict, so no check is left out for its sake.
 - The steady days end where a new leak or repeated falls begin, or else with the date of their last sample. So a check that's dated after the last reading keeps its line.
