@@ -1398,3 +1398,56 @@ test "a later air check neither hides a new leak's start nor takes away the 14 d
     expect history == history_since_repair(kpas, [])
   })
 }
+
+// The rows of a tire that's heard on each day at these hours, unless `kpa` gives none.
+fn tire_rows(tire: Str, days: Int, hours: [Int], kpa: fn(Int, Int) -> F64?) -> Text {
+  var rows = ""
+  for date in 0..days {
+    for hour in hours {
+      shown = kpa(date, hour) else continue
+      rows.add("{garage.on_day(F64(date)) + hour * 1h},van,{tire},{shown.to_fixed(1)},20\n")
+    }
+  }
+
+  rows
+}
+
+const companions: [Str; 3] = ["FR,B", "RL,C", "RR,D"]
+
+// `kpa` gives tire A's pressure for a day and an hour. Its three companions keep 240 kPa.
+fn van_log(days: Int, hours: [Int], kpa: fn(Int, Int) -> F64?) -> Text {
+  header
+    + tire_rows("FL,A", days, hours, kpa)
+    + companions.map(it => tire_rows(it, days, hours, (_, _) => 240.0)).join("")
+}
+
+// A leak from day 5 to day 19, which takes the tire down to 198 kPa.
+fn first_leak(date: Int) -> F64 { 240.0 - 3.0 * F64(max(date - 5, 0)) }
+
+test "a repair doesn't hold if the tire falls between its weekly checks" with scenarios {
+  log = van_log(63, [7], (date, _) => {
+    if date < 20 { return first_leak(date) }
+    match (date - 20) % 7 {
+      0 => 240.0
+      3 => 234.0
+      else => none
+    }
+  })
+
+  jobs = repair_and_top_ups([27, 34, 41, 48, 55, 62])
+    .replace(",repair", " 06:00,repair")
+    .replace(",top-up", " 06:00,top-up")
+  expected = """
+    4 tires on 1 vehicle, 2026-09-01 to 2026-11-02
+
+    Leak episodes
+    VEHICLE  WHEEL  SENSOR  BEGAN             RATE         LOWEST   REFILLS  STATE
+    van      FL     A       about 2026-09-06  3.0 kPa/day  198 kPa  7        OPEN, refilled 2026-11-02 but not shown steady
+
+    Repairs
+    VEHICLE  WHEEL  SENSOR  DATE        RESULT
+    van      FL     A       2026-09-21  can't tell yet, needs 14 steady days without more air
+
+    """
+  with_tool(() => { expect told_with(log, jobs) == expected })
+}
