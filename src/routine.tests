@@ -282,3 +282,82 @@ test "a tire that's heard in spells is cleared only if it keeps its air during t
     expect told_of_spells(spells, spacing, seepage) == "closed, held"
   }
 }
+
+type Round = Int where 5 <= it <= 10
+type Spells = Int where 2 <= it <= 8
+
+// in pascals, from just over 1% of the air to just under 2%
+type Fall = Int where 3500 <= it <= 6700
+type Entry = timed | dated
+
+// Tire A leaks and is mended on day 21. From then on it's checked at 06:00 in rounds of `days`, and
+// read exactly at 07:00 on these days of each round.
+data Rounds { days: Int, heard: List<Int>, entry: Entry }
+
+// `falls` has what it loses in each round, from the first of those readings to the last.
+fn Rounds.survey(self, falls: [Int], lists_checks: Bool = true) -> Tire {
+  var losses = List.filled_by(21, date => (date, 3000 * date)), jobs = List<Job>()
+  (first, last) = (@heard[0], @heard[@heard.size - 1])
+  for round, fall in falls {
+    date = 21 + round * @days
+    for it in @heard {
+      losses.push((date + it, fall * (it - first) / max(last - first, 1)))
+    }
+
+    var listed = job(date, if round == 0 { :repair } else { :top_up })
+    time = listed.when.from + 6h
+    if @entry is :timed { listed.when = When { from: time, to: time } }
+    if round == 0 or lists_checks { jobs.push(listed) }
+  }
+
+  place = Frozen.of(Place { vehicle: "van", wheel: "FL" })
+  var all = Fleet.new()
+  for (date, lost) in losses {
+    time = on_day(F64(date)) + 7h
+    all.add("A", Reading { time, place, pressure: 240_000 - lost, temperature: 293_150 })
+  }
+
+  survey.survey(all, jobs)[0]
+}
+
+// A tire that's heard on two or three days of each round.
+fn sparse_rounds(days: Round, entry: Entry) -> Rounds {
+  Rounds { days, heard: each<List<Int>>([0, 1], [0, 3], [1, 4], [0, 2, 4]), entry }
+}
+
+test "a tire isn't steady in the rounds between which it keeps falling, but is before and after" (
+  days: Round,
+  entry: Entry,
+  spells: Spells,
+  fall: Fall,
+) {
+  rounds = sparse_rounds(days, entry)
+  (before, after) = each((0, 0), (7, 0), (0, 7))
+  tire = rounds.survey([0].repeat(before) + [Int(fall)].repeat(spells) + [0].repeat(after))
+  expect told(tire) == (if before + after == 0 { "open, can't tell" } else { "closed, held" })
+
+  // No steady days take in the reading that ends a fall.
+  for round in before..before + spells {
+    low = on_day(F64(21 + round * days + rounds.heard[rounds.heard.size - 1])) + 7h
+    for it in tire.findings {
+      expect it.stretch.readings[..it.steady_count].all(reading => reading.time != low)
+    }
+  }
+}
+
+test "checks don't spoil a repair for falls of up to 1%, one larger fall, or one reading a round" (
+  days: Round,
+  entry: Entry,
+  fall: Fall,
+) {
+  (heard, falls) = each<(List<Int>, List<Int>)>(
+    ([0, 4], [fall / 2].repeat(8)),
+    ([0, 4], [0, 0, 0, fall, 0, 0, 0, 0]),
+    ([4], [Int(fall)].repeat(8)),
+  )
+
+  rounds = Rounds { days, heard, entry }
+  if told(rounds.survey(falls, lists_checks: false)) != "closed, held" { return }
+  tire = rounds.survey(falls)
+  expect told(tire) == "closed, held" and refills(tire) == 1
+}
