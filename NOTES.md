@@ -74,6 +74,8 @@ Air checks
 - The 14 days can start at an air check that isn't within steady days, since it's then a refill. So weekly checks close a leak that stopped by itself, though it stays open if none is listed.
 - The 5 days before an air check go by dates and not by hours. The previous job may be a top-up that was ignored, but a row that's given twice is one job.
 - A repair that was long before the readings, or that a sudden drop followed, has its verdict, so no check is left out for its sake.
+- Readings keep falling between checks if they do so twice or more, with at most one level round between any two. A round with only one cool reading is passed over. Each fall has to be plainly faster than 1% a week, and wider than one step of a sensor whose steps are known.
+- Such falls open no episode by themselves. The steady days end at the check before the first, and can start again at the check after the last.
 - The steady days end where a new leak or repeated falls begin, or else with the date of their last sample. So a check that's dated after the last reading keeps its line.
 - A check after the steady days is left out too, if cutting the history there would take away the 14 days or hide the new leak's start.
 

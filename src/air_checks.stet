@@ -1,9 +1,12 @@
 // Decides which of a tire's air checks its steady days run through. An air check is a listed top-up
 // that has no step in the readings, and no listed job in the days before it.
+import ./cuts { Cut }
 import ./episodes
 import ./findings { Finding }
 import ./reading { day }
 import ./repairs
+import ./rounds
+import ./samples
 import ./service { Job, When }
 
 const least_days_apart = 5
@@ -35,11 +38,41 @@ pub fn following(findings: [Finding], start: Size, spaced: Map<Moment, When>) ->
   var checks = List<When>()
   for finding in findings[start + 1..] {
     cut = finding.stretch.opened_by else panic("a cut opens every stretch but the first")
-    if cut.is_heard { break }
-    checks.push(spaced.get(cut.since) else break)
+    checks.push(check_at(cut, spaced) else break)
   }
 
   checks
+}
+
+fn check_at(cut: Cut, spaced: Map<Moment, When>) -> When? {
+  if cut.is_heard or cut.cause is not :top_up { none } else { spaced.get(cut.since) }
+}
+
+// `joined` is the finding at `start` as it would be without some of the checks after it. If its
+// steady days take in one of a row of falls between checks, this counts the rounds before that one.
+pub fn rounds_before_falls(
+  findings: [Finding],
+  start: Size,
+  spaced: Map<Moment, When>,
+  joined: Finding,
+) -> Int? {
+  // The row may have begun before `start`.
+  first = findings[..start + 1].find_last_where(it => {
+    not (it.stretch.opened_by is some(cut) and check_at(cut, spaced) is not none)
+  }) else panic("no cut opens the first stretch")
+
+  checks = following(findings, first, spaced)
+  var readings = findings[first..first + checks.size + 1].flat_map(it => it.stretch.readings)
+
+  // A new leak is no part of it.
+  if joined.leak is some(leak) { readings.retain(it => it.time < leak.course.began) }
+
+  all = findings.flat_map(it => it.stretch.readings)
+  step = max(samples.resolution(all), samples.coarse_step(all))
+  round =
+    try rounds.find_falling(readings, checks, step).first_where(it => first + it.number >= start)
+  is_taken_in = round.readings[round.readings.size - 1].time < end_of_steady_days(joined)
+  if is_taken_in { first + round.number - start } else { none }
 }
 
 pub fn without(jobs: [Job], checks: [When]) -> List<Job> {
@@ -78,10 +111,24 @@ pub fn awaits_recovery(findings: [Finding], start: Size) -> Bool {
 }
 
 // Returns how many of the checks after a refill its steady days run through. `judge_without` gives
-// the refill's finding as it would be if that many of them weren't listed.
-pub fn count_passed(checks: [When], judge_without: fn(Int) -> Finding) -> Int {
+// the refill's finding as it would be if that many of them weren't listed, and `before_falls` gives
+// `rounds_before_falls` for such a finding.
+pub fn count_passed(
+  checks: [When],
+  judge_without: fn(Int) -> Finding,
+  before_falls: fn(Finding) -> Int?,
+) -> Int {
   joined = judge_without(checks.size)
   if not joined.shows_recovery() { return 0 }
+
+  // Falls between checks aren't steady, so the check before the first stays, and so do the rest.
+  if before_falls(joined) is some(count) {
+    return if count < 2 {
+      0
+    } else {
+      count_passed(checks[..count - 1], judge_without, before_falls)
+    }
+  }
 
   // A cut at a later check leaves fewer readings to find a new leak by, and to date it. That
   // mustn't hide the leak, or cost the tire its 14 days.

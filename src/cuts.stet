@@ -185,7 +185,7 @@ pub fn remove_while_flat(edit cuts: List<Cut>, readings: [Reading]) {
 }
 
 // Records are written from memory, and in local time.
-const record_slack = 12h
+pub const record_slack = 12h
 
 pub spec fn has_repair(cuts: [Cut], date: Moment) -> Bool {
   any cut in cuts { cut.cause is :repair(repaired) and repaired == date }

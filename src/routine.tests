@@ -1,4 +1,5 @@
 // Tires that get air as a matter of routine, however little and often.
+import random
 import ./episodes
 import ./fleet { Fleet }
 import ./garage { Build, Event, Schedule, Van, on_day }
@@ -333,8 +334,13 @@ test "a tire isn't steady in the rounds between which it keeps falling, but is b
 ) {
   rounds = sparse_rounds(days, entry)
   (before, after) = each((0, 0), (7, 0), (0, 7))
-  tire = rounds.survey([0].repeat(before) + [Int(fall)].repeat(spells) + [0].repeat(after))
-  expect told(tire) == (if before + after == 0 { "open, can't tell" } else { "closed, held" })
+  falls = [0].repeat(before) + [Int(fall)].repeat(spells) + [0].repeat(after)
+  tire = rounds.survey(falls)
+  if before + after == 0 {
+    expect told(tire) == "open, can't tell"
+  } else if after > 0 or told(rounds.survey(falls, lists_checks: false)) == "closed, held" {
+    expect told(tire) == "closed, held"
+  }
 
   // No steady days take in the reading that ends a fall.
   for round in before..before + spells {
@@ -360,4 +366,24 @@ test "checks don't spoil a repair for falls of up to 1%, one larger fall, or one
   if told(rounds.survey(falls, lists_checks: false)) != "closed, held" { return }
   tire = rounds.survey(falls)
   expect told(tire) == "closed, held" and refills(tire) == 1
+}
+
+test "nor for a sensor's noise, or its going to and fro between two steps" {
+  // The tire seeps 0.2 kPa a day, and is heard on the day of each check and three days later.
+  var rng = random.new(each(0..40)), all = Fleet.new()
+  (noise, step) = each((1500.0, 1400), (700.0, 2500), (300.0, 6895))
+  for date, heard in garage.at_room_temperature(24h, [238].repeat(91)) {
+    if date >= 21 and date % 7 is not 0 | 3 { continue }
+    lost = if date < 21 { 3000 * date } else { 200 * (date % 7) }
+    steps = ((F64(heard.pressure - lost) + noise * rng.normal()) / F64(step)).round()
+    pressure = step * (steps.to_int() else panic("a small pressure"))
+    all.add("A", Reading { ..heard, time: heard.time + 7h, pressure })
+  }
+
+  repair = job(21, :repair)
+  checks = List.filled_by(9, week => job(28 + 7 * week, :top_up))
+  (unlisted, listed) = (survey.survey(all, [repair])[0], survey.survey(all, checks + [repair])[0])
+  if told(unlisted) == "closed, held" {
+    expect told(listed) == "closed, held" and refills(listed) == refills(unlisted)
+  }
 }

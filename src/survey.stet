@@ -284,9 +284,13 @@ fn Tire.run_through_air_checks(edit self, record: Record, others: Companions) {
     checks = air_checks.following(@findings, start, record.spaced)
     if checks.is_empty() or not air_checks.awaits_recovery(@findings, start) { continue }
 
-    passed = air_checks.count_passed(checks, count => {
-      @judged_with(record.seen, air_checks.without(jobs, checks[..count]), others).findings[start]
-    })
+    passed = air_checks.count_passed(
+      checks,
+      count => {
+        @judged_with(record.seen, air_checks.without(jobs, checks[..count]), others).findings[start]
+      },
+      joined => air_checks.rounds_before_falls(@findings, start, record.spaced, joined),
+    )
 
     if passed == 0 { continue }
     jobs = air_checks.without(jobs, checks[..passed])
