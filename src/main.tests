@@ -1451,3 +1451,36 @@ test "a repair doesn't hold if the tire falls between its weekly checks" with sc
     """
   with_tool(() => { expect told_with(log, jobs) == expected })
 }
+
+test "the other tires' checks don't hide a new leak, or undo a good repair" with scenarios {
+  (nail, days_held, began) = each((52, 32, "2026-10-23"), (45, 25, "2026-10-16"))
+  own = tire_rows("FL,A", nail + 29, [7], (date, _) => {
+    if date < 20 { first_leak(date) } else { 240.0 - 0.8 * F64(max(date - nail, 0)) }
+  })
+
+  // They seep 0.2 kPa a day, and are filled at each check.
+  others = companions.map(tire => {
+    tire_rows(tire, nail + 29, [7], (date, _) => 240.0 - 0.2 * F64((date + 1) % 7))
+  })
+
+  dates = List.filled_by((nail + 23) / 7 + 1, week => 5 + 7 * week)
+  checked = each(["A", "B", "C", "D"][..], ["B", "C", "D"])
+  jobs = job_rows("repair", [19]) + checked.map(it => job_rows("top-up", dates, it)).join("")
+  last = time.date(garage.on_day(F64(nail + 28)))
+  expected = """
+    4 tires on 1 vehicle, 2026-09-01 to {last}
+
+    Leak episodes
+    VEHICLE  WHEEL  SENSOR  BEGAN             RATE         LOWEST   REFILLS  STATE
+    van      FL     A       about {began}  0.8 kPa/day  218 kPa  0        OPEN, fell until {last}
+    van      FL     A       about 2026-09-06  3.0 kPa/day  198 kPa  1        closed, steady from 2026-09-21
+
+    Repairs
+    VEHICLE  WHEEL  SENSOR  DATE        RESULT
+    van      FL     A       2026-09-20  held, steady for {days_held} days, then a new leak about {began}
+
+    """
+  with_tool(() => {
+    expect told_with(header + own + others.join(""), jobs) == expected
+  })
+}
