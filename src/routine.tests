@@ -387,3 +387,32 @@ test "nor for a sensor's noise, or its going to and fro between two steps" {
     expect told(listed) == "closed, held" and refills(listed) == refills(unlisted)
   }
 }
+
+type SlowRate = Int where 16 <= it <= 40
+
+// Tire A is mended on day 21, and later gets a nail. The others seep, and are filled in each round.
+// Their top-ups are listed that often, or twice as often, which is too often for air checks.
+test "what's found for a tire is the same whichever of its companions' checks are listed" (
+  nail: (MishapDay, SlowRate),
+  seepage: SeepageRate,
+  days: Round,
+  lists_own: Bool,
+) {
+  var all = Fleet.new()
+  for date, heard in garage.at_room_temperature(24h, [240].repeat(nail.0 + 30)) {
+    lost = if date < 21 { 2000 * date } else { 34 * nail.1 * max(date - nail.0, 0) }
+    all.add("A", Reading { ..heard, pressure: 240_000 - lost })
+    for sensor in garage.sensors[1..] {
+      all.add(sensor, Reading { ..heard, pressure: 240_000 - 34 * seepage * (date % days) })
+    }
+  }
+
+  dates = List.filled_by((nail.0 + 30) / days, round => days * (round + 1) - 1)
+  own = [job(20, :repair)][..] + dates.filter(_ => lists_own).map(date => job(date, :top_up))
+  listed = dates + each(dates[..0], dates).map(date => date - days / 2)
+  theirs = garage.sensors[each(1, 3)..].flat_map(sensor => {
+    listed.map(date => Job { ..job(date, :top_up), target: :sensor(sensor) })
+  })
+
+  expect survey.survey(all, own + theirs)[0].findings == survey.survey(all, own)[0].findings
+}
