@@ -7,7 +7,7 @@ None.
 1. A drop that temperature alone explains is never called a leak. Nor does sensor noise or ordinary seepage get a sound tire called leaking.
 2. A tire's history follows its sensor when it moves to another wheel or vehicle.
 3. Adding air never closes a leak episode unless the later readings stay steady. However little and often it's added, it closes no episode and makes no repair hold while the readings show the tire still leaking.
-4. A repair is said to have held only if the readings after it stayed steady. A good repair holds whether or not its weekly air checks are listed.
+4. A repair is said to have held only if the readings after it stayed steady. A good repair holds whichever tires' weekly air checks are listed.
 5. A plain loss is always found, as README.md sets out, and a leak that was found is never left off the mechanic's list.
 6. The report and the work list don't depend on the order of the rows, in the logs or the placards, or on rows that are given twice.
 7. A tire that drops twice by itself, with no air added between, always has a leak episode, apart from the exceptions under "Air that's lost in steps".
@@ -77,6 +77,7 @@ Air checks
 - Readings keep falling between checks if they do so twice or more, with at most one level round between any two. A round with only one cool reading is passed over. Each fall has to be plainly faster than 1% a week, and wider than one step of a sensor whose steps are known.
 - Such falls open no episode by themselves. The steady days end at the check before the first, and can start again at the check after the last.
 - The steady days end where a new leak or repeated falls begin, or else with the date of their last sample. So a check that's dated after the last reading keeps its line.
+- Other tires are compared with a tire as if none of its top-ups that have no step were listed, even those that are too close together to be air checks.
 - A check after the steady days is left out too, if cutting the history there would take away the 14 days or hide the new leak's start.
 
 The work list

@@ -198,8 +198,8 @@ pub fn survey(all: Fleet, jobs: [Job] = []) -> List<Tire> {
 
   // What each tire's own readings suggest says which of them are fit to be compared with.
   var others = Companions.new()
-  for tire in tires {
-    for number, finding in tire.findings {
+  for at, tire in tires {
+    for number, finding in tire.as_companion(records[at]) {
       others.add(tire.sensor, number, finding.stretch, finding.leak)
     }
   }
@@ -223,6 +223,27 @@ pub fn survey(all: Fleet, jobs: [Job] = []) -> List<Tire> {
   }
 
   tires
+}
+
+// Returns the findings that other tires are compared with. A top-up with no step makes no cut in
+// these, or they'd show all that the tire seeped and none of the air that it got back.
+fn Tire.as_companion(self, record: Record) -> List<Finding> {
+  proved require in_order(@samples())
+
+  if record.believed.all(job => job.work is :repair) { return copy @findings }
+
+  readings = @findings.flat_map(it => it.stretch.readings)
+  var heard = copy record.seen
+  for job in record.believed {
+    cuts.add_job(edit heard, job, readings)
+    heard.retain(cut => cut.is_heard or cut.cause is not :top_up)
+  }
+
+  cuts.cut_up(readings, heard).map(stretch => {
+    known = @findings.first_where(it => it.stretch == stretch)
+      else return examine_by_itself(stretch, @noise_margin, @sawteeth)
+    known
+  })
 }
 
 fn Tire.compare_with(edit self, others: Companions) {
@@ -338,8 +359,7 @@ fn Tire.finding_for(self, stretch: Stretch, others: Companions) -> Finding {
     if not is_stepped { return known }
   }
 
-  usual = leaks.usual_background(readings)
-  alone = examine(stretch, usual, @noise_margin, @sawteeth, leaks.nothing_shared)
+  alone = examine_by_itself(stretch, @noise_margin, @sawteeth)
   if alone.leak is none { return alone }
   examine(
     stretch,
@@ -431,19 +451,17 @@ fn examine_alone(take track: Track, record: Record, sawteeth: [Sawtooth]) -> Tir
   noise_margin = track.samples.noise_margin
   readings = track.samples.readings
   stretches = cuts.cut_up(readings, with_jobs(record.seen, record.believed, readings))
-  findings = stretches.map(stretch => {
-    examine(
-      stretch,
-      leaks.usual_background(stretch.readings),
-      noise_margin,
-      sawteeth,
-      leaks.nothing_shared,
-    )
-  })
-
+  findings = stretches.map(stretch => examine_by_itself(stretch, noise_margin, sawteeth))
   proof flat_map_same(findings, it => it.stretch.readings, stretches, it => it.readings)
 
   Tire { sensor: track.sensor, stays: track.stays, noise_margin, sawteeth, findings }
+}
+
+fn examine_by_itself(stretch: Stretch, noise_margin: Int, sawteeth: [Sawtooth]) -> Finding {
+  proved require in_order(stretch.readings)
+
+  usual = leaks.usual_background(stretch.readings)
+  examine(stretch, usual, noise_margin, sawteeth, leaks.nothing_shared)
 }
 
 fn examine(
