@@ -1484,3 +1484,50 @@ test "the other tires' checks don't hide a new leak, or undo a good repair" with
     expect told_with(header + own + others.join(""), jobs) == expected
   })
 }
+
+// Tire A is repaired on September 10, and then reads this much at 07:00 on some days.
+fn flat_mornings(kpa: F64, is_flat: fn(Int) -> Bool) -> Text {
+  van_log(40, [7, 17], (date, hour) => {
+    if date < 10 {
+      240.0 - 3.0 * F64(date)
+    } else if hour == 7 and is_flat(date) {
+      kpa
+    } else {
+      240.0
+    }
+  })
+}
+
+test "a tire that's flat every morning is leaking" with scenarios {
+  log = flat_mornings(each(1.0, 0.0, -5.0), date => date > 10)
+  expected = """
+    4 tires on 1 vehicle, 2026-09-01 to 2026-10-10
+
+    Work list
+    VEHICLE  WHEEL  SENSOR  HEARD       PRESSURE  PLACARD  LOW BY      WHY
+    van      FL     A       2026-10-10  240 kPa   240 kPa  2026-10-10  leaking
+
+    """
+  with_tool(() => {
+    write_file("placards.csv", any_wheel)
+    expect told_with(log, job_rows("repair", [9]), " --due placards.csv") == expected
+    expect told_with(log, job_rows("repair", [9])).contains("DID NOT HOLD")
+  })
+}
+
+test "but a lone zero is a glitch" with scenarios {
+  expected = """
+    4 tires on 1 vehicle, 2026-09-01 to 2026-10-10
+
+    Leak episodes
+    VEHICLE  WHEEL  SENSOR  BEGAN          RATE         LOWEST   REFILLS  STATE
+    van      FL     A       by 2026-09-01  3.0 kPa/day  213 kPa  1        closed, steady from 2026-09-11
+
+    Repairs
+    VEHICLE  WHEEL  SENSOR  DATE        RESULT
+    van      FL     A       2026-09-10  held, steady for 29 days
+
+    """
+  log = flat_mornings(0.0, date => date is 15 | 31)
+  with_tool(() => { expect told_with(log, job_rows("repair", [9])) == expected })
+}
