@@ -62,3 +62,18 @@ test "a coarse sensor isn't trusted to within two of its steps" {
   coarse = [240, 233, 226, 233, 240, 247, 254, 247].flat_map(kpa => [kpa].repeat(6))
   expect take_samples(at_room_temperature(1h, coarse)).noise_margin == 14_000
 }
+
+type Dip = Int where -20 <= it <= 200
+type Apart = Int where 3 <= it <= 5
+type Times = Int where 3 <= it <= 30
+
+test "a dip that keeps coming back is kept however deep it is, and a lone one isn't" (
+  kpa: Dip,
+  apart: Apart,
+  times: Times,
+) {
+  once = [240, kpa] + [240].repeat(apart - 2)
+  habit = once.repeat(times)
+  expect sampled(8h, habit) == habit
+  expect sampled(8h, once + [240].repeat(times)).all(it => it == 240)
+}
