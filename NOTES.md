@@ -4,7 +4,7 @@
 None.
 
 ## Rules that must always hold
-1. A drop that temperature alone explains is never called a leak. Nor does sensor noise or ordinary seepage get a sound tire called leaking.
+1. A drop that temperature alone explains is never called a leak. Nor does sensor noise, ordinary seepage or a lone glitch get a sound tire called leaking.
 2. A tire's history follows its sensor when it moves to another wheel or vehicle.
 3. Adding air never closes a leak episode unless the later readings stay steady. However little and often it's added, it closes no episode and makes no repair hold while the readings show the tire still leaking.
 4. A repair is said to have held only if the readings after it stayed steady. A good repair holds whichever tires' weekly air checks are listed.
@@ -23,7 +23,7 @@ Readings
 - A new sensor is a new tire, so a replaced sensor's episode stays open.
 - A sensor that keeps switching vehicles and back within a day is refused, as two sensors with one id. One id on two wheels of a vehicle is one tire.
 - One cool, middling reading stands for each hour, so a flat that's heard in only one hour and then mended isn't seen, even on the day of a job.
-- A lone spike is dropped as a glitch, unless it recurs or fits a leak around it. Two zeros in a row are believed. A loss in a sensor's last reading is always believed, since it may be a blowout.
+- A lone spike is dropped as a glitch, unless it recurs or fits a leak around it. That's the same for readings of 0 or less. Two zeros in a row are believed. A loss in a sensor's last reading is always believed, since it may be a blowout.
 
 Leaks and top-ups
 - A leak is a loss of more than 1% of the air a week, about 2 psi a month in a car tire.

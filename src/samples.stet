@@ -278,7 +278,7 @@ fn without_glitches(hours: [Reading], noise_margin: Int) -> List<Reading> {
     if spikes[at] is some(height) {
       nearby = spikes[max(at - 10, 0)..min(at + 11, spikes.size)]
       alike = nearby.count(it => it is some(other) and 2 * (other - height).abs() < height.abs())
-      if alike < 3 or reading.pressure <= 0 { continue }
+      if alike < 3 { continue }
     }
 
     kept.push(reading)

@@ -22,9 +22,8 @@ test "a glitch is dropped, but not a step or a steep fall" {
 }
 
 test "a tire that's low every morning isn't taken for a glitch" {
-  mornings = [210, 240, 239].repeat(6)
+  mornings = each([210, 240, 239], [240, 0, 240]).repeat(6)
   expect sampled(8h, mornings) == mornings
-  expect sampled(8h, [240, 0, 240].repeat(6)) == [240].repeat(12)
 }
 
 test "a noisy sensor gets a wider margin, up to a limit" {
