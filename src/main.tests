@@ -1531,3 +1531,25 @@ test "but a lone zero is a glitch" with scenarios {
   log = flat_mornings(0.0, date => date is 15 | 31)
   with_tool(() => { expect told_with(log, job_rows("repair", [9])) == expected })
 }
+
+test "a blowout isn't lost to a fuller reading with the same time" with scenarios {
+  rows: List<Text> = [
+    "2026-09-19 07:00,van,FL,A,240,20\n",
+    each("2026-09-20 07:01,van,FL,A,240,20\n", "2026-09-20 07:01,van,FL,A,241,20\n", ""),
+    "2026-09-20 07:02,van,{each("FL", "RR")},A,240,20\n",
+    "2026-09-20 07:02,van,FL,A,0,20\n",
+  ]
+
+  expected = """
+    1 tire on 1 vehicle, 2026-09-19 to 2026-09-20
+
+    Work list
+    VEHICLE  WHEEL  SENSOR  HEARD       PRESSURE  PLACARD  LOW BY  WHY
+    van      FL     A       2026-09-20  0 kPa     240 kPa  now     LOW, leaking
+
+    """
+  with_tool(() => {
+    expect work_list_of(rows).stdout == expected
+    expect run_command("log.csv").stdout.contains("OPEN")
+  })
+}
