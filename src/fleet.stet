@@ -33,6 +33,11 @@ pub fn Fleet.history(self, sensor: Str) -> List<Reading> {
   claim in_order(result)
   claim every at in 1..result.size { sort_key(result[at - 1]) < sort_key(result[at]) }
 
+  // No reading can hide a loss by sharing its time with the last.
+  claim if result.last() is some(last) {
+    every it in @filed_under(sensor) { it.time < last.time or last.air() <= it.air() }
+  }
+
   filed = @by_sensor.get(sensor) else return []
 
   var readings = filed.sorted_by(sort_key)

@@ -38,7 +38,7 @@ pub fn take_samples(history: [Reading]) -> Samples {
   // The samples don't end on a reading that the sensor's very last one shows a loss from.
   claim if history.last() is some(heard) {
     result.readings.last() is some(sample)
-      and (sample.time >= heard.time or not has_lost_air(sample, heard, result.noise_margin))
+      and (sample.time > heard.time or not has_lost_air(sample, heard, result.noise_margin))
   }
 
   hours = one_an_hour(history)

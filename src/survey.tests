@@ -305,3 +305,33 @@ test "a fall that all the tires share is no leak, whenever it comes and however 
     )
   }
 }
+
+data Tied { kpa: u8, half_degrees: u8, is_spare: Bool }
+
+test "of the readings at a sensor's last time, the one with the least air is its last" (
+  earlier: List<u8>,
+  tied: (Tied, List<Tied>),
+) {
+  var all = Fleet.new()
+  for reading in at_room_temperature(1m, earlier.first_items(50).map(kpa => Int(kpa))) {
+    all.add("A", reading)
+  }
+
+  time = on_day(0.0) + each(59m, 2h)
+  last = ([tied.0][..] + tied.1).map(it => Reading {
+    time,
+    place: Frozen.of(reading.Place {
+      vehicle: "van",
+      wheel: if it.is_spare { "SPARE" } else { "FL" },
+    }),
+    pressure: 1000 * Int(it.kpa),
+    temperature: 253_150 + 500 * Int(it.half_degrees),
+  })
+
+  for reading in last { all.add("A", reading) }
+  least = last.map(it => it.air()).min() else panic("there's a last reading")
+  tire = survey(all)[0]
+  sample = tire.last_sample()
+  expect sample.time < time or sample.air() == least
+  expect last.any(it => it.air() == least and it.place == tire.last_stay().place)
+}
