@@ -118,28 +118,27 @@ pub fn count_passed(
   judge_without: fn(Int) -> Finding,
   before_falls: fn(Finding) -> Int?,
 ) -> Int {
-  joined = judge_without(checks.size)
-  if not joined.shows_recovery() { return 0 }
+  var most = checks.size, joined = judge_without(most)
 
   // Falls between checks aren't steady, so the check before the first stays, and so do the rest.
-  if before_falls(joined) is some(count) {
-    return if count < 2 {
-      0
-    } else {
-      count_passed(checks[..count - 1], judge_without, before_falls)
-    }
+  if joined.shows_recovery() and before_falls(joined) is some(level_rounds) {
+    if level_rounds < 2 { return 0 }
+    most = level_rounds - 1
+    joined = judge_without(most)
   }
+
+  if not joined.shows_recovery() { return 0 }
 
   // A cut at a later check leaves fewer readings to find a new leak by, and to date it. That
   // mustn't hide the leak, or cost the tire its 14 days.
   end = end_of_steady_days(joined)
-  for count in checks.count(check => check.to <= end)..checks.size {
+  for count in checks.count(check => check.to <= end)..most {
     shorter = judge_without(count)
     was_leaking = joined.leak is some(leak) and leak.course.began < checks[count].to
     if shorter.shows_recovery() and (shorter.leak is not none or not was_leaking) { return count }
   }
 
-  checks.size
+  most
 }
 
 fn end_of_steady_days(finding: Finding) -> Moment {
