@@ -24,6 +24,7 @@ Readings
 - A sensor that keeps switching vehicles and back within a day is refused, as two sensors with one id. One id on two wheels of a vehicle is one tire.
 - One cool, middling reading stands for each hour, so a flat that's heard in only one hour and then mended isn't seen, even on the day of a job.
 - A lone spike is dropped as a glitch, unless it recurs or fits a leak around it. That's the same for readings of 0 or less. Two zeros in a row are believed. A loss in a sensor's last reading is always believed, since it may be a blowout.
+- Of the readings at a sensor's last time, only the one with the least air can be a sample, and its wheel is where the tire was last heard. A log with no earlier reading shows no leak.
 
 Leaks and top-ups
 - A leak is a loss of more than 1% of the air a week, about 2 psi a month in a car tire.

@@ -31,7 +31,11 @@ pub fn Fleet.history(self, sensor: Str) -> List<Reading> {
   claim every reading in @filed_under(sensor) { result.has(reading) }
   claim every reading in result { @filed_under(sensor).has(reading) }
   claim in_order(result)
-  claim every at in 1..result.size { sort_key(result[at - 1]) < sort_key(result[at]) }
+  claim if result.last() is some(last) {
+    every at in 1..result.size {
+      sort_key(result[at - 1], last.time) < sort_key(result[at], last.time)
+    }
+  }
 
   // No reading can hide a loss by sharing its time with the last.
   claim if result.last() is some(last) {
@@ -39,15 +43,18 @@ pub fn Fleet.history(self, sensor: Str) -> List<Reading> {
   }
 
   filed = @by_sensor.get(sensor) else return []
+  end = filed.map(it => it.time).max() else return []
 
-  var readings = filed.sorted_by(sort_key)
+  var readings = filed.sorted_by(it => sort_key(it, end))
   readings.dedup()
   readings
 }
 
-// It has every field, so that the order of the rows can't matter.
-fn sort_key(it: Reading) -> (Moment, Str, Str, Int, Int, Int) {
-  (it.time, it.place.vehicle[..], it.place.wheel[..], it.pressure, it.temperature, it.warmth)
+// It has every field, so that the order of the rows can't matter. Of the readings at `end`, which
+// is the last time, the one with the least air comes last.
+fn sort_key(it: Reading, end: Moment) -> (Moment, Int, Str, Str, Int, Int, Int) {
+  lack = if it.time == end { -it.air() } else { 0 }
+  (it.time, lack, it.place.vehicle[..], it.place.wheel[..], it.pressure, it.temperature, it.warmth)
 }
 
 // A history is the same in whatever order its readings were filed, and however often each was.
@@ -56,11 +63,12 @@ pub proof fn filing_order_is_ignored(one: Fleet, other: Fleet, sensor: Str) {
   require every it in other.filed_under(sensor) { one.filed_under(sensor).has(it) }
   claim one.history(sensor) == other.history(sensor)
 
-  same_members_sorted(
-    one.history(sensor),
-    other.history(sensor),
-    (a, b) => sort_key(a) < sort_key(b),
-  )
+  spec (ours, theirs) = (one.history(sensor), other.history(sensor))
+  if ours.last() is some(last) and theirs.last() is some(their_last) {
+    prove theirs.has(last) and ours.has(their_last)
+    prove last.time == their_last.time
+    same_members_sorted(ours, theirs, (a, b) => sort_key(a, last.time) < sort_key(b, last.time))
+  }
 }
 
 // The time that a sensor spent on one wheel, from its first reading there to its last.

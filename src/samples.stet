@@ -67,14 +67,38 @@ fn one_an_hour(history: [Reading]) -> List<Reading> {
   claim every sample in result { is_from(history, sample) }
   claim every heard in history { has_hour_of(result, heard) }
   claim if in_order(history) { in_order(result) }
+  claim if history.last() is some(it) {
+    every sample in result { sample.time != it.time or is_same_reading(it, sample) }
+  }
 
-  runs = history.chunks_by(hour_of)
-  proof hours_divide(history)
+  untied = without_last_ties(history)
+  runs = untied.chunks_by(hour_of)
+  proof hours_divide(untied)
   var hours = runs.map(hour => typical(hour))
   spec picked = hours
   prove every at in 0..runs.size { runs[at].has(picked[at]) }
   mark_warmth(edit hours)
+
+  // These two keep the search short.
+  prove every sample in hours { is_from(untied, sample) }
+  prove every heard in untied { has_hour_of(hours, heard) }
   hours
+}
+
+// The last reading stands for any others that have its time.
+fn without_last_ties(history: [Reading]) -> List<Reading> {
+  claim every it in result { history.has(it) }
+  claim every heard in history {
+    any it in result { it.time == heard.time }
+  }
+
+  claim if in_order(history) { in_order(result) }
+  claim every it in result {
+    history.last() is some(last) and (it.time != last.time or it == last)
+  }
+
+  last = history.last() else return []
+  history.filter(it => it.time != last.time) + [last]
 }
 
 proof fn hours_divide(history: [Reading]) {
