@@ -1553,3 +1553,29 @@ test "a blowout isn't lost to a fuller reading with the same time" with scenario
     expect run_command("log.csv").stdout.contains("OPEN")
   })
 }
+
+test "a good repair isn't blamed for a later leak that only shows after a top-up" with scenarios {
+  log = van_log(137, [7], (date, _) => {
+    if date < 20 { return first_leak(date) }
+    if date < 77 {
+      240.0 - max(0.7 * F64(date - 41) - 0.2, 0.0)
+    } else {
+      240.0 - 0.7 * F64(date - 77)
+    }
+  })
+
+  expected = """
+    4 tires on 1 vehicle, 2026-09-01 to 2027-01-15
+
+    Leak episodes
+    VEHICLE  WHEEL  SENSOR  BEGAN             RATE         LOWEST   REFILLS  STATE
+    van      FL     A       about 2026-10-12  0.7 kPa/day  199 kPa  1        OPEN, fell until 2027-01-15
+    van      FL     A       about 2026-09-06  3.0 kPa/day  198 kPa  1        closed, steady from 2026-09-21
+
+    Repairs
+    VEHICLE  WHEEL  SENSOR  DATE        RESULT
+    van      FL     A       2026-09-20  held, steady for 21 days, then a new leak about 2026-10-12
+
+    """
+  with_tool(() => { expect told_with(log, job_rows("repair", [19])) == expected })
+}
