@@ -416,3 +416,38 @@ test "what's found for a tire is the same whichever of its companions' checks ar
 
   expect survey.survey(all, own + theirs)[0].findings == survey.survey(all, own)[0].findings
 }
+
+type SteadyDays = Int where 16 <= it <= 30
+type Refill = Int where 10 <= it <= 35  // in kPa, and large enough to be seen as a top-up
+
+// Tire A is mended on day 21, and gets a slow leak some days later. It's filled after each of
+// `waits`, and then leaks for long enough to show. The sensor is exact.
+fn relapsed(level_days: Int, rate: Int, waits: [Int], lists_checks: Bool) -> Tire {
+  var losses = List.filled_by(21, date => 2000 * date) + [0].repeat(level_days)
+  for days in waits + [120] {
+    losses.append(List.filled_by(days, date => 34 * rate * date))
+  }
+
+  var all = Fleet.new()
+  for date, heard in garage.at_room_temperature(24h, [240].repeat(losses.size)) {
+    all.add("A", Reading { ..heard, pressure: max(240_000 - losses[date], 0) })
+  }
+
+  checks = List.filled_by(losses.size / 7 - 3, week => job(27 + 7 * week, :top_up))
+  survey.survey(all, checks.filter(_ => lists_checks) + [job(20, :repair)])[0]
+}
+
+type NailRate = Int where 18 <= it <= 40
+
+test "a slow leak fails a repair if it was there from the start, but not if 14 steady days came first" (
+  level_days: SteadyDays,
+  rate: NailRate,
+  second: Refill?,
+  lists_checks: Bool,
+) {
+  set_time_limit(120s)
+  added: List<Int?> = [each(10, 14, 18, 22, 26, 30), second.map(it => Int(it))]
+  waits = added.filter_map(it => it).map(kpa => (1000 * kpa).ceil_div(34 * rate))
+  expect told(relapsed(level_days, rate, waits, lists_checks)) == "closed, open, held"
+  expect told(relapsed(0, rate, waits, lists_checks)) == "open, failed"
+}
