@@ -31,6 +31,7 @@ Leaks and top-ups
 - A fall of up to 25 kPa that all the tires share is no leak, since weather and altitude could cause it, even within an hour. Unless it keeps repeating, it takes three tires to show that. So equal leaks in them all that are always topped up before that are missed. However much the companions lose between their own top-ups, they excuse no more than that.
 - It takes three tires to excuse a fall, so a motorcycle that loses 20 kPa in both has two leaks. A step down that all the tires share is listed as a sudden drop in each, if it lasts three days.
 - Staying steady takes 14 days without more air, and a leak that starts after that is a new episode. A listed top-up restarts the 14 days, unless it's an air check.
+- A leak that only shows after a refill is dated back to an earlier fall of over 2%, if 14 steady days before that fall then close an episode or make a repair hold. Otherwise it's dated from the refill. Until it shows, the repair is "can't tell yet".
 - A change counts by itself only if it's over 2.5% of the air, or up to 6% for a noisy sensor, beyond what temperature could explain. A smaller top-up is seen only if the record lists it, or as one of the rises below.
 - A coarse sensor isn't trusted to within two of its steps. It's known by showing five different pressures, or by repeating them while its temperature changes.
 - Temperature may explain a third more than the gas law says, and the warmth of driving half more.

@@ -67,6 +67,17 @@ pub fn find_episodes(findings: [Finding]) -> List<Episode> {
   episodes
 }
 
+// Says whether the finding at a position shows nothing, and the next to show anything is a leak,
+// with only refills between them.
+pub fn comes_before_leak(findings: [Finding], at: Size) -> Bool {
+  for number, finding in findings[at..] {
+    if not finding.stretch.is_refilled() or finding.steady_count > 0 { return false }
+    if finding.leak is not none { return number > 0 }
+  }
+
+  false
+}
+
 // A leak that came in steps has one course, though it runs through several findings.
 pub fn Episode.courses(self, findings: [Finding]) -> List<Course> {
   var courses = findings[@first..@last + 1].filter_map(it => it.leak?.course)

@@ -107,6 +107,24 @@ pub fn trace_leak(readings: [Reading], background: [F64], from: Moment) -> Leak?
   }
 }
 
+// Traces a fall that ends the readings, and is known to be a leak because it went on after a
+// refill.
+pub fn trace_last_fall(readings: [Reading], background: [F64]) -> Leak? {
+  require background.size == readings.size
+  proved require in_order(readings)
+  claim if result is some(leak) { readings.has(leak.high) and readings.has(leak.low) }
+
+  [.., before_last, last] = readings else return none
+  points = corrected_points(readings, background)
+  start = trend.find_start(points, before_last.time)
+  line = try trend.fit(points, start)
+  if 2.0 * (line.rate - 2.0 * line.error) < F64(seepage(last.air(), day)) { return none }
+
+  // The last reading before the fall is the fullest.
+  level = try readings.last_where(it => it.time <= start)
+  trace_leak(readings, background, level.time)
+}
+
 // The leak of a tire that stepped down from one reading to the other. Returns none if it ended up
 // within 2% of where it began.
 pub fn stepped_leak(high: Reading, low: Reading) -> Leak? {

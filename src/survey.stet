@@ -3,11 +3,12 @@ import parallel
 import ./air_checks
 import ./companions { Companions }
 import ./cuts { Cut, Stretch }
-import ./findings { Finding, has_sample, stayed_steady }
+import ./episodes
+import ./findings { Finding, has_sample, stayed_steady, steady_days }
 import ./fleet { Fleet, Stay }
 import ./jobs { believable }
 import ./leaks { Leak }
-import ./reading { Air, Reading, in_order, temperature_explains }
+import ./reading { Air, Reading, day, in_order, temperature_explains }
 import ./samples { Samples }
 import ./sawtooth { Sawtooth }
 import ./service { Job, When }
@@ -215,6 +216,7 @@ pub fn survey(all: Fleet, jobs: [Job] = []) -> List<Tire> {
 
     tire.compare_with(others)
     tire.join_drops(others)
+    tire.date_leaks_back(records[at], others)
     tire.run_through_air_checks(records[at], others)
   }
 
@@ -280,6 +282,35 @@ fn Tire.join_drops(edit self, others: Companions) {
   }
 }
 
+// A slow leak may not show until after a top-up, though it began before. The steady days that came
+// first still close an episode, or make a repair hold. A stretch that ends at an air check waits to
+// be judged without it.
+fn Tire.date_leaks_back(edit self, record: Record, others: Companions) {
+  claim identical(self, Tire { ..old self, findings: @findings })
+  claim identical(@samples(), (old self).samples())
+
+  spec before = @findings
+  for at in 0..@findings.size {
+    invariant @findings.size == before.size and every number, it in @findings {
+      identical(it.stretch, before[number].stretch) and shows_leak(before, it.leak)
+    }
+
+    stretch = @findings[at].stretch
+    [first, .., last] = stretch.readings else continue
+    if last.time - first.time <= steady_days * day
+        or not episodes.comes_before_leak(@findings, at)
+        or not air_checks.following(@findings, at, record.spaced).is_empty()
+        or not air_checks.awaits_recovery(@findings, at) {
+      continue
+    }
+
+    background = others.background(@sensor, stretch.readings)
+    leak = leaks.trace_last_fall(stretch.readings, background) else continue
+    finding = Finding.new(stretch, leak, sawtooth.onset_in(@sawteeth, stretch).falling)
+    if finding.shows_recovery() { @findings[at] = finding }
+  }
+}
+
 spec fn Tire.has_history_of(self, other: Tire) -> Bool {
   @sensor == other.sensor
     and identical(@stays, other.stays)
@@ -308,24 +339,24 @@ fn Tire.run_through_air_checks(edit self, record: Record, others: Companions) {
     passed = air_checks.count_passed(
       checks,
       count => {
-        @judged_with(record.seen, air_checks.without(jobs, checks[..count]), others).findings[start]
+        @judged_with(record, air_checks.without(jobs, checks[..count]), others).findings[start]
       },
       joined => air_checks.rounds_before_falls(@findings, start, record.spaced, joined),
     )
 
     if passed == 0 { continue }
     jobs = air_checks.without(jobs, checks[..passed])
-    self = @judged_with(record.seen, jobs, others)
+    self = @judged_with(record, jobs, others)
   }
 }
 
 // Returns the tire as it would be if just these jobs were believed.
-fn Tire.judged_with(self, seen: [Cut], jobs: [Job], others: Companions) -> Tire {
+fn Tire.judged_with(self, record: Record, jobs: [Job], others: Companions) -> Tire {
   proved require in_order(@samples())
   claim result.has_history_of(self)
 
   readings = @findings.flat_map(it => it.stretch.readings)
-  stretches = cuts.cut_up(readings, with_jobs(seen, jobs, readings))
+  stretches = cuts.cut_up(readings, with_jobs(record.seen, jobs, readings))
   findings = stretches.map(stretch => @finding_for(stretch, others))
   proof flat_map_same(findings, it => it.stretch.readings, stretches, it => it.readings)
 
@@ -338,6 +369,7 @@ fn Tire.judged_with(self, seen: [Cut], jobs: [Job], others: Companions) -> Tire 
   }
 
   tire.join_drops(others)
+  tire.date_leaks_back(record, others)
   tire
 }
 
