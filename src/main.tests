@@ -1579,3 +1579,27 @@ test "a good repair isn't blamed for a later leak that only shows after a top-up
     """
   with_tool(() => { expect told_with(log, job_rows("repair", [19])) == expected })
 }
+
+test "a warning light is put down to the low tire, though it missed a transmission" with scenarios {
+  log = van_log(31, [7, 9], (date, hour) => {
+    if (date, hour) == (30, 9) { none } else { 240.0 - 3.0 * F64(date) }
+  })
+
+  expected = """
+    4 tires on 1 vehicle, 2026-09-01 to 2026-10-01
+
+    Leak episodes
+    VEHICLE  WHEEL  SENSOR  BEGAN          RATE         LOWEST   REFILLS  STATE
+    van      FL     A       by 2026-09-01  3.0 kPa/day  150 kPa  0        OPEN, fell until 2026-10-01
+
+    Warning lights
+    VEHICLE  DATE        LOWEST TIRE  READING           CAUSE
+    van      2026-10-01  FL A         150 kPa at 20 °C  LEAK: 150 kPa when adjusted, usually 240 kPa
+
+    """
+  record = "time,event,vehicle\n2026-10-01 09:00,warning-light,van\n"
+  with_tool(() => {
+    write_file("log", log)
+    expect run_command("log --service -", input: record).stdout == expected
+  })
+}
