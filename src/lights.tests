@@ -1,5 +1,6 @@
 import ./garage { Event, Schedule, Van, on_day }
 import ./service { When }
+import ./fleet
 
 // Day 39 has a hard frost, and day 5 is mild.
 fn lowest_on(date: F64, story: [(F64, Int, Event)], vehicle: Str = "van") -> Lowest? {
@@ -43,4 +44,34 @@ test "a tire that has leaked a fifth of its pressure is blamed, whatever came be
   when = When { from: on_day(F64(date)), to: on_day(F64(date) + 0.99) }
   lowest = find_lowest(survey.survey(van.fleet()), Complaint { when, vehicle: "van" })
   expect lowest.map(it => (it.sensor, it.cause())) == (Text("C"), Cause.leak)
+}
+
+// A sensor's reading, so many hours after the light.
+data Heard { hours: Offset, lost_kpa: Loss }
+
+type Offset = Int where -14 <= it <= 14
+type Loss = Int where 0 <= it <= 8  // This is too little to be a step or a glitch.
+
+test "each tire is judged by its readings within an hour of a light, or else within 12" (
+  tires: (List<Heard>, List<Heard>, List<Heard>),
+) {
+  var all = fleet.Fleet.new(), losses = List<Int>()
+  usual = garage.at_room_temperature(24h, [240].repeat(100))
+  time = on_day(101.0)
+  for at, drawn in [tires.0, tires.1, tires.2] {
+    heard = Map.of(drawn, it => (it.hours, it)).values()
+    for it in usual { all.add(garage.sensors[at], it) }
+    for it in heard {
+      pressure = 240_000 - 1000 * it.lost_kpa
+      all.add(garage.sensors[at], Reading { ..usual[0], time: time + it.hours * 1h, pressure })
+    }
+
+    most_hours = if heard.any(it => it.hours.abs() <= 1) { 1 } else { 12 }
+    for it in heard {
+      if it.hours.abs() <= most_hours { losses.push(it.lost_kpa) }
+    }
+  }
+
+  complaint = Complaint { when: When { from: time, to: time }, vehicle: "van" }
+  expect find_lowest(survey.survey(all), complaint).map(it => it.shortfall() / 1000) == losses.max()
 }
