@@ -69,6 +69,7 @@ The service record
 - In a tire's history, a job that a sudden drop follows has "unknown" for the pressure that it left.
 - A job that names a wheel is for the tire that was last heard there before it, or before its day. A sensor, if it's given too, wins.
 - A job for a tire that the logs don't have is refused, as is any bad row of the record, even with `--skip-bad-rows`.
+- At a warning light, each tire is judged by its lowest sample within an hour or, if it has none, within 12 hours.
 - A warning light is put down to the vehicle's lowest tire, if that was 10% below its usual pressure, which is the upper quartile of its readings. That's never taken as less than its median while it wasn't leaking, or than its highest reading if it always was. The cause is a leak if it was leaking, and else the cold if that explains half.
 
 Air checks

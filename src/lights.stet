@@ -29,14 +29,11 @@ pub fn Lowest.cause(self) -> Cause {
 
 // Returns none if the vehicle has no readings within half a day.
 pub fn find_lowest(tires: [Tire], complaint: Complaint) -> Lowest? {
-  for slack in [1h, 12h] {
-    candidates = tires.filter_map(tire => lowest_reading(tire, complaint, slack))
-    if candidates.max_by(it => F64(it.shortfall()) / F64(it.usual + atmosphere)) is some(lowest) {
-      return lowest
-    }
-  }
+  candidates = tires.filter_map(tire => {
+    lowest_reading(tire, complaint, 1h) else lowest_reading(tire, complaint, 12h)
+  })
 
-  none
+  candidates.max_by(it => F64(it.shortfall()) / F64(it.usual + atmosphere))
 }
 
 fn lowest_reading(tire: Tire, complaint: Complaint, slack: Duration) -> Lowest? {
