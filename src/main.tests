@@ -1603,3 +1603,24 @@ test "a warning light is put down to the low tire, though it missed a transmissi
     expect run_command("log --service -", input: record).stdout == expected
   })
 }
+
+// Tire A is heard at 07:00, 08:00 and 09:00 for 20 days. It steps down on September 11.
+fn let_out(kpas: [F64; 3]) -> Text {
+  van_log(20, [7, 8, 9], (date, hour) => {
+    if date < 10 { kpas[0] } else if date == 10 { kpas[hour - 7] } else { kpas[2] }
+  })
+}
+
+test "air that's let out over two hours is one sudden drop" with scenarios {
+  expected = """
+    4 tires on 1 vehicle, 2026-09-01 to 2026-09-20
+
+    No leaks were found.
+
+    Sudden drops that went no further (was air let out?)
+    VEHICLE  WHEEL  SENSOR  DATE        PRESSURE
+    van      FL     A       2026-09-11  280 kPa to 240 kPa
+
+    """
+  with_tool(() => { expect report_on(let_out([280.0, 260.0, 240.0])) == expected })
+}
