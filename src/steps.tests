@@ -302,3 +302,51 @@ test "no sound tire is accused for a wild first reading, through noise, frost an
   all.add("A", Reading { ..first, time: first.time - 1h, pressure: 1000 * kpa })
   expect not survey.survey(all).any(has_episode)
 }
+
+type Share = Int where 2 <= it <= 16  // a step down, in percent of the pressure before the first
+type Start = level | overfilled | first_sample
+
+// The steps are an hour apart, and `none` is an hour with no step. The tire then stays put for 20
+// days.
+test "steps down that end within three hours of the first are judged as one step of their size" (
+  shares: (Share, Share?, Share?, Share),
+  start: Start,
+  work: Work?,
+) {
+  var kpas = match start {
+    :level => [300].repeat(250)
+    :overfilled => [200].repeat(249) + [300]
+    :first_sample => [300]
+  }
+
+  top = kpas.size
+  for share in [shares.0, shares.1, shares.2, shares.3] {
+    kpas.push(kpas[kpas.size - 1] - 3 * (share else 0))
+  }
+
+  (end, left) = (kpas.size - 1, kpas[kpas.size - 1])
+  kpas.grow_by(480, left)
+  jobs = [work].filter_map(it => it).map(it => job_on(top / 24, it))
+
+  // The other tire isn't heard on the way down.
+  var stepped = Fleet.new(), at_once = Fleet.new()
+  for at, reading in at_room_temperature(1h, kpas) {
+    stepped.add("A", reading)
+    if not (top <= at < end) { at_once.add("A", reading) }
+  }
+
+  (tire, other) = (survey.survey(stepped, jobs)[0], survey.survey(at_once, jobs)[0])
+  if tire.noise_margin == other.noise_margin { expect told(tire, "") == told(other, "") }
+  if start is :level and work is none and left <= 275 {
+    expect has_episode(tire) == (left < 150)
+    expect told(tire, "sudden drop").map(it => Text(it[12..]))
+      == ["sudden drop, 300 kPa to {left} kPa"].filter(_ => left >= 150)
+  }
+}
+
+test "steps that go on for longer are a leak" (share: Share) {
+  falling = List.filled_by(each(5, 6, 9), at => 300 - (10 + share) * (at + 1))
+  expect has_episode(
+    surveyed(1h, [[300].repeat(250) + falling + [falling[falling.size - 1]].repeat(480)])[0]
+  )
+}
