@@ -45,6 +45,8 @@ Leaks and top-ups
 - Open episodes are listed first, and then the fastest first.
 
 Air that's lost in steps
+- Steps down are one step if the last ends within three hours of the first one's end, and no air was added between them. Each has to be 1% of the air and half the sensor's noise margin, and together they have to count as a change. It's dated by its end, and if it's a leak, its rate goes by its whole size.
+- If more steps follow, each within three hours of the one before, the fall is going on and none of them are joined.
 - Two or more sudden drops with no top-up or repair between them are one leak, and aren't listed as drops. It began about the last sample before the first. Its rate is all that was lost from there to the sample just after the last, over the days between.
 - A listed top-up parts two drops even if the readings show no air going in. So a tire with one listed between each two steps gets sudden drops and no episode.
 - A slow leak before the first drop or after the last keeps its own date and rate, in the same episode.

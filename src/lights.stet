@@ -1,4 +1,5 @@
 // Explains a complaint about a warning light.
+import ./long_steps
 import ./reading { Reading, atmosphere }
 import ./samples
 import ./service { Complaint }
@@ -41,7 +42,7 @@ fn lowest_reading(tire: Tire, complaint: Complaint, slack: Duration) -> Lowest? 
 
   var pressures = List<Int>(), sound = List<Int>(), near = List<(Reading, Bool)>()
   for at, finding in tire.findings {
-    for reading in finding.stretch.readings {
+    for reading in long_steps.restore(finding.stretch.readings, tire.midway) {
       if reading.place.vehicle != complaint.vehicle { continue }
       is_leaking =
         tire.steps.has(at) or (finding.leak is some(leak) and leak.course.began <= reading.time)

@@ -1624,3 +1624,19 @@ test "air that's let out over two hours is one sudden drop" with scenarios {
     """
   with_tool(() => { expect report_on(let_out([280.0, 260.0, 240.0])) == expected })
 }
+
+test "but it's a leak if the steps together take half the pressure" with scenarios {
+  with_tool(() => {
+    expect report_on(let_out([280.0, 200.0, 120.0]))
+      .ends_with("1920.0 kPa/day  120 kPa  0        OPEN, fell until 2026-09-11\n")
+  })
+}
+
+test "a warning light on the way down a step goes by the reading then" with scenarios {
+  record = "time,event,vehicle\n2026-09-11 07:30,warning-light,van\n"
+  with_tool(() => {
+    write_file("log", let_out([280.0, 200.0, 120.0]))
+    expect run_command("log --service -", input: record).stdout
+      .ends_with("200 kPa at 20 °C  LEAK: 200 kPa when adjusted, usually 280 kPa\n")
+  })
+}

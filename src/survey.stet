@@ -8,6 +8,7 @@ import ./findings { Finding, has_sample, stayed_steady, steady_days }
 import ./fleet { Fleet, Stay }
 import ./jobs { believable }
 import ./leaks { Leak }
+import ./long_steps { Midway }
 import ./reading { Air, Reading, day, in_order, temperature_explains }
 import ./samples { Samples }
 import ./sawtooth { Sawtooth }
@@ -20,6 +21,7 @@ pub type Tire {
   pub readonly sensor: Text,
   pub readonly stays: List<Stay>,
   pub readonly noise_margin: Int,
+  pub readonly midway: Midway,  // No finding has these samples.
   pub readonly sawteeth: List<Sawtooth>,
   pub readonly findings: List<Finding>,
   pub readonly steps: Set<Int> = Set(),  // the findings that are opened by one of a leak's drops
@@ -69,7 +71,7 @@ pub fn Tire.has_sudden_drop(self, at: Size) -> Bool {
 spec fn Tire.follows(self, history: [Reading]) -> Bool {
   identical(@stays, fleet.stays(history))
     and identical(
-      Samples { readings: @samples(), noise_margin: @noise_margin },
+      Samples { readings: @samples(), noise_margin: @noise_margin, midway: @midway },
       samples.take_samples(history),
     )
 }
@@ -200,8 +202,10 @@ pub fn survey(all: Fleet, jobs: [Job] = []) -> List<Tire> {
   // What each tire's own readings suggest says which of them are fit to be compared with.
   var others = Companions.new()
   for at, tire in tires {
-    for number, finding in tire.as_companion(records[at]) {
-      others.add(tire.sensor, number, finding.stretch, finding.leak)
+    if records[at].believed.any(job => job.work is :top_up) {
+      tire.add_to(edit others, tire.as_companion(records[at]))
+    } else {
+      tire.add_to(edit others, tire.findings)
     }
   }
 
@@ -227,12 +231,22 @@ pub fn survey(all: Fleet, jobs: [Job] = []) -> List<Tire> {
   tires
 }
 
+fn Tire.add_to(self, edit others: Companions, findings: [Finding]) {
+  for number, finding in findings {
+    readings = long_steps.restore(finding.stretch.readings, @midway)
+    others.add(
+      @sensor,
+      number,
+      Stretch { opened_by: finding.stretch.opened_by, readings },
+      finding.leak,
+    )
+  }
+}
+
 // Returns the findings that other tires are compared with. A top-up with no step makes no cut in
 // these, or they'd show all that the tire seeped and none of the air that it got back.
 fn Tire.as_companion(self, record: Record) -> List<Finding> {
   proved require in_order(@samples())
-
-  if record.believed.all(job => job.work is :repair) { return copy @findings }
 
   readings = @findings.flat_map(it => it.stretch.readings)
   var heard = copy record.seen
@@ -315,6 +329,7 @@ spec fn Tire.has_history_of(self, other: Tire) -> Bool {
   @sensor == other.sensor
     and identical(@stays, other.stays)
     and @noise_margin == other.noise_margin
+    and identical(@midway, other.midway)
     and identical(@samples(), other.samples())
 }
 
@@ -364,6 +379,7 @@ fn Tire.judged_with(self, record: Record, jobs: [Job], others: Companions) -> Ti
     sensor: copy @sensor,
     stays: copy @stays,
     noise_margin: @noise_margin,
+    midway: copy @midway,
     sawteeth: copy @sawteeth,
     findings,
   }
@@ -479,6 +495,7 @@ fn examine_alone(take track: Track, record: Record, sawteeth: [Sawtooth]) -> Tir
   claim result.sensor == old track.sensor and identical(result.stays, old track.stays)
   claim result.noise_margin == old track.samples.noise_margin
   claim identical(result.samples(), old track.samples.readings)
+  claim identical(result.midway, old track.samples.midway)
 
   noise_margin = track.samples.noise_margin
   readings = track.samples.readings
@@ -486,7 +503,14 @@ fn examine_alone(take track: Track, record: Record, sawteeth: [Sawtooth]) -> Tir
   findings = stretches.map(stretch => examine_by_itself(stretch, noise_margin, sawteeth))
   proof flat_map_same(findings, it => it.stretch.readings, stretches, it => it.readings)
 
-  Tire { sensor: track.sensor, stays: track.stays, noise_margin, sawteeth, findings }
+  Tire {
+    sensor: track.sensor,
+    stays: track.stays,
+    noise_margin,
+    midway: track.samples.midway,
+    sawteeth,
+    findings,
+  }
 }
 
 fn examine_by_itself(stretch: Stretch, noise_margin: Int, sawteeth: [Sawtooth]) -> Finding {
