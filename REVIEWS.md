@@ -1,4 +1,5 @@
 # Reviews
+Bugs 1 and 2 of the first review are fixed, and so are bugs 1 to 3 of the second. The rest are open.
 
 ## 2027-01-09, after the ticket on weekly air checks
 **Tried:** 3,000 simulated vans with and without their weekly checks listed, and about 4,000 exact
