@@ -306,8 +306,8 @@ test "no sound tire is accused for a wild first reading, through noise, frost an
 type Share = Int where 2 <= it <= 16  // a step down, in percent of the pressure before the first
 type Start = level | overfilled | first_sample
 
-// The steps are an hour apart, and `none` is an hour with no step. The tire then stays put for 20
-// days.
+// The steps are an hour apart, and `none` may be an hour with no step. The tire then stays put for
+// 20 days.
 test "steps down that end within three hours of the first are judged as one step of their size" (
   shares: (Share, Share?, Share?, Share),
   start: Start,
@@ -315,12 +315,14 @@ test "steps down that end within three hours of the first are judged as one step
 ) {
   var kpas = match start {
     :level => [300].repeat(250)
-    :overfilled => [200].repeat(249) + [300]
+    :overfilled => [200].repeat(248) + [300, 300]  // One alone might be taken for a glitch.
     :first_sample => [300]
   }
 
   top = kpas.size
+  pauses = each(true, false)
   for share in [shares.0, shares.1, shares.2, shares.3] {
+    if share is none and not pauses { continue }
     kpas.push(kpas[kpas.size - 1] - 3 * (share else 0))
   }
 
