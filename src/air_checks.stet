@@ -68,9 +68,9 @@ pub fn rounds_before_falls(
   if joined.leak is some(leak) { readings.retain(it => it.time < leak.course.began) }
 
   all = findings.flat_map(it => it.stretch.readings)
-  step = max(samples.resolution(all), samples.coarse_step(all))
-  round =
-    try rounds.find_falling(readings, checks, step).first_where(it => first + it.number >= start)
+  resolution = max(samples.resolution(all), samples.coarse_resolution(all))
+  round = try rounds.find_falling(readings, checks, resolution)
+    .first_where(it => first + it.number >= start)
   is_taken_in = round.readings[round.readings.size - 1].time < end_of_steady_days(joined)
   if is_taken_in { first + round.number - start } else { none }
 }

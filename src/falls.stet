@@ -125,7 +125,7 @@ fn place_rise(readings: [Reading], gap: [Reading]) -> Rise {
 }
 
 // Says whether a fall is more than the sensor could have made up. Each day's warming and cooling
-// leaves a little in the air, and a coarse sensor goes to and fro between two of its steps.
+// leaves a little in the air, and a coarse sensor goes to and fro between two pressures.
 pub fn Fall.is_clear(self, scale: Scale, noise_margin: Int) -> Bool {
   if scale is :hourly and @span() < 36h {
     by_warmth = @readings.sorted_by(it => it.temperature)

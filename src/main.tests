@@ -490,7 +490,7 @@ test "a blowout in a log's last hour is a leak" with scenarios {
   })
 }
 
-test "a sensor with steps of 0.1 bar doesn't make leaks out of mild weather" with scenarios {
+test "a sensor that rounds to 0.1 bar doesn't make leaks out of mild weather" with scenarios {
   // The tire keeps 235 kPa at 20 °C, so it reads 2.3 bar below that, 2.4 above, and either at it.
   var log = header.replace("kpa", "bar")
   for date, celsius in [22, 21, 19, 18, 19, 21, 20, 20] {

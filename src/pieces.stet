@@ -59,13 +59,13 @@ pub const finest_noise = 29.0
 // A coarse sensor repeats itself, and so seems quieter than its rounding makes it.
 fn least_noise(readings: [Reading]) -> F64 {
   repeats = readings.size - readings.chunks_by(it => it.pressure).size
-  step = if 4 * repeats >= readings.size {
+  resolution = if 4 * repeats >= readings.size {
     samples.resolution(readings, least_seen: 2)
   } else {
-    samples.coarse_step(readings)
+    samples.coarse_resolution(readings)
   }
 
-  max(F64(step) / (12.0).sqrt(), finest_noise)
+  max(F64(resolution) / (12.0).sqrt(), finest_noise)
 }
 
 // Each piece has a pace. Pace 0 is a sound tire's, and each of the others is a band of rates that's

@@ -14,9 +14,9 @@ pub data Round { number: Int, readings: List<Reading> }
 const errors_alone = 2.5
 const errors_together = 6.0
 
-// Returns the rounds that are among repeated falls, in order. `step` is the pascals to which the
-// sensor rounds, or 0 if that isn't known.
-pub fn find_falling(readings: [Reading], checks: [When], step: Int) -> List<Round> {
+// Returns the rounds that are among repeated falls, in order. `resolution` is the pascals to which
+// the sensor rounds, or 0 if that isn't known.
+pub fn find_falling(readings: [Reading], checks: [When], resolution: Int) -> List<Round> {
   rounds = split(falls.cool_readings(readings, :hourly), checks)
   tops = rounds.filter_map(it => it.first())
   noise = max(noise_in(rounds), noise_in([tops]))
@@ -25,7 +25,7 @@ pub fn find_falling(readings: [Reading], checks: [When], step: Int) -> List<Roun
   var runs: List<List<Round>> = [[]], level = 0
   for number, round in rounds {
     rate = trend.fit_together([round], noise) else continue
-    level = if is_fall(round, rate, step) { 0 } else { level + 1 }
+    level = if is_fall(round, rate, resolution) { 0 } else { level + 1 }
     if level == 0 { runs[runs.size - 1].push(Round { number, readings: round }) }
     if level == 2 { runs.push([]) }
   }
@@ -71,12 +71,12 @@ fn noise_in(groups: [List<Reading>]) -> F64 {
   max((squares / F64(max(count, 1))).sqrt(), pieces.finest_noise)
 }
 
-// The round loses over 1% of the air, and is plainly wider than one step of the sensor.
-fn is_fall(round: [Reading], rate: Rate, step: Int) -> Bool {
+// The round loses over 1% of the air, and is plainly wider than the sensor's resolution.
+fn is_fall(round: [Reading], rate: Rate, resolution: Int) -> Bool {
   airs = round.map(it => it.air()).sorted()
   days = trend.in_days(round[round.size - 1].time - round[0].time)
   rate.value * days > F64(round[0].air()) / 100.0
-    and 4 * (airs[airs.size - 1] - airs[0]) > 5 * step
+    and 4 * (airs[airs.size - 1] - airs[0]) > 5 * resolution
     and outruns_seepage(rate, round[0], errors_alone)
 }
 

@@ -368,15 +368,15 @@ test "checks don't spoil a repair for falls of up to 1%, one larger fall, or one
   expect told(tire) == "closed, held" and refills(tire) == 1
 }
 
-test "nor for a sensor's noise, or its going to and fro between two steps" {
+test "nor for a sensor's noise, or its going to and fro between two pressures" {
   // The tire seeps 0.2 kPa a day, and is heard on the day of each check and three days later.
   var rng = random.new(each(0..40)), all = Fleet.new()
-  (noise, step) = each((1500.0, 1400), (700.0, 2500), (300.0, 6895))
+  (noise, resolution) = each((1500.0, 1400), (700.0, 2500), (300.0, 6895))
   for date, heard in garage.at_room_temperature(24h, [238].repeat(91)) {
     if date >= 21 and date % 7 is not 0 | 3 { continue }
     lost = if date < 21 { 3000 * date } else { 200 * (date % 7) }
-    steps = ((F64(heard.pressure - lost) + noise * rng.normal()) / F64(step)).round()
-    pressure = step * (steps.to_int() else panic("a small pressure"))
+    units = ((F64(heard.pressure - lost) + noise * rng.normal()) / F64(resolution)).round()
+    pressure = resolution * (units.to_int() else panic("a small pressure"))
     all.add("A", Reading { ..heard, time: heard.time + 7h, pressure })
   }
 

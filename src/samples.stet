@@ -200,18 +200,18 @@ pub fn measure_noise(hours: [Reading]) -> Int {
 
   if hours.is_empty() { return 0 }
   measured = margins.min().map(quietest => max(quietest, 2 * resolution(hours))) else 0
-  min(max(measured, 2 * coarse_step(hours)), widest_margin(hours))
+  min(max(measured, 2 * coarse_resolution(hours)), widest_margin(hours))
 }
 
-// No sensor's steps are wider than 2 psi, so a wider gap between pressures is the tire's doing.
-const coarsest_step = 14_000
+// No sensor rounds to more than 2 psi, so a wider gap between pressures is the tire's doing.
+const coarsest_resolution = 14_000
 
 // In mild weather a coarse sensor shows only two or three pressures. It gives itself away by
-// repeating them while its temperature changes. Returns its step, or 0 if it doesn't do that.
-pub fn coarse_step(hours: [Reading]) -> Int {
+// repeating them while its temperature changes. Returns its resolution, or 0 if it doesn't.
+pub fn coarse_resolution(hours: [Reading]) -> Int {
   if not [1, 2, 3].any(apart => repeats_itself(hours, apart)) { return 0 }
-  step = resolution(hours, least_seen: 2)
-  if step <= coarsest_step { step } else { 0 }
+  pascals = resolution(hours, least_seen: 2)
+  if pascals <= coarsest_resolution { pascals } else { 0 }
 }
 
 // Of the readings this far apart whose temperatures differ, a quarter have the same pressure.
@@ -239,15 +239,15 @@ fn widest_margin(hours: [Reading]) -> Int {
   usual * 6 / 100
 }
 
-// The step in which the sensor reports. A coarse one repeats itself, and so seems quieter than it
-// is. It takes several different pressures to show a step, and with too few this returns 0.
+// The pascals to which the sensor rounds. A coarse one repeats itself, and so seems quieter than it
+// is. It takes several different pressures to show this, and with too few it returns 0.
 pub fn resolution(hours: [Reading], least_seen: Int = 5) -> Int {
   var pressures: List<Int> = hours.map(reading => reading.pressure)
   pressures.sort()
   pressures.dedup()
   if pressures.size < least_seen { return 0 }
   List.filled_by(pressures.size - 1, at => pressures[at + 1] - pressures[at]).min()
-    else panic("there are steps")
+    else panic("there are several pressures")
 }
 
 // The reading has more air than both of its neighbors, or less.

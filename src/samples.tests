@@ -57,7 +57,7 @@ test "a leaking tire's top-up before a weekend isn't taken for a glitch, but a w
   expect take_samples(readings).readings.size == 6
 }
 
-test "a coarse sensor isn't trusted to within two of its steps" {
+test "a coarse sensor isn't trusted to within twice its resolution" {
   coarse = [240, 233, 226, 233, 240, 247, 254, 247].flat_map(kpa => [kpa].repeat(6))
   expect take_samples(at_room_temperature(1h, coarse)).noise_margin == 14_000
 }

@@ -228,9 +228,9 @@ test "a tire that's flat when it's last heard has a leak, however soon its senso
   expect not courses(survey(all)[0]).is_empty()
 }
 
-// A parked van's sound tires, in weather that wanders by a few degrees. The sensors round to steps
-// of this many pascals.
-fn parked_van(seed: Int, hours: [Int], days: Int, step: Int) -> Fleet {
+// A parked van's sound tires, in weather that wanders by a few degrees. The sensors round to this
+// many pascals.
+fn parked_van(seed: Int, hours: [Int], days: Int, resolution: Int) -> Fleet {
   place = Frozen.of(reading.Place { vehicle: "van", wheel: "FL" })
   var rng = random.new(seed), all = Fleet.new(), front = 0.0
   airs = List.filled_by(4, _ => 336_000.0 + 10_000.0 * rng.float())
@@ -240,11 +240,11 @@ fn parked_van(seed: Int, hours: [Int], days: Int, step: Int) -> Fleet {
       celsius = 15.0 + front - 4.0 * (tau * (F64(hour) / 24.0 - 0.2)).cos()
       for tire, air in airs {
         pascals = (air - 100.0 * F64(date)) * (celsius + 273.15) / 293.15 - 101_325.0
-        steps = ((pascals + 700.0 * rng.normal()) / F64(step)).round()
+        units = ((pascals + 700.0 * rng.normal()) / F64(resolution)).round()
         all.add(garage.sensors[tire], Reading {
           time: on_day(F64(date)) + hour * 1h,
           place,
-          pressure: step * (steps.to_int() else panic("a small pressure")),
+          pressure: resolution * (units.to_int() else panic("a small pressure")),
           temperature: 273_150 + 1000 * (celsius.round().to_int() else panic("a mild day")),
         })
       }

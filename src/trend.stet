@@ -69,8 +69,8 @@ pub fn find_start(points: [Point], latest: Moment) -> Moment {
   if latest <= first { return first }
   straight = fit(points, first) else return first
   var best = first, best_fit = straight
-  for step in 1..=200 {
-    start = first + (latest - first) * step / 200
+  for share in 1..=200 {
+    start = first + (latest - first) * share / 200
     if fit(points, start) is some(trend) and trend.rate > 0.0 and trend.misfit < best_fit.misfit {
       best = start
       best_fit = trend

@@ -64,10 +64,10 @@ fn cost_of(points: [Point], value: fn(Point) -> F64, per_kelvin: F64) -> F64 {
 fn day_number(point: Point) -> F64 { (point.time - on_day(0.0)).float_seconds() / 86_400.0 }
 
 // The hours since the last reading, less one, then kilopascals above 200 and kelvins of warmth.
-type Step = (u8, u8, u8)
+type Later = (u8, u8, u8)
 
 // The claims about steady readings take this fit on trust.
-test "a line is the one that a plain search finds" (first: [Step; 3], more: List<Step>) {
+test "a line is the one that a plain search finds" (first: [Later; 3], more: List<Later>) {
   var readings = List<Reading>(), time = on_day(0.0)
   for (hours, kpa, kelvins) in more + first[..] {
     time += (Int(hours) + 1) * 1h
