@@ -78,7 +78,7 @@ pub fn comes_before_leak(findings: [Finding], at: Size) -> Bool {
   false
 }
 
-// A leak that came in steps has one course, though it runs through several findings.
+// A drop leak has one course, though it runs through several findings.
 pub fn Episode.courses(self, findings: [Finding]) -> List<Course> {
   var courses = findings[@first..@last + 1].filter_map(it => it.leak?.course)
   courses.dedup()

@@ -11,7 +11,7 @@ const least_days_heard = 5
 
 pub type Finding {
   pub readonly stretch: Stretch,
-  pub readonly leak: Leak?,         // One that came in steps runs through several stretches.
+  pub readonly leak: Leak?,         // A drop leak runs through several stretches.
   pub readonly steady_count: Size,  // how many of the first readings stayed steady, or else 0
 }
   claim in_order(@stretch.readings)

@@ -125,9 +125,9 @@ pub fn trace_last_fall(readings: [Reading], background: [F64]) -> Leak? {
   trace_leak(readings, background, level.time)
 }
 
-// The leak of a tire that stepped down from one reading to the other. Returns none if it ended up
-// within 2% of where it began.
-pub fn stepped_leak(high: Reading, low: Reading) -> Leak? {
+// The leak of a tire whose sudden drops took it from one reading to the other. Returns none if it
+// ended up within 2% of where it began.
+pub fn leak_of_drops(high: Reading, low: Reading) -> Leak? {
   claim if result is some(leak) { leak.high == high and leak.low == low }
 
   if low.time <= high.time or not is_over_two_percent(high, low) { return none }

@@ -44,8 +44,8 @@ fn lowest_reading(tire: Tire, complaint: Complaint, slack: Duration) -> Lowest? 
   for at, finding in tire.findings {
     for reading in long_steps.restore(finding.stretch.readings, tire.midway) {
       if reading.place.vehicle != complaint.vehicle { continue }
-      is_leaking =
-        tire.steps.has(at) or (finding.leak is some(leak) and leak.course.began <= reading.time)
+      is_leaking = tire.leak_drops.has(at)
+        or (finding.leak is some(leak) and leak.course.began <= reading.time)
       pressures.push(reading.adjusted_pressure())
       if not is_leaking { sound.push(reading.adjusted_pressure()) }
       if complaint.when.distance(reading.time, reading.time) <= slack {

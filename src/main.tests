@@ -582,7 +582,7 @@ test "a tire that keeps stepping down has a leak" with scenarios {
   })
 }
 
-test "a repair closes a leak that came in steps" with scenarios {
+test "a repair closes a drop leak" with scenarios {
   log = morning_log(levels([(240, 7), (210, 7), (180, 7), (240, 24)]))
   expected = """
     2 tires on 1 vehicle, 2026-09-01 to 2026-10-15
@@ -1311,7 +1311,7 @@ test "a weekly top-up that has a step restarts the 14 days" with scenarios {
   })
 }
 
-test "air checks part two drops, and steady days run through them after a leak in steps"
+test "air checks part two drops, and steady days run through them after a drop leak"
     with scenarios {
   log = morning_log(levels([(240, 5), (210, 9), (180, 6), (240, 31)]))
   with_tool(() => {

@@ -9,7 +9,7 @@ import ./lights { Lowest }
 import ./reading { day }
 import ./repairs
 import ./service { Complaint }
-import ./steps
+import ./drop_leaks
 import ./survey { Tire }
 import ./units { Units }
 
@@ -274,7 +274,8 @@ fn light_cause(lowest: Lowest, units: Units) -> Text {
 // Gives the pressures on each side of the cut that opens a finding.
 pub fn change(tire: Tire, at: Int, units: Units) -> Text {
   before = tire.findings[..at].last_where(it => not it.stretch.readings.is_empty())
-  after = steps.drop_at(tire.findings, at)?.after else tire.findings[at].stretch.readings.first()
+  after =
+    drop_leaks.drop_at(tire.findings, at)?.after else tire.findings[at].stretch.readings.first()
   sides = [before?.stretch.readings.last(), after]
   sides
     .map(side => {

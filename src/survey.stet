@@ -13,7 +13,7 @@ import ./reading { Air, Reading, day, in_order, temperature_explains }
 import ./samples { Samples }
 import ./sawtooth { Sawtooth }
 import ./service { Job, When }
-import ./steps
+import ./drop_leaks
 
 part proofs/tires
 
@@ -24,7 +24,8 @@ pub type Tire {
   pub readonly midway: Midway,  // No finding has these samples.
   pub readonly sawteeth: List<Sawtooth>,
   pub readonly findings: List<Finding>,
-  pub readonly steps: Set<Int> = Set(),  // the findings that are opened by one of a leak's drops
+  // the findings that a drop leak's drops open
+  pub readonly leak_drops: Set<Int> = Set(),
 }
   // Every leak comes with two of the tire's own samples.
   claim every finding in @findings { shows_leak(@findings, finding.leak) }
@@ -64,7 +65,7 @@ pub fn Tire.last_sample(self) -> Reading {
 
 // Says whether the finding at this position is opened by a drop that's no part of a leak.
 pub fn Tire.has_sudden_drop(self, at: Size) -> Bool {
-  @findings[at].stretch.opened_by?.cause is some(:drop) and not @steps.has(at)
+  @findings[at].stretch.opened_by?.cause is some(:drop) and not @leak_drops.has(at)
 }
 
 // The tire's route and its findings are made of this history's readings, and of no others.
@@ -276,12 +277,12 @@ fn Tire.compare_with(edit self, others: Companions) {
 }
 
 fn Tire.join_drops(edit self, others: Companions) {
-  claim identical(self, Tire { ..old self, findings: @findings, steps: @steps })
+  claim identical(self, Tire { ..old self, findings: @findings, leak_drops: @leak_drops })
   claim identical(@samples(), (old self).samples())
 
-  all = steps.find_steps(@findings, (high, low) => others.share_drop(@sensor, high, low))
+  all = drop_leaks.find_drop_leaks(@findings, (high, low) => others.share_drop(@sensor, high, low))
   for found in all {
-    for at in found.drops { @steps.add(at) }
+    for at in found.drops { @leak_drops.add(at) }
   }
 
   spec before = @findings
@@ -390,7 +391,7 @@ fn Tire.judged_with(self, record: Record, jobs: [Job], others: Companions) -> Ti
 }
 
 // Tracing a leak is slow, so a stretch that the tire already has keeps its finding, unless that has
-// a leak that came in steps.
+// a drop leak.
 fn Tire.finding_for(self, stretch: Stretch, others: Companions) -> Finding {
   proved require in_order(stretch.readings)
   claim identical(result.stretch, stretch)
@@ -403,8 +404,8 @@ fn Tire.finding_for(self, stretch: Stretch, others: Companions) -> Finding {
 
   readings = stretch.readings
   if @findings.first_where(it => it.stretch == stretch) is some(known) {
-    is_stepped = known.leak is some(it) and not (readings.has(it.high) and readings.has(it.low))
-    if not is_stepped { return known }
+    is_drop_leak = known.leak is some(it) and not (readings.has(it.high) and readings.has(it.low))
+    if not is_drop_leak { return known }
   }
 
   alone = examine_by_itself(stretch, @noise_margin, @sawteeth)

@@ -25,7 +25,7 @@ pub fn timeline(tire: Tire, units: Units) -> Text {
 fn events_of(tire: Tire, at: Int, units: Units) -> List<(Moment, Text)> {
   finding = tire.findings[at]
   var events = List<(Moment, Text)>()
-  if finding.stretch.opened_by is some(cut) and not tire.steps.has(at) {
+  if finding.stretch.opened_by is some(cut) and not tire.leak_drops.has(at) {
     change = report.change(tire, at, units)
     events.push(match cut.cause {
       :top_up => (cut.time, "top-up, {change}")
@@ -38,7 +38,7 @@ fn events_of(tire: Tire, at: Int, units: Units) -> List<(Moment, Text)> {
     events.push((finding.stretch.readings[0].time, "steady for {finding.steady_for() / day} days"))
   }
 
-  // A leak that came in steps is told once.
+  // A drop leak runs through several findings, and is told once.
   if finding.leak?.course is some(course) and tire.findings.get(at - 1)?.leak?.course != course {
     verb = if course.is_start_seen { "began to leak" } else { "already leaking" }
     lowest = units.pressure.show(course.lowest.adjusted_pressure())

@@ -1,5 +1,5 @@
-// Finds where a tire lost its air in steps. Two or more sudden drops of its own, with no top-up or
-// repair between them, are one leak.
+// Finds a tire's drop leaks. Two or more sudden drops of its own, with no top-up or repair between
+// them, are one leak.
 import ./findings { Finding, first_heard, has_sample }
 import ./leaks { Leak }
 import ./reading { Reading }
@@ -8,10 +8,13 @@ import ./reading { Reading }
 pub data Drop { before: Reading, after: Reading, at: Size }
 
 // `drops` has the positions of the findings that the leak's drops open.
-pub data Steps { leak: Leak, drops: List<Size> }
+pub data DropLeak { leak: Leak, drops: List<Size> }
 
 // `is_shared` says whether the tire's companions had the drop between two samples too.
-pub fn find_steps(findings: [Finding], is_shared: fn(Reading, Reading) -> Bool) -> List<Steps> {
+pub fn find_drop_leaks(
+  findings: [Finding],
+  is_shared: fn(Reading, Reading) -> Bool,
+) -> List<DropLeak> {
   claim every it in result {
     has_sample(findings, it.leak.high) and has_sample(findings, it.leak.low)
   }
@@ -35,7 +38,10 @@ pub fn find_steps(findings: [Finding], is_shared: fn(Reading, Reading) -> Bool) 
 
   runs.filter_map(run => {
     [first, .., last] = run else return none
-    Steps { leak: try leaks.stepped_leak(first.before, last.after), drops: run.map(it => it.at) }
+    DropLeak {
+      leak: try leaks.leak_of_drops(first.before, last.after),
+      drops: run.map(it => it.at),
+    }
   })
 }
 
@@ -53,7 +59,7 @@ pub fn drop_at(findings: [Finding], at: Size) -> Drop? {
 
 // Says whether this is the leak of the finding at a position. It takes in whatever was lost between
 // its drops, but another leak before the first or after the last is kept.
-pub fn Steps.is_leak_of(self, at: Int, finding: Finding) -> Bool {
+pub fn DropLeak.is_leak_of(self, at: Int, finding: Finding) -> Bool {
   (first, last) = (@drops[0], @drops[@drops.size - 1])
   first <= at < last or (finding.leak is none and (at == first - 1 or at == last))
 }
