@@ -1,5 +1,5 @@
 // Explains a complaint about a warning light.
-import ./long_steps
+import ./let_outs
 import ./reading { Reading, atmosphere }
 import ./samples
 import ./service { Complaint }
@@ -42,7 +42,7 @@ fn lowest_reading(tire: Tire, complaint: Complaint, slack: Duration) -> Lowest? 
 
   var pressures = List<Int>(), sound = List<Int>(), near = List<(Reading, Bool)>()
   for at, finding in tire.findings {
-    for reading in long_steps.restore(finding.stretch.readings, tire.midway) {
+    for reading in let_outs.restore(finding.stretch.readings, tire.midway) {
       if reading.place.vehicle != complaint.vehicle { continue }
       is_leaking = tire.leak_drops.has(at)
         or (finding.leak is some(leak) and leak.course.began <= reading.time)

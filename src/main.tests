@@ -1632,7 +1632,7 @@ test "but it's a leak if the steps together take half the pressure" with scenari
   })
 }
 
-test "a warning light on the way down a step goes by the reading then" with scenarios {
+test "a warning light in the middle of a let-out goes by the reading then" with scenarios {
   record = "time,event,vehicle\n2026-09-11 07:30,warning-light,van\n"
   with_tool(() => {
     write_file("log", let_out([280.0, 200.0, 120.0]))

@@ -1,6 +1,6 @@
 // Thins a history to one trustworthy reading an hour. Sensors chatter on the road and fall silent
 // at rest, so without this a long drive would outweigh a week of cold mornings.
-import ./long_steps { Midway }
+import ./let_outs { Midway }
 import ./reading { Reading, day, has_gained_air, has_lost_air, in_order }
 import ./trend
 
@@ -34,7 +34,7 @@ pub fn take_samples(history: [Reading]) -> Samples {
   claim is_modest(result.noise_margin, one_an_hour(history))
   claim every at, hour in one_an_hour(history) {
     result.readings.has(hour)
-      or long_steps.is_midway(hour, result.readings)
+      or let_outs.is_midway(hour, result.readings)
       or juts_out(with_last_loss(one_an_hour(history), history, result.noise_margin), at)
   }
 
@@ -47,7 +47,7 @@ pub fn take_samples(history: [Reading]) -> Samples {
   hours = one_an_hour(history)
   noise_margin = measure_noise(hours)
   readings = without_glitches(with_last_loss(hours, history, noise_margin), noise_margin)
-  joined = long_steps.join(readings, noise_margin)
+  joined = let_outs.join(readings, noise_margin)
   Samples { readings: joined.kept, noise_margin, midway: joined.midway }
 }
 

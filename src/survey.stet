@@ -8,7 +8,7 @@ import ./findings { Finding, has_sample, stayed_steady, steady_days }
 import ./fleet { Fleet, Stay }
 import ./jobs { believable }
 import ./leaks { Leak }
-import ./long_steps { Midway }
+import ./let_outs { Midway }
 import ./reading { Air, Reading, day, in_order, temperature_explains }
 import ./samples { Samples }
 import ./sawtooth { Sawtooth }
@@ -234,7 +234,7 @@ pub fn survey(all: Fleet, jobs: [Job] = []) -> List<Tire> {
 
 fn Tire.add_to(self, edit others: Companions, findings: [Finding]) {
   for number, finding in findings {
-    readings = long_steps.restore(finding.stretch.readings, @midway)
+    readings = let_outs.restore(finding.stretch.readings, @midway)
     others.add(
       @sensor,
       number,

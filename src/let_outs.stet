@@ -1,10 +1,11 @@
-// Makes one step of steps down that end within three hours of the first, as when air is let out a
-// little at a time. The samples on the way down are set aside, so every rule judges it by its size.
+// A let-out is several steps down that end within three hours of the first, as when air is let out
+// a little at a time. The samples on the way down are set aside, so that every rule sees one step
+// of the whole size.
 import ./reading { Reading, has_lost_air, in_order, room_temperature, seepage }
 
-const longest_step = 3h
+const longest_let_out = 3h
 
-// The samples that were set aside, by the time of the one that ends their step.
+// The samples that were set aside, by the time of the one that ends their let-out.
 pub type Midway = Map<Moment, List<Reading>>
 
 pub data Joined { kept: List<Reading>, midway: Midway }
@@ -32,7 +33,7 @@ pub fn join(readings: [Reading], noise_margin: Int) -> Joined {
     }
 
     kept.push(readings[at])
-    if ends.get(at) is some(end) and is_one_step(readings[at..end + 1], noise_margin) {
+    if ends.get(at) is some(end) and is_let_out(readings[at..end + 1], noise_margin) {
       midway[readings[end].time] = readings[at + 1..end]
       at = end
     } else {
@@ -54,11 +55,11 @@ pub fn restore(kept: [Reading], midway: Midway) -> List<Reading> {
   all
 }
 
-fn is_one_step(run: [Reading], noise_margin: Int) -> Bool {
+fn is_let_out(run: [Reading], noise_margin: Int) -> Bool {
   [before, _, .., after] = run else return false
   has_lost_air(before, after, noise_margin) and run[1..run.size - 1].all(it => {
     before.time <= it.time
-      and 0s <= after.time - it.time <= longest_step
+      and 0s <= after.time - it.time <= longest_let_out
       and after.air() < it.air() < before.air()
   })
 }
@@ -69,14 +70,14 @@ fn find_runs(readings: [Reading], noise_margin: Int) -> Map<Int, Int> {
   var ends = Map<Int, Int>(), open: (Int, Int)? = none
   for at in 1..readings.size {
     (before, after) = (readings[at - 1], readings[at])
-    if not is_step(before, after, noise_margin) { continue }
+    if not is_noticeable_step(before, after, noise_margin) { continue }
     if after.air() > before.air() {
       open = none
       continue
     }
 
     start = match open {
-      some((start, end)) if after.time - readings[end].time <= longest_step => start
+      some((start, end)) if after.time - readings[end].time <= longest_let_out => start
       else => at - 1
     }
 
@@ -87,9 +88,9 @@ fn find_runs(readings: [Reading], noise_margin: Int) -> Map<Int, Int> {
   ends
 }
 
-// Part of a step needn't count by itself. It's enough that it's 1% of the air and half of the noise
-// margin, once a sensor's lag and seepage are allowed for.
-fn is_step(before: Reading, after: Reading, noise_margin: Int) -> Bool {
+// A let-out's steps needn't count by themselves. It's enough that each is 1% of the air and half of
+// the noise margin, once a sensor's lag and seepage are allowed for.
+fn is_noticeable_step(before: Reading, after: Reading, noise_margin: Int) -> Bool {
   air = before.air()
   lag = air * (after.temperature - before.temperature).abs() / (2 * room_temperature)
   (after.air() - air).abs() - lag
