@@ -2,7 +2,7 @@
 // that has no step in the readings, and no listed job in the days before it.
 import ./cuts { Cut }
 import ./episodes
-import ./findings { Finding }
+import ./findings { Finding, samples_in }
 import ./reading { day }
 import ./repairs
 import ./rounds
@@ -62,12 +62,12 @@ pub fn rounds_before_falls(
   }) else panic("no cut opens the first stretch")
 
   checks = following(findings, first, spaced)
-  var readings = findings[first..first + checks.size + 1].flat_map(it => it.stretch.readings)
+  var readings = samples_in(findings[first..first + checks.size + 1])
 
   // A new leak is no part of it.
   if joined.leak is some(leak) { readings.retain(it => it.time < leak.course.began) }
 
-  all = findings.flat_map(it => it.stretch.readings)
+  all = samples_in(findings)
   resolution = max(samples.resolution(all), samples.coarse_resolution(all))
   round = try rounds.find_falling(readings, checks, resolution)
     .first_where(it => first + it.number >= start)

@@ -38,7 +38,7 @@ fn health_on(date: Moment, leak: Leak?) -> Health {
 // Adds a sensor's stretch with this number, and the leak that its own readings suggest. The day of
 // the cut has no level, since what remains of it may be only warm readings.
 pub fn Companions.add(edit self, sensor: Str, number: Int, stretch: Stretch, leak: Leak?) {
-  if stretch.opened_by is some(cut) and cut.cause is :drop and stretch.readings is [first, ..] {
+  if stretch.opened_by is some(cut) and stretch.follows_drop() and stretch.readings is [first, ..] {
     @drops.get_or_insert(first.place.vehicle, []).push((sensor, cut))
   }
 

@@ -29,7 +29,13 @@ pub data Stretch { opened_by: Cut?, readings: List<Reading> }
 
 pub fn Stretch.is_refilled(self) -> Bool { @opened_by is some(cut) and cut.cause is not :drop }
 
-pub fn Stretch.is_repaired(self) -> Bool { @opened_by?.cause is some(:repair(_)) }
+pub fn Stretch.is_repaired(self) -> Bool { @repair_date() is not none }
+
+pub fn Stretch.repair_date(self) -> Moment? {
+  if @opened_by?.cause is some(:repair(date)) { date } else { none }
+}
+
+pub fn Stretch.follows_drop(self) -> Bool { @opened_by?.cause is some(:drop) }
 
 // Long enough to compare a Monday's cold reading with the Friday's.
 const look_back = 72h

@@ -51,7 +51,7 @@ pub fn drop_at(findings: [Finding], at: Size) -> Drop? {
     has_sample(findings, it.before) and has_sample(findings, it.after)
   }
 
-  if findings[at].stretch.opened_by?.cause is not some(:drop) { return none }
+  if not findings[at].stretch.follows_drop() { return none }
   earlier = try findings[..at].last_where(it => not it.stretch.readings.is_empty())
   later = try findings[at..].first_where(it => not it.stretch.readings.is_empty())
   Drop { before: try earlier.stretch.readings.last(), after: later.stretch.readings[0], at }

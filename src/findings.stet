@@ -29,6 +29,10 @@ pub spec fn has_sample(findings: [Finding], sample: Reading) -> Bool {
   any finding in findings { finding.stretch.readings.has(sample) }
 }
 
+pub fn samples_in(findings: [Finding]) -> List<Reading> {
+  findings.flat_map(it => it.stretch.readings)
+}
+
 // The time of a tire's first sample, which is in the hour of its first reading.
 pub fn first_heard(findings: [Finding]) -> Moment? {
   (try findings.first_where(it => not it.stretch.readings.is_empty())).stretch.readings[0].time

@@ -29,7 +29,7 @@ spec fn is_undisturbed(findings: [Finding], from: Int, to: Int) -> Bool {
 fn is_long_before(findings: [Finding], repair: Size) -> Bool {
   require repair < findings.size
 
-  some(:repair(date)) = findings[repair].stretch.opened_by?.cause else return false
+  date = findings[repair].stretch.repair_date() else return false
   first = first_heard(findings) else return false
   first.round_down(day) - date.round_down(day) > 30 * day
 }
@@ -71,7 +71,7 @@ pub fn judge(findings: [Finding], repair: Size) -> Verdict {
   for at in repair..findings.size {
     finding = findings[at]
     if at > repair and finding.stretch.is_repaired() { return :redone(at) }
-    if at > repair and finding.stretch.opened_by?.cause is some(:drop) { return :dropped(at) }
+    if at > repair and finding.stretch.follows_drop() { return :dropped(at) }
     if finding.shows_recovery() { return :held(at) }
     if finding.leak is not none { return :failed(at) }
   }

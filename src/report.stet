@@ -44,7 +44,7 @@ fn section(title: Str, headings: Str, rows: [List<Text>]) -> Text {
 
 // The cells that tell the mechanic where a tire is now, and where it was at the time.
 fn whereabouts(tire: Tire, when: Moment) -> List<Text> {
-  now = tire.stays[tire.stays.size - 1].place
+  now = tire.last_stay().place
   then = (tire.stays.last_where(stay => stay.from <= when) else tire.stays[0]).place
   wheel = if then == now {
     now.wheel
@@ -190,7 +190,7 @@ fn repair_rows(tires: [Tire], units: Units) -> List<List<Text>> {
   var rows = List<List<Text>>()
   for tire in tires {
     for at, finding in tire.findings {
-      some(:repair(date)) = finding.stretch.opened_by?.cause else continue
+      date = finding.stretch.repair_date() else continue
       rows.push(whereabouts(tire, date) + ["{time.date(date)}", repair_result(tire, at, units)])
     }
   }

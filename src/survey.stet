@@ -4,7 +4,7 @@ import ./air_checks
 import ./companions { Companions }
 import ./cuts { Cut, Stretch }
 import ./episodes
-import ./findings { Finding, has_sample, stayed_steady, steady_days }
+import ./findings { Finding, has_sample, samples_in, stayed_steady, steady_days }
 import ./fleet { Fleet, Stay }
 import ./jobs { believable }
 import ./leaks { Leak }
@@ -65,7 +65,7 @@ pub fn Tire.last_sample(self) -> Reading {
 
 // Says whether the finding at this position is opened by a drop that's no part of a leak.
 pub fn Tire.has_sudden_drop(self, at: Size) -> Bool {
-  @findings[at].stretch.opened_by?.cause is some(:drop) and not @leak_drops.has(at)
+  @findings[at].stretch.follows_drop() and not @leak_drops.has(at)
 }
 
 // The tire's route and its findings are made of this history's readings, and of no others.
@@ -249,7 +249,7 @@ fn Tire.add_to(self, edit others: Companions, findings: [Finding]) {
 fn Tire.as_companion(self, record: Record) -> List<Finding> {
   proved require in_order(@samples())
 
-  readings = @findings.flat_map(it => it.stretch.readings)
+  readings = samples_in(@findings)
   var heard = copy record.seen
   for job in record.believed {
     cuts.add_job(edit heard, job, readings)
@@ -371,7 +371,7 @@ fn Tire.judged_with(self, record: Record, jobs: [Job], others: Companions) -> Ti
   proved require in_order(@samples())
   claim result.has_history_of(self)
 
-  readings = @findings.flat_map(it => it.stretch.readings)
+  readings = samples_in(@findings)
   stretches = cuts.cut_up(readings, with_jobs(record.seen, jobs, readings))
   findings = stretches.map(stretch => @finding_for(stretch, others))
   proof flat_map_same(findings, it => it.stretch.readings, stretches, it => it.readings)

@@ -15,7 +15,7 @@ pub fn timeline(tire: Tire, units: Units) -> Text {
   }
 
   for at in 0..tire.findings.size { events.append(events_of(tire, at, units)) }
-  events.push((tire.stays[tire.stays.size - 1].to, "last heard"))
+  events.push((tire.last_stay().to, "last heard"))
   events.sort_by(event => event.0)
 
   rows: List<List<Text>> = events.map(((when, text)) => ["{time.date(when)}", text])
