@@ -50,11 +50,28 @@ pub fn Fleet.history(self, sensor: Str) -> List<Reading> {
   readings
 }
 
-// It has every field, so that the order of the rows can't matter. Of the readings at `end`, which
-// is the last time, the one with the least air comes last.
+// Of the readings at a sensor's last time, only the one with the least air counts, so that a fuller
+// one can't hide a blowout. This key sorts it last, and `without_last_ties` then drops the others.
+// `end` is that time. The key has every field, so that the order of the rows can't matter.
 fn sort_key(it: Reading, end: Moment) -> (Moment, Int, Str, Str, Int, Int, Int) {
   lack = if it.time == end { -it.air() } else { 0 }
   (it.time, lack, it.place.vehicle[..], it.place.wheel[..], it.pressure, it.temperature, it.warmth)
+}
+
+// Of the readings at a history's last time, keeps just the one that `sort_key` put last.
+pub fn without_last_ties(history: [Reading]) -> List<Reading> {
+  claim every it in result { history.has(it) }
+  claim every heard in history {
+    any it in result { it.time == heard.time }
+  }
+
+  claim if in_order(history) { in_order(result) }
+  claim every it in result {
+    history.last() is some(last) and (it.time != last.time or it == last)
+  }
+
+  last = history.last() else return []
+  history.filter(it => it.time != last.time) + [last]
 }
 
 // A history is the same in whatever order its readings were filed, and however often each was.

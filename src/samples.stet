@@ -1,5 +1,6 @@
 // Thins a history to one trustworthy reading an hour. Sensors chatter on the road and fall silent
 // at rest, so without this a long drive would outweigh a week of cold mornings.
+import ./fleet
 import ./let_outs { Midway }
 import ./reading { Reading, day, has_gained_air, has_lost_air, in_order }
 import ./trend
@@ -75,7 +76,7 @@ fn one_an_hour(history: [Reading]) -> List<Reading> {
     every sample in result { sample.time != it.time or is_same_reading(it, sample) }
   }
 
-  untied = without_last_ties(history)
+  untied = fleet.without_last_ties(history)
   runs = untied.chunks_by(hour_of)
   proof hours_divide(untied)
   var hours = runs.map(hour => typical(hour))
@@ -87,22 +88,6 @@ fn one_an_hour(history: [Reading]) -> List<Reading> {
   prove every sample in hours { is_from(untied, sample) }
   prove every heard in untied { has_hour_of(hours, heard) }
   hours
-}
-
-// The last reading stands for any others that have its time.
-fn without_last_ties(history: [Reading]) -> List<Reading> {
-  claim every it in result { history.has(it) }
-  claim every heard in history {
-    any it in result { it.time == heard.time }
-  }
-
-  claim if in_order(history) { in_order(result) }
-  claim every it in result {
-    history.last() is some(last) and (it.time != last.time or it == last)
-  }
-
-  last = history.last() else return []
-  history.filter(it => it.time != last.time) + [last]
 }
 
 proof fn hours_divide(history: [Reading]) {
