@@ -14,6 +14,7 @@ import ./samples { Samples }
 import ./sawtooth { Sawtooth }
 import ./service { Job, When }
 import ./drop_leaks
+import ./steps
 
 part proofs/tires
 
@@ -430,7 +431,7 @@ fn follow(all: Fleet, sensor: Str) -> Track {
   if fleet.rival_vehicles(history) is some(vehicles) { fail SharedSensorId { sensor, vehicles } }
 
   taken = samples.take_samples(history)
-  Track { sensor, stays: fleet.stays(history), cuts: cuts.find_cuts(taken), samples: taken }
+  Track { sensor, stays: fleet.stays(history), cuts: steps.find_cuts(taken), samples: taken }
 }
 
 // A wheel names the tire that came into the shop on it, which is the last to have been heard there.
@@ -480,7 +481,7 @@ fn Track.record(self, sawteeth: [Sawtooth]) -> Record {
 
   var seen = @cuts
   for found in sawteeth { found.add_top_ups(edit seen) }
-  cuts.remove_while_flat(edit seen, @samples.readings)
+  steps.remove_while_flat(edit seen, @samples.readings)
   Record { believed: believable(@jobs, @samples, seen), seen, spaced: air_checks.candidates(@jobs) }
 }
 
