@@ -5,8 +5,9 @@ import time
 import ./due
 import ./input { BadInput }
 import ./report
-import ./survey { SharedSensorId, UnknownTire }
+import ./survey { UnknownTire }
 import ./timeline
+import ./tracks { SharedSensorId }
 
 // Finds slow leaks in tire pressure sensor logs.
 data Options {

@@ -23,6 +23,12 @@ pub spec fn is_from(history: [Reading], sample: Reading) -> Bool {
   any heard in history { is_same_reading(heard, sample) }
 }
 
+pub spec fn are_from(filed: [Reading], taken: [Reading]) -> Bool {
+  opaque
+
+  every sample in taken { is_from(filed, sample) }
+}
+
 fn hour_of(reading: Reading) -> Moment { reading.time.round_down(1h) }
 
 spec fn has_hour_of(samples: [Reading], heard: Reading) -> Bool {

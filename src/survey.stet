@@ -10,11 +10,11 @@ import ./jobs { believable }
 import ./leaks { Leak }
 import ./let_outs { Midway }
 import ./reading { Air, Reading, day, in_order, temperature_explains }
-import ./samples { Samples }
+import ./samples { Samples, are_from }
 import ./sawtooth { Sawtooth }
 import ./service { Job, When }
 import ./drop_leaks
-import ./steps
+import ./tracks { Track, follow }
 
 part proofs/tires
 
@@ -138,21 +138,7 @@ spec fn hides_no_big_step(readings: [Reading], findings: [Finding]) -> Bool {
   }
 }
 
-pub data SharedSensorId { sensor: Text, vehicles: (Text, Text) }
-
 pub data UnknownTire { job: Job }
-
-data Track {
-  sensor: Text,
-  stays: List<Stay>,
-  samples: Samples,
-  cuts: List<Cut>,
-  jobs: List<Job> = [],
-}
-
-spec fn Track.follows(self, history: [Reading]) -> Bool {
-  identical(@stays, fleet.stays(history)) and identical(@samples, samples.take_samples(history))
-}
 
 // What a tire's history is cut by.
 data Record {
@@ -190,14 +176,15 @@ pub fn survey(all: Fleet, jobs: [Job] = []) -> List<Tire> {
     every tire in result { tire.is_fairly_accused(all.filed_under(tire.sensor)) }
   }
 
-  var tracks = parallel.map(all.sensors(), sensor => follow(all, sensor))
+  tracks = parallel.map(all.sensors(), sensor => follow(all, sensor))
+  var listed = List.filled(tracks.size, List<Job>())
   for job in jobs.sorted_by(it => (it.when.from, it.when.to, it.work is :repair)) {
     at = find_target(tracks, job) else fail UnknownTire { job }
-    tracks[at].jobs.push(job)
+    listed[at].push(job)
   }
 
-  sawteeth = parallel.map(tracks, track => find_sawteeth(track, tracks))
-  records = List.filled_by(tracks.size, at => tracks[at].record(sawteeth[at]))
+  sawteeth = parallel.filled_by(tracks.size, at => tracks[at].find_sawteeth(listed[at], tracks))
+  records = List.filled_by(tracks.size, at => record_of(tracks[at], listed[at], sawteeth[at]))
   var tires = List<Tire>()
   for at, track in take tracks { tires.push(examine_alone(track, records[at], sawteeth[at])) }
 
@@ -420,20 +407,6 @@ fn Tire.finding_for(self, stretch: Stretch, others: Companions) -> Finding {
   )
 }
 
-fn follow(all: Fleet, sensor: Str) -> Track {
-  claim if succeeds {
-    result.sensor == sensor and result.follows(all.history(sensor))
-  }
-
-  claim if succeeds { are_from(all.filed_under(sensor), result.samples.readings) }
-
-  history = all.history(sensor)
-  if fleet.rival_vehicles(history) is some(vehicles) { fail SharedSensorId { sensor, vehicles } }
-
-  taken = samples.take_samples(history)
-  Track { sensor, stays: fleet.stays(history), cuts: steps.find_cuts(taken), samples: taken }
-}
-
 // A wheel names the tire that came into the shop on it, which is the last to have been heard there.
 // If the job is older than that wheel's readings, it's the first to arrive afterward.
 fn find_target(tracks: [Track], job: Job) -> Int? {
@@ -455,34 +428,15 @@ fn find_target(tracks: [Track], job: Job) -> Int? {
   }
 }
 
-fn Track.last_heard_by(self, when: Moment) -> Moment? {
-  readings = @samples.readings
-  readings[..readings.partition_point(it => it.time <= when)].last()?.time
-}
+fn record_of(track: Track, jobs: [Job], sawteeth: [Sawtooth]) -> Record {
+  proved require in_order(track.samples.readings)
 
-fn find_sawteeth(track: Track, tracks: [Track]) -> List<Sawtooth> {
-  repairs = track.jobs.filter(job => job.work is :repair).map(job => job.when.from)
-  var sawteeth = sawtooth.find_sawteeth(track.samples, repairs)
-  for edit found in sawteeth {
-    var others = List<[Reading]>()
-    for other in tracks {
-      is_aboard = other.stays.any(stay => stay.place.vehicle == found.vehicle())
-      if is_aboard and other.sensor != track.sensor { others.push(other.samples.readings) }
-    }
-
-    found.mark_leaks(track.samples.readings, others)
+  seen = track.seen_cuts(sawteeth)
+  Record {
+    believed: believable(jobs, track.samples, seen),
+    seen,
+    spaced: air_checks.candidates(jobs),
   }
-
-  sawteeth
-}
-
-fn Track.record(self, sawteeth: [Sawtooth]) -> Record {
-  proved require in_order(@samples.readings)
-
-  var seen = @cuts
-  for found in sawteeth { found.add_top_ups(edit seen) }
-  steps.remove_while_flat(edit seen, @samples.readings)
-  Record { believed: believable(@jobs, @samples, seen), seen, spaced: air_checks.candidates(@jobs) }
 }
 
 // The jobs come last, so that each can be placed at a step in the readings.

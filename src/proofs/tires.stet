@@ -30,12 +30,6 @@ pub proof fn going_flat_is_a_leak(tire: Tire, at: Size, full: Air) {
   }
 }
 
-spec fn are_from(filed: [Reading], taken: [Reading]) -> Bool {
-  opaque
-
-  every sample in taken { samples.is_from(filed, sample) }
-}
-
 proof fn leaks_show_in_history(tire: Tire, filed: [Reading]) {
   require are_from(filed, tire.samples())
   claim tire.is_fairly_accused(filed)
