@@ -1,67 +1,27 @@
 // Decides which of a tire's air checks its steady days run through. An air check is a listed top-up
 // that has no step in the readings, and no listed job in the days before it.
-import ./cuts { Cut }
 import ./episodes
 import ./findings { Finding, samples_in }
 import ./reading { day }
 import ./repairs
 import ./rounds
 import ./samples
-import ./service { Job, When }
-
-const least_days_apart = 5
-
-// Returns the top-ups that are air checks if they have no step, by the times at which they begin.
-// The jobs are in order of time.
-pub fn candidates(listed: [Job]) -> Map<Moment, When> {
-  var spaced = Map<Moment, When>()
-  for at, job in listed {
-    is_apart = at == 0 or date_of(job) - date_of(listed[at - 1]) >= least_days_apart * day
-    if job.work is :top_up and is_apart { spaced[job.when.from] = job.when }
-  }
-
-  spaced
-}
-
-fn date_of(job: Job) -> Moment { job.when.from.round_down(day) }
-
-pub spec fn has_check(findings: [Finding], spaced: Map<Moment, When>) -> Bool {
-  any it in findings {
-    it.stretch.opened_by is some(cut) and not cut.is_heard and spaced.has(cut.since)
-  }
-}
-
-// Returns the air checks that follow the finding at `start`, up to any other cut.
-pub fn following(findings: [Finding], start: Size, spaced: Map<Moment, When>) -> List<When> {
-  claim result.is_empty() or has_check(findings, spaced)
-
-  var checks = List<When>()
-  for finding in findings[start + 1..] {
-    cut = finding.stretch.opened_by else panic("a cut opens every stretch but the first")
-    checks.push(check_at(cut, spaced) else break)
-  }
-
-  checks
-}
-
-fn check_at(cut: Cut, spaced: Map<Moment, When>) -> When? {
-  if cut.is_heard or cut.cause is not :top_up { none } else { spaced.get(cut.since) }
-}
+import ./service { When }
+import ./top_ups { CutPlan }
 
 // `joined` is the finding at `start` as it would be without some of the checks after it. If its
 // steady days take in one of a row of falls between checks, this counts the rounds before that one.
 pub fn rounds_before_falls(
   findings: [Finding],
   start: Size,
-  spaced: Map<Moment, When>,
+  plan: CutPlan,
   joined: Finding,
 ) -> Int? {
   // The row may have begun before `start`.
-  first = findings[..start + 1].find_last_where(it => {
-    not (it.stretch.opened_by is some(cut) and check_at(cut, spaced) is not none)
-  }) else panic("no cut opens the first stretch")
+  first = findings[..start + 1].find_last_where(it => plan.check_opening(it) is none)
+    else panic("no cut opens the first stretch")
 
-  checks = following(findings, first, spaced)
+  checks = plan.checks_after(findings, first)
   var readings = samples_in(findings[first..first + checks.size + 1])
 
   // A new leak is no part of it.
@@ -73,13 +33,6 @@ pub fn rounds_before_falls(
     .first_where(it => first + it.number >= start)
   is_taken_in = round.readings[round.readings.size - 1].time < end_of_steady_days(joined)
   if is_taken_in { first + round.number - start } else { none }
-}
-
-pub fn without(jobs: [Job], checks: [When]) -> List<Job> {
-  // No repair is lost, even if it's listed for the same time as a check.
-  claim every job in jobs { job.work is :top_up or result.has(job) }
-
-  jobs.filter(job => job.work is :repair or not checks.has(job.when))
 }
 
 pub spec fn is_trouble_free(findings: [Finding]) -> Bool {

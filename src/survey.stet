@@ -2,18 +2,18 @@
 import parallel
 import ./air_checks
 import ./companions { Companions }
-import ./cuts { Cut, Stretch }
+import ./cuts { Stretch }
 import ./episodes
 import ./findings { Finding, has_sample, samples_in, stayed_steady, steady_days }
 import ./fleet { Fleet, Stay }
-import ./jobs { believable }
 import ./leaks { Leak }
 import ./let_outs { Midway }
 import ./reading { Air, Reading, day, in_order, temperature_explains }
 import ./samples { Samples, are_from }
 import ./sawtooth { Sawtooth }
-import ./service { Job, When }
+import ./service { Job }
 import ./drop_leaks
+import ./top_ups { CutPlan }
 import ./tracks { Track, follow }
 
 part proofs/tires
@@ -140,13 +140,6 @@ spec fn hides_no_big_step(readings: [Reading], findings: [Finding]) -> Bool {
 
 pub data UnknownTire { job: Job }
 
-// What a tire's history is cut by.
-data Record {
-  seen: List<Cut>,  // the steps in its readings
-  believed: List<Job>,
-  spaced: Map<Moment, When>,  // the top-ups that may be air checks
-}
-
 spec fn temperature_explains_all(readings: [Reading]) -> Bool {
   every before in readings {
     every after in readings {
@@ -184,15 +177,18 @@ pub fn survey(all: Fleet, jobs: [Job] = []) -> List<Tire> {
   }
 
   sawteeth = parallel.filled_by(tracks.size, at => tracks[at].find_sawteeth(listed[at], tracks))
-  records = List.filled_by(tracks.size, at => record_of(tracks[at], listed[at], sawteeth[at]))
+  plans = List.filled_by(tracks.size, at => {
+    CutPlan.new(tracks[at].seen_cuts(sawteeth[at]), listed[at], tracks[at].samples)
+  })
+
   var tires = List<Tire>()
-  for at, track in take tracks { tires.push(examine_alone(track, records[at], sawteeth[at])) }
+  for at, track in take tracks { tires.push(examine_alone(track, plans[at], sawteeth[at])) }
 
   // What each tire's own readings suggest says which of them are fit to be compared with.
   var others = Companions.new()
   for at, tire in tires {
-    if records[at].believed.any(job => job.work is :top_up) {
-      tire.add_to(edit others, tire.as_companion(records[at]))
+    if plans[at].has_listed_top_up() {
+      tire.add_to(edit others, tire.as_companion(plans[at]))
     } else {
       tire.add_to(edit others, tire.findings)
     }
@@ -209,8 +205,8 @@ pub fn survey(all: Fleet, jobs: [Job] = []) -> List<Tire> {
 
     tire.compare_with(others)
     tire.join_drops(others)
-    tire.date_leaks_back(records[at], others)
-    tire.run_through_air_checks(records[at], others)
+    tire.date_leaks_back(plans[at], others)
+    tire.run_through_air_checks(plans[at], others)
   }
 
   prove every tire in tires { tire.is_fairly_accused(all.filed_under(tire.sensor)) } by {
@@ -232,19 +228,12 @@ fn Tire.add_to(self, edit others: Companions, findings: [Finding]) {
   }
 }
 
-// Returns the findings that other tires are compared with. A top-up with no step makes no cut in
-// these, or they'd show all that the tire seeped and none of the air that it got back.
-fn Tire.as_companion(self, record: Record) -> List<Finding> {
+// Returns the findings that other tires are compared with.
+fn Tire.as_companion(self, plan: CutPlan) -> List<Finding> {
   proved require in_order(@samples())
 
   readings = samples_in(@findings)
-  var heard = copy record.seen
-  for job in record.believed {
-    cuts.add_job(edit heard, job, readings)
-    heard.retain(cut => cut.is_heard or cut.cause is not :top_up)
-  }
-
-  cuts.cut_up(readings, heard).map(stretch => {
+  cuts.cut_up(readings, plan.cuts_as_companion(readings)).map(stretch => {
     known = @findings.first_where(it => it.stretch == stretch)
       else return examine_by_itself(stretch, @noise_margin, @sawteeth)
     known
@@ -288,7 +277,7 @@ fn Tire.join_drops(edit self, others: Companions) {
 // A slow leak may not show until after a top-up, though it began before. The steady days that came
 // first still close an episode, or make a repair hold. A stretch that ends at an air check waits to
 // be judged without it.
-fn Tire.date_leaks_back(edit self, record: Record, others: Companions) {
+fn Tire.date_leaks_back(edit self, plan: CutPlan, others: Companions) {
   claim identical(self, Tire { ..old self, findings: @findings })
   claim identical(@samples(), (old self).samples())
 
@@ -302,7 +291,7 @@ fn Tire.date_leaks_back(edit self, record: Record, others: Companions) {
     [first, .., last] = stretch.readings else continue
     if last.time - first.time <= steady_days * day
         or not episodes.comes_before_leak(@findings, at)
-        or not air_checks.following(@findings, at, record.spaced).is_empty()
+        or not plan.checks_after(@findings, at).is_empty()
         or not air_checks.awaits_recovery(@findings, at) {
       continue
     }
@@ -322,45 +311,45 @@ spec fn Tire.has_history_of(self, other: Tire) -> Bool {
     and identical(@samples(), other.samples())
 }
 
-spec fn Tire.is_left_alone(self, record: Record) -> Bool {
-  air_checks.is_trouble_free(@findings) or not air_checks.has_check(@findings, record.spaced)
+spec fn Tire.is_left_alone(self, plan: CutPlan) -> Bool {
+  air_checks.is_trouble_free(@findings) or not plan.has_check(@findings)
 }
 
 // This comes last, since it takes the companions to say whether the tire has an episode.
-fn Tire.run_through_air_checks(edit self, record: Record, others: Companions) {
+fn Tire.run_through_air_checks(edit self, plan: CutPlan, others: Companions) {
   proved require in_order(@samples())
   claim @has_history_of(old self)
 
   // Nothing changes for a tire that has no leak and no repair, or no air check.
-  claim if (old self).is_left_alone(record) { identical(self, old self) }
+  claim if (old self).is_left_alone(plan) { identical(self, old self) }
 
-  var jobs = copy record.believed, start = 0
+  var left = copy plan, start = 0
   while start + 1 < @findings.size {
     start += 1
-    checks = air_checks.following(@findings, start, record.spaced)
+    checks = plan.checks_after(@findings, start)
     if checks.is_empty() or not air_checks.awaits_recovery(@findings, start) { continue }
 
     passed = air_checks.count_passed(
       checks,
       count => {
-        @judged_with(record, air_checks.without(jobs, checks[..count]), others).findings[start]
+        @judged_with(left.without(checks[..count]), others).findings[start]
       },
-      joined => air_checks.rounds_before_falls(@findings, start, record.spaced, joined),
+      joined => air_checks.rounds_before_falls(@findings, start, plan, joined),
     )
 
     if passed == 0 { continue }
-    jobs = air_checks.without(jobs, checks[..passed])
-    self = @judged_with(record, jobs, others)
+    left = left.without(checks[..passed])
+    self = @judged_with(left, others)
   }
 }
 
-// Returns the tire as it would be if just these jobs were believed.
-fn Tire.judged_with(self, record: Record, jobs: [Job], others: Companions) -> Tire {
+// Returns the tire as it would be if its history were cut by this plan.
+fn Tire.judged_with(self, plan: CutPlan, others: Companions) -> Tire {
   proved require in_order(@samples())
   claim result.has_history_of(self)
 
   readings = samples_in(@findings)
-  stretches = cuts.cut_up(readings, with_jobs(record.seen, jobs, readings))
+  stretches = cuts.cut_up(readings, plan.cuts(readings))
   findings = stretches.map(stretch => @finding_for(stretch, others))
   proof flat_map_same(findings, it => it.stretch.readings, stretches, it => it.readings)
 
@@ -374,7 +363,7 @@ fn Tire.judged_with(self, record: Record, jobs: [Job], others: Companions) -> Ti
   }
 
   tire.join_drops(others)
-  tire.date_leaks_back(record, others)
+  tire.date_leaks_back(plan, others)
   tire
 }
 
@@ -428,25 +417,7 @@ fn find_target(tracks: [Track], job: Job) -> Int? {
   }
 }
 
-fn record_of(track: Track, jobs: [Job], sawteeth: [Sawtooth]) -> Record {
-  proved require in_order(track.samples.readings)
-
-  seen = track.seen_cuts(sawteeth)
-  Record {
-    believed: believable(jobs, track.samples, seen),
-    seen,
-    spaced: air_checks.candidates(jobs),
-  }
-}
-
-// The jobs come last, so that each can be placed at a step in the readings.
-fn with_jobs(seen: [Cut], jobs: [Job], readings: [Reading]) -> List<Cut> {
-  var all = copy seen
-  for job in jobs { cuts.add_job(edit all, job, readings) }
-  all
-}
-
-fn examine_alone(take track: Track, record: Record, sawteeth: [Sawtooth]) -> Tire {
+fn examine_alone(take track: Track, plan: CutPlan, sawteeth: [Sawtooth]) -> Tire {
   proved require in_order(track.samples.readings)
   claim result.sensor == old track.sensor and identical(result.stays, old track.stays)
   claim result.noise_margin == old track.samples.noise_margin
@@ -455,7 +426,7 @@ fn examine_alone(take track: Track, record: Record, sawteeth: [Sawtooth]) -> Tir
 
   noise_margin = track.samples.noise_margin
   readings = track.samples.readings
-  stretches = cuts.cut_up(readings, with_jobs(record.seen, record.believed, readings))
+  stretches = cuts.cut_up(readings, plan.cuts(readings))
   findings = stretches.map(stretch => examine_by_itself(stretch, noise_margin, sawteeth))
   proof flat_map_same(findings, it => it.stretch.readings, stretches, it => it.readings)
 
