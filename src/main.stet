@@ -4,8 +4,9 @@ import system
 import time
 import ./due
 import ./input { BadInput }
+import ./jobs { UnknownTire }
 import ./report
-import ./survey { UnknownTire }
+import ./survey
 import ./timeline
 import ./tracks { SharedSensorId }
 

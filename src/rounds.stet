@@ -1,7 +1,7 @@
 // Finds where a tire keeps falling between its air checks. A round is the readings from one check
 // to the next. The record says where air went in, so this needs far fewer than a sawtooth does.
-import ./cuts { record_slack }
 import ./falls
+import ./jobs { record_slack }
 import ./pieces
 import ./reading { Reading, day, seepage }
 import ./service { When }

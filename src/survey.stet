@@ -6,6 +6,7 @@ import ./cuts { Stretch }
 import ./episodes
 import ./findings { Finding, has_sample, samples_in, stayed_steady, steady_days }
 import ./fleet { Fleet, Stay }
+import ./jobs { by_tire }
 import ./leaks { Leak }
 import ./let_outs { Midway }
 import ./reading { Air, Reading, day, in_order, temperature_explains }
@@ -138,8 +139,6 @@ spec fn hides_no_big_step(readings: [Reading], findings: [Finding]) -> Bool {
   }
 }
 
-pub data UnknownTire { job: Job }
-
 spec fn temperature_explains_all(readings: [Reading]) -> Bool {
   every before in readings {
     every after in readings {
@@ -170,12 +169,7 @@ pub fn survey(all: Fleet, jobs: [Job] = []) -> List<Tire> {
   }
 
   tracks = parallel.map(all.sensors(), sensor => follow(all, sensor))
-  var listed = List.filled(tracks.size, List<Job>())
-  for job in jobs.sorted_by(it => (it.when.from, it.when.to, it.work is :repair)) {
-    at = find_target(tracks, job) else fail UnknownTire { job }
-    listed[at].push(job)
-  }
-
+  listed = by_tire(tracks, jobs)
   sawteeth = parallel.filled_by(tracks.size, at => tracks[at].find_sawteeth(listed[at], tracks))
   plans = List.filled_by(tracks.size, at => {
     CutPlan.new(tracks[at].seen_cuts(sawteeth[at]), listed[at], tracks[at].samples)
@@ -394,27 +388,6 @@ fn Tire.finding_for(self, stretch: Stretch, others: Companions) -> Finding {
     @sawteeth,
     (before, after) => { others.shared_fall(@sensor, before, after) },
   )
-}
-
-// A wheel names the tire that came into the shop on it, which is the last to have been heard there.
-// If the job is older than that wheel's readings, it's the first to arrive afterward.
-fn find_target(tracks: [Track], job: Job) -> Int? {
-  match job.target {
-    :sensor(sensor) => tracks.find_where(track => track.sensor == sensor)
-    :wheel(place) => {
-      when = job.when.from
-      var ranked = List<(Bool, Duration, Duration, Int)>()
-      for at, track in tracks {
-        arrived = fleet.arrival(track.stays, place, when) else continue
-
-        // A stay runs on while a tire is in storage, so its start doesn't say which came last.
-        heard = max(track.last_heard_by(when) else arrived, arrived)
-        ranked.push((arrived > when, (heard - when).abs(), (arrived - when).abs(), at))
-      }
-
-      (try ranked.min()).3
-    }
-  }
 }
 
 fn examine_alone(take track: Track, plan: CutPlan, sawteeth: [Sawtooth]) -> Tire {

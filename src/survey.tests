@@ -1,6 +1,7 @@
 import math { tau }
 import random
 import ./garage { Build, Event, Schedule, Van, at_room_temperature, on_day }
+import ./jobs { UnknownTire }
 import ./leaks { Course }
 import ./reading { day }
 

@@ -6,6 +6,7 @@
 //    air_checks.stet finds that steady days run through it.
 import ./cuts { Cut }
 import ./findings { Finding, steady_days }
+import ./jobs
 import ./leaks { Leak }
 import ./reading { Reading, day, seepage }
 import ./samples { Samples }
@@ -30,7 +31,7 @@ pub fn CutPlan.new(take seen: List<Cut>, listed: [Job], taken: Samples) -> CutPl
 // The jobs come last, so that each can be placed at a step in the readings.
 pub fn CutPlan.cuts(self, readings: [Reading]) -> List<Cut> {
   var all = copy @seen
-  for job in @believed { cuts.add_job(edit all, job, readings) }
+  for job in @believed { jobs.add_job(edit all, job, readings) }
   all
 }
 
@@ -45,7 +46,7 @@ fn believable(listed: [Job], taken: Samples, seen: [Cut]) -> List<Job> {
 
   var certain = copy seen
   for job in listed {
-    if job.work is :repair { cuts.add_job(edit certain, job, taken.readings) }
+    if job.work is :repair { jobs.add_job(edit certain, job, taken.readings) }
   }
 
   for stretch in cuts.cut_up(taken.readings, certain) {
@@ -55,7 +56,7 @@ fn believable(listed: [Job], taken: Samples, seen: [Cut]) -> List<Job> {
     kept.retain(job => {
       job.work is :repair
         or not runs_through(leak, readings, job.when.to)
-        or cuts.big_step_at(job, taken.readings) is not none
+        or jobs.big_step_at(job, taken.readings) is not none
     })
   }
 
@@ -82,7 +83,7 @@ pub fn CutPlan.has_listed_top_up(self) -> Bool { @believed.any(job => job.work i
 pub fn CutPlan.cuts_as_companion(self, readings: [Reading]) -> List<Cut> {
   var heard = copy @seen
   for job in @believed {
-    cuts.add_job(edit heard, job, readings)
+    jobs.add_job(edit heard, job, readings)
     heard.retain(cut => not is_stepless_top_up(cut))
   }
 
