@@ -46,6 +46,66 @@ pub spec fn has_repair(cuts: [Cut], date: Moment) -> Bool {
   any cut in cuts { cut.cause is :repair(repaired) and repaired == date }
 }
 
+type Placement =
+  | at_cut(Size)          // The job was the cut at this position.
+  | before_big_step(Cut)  // It came just before this step, which it doesn't explain.
+  | as_listed             // The readings show nothing at that time.
+
+// Adds a job from the service record to a tire's cuts.
+pub fn add_job(edit cuts: List<Cut>, job: Job, readings: [Reading]) {
+  // A listed repair is never lost to another job, and no other is made up.
+  claim every date: Moment {
+    has_repair(cuts, date)
+      == (has_repair(old cuts, date) or (job.work is :repair and date == job.when.from))
+  }
+
+  placement = if is_last_day_repair(job, readings) {
+    place_last_day_repair(cuts, job, readings)
+  } else {
+    place_job(cuts, job, readings)
+  }
+
+  match placement {
+    :at_cut(at) => if cuts[at].cause is not :repair(_) { cuts[at] = placed_at(cuts[at], job) }
+    :before_big_step(step) => {
+      cut = placed_at(step, job)
+      cuts.insert(cuts.partition_point(it => it.time <= cut.time and it != step), cut)
+    }
+    :as_listed => {
+      cut = Cut { since: job.when.from, time: job.when.to, cause: cause_of(job), is_heard: false }
+      cuts.insert(cuts.partition_point(it => it.time <= cut.time), cut)
+    }
+  }
+}
+
+fn cause_of(job: Job) -> Cause {
+  match job.work {
+    :top_up => :top_up
+    :repair => :repair(job.when.from)
+  }
+}
+
+// The record places a job more closely than a gap in the log does.
+fn placed_at(step: Cut, job: Job) -> Cut {
+  time = if step.since < job.when.to < step.time { job.when.to } else { step.time }
+  Cut { ..step, time, cause: cause_of(job) }
+}
+
+// If the readings show a step at about the job's time, that was the job. But it wasn't a big step
+// down, or any drop after one.
+fn place_job(cuts: [Cut], job: Job, readings: [Reading]) -> Placement {
+  big_step = big_step_at(job, readings)
+  nearest = nearest_cut(cuts, job, cut => {
+    not (cut.cause is :drop and big_step is some(step) and step.time <= cut.time)
+  })
+
+  if nearest is some(at) { return :at_cut(at) }
+  match big_step {
+    some(step) if step.since < job.when.to or cuts.has(step) => :before_big_step(step)
+    else => :as_listed
+  }
+}
+
 // Returns the first big step at about the time of a job, unless the tire wasn't heard again.
 pub fn big_step_at(job: Job, readings: [Reading]) -> Cut? {
   if (try readings.last()).time < job.when.from { return none }
@@ -67,64 +127,44 @@ fn is_last_day_repair(job: Job, readings: [Reading]) -> Bool {
 
 // Such a repair isn't blamed for its day's puncture. So it can only be a refill that was heard with
 // no big step to follow, or else come after the last reading.
-fn suits_last_day_repair(cut: Cut, readings: [Reading]) -> Bool {
-  next = readings.partition_point(it => it.time < cut.time)
-  for at in max(next, 1)..readings.size {
-    if is_big_step(readings[at - 1], readings[at]) { return false }
-  }
+fn place_last_day_repair(cuts: [Cut], job: Job, readings: [Reading]) -> Placement {
+  nearest = nearest_cut(cuts, job, cut => {
+    next = readings.partition_point(it => it.time < cut.time)
+    (cut.is_heard or next == readings.size) and not has_big_step_from(readings, next)
+  })
 
-  cut.is_heard or next == readings.size
+  if nearest is some(at) { :at_cut(at) } else { :as_listed }
 }
 
-// Adds a job from the service record. If the readings show a step at about that time, that was the
-// job. Of two such steps it was the later, as when a tire is pumped up for the drive to the shop.
-// A big step down wasn't the job, and comes after it, unless the job is a last day's repair.
-pub fn add_job(edit cuts: List<Cut>, job: Job, readings: [Reading]) {
-  // A listed repair is never lost to another job, and no other is made up.
-  claim every date: Moment {
-    has_repair(cuts, date)
-      == (has_repair(old cuts, date) or (job.work is :repair and date == job.when.from))
+fn has_big_step_from(readings: [Reading], first: Size) -> Bool {
+  for at in max(first, 1)..readings.size {
+    if is_big_step(readings[at - 1], readings[at]) { return true }
   }
 
-  cause: Cause = match job.work {
-    :top_up => :top_up
-    :repair => :repair(job.when.from)
-  }
+  false
+}
 
-  is_last = is_last_day_repair(job, readings)
-  big_step = if is_last { none } else { big_step_at(job, readings) }
-  var near = List<(Duration, Bool, Int)>()
+// Returns the position of the nearest cut that could have been the job. Of two that are as near, a
+// rise is likelier than a drop. Failing that it's the later, since a tire may be pumped up for the
+// drive to the shop.
+fn nearest_cut(cuts: [Cut], job: Job, suits: fn(Cut) -> Bool) -> Size? {
+  claim if result is some(at) { at < cuts.size and not is_another_repair(cuts[at], job) }
+
+  var nearest: Size? = none, best = (record_slack, true)
   for at, cut in cuts {
-    invariant every it in near {
-      0 <= -it.2 < at
-        and (job.work is :top_up
-          or cuts[-it.2].cause is not :repair(_)
-          or cuts[-it.2].cause == cause)
-    }
-
-    if cut.cause is :drop and big_step is some(step) and step.time <= cut.time { continue }
     distance = job.when.distance(cut.since, cut.time)
-    is_another_repair = job.work is :repair and cut.cause is :repair(_) and cut.cause != cause
-    if distance > record_slack or is_another_repair { continue }
-    if is_last and not suits_last_day_repair(cut, readings) { continue }
-    near.push((distance, cut.cause is :drop, -at))
+    if distance > record_slack or is_another_repair(cut, job) or not suits(cut) { continue }
+    rank = (distance, cut.cause is :drop)
+    if rank <= best {
+      nearest = at
+      best = rank
+    }
   }
 
-  if near.min() is some((_, _, latest)) {
-    edit cut = cuts[-latest]
-    if cut.cause is :repair(_) { return }
-    cut = placed_at(cut, job, cause)
-  } else if big_step is some(step) and (step.since < job.when.to or cuts.has(step)) {
-    cut = placed_at(step, job, cause)
-    cuts.insert(cuts.partition_point(it => it.time <= cut.time and it != step), cut)
-  } else {
-    at = cuts.partition_point(cut => cut.time <= job.when.to)
-    cuts.insert(at, Cut { since: job.when.from, time: job.when.to, cause, is_heard: false })
-  }
+  nearest
 }
 
-// The record places a job more closely than a gap in the log does.
-fn placed_at(step: Cut, job: Job, cause: Cause) -> Cut {
-  time = if step.since < job.when.to < step.time { job.when.to } else { step.time }
-  Cut { ..step, time, cause }
+// Each repair needs a cut of its own, to get its own verdict.
+fn is_another_repair(cut: Cut, job: Job) -> Bool {
+  job.work is :repair and cut.cause is :repair(date) and date != job.when.from
 }
