@@ -11,8 +11,9 @@ const least_days_heard = 5
 
 pub type Finding {
   pub readonly stretch: Stretch,
-  pub readonly leak: Leak?,         // A drop leak runs through several stretches.
+  pub readonly leak: Leak?,  // A drop leak runs through several stretches.
   pub readonly steady_count: Size,  // how many of the first readings stayed steady, or else 0
+  pub readonly is_tentative: Bool = false,  // It has a leak that the companions may yet excuse.
 }
   claim in_order(@stretch.readings)
   claim @steady_count <= @stretch.readings.size
@@ -116,6 +117,8 @@ pub fn Finding.new(take stretch: Stretch, take leak: Leak?, falling_from: Moment
   steady_count = if is_steady(stretch.readings[..before_fall]) { before_fall } else { 0 }
   Finding { stretch, leak, steady_count }
 }
+
+pub fn Finding.make_leak_tentative(edit self) { @is_tentative = @leak is not none }
 
 fn is_steady(readings: [Reading]) -> Bool {
   claim result == stayed_steady(readings)

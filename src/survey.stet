@@ -2,7 +2,7 @@
 import parallel
 import ./air_checks
 import ./companions { Companions }
-import ./cuts { Stretch }
+import ./cuts { Cut, Stretch, cut_up, is_cut_between }
 import ./episodes
 import ./findings { Finding, has_sample, samples_in, stayed_steady, steady_days }
 import ./fleet { Fleet, Stay }
@@ -34,7 +34,7 @@ pub type Tire {
 
   // What a finding shows came after the top-up or repair that opens it, and before the next.
   claim every at in 1..@findings.size {
-    cuts.is_cut_between(@findings[at - 1].stretch, @findings[at].stretch)
+    is_cut_between(@findings[at - 1].stretch, @findings[at].stretch)
   }
 
   // Steady readings end where repeated falls begin.
@@ -197,9 +197,7 @@ pub fn survey(all: Fleet, jobs: [Job] = []) -> List<Tire> {
     invariant tires.map(it => it.sensor) == all.sensors()
     invariant every it in tires { it.follows(all.history(it.sensor)) }
 
-    tire.compare_with(others)
-    tire.join_drops(others)
-    tire.date_leaks_back(plans[at], others)
+    tire.run_passes(plans[at], others)
     tire.run_through_air_checks(plans[at], others)
   }
 
@@ -227,19 +225,26 @@ fn Tire.as_companion(self, plan: CutPlan) -> List<Finding> {
   proved require in_order(@samples())
 
   readings = samples_in(@findings)
-  cuts.cut_up(readings, plan.cuts_as_companion(readings)).map(stretch => {
-    known = @findings.first_where(it => it.stretch == stretch)
-      else return examine_by_itself(stretch, @noise_margin, @sawteeth)
-    known
-  })
+  cut_and_examine(readings, plan.cuts_as_companion(readings), @noise_margin, @sawteeth, @findings)
 }
 
+// Each pass goes by the findings that the one before it left.
+fn Tire.run_passes(edit self, plan: CutPlan, others: Companions) {
+  claim identical(self, Tire { ..old self, findings: @findings, leak_drops: @leak_drops })
+  claim identical(@samples(), (old self).samples())
+
+  @compare_with(others)
+  @join_drops(others)
+  @date_leaks_back(plan, others)
+}
+
+// A fall that the vehicle's other tires shared is no leak, and no part of one.
 fn Tire.compare_with(edit self, others: Companions) {
   claim identical(self, Tire { ..old self, findings: @findings })
   claim identical(@samples(), (old self).samples())
 
   for edit finding in @findings {
-    if finding.leak is none { continue }
+    if not finding.is_tentative { continue }
     background = others.background(@sensor, finding.stretch.readings)
     finding = examine(finding.stretch, background, @noise_margin, @sawteeth, (before, after) => {
       others.shared_fall(@sensor, before, after)
@@ -247,6 +252,7 @@ fn Tire.compare_with(edit self, others: Companions) {
   }
 }
 
+// Makes one leak of sudden drops that had no top-up or repair between them.
 fn Tire.join_drops(edit self, others: Companions) {
   claim identical(self, Tire { ..old self, findings: @findings, leak_drops: @leak_drops })
   claim identical(@samples(), (old self).samples())
@@ -343,51 +349,17 @@ fn Tire.judged_with(self, plan: CutPlan, others: Companions) -> Tire {
   claim result.has_history_of(self)
 
   readings = samples_in(@findings)
-  stretches = cuts.cut_up(readings, plan.cuts(readings))
-  findings = stretches.map(stretch => @finding_for(stretch, others))
-  proof flat_map_same(findings, it => it.stretch.readings, stretches, it => it.readings)
-
   var tire = Tire {
     sensor: copy @sensor,
     stays: copy @stays,
     noise_margin: @noise_margin,
     midway: copy @midway,
     sawteeth: copy @sawteeth,
-    findings,
+    findings: cut_and_examine(readings, plan.cuts(readings), @noise_margin, @sawteeth, @findings),
   }
 
-  tire.join_drops(others)
-  tire.date_leaks_back(plan, others)
+  tire.run_passes(plan, others)
   tire
-}
-
-// Tracing a leak is slow, so a stretch that the tire already has keeps its finding, unless that has
-// a drop leak.
-fn Tire.finding_for(self, stretch: Stretch, others: Companions) -> Finding {
-  proved require in_order(stretch.readings)
-  claim identical(result.stretch, stretch)
-  claim is_steady_only_before_falls(result, @sawteeth)
-  claim credits_steadiness(result, @sawteeth)
-  claim misses_no_plain_loss(result, @noise_margin)
-  claim if result.leak is some(it) {
-    result.stretch.readings.has(it.high) and result.stretch.readings.has(it.low)
-  }
-
-  readings = stretch.readings
-  if @findings.first_where(it => it.stretch == stretch) is some(known) {
-    is_drop_leak = known.leak is some(it) and not (readings.has(it.high) and readings.has(it.low))
-    if not is_drop_leak { return known }
-  }
-
-  alone = examine_by_itself(stretch, @noise_margin, @sawteeth)
-  if alone.leak is none { return alone }
-  examine(
-    stretch,
-    others.background(@sensor, readings),
-    @noise_margin,
-    @sawteeth,
-    (before, after) => { others.shared_fall(@sensor, before, after) },
-  )
 }
 
 fn examine_alone(take track: Track, plan: CutPlan, sawteeth: [Sawtooth]) -> Tire {
@@ -399,10 +371,7 @@ fn examine_alone(take track: Track, plan: CutPlan, sawteeth: [Sawtooth]) -> Tire
 
   noise_margin = track.samples.noise_margin
   readings = track.samples.readings
-  stretches = cuts.cut_up(readings, plan.cuts(readings))
-  findings = stretches.map(stretch => examine_by_itself(stretch, noise_margin, sawteeth))
-  proof flat_map_same(findings, it => it.stretch.readings, stretches, it => it.readings)
-
+  findings = cut_and_examine(readings, plan.cuts(readings), noise_margin, sawteeth, known: [])
   Tire {
     sensor: track.sensor,
     stays: track.stays,
@@ -413,11 +382,66 @@ fn examine_alone(take track: Track, plan: CutPlan, sawteeth: [Sawtooth]) -> Tire
   }
 }
 
-fn examine_by_itself(stretch: Stretch, noise_margin: Int, sawteeth: [Sawtooth]) -> Finding {
-  proved require in_order(stretch.readings)
+// The finding meets what a Tire claims of each.
+spec fn is_judged_fairly(finding: Finding, noise_margin: Int, sawteeth: [Sawtooth]) -> Bool {
+  is_steady_only_before_falls(finding, sawteeth)
+    and credits_steadiness(finding, sawteeth)
+    and misses_no_plain_loss(finding, noise_margin)
+}
 
-  usual = leaks.usual_background(stretch.readings)
-  examine(stretch, usual, noise_margin, sawteeth, leaks.nothing_shared)
+spec fn shows_own_leak(finding: Finding) -> Bool {
+  if finding.leak is some(it) {
+    finding.stretch.readings.has(it.high) and finding.stretch.readings.has(it.low)
+  }
+}
+
+// Returns a finding for each stretch between the cuts. `known` has those that the tire already has.
+fn cut_and_examine(
+  readings: [Reading],
+  cuts: [Cut],
+  noise_margin: Int,
+  sawteeth: [Sawtooth],
+  known: [Finding],
+) -> List<Finding> {
+  proved require in_order(readings)
+  proved require every it in known { is_judged_fairly(it, noise_margin, sawteeth) }
+  claim identical(result.flat_map(it => it.stretch.readings), readings)
+  claim every at in 1..result.size { is_cut_between(result[at - 1].stretch, result[at].stretch) }
+  claim every it in result {
+    is_judged_fairly(it, noise_margin, sawteeth) and shows_own_leak(it)
+  }
+
+  claim keeps_flats_whole(readings, result) and hides_no_big_step(readings, result)
+
+  stretches = cut_up(readings, cuts)
+  findings = stretches.map(stretch => finding_for(stretch, noise_margin, sawteeth, known))
+  proof flat_map_same(findings, it => it.stretch.readings, stretches, it => it.readings)
+  findings
+}
+
+// Tracing a leak is slow, so a known stretch keeps its finding. But a drop leak depends on other
+// stretches, and has to be found again. A new stretch is examined by itself.
+fn finding_for(
+  stretch: Stretch,
+  noise_margin: Int,
+  sawteeth: [Sawtooth],
+  known: [Finding],
+) -> Finding {
+  proved require in_order(stretch.readings)
+  proved require every it in known { is_judged_fairly(it, noise_margin, sawteeth) }
+  claim identical(result.stretch, stretch)
+  claim is_judged_fairly(result, noise_margin, sawteeth) and shows_own_leak(result)
+
+  readings = stretch.readings
+  if known.first_where(it => it.stretch == stretch) is some(same) {
+    is_drop_leak = same.leak is some(it) and not (readings.has(it.high) and readings.has(it.low))
+    if not is_drop_leak { return same }
+  }
+
+  usual = leaks.usual_background(readings)
+  var finding = examine(stretch, usual, noise_margin, sawteeth, leaks.nothing_shared)
+  finding.make_leak_tentative()
+  finding
 }
 
 fn examine(
@@ -429,12 +453,7 @@ fn examine(
 ) -> Finding {
   proved require in_order(stretch.readings)
   claim identical(result.stretch, old stretch)
-  claim is_steady_only_before_falls(result, sawteeth)
-  claim credits_steadiness(result, sawteeth)
-  claim misses_no_plain_loss(result, noise_margin)
-  claim if result.leak is some(it) {
-    result.stretch.readings.has(it.high) and result.stretch.readings.has(it.low)
-  }
+  claim is_judged_fairly(result, noise_margin, sawteeth) and shows_own_leak(result)
 
   onset = sawtooth.onset_in(sawteeth, stretch)
   var leak = leaks.find_leak(stretch.readings, background, noise_margin, shared_fall)
