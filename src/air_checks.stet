@@ -1,83 +1,67 @@
-// Decides which of a tire's air checks its steady days run through. An air check is a listed top-up
-// that has no step in the readings, and no listed job in the days before it.
-import ./episodes
+// Lets a tire's steady days run on through its air checks, by judging it as if they weren't listed.
+// top_ups.stet says which listed top-ups are air checks.
+import ./companions { Companions }
 import ./findings { Finding, samples_in }
-import ./reading { day }
-import ./repairs
+import ./reading { day, in_order }
+import ./recovery { awaits_recovery, is_trouble_free }
 import ./rounds
 import ./samples
 import ./service { When }
+import ./survey { Tire }
 import ./top_ups { CutPlan }
 
-// `joined` is the finding at `start` as it would be without some of the checks after it. If its
-// steady days take in one of a row of falls between checks, this counts the rounds before that one.
-pub fn rounds_before_falls(
-  findings: [Finding],
+spec fn is_left_alone(tire: Tire, plan: CutPlan) -> Bool {
+  is_trouble_free(tire.findings) or not plan.has_check(tire.findings)
+}
+
+// This comes after the tire's passes, since it takes those to say whether it has an episode.
+pub fn run_through(edit tire: Tire, plan: CutPlan, others: Companions) {
+  proved require in_order(tire.samples())
+  claim tire.has_history_of(old tire)
+
+  // Nothing changes for a tire that has no leak and no repair, or no air check.
+  claim if is_left_alone(old tire, plan) { identical(tire, old tire) }
+
+  var remaining = copy plan, start = 0
+  while start + 1 < tire.findings.size {
+    start += 1
+    checks = remaining.checks_after(tire.findings, start)
+    if checks.is_empty() or not awaits_recovery(tire.findings, start) { continue }
+
+    passed = Trial { tire, plan: remaining, others, start, checks }.count_passed()
+    if passed == 0 { continue }
+    remaining = remaining.without(checks[..passed])
+    tire = tire.judged_with(remaining, others)
+  }
+}
+
+// A refill, which opens the tire's finding at `start`, and the air checks that follow it.
+data Trial {
+  tire: read Tire,
+  plan: read CutPlan,
+  others: read Companions,
   start: Size,
-  plan: CutPlan,
-  joined: Finding,
-) -> Int? {
-  // The row may have begun before `start`.
-  first = findings[..start + 1].find_last_where(it => plan.check_opening(it) is none)
-    else panic("no cut opens the first stretch")
-
-  checks = plan.checks_after(findings, first)
-  var readings = samples_in(findings[first..first + checks.size + 1])
-
-  // A new leak is no part of it.
-  if joined.leak is some(leak) { readings.retain(it => it.time < leak.course.began) }
-
-  all = samples_in(findings)
-  resolution = max(samples.resolution(all), samples.coarse_resolution(all))
-  round = try rounds.find_falling(readings, checks, resolution)
-    .first_where(it => first + it.number >= start)
-  is_taken_in = round.readings[round.readings.size - 1].time < end_of_steady_days(joined)
-  if is_taken_in { first + round.number - start } else { none }
-}
-
-pub spec fn is_trouble_free(findings: [Finding]) -> Bool {
-  every it in findings {
-    it.leak is none and it.stretch.opened_by?.cause is not some(:repair(_))
-  }
-}
-
-// Says whether steady days from the finding at `start` would close an episode or make a repair
-// hold.
-pub fn awaits_recovery(findings: [Finding], start: Size) -> Bool {
-  require start < findings.size
-  claim if is_trouble_free(findings) { not result }
-
-  // Checks are left out only after a refill, which still parts the drops on either side of them.
-  claim if result {
-    findings[start].stretch.opened_by?.cause is some(:top_up | :repair(_))
-  }
-
-  if not findings[start].stretch.is_refilled() { return false }
-  if episodes.find_episodes(findings[..start]).any(it => it.closed_by is none) { return true }
-
-  repair = findings[..start + 1].find_last_where(it => it.stretch.is_repaired()) else return false
-  match repairs.judge(findings, repair) {
-    :held(at) | :failed(at) | :dropped(at) | :redone(at) => start <= at
-    :unsettled => true
-    :too_early => false
-  }
-}
-
-// Returns how many of the checks after a refill its steady days run through. `judge_without` gives
-// the refill's finding as it would be if that many of them weren't listed, and `before_falls` gives
-// `rounds_before_falls` for such a finding.
-pub fn count_passed(
   checks: [When],
-  judge_without: fn(Int) -> Finding,
-  before_falls: fn(Finding) -> Int?,
-) -> Int {
-  var most = checks.size, joined = judge_without(most)
+}
 
-  // Falls between checks aren't steady, so the check before the first stays, and so do the rest.
-  if joined.shows_recovery() and before_falls(joined) is some(level_rounds) {
+// Returns the refill's finding as it would be if the first `count` checks weren't listed.
+fn Trial.finding_without(self, count: Int) -> Finding {
+  proved require in_order(@tire.samples())
+
+  @tire.judged_with(@plan.without(@checks[..count]), @others).findings[@start]
+}
+
+// Returns how many of the checks the refill's steady days run through.
+fn Trial.count_passed(self) -> Int {
+  proved require in_order(@tire.samples())
+
+  var most = @checks.size, joined = @finding_without(most)
+  if joined.shows_recovery() and @rounds_before_falls(joined) is some(level_rounds) {
+    // Falls between checks aren't steady, so only the checks between two of the level rounds can
+    // go. With fewer than two such rounds, there are none.
     if level_rounds < 2 { return 0 }
     most = level_rounds - 1
-    joined = judge_without(most)
+    joined = @finding_without(most)
   }
 
   if not joined.shows_recovery() { return 0 }
@@ -85,13 +69,37 @@ pub fn count_passed(
   // A cut at a later check leaves fewer readings to find a new leak by, and to date it. That
   // mustn't hide the leak, or cost the tire its 14 days.
   end = end_of_steady_days(joined)
-  for count in checks.count(check => check.to <= end)..most {
-    shorter = judge_without(count)
-    was_leaking = joined.leak is some(leak) and leak.course.began < checks[count].to
+  for count in @checks.count(check => check.to <= end)..most {
+    shorter = @finding_without(count)
+    was_leaking = joined.leak is some(leak) and leak.course.began < @checks[count].to
     if shorter.shows_recovery() and (shorter.leak is not none or not was_leaking) { return count }
   }
 
   most
+}
+
+// A round runs from the refill or a check to the next check. `joined` is the refill's finding with
+// no checks listed. If its steady days take in one of a row of falling rounds, this counts the
+// rounds from the refill to that one.
+fn Trial.rounds_before_falls(self, joined: Finding) -> Int? {
+  findings = @tire.findings
+
+  // The refill may be a check itself, so the row may have begun before it.
+  first = findings[..@start + 1].find_last_where(it => @plan.check_opening(it) is none)
+    else panic("no cut opens the first stretch")
+
+  checks = @plan.checks_after(findings, first)
+  var readings = samples_in(findings[first..first + checks.size + 1])
+
+  // A new leak is no part of it.
+  if joined.leak is some(leak) { readings.retain(it => it.time < leak.course.began) }
+
+  all = samples_in(findings)
+  resolution = max(samples.resolution(all), samples.coarse_resolution(all))
+  falling = rounds.find_falling(readings, checks, resolution)
+  round = try falling.first_where(it => first + it.number >= @start)
+  is_taken_in = round.readings[round.readings.size - 1].time < end_of_steady_days(joined)
+  if is_taken_in { first + round.number - @start } else { none }
 }
 
 fn end_of_steady_days(finding: Finding) -> Moment {

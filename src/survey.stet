@@ -10,6 +10,7 @@ import ./jobs { by_tire }
 import ./leaks { Leak }
 import ./let_outs { Midway }
 import ./reading { Air, Reading, day, in_order, temperature_explains }
+import ./recovery { awaits_recovery }
 import ./samples { Samples, are_from }
 import ./sawtooth { Sawtooth }
 import ./service { Job }
@@ -198,7 +199,7 @@ pub fn survey(all: Fleet, jobs: [Job] = []) -> List<Tire> {
     invariant every it in tires { it.follows(all.history(it.sensor)) }
 
     tire.run_passes(plans[at], others)
-    tire.run_through_air_checks(plans[at], others)
+    air_checks.run_through(edit tire, plans[at], others)
   }
 
   prove every tire in tires { tire.is_fairly_accused(all.filed_under(tire.sensor)) } by {
@@ -292,7 +293,7 @@ fn Tire.date_leaks_back(edit self, plan: CutPlan, others: Companions) {
     if last.time - first.time <= steady_days * day
         or not episodes.comes_before_leak(@findings, at)
         or not plan.checks_after(@findings, at).is_empty()
-        or not air_checks.awaits_recovery(@findings, at) {
+        or not awaits_recovery(@findings, at) {
       continue
     }
 
@@ -303,7 +304,7 @@ fn Tire.date_leaks_back(edit self, plan: CutPlan, others: Companions) {
   }
 }
 
-spec fn Tire.has_history_of(self, other: Tire) -> Bool {
+pub spec fn Tire.has_history_of(self, other: Tire) -> Bool {
   @sensor == other.sensor
     and identical(@stays, other.stays)
     and @noise_margin == other.noise_margin
@@ -311,40 +312,8 @@ spec fn Tire.has_history_of(self, other: Tire) -> Bool {
     and identical(@samples(), other.samples())
 }
 
-spec fn Tire.is_left_alone(self, plan: CutPlan) -> Bool {
-  air_checks.is_trouble_free(@findings) or not plan.has_check(@findings)
-}
-
-// This comes last, since it takes the companions to say whether the tire has an episode.
-fn Tire.run_through_air_checks(edit self, plan: CutPlan, others: Companions) {
-  proved require in_order(@samples())
-  claim @has_history_of(old self)
-
-  // Nothing changes for a tire that has no leak and no repair, or no air check.
-  claim if (old self).is_left_alone(plan) { identical(self, old self) }
-
-  var left = copy plan, start = 0
-  while start + 1 < @findings.size {
-    start += 1
-    checks = plan.checks_after(@findings, start)
-    if checks.is_empty() or not air_checks.awaits_recovery(@findings, start) { continue }
-
-    passed = air_checks.count_passed(
-      checks,
-      count => {
-        @judged_with(left.without(checks[..count]), others).findings[start]
-      },
-      joined => air_checks.rounds_before_falls(@findings, start, plan, joined),
-    )
-
-    if passed == 0 { continue }
-    left = left.without(checks[..passed])
-    self = @judged_with(left, others)
-  }
-}
-
 // Returns the tire as it would be if its history were cut by this plan.
-fn Tire.judged_with(self, plan: CutPlan, others: Companions) -> Tire {
+pub fn Tire.judged_with(self, plan: CutPlan, others: Companions) -> Tire {
   proved require in_order(@samples())
   claim result.has_history_of(self)
 
