@@ -7,7 +7,7 @@ import ./recovery { awaits_recovery, is_trouble_free }
 import ./rounds
 import ./samples
 import ./service { When }
-import ./survey { Tire }
+import ./tires { Tire }
 import ./top_ups { CutPlan }
 
 spec fn is_left_alone(tire: Tire, plan: CutPlan) -> Bool {

@@ -6,8 +6,9 @@ import ./garage { Build, Event, Schedule, Van, at_room_temperature, on_day }
 import ./reading { Reading, day }
 import ./repairs
 import ./service { Job, When, Work }
-import ./survey { Tire }
+import ./survey
 import ./timeline
+import ./tires { Tire }
 import ./units { Units }
 
 // Each tire's pressures are evenly spaced from day 0. The first tire's sensor is A.

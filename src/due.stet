@@ -4,7 +4,7 @@ import ./episodes { Episode }
 import ./fleet
 import ./placards { Placard, Placards }
 import ./reading { Place, day }
-import ./survey { Tire }
+import ./tires { Tire }
 
 pub table Reason | words: Str {
   low            | "LOW"

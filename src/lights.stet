@@ -3,7 +3,7 @@ import ./let_outs
 import ./reading { Reading, atmosphere }
 import ./samples
 import ./service { Complaint }
-import ./survey { Tire }
+import ./tires { Tire }
 
 pub type Cause =
   | leak

@@ -1,6 +1,7 @@
 import ./garage { Event, Schedule, Van, on_day }
 import ./service { When }
 import ./fleet
+import ./survey
 
 // Day 39 has a hard frost, and day 5 is mild.
 fn lowest_on(date: F64, story: [(F64, Int, Event)], vehicle: Str = "van") -> Lowest? {

@@ -10,7 +10,7 @@ import ./reading { day }
 import ./repairs
 import ./service { Complaint }
 import ./drop_leaks
-import ./survey { Tire }
+import ./tires { Tire }
 import ./units { Units }
 
 pub fn fleet_report(tires: [Tire], complaints: [Complaint], units: Units) -> Text {

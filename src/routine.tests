@@ -6,7 +6,8 @@ import ./garage { Build, Event, Schedule, Van, on_day }
 import ./reading { Place, Reading }
 import ./repairs
 import ./service { Job, When, Work }
-import ./survey { Tire }
+import ./survey
+import ./tires { Tire }
 
 fn job(date: Int, work: Work) -> Job {
   when = When { from: on_day(F64(date)), to: on_day(F64(date) + 0.99) }

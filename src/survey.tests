@@ -3,7 +3,7 @@ import random
 import ./garage { Build, Event, Schedule, Van, at_room_temperature, on_day }
 import ./jobs { UnknownTire }
 import ./leaks { Course }
-import ./reading { day }
+import ./reading { Reading, day }
 
 fn courses(tire: Tire) -> List<Course> { tire.findings.filter_map(it => it.leak?.course) }
 

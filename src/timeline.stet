@@ -4,7 +4,7 @@ import time
 import unicode
 import ./reading { day }
 import ./report
-import ./survey { Tire }
+import ./tires { Tire }
 import ./units { Units }
 
 pub fn timeline(tire: Tire, units: Units) -> Text {

@@ -1,4 +1,4 @@
-part of survey
+part of tires
 
 // A tire has a leak if it plainly lost half its pressure from one sample to the next, unless
 // that's a sudden drop from a wild start.
@@ -30,7 +30,7 @@ pub proof fn going_flat_is_a_leak(tire: Tire, at: Size, full: Air) {
   }
 }
 
-proof fn leaks_show_in_history(tire: Tire, filed: [Reading]) {
+pub proof fn leaks_show_in_history(tire: Tire, filed: [Reading]) {
   require are_from(filed, tire.samples())
   claim tire.is_fairly_accused(filed)
 
