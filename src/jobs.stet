@@ -1,7 +1,7 @@
 // Finds the tire that each listed job was for, and the job's place among that tire's cuts.
 import ./cuts { Cause, Cut, cut_before, is_big_step }
 import ./fleet
-import ./reading { Reading }
+import ./reading { Place, Reading }
 import ./service { Job }
 import ./tracks { Track }
 
@@ -9,9 +9,14 @@ pub data UnknownTire { job: Job }
 
 // Returns the jobs for each track, in order of time.
 pub fn by_tire(tracks: [Track], listed: [Job]) -> List<List<Job>> {
+  var ever_on = Map<Place, Set<Size>>()
+  for at, track in tracks {
+    for stay in track.stays { ever_on.get_or_insert(stay.place.value, Set()).add(at) }
+  }
+
   var jobs = List.filled(tracks.size, List<Job>())
   for job in listed.sorted_by(it => (it.when.from, it.when.to, it.work is :repair)) {
-    at = find_target(tracks, job) else fail UnknownTire { job }
+    at = find_target(tracks, ever_on, job) else fail UnknownTire { job }
     jobs[at].push(job)
   }
 
@@ -20,13 +25,15 @@ pub fn by_tire(tracks: [Track], listed: [Job]) -> List<List<Job>> {
 
 // A wheel names the tire that came into the shop on it, which is the last to have been heard there.
 // If the job is older than that wheel's readings, it's the first to arrive afterward.
-fn find_target(tracks: [Track], job: Job) -> Int? {
+// `ever_on` has the positions of the tracks that were ever on each wheel.
+fn find_target(tracks: [Track], ever_on: Map<Place, Set<Size>>, job: Job) -> Int? {
   match job.target {
     :sensor(sensor) => tracks.find_where(track => track.sensor == sensor)
     :wheel(place) => {
       when = job.when.from
       var ranked = List<(Bool, Duration, Duration, Int)>()
-      for at, track in tracks {
+      for at in try ever_on.get(place) {
+        track = tracks[at]
         arrived = fleet.arrival(track.stays, place, when) else continue
 
         // A stay runs on while a tire is in storage, so its start doesn't say which came last.
