@@ -2,7 +2,7 @@
 import time
 import ./episodes
 import ./fleet { Fleet }
-import ./garage { Build, Event, Schedule, Van, at_room_temperature, on_day }
+import ./helpers/garage { Build, Event, Schedule, Van, at_room_temperature, on_day }
 import ./reading { Reading, day }
 import ./repairs
 import ./service { Job, When, Work }

@@ -1,4 +1,4 @@
-import ./garage { Build, Event, Schedule, Van, at_room_temperature }
+import ./helpers/garage { Build, Event, Schedule, Van, at_room_temperature }
 import ./fleet { Fleet }
 import ./survey
 

@@ -1,4 +1,4 @@
-import ./garage { at_room_temperature }
+import ./helpers/garage { at_room_temperature }
 
 fn steady(apart: Duration, kpas: [Int]) -> Bool { is_steady(at_room_temperature(apart, kpas)) }
 

@@ -1,4 +1,4 @@
-import ./garage { on_day }
+import ./helpers/garage { on_day }
 
 fn job_on(from: F64, to: F64, work: service.Work) -> Job {
   Job { when: service.When { from: on_day(from), to: on_day(to) }, work, target: :sensor("A") }

@@ -1,4 +1,4 @@
-import ./garage { Build, Schedule, Van, at_room_temperature, on_day }
+import ./helpers/garage { Build, Schedule, Van, at_room_temperature, on_day }
 import ./samples
 
 fn course(apart: Duration, kpas: [Int]) -> Course {

@@ -1,4 +1,4 @@
-import ./garage { Event, Schedule, Van, on_day }
+import ./helpers/garage { Event, Schedule, Van, on_day }
 import ./service { When }
 import ./fleet
 import ./survey

@@ -1,9 +1,9 @@
 // These tests run the real main on a simulated machine.
 import random
 import server/scenarios { CommandResult, run_command, write_file }
-import ./garage { Van }
+import ./helpers/garage { Van }
+import ./helpers/logs { falling, header, levels, rows_of, silence, sound, van_log }
 
-const header = "time,vehicle,wheel,sensor,pressure_kpa,temperature_c\n"
 const good_row = "2026-03-01 08:00,van,FL,A,240,20\n"
 
 fn with_tool(scene: fn()) { scenarios.run(main, autostart: false, scene) }
@@ -288,26 +288,6 @@ test "the README's example" with scenarios {
   })
 }
 
-// Tires A and B are read each morning. These are A's pressures at 20 °C, and B's stays at 240 kPa.
-fn morning_log(kpas: [F64], celsius: [Int] = [20]) -> Text {
-  var log: Text = header
-  for date, kpa in kpas {
-    degrees = celsius[date % celsius.size]
-    for (tire, adjusted) in [("FL,A", kpa), ("FR,B", 240.0)] {
-      shown = (adjusted + 101.325) * (F64(degrees) + 273.15) / 293.15 - 101.325
-      log.add(
-        "{time.date(garage.on_day(F64(date)))} 07:00,van,{tire},{shown.to_fixed(1)},{degrees}\n"
-      )
-    }
-  }
-
-  log
-}
-
-fn falling(kpa_a_day: F64, days: Int) -> List<F64> {
-  List.filled_by(days, date => 240.0 - kpa_a_day * F64(date))
-}
-
 fn report_on(log: Str, repaired: Str = "") -> Text {
   write_file("log.csv", log)
   if repaired.is_empty() { return run_command("log.csv").stdout }
@@ -316,7 +296,7 @@ fn report_on(log: Str, repaired: Str = "") -> Text {
 }
 
 test "weekly top-ups don't close a leak, or make its repair hold" with scenarios {
-  log = morning_log(falling(1.2, 21) + falling(1.2, 7).repeat(6))
+  log = van_log(falling(1.2, 21) + falling(1.2, 7).repeat(6))
   episodes = """
     2 tires on 1 vehicle, 2026-09-01 to 2026-11-02
 
@@ -348,12 +328,12 @@ test "a top-up every third day doesn't hide a leak" with scenarios {
 
     """
   with_tool(() => {
-    expect report_on(morning_log(falling(4.0, 3).repeat(12))) == expected
+    expect report_on(van_log(falling(4.0, 3).repeat(12))) == expected
   })
 }
 
 test "a repair ends weeks of top-ups" with scenarios {
-  log = morning_log(falling(1.2, 21) + falling(1.2, 7).repeat(6) + falling(0.0, 21))
+  log = van_log(falling(1.2, 21) + falling(1.2, 7).repeat(6) + sound(21))
   expected = """
     2 tires on 1 vehicle, 2026-09-01 to 2026-11-23
 
@@ -370,7 +350,7 @@ test "a repair ends weeks of top-ups" with scenarios {
 }
 
 test "a good repair holds through weekly air checks" with scenarios {
-  log = morning_log(falling(1.2, 21) + falling(0.1, 7).repeat(6))
+  log = van_log(falling(1.2, 21) + falling(0.1, 7).repeat(6))
   expected = """
     2 tires on 1 vehicle, 2026-09-01 to 2026-11-02
 
@@ -387,7 +367,7 @@ test "a good repair holds through weekly air checks" with scenarios {
 }
 
 test "a job in the record doesn't hide a tire's going flat just after it" with scenarios {
-  log = morning_log(falling(0.0, 10) + [each(0.0, 5.0, 100.0)] + [0.0].repeat(9))
+  log = van_log(sound(10) + [each(0.0, 5.0, 100.0)] + [0.0].repeat(9))
   jobs = each(
     "2026-09-10,repair,A\n",
     "2026-09-10,top-up,A\n",
@@ -420,12 +400,12 @@ test "an episode stays open until a refill has had 14 steady days" with scenario
   )
 
   with_tool(() => {
-    expect report_on(morning_log(falling(3.0, 10) + falling(0.0, days))).ends_with("  {state}\n")
+    expect report_on(van_log(falling(3.0, 10) + sound(days))).ends_with("  {state}\n")
   })
 }
 
 test "a repair that held is told with a new leak that came before the next repair" with scenarios {
-  log = morning_log(falling(3.0, 10) + falling(0.0, 20) + falling(3.0, 10) + falling(0.0, 20))
+  log = van_log(falling(3.0, 10) + sound(20) + falling(3.0, 10) + sound(20))
 
   // The top-up on the 30th is an air check, unless another comes just before it.
   (earlier, began) = each(("", "about"), ("2026-09-27,top-up,A\n", "by"))
@@ -452,7 +432,7 @@ test "a repair that held is told with a new leak that came before the next repai
 test "a warning light isn't put down to a tire that had moved to another vehicle" with scenarios {
   moved = "2026-08-01 07:00,van,RR,C,240,20\n2026-09-02 07:00,bus,RR,C,100,20\n"
   with_tool(() => {
-    write_file("log", morning_log(falling(0.0, 3)) + moved)
+    write_file("log", van_log(sound(3)) + moved)
     record = "time,event,vehicle\n2026-09-02,warning-light,van\n"
     expect run_command("log --service -", input: record).stdout
       .ends_with("no tire was unusually low\n")
@@ -460,7 +440,11 @@ test "a warning light isn't put down to a tire that had moved to another vehicle
 }
 
 test "weather that cools all week and then warms is no leak" with scenarios {
-  log = morning_log(falling(0.0, 63), celsius: [20, 18, 16, 14, 12, 10, 8])
+  celsius = [20, 18, 16, 14, 12, 10, 8]
+  kpas = celsius.map(it => (3413.25 * (F64(it) + 273.15) / 293.15 - 1013.25).round() / 10.0)
+  log = header
+    + rows_of("van,FL,A", kpas.repeat(9), celsius: celsius)
+    + rows_of("van,FR,B", kpas.repeat(9), celsius: celsius)
   with_tool(() => {
     expect report_on(log)
       == "2 tires on 1 vehicle, 2026-09-01 to 2026-11-02\n\nNo leaks were found.\n"
@@ -468,19 +452,18 @@ test "weather that cools all week and then warms is no leak" with scenarios {
 }
 
 test "a flat tire isn't refilled by the cool of each night" with scenarios {
-  var log: Text = header
-  for hour in 0..20 * 24 {
-    (kpa, celsius) = if hour < 240 { (240, 20) } else { (0, 2 * (hour % 24 - 12).abs()) }
-    log.add("{garage.on_day(0.0) + hour * 1h},van,FL,A,{kpa},{celsius}\n")
-  }
-
+  hours = List.filled_by(24, hour => hour)
+  celsius = hours.map(hour => 2 * (hour - 12).abs())
+  log = header
+    + rows_of("van,FL,A", sound(240), hours)
+    + rows_of("van,FL,A", [0.0].repeat(240), hours, first: 10, celsius: celsius)
   with_tool(() => {
     expect report_on(log).contains("  0        OPEN, fell until 2026-09-1")
   })
 }
 
 test "a blowout in a log's last hour is a leak" with scenarios {
-  var log = morning_log(falling(0.0, 10))
+  var log = van_log(sound(10))
   for minute in 5..60 by 5 {
     log.add("2026-09-10 07:{minute.zero_pad(2)},van,FL,A,{if minute < 35 { 250 } else { 0 }},30\n")
   }
@@ -492,12 +475,9 @@ test "a blowout in a log's last hour is a leak" with scenarios {
 
 test "a sensor that rounds to 0.1 bar doesn't make leaks out of mild weather" with scenarios {
   // The tire keeps 235 kPa at 20 °C, so it reads 2.3 bar below that, 2.4 above, and either at it.
-  var log = header.replace("kpa", "bar")
-  for date, celsius in [22, 21, 19, 18, 19, 21, 20, 20] {
-    bar = if celsius > 20 or date == 6 { "2.4" } else { "2.3" }
-    log.add("{garage.on_day(F64(date))},van,FL,A,{bar},{celsius}\n")
-  }
-
+  celsius = [22, 21, 19, 18, 19, 21, 20, 20]
+  bars = [2.4, 2.4, 2.3, 2.3, 2.3, 2.4, 2.4, 2.3]
+  log = header.replace("kpa", "bar") + rows_of("van,FL,A", bars, [0], celsius: celsius)
   with_tool(() => { expect report_on(log).ends_with("No leaks were found.\n") })
 }
 
@@ -508,7 +488,7 @@ test "listed top-ups that put no air in don't hide a leak" with scenarios {
   }
 
   with_tool(() => {
-    write_file("log", morning_log(falling(1.0, 140)))
+    write_file("log", van_log(falling(1.0, 140)))
     expect run_command("log --service -", input: record).stdout.lines().last()
       == "van      FL     A       by 2026-09-01  1.0 kPa/day  101 kPa  0        OPEN, fell until 2027-01-18"
   })
@@ -516,8 +496,9 @@ test "listed top-ups that put no air in don't hide a leak" with scenarios {
 
 test "air that's added in a long silence doesn't make a repair hold" with scenarios {
   // After its repair, the tire is heard for three days, and for three more when it's next used.
-  rows = morning_log(falling(4.0, 6) + falling(4.0, 22) + falling(4.0, 3)).lines()
-  log = (rows[..1 + 2 * 9] + rows[1 + 2 * 28..]).join("\n")
+  log = header
+    + rows_of("van,FL,A", falling(4.0, 6) + falling(4.0, 3) + silence(19) + falling(4.0, 3))
+    + rows_of("van,FR,B", sound(9) + silence(19) + sound(3))
   with_tool(() => {
     told = report_on(log, repaired: "2026-09-07")
     expect told.contains("OPEN, refilled 2026-09-07 but not shown steady")
@@ -527,40 +508,21 @@ test "air that's added in a long silence doesn't make a repair hold" with scenar
 
 test "a short log's leak isn't taken for its sensor's noise" with scenarios {
   with_tool(() => {
-    expect report_on(morning_log(falling(3.4, 7) + falling(0.0, 6)))
+    expect report_on(van_log(falling(3.4, 7) + sound(6)))
       .ends_with("3.4 kPa/day  220 kPa  1        OPEN, refilled 2026-09-08 but not shown steady\n")
   })
 }
 
 test "a van that comes down a mountain on its log's last day has no leaks" with scenarios {
-  var log: Text = header
-  for hour in 0..21 * 24 {
-    kpa = if hour < 20 * 24 + 14 { 255 } else { 240 }
-    for at, wheel in garage.wheels {
-      log.add("{garage.on_day(0.0) + hour * 1h},van,{wheel},{garage.sensors[at]},{kpa},20\n")
-    }
-  }
-
+  hours = List.filled_by(24, hour => hour)
+  kpas = [255.0].repeat(20 * 24 + 14) + sound(10)
+  log = header
+    + ["FL,A", "FR,B", "RL,C", "RR,D"].map(it => rows_of("van,{it}", kpas, hours)).join("")
   with_tool(() => { expect report_on(log).ends_with("No leaks were found.\n") })
 }
 
-// Each pressure is kept for its number of days.
-fn levels(kpas: [(Int, Int)]) -> List<F64> {
-  kpas.flat_map(((kpa, days)) => [F64(kpa)].repeat(days))
-}
-
-// The rows of one more tire for a morning log. `tire` gives its vehicle, wheel and sensor.
-fn morning_rows(tire: Str, kpas: [F64]) -> Text {
-  var rows = ""
-  for date, kpa in kpas {
-    rows.add("{time.date(garage.on_day(F64(date)))} 07:00,{tire},{kpa},20\n")
-  }
-
-  rows
-}
-
 test "a tire that keeps stepping down has a leak" with scenarios {
-  log = morning_log(levels([(240, 7), (200, 7), (160, 7), (120, 7), (80, 7)]))
+  log = van_log(levels([(240, 7), (200, 7), (160, 7), (120, 7), (80, 7)]))
   expected = """
     2 tires on 1 vehicle, 2026-09-01 to 2026-10-05
 
@@ -583,7 +545,7 @@ test "a tire that keeps stepping down has a leak" with scenarios {
 }
 
 test "a repair closes a drop leak" with scenarios {
-  log = morning_log(levels([(240, 7), (210, 7), (180, 7), (240, 24)]))
+  log = van_log(levels([(240, 7), (210, 7), (180, 7), (240, 24)]))
   expected = """
     2 tires on 1 vehicle, 2026-09-01 to 2026-10-15
 
@@ -600,9 +562,9 @@ test "a repair closes a drop leak" with scenarios {
 }
 
 test "drops are no leak if a top-up parts them, or if three tires share them" with scenarios {
-  var log = morning_log(levels([(240, 7), (200, 7), (240, 7), (200, 7)]))
+  var log = van_log(levels([(240, 7), (200, 7), (240, 7), (200, 7)]))
   for tire in ["ute,FL,C", "ute,FR,D", "ute,RL,E"] {
-    log.add(morning_rows(tire, levels([(240, 7), (220, 14), (200, 7)])))
+    log.add(rows_of(tire, levels([(240, 7), (220, 14), (200, 7)])))
   }
 
   expected = """
@@ -631,7 +593,7 @@ test "drops fail a repair, unless it had 14 steady days first" with scenarios {
     (20, "held, steady for 18 days, then a new leak about 2026-09-30"),
   )
 
-  log = morning_log(falling(3.0, 10) + levels([(240, days), (210, 7), (180, 30)]))
+  log = van_log(falling(3.0, 10) + levels([(240, days), (210, 7), (180, 30)]))
   with_tool(() => {
     told = report_on(log, repaired: "2026-09-11")
     expect told.ends_with("  {result}\n")
@@ -642,7 +604,7 @@ test "drops fail a repair, unless it had 14 steady days first" with scenarios {
 test "a slow leak on either side of the drops is in their episode" with scenarios {
   // The three lose 20, 70 and 20 kPa, in ten days each.
   after = falling(2.0, 11).map(kpa => kpa - 90.0)
-  log = morning_log(falling(2.0, 11) + levels([(220, 5), (185, 9), (150, 5)]) + after)
+  log = van_log(falling(2.0, 11) + levels([(220, 5), (185, 9), (150, 5)]) + after)
   with_tool(() => {
     expect report_on(log)
       .ends_with("by 2026-09-01  3.7 kPa/day  130 kPa  0        OPEN, fell until 2026-10-11\n")
@@ -650,7 +612,7 @@ test "a slow leak on either side of the drops is in their episode" with scenario
 }
 
 test "a warning light after the drops is put down to their leak" with scenarios {
-  log = morning_log(levels([(240, 20), (210, 7), (180, 7)]) + [177.0, 174.0, 171.0][..each(0, 3)])
+  log = van_log(levels([(240, 20), (210, 7), (180, 7)]) + [177.0, 174.0, 171.0][..each(0, 3)])
   record = "time,event,vehicle\n{each("2026-09-23", "2026-09-30")},warning-light,van\n"
   with_tool(() => {
     write_file("log", log)
@@ -671,13 +633,13 @@ test "a listed top-up doesn't hide a big drop" with scenarios {
 
     """
   with_tool(() => {
-    write_file("log", morning_log(levels([(240, 10), (140, 20)])))
+    write_file("log", van_log(levels([(240, 10), (140, 20)])))
     expect run_command("log --service -", input: record).stdout == expected
   })
 }
 
 test "a repair that leaves a tire far lower doesn't hold, or close its episode" with scenarios {
-  log = morning_log(falling(4.0, 10) + levels([(130, 20)]))
+  log = van_log(falling(4.0, 10) + levels([(130, 20)]))
   expected = """
     2 tires on 1 vehicle, 2026-09-01 to 2026-09-30
 
@@ -710,12 +672,12 @@ test "a repair that's dated on the last day comes after that day's puncture" wit
     van      FL     A       2026-09-30  can't tell yet, needs 14 steady days without more air
 
     """
-  log = morning_log(levels([(240, 29), (120, 1)]))
+  log = van_log(levels([(240, 29), (120, 1)]))
   with_tool(() => { expect report_on(log, repaired: "2026-09-30") == expected })
 }
 
 test "a job explains a step down of exactly a quarter" with scenarios {
-  log = morning_log(levels([(240, 10), (180, 20)]))
+  log = van_log(levels([(240, 10), (180, 20)]))
   expected = """
     2 tires on 1 vehicle, 2026-09-01 to 2026-09-30
 
@@ -731,8 +693,7 @@ test "a job explains a step down of exactly a quarter" with scenarios {
 
 test "a wild first reading is a sudden drop, unless it leaves the tire under 100 kPa"
     with scenarios {
-  log = morning_log(levels([(637, 1), (240, 39)]))
-    + morning_rows("van,RL,C", levels([(240, 1), (90, 39)]))
+  log = van_log(levels([(637, 1), (240, 39)])) + rows_of("van,RL,C", levels([(240, 1), (90, 39)]))
   expected = """
     3 tires on 1 vehicle, 2026-09-01 to 2026-10-10
 
@@ -770,7 +731,7 @@ test "a repair from long before the readings isn't judged by them" with scenario
 
     """
   with_tool(() => {
-    write_file("log", morning_log(falling(2.0, 30)) + morning_rows("van,RL,C", falling(0.0, 30)))
+    write_file("log", van_log(falling(2.0, 30)) + rows_of("van,RL,C", sound(30)))
     expect run_command("log --service -", input: record).stdout == expected
   })
 }
@@ -784,18 +745,17 @@ test "a repair is judged only if it was at most 30 days before its own sensor's 
   first_hour: Hour,
 ) with scenarios {
   (kpas, verdict) = match sequel {
-    :steady => (falling(0.0, 20), "held, ")
+    :steady => (sound(20), "held, ")
     :leak => (falling(2.0, 20), "DID NOT HOLD, ")
     :drop => (levels([(240, 5), (200, 5)]), "can't tell, since a sudden drop followed")
-    :another_repair => (falling(0.0, 20), "can't tell, since another repair followed")
-    :nothing => (falling(0.0, 2), "can't tell yet")
+    :another_repair => (sound(20), "can't tell, since another repair followed")
+    :nothing => (sound(2), "can't tell yet")
   }
 
   // B is heard long before A is.
   days = each(1, 30, 31, 2400)
   date = time.date(garage.on_day(F64(-days)))
-  log = morning_log(kpas).replace(" 07:", " {first_hour.zero_pad(2)}:")
-    + "2019-01-01 07:00,van,FR,B,240,20\n"
+  log = van_log(kpas, hours: [first_hour]) + "2019-01-01 07:00,van,FR,B,240,20\n"
   hour = repair_hour.map(it => " {it.zero_pad(2)}:00") else ""
   more = if sequel is :another_repair { "2026-09-03,repair,A\n" } else { "" }
   expected = if days > 30 { "can't tell, since it was long before the readings" } else { verdict }
@@ -812,8 +772,9 @@ test "a repair is judged only if it was at most 30 days before its own sensor's 
 }
 
 test "a drop is listed with both pressures, though a job and a big step come next" with scenarios {
-  rows = morning_log(levels([(240, 4), (140, 7), (100, 2)])).lines()
-  log = (rows[..1 + 2 * 5] + rows[1 + 2 * 11..]).join("\n")
+  log = header
+    + rows_of("van,FL,A", sound(4) + [140.0] + silence(6) + levels([(100, 2)]))
+    + rows_of("van,FR,B", sound(5) + silence(6) + sound(2))
   with_tool(() => {
     expect report_on(log, repaired: "2026-09-09").contains("2026-09-05  240 kPa to 140 kPa\n")
   })
@@ -821,17 +782,7 @@ test "a drop is listed with both pressures, though a job and a big step come nex
 
 const any_wheel = "vehicle,wheel,pressure_kpa\n,,240\n"
 
-// A sensor's readings at noon on each day from `first`, which is 0 for September 1.
-fn noon_rows(tire: Str, kpas: [F64], first: Int = 0) -> Text {
-  var rows = ""
-  for at, kpa in kpas {
-    rows.add("{garage.on_day(F64(first + at) + 0.5)},{tire},{kpa},20\n")
-  }
-
-  rows
-}
-
-fn sound(days: Int) -> List<F64> { levels([(240, days)]) }
+const noon: [Int; 1] = [12]
 
 fn work_list_of(rows: [Text], placards: Str = any_wheel, jobs: Str = "") -> CommandResult {
   write_file("log.csv", header + rows.join(""))
@@ -850,10 +801,10 @@ fn work_cells(listed: CommandResult, from: Int = 0) -> List<Text> {
 
 test "nothing is due for a cold morning, just 80% or just 7 quiet days" with scenarios {
   rows: List<Text> = [
-    noon_rows("van,FL,A", sound(19)),
+    rows_of("van,FL,A", sound(19), noon),
     "2026-09-20 12:00,van,FL,A,188,-25\n",
-    noon_rows("van,FR,B", levels([(192, 19)])),
-    noon_rows("van,RL,C", sound(13)),
+    rows_of("van,FR,B", levels([(192, 19)]), noon),
+    rows_of("van,RL,C", sound(13), noon),
   ]
 
   with_tool(() => {
@@ -891,13 +842,13 @@ test "an open episode is leaking unless a repair followed its last leak" with sc
   )
 
   with_tool(() => {
-    listed = work_list_of([noon_rows("van,FL,A", falling(3.0, 10) + later)], jobs: jobs)
+    listed = work_list_of([rows_of("van,FL,A", falling(3.0, 10) + later, noon)], jobs: jobs)
     expect work_cells(listed, from: 7) == [why]
   })
 }
 
 test "placards that can't be used are refused" with scenarios {
-  rows = [noon_rows("van,FL,A", sound(3)), noon_rows("van,RR,B", sound(3))]
+  rows = [rows_of("van,FL,A", sound(3), noon), rows_of("van,RR,B", sound(3), noon)]
   with_tool(() => {
     expect work_list_of(rows, "vehicle,wheel,pressure_kpa\nvan,FL,240\n")
       == refused(1, "placards.csv has no placard for van RR")
@@ -924,14 +875,14 @@ test "a work list can't be asked for with a history" with scenarios {
 test "a replaced tire is listed only if its episode is open, and a rotation replaces nothing"
     with scenarios {
   rows = [
-    noon_rows("bus,FL,A", falling(4.0, 15)),
-    noon_rows("bus,FR,B", sound(15)),
-    noon_rows("bus,RL,C", sound(30)),
-    noon_rows("van,FL,D", sound(10)),
-    noon_rows("van,RL,E", sound(15)),
-    noon_rows("van,FL,E", sound(15), first: 15),
-    noon_rows("bus,FL,N", sound(15), first: 15),
-    noon_rows("bus,FR,M", sound(15), first: 15),
+    rows_of("bus,FL,A", falling(4.0, 15), noon),
+    rows_of("bus,FR,B", sound(15), noon),
+    rows_of("bus,RL,C", sound(30), noon),
+    rows_of("van,FL,D", sound(10), noon),
+    rows_of("van,RL,E", sound(15), noon),
+    rows_of("van,FL,E", sound(15), noon, first: 15),
+    rows_of("bus,FL,N", sound(15), noon, first: 15),
+    rows_of("bus,FR,M", sound(15), noon, first: 15),
   ]
 
   with_tool(() => {
@@ -953,8 +904,11 @@ test "only a sensor that's new to the vehicle, and comes after the last reading,
     (["van,FL", "bus,FL", "bus,FL", "van,FL", "van,FL"], false),
   )
 
-  var rows: List<Text> = [noon_rows("van,FL,A", levels([(150, 5)]))]
-  for at, place in route { rows.push(noon_rows("{place},B", sound(1), first: 2 * at)) }
+  var rows: List<Text> = [rows_of("van,FL,A", levels([(150, 5)]), noon)]
+  for at, place in route {
+    rows.push(rows_of("{place},B", sound(1), noon, first: 2 * at))
+  }
+
   with_tool(() => {
     expect work_list_of(rows).stdout.contains("Nothing is due.") == is_replaced
   })
@@ -971,7 +925,8 @@ test "LOW BY goes by the unrounded rate of the episode or its latest leak, which
   )
 
   with_tool(() => {
-    listed = work_list_of([noon_rows("van,FL,A", kpas), noon_rows("van,FR,B", sound(kpas.size))])
+    listed =
+      work_list_of([rows_of("van,FL,A", kpas, noon), rows_of("van,FR,B", sound(kpas.size), noon)])
     expect work_cells(listed, from: 6) == ["{low_by}|leaking"]
   })
 }
@@ -979,27 +934,27 @@ test "LOW BY goes by the unrounded rate of the episode or its latest leak, which
 test "LOW BY may be past, and may fall on the stroke of midnight" with scenarios {
   kpa_a_day = each(1, 2, 3, 4)
   rows = [
-    noon_rows("van,FL,A", falling(F64(kpa_a_day), 36 / kpa_a_day)),
-    noon_rows("van,FR,B", sound(60)),
+    rows_of("van,FL,A", falling(F64(kpa_a_day), 36 / kpa_a_day), [0]),
+    rows_of("van,FR,B", sound(60), [0]),
   ]
   with_tool(() => {
-    expect work_cells(work_list_of(rows.map(it => it.replace("T12:", "T00:"))), from: 6)
+    expect work_cells(work_list_of(rows), from: 6)
       == ["{time.date(garage.on_day(F64(48 / kpa_a_day)))}|leaking, silent"]
   })
 }
 
 test "the work list has the most urgent vehicle first, with all of its tires" with scenarios {
   rows = [
-    noon_rows("bus,FL,A", falling(2.0, 20)),
-    noon_rows("bus,FR,B", sound(20)),
-    noon_rows("bus,RL,C", sound(12)),
-    noon_rows("car,FL,D", falling(3.0, 20)),
-    noon_rows("car,FR,E", sound(20)),
-    noon_rows("cab,FL,F", falling(2.0, 12)),
-    noon_rows("cab,FR,G", sound(20)),
-    noon_rows("van,FL,H", sound(20)),
-    noon_rows("van,FR,I", falling(1.0, 20)),
-    noon_rows("van,RL,J", levels([(155, 20)])),
+    rows_of("bus,FL,A", falling(2.0, 20), noon),
+    rows_of("bus,FR,B", sound(20), noon),
+    rows_of("bus,RL,C", sound(12), noon),
+    rows_of("car,FL,D", falling(3.0, 20), noon),
+    rows_of("car,FR,E", sound(20), noon),
+    rows_of("cab,FL,F", falling(2.0, 12), noon),
+    rows_of("cab,FR,G", sound(20), noon),
+    rows_of("van,FL,H", sound(20), noon),
+    rows_of("van,FR,I", falling(1.0, 20), noon),
+    rows_of("van,RL,J", levels([(155, 20)]), noon),
   ]
 
   expected = """
@@ -1022,11 +977,14 @@ test "the work list has the most urgent vehicle first, with all of its tires" wi
 
 test "low tires go by their share of the placard where they were last heard" with scenarios {
   rows = [
-    noon_rows("van,FL,A", levels([(230, 10)])),
-    noon_rows("van,RL,A", levels([(230, 10)]), first: 10),
-    noon_rows("van,RL,B", levels([(230, 10)])),
-    noon_rows("van,FL,B", levels([(230, 10)]), first: 10),
-  ] + ["cab,FL,C", "cab,RL,D", "car,FL,E", "car,RL,F"].map(it => noon_rows(it, levels([(190, 20)])))
+    rows_of("van,FL,A", levels([(230, 10)]), noon),
+    rows_of("van,RL,A", levels([(230, 10)]), noon, first: 10),
+    rows_of("van,RL,B", levels([(230, 10)]), noon),
+    rows_of("van,FL,B", levels([(230, 10)]), noon, first: 10),
+  ]
+    + ["cab,FL,C", "cab,RL,D", "car,FL,E", "car,RL,F"].map(
+      it => rows_of(it, levels([(190, 20)]), noon)
+    )
 
   placards = "wheel,pressure_bar,vehicle\n,2.4,\nRL,2.8,\nrl,3.0,van\n,2.2,cab\n,7.6,lorry\n"
   with_tool(() => {
@@ -1041,12 +999,12 @@ test "low tires go by their share of the placard where they were last heard" wit
 test "a top-up puts off the date, a repair takes it away, and one that held clears the tire"
     with scenarios {
   rows = [
-    noon_rows("a,FL,A", falling(2.0, 20) + falling(4.0, 8)),
-    noon_rows("b,FL,C", falling(2.0, 24) + sound(4)),
-    noon_rows("c,FL,E", falling(2.0, 24) + sound(4)),
-    noon_rows("d,FL,G", falling(3.0, 10) + sound(18)),
-    noon_rows("e,FL,I", falling(3.0, 28)),
-  ] + ["a,FR,B", "b,FR,D", "c,FR,F", "d,FR,H", "e,FR,J"].map(it => noon_rows(it, sound(28)))
+    rows_of("a,FL,A", falling(2.0, 20) + falling(4.0, 8), noon),
+    rows_of("b,FL,C", falling(2.0, 24) + sound(4), noon),
+    rows_of("c,FL,E", falling(2.0, 24) + sound(4), noon),
+    rows_of("d,FL,G", falling(3.0, 10) + sound(18), noon),
+    rows_of("e,FL,I", falling(3.0, 28), noon),
+  ] + ["a,FR,B", "b,FR,D", "c,FR,F", "d,FR,H", "e,FR,J"].map(it => rows_of(it, sound(28), noon))
 
   jobs = """
     2026-09-25,top-up,b,FL,
@@ -1068,11 +1026,11 @@ test "ties go by vehicle, wheel and sensor, whatever the hour at which tires get
     with scenarios {
   kpas = each(levels([(150, 12)]), falling(2.0, 12))
   rows = [
-    noon_rows("van,FL,A", kpas).replace("T12:", "T08:"),
-    noon_rows("bus,FR,B", kpas),
-    noon_rows("bus,FL,D", kpas),
-    noon_rows("bus,FL,C", kpas),
-    noon_rows("bus,RL,E", sound(12)),
+    rows_of("van,FL,A", kpas, [8]),
+    rows_of("bus,FR,B", kpas, noon),
+    rows_of("bus,FL,D", kpas, noon),
+    rows_of("bus,FL,C", kpas, noon),
+    rows_of("bus,RL,E", sound(12), noon),
   ]
 
   with_tool(() => {
@@ -1141,7 +1099,7 @@ test "the work list has just the tires that are due, however the rows are jumble
 ) with scenarios {
   (seen, record) = fleet_story(deeds)
   rows = seen.map(((day, it)) => {
-    noon_rows("{it.vehicle},{it.wheel},{it.sensor}", [F64(it.level.kpa)], first: day)
+    rows_of("{it.vehicle},{it.wheel},{it.sensor}", [F64(it.level.kpa)], noon, first: day)
   })
 
   placards: List<Text> = [",,250\n", ",FL,240\n", "van,,250\n", "bus,,281.25\n"]
@@ -1191,7 +1149,7 @@ fn told_with(log: Str, jobs: Str, options: Str = "") -> Text {
 }
 
 test "a good repair holds through listed air checks, and leaves the work list" with scenarios {
-  log = morning_log(leak_then(sound(31)))
+  log = van_log(leak_then(sound(31)))
   jobs = repair_and_top_ups(weekly) + job_rows("top-up", weekly, "B")
   expected = """
     2 tires on 1 vehicle, 2026-09-01 to 2026-10-21
@@ -1234,7 +1192,7 @@ test "a good repair holds through listed air checks, and leaves the work list" w
 test "a refill closes an episode through air checks, whether or not it's listed" with scenarios {
   jobs = each("", "2026-09-21,top-up,A\n") + job_rows("top-up", weekly)
   with_tool(() => {
-    expect told_with(morning_log(leak_then(sound(31))), jobs)
+    expect told_with(van_log(leak_then(sound(31))), jobs)
       .ends_with("204 kPa  1        closed, steady from 2026-09-21\n")
   })
 }
@@ -1253,14 +1211,14 @@ test "a new nail after weeks of air checks isn't blamed on the old repair" with 
     van      FL     A       2026-09-21  held, steady for 21 days, then a new leak about 2026-10-13
 
     """
-  log = morning_log(leak_then(sound(22) + falling(4.0, 7)))
+  log = van_log(leak_then(sound(22) + falling(4.0, 7)))
   with_tool(() => {
     expect told_with(log, repair_and_top_ups(weekly[..3])) == expected
   })
 }
 
 test "top-ups 5 days apart are air checks, and those 4 days apart aren't" with scenarios {
-  log = morning_log(leak_then(sound(31))) + morning_rows("van,RR,D", leak_then(sound(31)))
+  log = van_log(leak_then(sound(31))) + rows_of("van,RR,D", leak_then(sound(31)))
   jobs = repair_and_top_ups([25, 30, 35, 40, 45])
     + job_rows("repair", [20], "D")
     + job_rows("top-up", [24, 28, 32, 36, 40, 44, 48], "D")
@@ -1287,23 +1245,23 @@ test "the 5 days go by dates and not by hours" with scenarios {
 
   jobs = job_rows("repair", [20]) + "2026-{first},top-up,A\n2026-{second},top-up,A\n"
   with_tool(() => {
-    expect told_with(morning_log(leak_then(sound(31))), jobs)
+    expect told_with(van_log(leak_then(sound(31))), jobs)
       .ends_with("held, steady for {days} days\n")
   })
 }
 
 test "an air check is a refill if the tire doesn't get its 14 steady days" with scenarios {
   with_tool(() => {
-    told = told_with(morning_log(leak_then(sound(each(11, 14)))), repair_and_top_ups([27]))
+    told = told_with(van_log(leak_then(sound(each(11, 14)))), repair_and_top_ups([27]))
     expect told.contains("204 kPa  2        OPEN, refilled 2026-09-28 but not shown steady\n")
     expect told.ends_with("can't tell yet, needs 14 steady days without more air\n")
-    expect told_with(morning_log(leak_then(sound(15))), repair_and_top_ups([27]))
+    expect told_with(van_log(leak_then(sound(15))), repair_and_top_ups([27]))
       .ends_with("held, steady for 14 days\n")
   })
 }
 
 test "a weekly top-up that has a step restarts the 14 days" with scenarios {
-  log = morning_log(leak_then(levels([(each(220, 260), 7), (240, 24)])))
+  log = van_log(leak_then(levels([(each(220, 260), 7), (240, 24)])))
   with_tool(() => {
     told = told_with(log, repair_and_top_ups(weekly))
     expect told.contains("204 kPa  2        closed, steady from 2026-09-28\n")
@@ -1313,7 +1271,7 @@ test "a weekly top-up that has a step restarts the 14 days" with scenarios {
 
 test "air checks part two drops, and steady days run through them after a drop leak"
     with scenarios {
-  log = morning_log(levels([(240, 5), (210, 9), (180, 6), (240, 31)]))
+  log = van_log(levels([(240, 5), (210, 9), (180, 6), (240, 31)]))
   with_tool(() => {
     expect told_with(log, job_rows("top-up", [2, 9][..] + weekly)).contains("No leaks were found")
     expect told_with(log, job_rows("top-up", weekly))
@@ -1327,14 +1285,14 @@ test "a repair with no episode holds through air checks, unless it has its verdi
 
   jobs = job_rows("repair", [repaired]) + job_rows("top-up", weekly)
   with_tool(() => {
-    expect told_with(morning_log(kpas), jobs, " --sensor A").count("top-up") == top_ups
-    expect told_with(morning_log(kpas), jobs).contains("held") == (top_ups == 0)
+    expect told_with(van_log(kpas), jobs, " --sensor A").count("top-up") == top_ups
+    expect told_with(van_log(kpas), jobs).contains("held") == (top_ups == 0)
   })
 }
 
 test "a tire whose fall the companions excuse keeps every top-up" with scenarios {
   kpas = sound(10) + falling(2.0, 10) + sound(31)
-  log = header + ["van,FL,A", "van,FR,B", "van,RL,C"].map(it => morning_rows(it, kpas)).join("")
+  log = header + ["van,FL,A", "van,FR,B", "van,RL,C"].map(it => rows_of(it, kpas)).join("")
   with_tool(() => {
     history = told_with(log, job_rows("top-up", weekly), " --sensor A")
     expect not history.contains("leak") and history.count("top-up, 240 kPa to 240 kPa") == 4
@@ -1342,7 +1300,7 @@ test "a tire whose fall the companions excuse keeps every top-up" with scenarios
 }
 
 fn history_since_repair(kpas: [F64], top_ups: [Int]) -> Text {
-  told = told_with(morning_log(leak_then(kpas)), repair_and_top_ups(top_ups), " --sensor A")
+  told = told_with(van_log(leak_then(kpas)), repair_and_top_ups(top_ups), " --sensor A")
   told.lines()[4..].join("\n")
 }
 
@@ -1399,41 +1357,12 @@ test "a later air check neither hides a new leak's start nor takes away the 14 d
   })
 }
 
-// The rows of a tire that's heard on each day at these hours, unless `kpa` gives none.
-fn tire_rows(tire: Str, days: Int, hours: [Int], kpa: fn(Int, Int) -> F64?) -> Text {
-  var rows = ""
-  for date in 0..days {
-    for hour in hours {
-      shown = kpa(date, hour) else continue
-      rows.add("{garage.on_day(F64(date)) + hour * 1h},van,{tire},{shown.to_fixed(1)},20\n")
-    }
-  }
-
-  rows
-}
-
-const companions: [Str; 3] = ["FR,B", "RL,C", "RR,D"]
-
-// `kpa` gives tire A's pressure for a day and an hour. Its three companions keep 240 kPa.
-fn van_log(days: Int, hours: [Int], kpa: fn(Int, Int) -> F64?) -> Text {
-  header
-    + tire_rows("FL,A", days, hours, kpa)
-    + companions.map(it => tire_rows(it, days, hours, (_, _) => 240.0)).join("")
-}
-
 // A leak from day 5 to day 19, which takes the tire down to 198 kPa.
-fn first_leak(date: Int) -> F64 { 240.0 - 3.0 * F64(max(date - 5, 0)) }
+fn first_leak() -> List<F64> { sound(5) + falling(3.0, 15) }
 
 test "a repair doesn't hold if the tire falls between its weekly checks" with scenarios {
-  log = van_log(63, [7], (date, _) => {
-    if date < 20 { return first_leak(date) }
-    match (date - 20) % 7 {
-      0 => 240.0
-      3 => 234.0
-      else => none
-    }
-  })
-
+  week = [240.0] + silence(2) + [234.0] + silence(3)
+  log = van_log(first_leak() + week.repeat(6) + [240.0], companions: 3)
   jobs = repair_and_top_ups([27, 34, 41, 48, 55, 62])
     .replace(",repair", " 06:00,repair")
     .replace(",top-up", " 06:00,top-up")
@@ -1454,15 +1383,11 @@ test "a repair doesn't hold if the tire falls between its weekly checks" with sc
 
 test "the other tires' checks don't hide a new leak, or undo a good repair" with scenarios {
   (nail, days_held, began) = each((52, 32, "2026-10-23"), (45, 25, "2026-10-16"))
-  own = tire_rows("FL,A", nail + 29, [7], (date, _) => {
-    if date < 20 { first_leak(date) } else { 240.0 - 0.8 * F64(max(date - nail, 0)) }
-  })
+  own = rows_of("van,FL,A", first_leak() + sound(nail - 20) + falling(0.8, 29))
 
   // They seep 0.2 kPa a day, and are filled at each check.
-  others = companions.map(tire => {
-    tire_rows(tire, nail + 29, [7], (date, _) => 240.0 - 0.2 * F64((date + 1) % 7))
-  })
-
+  seeping = falling(0.2, 7).repeat(12)[1..nail + 30]
+  others = ["van,FR,B", "van,RL,C", "van,RR,D"].map(tire => rows_of(tire, seeping))
   dates = List.filled_by((nail + 23) / 7 + 1, week => 5 + 7 * week)
   checked = each(["A", "B", "C", "D"][..], ["B", "C", "D"])
   jobs = job_rows("repair", [19]) + checked.map(it => job_rows("top-up", dates, it)).join("")
@@ -1487,15 +1412,15 @@ test "the other tires' checks don't hide a new leak, or undo a good repair" with
 
 // Tire A is repaired on September 10, and then reads this much at 07:00 on some days.
 fn flat_mornings(kpa: F64, is_flat: fn(Int) -> Bool) -> Text {
-  van_log(40, [7, 17], (date, hour) => {
+  days = List.filled_by(40, date => {
     if date < 10 {
-      240.0 - 3.0 * F64(date)
-    } else if hour == 7 and is_flat(date) {
-      kpa
+      [240.0 - 3.0 * F64(date); 2]
     } else {
-      240.0
+      [if is_flat(date) { kpa } else { 240.0 }, 240.0]
     }
   })
+
+  van_log(days.flat_map(it => it[..]), companions: 3, hours: [7, 17])
 }
 
 test "a tire that's flat every morning is leaking" with scenarios {
@@ -1555,15 +1480,8 @@ test "a blowout isn't lost to a fuller reading with the same time" with scenario
 }
 
 test "a good repair isn't blamed for a later leak that only shows after a top-up" with scenarios {
-  log = van_log(137, [7], (date, _) => {
-    if date < 20 { return first_leak(date) }
-    if date < 77 {
-      240.0 - max(0.7 * F64(date - 41) - 0.2, 0.0)
-    } else {
-      240.0 - 0.7 * F64(date - 77)
-    }
-  })
-
+  nail = falling(0.7, 36)[1..].map(kpa => kpa + 0.2)
+  log = van_log(first_leak() + sound(22) + nail + falling(0.7, 60), companions: 3)
   expected = """
     4 tires on 1 vehicle, 2026-09-01 to 2027-01-15
 
@@ -1581,10 +1499,8 @@ test "a good repair isn't blamed for a later leak that only shows after a top-up
 }
 
 test "a warning light is put down to the low tire, though it missed a transmission" with scenarios {
-  log = van_log(31, [7, 9], (date, hour) => {
-    if (date, hour) == (30, 9) { none } else { 240.0 - 3.0 * F64(date) }
-  })
-
+  kpas = falling(3.0, 31).flat_map(kpa => [kpa, kpa])[..61] + silence(1)
+  log = van_log(kpas, companions: 3, hours: [7, 9])
   expected = """
     4 tires on 1 vehicle, 2026-09-01 to 2026-10-01
 
@@ -1606,9 +1522,7 @@ test "a warning light is put down to the low tire, though it missed a transmissi
 
 // Tire A is heard at 07:00, 08:00 and 09:00 for 20 days. It steps down on September 11.
 fn let_out(kpas: [F64; 3]) -> Text {
-  van_log(20, [7, 8, 9], (date, hour) => {
-    if date < 10 { kpas[0] } else if date == 10 { kpas[hour - 7] } else { kpas[2] }
-  })
+  van_log([kpas[0]].repeat(30) + kpas + [kpas[2]].repeat(27), companions: 3, hours: [7, 8, 9])
 }
 
 test "air that's let out over two hours is one sudden drop" with scenarios {

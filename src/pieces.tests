@@ -1,5 +1,5 @@
 import random
-import ./garage { at_room_temperature }
+import ./helpers/garage { at_room_temperature }
 
 // Gives each piece's first position, and whether it falls.
 fn outline(kpas: [Int]) -> List<(Int, Bool)> {

@@ -1,4 +1,4 @@
-import ./garage { Build, Event, Schedule, Van, on_day }
+import ./helpers/garage { Build, Event, Schedule, Van, on_day }
 import ./service { Job, When }
 import ./survey
 

@@ -2,7 +2,7 @@
 import random
 import ./episodes
 import ./fleet { Fleet }
-import ./garage { Build, Event, Schedule, Van, on_day }
+import ./helpers/garage { Build, Event, Schedule, Van, on_day }
 import ./reading { Place, Reading }
 import ./repairs
 import ./service { Job, When, Work }

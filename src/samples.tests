@@ -1,4 +1,4 @@
-import ./garage { Build, Schedule, Van, at_room_temperature }
+import ./helpers/garage { Build, Schedule, Van, at_room_temperature }
 
 fn sampled(apart: Duration, kpas: [Int]) -> List<Int> {
   take_samples(at_room_temperature(apart, kpas)).readings.map(reading => reading.pressure / 1000)

@@ -1,5 +1,5 @@
 import ./fleet { Fleet }
-import ./garage { at_room_temperature }
+import ./helpers/garage { at_room_temperature }
 import ./survey
 
 // Each list is a tire's daily readings. This says what each of the first tire's stretches showed.

@@ -1,4 +1,4 @@
-import ./garage { on_day }
+import ./helpers/garage { on_day }
 
 fn read_one(line: Str) -> Entry {
   var record = ServiceRecord.new("time,event,vehicle,wheel,sensor,remarks")

@@ -1,5 +1,5 @@
 import ./cuts { Cause, cut_up }
-import ./garage { Build, Schedule, Van, at_room_temperature, on_day }
+import ./helpers/garage { Build, Schedule, Van, at_room_temperature, on_day }
 
 fn pieces(apart: Duration, kpas: [Int]) -> List<(Cause?, Int)> {
   samples = Samples { readings: at_room_temperature(apart, kpas), noise_margin: 0 }

@@ -1,6 +1,6 @@
 import math { tau }
 import random
-import ./garage { Build, Event, Schedule, Van, at_room_temperature, on_day }
+import ./helpers/garage { Build, Event, Schedule, Van, at_room_temperature, on_day }
 import ./jobs { UnknownTire }
 import ./leaks { Course }
 import ./reading { Reading, day }

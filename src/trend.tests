@@ -1,4 +1,4 @@
-import ./garage { Van, at_room_temperature, on_day }
+import ./helpers/garage { Van, at_room_temperature, on_day }
 import ./samples
 
 fn line(kpas: [Int]) -> Trend {

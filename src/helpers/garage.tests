@@ -1,8 +1,8 @@
 // Makes up the logs of vans whose true story is known. Its physics shares no code with the program.
 import math { tau }
 import random
-import ./fleet { Fleet }
-import ./reading { Place, Reading }
+import ../fleet { Fleet }
+import ../reading { Place, Reading }
 
 pub const wheels: [Str; 4] = ["FL", "FR", "RL", "RR"]
 pub const sensors: [Str; 4] = ["A", "B", "C", "D"]
