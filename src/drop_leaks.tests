@@ -1,8 +1,7 @@
 // Tires that lose air in steps, and are level in between. The sensors are exact.
-import time
 import ./episodes
 import ./fleet { Fleet }
-import ./helpers/garage { Build, Event, Schedule, Van, at_room_temperature, on_day }
+import ./helpers/garage { Build, Event, Schedule, Van, at_room_temperature, date_of, on_day }
 import ./reading { Reading, day }
 import ./repairs
 import ./service { Job, When, Work }
@@ -32,8 +31,6 @@ const metric = Units { pressure: :kpa, temperature: :c }
 fn told(tire: Tire, words: Str) -> List<Text> {
   timeline.timeline(tire, metric).lines().filter(it => it.contains(words)).map(it => Text(it))
 }
-
-fn date_of(date: Int) -> Text { "{time.date(on_day(F64(date)))}" }
 
 type Kpa = Int where 60 <= it <= 80
 type Days = Int where 5 <= it <= 20

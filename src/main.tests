@@ -1,16 +1,13 @@
 // These tests run the real main on a simulated machine.
 import random
 import server/scenarios { CommandResult, run_command, write_file }
-import ./helpers/garage { Van }
+import ./helpers/commands {
+  any_wheel, by_vehicle, by_wheel, job_rows, jumbled, refused, run_on, with_tool,
+}
+import ./helpers/garage { Van, date_of }
 import ./helpers/logs { falling, header, levels, rows_of, silence, sound, van_log }
 
 const good_row = "2026-03-01 08:00,van,FL,A,240,20\n"
-
-fn with_tool(scene: fn()) { scenarios.run(main, autostart: false, scene) }
-
-fn refused(exit_code: u8, message: Str) -> CommandResult {
-  CommandResult { exit_code, stderr: "slow-leaks: {message}\n" }
-}
 
 // Tire A leaks, is topped up, moves to the back and is mended. B is let down, and C still leaks.
 fn busy_van() -> Van {
@@ -128,7 +125,6 @@ test "a service record that can't be used is refused" with scenarios {
 
 test "the report says whether each repair held" with scenarios {
   record = """
-    time,event,vehicle,wheel,sensor
     2026-10-01,repair,van,RR,
     2026-09-21 10:00,repair,,,A
     2026-09-05,repair,,,C
@@ -142,16 +138,14 @@ test "the report says whether each repair held" with scenarios {
     van      RR           A       2026-10-01  held, steady for 49 days
     van      FL           D       2026-11-15  can't tell yet, needs 14 steady days without more air
     """
+  log = header + busy_van().rows().join("")
   with_tool(() => {
-    write_file("log", header + busy_van().rows().join(""))
-    expect run_command("log --service -", input: record).stdout.split_text("\n\n").get(2)
-      == expected
+    expect run_on(log, record, columns: by_wheel).stdout.split_text("\n\n").get(2) == expected
   })
 }
 
 test "the report explains each warning light" with scenarios {
   record = """
-    time,event,vehicle
     2026-09-05,warning-light,van
     2026-09-20 07:10,warning-light,van
     2026-10-31,warning-light,van
@@ -166,10 +160,9 @@ test "the report explains each warning light" with scenarios {
     van      2026-10-31  RL C         188 kPa at -16 °C  cold: 228 kPa when adjusted, usually 241 kPa
 
     """
+  log = header + Van { days: 80, story: busy_van().story[..5] }.rows().join("")
   with_tool(() => {
-    write_file("log", header + Van { days: 80, story: busy_van().story[..5] }.rows().join(""))
-    expect run_command("log --service -", input: record).stdout.split_text("\n\n").last()
-      == expected
+    expect run_on(log, record, columns: by_vehicle).stdout.split_text("\n\n").last() == expected
   })
 }
 
@@ -187,12 +180,10 @@ test "a tire's history has its moves, top-ups, repairs and leaks" with scenarios
 
     """
   with_tool(() => {
-    write_file("log", header + busy_van().rows().join(""))
-    write_file("record", "time,event,sensor\n2026-10-01,repair,A\n")
-    expect run_command("log --service record --sensor a").stdout == expected
-    expect run_command("log --service record --history").stdout
-      .starts_with("{expected}\nSensor B\n")
-    expect run_command("log --sensor Z") == refused(1, "the logs don't have sensor Z")
+    (log, repair) = (header + busy_van().rows().join(""), "2026-10-01,repair,A")
+    expect run_on(log, repair, "--sensor a").stdout == expected
+    expect run_on(log, repair, "--history").stdout.starts_with("{expected}\nSensor B\n")
+    expect run_on(log, options: "--sensor Z") == refused(1, "the logs don't have sensor Z")
   })
 }
 
@@ -232,19 +223,12 @@ test "any story can be told" (steps: List<(u8, Step)>) with scenarios {
   with_tool(() => {
     write_file("log", header + log.join(""))
     for command in ["log --service -", "log --service - --history"] {
-      told = run_command(command, input: record_header + record.join(""))
-      expect told.exit_code == 0
-        and not told.stdout.contains("NaN")
-        and not told.stdout.contains("inf")
+      printed = run_command(command, input: record_header + record.join(""))
+      expect printed.exit_code == 0
+        and not printed.stdout.contains("NaN")
+        and not printed.stdout.contains("inf")
     }
   })
-}
-
-// Gives about half of the rows twice, and shuffles them all.
-fn jumbled(rows: [Text], edit rng: random.Rng) -> Text {
-  var all = rows + rows.filter(_ => rng.below(2) == 0)
-  rng.shuffle(edit all)
-  all.join("")
 }
 
 test "any story is told the same if its log and its record are jumbled" (
@@ -288,13 +272,6 @@ test "the README's example" with scenarios {
   })
 }
 
-fn report_on(log: Str, repaired: Str = "") -> Text {
-  write_file("log.csv", log)
-  if repaired.is_empty() { return run_command("log.csv").stdout }
-  write_file("service.csv", "time,event,sensor\n{repaired},repair,A\n")
-  run_command("log.csv --service service.csv").stdout
-}
-
 test "weekly top-ups don't close a leak, or make its repair hold" with scenarios {
   log = van_log(falling(1.2, 21) + falling(1.2, 7).repeat(6))
   episodes = """
@@ -313,8 +290,8 @@ test "weekly top-ups don't close a leak, or make its repair hold" with scenarios
 
     """
   with_tool(() => {
-    expect report_on(log) == episodes
-    expect report_on(log, repaired: "2026-09-22") == episodes + repairs
+    expect run_on(log).stdout == episodes
+    expect run_on(log, "2026-09-22,repair,A").stdout == episodes + repairs
   })
 }
 
@@ -328,7 +305,7 @@ test "a top-up every third day doesn't hide a leak" with scenarios {
 
     """
   with_tool(() => {
-    expect report_on(van_log(falling(4.0, 3).repeat(12))) == expected
+    expect run_on(van_log(falling(4.0, 3).repeat(12))).stdout == expected
   })
 }
 
@@ -346,7 +323,7 @@ test "a repair ends weeks of top-ups" with scenarios {
     van      FL     A       2026-11-03  held, steady for 20 days
 
     """
-  with_tool(() => { expect report_on(log, repaired: "2026-11-03") == expected })
+  with_tool(() => { expect run_on(log, "2026-11-03,repair,A").stdout == expected })
 }
 
 test "a good repair holds through weekly air checks" with scenarios {
@@ -363,7 +340,7 @@ test "a good repair holds through weekly air checks" with scenarios {
     van      FL     A       2026-09-22  held, steady for 41 days
 
     """
-  with_tool(() => { expect report_on(log, repaired: "2026-09-22") == expected })
+  with_tool(() => { expect run_on(log, "2026-09-22,repair,A").stdout == expected })
 }
 
 test "a job in the record doesn't hide a tire's going flat just after it" with scenarios {
@@ -375,10 +352,9 @@ test "a job in the record doesn't hide a tire's going flat just after it" with s
   )
 
   with_tool(() => {
-    write_file("log", log)
-    told = run_command("log --service -", input: "time,event,sensor\n{jobs}").stdout
-    expect told.count("OPEN") == 1 and told.contains(" 0 kPa ")
-    expect told.count("DID NOT HOLD") == jobs.count("repair")
+    printed = run_on(log, jobs).stdout
+    expect printed.count("OPEN") == 1 and printed.contains(" 0 kPa ")
+    expect printed.count("DID NOT HOLD") == jobs.count("repair")
   })
 }
 
@@ -389,7 +365,7 @@ test "the fastest open leak is listed first" with scenarios {
   }
 
   with_tool(() => {
-    expect report_on(log).lines()[4..].map(row => row.words().list()[2]) == ["B", "C", "A"]
+    expect run_on(log).stdout.lines()[4..].map(row => row.words().list()[2]) == ["B", "C", "A"]
   })
 }
 
@@ -400,7 +376,7 @@ test "an episode stays open until a refill has had 14 steady days" with scenario
   )
 
   with_tool(() => {
-    expect report_on(van_log(falling(3.0, 10) + sound(days))).ends_with("  {state}\n")
+    expect run_on(van_log(falling(3.0, 10) + sound(days))).stdout.ends_with("  {state}\n")
   })
 }
 
@@ -410,7 +386,6 @@ test "a repair that held is told with a new leak that came before the next repai
   // The top-up on the 30th is an air check, unless another comes just before it.
   (earlier, began) = each(("", "about"), ("2026-09-27,top-up,A\n", "by"))
   record = """
-    time,event,sensor
     2026-09-11,repair,A
     {earlier}2026-09-30,top-up,A
     2026-10-11,repair,A
@@ -423,19 +398,16 @@ test "a repair that held is told with a new leak that came before the next repai
 
     """
   with_tool(() => {
-    write_file("log", log)
-    expect run_command("log --service -", input: record).stdout.split_text("\n\n").last()
-      == expected
+    expect run_on(log, record).stdout.split_text("\n\n").last() == expected
   })
 }
 
 test "a warning light isn't put down to a tire that had moved to another vehicle" with scenarios {
   moved = "2026-08-01 07:00,van,RR,C,240,20\n2026-09-02 07:00,bus,RR,C,100,20\n"
+  log = van_log(sound(3)) + moved
   with_tool(() => {
-    write_file("log", van_log(sound(3)) + moved)
-    record = "time,event,vehicle\n2026-09-02,warning-light,van\n"
-    expect run_command("log --service -", input: record).stdout
-      .ends_with("no tire was unusually low\n")
+    record = "2026-09-02,warning-light,van\n"
+    expect run_on(log, record, columns: by_vehicle).stdout.ends_with("no tire was unusually low\n")
   })
 }
 
@@ -446,7 +418,7 @@ test "weather that cools all week and then warms is no leak" with scenarios {
     + rows_of("van,FL,A", kpas.repeat(9), celsius: celsius)
     + rows_of("van,FR,B", kpas.repeat(9), celsius: celsius)
   with_tool(() => {
-    expect report_on(log)
+    expect run_on(log).stdout
       == "2 tires on 1 vehicle, 2026-09-01 to 2026-11-02\n\nNo leaks were found.\n"
   })
 }
@@ -458,7 +430,7 @@ test "a flat tire isn't refilled by the cool of each night" with scenarios {
     + rows_of("van,FL,A", sound(240), hours)
     + rows_of("van,FL,A", [0.0].repeat(240), hours, first: 10, celsius: celsius)
   with_tool(() => {
-    expect report_on(log).contains("  0        OPEN, fell until 2026-09-1")
+    expect run_on(log).stdout.contains("  0        OPEN, fell until 2026-09-1")
   })
 }
 
@@ -469,7 +441,7 @@ test "a blowout in a log's last hour is a leak" with scenarios {
   }
 
   with_tool(() => {
-    expect report_on(log).ends_with("OPEN, fell until 2026-09-10\n")
+    expect run_on(log).stdout.ends_with("OPEN, fell until 2026-09-10\n")
   })
 }
 
@@ -478,18 +450,16 @@ test "a sensor that rounds to 0.1 bar doesn't make leaks out of mild weather" wi
   celsius = [22, 21, 19, 18, 19, 21, 20, 20]
   bars = [2.4, 2.4, 2.3, 2.3, 2.3, 2.4, 2.4, 2.3]
   log = header.replace("kpa", "bar") + rows_of("van,FL,A", bars, [0], celsius: celsius)
-  with_tool(() => { expect report_on(log).ends_with("No leaks were found.\n") })
+  with_tool(() => {
+    expect run_on(log).stdout.ends_with("No leaks were found.\n")
+  })
 }
 
 test "listed top-ups that put no air in don't hide a leak" with scenarios {
-  var record: Text = "time,event,sensor\n"
-  for date in 6..139 by 7 {
-    record.add("{time.date(garage.on_day(F64(date)))},top-up,A\n")
-  }
-
+  record = job_rows("top-up", List.filled_by(19, week => 6 + 7 * week))
+  log = van_log(falling(1.0, 140))
   with_tool(() => {
-    write_file("log", van_log(falling(1.0, 140)))
-    expect run_command("log --service -", input: record).stdout.lines().last()
+    expect run_on(log, record).stdout.lines().last()
       == "van      FL     A       by 2026-09-01  1.0 kPa/day  101 kPa  0        OPEN, fell until 2027-01-18"
   })
 }
@@ -500,15 +470,15 @@ test "air that's added in a long silence doesn't make a repair hold" with scenar
     + rows_of("van,FL,A", falling(4.0, 6) + falling(4.0, 3) + silence(19) + falling(4.0, 3))
     + rows_of("van,FR,B", sound(9) + silence(19) + sound(3))
   with_tool(() => {
-    told = report_on(log, repaired: "2026-09-07")
-    expect told.contains("OPEN, refilled 2026-09-07 but not shown steady")
-    expect told.contains("can't tell yet")
+    printed = run_on(log, "2026-09-07,repair,A").stdout
+    expect printed.contains("OPEN, refilled 2026-09-07 but not shown steady")
+    expect printed.contains("can't tell yet")
   })
 }
 
 test "a short log's leak isn't taken for its sensor's noise" with scenarios {
   with_tool(() => {
-    expect report_on(van_log(falling(3.4, 7) + sound(6)))
+    expect run_on(van_log(falling(3.4, 7) + sound(6))).stdout
       .ends_with("3.4 kPa/day  220 kPa  1        OPEN, refilled 2026-09-08 but not shown steady\n")
   })
 }
@@ -518,7 +488,9 @@ test "a van that comes down a mountain on its log's last day has no leaks" with 
   kpas = [255.0].repeat(20 * 24 + 14) + sound(10)
   log = header
     + ["FL,A", "FR,B", "RL,C", "RR,D"].map(it => rows_of("van,{it}", kpas, hours)).join("")
-  with_tool(() => { expect report_on(log).ends_with("No leaks were found.\n") })
+  with_tool(() => {
+    expect run_on(log).stdout.ends_with("No leaks were found.\n")
+  })
 }
 
 test "a tire that keeps stepping down has a leak" with scenarios {
@@ -539,8 +511,8 @@ test "a tire that keeps stepping down has a leak" with scenarios {
 
     """
   with_tool(() => {
-    expect report_on(log) == expected
-    expect run_command("log.csv --sensor A").stdout == history
+    expect run_on(log).stdout == expected
+    expect run_on(log, options: "--sensor A").stdout == history
   })
 }
 
@@ -558,7 +530,7 @@ test "a repair closes a drop leak" with scenarios {
     van      FL     A       2026-09-22  held, steady for 23 days
 
     """
-  with_tool(() => { expect report_on(log, repaired: "2026-09-22") == expected })
+  with_tool(() => { expect run_on(log, "2026-09-22,repair,A").stdout == expected })
 }
 
 test "drops are no leak if a top-up parts them, or if three tires share them" with scenarios {
@@ -584,7 +556,7 @@ test "drops are no leak if a top-up parts them, or if three tires share them" wi
     ute      RL     E       2026-09-22  220 kPa to 200 kPa
 
     """
-  with_tool(() => { expect report_on(log) == expected })
+  with_tool(() => { expect run_on(log).stdout == expected })
 }
 
 test "drops fail a repair, unless it had 14 steady days first" with scenarios {
@@ -595,9 +567,9 @@ test "drops fail a repair, unless it had 14 steady days first" with scenarios {
 
   log = van_log(falling(3.0, 10) + levels([(240, days), (210, 7), (180, 30)]))
   with_tool(() => {
-    told = report_on(log, repaired: "2026-09-11")
-    expect told.ends_with("  {result}\n")
-    expect told.count("OPEN") == 1 and told.count("closed") == result.count("held")
+    printed = run_on(log, "2026-09-11,repair,A").stdout
+    expect printed.ends_with("  {result}\n")
+    expect printed.count("OPEN") == 1 and printed.count("closed") == result.count("held")
   })
 }
 
@@ -606,22 +578,21 @@ test "a slow leak on either side of the drops is in their episode" with scenario
   after = falling(2.0, 11).map(kpa => kpa - 90.0)
   log = van_log(falling(2.0, 11) + levels([(220, 5), (185, 9), (150, 5)]) + after)
   with_tool(() => {
-    expect report_on(log)
+    expect run_on(log).stdout
       .ends_with("by 2026-09-01  3.7 kPa/day  130 kPa  0        OPEN, fell until 2026-10-11\n")
   })
 }
 
 test "a warning light after the drops is put down to their leak" with scenarios {
   log = van_log(levels([(240, 20), (210, 7), (180, 7)]) + [177.0, 174.0, 171.0][..each(0, 3)])
-  record = "time,event,vehicle\n{each("2026-09-23", "2026-09-30")},warning-light,van\n"
+  record = "{each("2026-09-23", "2026-09-30")},warning-light,van\n"
   with_tool(() => {
-    write_file("log", log)
-    expect run_command("log --service -", input: record).stdout.contains("  LEAK: ")
+    expect run_on(log, record, columns: by_vehicle).stdout.contains("  LEAK: ")
   })
 }
 
 test "a listed top-up doesn't hide a big drop" with scenarios {
-  record = "time,event,vehicle,wheel,sensor\n2026-09-11,top-up,van,FL,\n"
+  record = "2026-09-11,top-up,van,FL,\n"
   expected = """
     2 tires on 1 vehicle, 2026-09-01 to 2026-09-30
 
@@ -632,9 +603,9 @@ test "a listed top-up doesn't hide a big drop" with scenarios {
     van      FL     A       2026-09-11  240 kPa to 140 kPa
 
     """
+  log = van_log(levels([(240, 10), (140, 20)]))
   with_tool(() => {
-    write_file("log", van_log(levels([(240, 10), (140, 20)])))
-    expect run_command("log --service -", input: record).stdout == expected
+    expect run_on(log, record, columns: by_wheel).stdout == expected
   })
 }
 
@@ -656,7 +627,7 @@ test "a repair that leaves a tire far lower doesn't hold, or close its episode" 
     van      FL     A       2026-09-11  204 kPa to 130 kPa
 
     """
-  with_tool(() => { expect report_on(log, repaired: "2026-09-11") == expected })
+  with_tool(() => { expect run_on(log, "2026-09-11,repair,A").stdout == expected })
 }
 
 test "a repair that's dated on the last day comes after that day's puncture" with scenarios {
@@ -673,7 +644,7 @@ test "a repair that's dated on the last day comes after that day's puncture" wit
 
     """
   log = van_log(levels([(240, 29), (120, 1)]))
-  with_tool(() => { expect report_on(log, repaired: "2026-09-30") == expected })
+  with_tool(() => { expect run_on(log, "2026-09-30,repair,A").stdout == expected })
 }
 
 test "a job explains a step down of exactly a quarter" with scenarios {
@@ -688,7 +659,7 @@ test "a job explains a step down of exactly a quarter" with scenarios {
     van      FL     A       2026-09-11  held, steady for 19 days
 
     """
-  with_tool(() => { expect report_on(log, repaired: "2026-09-11") == expected })
+  with_tool(() => { expect run_on(log, "2026-09-11,repair,A").stdout == expected })
 }
 
 test "a wild first reading is a sudden drop, unless it leaves the tire under 100 kPa"
@@ -706,12 +677,11 @@ test "a wild first reading is a sudden drop, unless it leaves the tire under 100
     van      FL     A       2026-09-02  637 kPa to 240 kPa
 
     """
-  with_tool(() => { expect report_on(log) == expected })
+  with_tool(() => { expect run_on(log).stdout == expected })
 }
 
 test "a repair from long before the readings isn't judged by them" with scenarios {
   record = """
-    time,event,vehicle,wheel,sensor
     2020-03-01,repair,van,FL,
     2026-08-01,repair,van,FR,
     2026-08-02,repair,van,RL,
@@ -730,9 +700,9 @@ test "a repair from long before the readings isn't judged by them" with scenario
     van      RL     C       2026-08-02  held, steady for 29 days
 
     """
+  log = van_log(falling(2.0, 30)) + rows_of("van,RL,C", sound(30))
   with_tool(() => {
-    write_file("log", van_log(falling(2.0, 30)) + rows_of("van,RL,C", sound(30)))
-    expect run_command("log --service -", input: record).stdout == expected
+    expect run_on(log, record, columns: by_wheel).stdout == expected
   })
 }
 
@@ -754,19 +724,16 @@ test "a repair is judged only if it was at most 30 days before its own sensor's 
 
   // B is heard long before A is.
   days = each(1, 30, 31, 2400)
-  date = time.date(garage.on_day(F64(-days)))
+  date = date_of(-days)
   log = van_log(kpas, hours: [first_hour]) + "2019-01-01 07:00,van,FR,B,240,20\n"
   hour = repair_hour.map(it => " {it.zero_pad(2)}:00") else ""
   more = if sequel is :another_repair { "2026-09-03,repair,A\n" } else { "" }
   expected = if days > 30 { "can't tell, since it was long before the readings" } else { verdict }
   with_tool(() => {
-    without = report_on(log)
-    told = run_command(
-      "log.csv --service -",
-      input: "time,event,sensor\n{date}{hour},repair,A\n{more}",
-    ).stdout
-    expect told.contains("  {date}  {expected}")
-    expect told.split_text("\n\n").get(1)
+    without = run_on(log).stdout
+    printed = run_on(log, "{date}{hour},repair,A\n{more}").stdout
+    expect printed.contains("  {date}  {expected}")
+    expect printed.split_text("\n\n").get(1)
       == without.split_text("\n\n").get(1).map(it => it.trim_end())
   })
 }
@@ -776,21 +743,11 @@ test "a drop is listed with both pressures, though a job and a big step come nex
     + rows_of("van,FL,A", sound(4) + [140.0] + silence(6) + levels([(100, 2)]))
     + rows_of("van,FR,B", sound(5) + silence(6) + sound(2))
   with_tool(() => {
-    expect report_on(log, repaired: "2026-09-09").contains("2026-09-05  240 kPa to 140 kPa\n")
+    expect run_on(log, "2026-09-09,repair,A").stdout.contains("2026-09-05  240 kPa to 140 kPa\n")
   })
 }
 
-const any_wheel = "vehicle,wheel,pressure_kpa\n,,240\n"
-
 const noon: [Int; 1] = [12]
-
-fn work_list_of(rows: [Text], placards: Str = any_wheel, jobs: Str = "") -> CommandResult {
-  write_file("log.csv", header + rows.join(""))
-  write_file("placards.csv", placards)
-  if jobs.is_empty() { return run_command("log.csv --due placards.csv") }
-  write_file("service.csv", "time,event,vehicle,wheel,sensor\n{jobs}")
-  run_command("log.csv --service service.csv --due placards.csv")
-}
 
 // The cells of each row of a work list, from the column `from` on.
 fn work_cells(listed: CommandResult, from: Int = 0) -> List<Text> {
@@ -807,8 +764,9 @@ test "nothing is due for a cold morning, just 80% or just 7 quiet days" with sce
     rows_of("van,RL,C", sound(13), noon),
   ]
 
+  log = header + rows.join("")
   with_tool(() => {
-    expect work_list_of(rows) == CommandResult {
+    expect run_on(log, placards: any_wheel) == CommandResult {
       stdout: "3 tires on 1 vehicle, 2026-09-01 to 2026-09-20\n\nNothing is due.\n",
     }
   })
@@ -822,8 +780,7 @@ test "a tire is low just under 80% in psi, and silent by dates and not by hours"
     2026-09-02 00:00,van,RR,D,30,20
     """
   with_tool(() => {
-    write_file("log", log)
-    expect work_cells(run_command("log --due -", input: "vehicle,wheel,pressure_psi\n,,30\n")) == [
+    expect work_cells(run_on(log, placards: "vehicle,wheel,pressure_psi\n,,30\n")) == [
       "van|FL|A|2026-09-09|23.9 psi|30.0 psi|now|LOW",
       "van|RL|C|2026-09-01|30.0 psi|30.0 psi|-|silent",
     ]
@@ -842,18 +799,24 @@ test "an open episode is leaking unless a repair followed its last leak" with sc
   )
 
   with_tool(() => {
-    listed = work_list_of([rows_of("van,FL,A", falling(3.0, 10) + later, noon)], jobs: jobs)
+    listed = run_on(
+      header + rows_of("van,FL,A", falling(3.0, 10) + later, noon),
+      jobs,
+      columns: by_wheel,
+      placards: any_wheel,
+    )
     expect work_cells(listed, from: 7) == [why]
   })
 }
 
 test "placards that can't be used are refused" with scenarios {
   rows = [rows_of("van,FL,A", sound(3), noon), rows_of("van,RR,B", sound(3), noon)]
+  log = header + rows.join("")
   with_tool(() => {
-    expect work_list_of(rows, "vehicle,wheel,pressure_kpa\nvan,FL,240\n")
+    expect run_on(log, placards: "vehicle,wheel,pressure_kpa\nvan,FL,240\n")
       == refused(1, "placards.csv has no placard for van RR")
-    expect work_list_of(rows, "") == refused(1, "placards.csv has no placard for van FL")
-    expect work_list_of(rows, "vehicle,wheel,pressure_kpa\nvan,,240\nvan,,250\n") == refused(
+    expect run_on(log, placards: "") == refused(1, "placards.csv has no placard for van FL")
+    expect run_on(log, placards: "vehicle,wheel,pressure_kpa\nvan,,240\nvan,,250\n") == refused(
       1,
       "placards.csv:3: an earlier row gives another pressure for this vehicle and wheel",
     )
@@ -866,9 +829,9 @@ test "placards that can't be used are refused" with scenarios {
 test "a work list can't be asked for with a history" with scenarios {
   with_tool(() => {
     write_file("log", header + good_row)
-    told = run_command("log --due - {each("--history", "--sensor A")}", input: any_wheel)
-    expect told.exit_code == 2 and told.stdout.is_empty()
-    expect told.stderr.contains("--due can't go with --history or --sensor")
+    printed = run_command("log --due - {each("--history", "--sensor A")}", input: any_wheel)
+    expect printed.exit_code == 2 and printed.stdout.is_empty()
+    expect printed.stderr.contains("--due can't go with --history or --sensor")
   })
 }
 
@@ -885,8 +848,9 @@ test "a replaced tire is listed only if its episode is open, and a rotation repl
     rows_of("bus,FR,M", sound(15), noon, first: 15),
   ]
 
+  log = header + rows.join("")
   with_tool(() => {
-    expect work_cells(work_list_of(rows)) == [
+    expect work_cells(run_on(log, placards: any_wheel)) == [
       "van|FL|D|2026-09-10|240 kPa|240 kPa|-|silent",
       "bus|FL|A|2026-09-15|184 kPa|240 kPa|-|replaced, episode still open",
     ]
@@ -909,8 +873,9 @@ test "only a sensor that's new to the vehicle, and comes after the last reading,
     rows.push(rows_of("{place},B", sound(1), noon, first: 2 * at))
   }
 
+  log = header + rows.join("")
   with_tool(() => {
-    expect work_list_of(rows).stdout.contains("Nothing is due.") == is_replaced
+    expect run_on(log, placards: any_wheel).stdout.contains("Nothing is due.") == is_replaced
   })
 }
 
@@ -925,8 +890,10 @@ test "LOW BY goes by the unrounded rate of the episode or its latest leak, which
   )
 
   with_tool(() => {
-    listed =
-      work_list_of([rows_of("van,FL,A", kpas, noon), rows_of("van,FR,B", sound(kpas.size), noon)])
+    listed = run_on(
+      header + rows_of("van,FL,A", kpas, noon) + rows_of("van,FR,B", sound(kpas.size), noon),
+      placards: any_wheel,
+    )
     expect work_cells(listed, from: 6) == ["{low_by}|leaking"]
   })
 }
@@ -937,9 +904,10 @@ test "LOW BY may be past, and may fall on the stroke of midnight" with scenarios
     rows_of("van,FL,A", falling(F64(kpa_a_day), 36 / kpa_a_day), [0]),
     rows_of("van,FR,B", sound(60), [0]),
   ]
+  log = header + rows.join("")
   with_tool(() => {
-    expect work_cells(work_list_of(rows), from: 6)
-      == ["{time.date(garage.on_day(F64(48 / kpa_a_day)))}|leaking, silent"]
+    expect work_cells(run_on(log, placards: any_wheel), from: 6)
+      == ["{date_of(48 / kpa_a_day)}|leaking, silent"]
   })
 }
 
@@ -970,8 +938,9 @@ test "the work list has the most urgent vehicle first, with all of its tires" wi
     cab      FL     F       2026-09-12  218 kPa   240 kPa  2026-09-25  leaking, silent
 
     """
+  log = header + rows.join("")
   with_tool(() => {
-    expect work_list_of(rows) == CommandResult { stdout: expected }
+    expect run_on(log, placards: any_wheel) == CommandResult { stdout: expected }
   })
 }
 
@@ -987,8 +956,9 @@ test "low tires go by their share of the placard where they were last heard" wit
     )
 
   placards = "wheel,pressure_bar,vehicle\n,2.4,\nRL,2.8,\nrl,3.0,van\n,2.2,cab\n,7.6,lorry\n"
+  log = header + rows.join("")
   with_tool(() => {
-    expect work_cells(work_list_of(rows, placards)) == [
+    expect work_cells(run_on(log, placards: placards)) == [
       "car|RL|F|2026-09-20|190 kPa|280 kPa|now|LOW",
       "car|FL|E|2026-09-20|190 kPa|240 kPa|now|LOW",
       "van|RL|A|2026-09-20|230 kPa|300 kPa|now|LOW",
@@ -1012,8 +982,9 @@ test "a top-up puts off the date, a repair takes it away, and one that held clea
     2026-09-11,repair,d,FL,
     2026-09-28 16:00,repair,e,FL,
     """
+  log = header + rows.join("")
   with_tool(() => {
-    expect work_cells(work_list_of(rows, jobs: jobs)) == [
+    expect work_cells(run_on(log, jobs, columns: by_wheel, placards: any_wheel)) == [
       "e|FL|I|2026-09-28|159 kPa|240 kPa|now|LOW, repair unproven",
       "a|FL|A|2026-09-28|212 kPa|240 kPa|2026-10-03|leaking",
       "b|FL|C|2026-09-28|240 kPa|240 kPa|2026-10-22|leaking",
@@ -1033,8 +1004,10 @@ test "ties go by vehicle, wheel and sensor, whatever the hour at which tires get
     rows_of("bus,RL,E", sound(12), noon),
   ]
 
+  log = header + rows.join("")
   with_tool(() => {
-    expect work_cells(work_list_of(rows), from: 2).map(it => Text(it[..1])) == ["C", "D", "B", "A"]
+    expect work_cells(run_on(log, placards: any_wheel), from: 2).map(it => Text(it[..1]))
+      == ["C", "D", "B", "A"]
   })
 }
 
@@ -1057,7 +1030,7 @@ fn fleet_story(deeds: [(Wait, Deed)]) -> (List<(Int, Sighting)>, List<Text>) {
   var record = List<Text>(), today = 6
   for (wait, deed) in deeds {
     today += 2 * wait
-    date = time.date(garage.on_day(F64(today)))
+    date = date_of(today)
     match deed {
       :heard(it) => {
         seen.retain(((day, other)) => day != today or other.sensor != it.sensor)
@@ -1071,7 +1044,7 @@ fn fleet_story(deeds: [(Wait, Deed)]) -> (List<(Int, Sighting)>, List<Text>) {
   (seen, record)
 }
 
-// Works out WHY from the ticket's words, with "open" for either reason that an open episode gives.
+// Works out WHY from README.md's words, with "open" for either reason that an open episode gives.
 fn model_why(seen: [(Int, Sighting)], sensor: Sensor, is_open: Bool) -> Text {
   (heard, last) = seen.last_where(it => it.1.sensor == sensor) else panic("each is heard")
   is_replaced = seen.any(((day, other)) => {
@@ -1105,10 +1078,12 @@ test "the work list has just the tires that are due, however the rows are jumble
   placards: List<Text> = [",,250\n", ",FL,240\n", "van,,250\n", "bus,,281.25\n"]
   heading = "vehicle,wheel,pressure_kpa\n"
   var rng = random.new(Int(seed))
+  log = header + rows.join("")
   with_tool(() => {
     // The line break has a service record written even if there are no jobs.
-    listed = work_list_of(rows, heading + placards.join(""), record.join("") + "\n")
-    report = run_command("log.csv --service service.csv").stdout
+    listed =
+      run_on(log, record.join("") + "\n", columns: by_wheel, placards: heading + placards.join(""))
+    report = run_on(log, record.join("") + "\n", columns: by_wheel).stdout
     var expected = List<Text>()
     for sensor in Sensor.all {
       id = sensor.name.upper_ascii()
@@ -1124,10 +1099,11 @@ test "the work list has just the tires that are due, however the rows are jumble
     })
 
     expect found.sorted() == expected
-    expect listed == work_list_of(
-      [jumbled(rows, edit rng)],
-      heading + jumbled(placards, edit rng),
+    expect listed == run_on(
+      header + jumbled(rows, edit rng),
       jumbled(record, edit rng) + "\n",
+      columns: by_wheel,
+      placards: heading + jumbled(placards, edit rng),
     )
   })
 }
@@ -1135,18 +1111,9 @@ test "the work list has just the tires that are due, however the rows are jumble
 // Tire A leaks from September 11, and is refilled on the 21st, which is day 20.
 fn leak_then(kpas: [F64]) -> List<F64> { sound(10) + falling(4.0, 10) + kpas }
 
-fn job_rows(event: Str, dates: [Int], sensor: Str = "A") -> Text {
-  dates.map(date => "{time.date(garage.on_day(F64(date)))},{event},{sensor}\n").join("")
-}
-
 const weekly: [Int; 4] = [27, 34, 41, 48]
 
 fn repair_and_top_ups(dates: [Int]) -> Text { job_rows("repair", [20]) + job_rows("top-up", dates) }
-
-fn told_with(log: Str, jobs: Str, options: Str = "") -> Text {
-  write_file("log.csv", log)
-  run_command("log.csv --service -{options}", input: "time,event,sensor\n{jobs}").stdout
-}
 
 test "a good repair holds through listed air checks, and leaves the work list" with scenarios {
   log = van_log(leak_then(sound(31)))
@@ -1182,17 +1149,16 @@ test "a good repair holds through listed air checks, and leaves the work list" w
 
     """
   with_tool(() => {
-    write_file("placards.csv", any_wheel)
-    expect told_with(log, jobs.repeat(each(1, 2))) == expected
-    expect told_with(log, jobs, " --history") == history
-    expect told_with(log, jobs, " --due placards.csv").ends_with("\nNothing is due.\n")
+    expect run_on(log, jobs.repeat(each(1, 2))).stdout == expected
+    expect run_on(log, jobs, "--history").stdout == history
+    expect run_on(log, jobs, placards: any_wheel).stdout.ends_with("\nNothing is due.\n")
   })
 }
 
 test "a refill closes an episode through air checks, whether or not it's listed" with scenarios {
   jobs = each("", "2026-09-21,top-up,A\n") + job_rows("top-up", weekly)
   with_tool(() => {
-    expect told_with(van_log(leak_then(sound(31))), jobs)
+    expect run_on(van_log(leak_then(sound(31))), jobs).stdout
       .ends_with("204 kPa  1        closed, steady from 2026-09-21\n")
   })
 }
@@ -1213,7 +1179,7 @@ test "a new nail after weeks of air checks isn't blamed on the old repair" with 
     """
   log = van_log(leak_then(sound(22) + falling(4.0, 7)))
   with_tool(() => {
-    expect told_with(log, repair_and_top_ups(weekly[..3])) == expected
+    expect run_on(log, repair_and_top_ups(weekly[..3])).stdout == expected
   })
 }
 
@@ -1236,7 +1202,7 @@ test "top-ups 5 days apart are air checks, and those 4 days apart aren't" with s
     van      RR     D       2026-09-21  can't tell yet, needs 14 steady days without more air
 
     """
-  with_tool(() => { expect told_with(log, jobs) == expected })
+  with_tool(() => { expect run_on(log, jobs).stdout == expected })
 }
 
 test "the 5 days go by dates and not by hours" with scenarios {
@@ -1245,17 +1211,17 @@ test "the 5 days go by dates and not by hours" with scenarios {
 
   jobs = job_rows("repair", [20]) + "2026-{first},top-up,A\n2026-{second},top-up,A\n"
   with_tool(() => {
-    expect told_with(van_log(leak_then(sound(31))), jobs)
+    expect run_on(van_log(leak_then(sound(31))), jobs).stdout
       .ends_with("held, steady for {days} days\n")
   })
 }
 
 test "an air check is a refill if the tire doesn't get its 14 steady days" with scenarios {
   with_tool(() => {
-    told = told_with(van_log(leak_then(sound(each(11, 14)))), repair_and_top_ups([27]))
-    expect told.contains("204 kPa  2        OPEN, refilled 2026-09-28 but not shown steady\n")
-    expect told.ends_with("can't tell yet, needs 14 steady days without more air\n")
-    expect told_with(van_log(leak_then(sound(15))), repair_and_top_ups([27]))
+    printed = run_on(van_log(leak_then(sound(each(11, 14)))), repair_and_top_ups([27])).stdout
+    expect printed.contains("204 kPa  2        OPEN, refilled 2026-09-28 but not shown steady\n")
+    expect printed.ends_with("can't tell yet, needs 14 steady days without more air\n")
+    expect run_on(van_log(leak_then(sound(15))), repair_and_top_ups([27])).stdout
       .ends_with("held, steady for 14 days\n")
   })
 }
@@ -1263,9 +1229,9 @@ test "an air check is a refill if the tire doesn't get its 14 steady days" with 
 test "a weekly top-up that has a step restarts the 14 days" with scenarios {
   log = van_log(leak_then(levels([(each(220, 260), 7), (240, 24)])))
   with_tool(() => {
-    told = told_with(log, repair_and_top_ups(weekly))
-    expect told.contains("204 kPa  2        closed, steady from 2026-09-28\n")
-    expect told.ends_with("held, steady for 23 days\n")
+    printed = run_on(log, repair_and_top_ups(weekly)).stdout
+    expect printed.contains("204 kPa  2        closed, steady from 2026-09-28\n")
+    expect printed.ends_with("held, steady for 23 days\n")
   })
 }
 
@@ -1273,8 +1239,9 @@ test "air checks part two drops, and steady days run through them after a drop l
     with scenarios {
   log = van_log(levels([(240, 5), (210, 9), (180, 6), (240, 31)]))
   with_tool(() => {
-    expect told_with(log, job_rows("top-up", [2, 9][..] + weekly)).contains("No leaks were found")
-    expect told_with(log, job_rows("top-up", weekly))
+    expect run_on(log, job_rows("top-up", [2, 9][..] + weekly)).stdout
+      .contains("No leaks were found")
+    expect run_on(log, job_rows("top-up", weekly)).stdout
       .ends_with("180 kPa  1        closed, steady from 2026-09-21\n")
   })
 }
@@ -1285,8 +1252,8 @@ test "a repair with no episode holds through air checks, unless it has its verdi
 
   jobs = job_rows("repair", [repaired]) + job_rows("top-up", weekly)
   with_tool(() => {
-    expect told_with(van_log(kpas), jobs, " --sensor A").count("top-up") == top_ups
-    expect told_with(van_log(kpas), jobs).contains("held") == (top_ups == 0)
+    expect run_on(van_log(kpas), jobs, "--sensor A").stdout.count("top-up") == top_ups
+    expect run_on(van_log(kpas), jobs).stdout.contains("held") == (top_ups == 0)
   })
 }
 
@@ -1294,14 +1261,14 @@ test "a tire whose fall the companions excuse keeps every top-up" with scenarios
   kpas = sound(10) + falling(2.0, 10) + sound(31)
   log = header + ["van,FL,A", "van,FR,B", "van,RL,C"].map(it => rows_of(it, kpas)).join("")
   with_tool(() => {
-    history = told_with(log, job_rows("top-up", weekly), " --sensor A")
+    history = run_on(log, job_rows("top-up", weekly), "--sensor A").stdout
     expect not history.contains("leak") and history.count("top-up, 240 kPa to 240 kPa") == 4
   })
 }
 
 fn history_since_repair(kpas: [F64], top_ups: [Int]) -> Text {
-  told = told_with(van_log(leak_then(kpas)), repair_and_top_ups(top_ups), " --sensor A")
-  told.lines()[4..].join("\n")
+  printed = run_on(van_log(leak_then(kpas)), repair_and_top_ups(top_ups), "--sensor A").stdout
+  printed.lines()[4..].join("\n")
 }
 
 test "an air check after the steady days is a refill, and can start 14 more" with scenarios {
@@ -1378,7 +1345,7 @@ test "a repair doesn't hold if the tire falls between its weekly checks" with sc
     van      FL     A       2026-09-21  can't tell yet, needs 14 steady days without more air
 
     """
-  with_tool(() => { expect told_with(log, jobs) == expected })
+  with_tool(() => { expect run_on(log, jobs).stdout == expected })
 }
 
 test "the other tires' checks don't hide a new leak, or undo a good repair" with scenarios {
@@ -1391,7 +1358,7 @@ test "the other tires' checks don't hide a new leak, or undo a good repair" with
   dates = List.filled_by((nail + 23) / 7 + 1, week => 5 + 7 * week)
   checked = each(["A", "B", "C", "D"][..], ["B", "C", "D"])
   jobs = job_rows("repair", [19]) + checked.map(it => job_rows("top-up", dates, it)).join("")
-  last = time.date(garage.on_day(F64(nail + 28)))
+  last = date_of(nail + 28)
   expected = """
     4 tires on 1 vehicle, 2026-09-01 to {last}
 
@@ -1406,7 +1373,7 @@ test "the other tires' checks don't hide a new leak, or undo a good repair" with
 
     """
   with_tool(() => {
-    expect told_with(header + own + others.join(""), jobs) == expected
+    expect run_on(header + own + others.join(""), jobs).stdout == expected
   })
 }
 
@@ -1434,9 +1401,8 @@ test "a tire that's flat every morning is leaking" with scenarios {
 
     """
   with_tool(() => {
-    write_file("placards.csv", any_wheel)
-    expect told_with(log, job_rows("repair", [9]), " --due placards.csv") == expected
-    expect told_with(log, job_rows("repair", [9])).contains("DID NOT HOLD")
+    expect run_on(log, job_rows("repair", [9]), placards: any_wheel).stdout == expected
+    expect run_on(log, job_rows("repair", [9])).stdout.contains("DID NOT HOLD")
   })
 }
 
@@ -1454,7 +1420,9 @@ test "but a lone zero is a glitch" with scenarios {
 
     """
   log = flat_mornings(0.0, date => date is 15 | 31)
-  with_tool(() => { expect told_with(log, job_rows("repair", [9])) == expected })
+  with_tool(() => {
+    expect run_on(log, job_rows("repair", [9])).stdout == expected
+  })
 }
 
 test "a blowout isn't lost to a fuller reading with the same time" with scenarios {
@@ -1473,9 +1441,10 @@ test "a blowout isn't lost to a fuller reading with the same time" with scenario
     van      FL     A       2026-09-20  0 kPa     240 kPa  now     LOW, leaking
 
     """
+  log = header + rows.join("")
   with_tool(() => {
-    expect work_list_of(rows).stdout == expected
-    expect run_command("log.csv").stdout.contains("OPEN")
+    expect run_on(log, placards: any_wheel).stdout == expected
+    expect run_on(log).stdout.contains("OPEN")
   })
 }
 
@@ -1495,7 +1464,9 @@ test "a good repair isn't blamed for a later leak that only shows after a top-up
     van      FL     A       2026-09-20  held, steady for 21 days, then a new leak about 2026-10-12
 
     """
-  with_tool(() => { expect told_with(log, job_rows("repair", [19])) == expected })
+  with_tool(() => {
+    expect run_on(log, job_rows("repair", [19])).stdout == expected
+  })
 }
 
 test "a warning light is put down to the low tire, though it missed a transmission" with scenarios {
@@ -1513,10 +1484,9 @@ test "a warning light is put down to the low tire, though it missed a transmissi
     van      2026-10-01  FL A         150 kPa at 20 °C  LEAK: 150 kPa when adjusted, usually 240 kPa
 
     """
-  record = "time,event,vehicle\n2026-10-01 09:00,warning-light,van\n"
+  record = "2026-10-01 09:00,warning-light,van\n"
   with_tool(() => {
-    write_file("log", log)
-    expect run_command("log --service -", input: record).stdout == expected
+    expect run_on(log, record, columns: by_vehicle).stdout == expected
   })
 }
 
@@ -1536,21 +1506,23 @@ test "air that's let out over two hours is one sudden drop" with scenarios {
     van      FL     A       2026-09-11  280 kPa to 240 kPa
 
     """
-  with_tool(() => { expect report_on(let_out([280.0, 260.0, 240.0])) == expected })
+  with_tool(() => {
+    expect run_on(let_out([280.0, 260.0, 240.0])).stdout == expected
+  })
 }
 
 test "but it's a leak if the steps together take half the pressure" with scenarios {
   with_tool(() => {
-    expect report_on(let_out([280.0, 200.0, 120.0]))
+    expect run_on(let_out([280.0, 200.0, 120.0])).stdout
       .ends_with("1920.0 kPa/day  120 kPa  0        OPEN, fell until 2026-09-11\n")
   })
 }
 
 test "a warning light in the middle of a let-out goes by the reading then" with scenarios {
-  record = "time,event,vehicle\n2026-09-11 07:30,warning-light,van\n"
+  record = "2026-09-11 07:30,warning-light,van\n"
+  log = let_out([280.0, 200.0, 120.0])
   with_tool(() => {
-    write_file("log", let_out([280.0, 200.0, 120.0]))
-    expect run_command("log --service -", input: record).stdout
+    expect run_on(log, record, columns: by_vehicle).stdout
       .ends_with("200 kPa at 20 °C  LEAK: 200 kPa when adjusted, usually 280 kPa\n")
   })
 }

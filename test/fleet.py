@@ -1,7 +1,7 @@
 #!/usr/bin/env python3
 """Runs the built program on half a year of a made-up fleet, and scores it against the true story.
 
-These logs are rougher than those of src/garage.tests. Sensors report at their own times, miss
+These logs are rougher than those of src/helpers/garage.tests. Sensors report at their own times, miss
 readings and glitch, vehicles rest at weekends, and drivers top up whatever looks low.
 An argument sets the number of vehicles.
 """

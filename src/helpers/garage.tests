@@ -1,6 +1,7 @@
 // Makes up the logs of vans whose true story is known. Its physics shares no code with the program.
 import math { tau }
 import random
+import time
 import ../fleet { Fleet }
 import ../reading { Place, Reading }
 
@@ -13,6 +14,8 @@ pub fn on_day(days: F64) -> Moment {
     1_788_220_800 + ((days * 86_400.0).round().to_int() else panic("a small day"))
   )
 }
+
+pub fn date_of(date: Int) -> Text { "{time.date(on_day(F64(date)))}" }
 
 // A van is driven from 07:00 to 09:00 and from 15:00 to 17:00.
 pub type Schedule = twice_a_day | hourly | while_driving
