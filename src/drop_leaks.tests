@@ -2,6 +2,7 @@
 import ./episodes
 import ./fleet { Fleet }
 import ./helpers/garage { Build, Event, Schedule, Van, at_room_temperature, date_of, on_day }
+import ./helpers/surveying { all_day, exactly_at, job_at, job_on }
 import ./reading { Reading, day }
 import ./repairs
 import ./service { Job, When, Work }
@@ -18,11 +19,6 @@ fn surveyed(apart: Duration, tires: [List<Int>], jobs: [Job] = []) -> List<Tire>
   }
 
   survey.survey(all, jobs)
-}
-
-fn job_on(date: Int, work: Work) -> Job {
-  when = When { from: on_day(F64(date)), to: on_day(F64(date) + 0.99) }
-  Job { when, work, target: :sensor("A") }
 }
 
 const metric = Units { pressure: :kpa, temperature: :c }
@@ -160,11 +156,11 @@ test "a job comes before a big step down, which is reported and neither closes n
     time = (if lead < 0 { before } else { after }) + lead * 1h
     date = time.round_down(day)
     when = match entry {
-      :timed => When { from: time, to: time }
+      :timed => exactly_at(time)
       :dated => When { from: date, to: date + day - 1us }
     }
 
-    Job { when, work, target: :sensor("A") }
+    job_at(when, work)
   })
 
   tire = surveyed(hours * 1h, [kpas], jobs)[0]
@@ -193,8 +189,7 @@ test "a job comes before a big step down, which is reported and neither closes n
 }
 
 fn verdict_on(kpas: List<Int>, when: When, others: [Job] = []) -> repairs.Verdict {
-  repair = Job { when, work: :repair, target: :sensor("A") }
-  findings = surveyed(1h, [kpas], [repair] + others)[0].findings
+  findings = surveyed(1h, [kpas], [job_at(when, :repair)] + others)[0].findings
   repairs.judge(
     findings,
     findings.find_where(it => it.stretch.is_repaired()) else panic("no repair"),
@@ -203,12 +198,12 @@ fn verdict_on(kpas: List<Int>, when: When, others: [Job] = []) -> repairs.Verdic
 
 test "a repair isn't blamed for the puncture that it mended, or for an overfill" {
   kpas = [240].repeat(248) + each([120, 120, 120], [330, 330, 330]) + [240].repeat(400)
-  when = each(job_on(10, :repair).when, When { from: on_day(10.35), to: on_day(10.35) })
+  when = each(all_day(10), exactly_at(on_day(10.35)))
   expect verdict_on(kpas, when) is :held(_)
 }
 
 test "nor for a puncture that's the last to be heard before it" {
-  when = When { from: on_day(10.6), to: on_day(10.6) }
+  when = exactly_at(on_day(10.6))
   expect verdict_on([240].repeat(248) + [120, 120], when) is :unsettled
 }
 
@@ -222,23 +217,23 @@ test "nor for a puncture on the last day, if the record gives only that date" (
   (punctured, last_heard) = (min(one, other), max(one, other))
   kpas = [240].repeat(240 + punctured) + [Int(left)].repeat(last_heard - punctured + 1)
   top_ups = each<List<Job>>([], [job_on(9, :top_up)], [job_on(10, :top_up)])
-  expect verdict_on(kpas, job_on(10, :repair).when, top_ups) is :unsettled
+  expect verdict_on(kpas, all_day(10), top_ups) is :unsettled
 }
 
 test "nor if that puncture came after a refill, or the evening before" {
   kpas = each([200].repeat(244) + [240].repeat(6) + [120], [240].repeat(236) + [120].repeat(9))
-  expect verdict_on(kpas, job_on(10, :repair).when) is :unsettled
+  expect verdict_on(kpas, all_day(10)) is :unsettled
 }
 
 test "a repair is blamed if it's timed before the puncture, or the tire is heard on a later day" {
   kpas = [240].repeat(250) + [120].repeat(14)
-  expect verdict_on(kpas, When { from: on_day(10.0), to: on_day(10.0) }) is :failed(_)
-  expect verdict_on(kpas + [120], job_on(10, :repair).when) is :failed(_)
+  expect verdict_on(kpas, exactly_at(on_day(10.0))) is :failed(_)
+  expect verdict_on(kpas + [120], all_day(10)) is :failed(_)
 }
 
 test "a last day's repair is the refill that's heard after the puncture" {
   kpas = [240].repeat(244) + [120, 120, 120] + [240, 240, 232, 224, 216]
-  expect verdict_on(kpas, job_on(10, :repair).when) is :failed(_)
+  expect verdict_on(kpas, all_day(10)) is :failed(_)
 }
 
 type Settled = Int where 100 <= it <= 800

@@ -1,31 +1,30 @@
 import ./helpers/garage { Event, Schedule, Van, on_day }
-import ./service { When }
 import ./fleet
+import ./helpers/surveying { all_day, exactly_at }
 import ./survey
 
 // Day 39 has a hard frost, and day 5 is mild.
-fn lowest_on(date: F64, story: [(F64, Int, Event)], vehicle: Str = "van") -> Lowest? {
+fn lowest_on(date: Int, story: [(F64, Int, Event)], vehicle: Str = "van") -> Lowest? {
   van = Van { seed: each(0..3), schedule: each(Schedule.all), story }
-  when = When { from: on_day(date), to: on_day(date + 0.99) }
-  find_lowest(survey.survey(van.fleet()), Complaint { when, vehicle })
+  find_lowest(survey.survey(van.fleet()), Complaint { when: all_day(date), vehicle })
 }
 
-fn blame(date: F64, story: [(F64, Int, Event)]) -> (Text, Cause) {
+fn blame(date: Int, story: [(F64, Int, Event)]) -> (Text, Cause) {
   lowest = lowest_on(date, story) else panic("no readings")
   (lowest.sensor, lowest.cause())
 }
 
-expect blame(39.0, []).1 == :cold
-expect blame(5.0, []).1 == :nothing_low
-expect blame(39.0, [(30.0, 2, :leak(0.6))]) == ("C", :leak)
-expect blame(39.0, [(45.0, 2, :leak(0.6))]).1 == :cold
-expect blame(51.0, [(45.4, 1, :let_out(15.0))]) == ("B", :short_of_air)
-expect lowest_on(70.0, []) is none
-expect lowest_on(39.0, [], vehicle: "bus") is none
+expect blame(39, []).1 == :cold
+expect blame(5, []).1 == :nothing_low
+expect blame(39, [(30.0, 2, :leak(0.6))]) == ("C", :leak)
+expect blame(39, [(45.0, 2, :leak(0.6))]).1 == :cold
+expect blame(51, [(45.4, 1, :let_out(15.0))]) == ("B", :short_of_air)
+expect lowest_on(70, []) is none
+expect lowest_on(39, [], vehicle: "bus") is none
 
 test "a leaking tire is blamed, though it spends most of the log lower still" {
   // By day 15 it has lost a third of its pressure.
-  expect blame(15.0, [(1.0, 2, :leak(2.0))]) == ("C", :leak)
+  expect blame(15, [(1.0, 2, :leak(2.0))]) == ("C", :leak)
 }
 
 type Day = Int where 0 <= it <= 30
@@ -42,7 +41,7 @@ test "a tire that has leaked a fifth of its pressure is blamed, whatever came be
   date = began + 18.ceil_div(percent)
   story = [(F64(began) + 0.5, 2, Event.leak(F64(percent)))]
   van = Van { seed: Int(seed), schedule, days: date + 2 + Int(days_after) / 2, story }
-  when = When { from: on_day(F64(date)), to: on_day(F64(date) + 0.99) }
+  when = all_day(date)
   lowest = find_lowest(survey.survey(van.fleet()), Complaint { when, vehicle: "van" })
   expect lowest.map(it => (it.sensor, it.cause())) == (Text("C"), Cause.leak)
 }
@@ -73,6 +72,6 @@ test "each tire is judged by its readings within an hour of a light, or else wit
     }
   }
 
-  complaint = Complaint { when: When { from: time, to: time }, vehicle: "van" }
+  complaint = Complaint { when: exactly_at(time), vehicle: "van" }
   expect find_lowest(survey.survey(all), complaint).map(it => it.shortfall() / 1000) == losses.max()
 }

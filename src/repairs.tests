@@ -1,10 +1,10 @@
-import ./helpers/garage { Build, Event, Schedule, Van, on_day }
-import ./service { Job, When }
+import ./helpers/garage { Build, Event, Schedule, Van }
+import ./helpers/surveying { job_on }
 import ./survey
 
 // Tire A leaks from day 10, and the shop mends and fills it on day 20. This judges that repair, on
 // every kind of van.
-fn verdict(days: Int, afterward: [(F64, Event)], repair_days: [F64] = [20.0]) -> Text {
+fn verdict(days: Int, afterward: [(F64, Event)], repair_days: [Int] = [20]) -> Text {
   story = [(10.0, Event.leak(1.0)), (20.4, :leak(0.0)), (20.4, :fill)] + afterward
   van = Van {
     seed: each(0..3),
@@ -14,14 +14,7 @@ fn verdict(days: Int, afterward: [(F64, Event)], repair_days: [F64] = [20.0]) ->
     story: story.map(((when, event)) => (when, 0, event)),
   }
 
-  jobs = repair_days.map(date => {
-    Job {
-      when: When { from: on_day(date), to: on_day(date + 0.99) },
-      work: :repair,
-      target: :sensor("A"),
-    }
-  })
-
+  jobs = repair_days.map(date => job_on(date, :repair))
   findings = survey.survey(van.fleet(), jobs)[0].findings
   repair = findings.find_where(it => it.stretch.is_repaired()) else panic("no repair")
   "{judge(findings, repair)}"
@@ -34,4 +27,4 @@ expect verdict(70, [(50.0, :leak(1.0))]) == "held(1)"
 expect verdict(33, []) == "unsettled"
 expect verdict(19, []) == "unsettled"
 expect verdict(60, [(26.4, :let_out(10.0))]) == "dropped(2)"
-expect verdict(60, [], repair_days: [20.0, 25.0]) == "redone(2)"
+expect verdict(60, [], repair_days: [20, 25]) == "redone(2)"

@@ -3,16 +3,12 @@ import random
 import ./episodes
 import ./fleet { Fleet }
 import ./helpers/garage { Build, Event, Schedule, Van, on_day }
+import ./helpers/surveying { exactly_at, job_on }
 import ./reading { Place, Reading }
 import ./repairs
-import ./service { Job, When, Work }
+import ./service { Job }
 import ./survey
 import ./tires { Tire }
-
-fn job(date: Int, work: Work) -> Job {
-  when = When { from: on_day(F64(date)), to: on_day(F64(date) + 0.99) }
-  Job { when, work, target: :sensor("A") }
-}
 
 // What the mechanic is told of a tire: its episodes, and then its repair if it had one.
 fn told(tire: Tire) -> Text {
@@ -91,9 +87,9 @@ fn Routine.survey(self, rate: Int, companion_rate: Int = 0) -> List<Tire> {
   }
 
   var jobs = List<Job>()
-  if @record is not :nothing { jobs.push(job(21, :repair)) }
+  if @record is not :nothing { jobs.push(job_on(21, :repair)) }
   if @record is :everything {
-    jobs.append(fills[1..fills.size - 1].map(date => job(date, :top_up)))
+    jobs.append(fills[1..fills.size - 1].map(date => job_on(date, :top_up)))
   }
 
   survey.survey(all, jobs)
@@ -152,10 +148,7 @@ fn checked_van(leaks: [(F64, Int, Event)]) -> Van {
 }
 
 fn listed_checks() -> List<Job> {
-  List.filled_by(24, at => Job {
-    ..job(21 + at / 4 * 7, :top_up),
-    target: :sensor(garage.sensors[at % 4]),
-  })
+  List.filled_by(24, at => job_on(21 + at / 4 * 7, :top_up, garage.sensors[at % 4]))
 }
 
 fn told_of(van: Van, jobs: [Job] = []) -> List<Text> { survey.survey(van.fleet(), jobs).map(told) }
@@ -164,7 +157,8 @@ fn told_of(van: Van, jobs: [Job] = []) -> List<Text> { survey.survey(van.fleet()
 const slow_leak = Event.leak(0.35)
 
 test "weekly checks don't hide a leak through noise, frost and driving" {
-  (began, jobs, expected) = each((0.0, [job(21, :repair)][..], "open, failed"), (21.5, [], "open"))
+  (began, jobs, expected) =
+    each((0.0, [job_on(21, :repair)][..], "open, failed"), (21.5, [], "open"))
   van = checked_van([(began, 0, slow_leak)])
   expect told_of(van, jobs) == [expected, "", "", ""]
   expect told_of(van, jobs + listed_checks()) == [expected, "", "", ""]
@@ -172,8 +166,8 @@ test "weekly checks don't hide a leak through noise, frost and driving" {
 
 test "nor do they spoil a good repair" {
   van = checked_van([(0.0, 0, slow_leak), (21.1, 0, :leak(0.0))])
-  expect told_of(van, [job(21, :repair)]) == ["closed, held", "", "", ""]
-  expect told_of(van, listed_checks() + [job(21, :repair)]) == ["closed, held", "", "", ""]
+  expect told_of(van, [job_on(21, :repair)]) == ["closed, held", "", "", ""]
+  expect told_of(van, listed_checks() + [job_on(21, :repair)]) == ["closed, held", "", "", ""]
 }
 
 type FirstCheck = Int where 26 <= it <= 32
@@ -201,10 +195,10 @@ test "a repair that holds with no air checks listed holds with them, whatever co
     (F64(later.0), 0, event),
   ]
   all = Van { seed: Int(seed), schedule, build, days: 80, story }.fleet()
-  repair = job(21, :repair)
+  repair = job_on(21, :repair)
   if not told(survey.survey(all, [repair])[0]).ends_with("held") { return }
 
-  checks = List.filled_by(8, week => job(first + 7 * week, :top_up))
+  checks = List.filled_by(8, week => job_on(first + 7 * week, :top_up))
   listed = told(survey.survey(all, checks + [repair])[0])
   expect listed.starts_with("closed") and listed.ends_with("held")
 }
@@ -227,7 +221,7 @@ test "no record of top-ups hides a tire's losing a quarter of its pressure" (
     hour += spacing.hours
     pressure -= pascals_a_day * spacing.hours / 24
     if hour > 24 * due {
-      jobs.push(job(due, :top_up))
+      jobs.push(job_on(due, :top_up))
       pressure += min(added, pascals_a_day)
       due += [waits.0, waits.1, waits.2][jobs.size % 3]
     }
@@ -248,7 +242,7 @@ test "a listed top-up that's too small to see still closes a leak that stopped t
 
   var all = Fleet.new()
   for reading in garage.at_room_temperature(24h, kpas) { all.add("A", reading) }
-  expect told(survey.survey(all, [job(10, :top_up)])[0]) == expected
+  expect told(survey.survey(all, [job_on(10, :top_up)])[0]) == expected
 }
 
 type QuickRate = Int where 60 <= it <= 250
@@ -269,7 +263,7 @@ fn told_of_spells(spells: [(Int, Int)], spacing: Spacing, rate: Int) -> Text {
     start += days + silence
   }
 
-  told(survey.survey(all, [job(7, :repair)])[0])
+  told(survey.survey(all, [job_on(7, :repair)])[0])
 }
 
 test "a tire that's heard in spells is cleared only if it keeps its air during them" (
@@ -306,9 +300,9 @@ fn Rounds.survey(self, falls: [Int], lists_checks: Bool = true) -> Tire {
       losses.push((date + it, fall * (it - first) / max(last - first, 1)))
     }
 
-    var listed = job(date, if round == 0 { :repair } else { :top_up })
+    var listed = job_on(date, if round == 0 { :repair } else { :top_up })
     time = listed.when.from + 6h
-    if @entry is :timed { listed.when = When { from: time, to: time } }
+    if @entry is :timed { listed.when = exactly_at(time) }
     if round == 0 or lists_checks { jobs.push(listed) }
   }
 
@@ -381,8 +375,8 @@ test "nor for a sensor's noise, or its going to and fro between two pressures" {
     all.add("A", Reading { ..heard, time: heard.time + 7h, pressure })
   }
 
-  repair = job(21, :repair)
-  checks = List.filled_by(9, week => job(28 + 7 * week, :top_up))
+  repair = job_on(21, :repair)
+  checks = List.filled_by(9, week => job_on(28 + 7 * week, :top_up))
   (unlisted, listed) = (survey.survey(all, [repair])[0], survey.survey(all, checks + [repair])[0])
   if told(unlisted) == "closed, held" {
     expect told(listed) == "closed, held" and refills(listed) == refills(unlisted)
@@ -409,10 +403,10 @@ test "what's found for a tire is the same whichever of its companions' checks ar
   }
 
   dates = List.filled_by((nail.0 + 30) / days, round => days * (round + 1) - 1)
-  own = [job(20, :repair)][..] + dates.filter(_ => lists_own).map(date => job(date, :top_up))
+  own = [job_on(20, :repair)][..] + dates.filter(_ => lists_own).map(date => job_on(date, :top_up))
   listed = dates + each(dates[..0], dates).map(date => date - days / 2)
   theirs = garage.sensors[each(1, 3)..].flat_map(sensor => {
-    listed.map(date => Job { ..job(date, :top_up), target: :sensor(sensor) })
+    listed.map(date => job_on(date, :top_up, sensor))
   })
 
   expect survey.survey(all, own + theirs)[0].findings == survey.survey(all, own)[0].findings
@@ -434,8 +428,8 @@ fn relapsed(level_days: Int, rate: Int, waits: [Int], lists_checks: Bool) -> Tir
     all.add("A", Reading { ..heard, pressure: max(240_000 - losses[date], 0) })
   }
 
-  checks = List.filled_by(losses.size / 7 - 3, week => job(27 + 7 * week, :top_up))
-  survey.survey(all, checks.filter(_ => lists_checks) + [job(20, :repair)])[0]
+  checks = List.filled_by(losses.size / 7 - 3, week => job_on(27 + 7 * week, :top_up))
+  survey.survey(all, checks.filter(_ => lists_checks) + [job_on(20, :repair)])[0]
 }
 
 type NailRate = Int where 18 <= it <= 40

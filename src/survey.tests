@@ -1,6 +1,7 @@
 import math { tau }
 import random
 import ./helpers/garage { Build, Event, Schedule, Van, at_room_temperature, on_day }
+import ./helpers/surveying { exactly_at, job_at, job_on }
 import ./jobs { UnknownTire }
 import ./leaks { Course }
 import ./reading { Reading, day }
@@ -100,8 +101,7 @@ test "companions that keep being topped up don't excuse a tire that's going flat
     for sensor in ["B", "C", "D"] {
       all.add(sensor, Reading { ..reading, pressure: 240_000 - 600 * (date % 14) })
       if date % 14 == 13 {
-        when = service.When { from: reading.time + 12h, to: reading.time + 12h }
-        jobs.push(Job { when, work: :top_up, target: :sensor(sensor) })
+        jobs.push(job_at(exactly_at(reading.time + 12h), :top_up, sensor))
       }
     }
   }
@@ -122,17 +122,16 @@ test "a leak goes with its sensor, and a rotation changes nothing about it" {
     == stayed.map(it => (it.began, it.rate.round()))
 }
 
-fn repaired_sensors(van: Van, wheel: Str, days: F64) -> List<Text> {
-  when = service.When { from: on_day(days), to: on_day(days + 0.99) }
-  job = Job { when, work: :repair, target: :wheel(reading.Place { vehicle: "van", wheel }) }
+fn repaired_sensors(van: Van, wheel: Str, date: Int) -> List<Text> {
+  job = Job { ..job_on(date, :repair), target: :wheel(reading.Place { vehicle: "van", wheel }) }
   survey(van.fleet(), [job]).filter(tire => tire.findings.size == 2).map(tire => tire.sensor)
 }
 
 test "a job on a wheel goes to the tire that came in on it" {
   van = Van { days: 20, story: [(10.5, 0, :swap_wheels(3))] }
-  expect repaired_sensors(van, "FL", each(-5.0, 0.0, 10.0)) == ["A"]
-  expect repaired_sensors(van, "FL", each(11.0, 50.0)) == ["D"]
-  expect repaired_sensors(van, "SPARE", 5.0) fails UnknownTire { .. }
+  expect repaired_sensors(van, "FL", each(-5, 0, 10)) == ["A"]
+  expect repaired_sensors(van, "FL", each(11, 50)) == ["D"]
+  expect repaired_sensors(van, "SPARE", 5) fails UnknownTire { .. }
 }
 
 // Each day, the tire that's named is heard on the wheel FL. Returns the tires that a repair on that
@@ -140,8 +139,7 @@ test "a job on a wheel goes to the tire that came in on it" {
 fn repaired_among(mounted: [Str], date: Int, take all: Fleet = Fleet.new()) -> List<Text> {
   readings = at_room_temperature(day, [240].repeat(mounted.size))
   for at, sensor in mounted { all.add(sensor, readings[at]) }
-  evening = readings[date].time + 18h
-  when = service.When { from: evening, to: evening }
+  when = exactly_at(readings[date].time + 18h)
   job = Job { when, work: :repair, target: :wheel(readings[date].place.value) }
   survey(all, [job]).filter(tire => tire.findings.size == 2).map(tire => tire.sensor)
 }
