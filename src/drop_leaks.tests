@@ -1,32 +1,15 @@
 // Tires that lose air in steps, and are level in between. The sensors are exact.
 import ./episodes
-import ./fleet { Fleet }
-import ./helpers/garage { Build, Event, Schedule, Van, at_room_temperature, date_of, on_day }
-import ./helpers/surveying { all_day, exactly_at, job_at, job_on }
+import ./helpers/garage {
+  Build, Event, Schedule, Van, at_room_temperature, date_of, on_day, reading_at,
+}
+import ./helpers/surveying {
+  all_day, exactly_at, first_verdict, has_episode, history_lines, job_at, job_on, metric, surveyed,
+  surveyed_daily,
+}
 import ./reading { Reading, day }
 import ./repairs
 import ./service { Job, When, Work }
-import ./survey
-import ./timeline
-import ./tires { Tire }
-import ./units { Units }
-
-// Each tire's pressures are evenly spaced from day 0. The first tire's sensor is A.
-fn surveyed(apart: Duration, tires: [List<Int>], jobs: [Job] = []) -> List<Tire> {
-  var all = Fleet.new()
-  for at, kpas in tires {
-    for reading in at_room_temperature(apart, kpas) { all.add(garage.sensors[at], reading) }
-  }
-
-  survey.survey(all, jobs)
-}
-
-const metric = Units { pressure: :kpa, temperature: :c }
-
-// The lines of a tire's history that have these words.
-fn told(tire: Tire, words: Str) -> List<Text> {
-  timeline.timeline(tire, metric).lines().filter(it => it.contains(words)).map(it => Text(it))
-}
 
 type Kpa = Int where 60 <= it <= 80
 type Days = Int where 5 <= it <= 20
@@ -75,9 +58,10 @@ test "a tire's own drops are one leak if no air is added between them, and the r
     leaks.push("{date_of(from)}  began to leak, {rate}, {fall}")
   }
 
-  tire = surveyed(day, tires, jobs)[0]
-  expect told(tire, "leak") == leaks
-  expect told(tire, "sudden drop").map(it => Text(it[..10])) == listed.sorted().map(date_of)
+  tire = surveyed_daily(tires, jobs)[0]
+  expect history_lines(tire, "leak") == leaks
+  expect history_lines(tire, "sudden drop").map(it => Text(it[..10]))
+    == listed.sorted().map(date_of)
   expect episodes.find_episodes(tire.findings).is_empty() == leaks.is_empty()
 }
 
@@ -97,7 +81,7 @@ test "a tire that's let down twice has an episode, through noise, frost and driv
     story.push((now, 0, :let_out(F64(percent))))
   }
 
-  tires = survey.survey(Van { seed: Int(seed), schedule, build, days: 50, story }.fleet())
+  tires = surveyed(Van { seed: Int(seed), schedule, build, days: 50, story }.histories())
   expect tires.map(it => episodes.find_episodes(it.findings).size) == [1, 0, 0, 0]
 }
 
@@ -106,27 +90,27 @@ fn dropping_on(first: Int, second: Int, kpa: Int) -> List<Int> {
   List.filled_by(30, date => 240 - kpa * [first, second].count(it => it <= date))
 }
 
-fn has_episode(tire: Tire) -> Bool { not episodes.find_episodes(tire.findings).is_empty() }
-
 test "drops on different days aren't shared" {
   tires = [dropping_on(7, 17, 30), dropping_on(8, 18, 30), dropping_on(9, 19, 30)]
-  expect surveyed(day, tires).all(has_episode)
+  expect surveyed_daily(tires).all(has_episode)
 }
 
 test "a drop is shared with a companion whose own was just too small to count" {
   tires = [dropping_on(7, 17, 11), dropping_on(7, 17, 11), dropping_on(7, 17, 7)]
-  expect not surveyed(day, tires).any(has_episode)
+  expect not surveyed_daily(tires).any(has_episode)
 }
 
 test "a drop is shared with a companion whose own was put down to a job" {
-  tires =
-    surveyed(day, List.filled(3, dropping_on(7, 17, 30)), [job_on(7, :top_up), job_on(17, :top_up)])
+  tires = surveyed_daily(List.filled(3, dropping_on(7, 17, 30)), [
+    job_on(7, :top_up),
+    job_on(17, :top_up),
+  ])
   expect not tires.any(has_episode)
 }
 
 test "companions that leak fast don't excuse a tire's drops" {
   leaking = List.filled_by(30, date => 400 - 12 * date)
-  expect has_episode(surveyed(day, [dropping_on(7, 17, 20), leaking, leaking])[0])
+  expect has_episode(surveyed_daily([dropping_on(7, 17, 20), leaking, leaking])[0])
 }
 
 type Left = Int where 40 <= it <= 149
@@ -163,7 +147,7 @@ test "a job comes before a big step down, which is reported and neither closes n
     job_at(when, work)
   })
 
-  tire = surveyed(hours * 1h, [kpas], jobs)[0]
+  tire = surveyed([at_room_temperature(hours * 1h, kpas)], jobs)[0]
   expect episodes.find_episodes(tire.findings).map(it => it.closed_by is none) == [true]
 
   // The jobs are refills, and what's found after the last of them takes in the step.
@@ -176,7 +160,7 @@ test "a job comes before a big step down, which is reported and neither closes n
     expect tire.findings[refilled - 1].leak is not none
   } else if sequel is :stays and left >= 100 {
     expect tire.has_sudden_drop(refilled + 1)
-    expect told(tire, "sudden drop").map(it => Text(it[12..]))
+    expect history_lines(tire, "sudden drop").map(it => Text(it[12..]))
       == ["sudden drop, 200 kPa to {left} kPa"]
   } else {
     expect tire.findings[refilled].stretch.readings.any(it => it.time == before)
@@ -188,23 +172,19 @@ test "a job comes before a big step down, which is reported and neither closes n
   }
 }
 
-fn verdict_on(kpas: List<Int>, when: When, others: [Job] = []) -> repairs.Verdict {
-  findings = surveyed(1h, [kpas], [job_at(when, :repair)] + others)[0].findings
-  repairs.judge(
-    findings,
-    findings.find_where(it => it.stretch.is_repaired()) else panic("no repair"),
-  )
+fn verdict_on(kpas: List<Int>, when: When, others: [Job] = []) -> repairs.Verdict? {
+  first_verdict(surveyed([at_room_temperature(1h, kpas)], [job_at(when, :repair)] + others)[0])
 }
 
 test "a repair isn't blamed for the puncture that it mended, or for an overfill" {
   kpas = [240].repeat(248) + each([120, 120, 120], [330, 330, 330]) + [240].repeat(400)
   when = each(all_day(10), exactly_at(on_day(10.35)))
-  expect verdict_on(kpas, when) is :held(_)
+  expect verdict_on(kpas, when) is some(:held(_))
 }
 
 test "nor for a puncture that's the last to be heard before it" {
   when = exactly_at(on_day(10.6))
-  expect verdict_on([240].repeat(248) + [120, 120], when) is :unsettled
+  expect verdict_on([240].repeat(248) + [120, 120], when) is some(:unsettled)
 }
 
 type Punctured = Int where 0 <= it <= 220
@@ -217,23 +197,23 @@ test "nor for a puncture on the last day, if the record gives only that date" (
   (punctured, last_heard) = (min(one, other), max(one, other))
   kpas = [240].repeat(240 + punctured) + [Int(left)].repeat(last_heard - punctured + 1)
   top_ups = each<List<Job>>([], [job_on(9, :top_up)], [job_on(10, :top_up)])
-  expect verdict_on(kpas, all_day(10), top_ups) is :unsettled
+  expect verdict_on(kpas, all_day(10), top_ups) is some(:unsettled)
 }
 
 test "nor if that puncture came after a refill, or the evening before" {
   kpas = each([200].repeat(244) + [240].repeat(6) + [120], [240].repeat(236) + [120].repeat(9))
-  expect verdict_on(kpas, all_day(10)) is :unsettled
+  expect verdict_on(kpas, all_day(10)) is some(:unsettled)
 }
 
 test "a repair is blamed if it's timed before the puncture, or the tire is heard on a later day" {
   kpas = [240].repeat(250) + [120].repeat(14)
-  expect verdict_on(kpas, exactly_at(on_day(10.0))) is :failed(_)
-  expect verdict_on(kpas + [120], all_day(10)) is :failed(_)
+  expect verdict_on(kpas, exactly_at(on_day(10.0))) is some(:failed(_))
+  expect verdict_on(kpas + [120], all_day(10)) is some(:failed(_))
 }
 
 test "a last day's repair is the refill that's heard after the puncture" {
   kpas = [240].repeat(244) + [120, 120, 120] + [240, 240, 232, 224, 216]
-  expect verdict_on(kpas, all_day(10)) is :failed(_)
+  expect verdict_on(kpas, all_day(10)) is some(:failed(_))
 }
 
 type Settled = Int where 100 <= it <= 800
@@ -251,21 +231,13 @@ test "a step down from a first sample to 100 kPa or more is a sudden drop, and c
   later = each(0, 1, 2)
   kpas = [Int(kpa)].repeat(72.ceil_div(hours) + 1)
     + [kpa * 4 / 5, kpa * 3 / 5][..later].flat_map(it => [it].repeat(120 / hours))
-  readings = at_room_temperature(hours * 1h, kpas)
-  var all = Fleet.new()
-  first = readings[0]
-  all.add("A", Reading {
-    ..first,
-    time: first.time - silence * 1h,
-    pressure: 1000 * (kpa + excess),
-  })
-
-  for reading in readings { all.add("A", reading) }
+  wild = reading_at(on_day(0.0) - silence * 1h, 1000 * (kpa + excess))
+  history = at_room_temperature(hours * 1h, kpas) + [wild]
 
   // A job would explain a step of up to a quarter.
   jobs: List<Job> = if job is some(work) and 3 * excess > kpa { [job_on(-1, work)] } else { [] }
-  tire = survey.survey(all, jobs)[0]
-  drops = told(tire, "sudden drop")
+  tire = surveyed([history], jobs)[0]
+  drops = history_lines(tire, "sudden drop")
   expect drops.first() == "{date_of(0)}  sudden drop, {kpa + excess} kPa to {kpa} kPa"
   expect (drops.size, has_episode(tire)) == [(1, false), (2, false), (1, true)][later]
 }
@@ -278,8 +250,8 @@ test "a loss of half is a leak if it's from a later sample, goes further or ends
     [637] + [99].repeat(9),
   )
 
-  tire = surveyed(day, [kpas])[0]
-  expect has_episode(tire) and told(tire, "sudden drop").is_empty()
+  tire = surveyed_daily([kpas])[0]
+  expect has_episode(tire) and history_lines(tire, "sudden drop").is_empty()
 }
 
 type Wild = Int where 900 <= it <= 2000
@@ -290,10 +262,10 @@ test "no sound tire is accused for a wild first reading, through noise, frost an
   build: Build,
   kpa: Wild,
 ) {
-  var all = Van { seed: Int(seed), schedule, build, days: 30 }.fleet()
-  first = all.history("A")[0]
-  all.add("A", Reading { ..first, time: first.time - 1h, pressure: 1000 * kpa })
-  expect not survey.survey(all).any(has_episode)
+  var all = Van { seed: Int(seed), schedule, build, days: 30 }.histories()
+  first = all[0][0]
+  all[0].push(Reading { ..first, time: first.time - 1h, pressure: 1000 * kpa })
+  expect not surveyed(all).any(has_episode)
 }
 
 type Share = Int where 2 <= it <= 16  // a step down, in percent of the pressure before the first
@@ -324,17 +296,16 @@ test "steps down that end within three hours of the first are judged as one step
   jobs = [work].filter_map(it => it).map(it => job_on(top / 24, it))
 
   // The other tire isn't heard on the way down.
-  var stepped = Fleet.new(), at_once = Fleet.new()
-  for at, reading in at_room_temperature(1h, kpas) {
-    stepped.add("A", reading)
-    if not (top <= at < end) { at_once.add("A", reading) }
+  stepped = at_room_temperature(1h, kpas)
+  at_once = stepped[..top] + stepped[end..]
+  (tire, other) = (surveyed([stepped], jobs)[0], surveyed([at_once], jobs)[0])
+  if tire.noise_margin == other.noise_margin {
+    expect history_lines(tire, "") == history_lines(other, "")
   }
 
-  (tire, other) = (survey.survey(stepped, jobs)[0], survey.survey(at_once, jobs)[0])
-  if tire.noise_margin == other.noise_margin { expect told(tire, "") == told(other, "") }
   if start is :level and work is none and left <= 275 {
     expect has_episode(tire) == (left < 150)
-    expect told(tire, "sudden drop").map(it => Text(it[12..]))
+    expect history_lines(tire, "sudden drop").map(it => Text(it[12..]))
       == ["sudden drop, 300 kPa to {left} kPa"].filter(_ => left >= 150)
   }
 }
@@ -342,6 +313,11 @@ test "steps down that end within three hours of the first are judged as one step
 test "steps that go on for longer are a leak" (share: Share) {
   falling = List.filled_by(each(5, 6, 9), at => 300 - (10 + share) * (at + 1))
   expect has_episode(
-    surveyed(1h, [[300].repeat(250) + falling + [falling[falling.size - 1]].repeat(480)])[0]
+    surveyed([
+      at_room_temperature(
+        1h,
+        [300].repeat(250) + falling + [falling[falling.size - 1]].repeat(480),
+      ),
+    ])[0]
   )
 }

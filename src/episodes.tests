@@ -1,10 +1,10 @@
 import ./helpers/garage { Build, Event, Schedule, Van, at_room_temperature }
-import ./fleet { Fleet }
-import ./survey
+import ./helpers/surveying { surveyed }
+import ./reading { Reading }
 
 // Gives the first tire's episodes, as "0-2 open" or "0-2 closed by 3".
-fn outline(fleet: Fleet) -> Text {
-  find_episodes(survey.survey(fleet)[0].findings)
+fn outline(histories: [List<Reading>]) -> Text {
+  find_episodes(surveyed(histories)[0].findings)
     .map(it => {
       "{it.first}-{it.last} {if it.closed_by is some(at) { "closed by {at}" } else { "open" }}"
     })
@@ -20,7 +20,7 @@ fn outline_of(days: Int, story: [(F64, Event)]) -> Text {
       build: each(Build.all),
       days,
       story: story.map(((when, event)) => (when, 0, event)),
-    }.fleet()
+    }.histories()
   )
 }
 
@@ -56,7 +56,5 @@ test "steady readings after a sudden drop close nothing" {
 }
 
 test "a tire that's refilled every day isn't steady, though every morning looks the same" {
-  var fleet = Fleet.new()
-  for reading in at_room_temperature(8h, [210, 240, 239].repeat(30)) { fleet.add("A", reading) }
-  expect outline(fleet) == "1-29 open"
+  expect outline([at_room_temperature(8h, [210, 240, 239].repeat(30))]) == "1-29 open"
 }

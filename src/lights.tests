@@ -1,12 +1,10 @@
-import ./helpers/garage { Event, Schedule, Van, on_day }
-import ./fleet
-import ./helpers/surveying { all_day, exactly_at }
-import ./survey
+import ./helpers/garage { Event, Schedule, Van, on_day, reading_at }
+import ./helpers/surveying { all_day, exactly_at, surveyed }
 
 // Day 39 has a hard frost, and day 5 is mild.
 fn lowest_on(date: Int, story: [(F64, Int, Event)], vehicle: Str = "van") -> Lowest? {
   van = Van { seed: each(0..3), schedule: each(Schedule.all), story }
-  find_lowest(survey.survey(van.fleet()), Complaint { when: all_day(date), vehicle })
+  find_lowest(surveyed(van.histories()), Complaint { when: all_day(date), vehicle })
 }
 
 fn blame(date: Int, story: [(F64, Int, Event)]) -> (Text, Cause) {
@@ -42,7 +40,7 @@ test "a tire that has leaked a fifth of its pressure is blamed, whatever came be
   story = [(F64(began) + 0.5, 2, Event.leak(F64(percent)))]
   van = Van { seed: Int(seed), schedule, days: date + 2 + Int(days_after) / 2, story }
   when = all_day(date)
-  lowest = find_lowest(survey.survey(van.fleet()), Complaint { when, vehicle: "van" })
+  lowest = find_lowest(surveyed(van.histories()), Complaint { when, vehicle: "van" })
   expect lowest.map(it => (it.sensor, it.cause())) == (Text("C"), Cause.leak)
 }
 
@@ -55,16 +53,14 @@ type Loss = Int where 0 <= it <= 8  // This is too little to be a step or a glit
 test "each tire is judged by its readings within an hour of a light, or else within 12" (
   tires: (List<Heard>, List<Heard>, List<Heard>),
 ) {
-  var all = fleet.Fleet.new(), losses = List<Int>()
+  var all = List<List<Reading>>(), losses = List<Int>()
   usual = garage.at_room_temperature(24h, [240].repeat(100))
   time = on_day(101.0)
-  for at, drawn in [tires.0, tires.1, tires.2] {
+  for drawn in [tires.0, tires.1, tires.2] {
     heard = Map.of(drawn, it => (it.hours, it)).values()
-    for it in usual { all.add(garage.sensors[at], it) }
-    for it in heard {
-      pressure = 240_000 - 1000 * it.lost_kpa
-      all.add(garage.sensors[at], Reading { ..usual[0], time: time + it.hours * 1h, pressure })
-    }
+    all.push(
+      usual + heard.map(it => reading_at(time + it.hours * 1h, 240_000 - 1000 * it.lost_kpa))
+    )
 
     most_hours = if heard.any(it => it.hours.abs() <= 1) { 1 } else { 12 }
     for it in heard {
@@ -73,5 +69,5 @@ test "each tire is judged by its readings within an hour of a light, or else wit
   }
 
   complaint = Complaint { when: exactly_at(time), vehicle: "van" }
-  expect find_lowest(survey.survey(all), complaint).map(it => it.shortfall() / 1000) == losses.max()
+  expect find_lowest(surveyed(all), complaint).map(it => it.shortfall() / 1000) == losses.max()
 }

@@ -1,6 +1,5 @@
 import ./helpers/garage { Build, Event, Schedule, Van }
-import ./helpers/surveying { job_on }
-import ./survey
+import ./helpers/surveying { first_verdict, job_on, surveyed }
 
 // Tire A leaks from day 10, and the shop mends and fills it on day 20. This judges that repair, on
 // every kind of van.
@@ -15,9 +14,7 @@ fn verdict(days: Int, afterward: [(F64, Event)], repair_days: [Int] = [20]) -> T
   }
 
   jobs = repair_days.map(date => job_on(date, :repair))
-  findings = survey.survey(van.fleet(), jobs)[0].findings
-  repair = findings.find_where(it => it.stretch.is_repaired()) else panic("no repair")
-  "{judge(findings, repair)}"
+  "{first_verdict(surveyed(van.histories(), jobs)[0]) else panic("no repair")}"
 }
 
 expect verdict(45, []) == "held(1)"

@@ -1,33 +1,12 @@
 // Tires that get air as a matter of routine, however little and often.
 import random
-import ./episodes
-import ./fleet { Fleet }
-import ./helpers/garage { Build, Event, Schedule, Van, on_day }
-import ./helpers/surveying { exactly_at, job_on }
-import ./reading { Place, Reading }
-import ./repairs
-import ./service { Job }
-import ./survey
-import ./tires { Tire }
-
-// What the mechanic is told of a tire: its episodes, and then its repair if it had one.
-fn told(tire: Tire) -> Text {
-  var words = episodes.find_episodes(tire.findings).map(it => {
-    Text(if it.closed_by is none { "open" } else { "closed" })
-  })
-
-  if tire.findings.find_where(it => it.stretch.is_repaired()) is some(repair) {
-    words.push(match repairs.judge(tire.findings, repair) {
-      :held(_) => "held"
-      :failed(_) => "failed"
-      else => "can't tell"
-    })
-  }
-
-  words.join(", ")
+import ./helpers/garage { Build, Event, Schedule, Van, daily_losses, on_day, reading_at }
+import ./helpers/surveying {
+  courses, exactly_at, job_on, outcome, refills, surveyed, surveyed_daily,
 }
-
-fn refills(tire: Tire) -> Int { tire.findings.count(it => it.stretch.is_refilled()) }
+import ./reading { Reading }
+import ./service { Job }
+import ./tires { Tire }
 
 // A rate is in hundredths of a percent of the air a day, so 1% a week is a little over 14.
 type LeakRate = Int where 16 <= it <= 250
@@ -69,20 +48,14 @@ fn Routine.longest_wait(self) -> Int {
 
 fn Routine.survey(self, rate: Int, companion_rate: Int = 0) -> List<Tire> {
   fills = @fills()
-  place = Frozen.of(Place { vehicle: "van", wheel: "FL" })
-  var all = Fleet.new()
+  var histories = List.filled(2, List<Reading>())
   for hour in 0..24 * fills[fills.size - 1] by @spacing.hours {
     filled = fills.last_where(date => 24 * date <= hour)
-    for (sensor, pace) in [("A", if filled is none { 50 } else { rate }), ("B", companion_rate)] {
+    for at, pace in [if filled is none { 50 } else { rate }, companion_rate] {
       lost = F64(pace * (hour - 24 * (filled else 0))) / 240_000.0
       kpa = (@build.kpa + 101.325) * (1.0 - lost) - 101.325
       pressure = 100 * ((10.0 * kpa).round().to_int() else panic("a small pressure"))
-      all.add(sensor, Reading {
-        time: on_day(0.3) + hour * 1h,
-        place,
-        pressure,
-        temperature: 293_150,
-      })
+      histories[at].push(reading_at(on_day(0.3) + hour * 1h, pressure))
     }
   }
 
@@ -92,7 +65,7 @@ fn Routine.survey(self, rate: Int, companion_rate: Int = 0) -> List<Tire> {
     jobs.append(fills[1..fills.size - 1].map(date => job_on(date, :top_up)))
   }
 
-  survey.survey(all, jobs)
+  surveyed(histories, jobs)
 }
 
 test "no routine closes an episode or makes a repair hold while the tire leaks" (
@@ -100,15 +73,15 @@ test "no routine closes an episode or makes a repair hold while the tire leaks" 
   rate: LeakRate,
 ) {
   tires = routine.survey(rate)
-  expect told(tires[0]) is "open" | "open, failed" | "open, can't tell"
-  expect told(tires[1]) == ""
+  expect outcome(tires[0]) is "open" | "open, failed" | "open, can't tell"
+  expect outcome(tires[1]) == ""
 }
 
 test "falls of over 2% are a leak, and each rise is a refill" (routine: Routine, more: u8) {
   (a, b, c) = routine.intervals
   hours_seen = 24 * min(a, min(b, c)) - routine.spacing.hours
   tire = routine.survey(max((24 * 205).ceil_div(hours_seen), 16) + Int(more) / 2)[0]
-  expect told(tire) == (if routine.record is :nothing { "open" } else { "open, failed" })
+  expect outcome(tire) == (if routine.record is :nothing { "open" } else { "open, failed" })
   expect refills(tire) == 9
   expect tire.findings.all(it => it.leak is not none)
 }
@@ -120,18 +93,18 @@ test "a tire that only seeps is cleared, unless the record lists top-ups that ar
 ) {
   tires = routine.survey(rate, companion_rate)
   match routine.record {
-    :nothing => expect told(tires[0]) == "closed"
-    :the_repair => expect told(tires[0]) == "closed, held"
+    :nothing => expect outcome(tires[0]) == "closed"
+    :the_repair => expect outcome(tires[0]) == "closed, held"
 
     // A record's dates leave a day's doubt at each end, so 14 or 15 days may or may not be enough.
     :everything => {
-      if routine.longest_wait() < 14 { expect told(tires[0]) == "open, can't tell" }
-      if routine.longest_wait() > 15 { expect told(tires[0]) == "closed, held" }
+      if routine.longest_wait() < 14 { expect outcome(tires[0]) == "open, can't tell" }
+      if routine.longest_wait() > 15 { expect outcome(tires[0]) == "closed, held" }
     }
   }
 
   expect tires[0].findings[1..].all(it => it.leak is none)
-  expect told(tires[1]) == ""
+  expect outcome(tires[1]) == ""
 }
 
 // The whole van is checked every week from day 21, by day or at night.
@@ -151,7 +124,9 @@ fn listed_checks() -> List<Job> {
   List.filled_by(24, at => job_on(21 + at / 4 * 7, :top_up, garage.sensors[at % 4]))
 }
 
-fn told_of(van: Van, jobs: [Job] = []) -> List<Text> { survey.survey(van.fleet(), jobs).map(told) }
+fn outcomes_of(van: Van, jobs: [Job] = []) -> List<Text> {
+  surveyed(van.histories(), jobs).map(outcome)
+}
 
 // This is 1.2 kPa a day in a car tire, and 3 in a truck's.
 const slow_leak = Event.leak(0.35)
@@ -160,14 +135,14 @@ test "weekly checks don't hide a leak through noise, frost and driving" {
   (began, jobs, expected) =
     each((0.0, [job_on(21, :repair)][..], "open, failed"), (21.5, [], "open"))
   van = checked_van([(began, 0, slow_leak)])
-  expect told_of(van, jobs) == [expected, "", "", ""]
-  expect told_of(van, jobs + listed_checks()) == [expected, "", "", ""]
+  expect outcomes_of(van, jobs) == [expected, "", "", ""]
+  expect outcomes_of(van, jobs + listed_checks()) == [expected, "", "", ""]
 }
 
 test "nor do they spoil a good repair" {
   van = checked_van([(0.0, 0, slow_leak), (21.1, 0, :leak(0.0))])
-  expect told_of(van, [job_on(21, :repair)]) == ["closed, held", "", "", ""]
-  expect told_of(van, listed_checks() + [job_on(21, :repair)]) == ["closed, held", "", "", ""]
+  expect outcomes_of(van, [job_on(21, :repair)]) == ["closed, held", "", "", ""]
+  expect outcomes_of(van, listed_checks() + [job_on(21, :repair)]) == ["closed, held", "", "", ""]
 }
 
 type FirstCheck = Int where 26 <= it <= 32
@@ -194,12 +169,12 @@ test "a repair that holds with no air checks listed holds with them, whatever co
     (21.4, 0, :fill),
     (F64(later.0), 0, event),
   ]
-  all = Van { seed: Int(seed), schedule, build, days: 80, story }.fleet()
+  all = Van { seed: Int(seed), schedule, build, days: 80, story }.histories()
   repair = job_on(21, :repair)
-  if not told(survey.survey(all, [repair])[0]).ends_with("held") { return }
+  if not outcome(surveyed(all, [repair])[0]).ends_with("held") { return }
 
   checks = List.filled_by(8, week => job_on(first + 7 * week, :top_up))
-  listed = told(survey.survey(all, checks + [repair])[0])
+  listed = outcome(surveyed(all, checks + [repair])[0])
   expect listed.starts_with("closed") and listed.ends_with("held")
 }
 
@@ -214,10 +189,13 @@ test "no record of top-ups hides a tire's losing a quarter of its pressure" (
   spacing: Spacing,
 ) {
   pascals_a_day = 68 * rate  // This is twice the rate, so what it loses on balance is a leak too.
-  place = Frozen.of(Place { vehicle: "van", wheel: "FL" })
-  var all = Fleet.new(), jobs = List<Job>(), pressure = 240_000, hour = 0, due = Int(waits.0)
+  var history = List<Reading>()
+  var jobs = List<Job>()
+  var pressure = 240_000
+  var hour = 0
+  var due = Int(waits.0)
   while pressure > 180_000 {
-    all.add("A", Reading { time: on_day(0.3) + hour * 1h, place, pressure, temperature: 293_150 })
+    history.push(reading_at(on_day(0.3) + hour * 1h, pressure))
     hour += spacing.hours
     pressure -= pascals_a_day * spacing.hours / 24
     if hour > 24 * due {
@@ -227,10 +205,10 @@ test "no record of top-ups hides a tire's losing a quarter of its pressure" (
     }
   }
 
-  tire = survey.survey(all, jobs)[0]
-  expect told(tire) == "open"
-  courses = tire.findings.filter_map(it => it.leak?.course)
-  expect courses[0].began < on_day(15.0) and courses[courses.size - 1].lowest.pressure < 200_000
+  tire = surveyed([history], jobs)[0]
+  expect outcome(tire) == "open"
+  found = courses(tire)
+  expect found[0].began < on_day(15.0) and found[found.size - 1].lowest.pressure < 200_000
 }
 
 test "a listed top-up that's too small to see still closes a leak that stopped there" {
@@ -240,9 +218,7 @@ test "a listed top-up that's too small to see still closes a leak that stopped t
     if date <= 10 { 240 - 2 * date } else { 222 - later * max(date - 40, 0) }
   })
 
-  var all = Fleet.new()
-  for reading in garage.at_room_temperature(24h, kpas) { all.add("A", reading) }
-  expect told(survey.survey(all, [job_on(10, :top_up)])[0]) == expected
+  expect outcome(surveyed_daily([kpas], [job_on(10, :top_up)])[0]) == expected
 }
 
 type QuickRate = Int where 60 <= it <= 250
@@ -250,20 +226,18 @@ type Silence = Int where 5 <= it <= 40
 
 // Tire A leaks for a week and is mended, well or badly. From then on it's heard in spells, and is
 // filled before each. The sensor is exact.
-fn told_of_spells(spells: [(Int, Int)], spacing: Spacing, rate: Int) -> Text {
-  place = Frozen.of(Place { vehicle: "van", wheel: "FL" })
-  var all = Fleet.new(), start = 0
+fn outcome_of_spells(spells: [(Int, Int)], spacing: Spacing, rate: Int) -> Text {
+  var history = List<Reading>(), start = 0
   for (days, silence, pace) in [(7, 0, 250)][..] + spells.map(it => (it.0, it.1, rate)) {
     for hour in 0..24 * days by spacing.hours {
       time = on_day(F64(start) + 0.3) + hour * 1h
-      pressure = 240_000 - 34 * pace * hour / 24
-      all.add("A", Reading { time, place, pressure, temperature: 293_150 })
+      history.push(reading_at(time, 240_000 - 34 * pace * hour / 24))
     }
 
     start += days + silence
   }
 
-  told(survey.survey(all, [job_on(7, :repair)])[0])
+  outcome(surveyed([history], [job_on(7, :repair)])[0])
 }
 
 test "a tire that's heard in spells is cleared only if it keeps its air during them" (
@@ -273,9 +247,9 @@ test "a tire that's heard in spells is cleared only if it keeps its air during t
 ) {
   (days, count, spacing) = (each(3, 4, 7), each(2, 3), each(Spacing.all))
   spells = List.filled(count, (days, Int(silence)))
-  expect told_of_spells(spells, spacing, rate) is "open, failed" | "open, can't tell"
+  expect outcome_of_spells(spells, spacing, rate) is "open, failed" | "open, can't tell"
   if count * (days + silence) - silence > 15 {
-    expect told_of_spells(spells, spacing, seepage) == "closed, held"
+    expect outcome_of_spells(spells, spacing, seepage) == "closed, held"
   }
 }
 
@@ -306,14 +280,8 @@ fn Rounds.survey(self, falls: [Int], lists_checks: Bool = true) -> Tire {
     if round == 0 or lists_checks { jobs.push(listed) }
   }
 
-  place = Frozen.of(Place { vehicle: "van", wheel: "FL" })
-  var all = Fleet.new()
-  for (date, lost) in losses {
-    time = on_day(F64(date)) + 7h
-    all.add("A", Reading { time, place, pressure: 240_000 - lost, temperature: 293_150 })
-  }
-
-  survey.survey(all, jobs)[0]
+  history = losses.map(((date, lost)) => reading_at(on_day(F64(date)) + 7h, 240_000 - lost))
+  surveyed([history], jobs)[0]
 }
 
 // A tire that's heard on two or three days of each round.
@@ -332,9 +300,9 @@ test "a tire isn't steady in the rounds between which it keeps falling, but is b
   falls = [0].repeat(before) + [Int(fall)].repeat(spells) + [0].repeat(after)
   tire = rounds.survey(falls)
   if before + after == 0 {
-    expect told(tire) == "open, can't tell"
-  } else if after > 0 or told(rounds.survey(falls, lists_checks: false)) == "closed, held" {
-    expect told(tire) == "closed, held"
+    expect outcome(tire) == "open, can't tell"
+  } else if after > 0 or outcome(rounds.survey(falls, lists_checks: false)) == "closed, held" {
+    expect outcome(tire) == "closed, held"
   }
 
   // No steady days take in the reading that ends a fall.
@@ -358,28 +326,28 @@ test "checks don't spoil a repair for falls of up to 1%, one larger fall, or one
   )
 
   rounds = Rounds { days, heard, entry }
-  if told(rounds.survey(falls, lists_checks: false)) != "closed, held" { return }
+  if outcome(rounds.survey(falls, lists_checks: false)) != "closed, held" { return }
   tire = rounds.survey(falls)
-  expect told(tire) == "closed, held" and refills(tire) == 1
+  expect outcome(tire) == "closed, held" and refills(tire) == 1
 }
 
 test "nor for a sensor's noise, or its going to and fro between two pressures" {
   // The tire seeps 0.2 kPa a day, and is heard on the day of each check and three days later.
-  var rng = random.new(each(0..40)), all = Fleet.new()
+  var rng = random.new(each(0..40)), history = List<Reading>()
   (noise, resolution) = each((1500.0, 1400), (700.0, 2500), (300.0, 6895))
-  for date, heard in garage.at_room_temperature(24h, [238].repeat(91)) {
+  for date in 0..91 {
     if date >= 21 and date % 7 is not 0 | 3 { continue }
     lost = if date < 21 { 3000 * date } else { 200 * (date % 7) }
-    units = ((F64(heard.pressure - lost) + noise * rng.normal()) / F64(resolution)).round()
+    units = ((F64(238_000 - lost) + noise * rng.normal()) / F64(resolution)).round()
     pressure = resolution * (units.to_int() else panic("a small pressure"))
-    all.add("A", Reading { ..heard, time: heard.time + 7h, pressure })
+    history.push(reading_at(on_day(F64(date)) + 7h, pressure))
   }
 
   repair = job_on(21, :repair)
   checks = List.filled_by(9, week => job_on(28 + 7 * week, :top_up))
-  (unlisted, listed) = (survey.survey(all, [repair])[0], survey.survey(all, checks + [repair])[0])
-  if told(unlisted) == "closed, held" {
-    expect told(listed) == "closed, held" and refills(listed) == refills(unlisted)
+  (unlisted, listed) = (surveyed([history], [repair])[0], surveyed([history], checks + [repair])[0])
+  if outcome(unlisted) == "closed, held" {
+    expect outcome(listed) == "closed, held" and refills(listed) == refills(unlisted)
   }
 }
 
@@ -393,15 +361,12 @@ test "what's found for a tire is the same whichever of its companions' checks ar
   days: Round,
   lists_own: Bool,
 ) {
-  var all = Fleet.new()
-  for date, heard in garage.at_room_temperature(24h, [240].repeat(nail.0 + 30)) {
-    lost = if date < 21 { 2000 * date } else { 34 * nail.1 * max(date - nail.0, 0) }
-    all.add("A", Reading { ..heard, pressure: 240_000 - lost })
-    for sensor in garage.sensors[1..] {
-      all.add(sensor, Reading { ..heard, pressure: 240_000 - 34 * seepage * (date % days) })
-    }
-  }
+  nailed = daily_losses(nail.0 + 30, date => {
+    if date < 21 { 2000 * date } else { 34 * nail.1 * max(date - nail.0, 0) }
+  })
 
+  seeping = daily_losses(nail.0 + 30, date => 34 * seepage * (date % days))
+  all = [nailed, seeping, seeping, seeping]
   dates = List.filled_by((nail.0 + 30) / days, round => days * (round + 1) - 1)
   own = [job_on(20, :repair)][..] + dates.filter(_ => lists_own).map(date => job_on(date, :top_up))
   listed = dates + each(dates[..0], dates).map(date => date - days / 2)
@@ -409,7 +374,7 @@ test "what's found for a tire is the same whichever of its companions' checks ar
     listed.map(date => job_on(date, :top_up, sensor))
   })
 
-  expect survey.survey(all, own + theirs)[0].findings == survey.survey(all, own)[0].findings
+  expect surveyed(all, own + theirs)[0].findings == surveyed(all, own)[0].findings
 }
 
 type SteadyDays = Int where 16 <= it <= 30
@@ -423,13 +388,9 @@ fn relapsed(level_days: Int, rate: Int, waits: [Int], lists_checks: Bool) -> Tir
     losses.append(List.filled_by(days, date => 34 * rate * date))
   }
 
-  var all = Fleet.new()
-  for date, heard in garage.at_room_temperature(24h, [240].repeat(losses.size)) {
-    all.add("A", Reading { ..heard, pressure: max(240_000 - losses[date], 0) })
-  }
-
+  history = daily_losses(losses.size, date => min(losses[date], 240_000))
   checks = List.filled_by(losses.size / 7 - 3, week => job_on(27 + 7 * week, :top_up))
-  survey.survey(all, checks.filter(_ => lists_checks) + [job_on(20, :repair)])[0]
+  surveyed([history], checks.filter(_ => lists_checks) + [job_on(20, :repair)])[0]
 }
 
 type NailRate = Int where 18 <= it <= 40
@@ -443,6 +404,6 @@ test "a slow leak fails a repair if it was there from the start, but not if 14 s
   set_time_limit(120s)
   added: List<Int?> = [each(10, 14, 18, 22, 26, 30), second.map(it => Int(it))]
   waits = added.filter_map(it => it).map(kpa => (1000 * kpa).ceil_div(34 * rate))
-  expect told(relapsed(level_days, rate, waits, lists_checks)) == "closed, open, held"
-  expect told(relapsed(0, rate, waits, lists_checks)) == "open, failed"
+  expect outcome(relapsed(level_days, rate, waits, lists_checks)) == "closed, open, held"
+  expect outcome(relapsed(0, rate, waits, lists_checks)) == "open, failed"
 }

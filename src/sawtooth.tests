@@ -1,15 +1,9 @@
-import ./fleet { Fleet }
 import ./helpers/garage { at_room_temperature }
-import ./survey
+import ./helpers/surveying { surveyed, surveyed_daily }
 
 // Each list is a tire's daily readings. This says what each of the first tire's stretches showed.
 fn stretches(tires: [List<Int>]) -> Text {
-  var all = Fleet.new()
-  for at, kpas in tires {
-    for reading in at_room_temperature(day, kpas) { all.add(garage.sensors[at], reading) }
-  }
-
-  words = survey.survey(all)[0].findings.map(it => {
+  words = surveyed_daily(tires)[0].findings.map(it => {
     if it.leak is not none { "leak" } else if it.steady_count > 0 { "steady" } else { "-" }
   })
 
@@ -51,13 +45,9 @@ test "nor is one that was seldom heard, or had moved to another vehicle" {
   expect stretches([teeth(), teeth()[..5]]) == "leak leak leak leak"
 
   bus = Frozen.of(reading.Place { vehicle: "bus", wheel: "FL" })
-  var all = Fleet.new()
-  for at, heard in at_room_temperature(day, teeth()) {
-    all.add("A", heard)
-    all.add("B", if at == 0 { heard } else { Reading { ..heard, place: bus } })
-  }
-
-  expect survey.survey(all)[0].findings.map(it => it.leak is not none) == [true].repeat(4)
+  history = at_room_temperature(day, teeth())
+  moved = history[..1] + history[1..].map(it => Reading { ..it, place: bus })
+  expect surveyed([history, moved])[0].findings.map(it => it.leak is not none) == [true].repeat(4)
 }
 
 test "a top-up every second day shows if the falls take over 1% of the air" {
@@ -72,23 +62,22 @@ test "a coarse sensor that goes to and fro, or one that wanders, is steady" {
 }
 
 test "teeth that go with the temperature are no leak, even if the sensor misses a quarter of it" {
-  var all = Fleet.new()
-  for at, reading in at_room_temperature(day, [240].repeat(42)) {
-    pressure = 341_325 * (293_150 - 6000 * (at % 7)) / 293_150 - 101_325
-    all.add("A", Reading { ..reading, pressure, temperature: 293_150 - 4500 * (at % 7) })
+  var history = at_room_temperature(day, [240].repeat(42))
+  for at, edit it in history {
+    it.pressure = 341_325 * (293_150 - 6000 * (at % 7)) / 293_150 - 101_325
+    it.temperature = 293_150 - 4500 * (at % 7)
   }
 
-  expect survey.survey(all)[0].findings.all(it => it.leak is none)
+  expect surveyed([history])[0].findings.all(it => it.leak is none)
 }
 
 test "a leak isn't steady because the weather has the same teeth" {
   millikelvins_a_day = each(-2000, 2000)
-  var all = Fleet.new()
-  for at, reading in at_room_temperature(day, [240].repeat(42)) {
-    temperature = 293_150 + millikelvins_a_day * (at % 7)
-    pressure = (341_325 - 1200 * (at % 7)) * temperature / 293_150 - 101_325
-    all.add("A", Reading { ..reading, pressure, temperature })
+  var history = at_room_temperature(day, [240].repeat(42))
+  for at, edit it in history {
+    it.temperature = 293_150 + millikelvins_a_day * (at % 7)
+    it.pressure = (341_325 - 1200 * (at % 7)) * it.temperature / 293_150 - 101_325
   }
 
-  expect survey.survey(all)[0].findings.all(it => it.steady_count == 0)
+  expect surveyed([history])[0].findings.all(it => it.steady_count == 0)
 }

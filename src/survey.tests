@@ -1,15 +1,14 @@
 import math { tau }
 import random
-import ./helpers/garage { Build, Event, Schedule, Van, at_room_temperature, on_day }
-import ./helpers/surveying { exactly_at, job_at, job_on }
+import ./helpers/garage {
+  Build, Event, Schedule, Van, at_room_temperature, daily_losses, on_day, reading_at,
+}
+import ./helpers/surveying { courses, exactly_at, job_at, job_on, surveyed }
 import ./jobs { UnknownTire }
-import ./leaks { Course }
 import ./reading { Reading, day }
 
-fn courses(tire: Tire) -> List<Course> { tire.findings.filter_map(it => it.leak?.course) }
-
 fn leaking(van: Van) -> List<Text> {
-  survey(van.fleet()).filter(tire => not courses(tire).is_empty()).map(tire => tire.sensor)
+  surveyed(van.histories()).filter(tire => not courses(tire).is_empty()).map(tire => tire.sensor)
 }
 
 // All four tires lose 4% of their air in the ten days from day 20, as on a long way down a
@@ -33,13 +32,9 @@ test "the same fall is a leak in a tire that has it alone, or with one other, or
 test "a shared fall is excused up to 25 kPa, and only among three tires or more" {
   // The fall takes ten days, so about 2 kPa of it is put down to seepage.
   (tires, kpa, expected) = each((3, 25, 0), (3, 28, 3), (2, 25, 2))
-  var all = Fleet.new()
-  for date, reading in at_room_temperature(day, [240].repeat(30)) {
-    pressure = 240_000 - 100 * kpa * (date - 10).clamp(0, 10)
-    for tire in 0..tires { all.add("{tire}", Reading { ..reading, pressure }) }
-  }
-
-  expect survey(all).count(tire => not courses(tire).is_empty()) == expected
+  history = daily_losses(30, date => 100 * kpa * (date - 10).clamp(0, 10))
+  expect surveyed(List.filled(tires, history)).count(tire => not courses(tire).is_empty())
+    == expected
 }
 
 test "the companions show that a leak began after the fall that they shared" {
@@ -50,7 +45,7 @@ test "the companions show that a leak began after the fall that they shared" {
   }
 
   expect leaking(van) == ["A"]
-  [course] = courses(survey(van.fleet())[0]) else panic("expected one leak")
+  [course] = courses(surveyed(van.histories())[0]) else panic("expected one leak")
   expect (course.began - on_day(33.0)).abs() < 60h
 }
 
@@ -95,18 +90,11 @@ test "a companion's top-up isn't held against a tire" {
 
 test "companions that keep being topped up don't excuse a tire that's going flat" {
   // A loses 146 kPa in 30 weeks. The others lose almost as fast, but are filled every fortnight.
-  var all = Fleet.new(), jobs = List<Job>()
-  for date, reading in at_room_temperature(day, [240].repeat(210)) {
-    all.add("A", Reading { ..reading, pressure: 240_000 - 700 * date })
-    for sensor in ["B", "C", "D"] {
-      all.add(sensor, Reading { ..reading, pressure: 240_000 - 600 * (date % 14) })
-      if date % 14 == 13 {
-        jobs.push(job_at(exactly_at(reading.time + 12h), :top_up, sensor))
-      }
-    }
-  }
-
-  expect survey(all, jobs).map(tire => courses(tire).size) == [1, 0, 0, 0]
+  filled = daily_losses(210, date => 600 * (date % 14))
+  all = [daily_losses(210, date => 700 * date), filled, filled, filled]
+  noons = List.filled_by(15, round => exactly_at(on_day(F64(14 * round) + 13.5)))
+  jobs = ["B", "C", "D"].flat_map(sensor => noons.map(noon => job_at(noon, :top_up, sensor)))
+  expect surveyed(all, jobs).map(tire => courses(tire).size) == [1, 0, 0, 0]
 }
 
 test "a leak goes with its sensor, and a rotation changes nothing about it" {
@@ -115,8 +103,8 @@ test "a leak goes with its sensor, and a rotation changes nothing about it" {
   rotated = Van { ..van, story: story + [(25.5, 0, :swap_wheels(3)), (25.5, 1, :swap_wheels(2))] }
   expect leaking(rotated) == ["A"]
 
-  moved = survey(rotated.fleet())[0]
-  stayed = courses(survey(van.fleet())[0])
+  moved = surveyed(rotated.histories())[0]
+  stayed = courses(surveyed(van.histories())[0])
   expect moved.stays.map(stay => stay.place.wheel) == ["FL", "RR"]
   expect courses(moved).map(it => (it.began, it.rate.round()))
     == stayed.map(it => (it.began, it.rate.round()))
@@ -124,7 +112,7 @@ test "a leak goes with its sensor, and a rotation changes nothing about it" {
 
 fn repaired_sensors(van: Van, wheel: Str, date: Int) -> List<Text> {
   job = Job { ..job_on(date, :repair), target: :wheel(reading.Place { vehicle: "van", wheel }) }
-  survey(van.fleet(), [job]).filter(tire => tire.findings.size == 2).map(tire => tire.sensor)
+  surveyed(van.histories(), [job]).filter(tire => tire.findings.size == 2).map(tire => tire.sensor)
 }
 
 test "a job on a wheel goes to the tire that came in on it" {
@@ -176,18 +164,17 @@ test "tires that keep their air never leak, whatever their temperatures" (
   kpa: u8,
   weathers: (Weather, Weather, Weather),
 ) {
-  place = Frozen.of(reading.Place { vehicle: "van", wheel: "FL" })
-  var all = Fleet.new()
+  var all = List.filled(3, List<Reading>())
   for tire, weather in [weathers.0, weathers.1, weathers.2] {
     var time = on_day(0.0)
     for (hours, temperature) in weather {
       time += Int(hours) * 1h
       pressure = (Int(kpa) * 4000 + 150_000) * temperature / 293_150 - 101_325
-      all.add("{tire}", Reading { time, place, pressure, temperature })
+      all[tire].push(Reading { ..reading_at(time, pressure), temperature })
     }
   }
 
-  for tire in survey(all) {
+  for tire in surveyed(all) {
     expect tire.findings.size == 1 and tire.findings[0].leak is none
   }
 }
@@ -198,15 +185,14 @@ test "a tire that stays flat has one leak and no cuts, whatever its temperatures
   kpa: FlatKpa,
   weather: Weather,
 ) {
-  var all = Fleet.new(), heard = at_room_temperature(day, [240])[0]
-  all.add("A", heard)
+  var history = at_room_temperature(day, [240]), heard = history[0]
   for (hours, temperature) in [(u8(23), reading.Temperature(293_150))][..] + weather {
     time = heard.time + (1 + Int(hours) % 48) * 1h
     heard = Reading { ..heard, time, pressure: kpa * 1000, temperature }
-    all.add("A", heard)
+    history.push(heard)
   }
 
-  expect survey(all)[0].findings.map(it => it.leak is not none) == [true]
+  expect surveyed([history])[0].findings.map(it => it.leak is not none) == [true]
 }
 
 type Minutes = Int where 1 <= it <= 90
@@ -218,20 +204,20 @@ test "a tire that's flat when it's last heard has a leak, however soon its senso
   waits: (Minutes, List<Minutes>),
 ) {
   van = Van { seed: Int(seed), schedule, build, days: 5 }
-  var all = van.fleet(), heard = all.history("A").last() else panic("it was heard")
+  var all = van.histories(), heard = all[0].last() else panic("it was heard")
   for minutes in [waits.0][..] + waits.1 {
     heard = Reading { ..heard, time: heard.time + minutes * 1m, pressure: 0 }
-    all.add("A", heard)
+    all[0].push(heard)
   }
 
-  expect not courses(survey(all)[0]).is_empty()
+  expect not courses(surveyed(all)[0]).is_empty()
 }
 
 // A parked van's sound tires, in weather that wanders by a few degrees. The sensors round to this
 // many pascals.
-fn parked_van(seed: Int, hours: [Int], days: Int, resolution: Int) -> Fleet {
+fn parked_van(seed: Int, hours: [Int], days: Int, resolution: Int) -> List<List<Reading>> {
   place = Frozen.of(reading.Place { vehicle: "van", wheel: "FL" })
-  var rng = random.new(seed), all = Fleet.new(), front = 0.0
+  var rng = random.new(seed), all = List.filled(4, List<Reading>()), front = 0.0
   airs = List.filled_by(4, _ => 336_000.0 + 10_000.0 * rng.float())
   for date in 0..days {
     front = 0.7 * front + 2.0 * rng.normal()
@@ -240,7 +226,7 @@ fn parked_van(seed: Int, hours: [Int], days: Int, resolution: Int) -> Fleet {
       for tire, air in airs {
         pascals = (air - 100.0 * F64(date)) * (celsius + 273.15) / 293.15 - 101_325.0
         units = ((pascals + 700.0 * rng.normal()) / F64(resolution)).round()
-        all.add(garage.sensors[tire], Reading {
+        all[tire].push(Reading {
           time: on_day(F64(date)) + hour * 1h,
           place,
           pressure: resolution * (units.to_int() else panic("a small pressure")),
@@ -256,7 +242,7 @@ fn parked_van(seed: Int, hours: [Int], days: Int, resolution: Int) -> Fleet {
 test "a sensor's rounding makes no leak or sudden drop, however coarse it is" {
   hours = each([7][..], [7, 16], List.filled_by(24, hour => hour))
   van = parked_van(each(0..8), hours, each(5, 10, 30), each(2500, 5000, 6895, 10_000))
-  for tire in survey(van) {
+  for tire in surveyed(van) {
     expect courses(tire).is_empty()
     expect tire.findings.all(it => it.stretch.opened_by?.cause is not some(:drop))
   }
@@ -264,13 +250,11 @@ test "a sensor's rounding makes no leak or sudden drop, however coarse it is" {
 
 test "an exact sensor's loss of 20 kPa is a leak, whatever share of the log it takes" {
   (before, days, after) = (each(0..12), each(4..12), each(0..12))
-  var all = Fleet.new()
-  for date, heard in at_room_temperature(day, [240].repeat(before + days + 1 + after)) {
-    lost = if before <= date <= before + days { 20_000 * (date - before) / days } else { 0 }
-    all.add("A", Reading { ..heard, pressure: 240_000 - lost })
-  }
+  history = daily_losses(before + days + 1 + after, date => {
+    if before <= date <= before + days { 20_000 * (date - before) / days } else { 0 }
+  })
 
-  expect courses(survey(all)[0]).size == 1
+  expect courses(surveyed([history])[0]).size == 1
 }
 
 type Hour = Int where 1 <= it < 200
@@ -279,15 +263,9 @@ type OutsideKpa = Int where 12 <= it <= 25
 // Three tires are heard every hour. The first `fallen` of them read lower for a while, perhaps to
 // the end.
 fn with_a_dip(fallen: Int, kpa: Int, from: Int, hours: Int) -> List<Tire> {
-  var all = Fleet.new()
-  for hour, heard in at_room_temperature(1h, [240].repeat(200)) {
-    for tire in 0..3 {
-      lost = if tire < fallen and from <= hour < from + hours { 1000 * kpa } else { 0 }
-      all.add("{tire}", Reading { ..heard, pressure: 240_000 - lost })
-    }
-  }
-
-  survey(all)
+  dipping = List.filled_by(200, hour => if from <= hour < from + hours { 240 - kpa } else { 240 })
+  tires = List.filled(fallen, dipping) + List.filled(3 - fallen, [240].repeat(200))
+  surveyed(tires.map(kpas => at_room_temperature(1h, kpas)))
 }
 
 test "a fall that all the tires share is no leak, whenever it comes and however long it lasts" (
@@ -311,11 +289,7 @@ test "of the readings at a sensor's last time, the one with the least air is its
   earlier: List<u8>,
   tied: (Tied, List<Tied>),
 ) {
-  var all = Fleet.new()
-  for reading in at_room_temperature(1m, earlier.first_items(50).map(kpa => Int(kpa))) {
-    all.add("A", reading)
-  }
-
+  history = at_room_temperature(1m, earlier.first_items(50).map(kpa => Int(kpa)))
   time = on_day(0.0) + each(59m, 2h)
   last = ([tied.0][..] + tied.1).map(it => Reading {
     time,
@@ -327,9 +301,8 @@ test "of the readings at a sensor's last time, the one with the least air is its
     temperature: 253_150 + 500 * Int(it.half_degrees),
   })
 
-  for reading in last { all.add("A", reading) }
   least = last.map(it => it.air()).min() else panic("there's a last reading")
-  tire = survey(all)[0]
+  tire = surveyed([history + last])[0]
   sample = tire.last_sample()
   expect sample.time < time or sample.air() == least
   expect last.any(it => it.air() == least and it.place == tire.last_stay().place)

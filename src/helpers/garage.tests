@@ -2,7 +2,6 @@
 import math { tau }
 import random
 import time
-import ../fleet { Fleet }
 import ../reading { Place, Reading }
 
 pub const wheels: [Str; 4] = ["FL", "FR", "RL", "RR"]
@@ -124,26 +123,20 @@ pub fn Van.histories(self) -> List<List<Reading>> {
   histories
 }
 
-// Readings of one tire at 20 °C, evenly spaced from day 0.
-pub fn at_room_temperature(apart: Duration, kpas: [Int]) -> List<Reading> {
+// A reading at 20 °C from the van's front left wheel.
+pub fn reading_at(time: Moment, pascals: Int) -> Reading {
   place = Frozen.of(Place { vehicle: "van", wheel: "FL" })
-  List.filled_by(kpas.size, at => {
-    Reading {
-      time: on_day(0.0) + apart * at,
-      place,
-      pressure: kpas[at] * 1000,
-      temperature: 293_150,
-    }
-  })
+  Reading { time, place, pressure: pascals, temperature: 293_150 }
 }
 
-pub fn Van.fleet(self) -> Fleet {
-  var fleet = Fleet.new()
-  for at, history in @histories() {
-    for reading in history { fleet.add(sensors[at], reading) }
-  }
+// Such readings of one tire, evenly spaced from day 0.
+pub fn at_room_temperature(apart: Duration, kpas: [Int]) -> List<Reading> {
+  List.filled_by(kpas.size, at => reading_at(on_day(0.0) + apart * at, kpas[at] * 1000))
+}
 
-  fleet
+// A tire that's heard each midnight from day 0, and is then this many pascals below 240 kPa.
+pub fn daily_losses(days: Int, lost: fn(Int) -> Int) -> List<Reading> {
+  List.filled_by(days, date => reading_at(on_day(F64(date)), 240_000 - lost(date)))
 }
 
 // Returns the rows of the van's log, in kPa and °C.
