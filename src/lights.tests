@@ -1,4 +1,8 @@
+// What a warning light is put down to.
+import server/scenarios
+import ./helpers/commands { by_vehicle, run_on, with_tool }
 import ./helpers/garage { Event, Schedule, Van, on_day, reading_at }
+import ./helpers/logs { falling, levels, silence, sound, van_log }
 import ./helpers/surveying { all_day, exactly_at, surveyed }
 
 // Day 39 has a hard frost, and day 5 is mild.
@@ -70,4 +74,42 @@ test "each tire is judged by its readings within an hour of a light, or else wit
 
   complaint = Complaint { when: exactly_at(time), vehicle: "van" }
   expect find_lowest(surveyed(all), complaint).map(it => it.shortfall() / 1000) == losses.max()
+}
+
+test "a warning light isn't put down to a tire that had moved to another vehicle" with scenarios {
+  moved = "2026-08-01 07:00,van,RR,C,240,20\n2026-09-02 07:00,bus,RR,C,100,20\n"
+  log = van_log(sound(3)) + moved
+  with_tool(() => {
+    record = "2026-09-02,warning-light,van\n"
+    expect run_on(log, record, columns: by_vehicle).stdout.ends_with("no tire was unusually low\n")
+  })
+}
+
+test "a warning light is put down to the low tire, though it missed a transmission" with scenarios {
+  kpas = falling(3.0, 31).flat_map(kpa => [kpa, kpa])[..61] + silence(1)
+  log = van_log(kpas, companions: 3, hours: [7, 9])
+  expected = """
+    4 tires on 1 vehicle, 2026-09-01 to 2026-10-01
+
+    Leak episodes
+    VEHICLE  WHEEL  SENSOR  BEGAN          RATE         LOWEST   REFILLS  STATE
+    van      FL     A       by 2026-09-01  3.0 kPa/day  150 kPa  0        OPEN, fell until 2026-10-01
+
+    Warning lights
+    VEHICLE  DATE        LOWEST TIRE  READING           CAUSE
+    van      2026-10-01  FL A         150 kPa at 20 °C  LEAK: 150 kPa when adjusted, usually 240 kPa
+
+    """
+  record = "2026-10-01 09:00,warning-light,van\n"
+  with_tool(() => {
+    expect run_on(log, record, columns: by_vehicle).stdout == expected
+  })
+}
+
+test "a warning light after the drops is put down to their leak" with scenarios {
+  log = van_log(levels([(240, 20), (210, 7), (180, 7)]) + [177.0, 174.0, 171.0][..each(0, 3)])
+  record = "{each("2026-09-23", "2026-09-30")},warning-light,van\n"
+  with_tool(() => {
+    expect run_on(log, record, columns: by_vehicle).stdout.contains("  LEAK: ")
+  })
 }

@@ -151,3 +151,19 @@ pub fn Van.rows(self) -> List<Text> {
 
   rows
 }
+
+// Tire A leaks, is topped up, moves to the back and is mended. B is let down, and C still leaks.
+pub fn busy_van() -> Van {
+  Van {
+    days: 80,
+    story: [
+      (10.0, 0, :leak(1.0)),
+      (20.4, 0, :fill),
+      (25.4, 0, :swap_wheels(3)),
+      (30.4, 0, :leak(0.0)),
+      (30.4, 0, :fill),
+      (35.4, 1, :let_out(8.0)),
+      (60.0, 2, :leak(0.5)),
+    ],
+  }
+}

@@ -18,6 +18,17 @@ pub fn levels(kpas: [(Int, Int)]) -> List<F64> {
 // The sensor isn't heard, so these readings get no rows.
 pub fn silence(days: Int) -> List<F64> { [F64.nan()].repeat(days) }
 
+// A leak from day 5 to day 19, which takes the tire down to 198 kPa.
+pub fn first_leak() -> List<F64> { sound(5) + falling(3.0, 15) }
+
+// Pressures for a drawn story to choose from.
+pub table Level | kpa: Int {
+  empty         | 0
+  low           | 200
+  soft          | 225
+  full          | 240
+}
+
 // Returns one tire's rows. `tire` gives its vehicle, wheel and sensor. It's read at each of `hours`
 // on each day from `first`, which is 0 for September 1. The temperatures repeat.
 pub fn rows_of(
