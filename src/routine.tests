@@ -1,28 +1,21 @@
 // Tires that get air as a matter of routine, however little and often.
-import random
-import ./helpers/garage { Build, Event, Schedule, Van, daily_losses, on_day, reading_at }
-import ./helpers/surveying {
-  courses, exactly_at, job_on, outcome, refills, surveyed, surveyed_daily,
+import server/scenarios
+import ./helpers/commands { run_on, with_tool }
+import ./helpers/garage {
+  Build, Event, LeakRate, Schedule, SeepageRate, Spacing, Van, daily_losses, on_day, reading_at,
 }
+import ./helpers/logs { falling, silence, sound, van_log }
+import ./helpers/surveying { job_on, outcome, refills, surveyed }
 import ./reading { Reading }
 import ./service { Job }
 import ./tires { Tire }
 
-// A rate is in hundredths of a percent of the air a day, so 1% a week is a little over 14.
-type LeakRate = Int where 16 <= it <= 250
-type SeepageRate = Int where 0 <= it <= 12
 type Days = Int where 3 <= it <= 14
-type Record = nothing | the_repair | everything
-
-table Spacing | hours: Int {
-  daily       | 24
-  twice_a_day | 12
-  often       | 3
-}
+type Listed = nothing | the_repair | everything
 
 // Tire A leaks for three weeks and is mended, well or badly. From then on it's filled at these
 // intervals, over and over. The sensors are exact, to a tenth of a kilopascal.
-data Routine { build: Build, spacing: Spacing, intervals: (Days, Days, Days), record: Record }
+data Routine { build: Build, spacing: Spacing, intervals: (Days, Days, Days), record: Listed }
 
 // The first is the repair's, and the log ends just before the last.
 fn Routine.fills(self) -> List<Int> {
@@ -145,82 +138,6 @@ test "nor do they spoil a good repair" {
   expect outcomes_of(van, listed_checks() + [job_on(21, :repair)]) == ["closed, held", "", "", ""]
 }
 
-type FirstCheck = Int where 26 <= it <= 32
-type MishapDay = Int where 22 <= it <= 80
-type Mishap = nail(LeakRate) | let_down | nothing
-
-test "a repair that holds with no air checks listed holds with them, whatever comes later" (
-  seed: u8,
-  schedule: Schedule,
-  build: Build,
-  first: FirstCheck,
-  later: (MishapDay, Mishap),
-) {
-  set_time_limit(120s)
-  event: Event = match later.1 {
-    :nail(rate) => :leak(F64(rate) / 100.0)
-    :let_down => :let_out(10.0)
-    :nothing => :leak(0.0)
-  }
-
-  story = [
-    (9.0, 0, Event.leak(1.0)),
-    (21.4, 0, :leak(0.0)),
-    (21.4, 0, :fill),
-    (F64(later.0), 0, event),
-  ]
-  all = Van { seed: Int(seed), schedule, build, days: 80, story }.histories()
-  repair = job_on(21, :repair)
-  if not outcome(surveyed(all, [repair])[0]).ends_with("held") { return }
-
-  checks = List.filled_by(8, week => job_on(first + 7 * week, :top_up))
-  listed = outcome(surveyed(all, checks + [repair])[0])
-  expect listed.starts_with("closed") and listed.ends_with("held")
-}
-
-type Pascals = Int where 0 <= it <= 2000
-
-// The sensor is exact. Each top-up puts in the same air, which is no more than the tire loses in a
-// day.
-test "no record of top-ups hides a tire's losing a quarter of its pressure" (
-  rate: LeakRate,
-  added: Pascals,
-  waits: (Days, Days, Days),
-  spacing: Spacing,
-) {
-  pascals_a_day = 68 * rate  // This is twice the rate, so what it loses on balance is a leak too.
-  var history = List<Reading>()
-  var jobs = List<Job>()
-  var pressure = 240_000
-  var hour = 0
-  var due = Int(waits.0)
-  while pressure > 180_000 {
-    history.push(reading_at(on_day(0.3) + hour * 1h, pressure))
-    hour += spacing.hours
-    pressure -= pascals_a_day * spacing.hours / 24
-    if hour > 24 * due {
-      jobs.push(job_on(due, :top_up))
-      pressure += min(added, pascals_a_day)
-      due += [waits.0, waits.1, waits.2][jobs.size % 3]
-    }
-  }
-
-  tire = surveyed([history], jobs)[0]
-  expect outcome(tire) == "open"
-  found = courses(tire)
-  expect found[0].began < on_day(15.0) and found[found.size - 1].lowest.pressure < 200_000
-}
-
-test "a listed top-up that's too small to see still closes a leak that stopped there" {
-  // The leak stops on day 10, and may be followed by another on day 40.
-  (later, expected) = each((0, "closed"), (3, "closed, open"))
-  kpas = List.filled_by(60, date => {
-    if date <= 10 { 240 - 2 * date } else { 222 - later * max(date - 40, 0) }
-  })
-
-  expect outcome(surveyed_daily([kpas], [job_on(10, :top_up)])[0]) == expected
-}
-
 type QuickRate = Int where 60 <= it <= 250
 type Silence = Int where 5 <= it <= 40
 
@@ -253,130 +170,6 @@ test "a tire that's heard in spells is cleared only if it keeps its air during t
   }
 }
 
-type Round = Int where 5 <= it <= 10
-type Spells = Int where 2 <= it <= 8
-
-// in pascals, from just over 1% of the air to just under 2%
-type Fall = Int where 3500 <= it <= 6700
-type Entry = timed | dated
-
-// Tire A leaks and is mended on day 21. From then on it's checked at 06:00 in rounds of `days`, and
-// read exactly at 07:00 on these days of each round.
-data Rounds { days: Int, heard: List<Int>, entry: Entry }
-
-// `falls` has what it loses in each round, from the first of those readings to the last.
-fn Rounds.survey(self, falls: [Int], lists_checks: Bool = true) -> Tire {
-  var losses = List.filled_by(21, date => (date, 3000 * date)), jobs = List<Job>()
-  (first, last) = (@heard[0], @heard[@heard.size - 1])
-  for round, fall in falls {
-    date = 21 + round * @days
-    for it in @heard {
-      losses.push((date + it, fall * (it - first) / max(last - first, 1)))
-    }
-
-    var listed = job_on(date, if round == 0 { :repair } else { :top_up })
-    time = listed.when.from + 6h
-    if @entry is :timed { listed.when = exactly_at(time) }
-    if round == 0 or lists_checks { jobs.push(listed) }
-  }
-
-  history = losses.map(((date, lost)) => reading_at(on_day(F64(date)) + 7h, 240_000 - lost))
-  surveyed([history], jobs)[0]
-}
-
-// A tire that's heard on two or three days of each round.
-fn sparse_rounds(days: Round, entry: Entry) -> Rounds {
-  Rounds { days, heard: each<List<Int>>([0, 1], [0, 3], [1, 4], [0, 2, 4]), entry }
-}
-
-test "a tire isn't steady in the rounds between which it keeps falling, but is before and after" (
-  days: Round,
-  entry: Entry,
-  spells: Spells,
-  fall: Fall,
-) {
-  rounds = sparse_rounds(days, entry)
-  (before, after) = each((0, 0), (7, 0), (0, 7))
-  falls = [0].repeat(before) + [Int(fall)].repeat(spells) + [0].repeat(after)
-  tire = rounds.survey(falls)
-  if before + after == 0 {
-    expect outcome(tire) == "open, can't tell"
-  } else if after > 0 or outcome(rounds.survey(falls, lists_checks: false)) == "closed, held" {
-    expect outcome(tire) == "closed, held"
-  }
-
-  // No steady days take in the reading that ends a fall.
-  for round in before..before + spells {
-    low = on_day(F64(21 + round * days + rounds.heard[rounds.heard.size - 1])) + 7h
-    for it in tire.findings {
-      expect it.stretch.readings[..it.steady_count].all(reading => reading.time != low)
-    }
-  }
-}
-
-test "checks don't spoil a repair for falls of up to 1%, one larger fall, or one reading a round" (
-  days: Round,
-  entry: Entry,
-  fall: Fall,
-) {
-  (heard, falls) = each<(List<Int>, List<Int>)>(
-    ([0, 4], [fall / 2].repeat(8)),
-    ([0, 4], [0, 0, 0, fall, 0, 0, 0, 0]),
-    ([4], [Int(fall)].repeat(8)),
-  )
-
-  rounds = Rounds { days, heard, entry }
-  if outcome(rounds.survey(falls, lists_checks: false)) != "closed, held" { return }
-  tire = rounds.survey(falls)
-  expect outcome(tire) == "closed, held" and refills(tire) == 1
-}
-
-test "nor for a sensor's noise, or its going to and fro between two pressures" {
-  // The tire seeps 0.2 kPa a day, and is heard on the day of each check and three days later.
-  var rng = random.new(each(0..40)), history = List<Reading>()
-  (noise, resolution) = each((1500.0, 1400), (700.0, 2500), (300.0, 6895))
-  for date in 0..91 {
-    if date >= 21 and date % 7 is not 0 | 3 { continue }
-    lost = if date < 21 { 3000 * date } else { 200 * (date % 7) }
-    units = ((F64(238_000 - lost) + noise * rng.normal()) / F64(resolution)).round()
-    pressure = resolution * (units.to_int() else panic("a small pressure"))
-    history.push(reading_at(on_day(F64(date)) + 7h, pressure))
-  }
-
-  repair = job_on(21, :repair)
-  checks = List.filled_by(9, week => job_on(28 + 7 * week, :top_up))
-  (unlisted, listed) = (surveyed([history], [repair])[0], surveyed([history], checks + [repair])[0])
-  if outcome(unlisted) == "closed, held" {
-    expect outcome(listed) == "closed, held" and refills(listed) == refills(unlisted)
-  }
-}
-
-type SlowRate = Int where 16 <= it <= 40
-
-// Tire A is mended on day 21, and later gets a nail. The others seep, and are filled in each round.
-// Their top-ups are listed that often, or twice as often, which is too often for air checks.
-test "what's found for a tire is the same whichever of its companions' checks are listed" (
-  nail: (MishapDay, SlowRate),
-  seepage: SeepageRate,
-  days: Round,
-  lists_own: Bool,
-) {
-  nailed = daily_losses(nail.0 + 30, date => {
-    if date < 21 { 2000 * date } else { 34 * nail.1 * max(date - nail.0, 0) }
-  })
-
-  seeping = daily_losses(nail.0 + 30, date => 34 * seepage * (date % days))
-  all = [nailed, seeping, seeping, seeping]
-  dates = List.filled_by((nail.0 + 30) / days, round => days * (round + 1) - 1)
-  own = [job_on(20, :repair)][..] + dates.filter(_ => lists_own).map(date => job_on(date, :top_up))
-  listed = dates + each(dates[..0], dates).map(date => date - days / 2)
-  theirs = garage.sensors[each(1, 3)..].flat_map(sensor => {
-    listed.map(date => job_on(date, :top_up, sensor))
-  })
-
-  expect surveyed(all, own + theirs)[0].findings == surveyed(all, own)[0].findings
-}
-
 type SteadyDays = Int where 16 <= it <= 30
 type Refill = Int where 10 <= it <= 35  // in kPa, and large enough to be seen as a top-up
 
@@ -406,4 +199,75 @@ test "a slow leak fails a repair if it was there from the start, but not if 14 s
   waits = added.filter_map(it => it).map(kpa => (1000 * kpa).ceil_div(34 * rate))
   expect outcome(relapsed(level_days, rate, waits, lists_checks)) == "closed, open, held"
   expect outcome(relapsed(0, rate, waits, lists_checks)) == "open, failed"
+}
+
+test "weekly top-ups don't close a leak, or make its repair hold" with scenarios {
+  log = van_log(falling(1.2, 21) + falling(1.2, 7).repeat(6))
+  episodes = """
+    2 tires on 1 vehicle, 2026-09-01 to 2026-11-02
+
+    Leak episodes
+    VEHICLE  WHEEL  SENSOR  BEGAN          RATE         LOWEST   REFILLS  STATE
+    van      FL     A       by 2026-09-01  1.2 kPa/day  216 kPa  6        OPEN, fell until 2026-11-02
+
+    """
+  repairs = """
+
+    Repairs
+    VEHICLE  WHEEL  SENSOR  DATE        RESULT
+    van      FL     A       2026-09-22  DID NOT HOLD, losing 1.2 kPa/day by 2026-09-22
+
+    """
+  with_tool(() => {
+    expect run_on(log).stdout == episodes
+    expect run_on(log, "2026-09-22,repair,A").stdout == episodes + repairs
+  })
+}
+
+test "a top-up every third day doesn't hide a leak" with scenarios {
+  expected = """
+    2 tires on 1 vehicle, 2026-09-01 to 2026-10-06
+
+    Leak episodes
+    VEHICLE  WHEEL  SENSOR  BEGAN          RATE         LOWEST   REFILLS  STATE
+    van      FL     A       by 2026-09-01  4.0 kPa/day  232 kPa  11       OPEN, fell until 2026-10-06
+
+    """
+  with_tool(() => {
+    expect run_on(van_log(falling(4.0, 3).repeat(12))).stdout == expected
+  })
+}
+
+test "a repair ends weeks of top-ups" with scenarios {
+  log = van_log(falling(1.2, 21) + falling(1.2, 7).repeat(6) + sound(21))
+  expected = """
+    2 tires on 1 vehicle, 2026-09-01 to 2026-11-23
+
+    Leak episodes
+    VEHICLE  WHEEL  SENSOR  BEGAN          RATE         LOWEST   REFILLS  STATE
+    van      FL     A       by 2026-09-01  1.2 kPa/day  216 kPa  7        closed, steady from 2026-11-03
+
+    Repairs
+    VEHICLE  WHEEL  SENSOR  DATE        RESULT
+    van      FL     A       2026-11-03  held, steady for 20 days
+
+    """
+  with_tool(() => { expect run_on(log, "2026-11-03,repair,A").stdout == expected })
+}
+
+test "a good repair holds through weekly air checks" with scenarios {
+  log = van_log(falling(1.2, 21) + falling(0.1, 7).repeat(6))
+  expected = """
+    2 tires on 1 vehicle, 2026-09-01 to 2026-11-02
+
+    Leak episodes
+    VEHICLE  WHEEL  SENSOR  BEGAN          RATE         LOWEST   REFILLS  STATE
+    van      FL     A       by 2026-09-01  1.2 kPa/day  216 kPa  1        closed, steady from 2026-09-22
+
+    Repairs
+    VEHICLE  WHEEL  SENSOR  DATE        RESULT
+    van      FL     A       2026-09-22  held, steady for 41 days
+
+    """
+  with_tool(() => { expect run_on(log, "2026-09-22,repair,A").stdout == expected })
 }

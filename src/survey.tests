@@ -57,14 +57,14 @@ test "leaking tires don't excuse each other" {
 }
 
 // In hundredths of a percent of the air a day, so that 1% a week is a little over 14.
-type LeakRate = Int where 30 <= it <= 2000
+type PlainRate = Int where 30 <= it <= 2000
 
 // The claims leave out smaller losses than 25 kPa, and where the cuts fall.
 test "a leak of over 2% a week is found by the time that it takes 8% of the air" (
   seed: u8,
   schedule: Schedule,
   build: Build,
-  rate: LeakRate,
+  rate: PlainRate,
   has_companions: Bool,
 ) {
   story = [(10.5, 0, Event.leak(F64(rate) / 100.0))]

@@ -97,14 +97,14 @@ const least_days_apart = 5
 fn spaced_top_ups(listed: [Job]) -> Map<Moment, When> {
   var spaced = Map<Moment, When>()
   for at, job in listed {
-    is_apart = at == 0 or date_of(job) - date_of(listed[at - 1]) >= least_days_apart * day
+    is_apart = at == 0 or listed_date(job) - listed_date(listed[at - 1]) >= least_days_apart * day
     if job.work is :top_up and is_apart { spaced[job.when.from] = job.when }
   }
 
   spaced
 }
 
-fn date_of(job: Job) -> Moment { job.when.from.round_down(day) }
+fn listed_date(job: Job) -> Moment { job.when.from.round_down(day) }
 
 // Returns the air check that opens a finding, if one does.
 pub fn CutPlan.check_opening(self, finding: Finding) -> When? {

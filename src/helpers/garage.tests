@@ -167,3 +167,14 @@ pub fn busy_van() -> Van {
     ],
   }
 }
+
+// A rate is in hundredths of a percent of the air a day, so 1% a week is a little over 14.
+pub type LeakRate = Int where 16 <= it <= 250
+pub type SeepageRate = Int where 0 <= it <= 12
+
+// How often an exact sensor is read.
+pub table Spacing | hours: Int {
+  daily           | 24
+  twice_a_day     | 12
+  often           | 3
+}
