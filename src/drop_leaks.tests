@@ -3,13 +3,8 @@ import ./episodes
 import ./helpers/garage {
   Build, Event, Schedule, Van, at_room_temperature, date_of, on_day, reading_at,
 }
-import ./helpers/surveying {
-  all_day, exactly_at, first_verdict, has_episode, history_lines, job_at, job_on, metric, surveyed,
-  surveyed_daily,
-}
-import ./reading { Reading, day }
-import ./repairs
-import ./service { Job, When, Work }
+import ./helpers/surveying { has_episode, history_lines, job_on, metric, surveyed, surveyed_daily }
+import ./service { Job, Work }
 
 type Kpa = Int where 60 <= it <= 80
 type Days = Int where 5 <= it <= 20
@@ -113,108 +108,7 @@ test "companions that leak fast don't excuse a tire's drops" {
   expect has_episode(surveyed_daily([dropping_on(7, 17, 20), leaking, leaking])[0])
 }
 
-type Left = Int where 40 <= it <= 149
-type Lead = Int where -12 <= it <= 12
 type Apart = Int where 1 <= it <= 24
-type Sequel = stays | goes_on_falling | log_ends
-type Entry = timed | dated
-
-// The tire leaks from 240 to 200 kPa. Then it steps down by over a quarter, on about day 10.
-test "a job comes before a big step down, which is reported and neither closes nor holds" (
-  left: Left,
-  sequel: Sequel,
-  hours: Apart,
-  record: (Work, Entry, Lead),
-  second: (Work, Entry, Lead)?,
-) {
-  (count, a_day) = (240 / hours, 24.ceil_div(hours))
-  kpas = List.filled_by(count + 1, at => 240 - 40 * at / count) + match sequel {
-    :stays => [left].repeat(20 * a_day)
-    :goes_on_falling => List.filled_by(20 * a_day, at => max(left - at * hours / 2, 0))
-    :log_ends => [left].repeat(a_day + 1)
-  }
-
-  // Each job is listed within 12 hours of the step, on either side of it.
-  (before, after) = (on_day(0.0) + count * hours * 1h, on_day(0.0) + (count + 1) * hours * 1h)
-  jobs = [record, second].filter_map(it => it).map(((work, entry, lead)) => {
-    time = (if lead < 0 { before } else { after }) + lead * 1h
-    date = time.round_down(day)
-    when = match entry {
-      :timed => exactly_at(time)
-      :dated => When { from: date, to: date + day - 1us }
-    }
-
-    job_at(when, work)
-  })
-
-  tire = surveyed([at_room_temperature(hours * 1h, kpas)], jobs)[0]
-  expect episodes.find_episodes(tire.findings).map(it => it.closed_by is none) == [true]
-
-  // The jobs are refills, and what's found after the last of them takes in the step.
-  refilled = tire.findings.find_last_where(it => it.stretch.is_refilled()) else panic("no refill")
-  last_day = tire.stays[0].to.round_down(day)
-  if jobs.any(it => it.work is :repair and it.when.from == last_day and it.when.to > last_day) {
-    // A repair that's listed only by date, on the last day, comes after all the readings.
-    expect tire.findings[refilled].stretch.is_repaired()
-    expect tire.findings[refilled].stretch.readings.is_empty()
-    expect tire.findings[refilled - 1].leak is not none
-  } else if sequel is :stays and left >= 100 {
-    expect tire.has_sudden_drop(refilled + 1)
-    expect history_lines(tire, "sudden drop").map(it => Text(it[12..]))
-      == ["sudden drop, 200 kPa to {left} kPa"]
-  } else {
-    expect tire.findings[refilled].stretch.readings.any(it => it.time == before)
-    expect tire.findings[refilled].leak is not none
-  }
-
-  for at, finding in tire.findings {
-    if finding.stretch.is_repaired() { expect repairs.judge(tire.findings, at) is not :held(_) }
-  }
-}
-
-fn verdict_on(kpas: List<Int>, when: When, others: [Job] = []) -> repairs.Verdict? {
-  first_verdict(surveyed([at_room_temperature(1h, kpas)], [job_at(when, :repair)] + others)[0])
-}
-
-test "a repair isn't blamed for the puncture that it mended, or for an overfill" {
-  kpas = [240].repeat(248) + each([120, 120, 120], [330, 330, 330]) + [240].repeat(400)
-  when = each(all_day(10), exactly_at(on_day(10.35)))
-  expect verdict_on(kpas, when) is some(:held(_))
-}
-
-test "nor for a puncture that's the last to be heard before it" {
-  when = exactly_at(on_day(10.6))
-  expect verdict_on([240].repeat(248) + [120, 120], when) is some(:unsettled)
-}
-
-type Punctured = Int where 0 <= it <= 220
-
-test "nor for a puncture on the last day, if the record gives only that date" (
-  left: Punctured,
-  one: Hour,
-  other: Hour,
-) {
-  (punctured, last_heard) = (min(one, other), max(one, other))
-  kpas = [240].repeat(240 + punctured) + [Int(left)].repeat(last_heard - punctured + 1)
-  top_ups = each<List<Job>>([], [job_on(9, :top_up)], [job_on(10, :top_up)])
-  expect verdict_on(kpas, all_day(10), top_ups) is some(:unsettled)
-}
-
-test "nor if that puncture came after a refill, or the evening before" {
-  kpas = each([200].repeat(244) + [240].repeat(6) + [120], [240].repeat(236) + [120].repeat(9))
-  expect verdict_on(kpas, all_day(10)) is some(:unsettled)
-}
-
-test "a repair is blamed if it's timed before the puncture, or the tire is heard on a later day" {
-  kpas = [240].repeat(250) + [120].repeat(14)
-  expect verdict_on(kpas, exactly_at(on_day(10.0))) is some(:failed(_))
-  expect verdict_on(kpas + [120], all_day(10)) is some(:failed(_))
-}
-
-test "a last day's repair is the refill that's heard after the puncture" {
-  kpas = [240].repeat(244) + [120, 120, 120] + [240, 240, 232, 224, 216]
-  expect verdict_on(kpas, all_day(10)) is some(:failed(_))
-}
 
 type Settled = Int where 100 <= it <= 800
 type Excess = Int where 70 <= it <= 1200

@@ -1,4 +1,8 @@
+// When an episode opens and closes.
+import server/scenarios
+import ./helpers/commands { run_on, with_tool }
 import ./helpers/garage { Build, Event, Schedule, Van, at_room_temperature }
+import ./helpers/logs { falling, sound, van_log }
 import ./helpers/surveying { surveyed }
 import ./reading { Reading }
 
@@ -57,4 +61,15 @@ test "steady readings after a sudden drop close nothing" {
 
 test "a tire that's refilled every day isn't steady, though every morning looks the same" {
   expect outline([at_room_temperature(8h, [210, 240, 239].repeat(30))]) == "1-29 open"
+}
+
+test "an episode stays open until a refill has had 14 steady days" with scenarios {
+  (days, state) = each(
+    (14, "OPEN, refilled 2026-09-11 but not shown steady"),
+    (15, "closed, steady from 2026-09-11"),
+  )
+
+  with_tool(() => {
+    expect run_on(van_log(falling(3.0, 10) + sound(days))).stdout.ends_with("  {state}\n")
+  })
 }

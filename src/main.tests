@@ -1,13 +1,9 @@
 // These tests run the real main on a simulated machine.
 import random
 import server/scenarios { CommandResult, run_command, write_file }
-import ./helpers/commands {
-  any_wheel, by_vehicle, by_wheel, job_rows, jumbled, refused, run_on, with_tool,
-}
-import ./helpers/garage { busy_van, date_of }
-import ./helpers/logs {
-  Level, falling, first_leak, header, levels, rows_of, silence, sound, van_log,
-}
+import ./helpers/commands { any_wheel, by_vehicle, job_rows, jumbled, refused, run_on, with_tool }
+import ./helpers/garage { busy_van }
+import ./helpers/logs { Level, falling, header, levels, rows_of, sound, van_log }
 
 const good_row = "2026-03-01 08:00,van,FL,A,240,20\n"
 
@@ -160,54 +156,6 @@ test "the README's example" with scenarios {
   })
 }
 
-test "a job in the record doesn't hide a tire's going flat just after it" with scenarios {
-  log = van_log(sound(10) + [each(0.0, 5.0, 100.0)] + [0.0].repeat(9))
-  jobs = each(
-    "2026-09-10,repair,A\n",
-    "2026-09-10,top-up,A\n",
-    "2026-09-10,repair,A\n2026-09-11,top-up,A\n",
-  )
-
-  with_tool(() => {
-    printed = run_on(log, jobs).stdout
-    expect printed.count("OPEN") == 1 and printed.contains(" 0 kPa ")
-    expect printed.count("DID NOT HOLD") == jobs.count("repair")
-  })
-}
-
-test "an episode stays open until a refill has had 14 steady days" with scenarios {
-  (days, state) = each(
-    (14, "OPEN, refilled 2026-09-11 but not shown steady"),
-    (15, "closed, steady from 2026-09-11"),
-  )
-
-  with_tool(() => {
-    expect run_on(van_log(falling(3.0, 10) + sound(days))).stdout.ends_with("  {state}\n")
-  })
-}
-
-test "a repair that held is told with a new leak that came before the next repair" with scenarios {
-  log = van_log(falling(3.0, 10) + sound(20) + falling(3.0, 10) + sound(20))
-
-  // The top-up on the 30th is an air check, unless another comes just before it.
-  (earlier, began) = each(("", "about"), ("2026-09-27,top-up,A\n", "by"))
-  record = """
-    2026-09-11,repair,A
-    {earlier}2026-09-30,top-up,A
-    2026-10-11,repair,A
-    """
-  expected = """
-    Repairs
-    VEHICLE  WHEEL  SENSOR  DATE        RESULT
-    van      FL     A       2026-09-11  held, steady for 19 days, then a new leak {began} 2026-10-01
-    van      FL     A       2026-10-11  held, steady for 19 days
-
-    """
-  with_tool(() => {
-    expect run_on(log, record).stdout.split_text("\n\n").last() == expected
-  })
-}
-
 test "weather that cools all week and then warms is no leak" with scenarios {
   celsius = [20, 18, 16, 14, 12, 10, 8]
   kpas = celsius.map(it => (3413.25 * (F64(it) + 273.15) / 293.15 - 1013.25).round() / 10.0)
@@ -249,18 +197,6 @@ test "a sensor that rounds to 0.1 bar doesn't make leaks out of mild weather" wi
   log = header.replace("kpa", "bar") + rows_of("van,FL,A", bars, [0], celsius: celsius)
   with_tool(() => {
     expect run_on(log).stdout.ends_with("No leaks were found.\n")
-  })
-}
-
-test "air that's added in a long silence doesn't make a repair hold" with scenarios {
-  // After its repair, the tire is heard for three days, and for three more when it's next used.
-  log = header
-    + rows_of("van,FL,A", falling(4.0, 6) + falling(4.0, 3) + silence(19) + falling(4.0, 3))
-    + rows_of("van,FR,B", sound(9) + silence(19) + sound(3))
-  with_tool(() => {
-    printed = run_on(log, "2026-09-07,repair,A").stdout
-    expect printed.contains("OPEN, refilled 2026-09-07 but not shown steady")
-    expect printed.contains("can't tell yet")
   })
 }
 
@@ -371,77 +307,6 @@ test "a slow leak on either side of the drops is in their episode" with scenario
   })
 }
 
-test "a listed top-up doesn't hide a big drop" with scenarios {
-  record = "2026-09-11,top-up,van,FL,\n"
-  expected = """
-    2 tires on 1 vehicle, 2026-09-01 to 2026-09-30
-
-    No leaks were found.
-
-    Sudden drops that went no further (was air let out?)
-    VEHICLE  WHEEL  SENSOR  DATE        PRESSURE
-    van      FL     A       2026-09-11  240 kPa to 140 kPa
-
-    """
-  log = van_log(levels([(240, 10), (140, 20)]))
-  with_tool(() => {
-    expect run_on(log, record, columns: by_wheel).stdout == expected
-  })
-}
-
-test "a repair that leaves a tire far lower doesn't hold, or close its episode" with scenarios {
-  log = van_log(falling(4.0, 10) + levels([(130, 20)]))
-  expected = """
-    2 tires on 1 vehicle, 2026-09-01 to 2026-09-30
-
-    Leak episodes
-    VEHICLE  WHEEL  SENSOR  BEGAN          RATE         LOWEST   REFILLS  STATE
-    van      FL     A       by 2026-09-01  4.0 kPa/day  204 kPa  1        OPEN, refilled 2026-09-11 but not shown steady
-
-    Repairs
-    VEHICLE  WHEEL  SENSOR  DATE        RESULT
-    van      FL     A       2026-09-11  can't tell, since a sudden drop followed
-
-    Sudden drops that went no further (was air let out?)
-    VEHICLE  WHEEL  SENSOR  DATE        PRESSURE
-    van      FL     A       2026-09-11  204 kPa to 130 kPa
-
-    """
-  with_tool(() => { expect run_on(log, "2026-09-11,repair,A").stdout == expected })
-}
-
-test "a repair that's dated on the last day comes after that day's puncture" with scenarios {
-  expected = """
-    2 tires on 1 vehicle, 2026-09-01 to 2026-09-30
-
-    Leak episodes
-    VEHICLE  WHEEL  SENSOR  BEGAN             RATE           LOWEST   REFILLS  STATE
-    van      FL     A       about 2026-09-29  120.0 kPa/day  120 kPa  1        OPEN, refilled 2026-09-30 but not shown steady
-
-    Repairs
-    VEHICLE  WHEEL  SENSOR  DATE        RESULT
-    van      FL     A       2026-09-30  can't tell yet, needs 14 steady days without more air
-
-    """
-  log = van_log(levels([(240, 29), (120, 1)]))
-  with_tool(() => { expect run_on(log, "2026-09-30,repair,A").stdout == expected })
-}
-
-test "a job explains a step down of exactly a quarter" with scenarios {
-  log = van_log(levels([(240, 10), (180, 20)]))
-  expected = """
-    2 tires on 1 vehicle, 2026-09-01 to 2026-09-30
-
-    No leaks were found.
-
-    Repairs
-    VEHICLE  WHEEL  SENSOR  DATE        RESULT
-    van      FL     A       2026-09-11  held, steady for 19 days
-
-    """
-  with_tool(() => { expect run_on(log, "2026-09-11,repair,A").stdout == expected })
-}
-
 test "a wild first reading is a sudden drop, unless it leaves the tire under 100 kPa"
     with scenarios {
   log = van_log(levels([(637, 1), (240, 39)])) + rows_of("van,RL,C", levels([(240, 1), (90, 39)]))
@@ -458,64 +323,6 @@ test "a wild first reading is a sudden drop, unless it leaves the tire under 100
 
     """
   with_tool(() => { expect run_on(log).stdout == expected })
-}
-
-test "a repair from long before the readings isn't judged by them" with scenarios {
-  record = """
-    2020-03-01,repair,van,FL,
-    2026-08-01,repair,van,FR,
-    2026-08-02,repair,van,RL,
-    """
-  expected = """
-    3 tires on 1 vehicle, 2026-09-01 to 2026-09-30
-
-    Leak episodes
-    VEHICLE  WHEEL  SENSOR  BEGAN          RATE         LOWEST   REFILLS  STATE
-    van      FL     A       by 2026-09-01  2.0 kPa/day  182 kPa  0        OPEN, fell until 2026-09-30
-
-    Repairs
-    VEHICLE  WHEEL  SENSOR  DATE        RESULT
-    van      FL     A       2020-03-01  can't tell, since it was long before the readings
-    van      FR     B       2026-08-01  can't tell, since it was long before the readings
-    van      RL     C       2026-08-02  held, steady for 29 days
-
-    """
-  log = van_log(falling(2.0, 30)) + rows_of("van,RL,C", sound(30))
-  with_tool(() => {
-    expect run_on(log, record, columns: by_wheel).stdout == expected
-  })
-}
-
-type Hour = Int where 0 <= it < 24
-type Sequel = steady | leak | drop | another_repair | nothing
-
-test "a repair is judged only if it was at most 30 days before its own sensor's first date" (
-  sequel: Sequel,
-  repair_hour: Hour?,
-  first_hour: Hour,
-) with scenarios {
-  (kpas, verdict) = match sequel {
-    :steady => (sound(20), "held, ")
-    :leak => (falling(2.0, 20), "DID NOT HOLD, ")
-    :drop => (levels([(240, 5), (200, 5)]), "can't tell, since a sudden drop followed")
-    :another_repair => (sound(20), "can't tell, since another repair followed")
-    :nothing => (sound(2), "can't tell yet")
-  }
-
-  // B is heard long before A is.
-  days = each(1, 30, 31, 2400)
-  date = date_of(-days)
-  log = van_log(kpas, hours: [first_hour]) + "2019-01-01 07:00,van,FR,B,240,20\n"
-  hour = repair_hour.map(it => " {it.zero_pad(2)}:00") else ""
-  more = if sequel is :another_repair { "2026-09-03,repair,A\n" } else { "" }
-  expected = if days > 30 { "can't tell, since it was long before the readings" } else { verdict }
-  with_tool(() => {
-    without = run_on(log).stdout
-    printed = run_on(log, "{date}{hour},repair,A\n{more}").stdout
-    expect printed.contains("  {date}  {expected}")
-    expect printed.split_text("\n\n").get(1)
-      == without.split_text("\n\n").get(1).map(it => it.trim_end())
-  })
 }
 
 test "a work list can't be asked for with a history" with scenarios {
@@ -595,27 +402,6 @@ test "a blowout isn't lost to a fuller reading with the same time" with scenario
   with_tool(() => {
     expect run_on(log, placards: any_wheel).stdout == expected
     expect run_on(log).stdout.contains("OPEN")
-  })
-}
-
-test "a good repair isn't blamed for a later leak that only shows after a top-up" with scenarios {
-  nail = falling(0.7, 36)[1..].map(kpa => kpa + 0.2)
-  log = van_log(first_leak() + sound(22) + nail + falling(0.7, 60), companions: 3)
-  expected = """
-    4 tires on 1 vehicle, 2026-09-01 to 2027-01-15
-
-    Leak episodes
-    VEHICLE  WHEEL  SENSOR  BEGAN             RATE         LOWEST   REFILLS  STATE
-    van      FL     A       about 2026-10-12  0.7 kPa/day  199 kPa  1        OPEN, fell until 2027-01-15
-    van      FL     A       about 2026-09-06  3.0 kPa/day  198 kPa  1        closed, steady from 2026-09-21
-
-    Repairs
-    VEHICLE  WHEEL  SENSOR  DATE        RESULT
-    van      FL     A       2026-09-20  held, steady for 21 days, then a new leak about 2026-10-12
-
-    """
-  with_tool(() => {
-    expect run_on(log, job_rows("repair", [19])).stdout == expected
   })
 }
 

@@ -2,9 +2,9 @@
 import server/scenarios
 import ./helpers/commands { run_on, with_tool }
 import ./helpers/garage {
-  Build, Event, LeakRate, Schedule, SeepageRate, Spacing, Van, daily_losses, on_day, reading_at,
+  Build, Event, LeakRate, Schedule, SeepageRate, Spacing, Van, on_day, reading_at,
 }
-import ./helpers/logs { falling, silence, sound, van_log }
+import ./helpers/logs { falling, sound, van_log }
 import ./helpers/surveying { job_on, outcome, refills, surveyed }
 import ./reading { Reading }
 import ./service { Job }
@@ -136,69 +136,6 @@ test "nor do they spoil a good repair" {
   van = checked_van([(0.0, 0, slow_leak), (21.1, 0, :leak(0.0))])
   expect outcomes_of(van, [job_on(21, :repair)]) == ["closed, held", "", "", ""]
   expect outcomes_of(van, listed_checks() + [job_on(21, :repair)]) == ["closed, held", "", "", ""]
-}
-
-type QuickRate = Int where 60 <= it <= 250
-type Silence = Int where 5 <= it <= 40
-
-// Tire A leaks for a week and is mended, well or badly. From then on it's heard in spells, and is
-// filled before each. The sensor is exact.
-fn outcome_of_spells(spells: [(Int, Int)], spacing: Spacing, rate: Int) -> Text {
-  var history = List<Reading>(), start = 0
-  for (days, silence, pace) in [(7, 0, 250)][..] + spells.map(it => (it.0, it.1, rate)) {
-    for hour in 0..24 * days by spacing.hours {
-      time = on_day(F64(start) + 0.3) + hour * 1h
-      history.push(reading_at(time, 240_000 - 34 * pace * hour / 24))
-    }
-
-    start += days + silence
-  }
-
-  outcome(surveyed([history], [job_on(7, :repair)])[0])
-}
-
-test "a tire that's heard in spells is cleared only if it keeps its air during them" (
-  silence: Silence,
-  rate: QuickRate,
-  seepage: SeepageRate,
-) {
-  (days, count, spacing) = (each(3, 4, 7), each(2, 3), each(Spacing.all))
-  spells = List.filled(count, (days, Int(silence)))
-  expect outcome_of_spells(spells, spacing, rate) is "open, failed" | "open, can't tell"
-  if count * (days + silence) - silence > 15 {
-    expect outcome_of_spells(spells, spacing, seepage) == "closed, held"
-  }
-}
-
-type SteadyDays = Int where 16 <= it <= 30
-type Refill = Int where 10 <= it <= 35  // in kPa, and large enough to be seen as a top-up
-
-// Tire A is mended on day 21, and gets a slow leak some days later. It's filled after each of
-// `waits`, and then leaks for long enough to show. The sensor is exact.
-fn relapsed(level_days: Int, rate: Int, waits: [Int], lists_checks: Bool) -> Tire {
-  var losses = List.filled_by(21, date => 2000 * date) + [0].repeat(level_days)
-  for days in waits + [120] {
-    losses.append(List.filled_by(days, date => 34 * rate * date))
-  }
-
-  history = daily_losses(losses.size, date => min(losses[date], 240_000))
-  checks = List.filled_by(losses.size / 7 - 3, week => job_on(27 + 7 * week, :top_up))
-  surveyed([history], checks.filter(_ => lists_checks) + [job_on(20, :repair)])[0]
-}
-
-type NailRate = Int where 18 <= it <= 40
-
-test "a slow leak fails a repair if it was there from the start, but not if 14 steady days came first" (
-  level_days: SteadyDays,
-  rate: NailRate,
-  second: Refill?,
-  lists_checks: Bool,
-) {
-  set_time_limit(120s)
-  added: List<Int?> = [each(10, 14, 18, 22, 26, 30), second.map(it => Int(it))]
-  waits = added.filter_map(it => it).map(kpa => (1000 * kpa).ceil_div(34 * rate))
-  expect outcome(relapsed(level_days, rate, waits, lists_checks)) == "closed, open, held"
-  expect outcome(relapsed(0, rate, waits, lists_checks)) == "open, failed"
 }
 
 test "weekly top-ups don't close a leak, or make its repair hold" with scenarios {

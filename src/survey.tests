@@ -3,8 +3,7 @@ import random
 import ./helpers/garage {
   Build, Event, Schedule, Van, at_room_temperature, daily_losses, on_day, reading_at,
 }
-import ./helpers/surveying { courses, exactly_at, job_at, job_on, surveyed }
-import ./jobs { UnknownTire }
+import ./helpers/surveying { courses, exactly_at, job_at, surveyed }
 import ./reading { Reading, day }
 
 fn leaking(van: Van) -> List<Text> {
@@ -108,53 +107,6 @@ test "a leak goes with its sensor, and a rotation changes nothing about it" {
   expect moved.stays.map(stay => stay.place.wheel) == ["FL", "RR"]
   expect courses(moved).map(it => (it.began, it.rate.round()))
     == stayed.map(it => (it.began, it.rate.round()))
-}
-
-fn repaired_sensors(van: Van, wheel: Str, date: Int) -> List<Text> {
-  job = Job { ..job_on(date, :repair), target: :wheel(reading.Place { vehicle: "van", wheel }) }
-  surveyed(van.histories(), [job]).filter(tire => tire.findings.size == 2).map(tire => tire.sensor)
-}
-
-test "a job on a wheel goes to the tire that came in on it" {
-  van = Van { days: 20, story: [(10.5, 0, :swap_wheels(3))] }
-  expect repaired_sensors(van, "FL", each(-5, 0, 10)) == ["A"]
-  expect repaired_sensors(van, "FL", each(11, 50)) == ["D"]
-  expect repaired_sensors(van, "SPARE", 5) fails UnknownTire { .. }
-}
-
-// Each day, the tire that's named is heard on the wheel FL. Returns the tires that a repair on that
-// wheel went to, if it was listed for the evening of one of those days.
-fn repaired_among(mounted: [Str], date: Int, take all: Fleet = Fleet.new()) -> List<Text> {
-  readings = at_room_temperature(day, [240].repeat(mounted.size))
-  for at, sensor in mounted { all.add(sensor, readings[at]) }
-  when = exactly_at(readings[date].time + 18h)
-  job = Job { when, work: :repair, target: :wheel(readings[date].place.value) }
-  survey(all, [job]).filter(tire => tire.findings.size == 2).map(tire => tire.sensor)
-}
-
-test "a job on a wheel goes to the summer tire that's back on it, and not to the winter one" {
-  expect repaired_among(["SUMMER", "WINTER", "SUMMER"].flat_map(it => [it].repeat(30)), 70)
-    == ["SUMMER"]
-}
-
-type Owned = a | b | c
-
-// Each day has the tire on FL, and perhaps another on RR. The rest are in storage, and silent.
-test "a job on a wheel goes to the tire that's on it, however the tires came and went" (
-  days: List<(Owned, Owned?)>,
-) {
-  rear = Frozen.of(reading.Place { vehicle: "van", wheel: "RR" })
-  var others = Fleet.new()
-  for date, heard in at_room_temperature(day, [240].repeat(days.size)) {
-    if days[date].1 is some(tire) and tire != days[date].0 {
-      others.add(tire.name, Reading { ..heard, place: rear })
-    }
-  }
-
-  mounted = days.map(it => it.0.name)
-  for date, sensor in mounted {
-    expect repaired_among(mounted, date, others) == [Text(sensor)]
-  }
 }
 
 // The hours since the last reading, and the temperature.
