@@ -1,10 +1,11 @@
-// Tires that lose air in steps, and are level in between. The sensors are exact.
+// Tires that lose their air in sudden drops, and are level in between.
+import server/scenarios
 import ./episodes
-import ./helpers/garage {
-  Build, Event, Schedule, Van, at_room_temperature, date_of, on_day, reading_at,
-}
+import ./helpers/commands { run_on, with_tool }
+import ./helpers/garage { Build, Event, Schedule, Van, date_of }
+import ./helpers/logs { falling, levels, rows_of, van_log }
 import ./helpers/surveying { has_episode, history_lines, job_on, metric, surveyed, surveyed_daily }
-import ./service { Job, Work }
+import ./service { Job }
 
 type Kpa = Int where 60 <= it <= 80
 type Days = Int where 5 <= it <= 20
@@ -108,110 +109,92 @@ test "companions that leak fast don't excuse a tire's drops" {
   expect has_episode(surveyed_daily([dropping_on(7, 17, 20), leaking, leaking])[0])
 }
 
-type Apart = Int where 1 <= it <= 24
+test "a tire that keeps stepping down has a leak" with scenarios {
+  log = van_log(levels([(240, 7), (200, 7), (160, 7), (120, 7), (80, 7)]))
+  expected = """
+    2 tires on 1 vehicle, 2026-09-01 to 2026-10-05
 
-type Settled = Int where 100 <= it <= 800
-type Excess = Int where 70 <= it <= 1200
-type Silence = Int where 1 <= it <= 240
+    Leak episodes
+    VEHICLE  WHEEL  SENSOR  BEGAN             RATE         LOWEST  REFILLS  STATE
+    van      FL     A       about 2026-09-07  7.3 kPa/day  80 kPa  0        OPEN, fell until 2026-09-29
 
-test "a step down from a first sample to 100 kPa or more is a sudden drop, and counts toward no leak" (
-  kpa: Settled,
-  excess: Excess,
-  silence: Silence,
-  hours: Apart,
-  job: Work?,
-) {
-  // The tire is level for three days, and then the log ends, or it drops once or twice more.
-  later = each(0, 1, 2)
-  kpas = [Int(kpa)].repeat(72.ceil_div(hours) + 1)
-    + [kpa * 4 / 5, kpa * 3 / 5][..later].flat_map(it => [it].repeat(120 / hours))
-  wild = reading_at(on_day(0.0) - silence * 1h, 1000 * (kpa + excess))
-  history = at_room_temperature(hours * 1h, kpas) + [wild]
+    """
+  history = """
+    Sensor A
+    2026-09-01  first heard on van FL
+    2026-09-07  began to leak, 7.3 kPa/day, down to 80 kPa on 2026-09-29
+    2026-10-05  last heard
 
-  // A job would explain a step of up to a quarter.
-  jobs: List<Job> = if job is some(work) and 3 * excess > kpa { [job_on(-1, work)] } else { [] }
-  tire = surveyed([history], jobs)[0]
-  drops = history_lines(tire, "sudden drop")
-  expect drops.first() == "{date_of(0)}  sudden drop, {kpa + excess} kPa to {kpa} kPa"
-  expect (drops.size, has_episode(tire)) == [(1, false), (2, false), (1, true)][later]
+    """
+  with_tool(() => {
+    expect run_on(log).stdout == expected
+    expect run_on(log, options: "--sensor A").stdout == history
+  })
 }
 
-test "a loss of half is a leak if it's from a later sample, goes further or ends under 100 kPa" {
-  kpas = each<List<Int>>(
-    [637, 637] + [240].repeat(9),
-    [637, 240, 240, 240],
-    [637, 240, 190, 140, 90, 40],
-    [637] + [99].repeat(9),
+test "a repair closes a drop leak" with scenarios {
+  log = van_log(levels([(240, 7), (210, 7), (180, 7), (240, 24)]))
+  expected = """
+    2 tires on 1 vehicle, 2026-09-01 to 2026-10-15
+
+    Leak episodes
+    VEHICLE  WHEEL  SENSOR  BEGAN             RATE         LOWEST   REFILLS  STATE
+    van      FL     A       about 2026-09-07  7.5 kPa/day  180 kPa  1        closed, steady from 2026-09-22
+
+    Repairs
+    VEHICLE  WHEEL  SENSOR  DATE        RESULT
+    van      FL     A       2026-09-22  held, steady for 23 days
+
+    """
+  with_tool(() => { expect run_on(log, "2026-09-22,repair,A").stdout == expected })
+}
+
+test "drops are no leak if a top-up parts them, or if three tires share them" with scenarios {
+  var log = van_log(levels([(240, 7), (200, 7), (240, 7), (200, 7)]))
+  for tire in ["ute,FL,C", "ute,FR,D", "ute,RL,E"] {
+    log.add(rows_of(tire, levels([(240, 7), (220, 14), (200, 7)])))
+  }
+
+  expected = """
+    5 tires on 2 vehicles, 2026-09-01 to 2026-09-28
+
+    No leaks were found.
+
+    Sudden drops that went no further (was air let out?)
+    VEHICLE  WHEEL  SENSOR  DATE        PRESSURE
+    van      FL     A       2026-09-08  240 kPa to 200 kPa
+    van      FL     A       2026-09-22  240 kPa to 200 kPa
+    ute      FL     C       2026-09-08  240 kPa to 220 kPa
+    ute      FL     C       2026-09-22  220 kPa to 200 kPa
+    ute      FR     D       2026-09-08  240 kPa to 220 kPa
+    ute      FR     D       2026-09-22  220 kPa to 200 kPa
+    ute      RL     E       2026-09-08  240 kPa to 220 kPa
+    ute      RL     E       2026-09-22  220 kPa to 200 kPa
+
+    """
+  with_tool(() => { expect run_on(log).stdout == expected })
+}
+
+test "drops fail a repair, unless it had 14 steady days first" with scenarios {
+  (days, result) = each(
+    (7, "DID NOT HOLD, losing 7.5 kPa/day about 2026-09-17"),
+    (20, "held, steady for 18 days, then a new leak about 2026-09-30"),
   )
 
-  tire = surveyed_daily([kpas])[0]
-  expect has_episode(tire) and history_lines(tire, "sudden drop").is_empty()
+  log = van_log(falling(3.0, 10) + levels([(240, days), (210, 7), (180, 30)]))
+  with_tool(() => {
+    printed = run_on(log, "2026-09-11,repair,A").stdout
+    expect printed.ends_with("  {result}\n")
+    expect printed.count("OPEN") == 1 and printed.count("closed") == result.count("held")
+  })
 }
 
-type Wild = Int where 900 <= it <= 2000
-
-test "no sound tire is accused for a wild first reading, through noise, frost and driving" (
-  seed: u8,
-  schedule: Schedule,
-  build: Build,
-  kpa: Wild,
-) {
-  var all = Van { seed: Int(seed), schedule, build, days: 30 }.histories()
-  first = all[0][0]
-  all[0].push(Reading { ..first, time: first.time - 1h, pressure: 1000 * kpa })
-  expect not surveyed(all).any(has_episode)
-}
-
-type Share = Int where 2 <= it <= 16  // a step down, in percent of the pressure before the first
-type Start = level | overfilled | first_sample
-
-// The steps are an hour apart, and `none` may be an hour with no step. The tire then stays put for
-// 20 days.
-test "steps down that end within three hours of the first are judged as one step of their size" (
-  shares: (Share, Share?, Share?, Share),
-  start: Start,
-  work: Work?,
-) {
-  var kpas = match start {
-    :level => [300].repeat(250)
-    :overfilled => [200].repeat(248) + [300, 300]  // One alone might be taken for a glitch.
-    :first_sample => [300]
-  }
-
-  top = kpas.size
-  pauses = each(true, false)
-  for share in [shares.0, shares.1, shares.2, shares.3] {
-    if share is none and not pauses { continue }
-    kpas.push(kpas[kpas.size - 1] - 3 * (share else 0))
-  }
-
-  (end, left) = (kpas.size - 1, kpas[kpas.size - 1])
-  kpas.grow_by(480, left)
-  jobs = [work].filter_map(it => it).map(it => job_on(top / 24, it))
-
-  // The other tire isn't heard on the way down.
-  stepped = at_room_temperature(1h, kpas)
-  at_once = stepped[..top] + stepped[end..]
-  (tire, other) = (surveyed([stepped], jobs)[0], surveyed([at_once], jobs)[0])
-  if tire.noise_margin == other.noise_margin {
-    expect history_lines(tire, "") == history_lines(other, "")
-  }
-
-  if start is :level and work is none and left <= 275 {
-    expect has_episode(tire) == (left < 150)
-    expect history_lines(tire, "sudden drop").map(it => Text(it[12..]))
-      == ["sudden drop, 300 kPa to {left} kPa"].filter(_ => left >= 150)
-  }
-}
-
-test "steps that go on for longer are a leak" (share: Share) {
-  falling = List.filled_by(each(5, 6, 9), at => 300 - (10 + share) * (at + 1))
-  expect has_episode(
-    surveyed([
-      at_room_temperature(
-        1h,
-        [300].repeat(250) + falling + [falling[falling.size - 1]].repeat(480),
-      ),
-    ])[0]
-  )
+test "a slow leak on either side of the drops is in their episode" with scenarios {
+  // The three lose 20, 70 and 20 kPa, in ten days each.
+  after = falling(2.0, 11).map(kpa => kpa - 90.0)
+  log = van_log(falling(2.0, 11) + levels([(220, 5), (185, 9), (150, 5)]) + after)
+  with_tool(() => {
+    expect run_on(log).stdout
+      .ends_with("by 2026-09-01  3.7 kPa/day  130 kPa  0        OPEN, fell until 2026-10-11\n")
+  })
 }

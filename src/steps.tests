@@ -1,5 +1,11 @@
+// The top-ups and sudden drops that samples show by themselves.
+import server/scenarios
 import ./cuts { Cause, cut_up }
-import ./helpers/garage { Build, Schedule, Van, at_room_temperature, on_day }
+import ./helpers/commands { run_on, with_tool }
+import ./helpers/garage { Build, Schedule, Van, at_room_temperature, date_of, on_day, reading_at }
+import ./helpers/logs { header, levels, rows_of, sound, van_log }
+import ./helpers/surveying { has_episode, history_lines, job_on, surveyed, surveyed_daily }
+import ./service { Job, Work }
 
 fn pieces(apart: Duration, kpas: [Int]) -> List<(Cause?, Int)> {
   samples = Samples { readings: at_room_temperature(apart, kpas), noise_margin: 0 }
@@ -70,4 +76,106 @@ test "a top-up and a bleed are placed between the right readings, warm or cold" 
   [drop, top_up] = cuts_of_first_tire(van) else panic("expected two cuts")
   expect drop.cause is :drop and drop.since < on_day(10.0 + hour) <= drop.time
   expect top_up.cause is :top_up and top_up.since < on_day(30.0 + hour) <= top_up.time
+}
+
+test "a flat tire isn't refilled by the cool of each night" with scenarios {
+  hours = List.filled_by(24, hour => hour)
+  celsius = hours.map(hour => 2 * (hour - 12).abs())
+  log = header
+    + rows_of("van,FL,A", sound(240), hours)
+    + rows_of("van,FL,A", [0.0].repeat(240), hours, first: 10, celsius: celsius)
+  with_tool(() => {
+    expect run_on(log).stdout.contains("  0        OPEN, fell until 2026-09-1")
+  })
+}
+
+// The hours since the last reading, and the temperature.
+type Weather = List<(u8, reading.Temperature)>
+
+type FlatKpa = Int where 0 <= it <= 20
+
+test "a tire that stays flat has one leak and no cuts, whatever its temperatures" (
+  kpa: FlatKpa,
+  weather: Weather,
+) {
+  var history = at_room_temperature(day, [240]), heard = history[0]
+  for (hours, temperature) in [(u8(23), reading.Temperature(293_150))][..] + weather {
+    time = heard.time + (1 + Int(hours) % 48) * 1h
+    heard = Reading { ..heard, time, pressure: kpa * 1000, temperature }
+    history.push(heard)
+  }
+
+  expect surveyed([history])[0].findings.map(it => it.leak is not none) == [true]
+}
+
+test "a wild first reading is a sudden drop, unless it leaves the tire under 100 kPa"
+    with scenarios {
+  log = van_log(levels([(637, 1), (240, 39)])) + rows_of("van,RL,C", levels([(240, 1), (90, 39)]))
+  expected = """
+    3 tires on 1 vehicle, 2026-09-01 to 2026-10-10
+
+    Leak episodes
+    VEHICLE  WHEEL  SENSOR  BEGAN          RATE           LOWEST  REFILLS  STATE
+    van      RL     C       by 2026-09-01  150.0 kPa/day  90 kPa  0        OPEN, fell until 2026-09-02
+
+    Sudden drops that went no further (was air let out?)
+    VEHICLE  WHEEL  SENSOR  DATE        PRESSURE
+    van      FL     A       2026-09-02  637 kPa to 240 kPa
+
+    """
+  with_tool(() => { expect run_on(log).stdout == expected })
+}
+
+type Apart = Int where 1 <= it <= 24
+
+type Settled = Int where 100 <= it <= 800
+type Excess = Int where 70 <= it <= 1200
+type Silence = Int where 1 <= it <= 240
+
+test "a step down from a first sample to 100 kPa or more is a sudden drop, and counts toward no leak" (
+  kpa: Settled,
+  excess: Excess,
+  silence: Silence,
+  hours: Apart,
+  job: Work?,
+) {
+  // The tire is level for three days, and then the log ends, or it drops once or twice more.
+  later = each(0, 1, 2)
+  kpas = [Int(kpa)].repeat(72.ceil_div(hours) + 1)
+    + [kpa * 4 / 5, kpa * 3 / 5][..later].flat_map(it => [it].repeat(120 / hours))
+  wild = reading_at(on_day(0.0) - silence * 1h, 1000 * (kpa + excess))
+  history = at_room_temperature(hours * 1h, kpas) + [wild]
+
+  // A job would explain a step of up to a quarter.
+  jobs: List<Job> = if job is some(work) and 3 * excess > kpa { [job_on(-1, work)] } else { [] }
+  tire = surveyed([history], jobs)[0]
+  drops = history_lines(tire, "sudden drop")
+  expect drops.first() == "{date_of(0)}  sudden drop, {kpa + excess} kPa to {kpa} kPa"
+  expect (drops.size, has_episode(tire)) == [(1, false), (2, false), (1, true)][later]
+}
+
+test "a loss of half is a leak if it's from a later sample, goes further or ends under 100 kPa" {
+  kpas = each<List<Int>>(
+    [637, 637] + [240].repeat(9),
+    [637, 240, 240, 240],
+    [637, 240, 190, 140, 90, 40],
+    [637] + [99].repeat(9),
+  )
+
+  tire = surveyed_daily([kpas])[0]
+  expect has_episode(tire) and history_lines(tire, "sudden drop").is_empty()
+}
+
+type Wild = Int where 900 <= it <= 2000
+
+test "no sound tire is accused for a wild first reading, through noise, frost and driving" (
+  seed: u8,
+  schedule: Schedule,
+  build: Build,
+  kpa: Wild,
+) {
+  var all = Van { seed: Int(seed), schedule, build, days: 30 }.histories()
+  first = all[0][0]
+  all[0].push(Reading { ..first, time: first.time - 1h, pressure: 1000 * kpa })
+  expect not surveyed(all).any(has_episode)
 }
