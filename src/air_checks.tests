@@ -1,7 +1,7 @@
 // Steady days that run on through listed air checks.
 import server/scenarios
 import ./helpers/commands { any_wheel, job_rows, run_on, with_tool }
-import ./helpers/garage { Build, Event, LeakRate, Schedule, Van }
+import ./helpers/garage { Build, Event, LeakRate, MishapDay, Schedule, Van }
 import ./helpers/logs { falling, header, levels, rows_of, sound, van_log }
 import ./helpers/surveying { job_on, outcome, surveyed }
 
@@ -222,7 +222,6 @@ test "a later air check neither hides a new leak's start nor takes away the 14 d
 }
 
 type FirstCheck = Int where 26 <= it <= 32
-type MishapDay = Int where 22 <= it <= 80
 type Mishap = nail(LeakRate) | let_down | nothing
 
 test "a repair that holds with no air checks listed holds with them, whatever comes later" (

@@ -3,12 +3,8 @@ import server/scenarios
 import ./helpers/commands { run_on, with_tool }
 import ./helpers/garage { Build, Event, Schedule, Van, at_room_temperature, daily_losses, on_day }
 import ./helpers/logs { header, rows_of, sound }
-import ./helpers/surveying { courses, exactly_at, job_at, surveyed }
+import ./helpers/surveying { courses, exactly_at, job_at, leaking, surveyed }
 import ./tires { Tire }
-
-fn leaking(van: Van) -> List<Text> {
-  surveyed(van.histories()).filter(tire => not courses(tire).is_empty()).map(tire => tire.sensor)
-}
 
 // All four tires lose 4% of their air in the ten days from day 20, as on a long way down a
 // mountain.
@@ -74,7 +70,7 @@ test "companions that keep being topped up don't excuse a tire that's going flat
   expect surveyed(all, jobs).map(tire => courses(tire).size) == [1, 0, 0, 0]
 }
 
-type Hour = Int where 1 <= it < 200
+type Hours = Int where 1 <= it < 200
 type OutsideKpa = Int where 12 <= it <= 25
 
 // Three tires are heard every hour. The first `fallen` of them read lower for a while, perhaps to
@@ -87,8 +83,8 @@ fn with_a_dip(fallen: Int, kpa: Int, from: Int, hours: Int) -> List<Tire> {
 
 test "a fall that all the tires share is no leak, whenever it comes and however long it lasts" (
   kpa: OutsideKpa,
-  from: Hour,
-  hours: Hour,
+  from: Hours,
+  hours: Hours,
 ) {
   expect with_a_dip(3, kpa, from, hours).all(tire => courses(tire).is_empty())
 

@@ -2,7 +2,7 @@
 import server/scenarios
 import ./episodes
 import ./helpers/commands { run_on, with_tool }
-import ./helpers/garage { Build, Event, Schedule, Van, date_of }
+import ./helpers/garage { Build, Event, Hour, Schedule, Van, date_of }
 import ./helpers/logs { falling, levels, rows_of, van_log }
 import ./helpers/surveying { has_episode, history_lines, job_on, metric, surveyed, surveyed_daily }
 import ./service { Job }
@@ -62,7 +62,6 @@ test "a tire's own drops are one leak if no air is added between them, and the r
 }
 
 type Percent = Int where 6 <= it <= 25
-type Hour = Int where 0 <= it < 24
 
 test "a tire that's let down twice has an episode, through noise, frost and driving" (
   seed: u8,

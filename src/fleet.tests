@@ -3,7 +3,7 @@ import server/scenarios
 import ./helpers/commands { any_wheel, run_on, with_tool }
 import ./helpers/garage { Event, Schedule, Van, at_room_temperature, on_day }
 import ./helpers/logs { header }
-import ./helpers/surveying { courses, surveyed }
+import ./helpers/surveying { courses, leaking, surveyed }
 
 fn heard(hour: Int, vehicle: Str, wheel: Str) -> Reading {
   Reading {
@@ -68,10 +68,6 @@ test "vehicles that take turns with an id are rivals only if each has it back wi
 ) {
   history = List.filled_by(5 * vehicles, at => heard(at * apart, "van {at % vehicles}", "FL"))
   expect (rival_vehicles(history) is not none) == (vehicles * apart <= 24)
-}
-
-fn leaking(van: Van) -> List<Text> {
-  surveyed(van.histories()).filter(tire => not courses(tire).is_empty()).map(tire => tire.sensor)
 }
 
 test "a leak goes with its sensor, and a rotation changes nothing about it" {

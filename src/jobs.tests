@@ -3,7 +3,7 @@ import server/scenarios
 import ./episodes
 import ./fleet { Fleet }
 import ./helpers/commands { by_wheel, run_on, with_tool }
-import ./helpers/garage { Van, at_room_temperature, on_day }
+import ./helpers/garage { Hour, Van, at_room_temperature, on_day }
 import ./helpers/logs { falling, levels, sound, van_log }
 import ./helpers/surveying {
   all_day, exactly_at, first_verdict, history_lines, job_at, job_on, surveyed,
@@ -251,8 +251,6 @@ test "a repair that's dated on the last day comes after that day's puncture" wit
   log = van_log(levels([(240, 29), (120, 1)]))
   with_tool(() => { expect run_on(log, "2026-09-30,repair,A").stdout == expected })
 }
-
-type Hour = Int where 0 <= it < 24
 
 type Punctured = Int where 0 <= it <= 220
 

@@ -1,7 +1,7 @@
 // Whether a repair held.
 import server/scenarios
 import ./helpers/commands { by_wheel, job_rows, run_on, with_tool }
-import ./helpers/garage { Build, Event, Schedule, Van, daily_losses, date_of }
+import ./helpers/garage { Build, Event, Hour, Schedule, Van, daily_losses, date_of }
 import ./helpers/logs { falling, first_leak, levels, rows_of, sound, van_log }
 import ./helpers/surveying { first_verdict, job_on, outcome, surveyed }
 import ./tires { Tire }
@@ -131,7 +131,6 @@ test "a repair from long before the readings isn't judged by them" with scenario
   })
 }
 
-type Hour = Int where 0 <= it < 24
 type Sequel = steady | leak | drop | another_repair | nothing
 
 test "a repair is judged only if it was at most 30 days before its own sensor's first date" (

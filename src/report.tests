@@ -1,5 +1,5 @@
 // The report's sections, their order and their words.
-import server/scenarios { CommandResult, run_command }
+import server/scenarios { CommandResult }
 import ./helpers/commands { by_vehicle, by_wheel, run_on, with_tool }
 import ./helpers/garage { Van, busy_van }
 import ./helpers/logs { header, levels, rows_of, silence, sound }
@@ -20,14 +20,13 @@ test "the report lists each episode, with the open ones first" with scenarios {
 
     """
   with_tool(() => {
-    expect run_command("-", input: header + busy_van().rows().join(""))
-      == CommandResult { stdout: expected }
+    expect run_on(header + busy_van().rows().join("")) == CommandResult { stdout: expected }
   })
 }
 
 test "a sound van has nothing to report" with scenarios {
   with_tool(() => {
-    expect run_command("-", input: header + Van {}.rows().join("")).stdout
+    expect run_on(header + Van {}.rows().join("")).stdout
       == "4 tires on 1 vehicle, 2026-09-01 to 2026-10-30\n\nNo leaks were found.\n"
   })
 }

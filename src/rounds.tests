@@ -2,7 +2,7 @@
 import random
 import server/scenarios
 import ./helpers/commands { job_rows, run_on, with_tool }
-import ./helpers/garage { on_day, reading_at }
+import ./helpers/garage { RoundDays, on_day, reading_at }
 import ./helpers/logs { first_leak, silence, van_log }
 import ./helpers/surveying { exactly_at, job_on, outcome, refills, surveyed }
 import ./service { Job }
@@ -29,7 +29,6 @@ test "a repair doesn't hold if the tire falls between its weekly checks" with sc
   with_tool(() => { expect run_on(log, jobs).stdout == expected })
 }
 
-type RoundDays = Int where 5 <= it <= 10
 type Spells = Int where 2 <= it <= 8
 
 // in pascals, from just over 1% of the air to just under 2%

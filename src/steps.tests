@@ -2,9 +2,12 @@
 import server/scenarios
 import ./cuts { Cause, cut_up }
 import ./helpers/commands { run_on, with_tool }
-import ./helpers/garage { Build, Schedule, Van, at_room_temperature, date_of, on_day, reading_at }
+import ./helpers/garage {
+  Build, Schedule, Van, Weather, at_room_temperature, date_of, on_day, reading_at,
+}
 import ./helpers/logs { header, levels, rows_of, sound, van_log }
 import ./helpers/surveying { has_episode, history_lines, job_on, surveyed, surveyed_daily }
+import ./reading { Temperature }
 import ./service { Job, Work }
 
 fn pieces(apart: Duration, kpas: [Int]) -> List<(Cause?, Int)> {
@@ -89,9 +92,6 @@ test "a flat tire isn't refilled by the cool of each night" with scenarios {
   })
 }
 
-// The hours since the last reading, and the temperature.
-type Weather = List<(u8, reading.Temperature)>
-
 type FlatKpa = Int where 0 <= it <= 20
 
 test "a tire that stays flat has one leak and no cuts, whatever its temperatures" (
@@ -99,7 +99,7 @@ test "a tire that stays flat has one leak and no cuts, whatever its temperatures
   weather: Weather,
 ) {
   var history = at_room_temperature(day, [240]), heard = history[0]
-  for (hours, temperature) in [(u8(23), reading.Temperature(293_150))][..] + weather {
+  for (hours, temperature) in [(u8(23), Temperature(293_150))][..] + weather {
     time = heard.time + (1 + Int(hours) % 48) * 1h
     heard = Reading { ..heard, time, pressure: kpa * 1000, temperature }
     history.push(heard)
@@ -127,7 +127,6 @@ test "a wild first reading is a sudden drop, unless it leaves the tire under 100
 }
 
 type Apart = Int where 1 <= it <= 24
-
 type Settled = Int where 100 <= it <= 800
 type Excess = Int where 70 <= it <= 1200
 type Silence = Int where 1 <= it <= 240

@@ -1,14 +1,10 @@
 // Which tires are found to leak, from their readings through every pass.
 import server/scenarios
 import ./helpers/commands { run_on, with_tool }
-import ./helpers/garage { Build, Event, Schedule, Van, daily_losses, on_day, reading_at }
+import ./helpers/garage { Build, Event, Schedule, Van, Weather, daily_losses, on_day, reading_at }
 import ./helpers/logs { header, rows_of }
-import ./helpers/surveying { courses, surveyed }
+import ./helpers/surveying { courses, leaking, surveyed }
 import ./reading { Reading }
-
-fn leaking(van: Van) -> List<Text> {
-  surveyed(van.histories()).filter(tire => not courses(tire).is_empty()).map(tire => tire.sensor)
-}
 
 // In hundredths of a percent of the air a day, so that 1% a week is a little over 14.
 type PlainRate = Int where 30 <= it <= 2000
@@ -31,9 +27,6 @@ test "a lagging sensor's warm readings don't make a leak out of noise that looks
   (seed, schedule) = each((185, Schedule.twice_a_day), (798, :twice_a_day), (1280, :while_driving))
   expect leaking(Van { seed, schedule, build: :truck, days: 13 }) == []
 }
-
-// The hours since the last reading, and the temperature.
-type Weather = List<(u8, reading.Temperature)>
 
 test "tires that keep their air never leak, whatever their temperatures" (
   kpa: u8,

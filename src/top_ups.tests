@@ -2,7 +2,7 @@
 import server/scenarios
 import ./helpers/commands { job_rows, run_on, with_tool }
 import ./helpers/garage {
-  LeakRate, SeepageRate, Spacing, daily_losses, date_of, on_day, reading_at,
+  LeakRate, MishapDay, RoundDays, SeepageRate, Spacing, daily_losses, date_of, on_day, reading_at,
 }
 import ./helpers/logs { falling, first_leak, header, rows_of, sound, van_log }
 import ./helpers/surveying { courses, job_on, outcome, surveyed, surveyed_daily }
@@ -88,10 +88,6 @@ test "the other tires' checks don't hide a new leak, or undo a good repair" with
     expect run_on(header + own + others.join(""), jobs).stdout == expected
   })
 }
-
-type MishapDay = Int where 22 <= it <= 80
-
-type RoundDays = Int where 5 <= it <= 10
 
 type SlowRate = Int where 16 <= it <= 40
 

@@ -2,7 +2,7 @@
 import math { tau }
 import random
 import time
-import ../reading { Place, Reading }
+import ../reading { Place, Reading, Temperature }
 
 pub const wheels: [Str; 4] = ["FL", "FR", "RL", "RR"]
 pub const sensors: [Str; 4] = ["A", "B", "C", "D"]
@@ -167,6 +167,12 @@ pub fn busy_van() -> Van {
     ],
   }
 }
+
+// These are the ranges that the tests of several subjects draw from.
+pub type Hour = Int where 0 <= it < 24
+pub type MishapDay = Int where 22 <= it <= 80  // some day after a repair on day 21
+pub type RoundDays = Int where 5 <= it <= 10   // from one air check to the next
+pub type Weather = List<(u8, Temperature)>     // with the hours since the last reading
 
 // A rate is in hundredths of a percent of the air a day, so 1% a week is a little over 14.
 pub type LeakRate = Int where 16 <= it <= 250

@@ -9,7 +9,7 @@ import ../survey
 import ../timeline
 import ../tires { Tire }
 import ../units { Units }
-import ./garage { at_room_temperature, on_day, sensors }
+import ./garage { Van, at_room_temperature, on_day, sensors }
 
 pub fn all_day(date: Int) -> When {
   When { from: on_day(F64(date)), to: on_day(F64(date) + 0.99) }
@@ -41,6 +41,11 @@ pub fn surveyed_daily(tires: [List<Int>], jobs: [Job] = []) -> List<Tire> {
 }
 
 pub fn courses(tire: Tire) -> List<Course> { tire.findings.filter_map(it => it.leak?.course) }
+
+// The sensors of the van's tires that have a leak.
+pub fn leaking(van: Van) -> List<Text> {
+  surveyed(van.histories()).filter(tire => not courses(tire).is_empty()).map(tire => tire.sensor)
+}
 
 pub fn has_episode(tire: Tire) -> Bool { not episodes.find_episodes(tire.findings).is_empty() }
 
