@@ -17,7 +17,7 @@ test "a small fall that all the tires share is no leak" {
   expect leaking(van) == []
 }
 
-test "the same fall is a leak in a tire that has it alone, or with one other, or with no companion" {
+test "a small fall is a leak in a tire that has it alone, with one other, or with no companion" {
   van = Van { seed: each(0..5), schedule: :hourly, days: 40 }
   expect leaking(Van { ..van, story: shared_sag()[..2] }) == ["A"]
   expect leaking(Van { ..van, story: shared_sag()[..4] }) == ["A", "B"]

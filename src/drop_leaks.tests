@@ -108,7 +108,7 @@ test "companions that leak fast don't excuse a tire's drops" {
   expect has_episode(surveyed_daily([dropping_on(7, 17, 20), leaking, leaking])[0])
 }
 
-test "a tire that keeps stepping down has a leak" with scenarios {
+test "a tire that keeps having sudden drops has a leak" with scenarios {
   log = van_log(levels([(240, 7), (200, 7), (160, 7), (120, 7), (80, 7)]))
   expected = """
     2 tires on 1 vehicle, 2026-09-01 to 2026-10-05

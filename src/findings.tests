@@ -13,7 +13,7 @@ test "steadiness takes 14 days" {
   expect not steady(day, [240].repeat(each(0, 1)))
 }
 
-test "and readings on five of them" {
+test "steadiness takes readings on five days" {
   expect steady(7 * day, [240].repeat(5))
   expect not steady(7 * day, [240].repeat(4))
 }

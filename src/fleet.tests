@@ -43,12 +43,12 @@ test "an id that two vehicles use is noticed" {
   expect rival_vehicles(history) is some(("van", "bus"))
 }
 
-test "but not a spare that they pass to and fro every few days" {
+test "a spare that two vehicles pass to and fro every few days isn't taken for a shared id" {
   history = List.filled_by(10, at => heard(at * 48, if at % 2 == 0 { "van" } else { "bus" }, "FL"))
   expect rival_vehicles(history) is none
 }
 
-test "nor a tire that passes through the shop each time that it changes vehicles" {
+test "a tire that passes through the shop between vehicles isn't taken for a shared id" {
   var history = List<Reading>()
   for move in 0..5 {
     history.push(heard(2400 * move, "van {move}", "FL"))

@@ -230,7 +230,7 @@ test "a repair isn't blamed for the puncture that it mended, or for an overfill"
   expect verdict_on(kpas, when) is some(:held(_))
 }
 
-test "nor for a puncture that's the last to be heard before it" {
+test "a repair isn't blamed for a puncture that's the last to be heard before it" {
   when = exactly_at(on_day(10.6))
   expect verdict_on([240].repeat(248) + [120, 120], when) is some(:unsettled)
 }
@@ -254,7 +254,7 @@ test "a repair that's dated on the last day comes after that day's puncture" wit
 
 type Punctured = Int where 0 <= it <= 220
 
-test "nor for a puncture on the last day, if the record gives only that date" (
+test "a repair that's listed only by date isn't blamed for a puncture on the last day" (
   left: Punctured,
   one: Hour,
   other: Hour,
@@ -265,7 +265,7 @@ test "nor for a puncture on the last day, if the record gives only that date" (
   expect verdict_on(kpas, all_day(10), top_ups) is some(:unsettled)
 }
 
-test "nor if that puncture came after a refill, or the evening before" {
+test "a last day's repair isn't blamed for a puncture after a refill, or on the evening before" {
   kpas = each([200].repeat(244) + [240].repeat(6) + [120], [240].repeat(236) + [120].repeat(9))
   expect verdict_on(kpas, all_day(10)) is some(:unsettled)
 }

@@ -25,7 +25,7 @@ test "a leak may be under way when the readings begin" {
   expect found.began == on_day(0.0) and not found.is_start_seen and found.rate.round() == 10_000.0
 }
 
-test "a puncture is a leak too" {
+test "a puncture is a leak" {
   found = course(1h, [240].repeat(100) + [0].repeat(100))
   expect found.began == on_day(0.0) + 99h and found.lowest.pressure == 0
 }

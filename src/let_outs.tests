@@ -27,7 +27,7 @@ test "air that's let out over two hours is one sudden drop" with scenarios {
   })
 }
 
-test "but it's a leak if the steps together take half the pressure" with scenarios {
+test "a let-out is a leak if its steps together take half the pressure" with scenarios {
   with_tool(() => {
     expect run_on(let_out([280.0, 200.0, 120.0])).stdout
       .ends_with("1920.0 kPa/day  120 kPa  0        OPEN, fell until 2026-09-11\n")
@@ -85,7 +85,7 @@ test "steps down that end within three hours of the first are judged as one step
   }
 }
 
-test "steps that go on for longer are a leak" (share: Share) {
+test "steps down that go on for over three hours are a leak" (share: Share) {
   falling = List.filled_by(each(5, 6, 9), at => 300 - (10 + share) * (at + 1))
   expect has_episode(
     surveyed([

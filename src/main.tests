@@ -102,7 +102,7 @@ fn story_rows(story: [(u8, Happening)]) -> (List<Text>, List<Text>) {
   (log, record)
 }
 
-test "any story can be told" (story: List<(u8, Happening)>) with scenarios {
+test "any story gets a report and a history" (story: List<(u8, Happening)>) with scenarios {
   (log, record) = story_rows(story)
   with_tool(() => {
     write_file("log", header + log.join(""))
@@ -115,7 +115,7 @@ test "any story can be told" (story: List<(u8, Happening)>) with scenarios {
   })
 }
 
-test "any story is told the same if its log and its record are jumbled" (
+test "any story gets the same answers if its log and its record are jumbled" (
   story: List<(u8, Happening)>,
   seed: u8,
 ) with scenarios {

@@ -18,7 +18,7 @@ test "a cold morning is no loss, and a warm drive is no gain" {
   expect not has_gained_air(at(0, 240, 20), at(1, 287, 60), 0)
 }
 
-test "nor are they when the sensor lags behind the air" {
+test "a sensor that lags behind the air makes no gain or loss out of a drive" {
   // The air is at 60 °C, and the sensor has only reached 50 °C.
   expect not has_gained_air(at(0, 240, 20), at(1, 287, 50), 0)
   expect not has_lost_air(at(1, 287, 50), at(9, 240, 20), 0)

@@ -31,7 +31,8 @@ expect verdict(19, []) == "unsettled"
 expect verdict(60, [(26.4, :let_out(10.0))]) == "dropped(2)"
 expect verdict(60, [], repair_days: [20, 25]) == "redone(2)"
 
-test "a repair that held is told with a new leak that came before the next repair" with scenarios {
+test "a repair that held is reported with a new leak that came before the next repair"
+    with scenarios {
   log = van_log(falling(3.0, 10) + sound(20) + falling(3.0, 10) + sound(20))
 
   // The top-up on the 30th is an air check, unless another comes just before it.

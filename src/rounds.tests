@@ -107,7 +107,7 @@ test "checks don't spoil a repair for falls of up to 1%, one larger fall, or one
   expect outcome(tire) == "closed, held" and refills(tire) == 1
 }
 
-test "nor for a sensor's noise, or its going to and fro between two pressures" {
+test "checks don't spoil a repair for a sensor's noise, or its going to and fro between two pressures" {
   // The tire seeps 0.2 kPa a day, and is heard on the day of each check and three days later.
   var rng = random.new(each(0..40)), history = List<Reading>()
   (noise, resolution) = each((1500.0, 1400), (700.0, 2500), (300.0, 6895))

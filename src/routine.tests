@@ -132,7 +132,7 @@ test "weekly checks don't hide a leak through noise, frost and driving" {
   expect outcomes_of(van, jobs + listed_checks()) == [expected, "", "", ""]
 }
 
-test "nor do they spoil a good repair" {
+test "weekly checks don't spoil a good repair through noise, frost and driving" {
   van = checked_van([(0.0, 0, slow_leak), (21.1, 0, :leak(0.0))])
   expect outcomes_of(van, [job_on(21, :repair)]) == ["closed, held", "", "", ""]
   expect outcomes_of(van, listed_checks() + [job_on(21, :repair)]) == ["closed, held", "", "", ""]
@@ -192,7 +192,7 @@ test "a repair ends weeks of top-ups" with scenarios {
   with_tool(() => { expect run_on(log, "2026-11-03,repair,A").stdout == expected })
 }
 
-test "a good repair holds through weekly air checks" with scenarios {
+test "a good repair holds through weekly top-ups that aren't listed" with scenarios {
   log = van_log(falling(1.2, 21) + falling(0.1, 7).repeat(6))
   expected = """
     2 tires on 1 vehicle, 2026-09-01 to 2026-11-02

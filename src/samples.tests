@@ -113,7 +113,7 @@ test "a tire that's flat every morning is leaking" with scenarios {
   })
 }
 
-test "but a lone zero is a glitch" with scenarios {
+test "a lone zero is a glitch" with scenarios {
   expected = """
     4 tires on 1 vehicle, 2026-09-01 to 2026-10-10
 

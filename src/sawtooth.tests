@@ -24,7 +24,7 @@ test "small teeth are no leak, and are steady only once they stop" {
   expect stretches([small_teeth() + level()]) == "- steady"
 }
 
-test "small teeth that add up to a leak still do" {
+test "small teeth don't hide the leak that they add up to" {
   expect stretches([List.filled_by(40, at => 240 - 2 * at + 3 * (at / 3))]) == "leak"
 }
 
@@ -41,7 +41,7 @@ test "a companion that's going flat is no excuse" {
   expect stretches([teeth(), List.filled_by(20, at => 240 - 3 * at)]) == "leak leak leak leak"
 }
 
-test "nor is one that was seldom heard, or had moved to another vehicle" {
+test "a companion that was seldom heard, or had moved to another vehicle, is no excuse for teeth" {
   expect stretches([teeth(), teeth()[..5]]) == "leak leak leak leak"
 
   bus = Frozen.of(reading.Place { vehicle: "bus", wheel: "FL" })

@@ -43,7 +43,7 @@ test "overfilling and bleeding back is one top-up" {
   expect pieces(1h, [200, 200, 280] + [240].repeat(80)) == [(none, 3), (:top_up, 80)]
 }
 
-test "but a drop to far below where the top-up began isn't a bleed" {
+test "a drop to far below where a top-up began isn't a bleed" {
   expect pieces(1h, [216, 216, 240, 240] + [130].repeat(80))
     == [(none, 2), (:top_up, 2), (:drop, 80)]
 }
