@@ -1,8 +1,8 @@
 // What a warning light is put down to.
 import server/scenarios
-import ./helpers/commands { by_vehicle, run_on, with_tool }
-import ./helpers/garage { Event, Schedule, Van, on_day, reading_at }
-import ./helpers/logs { falling, levels, silence, sound, van_log }
+import ./helpers/commands { by_vehicle, by_wheel, run_on, with_tool }
+import ./helpers/garage { Event, Schedule, Van, date_of, on_day, reading_at }
+import ./helpers/logs { falling, header, levels, rows_of, silence, sound, van_log }
 import ./helpers/surveying { all_day, exactly_at, surveyed }
 
 // Day 39 has a hard frost, and day 5 is mild.
@@ -111,5 +111,37 @@ test "a warning light after the drops is put down to their leak" with scenarios 
   record = "{each("2026-09-23", "2026-09-30")},warning-light,van\n"
   with_tool(() => {
     expect run_on(log, record, columns: by_vehicle).stdout.contains("  LEAK: ")
+  })
+}
+
+test "a light with no leak is put down to the cold, to a tire that's short of air, or to nothing"
+    with scenarios {
+  // Day 10 has a frost.
+  celsius = [20].repeat(10) + [-10] + [20].repeat(19)
+  log = header
+    + rows_of("van,FL,A", sound(10) + [204.0] + sound(19), celsius: celsius)
+    + rows_of("van,FR,B", sound(5) + [239.0] + sound(4) + [205.1] + sound(19), celsius: celsius)
+    + rows_of("van,RL,C", sound(10) + [205.1] + levels([(240, 13), (205, 6)]), celsius: celsius)
+    + rows_of("van,RR,D", sound(10) + [205.1] + sound(19), celsius: celsius)
+  record = [40, 26, 10, 5].map(date => "{date_of(date)},warning-light,van,,\n").join("")
+  expected = """
+    4 tires on 1 vehicle, 2026-09-01 to 2026-09-30
+
+    No leaks were found.
+
+    Sudden drops that went no further (was air let out?)
+    VEHICLE  WHEEL  SENSOR  DATE        PRESSURE
+    van      RL     C       2026-09-25  240 kPa to 205 kPa
+
+    Warning lights
+    VEHICLE  DATE        LOWEST TIRE  READING            CAUSE
+    van      2026-09-06  FR B         239 kPa at 20 °C   no tire was unusually low
+    van      2026-09-11  FL A         204 kPa at -10 °C  cold: 239 kPa when adjusted, usually 240 kPa
+    van      2026-09-27  RL C         205 kPa at 20 °C   short of air, with no leak: 205 kPa when adjusted, usually 240 kPa
+    van      2026-10-11  -            -                  can't tell, since there are no readings then
+
+    """
+  with_tool(() => {
+    expect run_on(log, record, columns: by_wheel).stdout == expected
   })
 }

@@ -1,9 +1,9 @@
 // The command line and the files that it names.
 import random
 import server/scenarios { CommandResult, run_command, write_file }
-import ./helpers/commands { any_wheel, jumbled, refused, with_tool }
-import ./helpers/garage { busy_van }
-import ./helpers/logs { Level, header }
+import ./helpers/commands { any_wheel, by_wheel, jumbled, refused, run_on, with_tool }
+import ./helpers/garage { busy_van, date_of }
+import ./helpers/logs { Level, header, rows_of, sound, van_log }
 
 const good_row = "2026-03-01 08:00,van,FL,A,240,20\n"
 
@@ -31,6 +31,23 @@ test "a sensor is followed to another vehicle and log, and the first log sets th
   })
 }
 
+test "an episode runs on through logs that have different columns and units" with scenarios {
+  rows = List.filled_by(11, at => "a,68,{32.5 - 0.5 * F64(at)},rr,bus,{date_of(5 + at)} 07:00\n")
+  later = "sensor,temperature_f,pressure_psi,wheel,vehicle,time\n" + rows.join("")
+  expected = """
+    1 tire on 2 vehicles, 2026-09-01 to 2026-09-16
+
+    Leak episodes
+    VEHICLE  WHEEL            SENSOR  BEGAN          RATE          LOWEST    REFILLS  STATE
+    bus      RR (was van FL)  A       by 2026-09-01  0.48 psi/day  27.5 psi  0        OPEN, fell until 2026-09-16
+
+    """
+  with_tool(() => {
+    write_file("van", van_log([241.316, 237.869, 234.422, 230.974, 227.527], companions: 0))
+    expect run_command("- van", input: later) == CommandResult { stdout: expected }
+  })
+}
+
 test "input that can't be used is refused" with scenarios {
   with_tool(() => {
     write_file("log", "{header}\n{good_row}2026-03-01 09:00,van,FL,A,,20\n")
@@ -52,6 +69,17 @@ test "bad rows can be skipped, but not a bad header" with scenarios {
   })
 }
 
+test "a skipped row leaves no mark on the report's dates" with scenarios {
+  bad = "2026-09-02 08:00,van,FL,A,,20\n2026-09-04 07:00,van,FL,A,240,151\n"
+  with_tool(() => {
+    expect run_on(van_log(sound(3), companions: 3) + bad, options: "--skip-bad-rows")
+      == CommandResult {
+        stdout: "4 tires on 1 vehicle, 2026-09-01 to 2026-09-03\n\nNo leaks were found.\n",
+        stderr: "slow-leaks: skipped 2 bad rows\n",
+      }
+  })
+}
+
 test "an id that two vehicles use is refused" with scenarios {
   var log: Text = header
   for hour in 10..20 {
@@ -60,6 +88,25 @@ test "an id that two vehicles use is refused" with scenarios {
 
   with_tool(() => {
     expect run_command("-", input: log) == refused(1, "bus and van both keep reporting sensor 1")
+  })
+}
+
+test "an id that changes vehicles every half hour is refused" with scenarios {
+  hours = [10, 11, 12, 13, 14, 15]
+  on_van = rows_of("van,FL,A", sound(6), hours).replace(":00:00", ":30:00")
+  with_tool(() => {
+    expect run_on(header + rows_of("bus,FL,A", sound(6), hours) + on_van)
+      == refused(1, "bus and van both keep reporting sensor A")
+  })
+}
+
+test "a job on a wheel that has no sensor is refused" with scenarios {
+  with_tool(() => {
+    expect run_on(
+      van_log(sound(3), companions: 3),
+      "2026-09-02,repair,van,SPARE,",
+      columns: by_wheel,
+    ) == refused(1, "the job on 2026-09-02 is for a tire on van SPARE, which the logs don't have")
   })
 }
 

@@ -31,6 +31,26 @@ expect verdict(19, []) == "unsettled"
 expect verdict(60, [(26.4, :let_out(10.0))]) == "dropped(2)"
 expect verdict(60, [], repair_days: [20, 25]) == "redone(2)"
 
+test "only the second of two repairs gets the credit for the steady days" with scenarios {
+  log = van_log(first_leak() + sound(25), companions: 3)
+  expected = """
+    4 tires on 1 vehicle, 2026-09-01 to 2026-10-15
+
+    Leak episodes
+    VEHICLE  WHEEL  SENSOR  BEGAN             RATE         LOWEST   REFILLS  STATE
+    van      FL     A       about 2026-09-06  3.0 kPa/day  198 kPa  2        closed, steady from 2026-09-26
+
+    Repairs
+    VEHICLE  WHEEL  SENSOR  DATE        RESULT
+    van      FL     A       2026-09-21  can't tell, since another repair followed
+    van      FL     A       2026-09-26  held, steady for 19 days
+
+    """
+  with_tool(() => {
+    expect run_on(log, "2026-09-21 06:00,repair,A\n2026-09-26 06:00,repair,A").stdout == expected
+  })
+}
+
 test "a repair that held is reported with a new leak that came before the next repair"
     with scenarios {
   log = van_log(falling(3.0, 10) + sound(20) + falling(3.0, 10) + sound(20))

@@ -1,7 +1,9 @@
 // Which tires are found to leak, from their readings through every pass.
 import server/scenarios
 import ./helpers/commands { run_on, with_tool }
-import ./helpers/garage { Build, Event, Schedule, Van, Weather, daily_losses, on_day, reading_at }
+import ./helpers/garage {
+  Build, Event, Schedule, Van, Weather, daily_losses, date_of, on_day, reading_at,
+}
 import ./helpers/logs { header, rows_of }
 import ./helpers/surveying { courses, leaking, surveyed }
 import ./reading { Reading }
@@ -65,5 +67,24 @@ test "weather that cools all week and then warms is no leak" with scenarios {
   with_tool(() => {
     expect run_on(log).stdout
       == "2 tires on 1 vehicle, 2026-09-01 to 2026-11-02\n\nNo leaks were found.\n"
+  })
+}
+
+test "three weeks of cooling, with a warm drive each evening, are no leak" with scenarios {
+  // The times are five hours behind UTC, so each drive falls on the next date.
+  var log = header.replace("kpa", "bar")
+  for date in 0..21 {
+    morning = 20 - 3 * date / 2
+    for (hour, celsius) in [("07", morning), ("20", morning + 30)] {
+      bar = (3.41325 * (F64(celsius) + 273.15) / 293.15 - 1.01325).to_fixed(2)
+      for tire in ["FL,A", "FR,B"] {
+        log.add("{date_of(date)}T{hour}:00:00-05:00,van,{tire},{bar},{celsius}\n")
+      }
+    }
+  }
+
+  with_tool(() => {
+    expect run_on(log).stdout
+      == "2 tires on 1 vehicle, 2026-09-01 to 2026-09-22\n\nNo leaks were found.\n"
   })
 }
