@@ -48,7 +48,8 @@ data Trial {
 fn Trial.finding_without(self, count: Int) -> Finding {
   proved require in_order(@tire.samples())
 
-  @tire.judged_with(@plan.without(@checks[..count]), @others).findings[@start]
+  var judged = @tire.judged_with(@plan.without(@checks[..count]), @others).findings
+  judged.swap_remove(@start)
 }
 
 // Returns how many of the checks the refill's steady days run through.
