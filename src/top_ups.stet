@@ -128,10 +128,10 @@ pub fn CutPlan.checks_after(self, findings: [Finding], start: Size) -> List<When
 }
 
 // Returns the plan as it would be if these air checks weren't listed.
-pub fn CutPlan.without(take self, checks: [When]) -> CutPlan {
+pub fn CutPlan.without(self, checks: [When]) -> CutPlan {
   // No repair is lost, even if it's listed for the same time as a check.
-  claim every job in old @believed { job.work is :top_up or result.believed.has(job) }
+  claim every job in @believed { job.work is :top_up or result.believed.has(job) }
 
-  @believed.retain(job => job.work is :repair or not checks.has(job.when))
-  self
+  believed = @believed.filter(job => job.work is :repair or not checks.has(job.when))
+  CutPlan { seen: copy @seen, believed, possible_checks: copy @possible_checks }
 }
