@@ -27,11 +27,13 @@ Samples
 - An hour's sample is the middle one of its coolest readings.
 - A lone spike is dropped as a glitch, unless it recurs or fits a leak around it.
 - Of the readings at a sensor's last time, only the one with the least air can be a sample, and its wheel is where the tire was last heard.
-- A change counts by itself only if it's over 2.5% of the air, or up to 6% for a noisy sensor, beyond what temperature could explain. A smaller top-up is seen only if it's listed, or ends one of a tire's repeated falls.
+- A change counts by itself only if it's over 2.5% of the air, or for a noisy sensor up to 6% of the tire's median air, beyond what temperature could explain. A smaller top-up is seen only if it's listed, or ends one of a tire's repeated falls.
 - Temperature may explain a third more than the gas law says, and the warmth of driving half more.
 - A coarse sensor isn't trusted to within twice its resolution. That's known once it shows five different pressures, or repeats them while its temperature changes.
 
 Leaks and episodes
+- A plain loss is one between two samples of a stretch that's more than all of these together, in shares of the stretch's highest air: 25 kPa and 3%; whatever the allowance for the sensor's noise has over 2.5%; 1% for each week between the two; and 1% for each 5 °C between them, and for each 5 °C that either was warm from driving.
+- Samples are steady if all of these hold. They span 14 days, fall on five days or more, and are never under 30 kPa. None is 5% below the first, beyond the allowances for temperature and seepage. One of the coolest in their last three days has lost at most 1% a week against one of the coolest in their first three. The line that's fitted to them loses under 1% a week, with two standard errors added. And if they have silences of over four and a half days, in which air may have been added, they weren't found to fall faster than 1% a week between those.
 - A fall of up to 25 kPa that all the tires share is no leak, even within an hour, since weather and altitude could cause it. Unless it keeps repeating, it takes three tires to show that, so a motorcycle that loses 20 kPa in both has two leaks. However much the companions lose between their own top-ups, they excuse no more than 25 kPa.
 - A rate leaves out what the companions lost, or usual seepage if there are none, and is measured over the first tenth of the air. An episode's is the average over its stretches.
 - A leak that only shows after a refill is dated back to an earlier fall of over 2%, if 14 steady days before that fall then close an episode or make a repair hold. Otherwise it's dated from the refill. Until it shows, the repair is "can't tell yet".
